@@ -1,0 +1,83 @@
+import test_tabs { css, open_tab }
+import server/scenarios { TestClient, anonymous }
+import ../share/profile { CartTerms }
+import ./account { join_by_form, joined }
+import ./main { play }
+
+// Most scenes use this cart. Its numbers are unlike each other, so that a mix-up shows.
+pub const usual_cart = CartTerms { height: 60, trays_per_shelf: 4, charge: 45 }
+
+pub fn a_grower(name: Str, cart: CartTerms = usual_cart) -> Profile {
+  Profile { name: "{name} Nursery", place: "{name}ton", phone: "", note: "", trade: :grower(cart) }
+}
+
+pub fn a_buyer(name: Str) -> Profile {
+  Profile { name: "{name} Gardens", place: "1 {name} Road", phone: "", note: "", trade: :buyer }
+}
+
+pub fn new_grower(name: Str, cart: CartTerms = usual_cart) -> TestClient {
+  grower = joined(name)
+  grower.send(Server.businesses.set_up(a_grower(name, cart: cart)))
+  grower
+}
+
+pub fn new_buyer(name: Str) -> TestClient {
+  buyer = joined(name)
+  buyer.send(Server.businesses.set_up(a_buyer(name)))
+  buyer
+}
+
+test "a business is set up once, and stays the same kind" with scenarios {
+  play(() => {
+    bea = new_buyer("Bea")
+    expect bea.send(Server.businesses.set_up(a_grower("Bea"))) fails e
+      and e.message == "You've already set up your business."
+    expect bea.send(Server.businesses.update(Edit.of(a_buyer("Bea"), a_grower("Bea")))) fails e
+      and e.message.contains("either grows or buys")
+    expect bea.send(Server.businesses.mine()) == a_buyer("Bea")
+    expect anonymous().send(Server.businesses.mine()) fails e and e.kind is :signed_out
+  })
+}
+
+// ## Through the page
+
+test "a grower joins, states their cart, and is told of a mistake in it" with scenarios, test_tabs {
+  play(() => {
+    tab = open_tab("/business")
+    join_by_form(tab, "gil")
+    tab.click(css("input[value=grower]"))
+    tab.type("Business name", "Gil Nursery")
+    tab.type("Where you ship from", "Gilton")
+    tab.type("Cart height", "60")
+    tab.type("Trays per shelf", "0")
+    tab.type("Delivery per cart", "45")
+    tab.click("Set up my business")
+    expect tab.is_visible("A shelf can hold from 1 to 20 trays.")
+    tab.type("Trays per shelf", "4")
+    tab.click("Set up my business")
+    tab.visit("/business")
+    expect tab.value("Cart height") == "60" and tab.value("Trays per shelf") == "4"
+    expect tab.value("Delivery per cart") == "45.00"
+  })
+}
+
+test "a buyer changes their address, and isn't asked about a cart" with scenarios, test_tabs {
+  play(() => {
+    bea = new_buyer("Bea")
+    tab = bea.open_tab("/business")
+    expect not tab.is_visible("Cart height")
+    tab.type("Delivery address", "2 Mill Lane")
+    tab.click("Save")
+    expect bea.send(Server.businesses.mine())?.place == "2 Mill Lane"
+  })
+}
+
+test "signing out clears every tab" with scenarios, test_tabs {
+  play(() => {
+    bea = new_buyer("Bea")
+    (first, second) = (bea.open_tab("/business"), bea.open_tab("/account"))
+    expect first.has_text(css("body"), "Bea Gardens")
+    second.click("Sign out")
+    expect first.is_visible("Sign in") and not first.has_text(css("body"), "Bea Gardens")
+  })
+}
