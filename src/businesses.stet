@@ -1,16 +1,16 @@
 // A user's own business, which is a grower or a garden center.
 import calls { Edit }
 import server/backend { User }
-import ../share/profile { Profile }
+import ../share/profile { CartTerms, Profile }
 import ./access
-import ./state { Business, State }
+import ./state { Business, Listing, State }
 
 // This is none until the user has set one up.
 export query mine(user: User, db: State) -> Profile? { db.businesses.get(user.id)?.profile }
 
 export mutation set_up(user: User, edit db: State, profile: Profile) {
   if db.businesses.has(user.id) { fail calls.invalid("You've already set up your business.") }
-  db.businesses.insert(user.id, Business { profile })
+  save(edit db, user.id, profile)
 }
 
 export mutation update(user: User, edit db: State, change: Edit<Profile>) -> Profile {
@@ -20,6 +20,21 @@ export mutation update(user: User, edit db: State, change: Edit<Profile>) -> Pro
     fail calls.invalid("An account either grows or buys. To do both, create a second one.")
   }
 
-  db.businesses.put(user.id, Business { profile })
+  save(edit db, user.id, profile)
   profile
+}
+
+fn save(edit db: State, id: Str, profile: Profile) {
+  if profile.cart() is some(cart) { check_holds_listings(db, id, cart) }
+  db.businesses.put(id, Business { profile })
+}
+
+fn check_holds_listings(db: State, grower_id: Str, cart: CartTerms) {
+  listings = db.listings.all().under(grower_id).values()
+  if listings.first_where(it => it.plant.height > cart.height) is some(Listing { plant, .. }) {
+    fail calls.invalid(
+      "{plant.name} is {plant.height} inches tall. Change or remove that listing first.",
+      field: "trade.grower.height",
+    )
+  }
 }

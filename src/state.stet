@@ -3,7 +3,8 @@
 import server/members
 import server/saved_state
 import server/store
-import ../share/profile { Profile }
+import ../share/plants { Listed, Plant, Stock }
+import ../share/profile { CartTerms, Profile }
 import ./roles { Role }
 
 // A form shows the message that follows each `where`.
@@ -12,13 +13,24 @@ pub type UserName = Text
 
 pub data Business { profile: Profile }
 
+// `stock` is the number of trays that haven't been sold.
+pub data Listing { plant: Plant, stock: Stock }
+
+pub fn Listing.shown(self, id: Str) -> Listed { Listed { id, plant: @plant, stock: @stock } }
+
 pub type State {
   // By user id. Show these to others, and not email addresses.
   pub names: store.Table<Text, UserName> = store.Table(),
   pub businesses: store.Table<Text, Business> = store.Table(),  // by user id
+
+  // By the grower's id, and then its own.
+  pub listings: store.Table<(Text, Text), Listing> = store.Table(),
 }
 
 pub State is store.Tables
+
+// This is none for anyone but a grower.
+pub fn State.cart_of(self, user_id: Str) -> CartTerms? { @businesses.get(user_id)?.profile.cart() }
 
 pub const database = saved_state.Database<State>.new()
 
@@ -42,7 +54,7 @@ pub State is saved_state.Stored {
   // nothing is saved.
   fn rules(before: State, after: State, edit tx: saved_state.Tx) {
     // A new table won't compile until it's listed here. Give it a rule, or write `name: _`.
-    State { names, businesses } = after
+    State { names, businesses, listings } = after
 
     only_own_name = names.all_changes(before.names, (member_id, _, _) => member_id == tx.user_id)
     tx.guard_rule(
@@ -60,5 +72,22 @@ pub State is saved_state.Stored {
 
     kept_same_trade = tx.keeps_rule("a business stays a grower or a buyer", same_trade)
     proved require kept_same_trade
+
+    own_listings = listings.all_changes(before.listings, (key, _, _) => key.0 == tx.user_id)
+    kept_own_listings = tx.keeps_rule("only its grower changes a listing", own_listings)
+    proved require kept_own_listings
+
+    // This can be broken by a taller tray, or by a lower cart.
+    trays_fit = listings.all_changes(before.listings, (key, was, now) => {
+      height = now?.plant.height else return true
+      height == was?.plant.height or (after.cart_of(key.0) is some(cart) and height <= cart.height)
+    })
+      and businesses.all_changes(before.businesses, (id, _, _) => {
+        cart = after.cart_of(id) else return true
+        listings.all().under(id).values().all(listing => listing.plant.height <= cart.height)
+      })
+
+    kept_trays_fit = tx.keeps_rule("every listed tray fits on its grower's cart", trays_fit)
+    proved require kept_trays_fit
   }
 }

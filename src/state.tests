@@ -1,8 +1,9 @@
 // These tests break each rule in `State.rules` on purpose. The mutations never do, so nothing else
 // would notice if a rule were weakened or removed.
-import ./businesses { a_buyer, a_grower }
+import ./businesses { a_buyer, a_grower, usual_cart }
+import ./listings { a_plant }
 
-// Gil and Gus are growers, and Bea and Bo are buyers.
+// Gil and Gus are growers, and Bea and Bo are buyers. Gil lists pansies and roses.
 fn sample_state() -> State {
   var sample = State {}
   for id in ["gil", "gus"] {
@@ -13,6 +14,8 @@ fn sample_state() -> State {
     sample.businesses.insert(id, Business { profile: a_buyer(id) })
   }
 
+  sample.listings.insert(("gil", "pansy"), Listing { plant: a_plant("Pansy", 6), stock: 10 })
+  sample.listings.insert(("gil", "rose"), Listing { plant: a_plant("Rose", 30), stock: 10 })
   sample
 }
 
@@ -46,4 +49,29 @@ test "a business stays a grower or a buyer" {
   expect broken_rule("bea", db => db.businesses.put("bea", Business { profile: a_grower("bea") }))
     == rule
   expect broken_rule("bea", db => db.businesses.remove("bea")) == rule
+}
+
+fn list_maple(edit db: State, grower_id: Str, height: Int) {
+  db.listings.put((grower_id, "maple"), Listing { plant: a_plant("Maple", height), stock: 1 })
+}
+
+test "only its grower changes a listing" {
+  rule = "only its grower changes a listing"
+  expect broken_rule("gil", db => list_maple(edit db, "gil", 60)) is none
+  expect broken_rule("gus", db => list_maple(edit db, "gil", 60)) == rule
+  expect broken_rule("gus", db => db.listings.remove(("gil", "rose"))) == rule
+}
+
+fn set_gils_cart(edit db: State, cart: CartTerms) {
+  db.businesses.put("gil", Business { profile: a_grower("gil", cart: cart) })
+}
+
+test "every listed tray fits on its grower's cart" {
+  rule = "every listed tray fits on its grower's cart"
+  expect broken_rule("gil", db => list_maple(edit db, "gil", 61)) == rule
+  expect broken_rule("bea", db => list_maple(edit db, "bea", 1)) == rule
+  expect broken_rule("gil", db => set_gils_cart(edit db, CartTerms { ..usual_cart, height: 30 }))
+    is none
+  expect broken_rule("gil", db => set_gils_cart(edit db, CartTerms { ..usual_cart, height: 29 }))
+    == rule
 }

@@ -1,0 +1,90 @@
+import server/scenarios { TestClient }
+import ../share/plants { Price, Stock }
+import ../share/units { Inches }
+import ./businesses { a_grower, new_buyer, new_grower, usual_cart }
+import ./main { play }
+
+pub fn a_plant(name: Str, height: Inches, price: Price = 10) -> Plant {
+  Plant { name, contents: "", category: :annual, color: :pink, height, price }
+}
+
+// Returns the new listing's id.
+pub fn list(grower: TestClient, name: Str, height: Inches, price: Price, stock: Stock) -> Text {
+  grower.send(Server.listings.add(Supply { plant: a_plant(name, height, price: price), stock }))
+}
+
+pub fn listed(grower: TestClient, id: Str) -> Listed {
+  grower.send(Server.listings.mine()).listings.first_where(it => it.id == id)
+    else panic("it isn't listed")
+}
+
+pub fn change_listing(grower: TestClient, id: Str, change: fn(edit Supply)) {
+  Listed { plant, stock, .. } = listed(grower, id)
+  was = Supply { plant, stock }
+  var now = copy was
+  change(edit now)
+  _ = grower.send(Server.listings.update(id, Edit.of(was, now)))
+}
+
+test "only a grower lists plants, and nobody else changes them" with scenarios {
+  play(() => {
+    (gil, gus, bea) = (new_grower("Gil"), new_grower("Gus"), new_buyer("Bea"))
+    pansy = listed(gil, list(gil, "Pansy", 6, 12, 40))
+    supply = Supply { plant: pansy.plant, stock: 40 }
+    expect bea.send(Server.listings.add(supply)) fails e and e.message == "That's only for growers."
+    for other in [gus, bea] {
+      emptied = Edit.of(supply, Supply { ..supply, stock: 0 })
+      expect other.send(Server.listings.update(pansy.id, emptied)) fails _
+      expect other.send(Server.listings.remove(Seen.of(pansy))) fails _
+    }
+
+    expect gil.send(Server.listings.mine()).listings == [pansy]
+  })
+}
+
+test "a tray may be as tall as the cart, but no taller" with scenarios {
+  play(() => {
+    gil = new_grower("Gil")
+    maple = list(gil, "Maple", 60, 80, 5)
+    too_tall = "That's taller than your 60-inch cart."
+    expect list(gil, "Oak", 61, 80, 5) fails e and e.message == too_tall
+    expect change_listing(gil, maple, it => it.plant.height = 61) fails e and e.message == too_tall
+  })
+}
+
+test "a cart can't be made lower than a tray that's listed" with scenarios {
+  play(() => {
+    gil = new_grower("Gil")
+    _ = list(gil, "Maple", 50, 80, 5)
+    lowered = each(49, 50)
+    change =
+      Edit.of(a_grower("Gil"), a_grower("Gil", cart: CartTerms { ..usual_cart, height: lowered }))
+    if lowered == 50 {
+      _ = gil.send(Server.businesses.update(change))
+    } else {
+      expect gil.send(Server.businesses.update(change)) fails e
+        and e.message == "Maple is 50 inches tall. Change or remove that listing first."
+    }
+  })
+}
+
+test "a listing isn't removed from a screen that's out of date" with scenarios {
+  play(() => {
+    gil = new_grower("Gil")
+    pansy = listed(gil, list(gil, "Pansy", 6, 12, 0))
+    change_listing(gil, pansy.id, it => it.stock = 80)
+    expect gil.send(Server.listings.remove(Seen.of(pansy))) fails e
+      and e.code == "changed_elsewhere"
+    gil.send(Server.listings.remove(Seen.of(listed(gil, pansy.id))))
+    expect gil.send(Server.listings.mine()).listings.is_empty()
+  })
+}
+
+test "a grower has at most 500 listings" with scenarios {
+  set_time_limit(2m)
+  play(() => {
+    gil = new_grower("Gil")
+    for number in 1..=500 { _ = list(gil, "Plant {number}", 6, 12, 1) }
+    expect list(gil, "One more", 6, 12, 1) fails e and e.message.contains("500 listings")
+  })
+}
