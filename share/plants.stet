@@ -1,4 +1,5 @@
 // What a listing says about a tray of plants.
+import fields
 import ./units { Inches, Usd }
 
 pub table Category | label: Str {
@@ -44,3 +45,5 @@ pub data Supply { plant: Plant, stock: Stock }
 
 // A listing, as anyone on the board sees it.
 pub data Listed { key id: Text, plant: Plant, stock: Stock }
+
+pub Listed is fields.Fields

@@ -19,3 +19,8 @@
 .sign-in-again > .row { order: -1 }
 .sign-in-again::backdrop { background: var(--background) }
 fieldset[name=code] { display: contents }
+dialog.roomy { width: 36rem }
+
+.plant { display: flex; align-items: center; gap: .75rem; min-width: 0; overflow-wrap: anywhere }
+.plant strong { font-weight: 600 }
+.plant small { display: block; color: var(--muted-foreground); font-weight: 400 }

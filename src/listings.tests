@@ -1,3 +1,4 @@
+import test_tabs { BrowserTab, css }
 import server/scenarios { TestClient }
 import ../share/plants { Price, Stock }
 import ../share/units { Inches }
@@ -86,5 +87,54 @@ test "a grower has at most 500 listings" with scenarios {
     gil = new_grower("Gil")
     for number in 1..=500 { _ = list(gil, "Plant {number}", 6, 12, 1) }
     expect list(gil, "One more", 6, 12, 1) fails e and e.message.contains("500 listings")
+  })
+}
+
+// ## Through the page
+
+// The cells of one of a table's columns, which count from 1.
+pub fn column(tab: BrowserTab, number: Int) -> List<Text> {
+  tab.texts(css("tbody tr > :nth-child({number})"))
+}
+
+test "a grower lists a plant, is told of a mistake, edits it and removes it"
+    with scenarios, test_tabs {
+  play(() => {
+    gil = new_grower("Gil")
+    _ = list(gil, "Zinnia", 9, 14.25, 0)
+    tab = gil.open_tab("/")
+    tab.click("Stock")
+    expect tab.has_text(css("hgroup"), "60 in tall · 4 trays a shelf · $45.00 a cart")
+    tab.click("List a plant")
+    tab.type("Plant name", "Basil")
+    tab.type("Kind of plant", "herb")
+    tab.type("Tray height", "61")
+    tab.type("Price per tray", "12.50")
+    tab.type("Quantity", "1200")
+    tab.click("Add to the board")
+    expect tab.texts(css(".field-error")) == ["That's taller than your 60-inch cart."]
+    tab.type("Tray height", "7")
+    tab.click("Add to the board")
+    expect column(tab, 1) == ["Basil", "Zinnia"] and column(tab, 2) == ["Herbs", "Annuals"]
+    expect column(tab, 3) == ["7 in", "9 in"] and column(tab, 4) == ["$12.50", "$14.25"]
+    expect column(tab, 5) == ["1,200", "Sold out"]
+
+    tab.click("Edit Zinnia")
+    tab.type("Quantity", "30")
+    tab.click("Save")
+    expect column(tab, 5) == ["1,200", "30"]
+
+    tab.click("Remove Basil")
+    tab.click("Remove")
+    expect column(tab, 1) == ["Zinnia"]
+  })
+}
+
+test "a buyer is offered no stock screen, and is refused one" with scenarios, test_tabs {
+  play(() => {
+    tab = new_buyer("Bea").open_tab("/")
+    expect not tab.is_visible("Stock")
+    tab.visit("/stock")
+    expect tab.is_visible("That's only for growers.")
   })
 }

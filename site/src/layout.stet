@@ -37,6 +37,12 @@ pub view Shell(children: view()) in Layout {
     <header>
       <a class="brand" href="/"><Icon name={icons.sprout}/>"Fill the Cart"</a>
       <nav>
+        if @business?.is_grower() == true {
+          <a href="/stock" aria-current={if @section == "stock" { "page" }}>
+            <Icon name={icons.flower_2}/>
+            "Stock"
+          </a>
+        }
         <a href="/business" aria-current={if @section == "business" { "page" }}>
           <Icon name={icons.store}/>
           "Business"
