@@ -1,0 +1,82 @@
+// The trays that a buyer wants from one grower, and what they cost once they're delivered.
+import ./plants { Listed, Plant }
+import ./profile { CartTerms }
+import ./stacking { Cart, Tray }
+import ./units { Usd }
+
+// This is about a truckload. It keeps an order quick to stack and to draw.
+pub const max_trays = 1_000
+
+pub type TrayCount = Int where 0 <= it <= max_trays, "Enter from 0 to 1,000 trays."
+
+// How many trays a buyer has picked, by the listing's id.
+pub type Picks = Map<Text, TrayCount>
+
+pub data Line { listing_id: Text, plant: Plant, trays: TrayCount } where trays > 0
+
+pub data Order { cart: CartTerms, lines: List<Line> }
+  where lines.all(line => line.plant.height <= cart.height)
+
+// The tallest plant comes first. A pick whose listing has been removed is left out.
+pub fn order_of(cart: CartTerms, listings: [Listed], picks: Picks) -> Order {
+  var lines = List<Line>()
+  for listed in listings {
+    trays = picks.get(listed.id) else 0
+    if trays > 0 {
+      lines.push(Line { listing_id: listed.id, plant: listed.plant, trays })
+    }
+  }
+
+  lines.sort_by(line => -line.plant.height)
+  Order { cart, lines }
+}
+
+pub fn Order.trays_of(self, listing_id: Str) -> Int {
+  @lines.sum(line => if line.listing_id == listing_id { Int(line.trays) } else { 0 })
+}
+
+pub fn Order.trays(self) -> List<Tray> {
+  var trays = List<Tray>()
+  for index, line in @lines {
+    trays.grow_by(line.trays, Tray { line: index, height: line.plant.height })
+  }
+
+  trays
+}
+
+pub fn Order.carts(self) -> List<Cart> { stacking.stack(@trays(), @cart) }
+
+pub data Bill { trays: Int, carts: Int, plants: Usd, delivery: Usd }
+
+pub fn Order.bill(self) -> Bill {
+  carts = @carts().size
+  Bill {
+    trays: @lines.sum(line => Int(line.trays)),
+    carts,
+    plants: @lines.sum(line => line.cost()),
+    delivery: @cart.charge * carts,
+  }
+}
+
+pub fn Line.cost(self) -> Usd { @plant.price * @trays }
+
+pub fn Bill.total(self) -> Usd { @plants + @delivery }
+
+// The average cost of a tray, with its delivery.
+pub fn Bill.per_tray(self) -> Usd { share(@total(), @trays) }
+
+// Every tray bears the same part of the delivery charge, whatever its height.
+pub fn Bill.delivery_per_tray(self) -> Usd { share(@delivery, @trays) }
+
+pub fn Bill.delivered_price(self, plant: Plant) -> Usd { plant.price + @delivery_per_tray() }
+
+// The bill for a cart that's full of just this plant, which lets a buyer compare growers.
+pub fn full_cart_bill(plant: Plant, cart: CartTerms) -> Bill {
+  trays = cart.height / plant.height * cart.trays_per_shelf
+  Bill { trays, carts: 1, plants: plant.price * trays, delivery: cart.charge }
+}
+
+// This is to the nearest cent. With no trays there's nothing to pay.
+fn share(amount: Usd, trays: Int) -> Usd {
+  if trays < 1 { 0 } else { amount.div(trays, :half_up) }
+}
