@@ -24,3 +24,11 @@ dialog.roomy { width: 36rem }
 .plant { display: flex; align-items: center; gap: .75rem; min-width: 0; overflow-wrap: anywhere }
 .plant strong { font-weight: 600 }
 .plant small { display: block; color: var(--muted-foreground); font-weight: 400 }
+
+/* The drawings of plants. Their lengths are in inches. */
+:root { --sky: light-dark(#f1f5e8, #232a1f) }
+.thumbnail { flex: none; width: 2.5rem; height: 2.5rem; border-radius: .5rem; background: var(--sky) }
+.stems { fill: none; stroke: light-dark(#4b7d38, #6aa652); stroke-width: .32; stroke-linecap: round }
+.leaves { fill: light-dark(#5a9a45, #4f8f3e) }
+.blooms { stroke: #0003; stroke-width: .08 }
+.pots { fill: light-dark(#b9693f, #a85f39) }
