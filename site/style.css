@@ -32,3 +32,14 @@ dialog.roomy { width: 36rem }
 .leaves { fill: light-dark(#5a9a45, #4f8f3e) }
 .blooms { stroke: #0003; stroke-width: .08 }
 .pots { fill: light-dark(#b9693f, #a85f39) }
+
+/* The board */
+.welcome-note { background: var(--sky) }
+.growers { display: grid; grid-template-columns: repeat(auto-fill, minmax(min(20rem, 100%), 1fr)); gap: 1rem; padding: 0; list-style: none }
+.growers > li { margin: 0 }
+.grower { position: relative; display: block; height: 100%; padding: 0; overflow: hidden; color: inherit; text-decoration: none }
+.grower:hover { border-color: var(--primary) }
+.grower > svg { display: block; width: 100%; height: 6.5rem; background: var(--sky); border-bottom: 4px solid light-dark(#cdb590, #66553d) }
+.grower > div { display: grid; gap: .25rem; padding: .875rem 1rem 1rem; overflow-wrap: anywhere }
+.grower p { display: flex; align-items: center; gap: .4rem; color: var(--muted-foreground); font-size: .875rem }
+.grower p svg { flex: none }

@@ -3,7 +3,7 @@
 import calls
 import server/backend { User }
 import ../share/plants { Listed }
-import ../share/profile { CartTerms }
+import ../share/profile { CartTerms, Profile }
 import ./state { Business, Listing, State }
 
 // ## Businesses
@@ -15,6 +15,18 @@ pub fn own_business(db: State, user: User) -> Business {
 // This refuses anyone who isn't a grower.
 pub fn own_cart(db: State, user: User) -> CartTerms {
   db.cart_of(user.id) else fail calls.forbidden("That's only for growers.")
+}
+
+pub data Grower { id: Text, profile: Profile, cart: CartTerms }
+
+// A grower's details are for everyone who is signed in. A buyer's aren't.
+pub fn growers(db: State) -> List<Grower> {
+  db.businesses.all().keys().filter_map(id => find_grower(db, id))
+}
+
+fn find_grower(db: State, id: Str) -> Grower? {
+  business = try db.businesses.get(id)
+  Grower { id, profile: business.profile, cart: try business.profile.cart() }
 }
 
 // ## Listings

@@ -37,6 +37,10 @@ pub view Shell(children: view()) in Layout {
     <header>
       <a class="brand" href="/"><Icon name={icons.sprout}/>"Fill the Cart"</a>
       <nav>
+        <a href="/" aria-current={if @section is "" | "growers" { "page" }}>
+          <Icon name={icons.layout_grid}/>
+          "Board"
+        </a>
         if @business?.is_grower() == true {
           <a href="/stock" aria-current={if @section == "stock" { "page" }}>
             <Icon name={icons.flower_2}/>

@@ -1,0 +1,62 @@
+import test_tabs { css }
+import server/scenarios { anonymous }
+import ./account { joined }
+import ./businesses { new_buyer, new_grower }
+import ./listings { change_listing, column, list }
+import ./main { play }
+
+// Gus's pansies are listed for less than Gil's, but cost more once they're delivered.
+fn stock_the_board() {
+  gil = new_grower("Gil")
+  _ = (list(gil, "Pansy", 7, 12, 40), list(gil, "Aster", 9, 20, 0))
+  change_listing(gil, list(gil, "Rose", 25, 40, 9), it => it.plant.category = :shrub)
+  gus = new_grower("Gus", cart: CartTerms { height: 50, trays_per_shelf: 2, charge: 70 })
+  _ = list(gus, "Pansy mix", 7, 11, 15)
+  _ = list(new_grower("Sol"), "Sage", 9, 20, 0)
+}
+
+test "the board shows who has what, and its cost on a full cart" with scenarios, test_tabs {
+  play(() => {
+    stock_the_board()
+    tab = new_buyer("Bea").open_tab("/")
+    expect tab.texts(css(".grower h2")) == ["Gil Nursery", "Gus Nursery"]
+    expect tab.texts(css(".grower p")) == [
+      "Gilton · 2 plants",
+      "60 in tall · 4 trays a shelf · $45.00 a cart",
+      "Guston · 1 plant",
+      "50 in tall · 2 trays a shelf · $70.00 a cart",
+    ]
+    expect column(tab, 1) == ["Pansy", "Pansy mix", "Rose"]
+    expect column(tab, 2) == ["Gil Nursery", "Gus Nursery", "Gil Nursery"]
+    expect column(tab, 4) == ["7 in", "7 in", "25 in"]
+    expect column(tab, 5) == ["40", "15", "9"] and column(tab, 6) == ["32", "14", "8"]
+    expect column(tab, 7) == ["$12.00", "$11.00", "$40.00"]
+    expect column(tab, 8) == ["$13.41", "$16.00", "$45.63"]
+  })
+}
+
+test "a buyer searches, filters and sorts the board" with scenarios, test_tabs {
+  play(() => {
+    stock_the_board()
+    tab = new_buyer("Bea").open_tab("/")
+    tab.click("Price")
+    expect column(tab, 1) == ["Pansy mix", "Pansy", "Rose"]
+    tab.visit("/?sort=-delivered")
+    expect column(tab, 1) == ["Rose", "Pansy mix", "Pansy"]
+    tab.visit("/?search=gil+PANSY")
+    expect column(tab, 1) == ["Pansy"]
+    tab.visit("/?filter=plant.category:shrub")
+    expect column(tab, 1) == ["Rose"]
+  })
+}
+
+test "a newcomer is asked to set up, and a visitor sees nothing" with scenarios, test_tabs {
+  play(() => {
+    tab = joined("ann").open_tab("/")
+    expect tab.is_visible("No grower has listed any plants yet.")
+    tab.click("Set up your business")
+    expect tab.address() == "/business"
+    expect anonymous().send(Server.board.growers()) fails e and e.kind is :signed_out
+    expect anonymous().send(Server.board.plants(Query {})) fails e and e.kind is :signed_out
+  })
+}
