@@ -2,6 +2,8 @@
 // test the user themselves.
 import calls
 import server/backend { User }
+import server/private_rows
+import ../share/orders { Picks }
 import ../share/plants { Listed }
 import ../share/profile { CartTerms, Profile }
 import ./state { Business, Listing, State }
@@ -15,6 +17,12 @@ pub fn own_business(db: State, user: User) -> Business {
 // This refuses anyone who isn't a grower.
 pub fn own_cart(db: State, user: User) -> CartTerms {
   db.cart_of(user.id) else fail calls.forbidden("That's only for growers.")
+}
+
+pub fn is_buyer(db: State, user: User) -> Bool { db.is_buyer(user.id) }
+
+pub fn check_is_buyer(db: State, user: User) {
+  if not is_buyer(db, user) { fail calls.forbidden("That's only for garden centers.") }
 }
 
 pub data Grower { id: Text, profile: Profile, cart: CartTerms }
@@ -36,6 +44,22 @@ pub fn listings_of(db: State, grower_id: Str) -> List<Listed> {
   db.listings.all().under(grower_id).map(row => row.value().shown(row.key().1))
 }
 
+pub fn listing(db: State, grower_id: Str, id: Str) -> Listing {
+  db.listings.get((grower_id, id)) else fail calls.not_found("That's no longer on the board.")
+}
+
 pub fn own_listing(db: State, user: User, id: Str) -> Listing {
   db.listings.get((user.id, id)) else fail calls.not_found("You have no such listing.")
+}
+
+// ## Picks
+
+// The user's picks from one grower, without those whose listings have been removed.
+pub fn own_picks(db: State, user: User, grower_id: Str) -> Picks {
+  claim before private_rows.read_as(owner) { owner == user.id }
+
+  stored = db.picks.get((user.id, grower_id)) else return Map()
+  var picks: Picks = stored.read(private_rows.read_as(user.id)) else return Map()
+  picks.retain((listing_id, _) => db.listings.has((grower_id, listing_id)))
+  picks
 }

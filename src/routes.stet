@@ -7,6 +7,7 @@ import ./board
 import ./businesses
 import ./listings
 import ./people
+import ./picks
 import ./reset
 import ./state { database }
 
@@ -24,6 +25,7 @@ pub fn add(edit router: backend.Router) {
   businesses.add_routes(edit router)
   listings.add_routes(edit router)
   people.add_routes(edit router)
+  picks.add_routes(edit router)
   reset.add_routes(edit router)
   backend.add_sign_out(edit router, database)
   router.background(() => account_mail.send_codes(database))

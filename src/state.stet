@@ -1,8 +1,10 @@
 // What the server saves, and the rules that it follows. Rows are held in memory, and each change is
 // synced to a log on disk before the reply is sent.
 import server/members
+import server/private_rows { Private }
 import server/saved_state
 import server/store
+import ../share/orders { Picks }
 import ../share/plants { Listed, Plant, Stock }
 import ../share/profile { CartTerms, Profile }
 import ./roles { Role }
@@ -18,6 +20,11 @@ pub data Listing { plant: Plant, stock: Stock }
 
 pub fn Listing.shown(self, id: Str) -> Listed { Listed { id, plant: @plant, stock: @stock } }
 
+pub fn Listing.describe_stock(self) -> Text {
+  if @stock == 0 { return "{@plant.name} is sold out." }
+  "{@plant.name} has only {@stock.with_noun("tray", "trays")} left."
+}
+
 pub type State {
   // By user id. Show these to others, and not email addresses.
   pub names: store.Table<Text, UserName> = store.Table(),
@@ -25,12 +32,19 @@ pub type State {
 
   // By the grower's id, and then its own.
   pub listings: store.Table<(Text, Text), Listing> = store.Table(),
+
+  // By the buyer's id, and then the grower's.
+  pub picks: store.Table<(Text, Text), Private<Picks>> = store.Table(),
 }
 
 pub State is store.Tables
 
 // This is none for anyone but a grower.
 pub fn State.cart_of(self, user_id: Str) -> CartTerms? { @businesses.get(user_id)?.profile.cart() }
+
+pub fn State.is_buyer(self, user_id: Str) -> Bool {
+  @businesses.get(user_id) is some(business) and business.profile.trade is :buyer
+}
 
 pub const database = saved_state.Database<State>.new()
 
@@ -54,7 +68,7 @@ pub State is saved_state.Stored {
   // nothing is saved.
   fn rules(before: State, after: State, edit tx: saved_state.Tx) {
     // A new table won't compile until it's listed here. Give it a rule, or write `name: _`.
-    State { names, businesses, listings } = after
+    State { names, businesses, listings, picks } = after
 
     only_own_name = names.all_changes(before.names, (member_id, _, _) => member_id == tx.user_id)
     tx.guard_rule(
@@ -89,5 +103,12 @@ pub State is saved_state.Stored {
 
     kept_trays_fit = tx.keeps_rule("every listed tray fits on its grower's cart", trays_fit)
     proved require kept_trays_fit
+
+    own_picks = picks.all_changes(before.picks, (key, _, now) => {
+      key.0 == tx.user_id and (now is none or now?.owner == tx.user_id)
+    })
+
+    kept_own_picks = tx.keeps_rule("only their buyer changes picks", own_picks)
+    proved require kept_own_picks
   }
 }

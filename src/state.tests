@@ -75,3 +75,9 @@ test "every listed tray fits on its grower's cart" {
   expect broken_rule("gil", db => set_gils_cart(edit db, CartTerms { ..usual_cart, height: 29 }))
     == rule
 }
+
+test "only their buyer changes picks" {
+  (rule, beas) = ("only their buyer changes picks", Private("bea", Picks()))
+  expect broken_rule("bea", db => db.picks.put(("bea", "gil"), beas)) is none
+  expect broken_rule("bo", db => db.picks.put((each("bea", "bo"), "gil"), beas)) == rule
+}
