@@ -41,5 +41,32 @@ dialog.roomy { width: 36rem }
 .grower:hover { border-color: var(--primary) }
 .grower > svg { display: block; width: 100%; height: 6.5rem; background: var(--sky); border-bottom: 4px solid light-dark(#cdb590, #66553d) }
 .grower > div { display: grid; gap: .25rem; padding: .875rem 1rem 1rem; overflow-wrap: anywhere }
+.grower > .badge { position: absolute; top: .625rem; right: .625rem }
 .grower p { display: flex; align-items: center; gap: .4rem; color: var(--muted-foreground); font-size: .875rem }
 .grower p svg { flex: none }
+
+/* A table with the carts beside it */
+main.roomy { max-width: 88rem }
+.workbench { display: grid; grid-template-columns: minmax(0, 1fr) 26rem; gap: 1.5rem; align-items: start }
+.facts { display: flex; flex-wrap: wrap; gap: .25rem 1.25rem }
+.facts > span { display: inline-flex; align-items: center; gap: .35rem }
+.figure small { display: block; color: var(--primary-text); font-size: .75rem; white-space: nowrap }
+.stepper { display: inline-flex; align-items: center; gap: .25rem }
+.stepper input { width: 3.25rem; min-height: 0; padding: .25rem; text-align: center; color: var(--muted-foreground) }
+.stepper.picked input { border-color: var(--primary); background: var(--sky); color: inherit; font-weight: 600 }
+
+.cart-panel { display: grid; gap: .875rem; padding: 1rem }
+.cart-panel > header { display: flex; align-items: center; justify-content: space-between; min-height: 2rem }
+
+.bill { display: grid; grid-template-columns: 1fr; gap: .25rem; margin: 0; font-variant-numeric: tabular-nums }
+.bill > div { display: flex; align-items: center; justify-content: space-between; gap: 1rem }
+.bill dd { margin: 0 }
+.bill .total, .bill .total dt { color: inherit; font-weight: 600 }
+.bill .per-tray { margin-top: .25rem; padding: .5rem .75rem; border-radius: var(--radius); background: var(--sky) }
+.bill .per-tray dt { color: inherit; font-weight: 600 }
+.bill .per-tray small { display: block; color: var(--muted-foreground); font-weight: 400 }
+.bill .per-tray dd { color: var(--primary-text); font: 700 1.6rem var(--font-heading) }
+
+@media (width < 64rem) {
+  .workbench { grid-template-columns: minmax(0, 1fr) }
+}

@@ -32,6 +32,10 @@ pub fn growers(db: State) -> List<Grower> {
   db.businesses.all().keys().filter_map(id => find_grower(db, id))
 }
 
+pub fn grower(db: State, id: Str) -> Grower {
+  find_grower(db, id) else fail calls.not_found("That grower isn't on the board.")
+}
+
 fn find_grower(db: State, id: Str) -> Grower? {
   business = try db.businesses.get(id)
   Grower { id, profile: business.profile, cart: try business.profile.cart() }

@@ -6,7 +6,7 @@ import extra/text_order
 import server/backend { User }
 import ../share/orders { full_cart_bill }
 import ../share/plants { Listed, Plant }
-import ../share/profile { CartTerms }
+import ../share/profile { CartTerms, Profile }
 import ../share/units { Usd }
 import ./access
 import ./access { Grower }
@@ -35,6 +35,8 @@ pub data BoardRow {
 
 pub BoardRow is fields.Fields
 
+pub data Shop { profile: Profile, cart: CartTerms, listings: List<Listed>, may_buy: Bool }
+
 const showcase_size = 6
 
 // A grower is on the board while they have something to sell.
@@ -62,6 +64,16 @@ export query plants(_user: User, db: State, query: Query) -> ServerPage<BoardRow
   sort_rows(edit rows, order.field)
   if order.is_descending { rows.reverse() }
   query.page_of(rows)
+}
+
+export query shop(user: User, db: State, grower_id: Text) -> Shop {
+  grower = access.grower(db, grower_id)
+  Shop {
+    profile: grower.profile,
+    cart: grower.cart,
+    listings: access.listings_of(db, grower_id),
+    may_buy: access.is_buyer(db, user),
+  }
 }
 
 fn in_stock(db: State, grower: Grower) -> List<Listed> {

@@ -1,7 +1,8 @@
+import test_tabs { BrowserTab, becomes_true, css, wait }
 import server/scenarios { TestClient }
 import ./account { joined }
 import ./businesses { new_buyer, new_grower }
-import ./listings { change_listing, list, listed }
+import ./listings { change_listing, column, list, listed }
 import ./main { play }
 import ./board
 
@@ -76,5 +77,80 @@ test "picks come to at most 1,000 trays, not counting a listing that's gone" wit
     nursery.gil.send(Server.listings.remove(calls.Seen.of(listed(nursery.gil, plugs))))
     nursery.pick(bea, nursery.rose, 2)
     expect bea.send(Server.picks.totals()).get(nursery.id) == 2
+  })
+}
+
+// ## Through the page
+
+pub fn type_trays(tab: BrowserTab, name: Str, trays: Int) {
+  tab.type("Trays of {name}", "{trays}")
+  tab.press("enter")
+}
+
+// The cost of the plants, the delivery, the total, and the delivered cost per tray.
+pub fn bill_shown(tab: BrowserTab) -> List<Text> { tab.texts(css(".bill dd")) }
+
+test "a buyer picks trays, sees what they cost, and finds them again later"
+    with scenarios, test_tabs {
+  play(() => {
+    (_, bea) = (open_nursery(), new_buyer("Bea"))
+    tab = bea.open_tab("/")
+    tab.click(css(".grower"))
+    type_trays(tab, "Rose", 9)
+    for _ in 0..3 { tab.click("One more Pansy") }
+    tab.click("One less Pansy")
+    expect bill_shown(tab) == ["$385.00", "$90.00", "$475.00", "$43.18"]
+    expect tab.texts(css(".bill dt"))[..2] == ["11 trays of plants", "Delivery, 2 carts at $45.00"]
+    expect tab.is_visible("$8.18 of it is delivery") and tab.is_disabled("One more Rose")
+    expect tab.texts(css(".figure small")) == ["$20.68 delivered", "$48.18 delivered"]
+
+    phone = bea.open_tab("/", browser: "phone")
+    expect phone.is_visible("11 trays picked")
+    tab.click("Start over")
+    tab.click("Empty them")
+    expect bill_shown(tab).is_empty() and tab.value("Trays of Rose") == "0"
+  })
+}
+
+test "a plant on the board leads to its grower, with that plant found" with scenarios, test_tabs {
+  play(() => {
+    (_, tab) = (open_nursery(), new_buyer("Bea").open_tab("/"))
+    tab.click(css(".row-link", text: "Sage"))
+    expect tab.texts(css("h1")) == ["Gil Nursery"] and column(tab, 1) == ["Sage"]
+  })
+}
+
+test "a buyer is told when there are fewer than they want" with scenarios, test_tabs {
+  play(() => {
+    nursery = open_nursery()
+    tab = new_buyer("Bea").open_tab("/growers/{nursery.id}")
+    type_trays(tab, "Rose", 50)
+    expect tab.is_visible("You can have up to 9 trays of Rose.")
+      and tab.value("Trays of Rose") == "9"
+    change_listing(nursery.gil, nursery.rose, it => it.stock = 4)
+    expect becomes_true(5s, () => column(tab, 3) == ["40", "Only 4", "20"])
+    wait(1s)
+    tab.click("One less Rose")
+    expect tab.value("Trays of Rose") == "4"
+  })
+}
+
+test "a pick shows at once, and goes back if it can't be saved" with scenarios, test_tabs {
+  play(() => {
+    nursery = open_nursery()
+    tab = new_buyer("Bea").open_tab("/growers/{nursery.id}")
+    tab.set_network(:offline)
+    for _ in 0..2 { tab.click("One more Sage") }
+    expect bill_shown(tab) == ["$36.00", "$45.00", "$81.00", "$40.50"]
+    wait(2m)
+    expect tab.value("Trays of Sage") == "0" and bill_shown(tab).is_empty()
+  })
+}
+
+test "a grower can look at another's plants, but isn't offered any" with scenarios, test_tabs {
+  play(() => {
+    nursery = open_nursery()
+    tab = new_grower("Gus").open_tab("/growers/{nursery.id}")
+    expect column(tab, 1) == ["Pansy", "Rose", "Sage"] and not tab.is_visible("One more Rose")
   })
 }

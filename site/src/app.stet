@@ -8,6 +8,7 @@ import ./board_screen
 import ./business_screen
 import ./people_screen
 import ./reset_screens
+import ./shop_screen
 import ./sign_in { SignInForm }
 import ./stock_screen
 

@@ -3,7 +3,8 @@ import icons { Icon }
 import extra/data_table { DataTable, Query }
 import ../../src/board { GrowerCard }
 import ../../src/businesses
-import ./format { cart_terms, dollars, inches }
+import ../../src/picks
+import ./format { cart_terms, dollars, inches, trays }
 import ./layout { Shell }
 import ./plant_label { PlantLabel, TrayArt, category_options }
 
@@ -16,6 +17,7 @@ view BoardScreen(
 ) at "/" in Shell {
   live mine = await Server.businesses.mine()
   live growers = await Server.board.growers()
+  live picked = await Server.picks.totals()
   live found = await Server.board.plants(Query {
     search: @search,
     filter: @filter,
@@ -64,7 +66,9 @@ view BoardScreen(
       <p class="empty">"No grower has listed any plants yet."</p>
     } else {
       <ul class="growers">
-        for grower in @growers { <GrowerTile grower={grower}/> }
+        for grower in @growers {
+          <GrowerTile grower={grower} picked={@picked.get(grower.id) else 0}/>
+        }
       </ul>
       <hgroup>
         <h2>"Every plant"</h2>
@@ -111,7 +115,7 @@ fn columns() -> List<data_table.Column> {
   ]
 }
 
-view GrowerTile(grower: GrowerCard) {
+view GrowerTile(grower: GrowerCard, picked: Int) {
   <li>
     <a class="card grower" href="/growers/{grower.id}" aria-label={grower.name}>
       <svg viewBox="-2 -19 70 19" preserveAspectRatio="xMidYMax meet" aria-hidden="true">
@@ -121,6 +125,7 @@ view GrowerTile(grower: GrowerCard) {
           </g>
         }
       </svg>
+      if picked > 0 { <span class="badge primary">"{trays(picked)} picked"</span> }
       <div>
         <h2>{grower.name}</h2>
         <p>

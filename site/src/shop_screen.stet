@@ -1,0 +1,80 @@
+// One grower's plants, where a buyer picks trays and watches the carts fill.
+import icons { Icon }
+import widgets/dialog
+import ../../share/orders { Order, Picks, order_of }
+import ../../src/board { Shop }
+import ../../src/picks
+import ./bill_summary { BillSummary }
+import ./format { cart_terms }
+import ./layout { Shell }
+import ./shop_table { ShopTable }
+
+// `find` is what the table is first searched for, as when the buyer chose a plant on the board.
+view ShopScreen(id: Text, find: Text = "") at "/growers/{id}" in Shell {
+  live shop = await Server.board.shop(id)
+  live saved = await Server.picks.from_grower(id)
+  live order = order_of(@shop.cart, @shop.listings, @picked)
+
+  // A pick shows at once, and goes back if the server refuses it.
+  live picked = {
+    var latest: Picks = copy @saved
+    for call in Server.picks.set.pending { latest[call.args.listing_id] = call.args.trays }
+    latest
+  }
+
+  <title>{@shop.profile.name}</title>
+  <main class="flow roomy">
+    <ShopHeader shop={@shop}/>
+    <div class="workbench">
+      <ShopTable grower_id={id} shop={@shop} order={@order} find={find}/>
+      <CartPanel grower_id={id} shop={@shop} order={@order}/>
+    </div>
+  </main>
+}
+
+view ShopHeader(shop: Shop) {
+  <hgroup>
+    <h1>{shop.profile.name}</h1>
+    <p class="facts">
+      <span><Icon name={icons.map_pin}/>{shop.profile.place}</span>
+      <span><Icon name={icons.truck}/>{cart_terms(shop.cart)}</span>
+      if not shop.profile.phone.is_blank() {
+        <span><Icon name={icons.phone}/>{shop.profile.phone}</span>
+      }
+    </p>
+    if not shop.profile.note.is_blank() { <p>{shop.profile.note}</p> }
+  </hgroup>
+}
+
+view CartPanel(grower_id: Str, shop: Shop, order: Order) {
+  <aside id="carts" class="card cart-panel" aria-label="Your carts">
+    <header>
+      <h2>
+        if shop.may_buy { "Your carts" } else { "The cart" }
+      </h2>
+      if not order.lines.is_empty() {
+        <button
+          class="ghost small"
+          on.click={
+            if await dialog.confirm(
+              "Take every tray off?",
+              accept: "Empty them",
+              is_destructive: true,
+            ) {
+              await Server.picks.clear(grower_id)
+            }
+          }
+        >
+          "Start over"
+        </button>
+      }
+    </header>
+    if not shop.may_buy {
+      <p class="muted">"Once an account is set up as a garden center, it can pick trays here."</p>
+    } else if order.lines.is_empty() {
+      <p class="muted">"Pick some trays, and they'll be stacked here, tallest first."</p>
+    } else {
+      <BillSummary bill={order.bill()} cart={order.cart}/>
+    }
+  </aside>
+}

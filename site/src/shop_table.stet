@@ -1,0 +1,121 @@
+// The table of a grower's plants, with a control for picking each.
+import icons { Icon }
+import extra/data_table { Column, DataTable, Query }
+import widgets/toasts
+import ../../share/orders { Bill, Order, max_trays }
+import ../../share/plants { Listed }
+import ../../src/board { Shop }
+import ../../src/picks
+import ./format
+import ./format { dollars, inches }
+import ./plant_label { PlantLabel, category_options }
+
+pub view ShopTable(grower_id: Str, shop: Shop, order: Order, find: Str) {
+  var query = Query { search: find, page_size: 50 }
+  live bill = order.bill()
+
+  // A plant that has sold out stays while it's picked, so that it can be taken off.
+  live rows = shop.listings.filter(listed => listed.stock > 0 or order.trays_of(listed.id) > 0)
+  live table = data_table.table(
+    @rows,
+    it => it.id,
+    columns(shop.may_buy),
+    @query,
+    default_sort: "plant.name",
+    on.query: @query = value,
+  )
+
+  <div>
+    <DataTable
+      table={@table}
+      label="Plants"
+      class="in-pane"
+      empty="They have nothing for sale just now."
+    >
+      view cell(listed, field) {
+        picked = order.trays_of(listed.id)
+        match field {
+          "plant.name" => <PlantLabel plant={listed.plant}/>
+          "plant.height" => "{inches(listed.plant.height)}"
+          "plant.price" => <PriceCell listed={listed} picked={picked} bill={@bill}/>
+          "stock" => <StockCell stock={listed.stock} picked={picked}/>
+          "trays" => <Stepper grower_id={grower_id} listed={listed} picked={picked}/>
+          else => "{listed.plant.category.label}"
+        }
+      }
+    </DataTable>
+  </div>
+}
+
+fn columns(may_buy: Bool) -> List<Column> {
+  var all: List<Column> = [
+    data_table.column("plant.name", "Plant", cell_class: "wrap", also_shows: ["plant.contents"]),
+    data_table.column("plant.category", "Kind", options: category_options(), hidden: may_buy),
+    data_table.column("plant.height", "Height"),
+    data_table.column("stock", "Left"),
+    data_table.column("plant.price", "Price", width: 130),
+  ]
+
+  if may_buy {
+    all.push(data_table.column("trays", "Trays", width: 150, has_data: false))
+  }
+
+  all
+}
+
+view PriceCell(listed: Listed, picked: Int, bill: Bill) {
+  <span class="figure">
+    {dollars(listed.plant.price)}
+    if picked > 0 {
+      <small>"{dollars(bill.delivered_price(listed.plant))} delivered"</small>
+    }
+  </span>
+}
+
+view StockCell(stock: Int, picked: Int) {
+  if picked <= stock {
+    "{stock.with_commas()}"
+  } else {
+    <span class="badge danger">
+      if stock == 0 { "Sold out" } else { "Only {stock}" }
+    </span>
+  }
+}
+
+view Stepper(grower_id: Str, listed: Listed, picked: Int) {
+  live name = listed.plant.name
+  live most = min(listed.stock, max_trays)
+
+  fn choose(wanted: Int) {
+    if wanted > @most and wanted > picked {
+      toasts.show("You can have up to {format.trays(@most)} of {@name}.", kind: :warning)
+    }
+
+    Server.picks.set(listed.id, grower_id, wanted.clamp(0, @most))
+  }
+
+  <span class="stepper" class.picked={picked > 0}>
+    <button
+      class="icon small"
+      aria-label="One less {@name}"
+      disabled={picked == 0}
+      on.click={choose(picked - 1)}
+    >
+      <Icon name={icons.minus}/>
+    </button>
+    <input
+      inputmode="numeric"
+      aria-label="Trays of {@name}"
+      value={picked}
+      on.change={choose(value)}
+    />
+    <button
+      class="icon small"
+      aria-label="One more {@name}"
+      disabled={picked >= @most}
+      on.click={choose(picked + 1)}
+    >
+      <Icon name={icons.plus}/>
+    </button>
+  </span>
+}
