@@ -70,3 +70,20 @@ main.roomy { max-width: 88rem }
 @media (width < 64rem) {
   .workbench { grid-template-columns: minmax(0, 1fr) }
 }
+
+/* The drawings of carts */
+.carts { display: grid; gap: .75rem .5rem; justify-items: center }
+.carts.several { grid-template-columns: repeat(auto-fill, minmax(9.5rem, 1fr)) }
+.carts.many { grid-template-columns: repeat(auto-fill, minmax(7rem, 1fr)) }
+.carts figure { width: 100%; margin: 0; break-inside: avoid }
+.carts svg { display: block; width: 100%; height: auto; max-height: 16rem }
+.carts figcaption { margin: 0; color: var(--muted-foreground); font-size: .75rem; text-align: center }
+.carts text { fill: var(--muted-foreground); dominant-baseline: central }
+.carts .headroom { text-anchor: middle }
+.carts .backdrop { fill: var(--sky) }
+.carts .frame, .carts .board, .carts .wheel { fill: none; stroke: light-dark(#7c8782, #8e9994); stroke-linejoin: round }
+.carts .board { stroke-width: .45 }
+.carts .wheel { stroke: light-dark(#3c423f, #b4bcb8) }
+.carts .gap { fill: none; stroke: var(--primary-text); stroke-width: .22; stroke-dasharray: .8 .7 }
+.carts .tray rect { fill: transparent }
+.carts .tray:hover rect { fill: light-dark(#dcebc4, #39472f) }

@@ -154,3 +154,33 @@ test "a grower can look at another's plants, but isn't offered any" with scenari
     expect column(tab, 1) == ["Pansy", "Rose", "Sage"] and not tab.is_visible("One more Rose")
   })
 }
+
+fn drawn(cart: Int, shelf: Int, part: Str) -> Text {
+  css(".carts figure:nth-child({cart}) .shelf:nth-of-type({shelf}) {part}")
+}
+
+test "the carts are drawn to scale, with each tray in its place" with scenarios, test_tabs {
+  play(() => {
+    (nursery, bea) = (open_nursery(), new_buyer("Bea"))
+    tab = bea.open_tab("/growers/{nursery.id}")
+    expect tab.texts(css(".carts .headroom")) == ["60 in free"]
+    for (name, trays) in [("Pansy", 4), ("Rose", 9), ("Sage", 2)] { type_trays(tab, name, trays) }
+
+    expect tab.texts(css("figcaption"))
+      == ["Cart 1 · 11 trays · 55 of 60 in", "Cart 2 · 4 trays · 25 of 60 in"]
+    expect tab.texts(css(".carts .measure")) == ["25 in", "25 in", "5 in", "25 in"]
+    expect tab.texts(css(".carts .headroom")) == ["5 in free", "35 in free"]
+    expect tab.count(css(".carts .tray")) == 15 and tab.count(css(".carts .gap")) == 1
+    mixed = [1, 2, 3, 4].map(
+      place => tab.attribute(drawn(2, 1, ".tray:nth-child({place})"), "data-tip") else ""
+    )
+    expect mixed == ["Rose, 25 in", "Sage, 12 in", "Sage, 12 in", "Pansy, 5 in"]
+
+    // The first cart's pansies stand 50 inches up, and reach to 55.
+    cart = tab.bounding_box(css(".carts figure:first-child .backdrop"))
+    pansy = tab.bounding_box(drawn(1, 3, ".tray:nth-child(3) rect"))
+    inch = cart.height / 60.0
+    expect ((pansy.y - cart.y) / inch).round() == 5.0 and (pansy.height / inch).round() == 5.0
+    expect ((pansy.x - cart.x) / cart.width * 4.0).round() == 2.0
+  })
+}

@@ -5,6 +5,7 @@ import ../../share/orders { Order, Picks, order_of }
 import ../../src/board { Shop }
 import ../../src/picks
 import ./bill_summary { BillSummary }
+import ./cart_drawing { CartDrawings }
 import ./format { cart_terms }
 import ./layout { Shell }
 import ./shop_table { ShopTable }
@@ -69,6 +70,7 @@ view CartPanel(grower_id: Str, shop: Shop, order: Order) {
         </button>
       }
     </header>
+    <CartDrawings order={order}/>
     if not shop.may_buy {
       <p class="muted">"Once an account is set up as a garden center, it can pick trays here."</p>
     } else if order.lines.is_empty() {
