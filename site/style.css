@@ -23,7 +23,8 @@ dialog.roomy { width: 36rem }
 
 .plant { display: flex; align-items: center; gap: .75rem; min-width: 0; overflow-wrap: anywhere }
 .plant strong { font-weight: 600 }
-.plant small { display: block; color: var(--muted-foreground); font-weight: 400 }
+.plant small:not(.narrow-only) { display: block }
+.plant small { color: var(--muted-foreground); font-weight: 400 }
 
 /* The drawings of plants. Their lengths are in inches. */
 :root { --sky: light-dark(#f1f5e8, #232a1f) }
@@ -35,18 +36,17 @@ dialog.roomy { width: 36rem }
 
 /* The board */
 .welcome-note { background: var(--sky) }
-.growers { display: grid; grid-template-columns: repeat(auto-fill, minmax(min(20rem, 100%), 1fr)); gap: 1rem; padding: 0; list-style: none }
+.growers { display: grid; grid-template-columns: repeat(auto-fill, minmax(min(20rem, 100%), 1fr)); gap: 1rem; margin-bottom: 2rem; padding: 0; list-style: none }
 .growers > li { margin: 0 }
 .grower { position: relative; display: block; height: 100%; padding: 0; overflow: hidden; color: inherit; text-decoration: none }
 .grower:hover { border-color: var(--primary) }
 .grower > svg { display: block; width: 100%; height: 6.5rem; background: var(--sky); border-bottom: 4px solid light-dark(#cdb590, #66553d) }
 .grower > div { display: grid; gap: .25rem; padding: .875rem 1rem 1rem; overflow-wrap: anywhere }
-.grower > .badge { position: absolute; top: .625rem; right: .625rem }
-.grower p { display: flex; align-items: center; gap: .4rem; color: var(--muted-foreground); font-size: .875rem }
+.grower > .badge { position: absolute; top: .625rem; right: .625rem; background: var(--primary); color: var(--primary-foreground) }
+.grower p { margin: 0; display: flex; align-items: center; gap: .4rem; color: var(--muted-foreground); font-size: .875rem }
 .grower p svg { flex: none }
 
 /* A table with the carts beside it */
-main.roomy { max-width: 88rem }
 .workbench { display: grid; grid-template-columns: minmax(0, 1fr) 26rem; gap: 1.5rem; align-items: start }
 .facts { display: flex; flex-wrap: wrap; gap: .25rem 1.25rem }
 .facts > span { display: inline-flex; align-items: center; gap: .35rem }
@@ -67,8 +67,25 @@ main.roomy { max-width: 88rem }
 .bill .per-tray small { display: block; color: var(--muted-foreground); font-weight: 400 }
 .bill .per-tray dd { color: var(--primary-text); font: 700 1.6rem var(--font-heading) }
 
-@media (width < 64rem) {
+.running-total {
+  position: sticky; bottom: .75rem; z-index: 3; display: flex; align-items: center; gap: .75rem; padding: .75rem 1rem;
+  border-radius: var(--radius); background: var(--primary); color: var(--primary-foreground); text-decoration: none;
+}
+.running-total span { flex: 1 }
+
+@media (width <= 40rem) {
+  .running-total { bottom: 4.5rem }
+}
+
+@media (width < 75rem) {
   .workbench { grid-template-columns: minmax(0, 1fr) }
+}
+
+@media screen and (width >= 75rem) {
+  .shell > header { padding-inline: max(2.5rem, (100% - 83rem) / 2) }
+  .shell > main:not(.narrow) { max-width: 88rem }
+  .workbench > aside { position: sticky; top: 4.25rem; max-height: calc(100dvh - 5rem); overflow-y: auto }
+  .running-total { display: none }
 }
 
 /* The drawings of carts */
@@ -87,3 +104,11 @@ main.roomy { max-width: 88rem }
 .carts .gap { fill: none; stroke: var(--primary-text); stroke-width: .22; stroke-dasharray: .8 .7 }
 .carts .tray rect { fill: transparent }
 .carts .tray:hover rect { fill: light-dark(#dcebc4, #39472f) }
+
+/* Free rides */
+.free-rides { display: grid; gap: .5rem; padding-top: .875rem; border-top: 1px solid var(--border) }
+.free-rides ul { display: grid; gap: .5rem; margin: 0; padding: 0; list-style: none }
+.free-rides li { margin: 0 }
+.free-rides li > span { flex: 1 }
+.free-rides p, .free-rides small { font-size: .8rem }
+.ride { flex: none; min-width: 3.25rem; border: 1px dashed var(--primary-text); background: var(--sky); color: var(--primary-text); font-weight: 600 }

@@ -1,6 +1,15 @@
 // Scenes run the real main on a simulated network, disk and clock.
+import test_tabs { BrowserTab, css }
 import server/scenarios
-import ./account { joined }  // so that stet eval has it
+import server/scenarios { TestClient }
+import ../share/plants { Category, Color, Plant, Price, Supply }
+import ../share/profile { CartTerms, Profile }
+import ../share/units { Inches }
+import ./account { joined }
+import ./board
+import ./businesses
+import ./listings
+import ./picks
 
 // Starts the server and runs a scene. Put any settings that the server needs here, as in "LIMIT=5".
 pub fn play(scene: fn()) {
@@ -13,4 +22,100 @@ pub fn play(scene: fn()) {
   ]
 
   scenarios.run(main, settings: settings, scene)
+}
+
+// ## A realistic board
+// To look at a screen, try `spring().buyer.open_tab("/").screenshot("board")` in `stet eval`.
+
+data Season { grower: TestClient, buyer: TestClient, grower_id: Text }
+
+const catalog: List<(Text, Text, Category, Color, Inches, Price)> = [
+  ("Pansy ‘Matrix Blue’", "8 six-packs", :annual, :blue, 5, 14.5),
+  ("Marigold ‘Bonanza’", "8 six-packs", :annual, :orange, 7, 13.75),
+  ("Geranium ‘Calliope Red’", "10 4.5-inch pots", :annual, :red, 11, 32),
+  ("Lavender ‘Hidcote’", "8 quart pots", :perennial, :purple, 13, 38),
+  ("Tomato ‘Sun Gold’", "18 3.5-inch pots", :vegetable, :orange, 12, 27),
+  ("Genovese basil", "18 3.5-inch pots", :herb, :green, 6, 24.5),
+  ("Hydrangea ‘Little Quick Fire’", "2 three-gallon pots", :shrub, :pink, 24, 54),
+  ("Feather reed grass ‘Karl Foerster’", "6 gallon pots", :grass, :yellow, 22, 42),
+  ("Sweet alyssum", "8 six-packs", :annual, :white, 4, 12.25),
+  ("Delphinium ‘Guardian’", "6 gallon pots", :perennial, :blue, 19, 45),
+]
+
+fn open_business(
+  person: Str,
+  profile: Profile,
+  first_plant: Int = 0,
+  plant_count: Int = 0,
+) -> TestClient {
+  owner = joined(person)
+  owner.send(Server.businesses.set_up(profile))
+  for i in first_plant..first_plant + plant_count {
+    (name, contents, category, color, height, price) = catalog[i % catalog.size]
+    plant = Plant { name, contents, category, color, height, price }
+    _ = owner.send(Server.listings.add(Supply { plant, stock: 12 + i * 17 % 60 }))
+  }
+
+  owner
+}
+
+fn nursery(name: Str, place: Str, cart: CartTerms) -> Profile {
+  note = "We deliver within 80 miles, on Tuesdays and Fridays."
+  Profile { name, place, phone: "555-0142", note, trade: :grower(cart) }
+}
+
+fn spring() -> Season {
+  tall = CartTerms { height: 72, trays_per_shelf: 5, charge: 65 }
+  low = CartTerms { height: 60, trays_per_shelf: 4, charge: 40 }
+  grower =
+    open_business("Marta", nursery("Alder Creek Growers", "Aurora, OR", tall), plant_count: 10)
+  _ = open_business(
+    "Sam",
+    nursery("Blue Heron Nursery", "Boring, OR", low),
+    first_plant: 5,
+    plant_count: 6,
+  )
+  _ = open_business(
+    "Yuki",
+    nursery("Two Rivers Farm", "Canby, OR", tall),
+    first_plant: 3,
+    plant_count: 4,
+  )
+  buyer = open_business("Dana", Profile {
+    name: "Hawthorne Garden Center",
+    place: "410 Orchard Street, Portland, OR",
+    phone: "555-0177",
+    note: "Use the side gate, before 9.",
+    trade: :buyer,
+  })
+
+  season = Season { grower, buyer, grower_id: buyer.send(Server.board.growers())[0].id }
+  season.pick([(0, 8), (2, 7), (3, 5), (4, 5), (6, 4), (7, 3)])
+  season
+}
+
+// Each pick is a plant's place in the catalog, and a number of trays.
+fn Season.pick(self, picks: [(Int, Int)]) {
+  listings = @buyer.send(Server.board.shop(@grower_id)).listings
+  for (place, trays) in picks {
+    @buyer.send(Server.picks.set(listings[place].id, @grower_id, trays))
+  }
+}
+
+test "every screen fits on a phone" with scenarios, test_tabs {
+  set_time_limit(2m)
+  play(() => {
+    season = spring()
+    (buying, selling) = (season.buyer.open_tab("/"), season.grower.open_tab("/", browser: "other"))
+    expect fits_a_phone(buying, ["/", "/growers/{season.grower_id}", "/business"])
+    expect fits_a_phone(selling, ["/stock", "/business", "/account"])
+  })
+}
+
+fn fits_a_phone(tab: BrowserTab, addresses: [Text]) -> Bool {
+  tab.resize(360, 740)
+  addresses.all(address => {
+    tab.visit(address)
+    not tab.overflows_horizontally(css("html"))
+  })
 }

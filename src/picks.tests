@@ -184,3 +184,25 @@ test "the carts are drawn to scale, with each tray in its place" with scenarios,
     expect ((pansy.x - cart.x) / cart.width * 4.0).round() == 2.0
   })
 }
+
+test "the empty spaces are offered, and filling them costs no more delivery"
+    with scenarios, test_tabs {
+  play(() => {
+    nursery = open_nursery()
+    _ = (list(nursery.gil, "Maple", 55, 90, 5), list(nursery.gil, "Mint", 6, 15, 1))
+    tab = new_buyer("Bea").open_tab("/growers/{nursery.id}")
+    type_trays(tab, "Rose", 6)
+    expect column(tab, 1) == ["Maple", "Mint", "Pansy", "Rose", "Sage"]
+    expect column(tab, 6) == ["", "+1", "+10", "+2", "+2"]
+    expect tab.texts(css(".free-rides strong")) == ["Pansy", "Rose", "Sage"]
+    expect tab.texts(css(".free-rides small"))[0]
+      == "5 in · $12.50 · delivery falls to $2.81 a tray"
+    expect tab.is_visible("The table marks 1 more under “Rides free”.")
+
+    tab.click("Fill the space with Rose")
+    expect tab.value("Trays of Rose") == "8"
+    tab.click("Add 8 Pansy")
+    expect bill_shown(tab) == ["$420.00", "$45.00", "$465.00", "$29.06"]
+    expect tab.is_visible("Nothing else would fit without another cart.")
+  })
+}

@@ -1,12 +1,15 @@
 // One grower's plants, where a buyer picks trays and watches the carts fill.
 import icons { Icon }
 import widgets/dialog
-import ../../share/orders { Order, Picks, order_of }
+import ../../share/free_rides
+import ../../share/free_rides { FreeRide }
+import ../../share/orders { Bill, Order, Picks, order_of }
 import ../../src/board { Shop }
 import ../../src/picks
 import ./bill_summary { BillSummary }
 import ./cart_drawing { CartDrawings }
-import ./format { cart_terms }
+import ./format { cart_terms, carts, dollars, trays }
+import ./free_ride_list { FreeRideList }
 import ./layout { Shell }
 import ./shop_table { ShopTable }
 
@@ -15,6 +18,7 @@ view ShopScreen(id: Text, find: Text = "") at "/growers/{id}" in Shell {
   live shop = await Server.board.shop(id)
   live saved = await Server.picks.from_grower(id)
   live order = order_of(@shop.cart, @shop.listings, @picked)
+  live rides = free_rides.find(@order, @shop.listings)
 
   // A pick shows at once, and goes back if the server refuses it.
   live picked = {
@@ -24,12 +28,13 @@ view ShopScreen(id: Text, find: Text = "") at "/growers/{id}" in Shell {
   }
 
   <title>{@shop.profile.name}</title>
-  <main class="flow roomy">
+  <main class="flow">
     <ShopHeader shop={@shop}/>
     <div class="workbench">
-      <ShopTable grower_id={id} shop={@shop} order={@order} find={find}/>
-      <CartPanel grower_id={id} shop={@shop} order={@order}/>
+      <ShopTable grower_id={id} shop={@shop} order={@order} rides={@rides} find={find}/>
+      <CartPanel grower_id={id} shop={@shop} order={@order} rides={@rides}/>
     </div>
+    if not @order.lines.is_empty() { <RunningTotal bill={@order.bill()}/> }
   </main>
 }
 
@@ -47,7 +52,7 @@ view ShopHeader(shop: Shop) {
   </hgroup>
 }
 
-view CartPanel(grower_id: Str, shop: Shop, order: Order) {
+view CartPanel(grower_id: Str, shop: Shop, order: Order, rides: [FreeRide]) {
   <aside id="carts" class="card cart-panel" aria-label="Your carts">
     <header>
       <h2>
@@ -77,6 +82,16 @@ view CartPanel(grower_id: Str, shop: Shop, order: Order) {
       <p class="muted">"Pick some trays, and they'll be stacked here, tallest first."</p>
     } else {
       <BillSummary bill={order.bill()} cart={order.cart}/>
+      <FreeRideList grower_id={grower_id} order={order} rides={rides}/>
     }
   </aside>
+}
+
+// On a small screen the carts are below the table, so this keeps the main figures in view.
+view RunningTotal(bill: Bill) {
+  <a class="running-total" href="#carts">
+    <span>"{trays(bill.trays)} on {carts(bill.carts)}"</span>
+    <strong>"{dollars(bill.per_tray())} a tray"</strong>
+    <Icon name={icons.shopping_cart}/>
+  </a>
 }

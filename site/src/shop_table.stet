@@ -2,15 +2,17 @@
 import icons { Icon }
 import extra/data_table { Column, DataTable, Query }
 import widgets/toasts
+import ../../share/free_rides { FreeRide }
 import ../../share/orders { Bill, Order, max_trays }
 import ../../share/plants { Listed }
 import ../../src/board { Shop }
 import ../../src/picks
 import ./format
 import ./format { dollars, inches }
+import ./free_ride_list { AddRide }
 import ./plant_label { PlantLabel, category_options }
 
-pub view ShopTable(grower_id: Str, shop: Shop, order: Order, find: Str) {
+pub view ShopTable(grower_id: Str, shop: Shop, order: Order, rides: [FreeRide], find: Str) {
   var query = Query { search: find, page_size: 50 }
   live bill = order.bill()
 
@@ -26,19 +28,26 @@ pub view ShopTable(grower_id: Str, shop: Shop, order: Order, find: Str) {
   )
 
   <div>
-    <DataTable
-      table={@table}
-      label="Plants"
-      class="in-pane"
-      empty="They have nothing for sale just now."
-    >
+    <DataTable table={@table} label="Plants" empty="They have nothing for sale just now.">
       view cell(listed, field) {
         picked = order.trays_of(listed.id)
         match field {
-          "plant.name" => <PlantLabel plant={listed.plant}/>
+          "plant.name" => <PlantLabel plant={listed.plant}>
+            <small class="narrow-only">
+              "{dollars(listed.plant.price)} · {inches(listed.plant.height)} · {listed.stock.with_commas()} left"
+            </small>
+          </PlantLabel>
           "plant.height" => "{inches(listed.plant.height)}"
           "plant.price" => <PriceCell listed={listed} picked={picked} bill={@bill}/>
           "stock" => <StockCell stock={listed.stock} picked={picked}/>
+          "free" => if rides.first_where(it => it.listed.id == listed.id) is some(ride) {
+            <AddRide
+              grower_id={grower_id}
+              order={order}
+              ride={ride}
+              aria-label="Fill the space with {listed.plant.name}"
+            />
+          }
           "trays" => <Stepper grower_id={grower_id} listed={listed} picked={picked}/>
           else => "{listed.plant.category.label}"
         }
@@ -51,13 +60,14 @@ fn columns(may_buy: Bool) -> List<Column> {
   var all: List<Column> = [
     data_table.column("plant.name", "Plant", cell_class: "wrap", also_shows: ["plant.contents"]),
     data_table.column("plant.category", "Kind", options: category_options(), hidden: may_buy),
-    data_table.column("plant.height", "Height"),
-    data_table.column("stock", "Left"),
-    data_table.column("plant.price", "Price", width: 130),
+    data_table.column("plant.height", "Height", cell_class: "wide-only"),
+    data_table.column("stock", "Left", cell_class: "wide-only"),
+    data_table.column("plant.price", "Price", width: 124, cell_class: "wide-only"),
   ]
 
   if may_buy {
-    all.push(data_table.column("trays", "Trays", width: 150, has_data: false))
+    all.push(data_table.column("trays", "Trays", width: 184, has_data: false))
+    all.push(data_table.column("free", "Rides free", width: 90, has_data: false))
   }
 
   all
