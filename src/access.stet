@@ -2,11 +2,11 @@
 // test the user themselves.
 import calls
 import server/backend { User }
-import server/private_rows
+import server/private_rows { Private }
 import ../share/orders { Picks }
 import ../share/plants { Listed }
 import ../share/profile { CartTerms, Profile }
-import ./state { Business, Listing, State }
+import ./state { Business, Listing, Offer, State }
 
 // ## Businesses
 
@@ -66,4 +66,31 @@ pub fn own_picks(db: State, user: User, grower_id: Str) -> Picks {
   var picks: Picks = stored.read(private_rows.read_as(user.id)) else return Map()
   picks.retain((listing_id, _) => db.listings.has((grower_id, listing_id)))
   picks
+}
+
+// ## Offers
+// Only an offer's buyer and its grower may see it. To anyone else, it doesn't exist.
+
+pub fn open_offer(user: User, stored: Private<Offer>) -> Offer? {
+  claim if result is some(found) {
+    user.id == found.terms.buyer_id or user.id == found.terms.grower_id
+  }
+
+  found = try stored.read(private_rows.read_as(stored.owner))
+  if user.id == found.terms.buyer_id or user.id == found.terms.grower_id { found } else { none }
+}
+
+pub fn offer(db: State, user: User, id: Str) -> Offer {
+  if db.offers.get(id) is some(stored) and open_offer(user, stored) is some(found) { return found }
+  fail calls.not_found("You have no such offer.")
+}
+
+// The offers that the user has made or been made, by id.
+pub fn offers(db: State, user: User) -> Map<Text, Offer> {
+  var found = Map<Text, Offer>()
+  for row in db.offers.all_with_key(it => it.party, user.id) {
+    if open_offer(user, row.value()) is some(opened) { found[row.key()] = opened }
+  }
+
+  found
 }

@@ -6,6 +6,7 @@ import ./account_mail
 import ./board
 import ./businesses
 import ./listings
+import ./offers
 import ./people
 import ./picks
 import ./reset
@@ -24,6 +25,7 @@ pub fn add(edit router: backend.Router) {
   board.add_routes(edit router)
   businesses.add_routes(edit router)
   listings.add_routes(edit router)
+  offers.add_routes(edit router)
   people.add_routes(edit router)
   picks.add_routes(edit router)
   reset.add_routes(edit router)

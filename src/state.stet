@@ -1,12 +1,14 @@
 // What the server saves, and the rules that it follows. Rows are held in memory, and each change is
 // synced to a log on disk before the reply is sent.
+import time
 import server/members
 import server/private_rows { Private }
 import server/saved_state
 import server/store
-import ../share/orders { Picks }
+import ../share/orders { Bill, Order, Picks }
 import ../share/plants { Listed, Plant, Stock }
-import ../share/profile { CartTerms, Profile }
+import ../share/profile { CartTerms, Note, Profile }
+import ./offer_rules
 import ./roles { Role }
 
 // A form shows the message that follows each `where`.
@@ -25,6 +27,33 @@ pub fn Listing.describe_stock(self) -> Text {
   "{@plant.name} has only {@stock.with_noun("tray", "trays")} left."
 }
 
+// An offer has its own copy of the plants and the cart, so it reads the same after they change.
+pub data Terms {
+  buyer_id: Text,
+  grower_id: Text,
+  order: Order,
+  bill: Bill,
+  deliver_on: time.Date,
+  note: Note,
+  made_at: Moment,
+}
+
+// The server doesn't know anyone's time zone, so a day is past once it has ended everywhere. That's
+// at noon UTC on the next day.
+pub fn is_past(day: time.Date, now: Moment) -> Bool { day < time.date(now - 12h) }
+
+pub data Offer { terms: Terms }
+
+pub data OfferIndexes { party: store.Index<Text> }
+
+pub OfferIndexes is store.Indexes<Text, Private<Offer>> {
+  fn add_keys(edit self, _id: Text, stored: Private<Offer>) {
+    offer = stored.read_for_index(@party)
+    @party.add(offer.terms.buyer_id)
+    @party.add(offer.terms.grower_id)
+  }
+}
+
 pub type State {
   // By user id. Show these to others, and not email addresses.
   pub names: store.Table<Text, UserName> = store.Table(),
@@ -35,6 +64,9 @@ pub type State {
 
   // By the buyer's id, and then the grower's.
   pub picks: store.Table<(Text, Text), Private<Picks>> = store.Table(),
+
+  // By id. A row's owner is its buyer.
+  pub offers: store.Table<Text, Private<Offer>, store.InMemory, OfferIndexes> = store.Table(),
 }
 
 pub State is store.Tables
@@ -68,7 +100,7 @@ pub State is saved_state.Stored {
   // nothing is saved.
   fn rules(before: State, after: State, edit tx: saved_state.Tx) {
     // A new table won't compile until it's listed here. Give it a rule, or write `name: _`.
-    State { names, businesses, listings, picks } = after
+    State { names, businesses, listings, picks, offers } = after
 
     only_own_name = names.all_changes(before.names, (member_id, _, _) => member_id == tx.user_id)
     tx.guard_rule(
@@ -110,5 +142,30 @@ pub State is saved_state.Stored {
 
     kept_own_picks = tx.keeps_rule("only their buyer changes picks", own_picks)
     proved require kept_own_picks
+
+    honest_offers = offers.all_changes(before.offers, (_, was, now) => {
+      if was is not none { return true }
+      terms = opened(now)?.terms else return true
+      terms.buyer_id == tx.user_id
+        and before.is_buyer(tx.user_id)
+        and offer_rules.is_as_listed(before, terms)
+    })
+
+    kept_honest_offers =
+      tx.keeps_rule("a buyer offers in their own name, at the listed prices", honest_offers)
+    proved require kept_honest_offers
+
+    fixed_terms = offers.all_changes(before.offers, (_, was, now) => {
+      was is none or opened(was)?.terms == opened(now)?.terms
+    })
+
+    kept_fixed_terms = tx.keeps_rule("an offer's terms never change", fixed_terms)
+    proved require kept_fixed_terms
   }
+}
+
+// Only the rules can call this, as main.stet claims.
+fn opened(row: Private<Offer>?) -> Offer? {
+  stored = try row
+  try stored.read(private_rows.read_as(stored.owner))
 }

@@ -1,9 +1,12 @@
 // These tests break each rule in `State.rules` on purpose. The mutations never do, so nothing else
 // would notice if a rule were weakened or removed.
+import ../share/orders { Line }
 import ./businesses { a_buyer, a_grower, usual_cart }
 import ./listings { a_plant }
+import ./offers { march }
 
-// Gil and Gus are growers, and Bea and Bo are buyers. Gil lists pansies and roses.
+// Gil and Gus are growers, and Bea and Bo are buyers. Gil lists pansies and roses, and each
+// buyer has made Gil an offer, whose id is their own.
 fn sample_state() -> State {
   var sample = State {}
   for id in ["gil", "gus"] {
@@ -16,7 +19,31 @@ fn sample_state() -> State {
 
   sample.listings.insert(("gil", "pansy"), Listing { plant: a_plant("Pansy", 6), stock: 10 })
   sample.listings.insert(("gil", "rose"), Listing { plant: a_plant("Rose", 30), stock: 10 })
+  for id in ["bea", "bo"] { put_offer(edit sample, id, Offer { terms: terms_from(id) }) }
   sample
+}
+
+// Six of Gil's ten roses, and two of the pansies.
+fn terms_from(buyer_id: Str) -> Terms {
+  lines: List<Line> = [
+    Line { listing_id: "rose", plant: a_plant("Rose", 30), trays: 6 },
+    Line { listing_id: "pansy", plant: a_plant("Pansy", 6), trays: 2 },
+  ]
+  order = Order { cart: usual_cart, lines }
+  made_at = march(1).start_of_day()
+  Terms {
+    buyer_id,
+    grower_id: "gil",
+    order,
+    bill: order.bill(),
+    deliver_on: march(12),
+    note: "",
+    made_at,
+  }
+}
+
+fn put_offer(edit db: State, id: Str, offer: Offer) {
+  db.offers.put(id, Private(offer.terms.buyer_id, offer))
 }
 
 // Returns the name of the first rule that stops `user_id` from making this edit to the sample.
@@ -80,4 +107,30 @@ test "only their buyer changes picks" {
   (rule, beas) = ("only their buyer changes picks", Private("bea", Picks()))
   expect broken_rule("bea", db => db.picks.put(("bea", "gil"), beas)) is none
   expect broken_rule("bo", db => db.picks.put((each("bea", "bo"), "gil"), beas)) == rule
+}
+
+test "a buyer offers in their own name, at the listed prices" {
+  rule = "a buyer offers in their own name, at the listed prices"
+  expect broken_rule("bea", db => put_offer(edit db, "new", Offer { terms: terms_from("bea") }))
+    is none
+  expect broken_rule("bo", db => put_offer(edit db, "new", Offer { terms: terms_from("bea") }))
+    == rule
+  expect broken_rule("gus", db => put_offer(edit db, "new", Offer { terms: terms_from("gus") }))
+    == rule
+
+  var terms = terms_from("bea")
+  cheat = each(0..4)
+  if cheat == 0 { terms.order.lines[1].plant.price = 1 }
+  if cheat == 1 { terms.order.cart.charge = 1 }
+  if cheat == 2 { terms.grower_id = "gus" }
+  terms.bill = terms.order.bill()
+  if cheat == 3 { terms.bill.delivery = 0 }
+  expect broken_rule("bea", db => put_offer(edit db, "new", Offer { terms })) == rule
+}
+
+test "an offer's terms never change" {
+  (rule, user) = ("an offer's terms never change", each("bea", "gil"))
+  later = Terms { ..terms_from("bea"), deliver_on: march(20) }
+  expect broken_rule(user, db => put_offer(edit db, "bea", Offer { terms: later })) == rule
+  expect broken_rule(user, db => db.offers.remove("bea")) == rule
 }

@@ -1,0 +1,102 @@
+// A buyer makes an offer of what they've picked, and both sides can then read it.
+import calls { Seen }
+import time
+import server/backend { Tx, User }
+import server/private_rows { Private }
+import ../share/orders { Bill, Order, order_of }
+import ../share/profile { Note, Profile }
+import ./access
+import ./selling
+import ./state { Offer, State, Terms }
+
+// This keeps one account from flooding the growers.
+const max_offers_a_day = 50
+
+pub data Party { id: Text, profile: Profile }
+
+pub data OfferDetails {
+  buyer: Party,
+  grower: Party,
+  order: Order,
+  bill: Bill,
+  deliver_on: time.Date,
+  note: Text,
+  made_at: Moment,
+}
+
+// The order is built from the saved picks and listings. `seen` is only compared with it, so that
+// nobody offers a price or a cart that they weren't shown.
+export mutation make(
+  user: User,
+  edit db: State,
+  edit tx: Tx,
+  grower_id: Text,
+  seen: Seen<Order>,
+  deliver_on: time.Date,
+  note: Note,
+) -> Text {
+  order = picked_order(db, user, grower_id)
+  seen.check_unchanged(
+    order,
+    message: "Your picks, or the grower's prices or cart, have changed. Check the offer, and send it again.",
+  )
+  check_day(deliver_on, tx.now)
+  if selling.obstacle(db, grower_id, order) is some(reason) { fail calls.invalid(reason) }
+  if access.offers(db, user).count((_, offer) => offer.terms.made_at > tx.now - 24h)
+      >= max_offers_a_day {
+    fail calls.invalid("You can make {max_offers_a_day} offers in a day. Try again tomorrow.")
+  }
+
+  terms = Terms {
+    buyer_id: user.id,
+    grower_id,
+    order,
+    bill: order.bill(),
+    deliver_on,
+    note,
+    made_at: tx.now,
+  }
+
+  id = tx.new_id()
+  db.offers.insert(id, Private(user.id, Offer { terms }))
+  db.picks.remove((user.id, grower_id))
+  id
+}
+
+fn picked_order(db: State, user: User, grower_id: Str) -> Order {
+  access.check_is_buyer(db, user)
+  cart = access.grower(db, grower_id).cart
+  order = order_of(cart, access.listings_of(db, grower_id), access.own_picks(db, user, grower_id))
+  if order.lines.is_empty() {
+    fail calls.invalid("You have no trays picked from this grower.")
+  }
+
+  order
+}
+
+fn check_day(day: time.Date, now: Moment) {
+  if state.is_past(day, now) {
+    fail calls.invalid("That day has passed.", field: "deliver_on")
+  }
+
+  if time.days_between(time.date(now), day) > 366 {
+    fail calls.invalid("Choose a day within a year.", field: "deliver_on")
+  }
+}
+
+export query one(user: User, db: State, id: Text) -> OfferDetails {
+  terms = access.offer(db, user, id).terms
+  OfferDetails {
+    buyer: party(db, terms.buyer_id),
+    grower: party(db, terms.grower_id),
+    order: terms.order,
+    bill: terms.bill,
+    deliver_on: terms.deliver_on,
+    note: terms.note,
+    made_at: terms.made_at,
+  }
+}
+
+fn party(db: State, id: Str) -> Party {
+  Party { id, profile: db.businesses.get(id)?.profile else panic("a business is never removed") }
+}

@@ -1,0 +1,102 @@
+import server/scenarios { TestClient, anonymous, wait }
+import ../share/profile { CartTerms }
+import ./account { signed_in }
+import ./businesses { new_buyer, new_grower }
+import ./listings { change_listing, listed }
+import ./main { play }
+import ./picks { Nursery, open_nursery }
+import ./board
+
+// A scene starts on March 1.
+pub fn march(day: Int) -> time.Date { time.Date.of(2027, 3, day) else panic("it's in March") }
+
+// The order that the buyer's page would show them.
+fn order_for(nursery: Nursery, buyer: TestClient) -> Order {
+  shop = buyer.send(Server.board.shop(nursery.id))
+  order_of(shop.cart, shop.listings, nursery.picks_of(buyer))
+}
+
+// Picks these trays, offers for them to come on March 12, and returns the offer's id.
+pub fn offer(nursery: Nursery, buyer: TestClient, wanted: [(Text, Int)]) -> Text {
+  for (listing_id, trays) in wanted { nursery.pick(buyer, listing_id, trays) }
+  send(nursery, buyer, order_for(nursery, buyer))
+}
+
+fn send(nursery: Nursery, buyer: TestClient, seen: Order, day: time.Date = march(12)) -> Text {
+  buyer.send(Server.offers.make(nursery.id, Seen.of(seen), day, ""))
+}
+
+test "an offer keeps its prices, clears the picks, and takes no stock" with scenarios {
+  play(() => {
+    (nursery, bea) = (open_nursery(), new_buyer("Bea"))
+    id = offer(nursery, bea, [(nursery.rose, 9), (nursery.pansy, 2)])
+    change_listing(nursery.gil, nursery.rose, it => it.plant.price = 99)
+
+    made = nursery.gil.send(Server.offers.one(id))
+    expect made.bill == Bill { trays: 11, carts: 2, plants: 385, delivery: 90 }
+    expect made.order.lines[0].plant.price == 40 and made.buyer.profile.place == "1 Bea Road"
+    expect nursery.picks_of(bea).is_empty() and listed(nursery.gil, nursery.rose).stock == 9
+  })
+}
+
+test "only its buyer and its grower can open an offer" with scenarios {
+  play(() => {
+    (nursery, bea) = (open_nursery(), new_buyer("Bea"))
+    id = offer(nursery, bea, [(nursery.rose, 1)])
+    expect bea.send(Server.offers.one(id)).grower.profile.name == "Gil Nursery"
+    for outsider in [new_buyer("Bo"), new_grower("Gus"), signed_in("admin")] {
+      expect outsider.send(Server.offers.one(id)) fails e and e.kind is :not_found
+    }
+
+    expect anonymous().send(Server.offers.one(id)) fails e and e.kind is :signed_out
+  })
+}
+
+test "nobody offers a price that they weren't shown, or one that they made up" with scenarios {
+  play(() => {
+    (nursery, bea) = (open_nursery(), new_buyer("Bea"))
+    nursery.pick(bea, nursery.rose, 2)
+    seen = order_for(nursery, bea)
+    free_delivery = Order { ..seen, cart: CartTerms { ..seen.cart, charge: 0 } }
+    expect send(nursery, bea, free_delivery) fails e and e.code == "changed_elsewhere"
+    change_listing(nursery.gil, nursery.rose, it => it.plant.price = 41)
+    expect send(nursery, bea, seen) fails e and e.code == "changed_elsewhere"
+  })
+}
+
+test "an offer needs a buyer, and trays that are in stock, and is sent once" with scenarios {
+  play(() => {
+    (nursery, bea) = (open_nursery(), new_buyer("Bea"))
+    nursery.pick(bea, nursery.rose, 5)
+    seen = order_for(nursery, bea)
+    expect send(nursery, nursery.gil, seen) fails e and e.kind is :forbidden
+    change_listing(nursery.gil, nursery.rose, it => it.stock = 4)
+    expect send(nursery, bea, seen) fails e and e.message == "Rose has only 4 trays left."
+    change_listing(nursery.gil, nursery.rose, it => it.stock = 5)
+    _ = send(nursery, bea, seen)
+    expect send(nursery, bea, seen) fails e and e.message.contains("no trays picked")
+  })
+}
+
+test "the delivery day is from today to a year from now" with scenarios {
+  play(() => {
+    (nursery, bea) = (open_nursery(), new_buyer("Bea"))
+    nursery.pick(bea, nursery.rose, 1)
+    seen = order_for(nursery, bea)
+    wait(30h)
+    expect send(nursery, bea, seen, day: march(1)) fails e and e.message == "That day has passed."
+    far_off = time.Date.of(each(2029, 9999), 12, 31) else never
+    expect send(nursery, bea, seen, day: far_off) fails e and e.message.contains("within a year")
+    _ = send(nursery, bea, seen, day: march(2))
+  })
+}
+
+test "a buyer makes at most 50 offers in a day" with scenarios {
+  play(() => {
+    (nursery, bea) = (open_nursery(), new_buyer("Bea"))
+    for _ in 0..50 { _ = offer(nursery, bea, [(nursery.rose, 1)]) }
+    expect offer(nursery, bea, [(nursery.rose, 1)]) fails e and e.message.contains("50 offers")
+    wait(25h)
+    _ = offer(nursery, bea, [(nursery.rose, 1)])
+  })
+}
