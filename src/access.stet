@@ -6,7 +6,7 @@ import server/private_rows { Private }
 import ../share/orders { Picks }
 import ../share/plants { Listed }
 import ../share/profile { CartTerms, Profile }
-import ./state { Business, Listing, Offer, State }
+import ./state { Business, Listing, Offer, State, Verdict }
 
 // ## Businesses
 
@@ -83,6 +83,19 @@ pub fn open_offer(user: User, stored: Private<Offer>) -> Offer? {
 pub fn offer(db: State, user: User, id: Str) -> Offer {
   if db.offers.get(id) is some(stored) and open_offer(user, stored) is some(found) { return found }
   fail calls.not_found("You have no such offer.")
+}
+
+pub fn offer_to_close(db: State, user: User, id: Str, verdict: Verdict) -> Offer {
+  found = offer(db, user, id)
+  if verdict is :withdrawn {
+    if user.id != found.terms.buyer_id {
+      fail calls.forbidden("Only the buyer can withdraw an offer.")
+    }
+  } else if user.id != found.terms.grower_id {
+    fail calls.forbidden("Only the grower can accept or decline an offer.")
+  }
+
+  found
 }
 
 // The offers that the user has made or been made, by id.

@@ -7,7 +7,7 @@ import ../share/orders { Bill, Order, order_of }
 import ../share/profile { Note, Profile }
 import ./access
 import ./selling
-import ./state { Offer, State, Terms }
+import ./state { Offer, Outcome, State, Terms }
 
 // This keeps one account from flooding the growers.
 const max_offers_a_day = 50
@@ -22,6 +22,7 @@ pub data OfferDetails {
   deliver_on: time.Date,
   note: Text,
   made_at: Moment,
+  outcome: Outcome?,
 }
 
 // The order is built from the saved picks and listings. `seen` is only compared with it, so that
@@ -85,7 +86,7 @@ fn check_day(day: time.Date, now: Moment) {
 }
 
 export query one(user: User, db: State, id: Text) -> OfferDetails {
-  terms = access.offer(db, user, id).terms
+  Offer { terms, outcome } = access.offer(db, user, id)
   OfferDetails {
     buyer: party(db, terms.buyer_id),
     grower: party(db, terms.grower_id),
@@ -94,6 +95,7 @@ export query one(user: User, db: State, id: Text) -> OfferDetails {
     deliver_on: terms.deliver_on,
     note: terms.note,
     made_at: terms.made_at,
+    outcome,
   }
 }
 

@@ -1,6 +1,12 @@
-// Whether a grower can fill an order.
+// Whether a grower can fill an order, and taking its trays out of stock.
 import ../share/orders { Line, Order }
-import ./state { State }
+import ./state { Listing, State, Terms }
+
+// Returns why an offer can't be accepted now, or none if it can.
+pub fn refusal(db: State, terms: Terms, now: Moment) -> Text? {
+  if state.is_past(terms.deliver_on, now) { return "Its delivery day has passed." }
+  obstacle(db, terms.grower_id, terms.order)
+}
 
 // Returns why the grower can't deliver the order as it was stacked, or none if they can. A new
 // price is no obstacle, and nor is a shorter plant or a larger cart.
@@ -26,4 +32,15 @@ fn line_obstacle(db: State, grower_id: Str, order: Order, line: Line) -> Text? {
   }
 
   none
+}
+
+// The caller has made sure that there's no obstacle.
+pub fn take_stock(edit db: State, grower_id: Str, order: Order) {
+  for line in order.lines {
+    listing = db.listings.get((grower_id, line.listing_id)) else panic("it has just been seen")
+    db.listings.put((grower_id, line.listing_id), Listing {
+      ..listing,
+      stock: listing.stock - line.trays,
+    })
+  }
 }

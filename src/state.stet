@@ -42,7 +42,12 @@ pub data Terms {
 // at noon UTC on the next day.
 pub fn is_past(day: time.Date, now: Moment) -> Bool { day < time.date(now - 12h) }
 
-pub data Offer { terms: Terms }
+pub type Verdict = accepted | declined | withdrawn
+
+pub data Outcome { verdict: Verdict, reply: Note, at: Moment }
+
+// An offer with no outcome is waiting for one.
+pub data Offer { terms: Terms, outcome: Outcome? = none }
 
 pub data OfferIndexes { party: store.Index<Text> }
 
@@ -161,6 +166,37 @@ pub State is saved_state.Stored {
 
     kept_fixed_terms = tx.keeps_rule("an offer's terms never change", fixed_terms)
     proved require kept_fixed_terms
+
+    closed_once = offers.all_changes(before.offers, (_, was, now) => {
+      offer_rules.may_change_outcome(tx.user_id, opened(was), opened(now))
+    })
+
+    kept_closed_once = tx.keeps_rule("an offer is closed once, and by the right side", closed_once)
+    proved require kept_closed_once
+
+    takes_every_tray = offers.all_changes(before.offers, (_, was, now) => {
+      sale = offer_rules.new_sale(opened(was), opened(now)) else return true
+      offer_rules.takes_every_tray(before, after, sale)
+    })
+
+    kept_takes_every_tray =
+      tx.keeps_rule("accepting an offer takes every tray in it out of stock", takes_every_tray)
+    proved require kept_takes_every_tray
+
+    // Stock can't go below zero. So with the rule above, the only way left to sell a tray twice
+    // would be for two offers to be accepted together, and count the same fall in stock.
+    sales = offers.total_change(before.offers, row => offer_rules.count_sale(opened(row)))
+    kept_one_at_a_time = tx.keeps_rule("offers are accepted one at a time", sales <= 1)
+    proved require kept_one_at_a_time
+
+    deliverable = offers.all_changes(before.offers, (_, was, now) => {
+      sale = offer_rules.new_sale(opened(was), opened(now)) else return true
+      not is_past(sale.deliver_on, tx.now) and offer_rules.still_fits(before, sale)
+    })
+
+    kept_deliverable =
+      tx.keeps_rule("an offer is accepted in time, and while it still fits its carts", deliverable)
+    proved require kept_deliverable
   }
 }
 

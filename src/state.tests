@@ -47,9 +47,14 @@ fn put_offer(edit db: State, id: Str, offer: Offer) {
 }
 
 // Returns the name of the first rule that stops `user_id` from making this edit to the sample.
-fn broken_rule(user_id: Str, role: Int = 0, make_edit: fn(edit State)) -> Text? {
-  before = sample_state()
-  var after = copy before, tx = saved_state.fake_tx(user_id, Moment.epoch(), role)
+fn broken_rule(
+  user_id: Str,
+  role: Int = 0,
+  before: State = sample_state(),
+  now: Moment = march(2).start_of_day(),
+  make_edit: fn(edit State),
+) -> Text? {
+  var after = copy before, tx = saved_state.fake_tx(user_id, now, role)
   make_edit(edit after)
   saved_state.run_rules(before, after, edit tx)
   tx.broken_rule.map(rule => Text(rule.text()))
@@ -133,4 +138,66 @@ test "an offer's terms never change" {
   later = Terms { ..terms_from("bea"), deliver_on: march(20) }
   expect broken_rule(user, db => put_offer(edit db, "bea", Offer { terms: later })) == rule
   expect broken_rule(user, db => db.offers.remove("bea")) == rule
+}
+
+// Closes the buyer's offer, without any of the mutations' checks.
+fn close(edit db: State, buyer_id: Str, verdict: Verdict) {
+  outcome = Outcome { verdict, reply: "", at: Moment.epoch() }
+  put_offer(edit db, buyer_id, Offer { terms: terms_from(buyer_id), outcome })
+}
+
+fn sell(edit db: State, buyer_id: Str, roses_left: Stock = 4, pansies_left: Stock = 8) {
+  close(edit db, buyer_id, :accepted)
+  _ = db.listings.update(("gil", "rose"), listing => { listing.stock = roses_left })
+  _ = db.listings.update(("gil", "pansy"), listing => { listing.stock = pansies_left })
+}
+
+test "an offer is closed once, and by the right side" {
+  rule = "an offer is closed once, and by the right side"
+  expect broken_rule("gil", db => close(edit db, "bea", :declined)) is none
+  expect broken_rule("bea", db => close(edit db, "bea", :withdrawn)) is none
+  expect broken_rule(each("gil", "bo"), db => close(edit db, "bea", :withdrawn)) == rule
+  expect broken_rule(each("bea", "gus"), db => close(edit db, "bea", :declined)) == rule
+  expect broken_rule("bea", db => close(edit db, "bea", :accepted)) == rule
+
+  var sold = sample_state()
+  sell(edit sold, "bea")
+  expect broken_rule("bea", before: sold, db => close(edit db, "bea", :withdrawn)) == rule
+  expect broken_rule("gil", before: sold, db => put_offer(edit db, "bea", Offer {
+    terms: terms_from("bea"),
+  })) == rule
+}
+
+test "accepting an offer takes every tray in it out of stock" {
+  rule = "accepting an offer takes every tray in it out of stock"
+  expect broken_rule("gil", db => sell(edit db, "bea")) is none
+  expect broken_rule("gil", db => sell(edit db, "bea", pansies_left: each(7, 9, 10))) == rule
+
+  // Only four roses are left for Bo.
+  var sold = sample_state()
+  sell(edit sold, "bea")
+  expect broken_rule("gil", before: sold, db => sell(edit db, "bo", roses_left: 0, pansies_left: 6))
+    == rule
+}
+
+test "offers are accepted one at a time" {
+  both = broken_rule("gil", db => {
+    for buyer_id in ["bea", "bo"] { sell(edit db, buyer_id) }
+  })
+
+  expect both == "offers are accepted one at a time"
+}
+
+test "an offer is accepted in time, and while it still fits its carts" {
+  rule = "an offer is accepted in time, and while it still fits its carts"
+  expect broken_rule("gil", now: march(14).start_of_day(), db => sell(edit db, "bea")) == rule
+
+  var changed = sample_state()
+  match each(0..3) {
+    0 => set_gils_cart(edit changed, CartTerms { ..usual_cart, height: 59 })
+    1 => set_gils_cart(edit changed, CartTerms { ..usual_cart, trays_per_shelf: 3 })
+    else => _ = changed.listings.update(("gil", "pansy"), listing => { listing.plant.height = 7 })
+  }
+
+  expect broken_rule("gil", before: changed, db => sell(edit db, "bea")) == rule
 }

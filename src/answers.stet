@@ -1,0 +1,43 @@
+// Closing an offer: its grower accepts or declines it, or its buyer withdraws it. An offer's terms
+// never change and it's closed only once, so its id is enough to say what the person decided on.
+import calls
+import server/backend { Tx, User }
+import server/private_rows { Private }
+import ../share/profile { Note }
+import ./access
+import ./selling
+import ./state { Offer, Outcome, State, Terms, Verdict }
+
+// This is one transaction, so no other sale can come between looking at the stock and taking it.
+export mutation accept(user: User, edit db: State, edit tx: Tx, id: Text, reply: Note) {
+  terms = waiting_terms(db, user, id, :accepted)
+  if selling.refusal(db, terms, tx.now) is some(reason) {
+    fail calls.invalid("This offer can't be accepted. {reason}")
+  }
+
+  selling.take_stock(edit db, terms.grower_id, terms.order)
+  close(edit db, id, terms, Outcome { verdict: :accepted, reply, at: tx.now })
+}
+
+export mutation decline(user: User, edit db: State, edit tx: Tx, id: Text, reply: Note) {
+  terms = waiting_terms(db, user, id, :declined)
+  close(edit db, id, terms, Outcome { verdict: :declined, reply, at: tx.now })
+}
+
+export mutation withdraw(user: User, edit db: State, edit tx: Tx, id: Text) {
+  terms = waiting_terms(db, user, id, :withdrawn)
+  close(edit db, id, terms, Outcome { verdict: :withdrawn, reply: "", at: tx.now })
+}
+
+fn waiting_terms(db: State, user: User, id: Str, verdict: Verdict) -> Terms {
+  offer = access.offer_to_close(db, user, id, verdict)
+  if offer.outcome is some(outcome) {
+    fail calls.invalid("This offer has already been {outcome.verdict.name}.")
+  }
+
+  offer.terms
+}
+
+fn close(edit db: State, id: Str, terms: Terms, outcome: Outcome) {
+  db.offers.put(id, Private(terms.buyer_id, Offer { terms, outcome }))
+}
