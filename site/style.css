@@ -55,8 +55,8 @@ dialog.roomy { width: 36rem }
 .stepper input { width: 3.25rem; min-height: 0; padding: .25rem; text-align: center; color: var(--muted-foreground) }
 .stepper.picked input { border-color: var(--primary); background: var(--sky); color: inherit; font-weight: 600 }
 
-.cart-panel { display: grid; gap: .875rem; padding: 1rem }
-.cart-panel > header { display: flex; align-items: center; justify-content: space-between; min-height: 2rem }
+.side-panel { display: grid; gap: .875rem; padding: 1rem }
+.side-panel > header { display: flex; align-items: center; justify-content: space-between; min-height: 2rem }
 
 .bill { display: grid; grid-template-columns: 1fr; gap: .25rem; margin: 0; font-variant-numeric: tabular-nums }
 .bill > div { display: flex; align-items: center; justify-content: space-between; gap: 1rem }
@@ -112,3 +112,14 @@ dialog.roomy { width: 36rem }
 .free-rides li > span { flex: 1 }
 .free-rides p, .free-rides small { font-size: .8rem }
 .ride { flex: none; min-width: 3.25rem; border: 1px dashed var(--primary-text); background: var(--sky); color: var(--primary-text); font-weight: 600 }
+
+/* An offer */
+.order-sheet .carts { grid-template-columns: repeat(auto-fit, minmax(min(13rem, 100%), 1fr)) }
+.order-sheet .carts:not(.many) svg { max-height: 21rem }
+.side-panel form, .side-panel .answer, .remark { padding-top: .875rem; border-top: 1px solid var(--border) }
+.side-panel form { gap: .625rem }
+.side-panel form p { font-size: .8rem }
+.side-panel form button, .side-panel .answer button { flex: 1; width: 100% }
+.side-panel p { margin: 0 }
+.remark p { overflow-wrap: anywhere; white-space: pre-line }
+.remark h3 { margin: 0 0 .25rem }

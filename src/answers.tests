@@ -8,6 +8,7 @@ import ./listings { change_listing, listed }
 import ./main { play }
 import ./offers { offer }
 import ./picks { Nursery, open_nursery }
+import ./inbox
 
 // The trays of pansies, sage and roses that are left, which start at 40, 20 and 9.
 pub fn stock(nursery: Nursery) -> List<Int> {
@@ -17,7 +18,7 @@ pub fn stock(nursery: Nursery) -> List<Int> {
 fn accept_as(person: TestClient, id: Str) { person.send(Server.answers.accept(id, "")) }
 
 fn verdict(person: TestClient, id: Str) -> Verdict? {
-  person.send(Server.offers.one(id)).outcome?.verdict
+  person.send(Server.inbox.one(id)).outcome?.verdict
 }
 
 test "accepting takes every tray, and an offer that's then short takes none" with scenarios {
@@ -162,7 +163,7 @@ test "an offer isn't accepted once its trays wouldn't fit as they were stacked" 
 
     change_listing(gil, nursery.pansy, it => it.plant.height = 4)
     accept_as(gil, id)
-    expect bea.send(Server.offers.one(id)).bill.delivery == 45
+    expect bea.send(Server.inbox.one(id)).bill.delivery == 45
   })
 }
 
@@ -174,7 +175,7 @@ test "an offer for a listing that has been removed can only be declined" with sc
     expect accept_as(nursery.gil, id) fails e
       and e.message.contains("Sage is no longer on the board.")
     nursery.gil.send(Server.answers.decline(id, "Frost got it."))
-    expect bea.send(Server.offers.one(id)).outcome?.reply == "Frost got it."
+    expect bea.send(Server.inbox.one(id)).outcome?.reply == "Frost got it."
       and stock(nursery) == [40, 9]
   })
 }

@@ -1,29 +1,16 @@
-// A buyer makes an offer of what they've picked, and both sides can then read it.
+// A buyer makes an offer of what they've picked.
 import calls { Seen }
 import time
 import server/backend { Tx, User }
 import server/private_rows { Private }
-import ../share/orders { Bill, Order, order_of }
-import ../share/profile { Note, Profile }
+import ../share/orders { Order, order_of }
+import ../share/profile { Note }
 import ./access
 import ./selling
-import ./state { Offer, Outcome, State, Terms }
+import ./state { Offer, State, Terms }
 
 // This keeps one account from flooding the growers.
 const max_offers_a_day = 50
-
-pub data Party { id: Text, profile: Profile }
-
-pub data OfferDetails {
-  buyer: Party,
-  grower: Party,
-  order: Order,
-  bill: Bill,
-  deliver_on: time.Date,
-  note: Text,
-  made_at: Moment,
-  outcome: Outcome?,
-}
 
 // The order is built from the saved picks and listings. `seen` is only compared with it, so that
 // nobody offers a price or a cart that they weren't shown.
@@ -83,22 +70,4 @@ fn check_day(day: time.Date, now: Moment) {
   if time.days_between(time.date(now), day) > 366 {
     fail calls.invalid("Choose a day within a year.", field: "deliver_on")
   }
-}
-
-export query one(user: User, db: State, id: Text) -> OfferDetails {
-  Offer { terms, outcome } = access.offer(db, user, id)
-  OfferDetails {
-    buyer: party(db, terms.buyer_id),
-    grower: party(db, terms.grower_id),
-    order: terms.order,
-    bill: terms.bill,
-    deliver_on: terms.deliver_on,
-    note: terms.note,
-    made_at: terms.made_at,
-    outcome,
-  }
-}
-
-fn party(db: State, id: Str) -> Party {
-  Party { id, profile: db.businesses.get(id)?.profile else panic("a business is never removed") }
 }

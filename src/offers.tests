@@ -6,6 +6,7 @@ import ./listings { change_listing, listed }
 import ./main { play }
 import ./picks { Nursery, open_nursery }
 import ./board
+import ./inbox
 
 // A scene starts on March 1.
 pub fn march(day: Int) -> time.Date { time.Date.of(2027, 3, day) else panic("it's in March") }
@@ -32,9 +33,9 @@ test "an offer keeps its prices, clears the picks, and takes no stock" with scen
     id = offer(nursery, bea, [(nursery.rose, 9), (nursery.pansy, 2)])
     change_listing(nursery.gil, nursery.rose, it => it.plant.price = 99)
 
-    made = nursery.gil.send(Server.offers.one(id))
-    expect made.bill == Bill { trays: 11, carts: 2, plants: 385, delivery: 90 }
-    expect made.order.lines[0].plant.price == 40 and made.buyer.profile.place == "1 Bea Road"
+    made = nursery.gil.send(Server.inbox.one(id))
+    expect made.bill == orders.Bill { trays: 11, carts: 2, plants: 385, delivery: 90 }
+    expect made.order.lines[0].plant.price == 40 and made.buyer.place == "1 Bea Road"
     expect nursery.picks_of(bea).is_empty() and listed(nursery.gil, nursery.rose).stock == 9
   })
 }
@@ -43,12 +44,12 @@ test "only its buyer and its grower can open an offer" with scenarios {
   play(() => {
     (nursery, bea) = (open_nursery(), new_buyer("Bea"))
     id = offer(nursery, bea, [(nursery.rose, 1)])
-    expect bea.send(Server.offers.one(id)).grower.profile.name == "Gil Nursery"
+    expect bea.send(Server.inbox.one(id)).grower.name == "Gil Nursery"
     for outsider in [new_buyer("Bo"), new_grower("Gus"), signed_in("admin")] {
-      expect outsider.send(Server.offers.one(id)) fails e and e.kind is :not_found
+      expect outsider.send(Server.inbox.one(id)) fails e and e.kind is :not_found
     }
 
-    expect anonymous().send(Server.offers.one(id)) fails e and e.kind is :signed_out
+    expect anonymous().send(Server.inbox.one(id)) fails e and e.kind is :signed_out
   })
 }
 

@@ -6,6 +6,7 @@ import ./account_mail
 import ./answers
 import ./board
 import ./businesses
+import ./inbox
 import ./listings
 import ./offers
 import ./people
@@ -26,6 +27,7 @@ pub fn add(edit router: backend.Router) {
   answers.add_routes(edit router)
   board.add_routes(edit router)
   businesses.add_routes(edit router)
+  inbox.add_routes(edit router)
   listings.add_routes(edit router)
   offers.add_routes(edit router)
   people.add_routes(edit router)

@@ -6,8 +6,10 @@ import ./layout { Plain }
 import ./account_screen
 import ./board_screen
 import ./business_screen
+import ./offer_screen
 import ./people_screen
 import ./reset_screens
+import ./review_screen
 import ./shop_screen
 import ./sign_in { SignInForm }
 import ./stock_screen

@@ -53,7 +53,7 @@ view ShopHeader(shop: Shop) {
 }
 
 view CartPanel(grower_id: Str, shop: Shop, order: Order, rides: [FreeRide]) {
-  <aside id="carts" class="card cart-panel" aria-label="Your carts">
+  <aside id="carts" class="card side-panel" aria-label="Your carts">
     <header>
       <h2>
         if shop.may_buy { "Your carts" } else { "The cart" }
@@ -82,6 +82,7 @@ view CartPanel(grower_id: Str, shop: Shop, order: Order, rides: [FreeRide]) {
       <p class="muted">"Pick some trays, and they'll be stacked here, tallest first."</p>
     } else {
       <BillSummary bill={order.bill()} cart={order.cart}/>
+      <a class="button primary" href="/growers/{grower_id}/offer">"Review the offer"</a>
       <FreeRideList grower_id={grower_id} order={order} rides={rides}/>
     }
   </aside>

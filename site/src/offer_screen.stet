@@ -1,0 +1,122 @@
+// One offer, as its buyer or its grower sees it.
+import locale
+import widgets/dialog
+import ../../share/profile { Profile }
+import ../../src/answers
+import ../../src/inbox { OfferDetails }
+import ./bill_summary { BillSummary }
+import ./format { dollars, trays }
+import ./layout { Shell }
+import ./order_sheet { OrderSheet }
+import ./stages { StageBadge }
+
+view OfferScreen(id: Text) at "/offers/{id}" in Shell {
+  live offer = await Server.inbox.one(id)
+  live other = if @offer.is_grower { @offer.buyer } else { @offer.grower }
+  live heading = "Offer {if @offer.is_grower { "from" } else { "to" }} {@other.name}"
+
+  <title>{@heading}</title>
+  <main class="flow">
+    <header>
+      <hgroup>
+        <h1>{@heading}</h1>
+        <p class="facts">
+          <StageBadge stage={@offer.stage}/>
+          <span>"For {locale.date(@offer.deliver_on, :full)}"</span>
+          <span>"Made {locale.moment_date(@offer.made_at)}"</span>
+        </p>
+      </hgroup>
+    </header>
+    <News offer={@offer}/>
+    <div class="workbench">
+      <OrderSheet order={@offer.order} bill={@offer.bill}/>
+      <aside class="card side-panel">
+        <BillSummary bill={@offer.bill} cart={@offer.order.cart}/>
+        <Contact title={if @offer.is_grower { "Deliver to" } else { "From" }} profile={@other}/>
+        if not @offer.note.is_blank() {
+          <div class="remark"><h3>"The buyer's note"</h3><p>{@offer.note}</p></div>
+        }
+        if @offer.stage is :waiting | :blocked {
+          if @offer.is_grower {
+            <AnswerForm id={id} offer={@offer}/>
+          } else {
+            <WithdrawButton id={id}/>
+          }
+        }
+      </aside>
+    </div>
+  </main>
+}
+
+// What has become of the offer, if there's anything to say.
+view News(offer: OfferDetails) {
+  if offer.obstacle is some(reason) {
+    <p class="alert warning">"This offer can't be accepted as things stand. {reason}"</p>
+  } else if offer.stage is :expired {
+    <p class="alert">"Its delivery day passed with no answer, so no trays were sold."</p>
+  } else if offer.outcome is some(outcome) {
+    who = if outcome.verdict is :withdrawn { offer.buyer.name } else { offer.grower.name }
+    did = if outcome.verdict is :withdrawn { "withdrew" } else { outcome.verdict.name }
+    <p class="alert" class.success={outcome.verdict is :accepted}>
+      "{who} {did} this offer on {locale.moment_date(outcome.at)}."
+      if not outcome.reply.is_blank() { " “{outcome.reply}”" }
+    </p>
+  }
+}
+
+view Contact(title: Str, profile: Profile) {
+  <div class="remark contact">
+    <h3>{title}</h3>
+    for i, part in [profile.name[..], profile.place, profile.phone, profile.note] key i {
+      if not part.is_blank() { <p>{part}</p> }
+    }
+  </div>
+}
+
+view AnswerForm(id: Str, offer: OfferDetails) {
+  var reply = ""
+
+  <div class="stack answer">
+    <label>"Reply to the buyer" <textarea maxlength="500" value={edit @reply}></textarea></label>
+    <div class="row">
+      <button
+        class="primary"
+        disabled={offer.stage is :blocked}
+        on.click={
+          question = "Sell {trays(offer.bill.trays)} for {dollars(offer.bill.total())}?"
+          detail = "They'll all come out of your stock. This can't be undone."
+          if await dialog.confirm(question, detail: detail, accept: "Sell them") {
+            await Server.answers.accept(id, @reply)
+          }
+        }
+      >
+        "Accept"
+      </button>
+      <button
+        on.click={
+          if await dialog.confirm(
+            "Decline this offer?",
+            accept: "Decline it",
+            is_destructive: true,
+          ) {
+            await Server.answers.decline(id, @reply)
+          }
+        }
+      >
+        "Decline"
+      </button>
+    </div>
+  </div>
+}
+
+view WithdrawButton(id: Str) {
+  <button
+    on.click={
+      if await dialog.confirm("Withdraw this offer?", accept: "Withdraw it", is_destructive: true) {
+        await Server.answers.withdraw(id)
+      }
+    }
+  >
+    "Withdraw"
+  </button>
+}

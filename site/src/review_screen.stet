@@ -1,0 +1,63 @@
+// Where a buyer looks over their picks, chooses a day, and sends the offer.
+import calls
+import locale
+import router
+import ../../share/orders { Order, order_of }
+import ../../src/board
+import ../../src/offers
+import ../../src/picks
+import ./bill_summary { BillSummary }
+import ./layout { Field, Shell }
+import ./order_sheet { OrderSheet }
+
+view ReviewScreen(id: Text) at "/growers/{id}/offer" in Shell {
+  live shop = await Server.board.shop(id)
+  live picked = await Server.picks.from_grower(id)
+  live order = order_of(@shop.cart, @shop.listings, @picked)
+  live bill = @order.bill()
+
+  <title>"Your offer to {@shop.profile.name}"</title>
+  <main class="flow">
+    <header>
+      <h1>"Your offer to {@shop.profile.name}"</h1>
+      <a class="button" href="/growers/{id}">"Change the trays"</a>
+    </header>
+    if @order.lines.is_empty() {
+      <p class="empty">"You have no trays picked from this grower."</p>
+    } else {
+      <div class="workbench">
+        <OrderSheet order={@order} bill={@bill}/>
+        <aside class="card side-panel">
+          <BillSummary bill={@bill} cart={@order.cart}/>
+          <OfferForm grower_id={id} order={@order} grower_note={@shop.profile.note}/>
+        </aside>
+      </div>
+    }
+  </main>
+}
+
+view OfferForm(grower_id: Str, order: Order, grower_note: Str) {
+  live decision = calls.deciding_on(order)
+  var today = locale.local_date(Clock.now())
+
+  <form
+    on.submit={
+      id = await Server.offers.make(grower_id, @decision.seen, form)
+      router.replace("/offers/{id}")
+    }
+  >
+    <Field
+      label="Deliver on"
+      name="deliver_on"
+      type="date"
+      min={@today.map(day => "{day}")}
+      required
+    />
+    if not grower_note.is_blank() { <p class="muted">"The grower says: {grower_note}"</p> }
+    <label>"Note for the grower" <textarea name="note"></textarea></label>
+    <button class="primary">"Send the offer"</button>
+    <p class="muted">
+      "Nothing is held for you until they accept. You can withdraw it until then."
+    </p>
+  </form>
+}

@@ -1,0 +1,60 @@
+// The offers that a user has made, or been made, as their screens show them.
+import time
+import server/backend { Now, User }
+import ../share/orders { Bill, Order }
+import ../share/profile { Profile }
+import ./access
+import ./selling
+import ./state { Offer, Outcome, State }
+
+// An offer is `blocked` while it's waiting and the grower can't fill it.
+pub type Stage = waiting | blocked | accepted | declined | withdrawn | expired
+
+// `obstacle` says why an offer is blocked.
+pub data OfferDetails {
+  is_grower: Bool,
+  buyer: Profile,
+  grower: Profile,
+  grower_id: Text,
+  order: Order,
+  bill: Bill,
+  deliver_on: time.Date,
+  note: Text,
+  made_at: Moment,
+  stage: Stage,
+  obstacle: Text?,
+  outcome: Outcome?,
+}
+
+export query one(user: User, now: Now, db: State, id: Text) -> OfferDetails {
+  offer = access.offer(db, user, id)
+  (terms, stage) = (offer.terms, stage_of(db, offer, now))
+  OfferDetails {
+    is_grower: terms.grower_id == user.id,
+    buyer: profile_of(db, terms.buyer_id),
+    grower: profile_of(db, terms.grower_id),
+    grower_id: terms.grower_id,
+    order: terms.order,
+    bill: terms.bill,
+    deliver_on: terms.deliver_on,
+    note: terms.note,
+    made_at: terms.made_at,
+    stage,
+    obstacle: if stage is :blocked { selling.refusal(db, terms, now) } else { none },
+    outcome: offer.outcome,
+  }
+}
+
+fn stage_of(db: State, offer: Offer, now: Moment) -> Stage {
+  match offer.outcome?.verdict {
+    some(:accepted) => :accepted
+    some(:declined) => :declined
+    some(:withdrawn) => :withdrawn
+    none if state.is_past(offer.terms.deliver_on, now) => :expired
+    none => if selling.refusal(db, offer.terms, now) is none { :waiting } else { :blocked }
+  }
+}
+
+fn profile_of(db: State, id: Str) -> Profile {
+  db.businesses.get(id)?.profile else panic("a business is never removed")
+}

@@ -1,0 +1,112 @@
+import test_tabs { BrowserTab, becomes_true, css, wait }
+import server/scenarios
+import ./answers { stock }
+import ./businesses { new_buyer }
+import ./listings { change_listing, column }
+import ./main { play }
+import ./offers { offer }
+import ./picks { bill_shown, open_nursery, type_trays }
+
+with scenarios, test_tabs
+
+fn stage_shown(tab: BrowserTab) -> Text { tab.texts(css("hgroup .badge")).join("") }
+
+fn press_and_confirm(tab: BrowserTab, button: Str, confirmation: Str) {
+  tab.click(button)
+  tab.click(confirmation)
+}
+
+test "a buyer sends an offer, the grower accepts it, and both see the same bill" {
+  play(() => {
+    (nursery, bea) = (open_nursery(), new_buyer("Bea"))
+    buying = bea.open_tab("/growers/{nursery.id}")
+    for (name, trays) in [("Pansy", 2), ("Rose", 9)] { type_trays(buying, name, trays) }
+    buying.click("Review the offer")
+    bill: List<Text> = ["$385.00", "$90.00", "$475.00", "$43.18"]
+    expect bill_shown(buying) == bill
+    buying.type("Deliver on", "2027-03-12")
+    buying.type("Note for the grower", "Early, please.")
+    buying.click("Send the offer")
+    expect stage_shown(buying) == "Waiting" and not buying.is_visible("Accept")
+
+    selling = nursery.gil.open_tab(buying.address())
+    expect selling.texts(css("h1")) == ["Offer from Bea Gardens"] and bill_shown(selling) == bill
+    expect selling.is_visible("For Friday, March 12, 2027") and selling.is_visible("Early, please.")
+    expect selling.texts(css(".contact p")) == ["Bea Gardens", "1 Bea Road"]
+    expect column(selling, 1) == ["Rose", "Pansy"] and column(selling, 3) == ["9", "2"]
+    expect column(selling, 4) == ["$40.00", "$12.50"] and column(selling, 5) == ["$48.18", "$20.68"]
+    expect column(selling, 6) == ["$360.00", "$25.00"] and not selling.is_visible("Withdraw")
+    expect selling.texts(css(".carts .measure")) == ["25 in", "25 in", "25 in"]
+
+    selling.type("Reply to the buyer", "See you at 7.")
+    selling.click("Accept")
+    expect selling.is_visible("Sell 11 trays for $475.00?")
+    selling.click("Sell them")
+    expect becomes_true(5s, () => stage_shown(buying) == "Accepted")
+    expect buying.is_visible("Gil Nursery accepted this offer on Mar 1, 2027. “See you at 7.”")
+    expect not buying.is_visible("Withdraw") and stock(nursery) == [38, 20, 0]
+  })
+}
+
+test "a price that changes during the review stops the offer once" {
+  play(() => {
+    (nursery, bea) = (open_nursery(), new_buyer("Bea"))
+    nursery.pick(bea, nursery.rose, 2)
+    tab = bea.open_tab("/growers/{nursery.id}/offer")
+    tab.type("Deliver on", "2027-03-12")
+    change_listing(nursery.gil, nursery.rose, it => it.plant.price = 50)
+    wait(3s)
+    tab.click("Send the offer")
+    expect tab.has_text(css("body"), "has changed since") and bill_shown(tab)[0] == "$100.00"
+    wait(1s)
+    tab.click("Send the offer")
+    expect stage_shown(tab) == "Waiting"
+  })
+}
+
+test "an offer is sent once, whatever the network does" {
+  play(() => {
+    (nursery, bea) = (open_nursery(), new_buyer("Bea"))
+    nursery.pick(bea, nursery.rose, 2)
+    tab = bea.open_tab("/growers/{nursery.id}/offer")
+    tab.type("Deliver on", "2027-03-12")
+    tab.set_network(
+      each(:lost_request(1), :lost_reply(1), :repeat(5s)),
+      only: "/_calls/offers/make",
+    )
+    tab.click("Send the offer")
+    wait(45s)
+    expect stage_shown(tab) == "Waiting"
+  })
+}
+
+test "when stock goes to one buyer, the other's offer says why it can't be filled" {
+  play(() => {
+    (nursery, bea, bo) = (open_nursery(), new_buyer("Bea"), new_buyer("Bo"))
+    (beas, bos) =
+      (offer(nursery, bea, [(nursery.rose, 6)]), offer(nursery, bo, [(nursery.rose, 4)]))
+    (buying, selling) = (bo.open_tab("/offers/{bos}"), nursery.gil.open_tab("/offers/{bos}"))
+    nursery.gil.send(Server.answers.accept(beas, ""))
+    expect becomes_true(5s, () => stage_shown(buying) == "Can't be filled")
+    expect buying.has_text(css(".alert"), "Rose has only 3 trays left.")
+    wait(3s)
+    expect selling.is_disabled("Accept")
+    press_and_confirm(selling, "Decline", "Decline it")
+    expect stage_shown(selling) == "Declined" and stock(nursery)[2] == 3
+  })
+}
+
+test "a grower whose acceptance is overtaken by a withdrawal is told so" {
+  play(() => {
+    (nursery, bea) = (open_nursery(), new_buyer("Bea"))
+    address: Text = "/offers/{offer(nursery, bea, [(nursery.rose, 6)])}"
+    (buying, selling) = (bea.open_tab(address), nursery.gil.open_tab(address))
+    selling.set_network(:late_request(3s))
+    press_and_confirm(selling, "Accept", "Sell them")
+    press_and_confirm(buying, "Withdraw", "Withdraw it")
+    wait(10s)
+    expect selling.is_visible("This offer has already been withdrawn.")
+    expect buying.is_visible("Bea Gardens withdrew this offer on Mar 1, 2027.")
+      and stock(nursery)[2] == 9
+  })
+}
