@@ -6,6 +6,7 @@
 :root { --font-heading: "Iowan Old Style", "Palatino Linotype", Palatino, Georgia, serif }
 
 .account-link { display: flex; align-items: center; gap: .5rem; color: inherit; text-decoration: none }
+.count { margin-inline-start: .35rem; padding: 0 .4rem; border-radius: 1rem; background: var(--primary); color: var(--primary-foreground); font-size: .75rem; font-weight: 600 }
 .field-row { display: grid; grid-template-columns: repeat(auto-fit, minmax(8rem, 1fr)); gap: 1rem }
 .trades { display: grid; grid-template-columns: repeat(auto-fit, minmax(14rem, 1fr)); gap: .75rem }
 .trades label { padding: 1rem; cursor: pointer }

@@ -107,3 +107,14 @@ pub fn offers(db: State, user: User) -> Map<Text, Offer> {
 
   found
 }
+
+// The offers made to the user that are neither closed nor past their day, by id.
+pub fn offers_to_answer(db: State, user: User, now: Moment) -> Map<Text, Offer> {
+  var found = Map<Text, Offer>()
+  for row in db.offers.all_with_key(it => it.waiting_for, user.id) {
+    opened = open_offer(user, row.value()) else continue
+    if not state.is_past(opened.terms.deliver_on, now) { found[row.key()] = opened }
+  }
+
+  found
+}

@@ -1,14 +1,54 @@
 // The offers that a user has made, or been made, as their screens show them.
+import fields
 import time
 import server/backend { Now, User }
 import ../share/orders { Bill, Order }
 import ../share/profile { Profile }
+import ../share/units { Usd }
 import ./access
 import ./selling
-import ./state { Offer, Outcome, State }
+import ./state { Offer, Outcome, State, Terms }
 
 // An offer is `blocked` while it's waiting and the grower can't fill it.
 pub type Stage = waiting | blocked | accepted | declined | withdrawn | expired
+
+// `other` is the name of the business on the other side.
+pub data OfferRow {
+  id: Text,
+  other: Text,
+  stage: Stage,
+  deliver_on: time.Date,
+  trays: Int,
+  carts: Int,
+  per_tray: Usd,
+  total: Usd,
+}
+
+pub OfferRow is fields.Fields
+
+// Those that are open come first, and then the newest.
+export query list(user: User, now: Now, db: State) -> List<OfferRow> {
+  rows = access.offers(db, user).map((id, offer) => {
+    Terms { buyer_id, grower_id, bill, deliver_on, .. } = offer.terms
+    OfferRow {
+      id,
+      other: profile_of(db, if grower_id == user.id { buyer_id } else { grower_id }).name,
+      stage: stage_of(db, offer, now),
+      deliver_on,
+      trays: bill.trays,
+      carts: bill.carts,
+      per_tray: bill.per_tray(),
+      total: bill.total(),
+    }
+  })
+
+  rows.reversed().sorted_by(row => row.stage is not :waiting | :blocked)
+}
+
+// How many offers are waiting for this user's answer. Every screen asks for this.
+export query waiting_count(user: User, now: Now, db: State) -> Int {
+  access.offers_to_answer(db, user, now).size
+}
 
 // `obstacle` says why an offer is blocked.
 pub data OfferDetails {

@@ -1,5 +1,6 @@
 import test_tabs { BrowserTab, becomes_true, css, wait }
 import server/scenarios
+import ./account { signed_in }
 import ./answers { stock }
 import ./businesses { new_buyer }
 import ./listings { change_listing, column }
@@ -76,7 +77,7 @@ test "an offer is sent once, whatever the network does" {
     )
     tab.click("Send the offer")
     wait(45s)
-    expect stage_shown(tab) == "Waiting"
+    expect stage_shown(tab) == "Waiting" and bea.send(Server.inbox.list()).size == 1
   })
 }
 
@@ -108,5 +109,51 @@ test "a grower whose acceptance is overtaken by a withdrawal is told so" {
     expect selling.is_visible("This offer has already been withdrawn.")
     expect buying.is_visible("Bea Gardens withdrew this offer on Mar 1, 2027.")
       and stock(nursery)[2] == 9
+  })
+}
+
+test "each side's list has just their offers, and counts only sales in its totals" {
+  play(() => {
+    (nursery, bea, bo) = (open_nursery(), new_buyer("Bea"), new_buyer("Bo"))
+    _ = offer(nursery, bo, [(nursery.rose, 3)])
+    _ = offer(nursery, bo, [(nursery.sage, 1)])
+    for wanted in [(copy nursery.rose, 9), (copy nursery.pansy, 4)] {
+      nursery.gil.send(Server.answers.accept(offer(nursery, bea, [wanted]), ""))
+    }
+
+    nursery.gil.send(Server.answers.decline(offer(nursery, bea, [(nursery.sage, 5)]), ""))
+
+    selling = nursery.gil.open_tab("/offers")
+    expect selling.texts(css("nav .count")) == ["2"]
+    expect column(selling, 1)
+      == ["Bo Gardens", "Bo Gardens", "Bea Gardens", "Bea Gardens", "Bea Gardens"]
+    expect column(selling, 2) == ["Waiting", "Can't be filled", "Declined", "Accepted", "Accepted"]
+    expect selling.texts(css(".stats dd")) == ["2", "13", "3", "$545.00"]
+
+    buying = bea.open_tab("/")
+    buying.click("Offers")
+    expect column(buying, 1) == ["Gil Nursery", "Gil Nursery", "Gil Nursery"]
+    expect column(buying, 3)[0] == "Mar 12, 2027"
+    expect column(buying, 4) == ["5", "4", "9"] and column(buying, 5) == ["1", "1", "2"]
+    expect column(buying, 6) == ["$27.00", "$23.75", "$50.00"]
+    expect column(buying, 7) == ["$135.00", "$95.00", "$450.00"]
+    expect bo.open_tab("/offers").count(css("nav .count")) == 0
+  })
+}
+
+test "an offer that nobody answers expires" {
+  play(() => {
+    nursery = open_nursery()
+    id = offer(nursery, new_buyer("Bea"), [(nursery.rose, 3)])
+    wait(24h * 13)
+    tab = signed_in("Gil").open_tab("/offers/{id}")
+    expect stage_shown(tab) == "Expired" and not tab.is_visible("Accept")
+    expect tab.count(css("nav .count")) == 0
+  })
+}
+
+test "a list with no offers says what to do" {
+  play(() => {
+    expect new_buyer("Bea").open_tab("/offers").has_text(css(".empty"), "Choose a grower")
   })
 }

@@ -7,6 +7,7 @@ import ./account_screen
 import ./board_screen
 import ./business_screen
 import ./offer_screen
+import ./offers_screen
 import ./people_screen
 import ./reset_screens
 import ./review_screen

@@ -7,6 +7,7 @@ import widgets/toasts
 import widgets/tooltips
 import ../../src/account
 import ../../src/businesses
+import ../../src/inbox
 import ./sign_in { SignInAgain }
 
 // Goes around every screen, including those that a visitor sees.
@@ -31,6 +32,7 @@ pub view Plain(children: view()) in Layout { <main class="flow narrow">children(
 pub view Shell(children: view()) in Layout {
   live name = await Server.account.my_name()
   live business = await Server.businesses.mine()
+  live waiting = await Server.inbox.waiting_count()
   live section = router.segments().first() else ""
 
   task live { await Server.follow_changes() }
@@ -47,6 +49,14 @@ pub view Shell(children: view()) in Layout {
           <a href="/stock" aria-current={if @section == "stock" { "page" }}>
             <Icon name={icons.flower_2}/>
             "Stock"
+          </a>
+        }
+        if @business is not none {
+          <a href="/offers" aria-current={if @section == "offers" { "page" }}>
+            <Icon name={icons.handshake}/>
+            <span>
+              "Offers" if @waiting > 0 { <span class="count">{@waiting}</span> }
+            </span>
           </a>
         }
         <a href="/business" aria-current={if @section == "business" { "page" }}>
