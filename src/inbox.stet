@@ -50,7 +50,10 @@ export query waiting_count(user: User, now: Now, db: State) -> Int {
   access.offers_to_answer(db, user, now).size
 }
 
-// `obstacle` says why an offer is blocked.
+// Another buyer's offer, which could no longer be filled if this one were accepted.
+pub data Rival { key id: Text, buyer: Text, total: Usd }
+
+// `obstacle` says why an offer is blocked. Only its grower is shown any rivals.
 pub data OfferDetails {
   is_grower: Bool,
   buyer: Profile,
@@ -63,6 +66,7 @@ pub data OfferDetails {
   made_at: Moment,
   stage: Stage,
   obstacle: Text?,
+  rivals: List<Rival>,
   outcome: Outcome?,
 }
 
@@ -81,8 +85,26 @@ export query one(user: User, now: Now, db: State, id: Text) -> OfferDetails {
     made_at: terms.made_at,
     stage,
     obstacle: if stage is :blocked { selling.refusal(db, terms, now) } else { none },
+    rivals: if stage is :waiting { rivals_of(db, user, id, terms.order, now) } else { [] },
     outcome: offer.outcome,
   }
+}
+
+fn rivals_of(db: State, user: User, id: Str, order: Order, now: Moment) -> List<Rival> {
+  var rivals = List<Rival>()
+  for other_id, other in access.offers_to_answer(db, user, now) {
+    terms = other.terms
+    if other_id == id or selling.refusal(db, terms, now) is not none { continue }
+    if not selling.has_stock_for_both(db, terms.grower_id, order, terms.order) {
+      rivals.push(Rival {
+        id: other_id,
+        buyer: profile_of(db, terms.buyer_id).name,
+        total: terms.bill.total(),
+      })
+    }
+  }
+
+  rivals
 }
 
 fn stage_of(db: State, offer: Offer, now: Moment) -> Stage {

@@ -157,3 +157,15 @@ test "a list with no offers says what to do" {
     expect new_buyer("Bea").open_tab("/offers").has_text(css(".empty"), "Choose a grower")
   })
 }
+
+test "a grower is warned of the offers that accepting one would leave short" {
+  play(() => {
+    (nursery, bea) = (open_nursery(), new_buyer("Bea"))
+    id = offer(nursery, bea, [(nursery.rose, 6), (nursery.pansy, 1)])
+    _ = offer(nursery, new_buyer("Bo"), [(nursery.rose, 4)])
+    _ = offer(nursery, new_buyer("Cy"), [(nursery.rose, 3), (nursery.sage, 20)])
+    expect nursery.gil.open_tab("/offers/{id}").texts(css(".rivals"))
+      == ["If you accept this, there won't be enough left for Bo Gardens ($205.00)."]
+    expect bea.send(Server.inbox.one(id)).rivals.is_empty()
+  })
+}

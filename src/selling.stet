@@ -34,6 +34,13 @@ fn line_obstacle(db: State, grower_id: Str, order: Order, line: Line) -> Text? {
   none
 }
 
+pub fn has_stock_for_both(db: State, grower_id: Str, first: Order, second: Order) -> Bool {
+  first.lines.all(line => {
+    db.listings.get((grower_id, line.listing_id)) is some(listing)
+      and line.trays + second.trays_of(line.listing_id) <= listing.stock
+  })
+}
+
 // The caller has made sure that there's no obstacle.
 pub fn take_stock(edit db: State, grower_id: Str, order: Order) {
   for line in order.lines {

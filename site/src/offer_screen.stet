@@ -52,6 +52,17 @@ view OfferScreen(id: Text) at "/offers/{id}" in Shell {
 view News(offer: OfferDetails) {
   if offer.obstacle is some(reason) {
     <p class="alert warning">"This offer can't be accepted as things stand. {reason}"</p>
+  } else if not offer.rivals.is_empty() {
+    <p class="alert warning rivals">
+      <span>
+        "If you accept this, there won't be enough left for "
+        for i, rival in offer.rivals {
+          if i > 0 { " or " }
+          <a href="/offers/{rival.id}">"{rival.buyer} ({dollars(rival.total)})"</a>
+        }
+        "."
+      </span>
+    </p>
   } else if offer.stage is :expired {
     <p class="alert">"Its delivery day passed with no answer, so no trays were sold."</p>
   } else if offer.outcome is some(outcome) {
