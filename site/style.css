@@ -124,3 +124,12 @@ dialog.roomy { width: 36rem }
 .side-panel p { margin: 0 }
 .remark p { overflow-wrap: anywhere; white-space: pre-line }
 .remark h3 { margin: 0 0 .25rem }
+.loading-list { display: grid; grid-template-columns: repeat(auto-fit, minmax(min(20rem, 100%), 1fr)); gap: .75rem; margin-top: 1rem }
+.loading-list h2 { grid-column: 1 / -1 }
+.loading-list h2 small { font-weight: 400 }
+.loading-list .card { padding: 1rem; break-inside: avoid }
+.loading-list ol { margin: .5rem 0 0; overflow-wrap: anywhere }
+
+@media print {
+  .screen-only { display: none }
+}

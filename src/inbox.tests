@@ -38,6 +38,8 @@ test "a buyer sends an offer, the grower accepts it, and both see the same bill"
     expect column(selling, 4) == ["$40.00", "$12.50"] and column(selling, 5) == ["$48.18", "$20.68"]
     expect column(selling, 6) == ["$360.00", "$25.00"] and not selling.is_visible("Withdraw")
     expect selling.texts(css(".carts .measure")) == ["25 in", "25 in", "25 in"]
+    expect selling.texts(css(".loading-list h3, .loading-list li"))
+      == ["Cart 1", "25 in: 4 × Rose", "25 in: 4 × Rose", "Cart 2", "25 in: 1 × Rose, 2 × Pansy"]
 
     selling.type("Reply to the buyer", "See you at 7.")
     selling.click("Accept")

@@ -1,4 +1,5 @@
 // One offer, as its buyer or its grower sees it.
+import icons { Icon }
 import locale
 import widgets/dialog
 import ../../share/profile { Profile }
@@ -26,6 +27,9 @@ view OfferScreen(id: Text) at "/offers/{id}" in Shell {
           <span>"Made {locale.moment_date(@offer.made_at)}"</span>
         </p>
       </hgroup>
+      <div class="row screen-only">
+        <button class="ghost" on.click={Window.print()}><Icon name={icons.printer}/>"Print"</button>
+      </div>
     </header>
     <News offer={@offer}/>
     <div class="workbench">
@@ -87,7 +91,7 @@ view Contact(title: Str, profile: Profile) {
 view AnswerForm(id: Str, offer: OfferDetails) {
   var reply = ""
 
-  <div class="stack answer">
+  <div class="stack answer screen-only">
     <label>"Reply to the buyer" <textarea maxlength="500" value={edit @reply}></textarea></label>
     <div class="row">
       <button
@@ -122,6 +126,7 @@ view AnswerForm(id: Str, offer: OfferDetails) {
 
 view WithdrawButton(id: Str) {
   <button
+    class="screen-only"
     on.click={
       if await dialog.confirm("Withdraw this offer?", accept: "Withdraw it", is_destructive: true) {
         await Server.answers.withdraw(id)

@@ -6,6 +6,7 @@ import ../../share/plants { Plant }
 import ../../share/units { Usd }
 import ./cart_drawing { CartDrawings }
 import ./format { dollars, inches }
+import ./loading_list { LoadingList }
 import ./plant_label { PlantLabel }
 
 data Row { id: Text, plant: Plant, trays: Int, delivered: Usd, cost: Usd }
@@ -37,6 +38,7 @@ pub view OrderSheet(order: Order, bill: Bill) {
         }
       }
     </data_table.Table>
+    <LoadingList order={order}/>
   </div>
 }
 
