@@ -171,3 +171,22 @@ test "a grower is warned of the offers that accepting one would leave short" {
     expect bea.send(Server.inbox.one(id)).rivals.is_empty()
   })
 }
+
+test "a buyer picks an offer's trays again, and has to come down to what's left" {
+  play(() => {
+    (nursery, bea) = (open_nursery(), new_buyer("Bea"))
+    id = offer(nursery, bea, [(nursery.rose, 6), (nursery.pansy, 2)])
+    nursery.gil.send(Server.answers.accept(id, ""))
+    nursery.pick(bea, nursery.sage, 1)
+    expect nursery.gil.send(Server.picks.repeat(id)) fails e and e.kind is :forbidden
+    expect new_buyer("Bo").send(Server.picks.repeat(id)) fails e and e.kind is :not_found
+
+    tab = bea.open_tab("/offers/{id}")
+    tab.click("Pick these again")
+    expect ["Rose", "Pansy", "Sage"].map(name => tab.value("Trays of {name}")) == ["6", "2", "1"]
+    expect tab.is_visible("You've picked more Rose than the 3 left.")
+    expect not tab.is_visible("Review the offer")
+    tab.click("One less Rose")
+    expect tab.is_visible("Review the offer")
+  })
+}

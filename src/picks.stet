@@ -42,6 +42,20 @@ export mutation clear(user: User, edit db: State, grower_id: Text) {
   db.picks.remove((user.id, grower_id))
 }
 
+// Picks an earlier offer's trays again, on top of any other picks, to reorder or to amend it.
+export mutation repeat(user: User, edit db: State, offer_id: Text) {
+  terms = access.offer(db, user, offer_id).terms
+  access.check_is_buyer(db, user)
+  lines = terms.order.lines.filter(line => db.listings.has((terms.grower_id, line.listing_id)))
+  if lines.is_empty() {
+    fail calls.invalid("None of those plants are on the board now.")
+  }
+
+  var picks = access.own_picks(db, user, terms.grower_id)
+  for line in lines { picks[line.listing_id] = line.trays }
+  save(edit db, user, terms.grower_id, picks)
+}
+
 fn save(edit db: State, user: User, grower_id: Str, take picks: Picks) {
   picks.retain((_, trays) => trays > 0)
   if total(picks) > max_trays {

@@ -1,10 +1,12 @@
 // One offer, as its buyer or its grower sees it.
 import icons { Icon }
 import locale
+import router
 import widgets/dialog
 import ../../share/profile { Profile }
 import ../../src/answers
 import ../../src/inbox { OfferDetails }
+import ../../src/picks
 import ./bill_summary { BillSummary }
 import ./format { dollars, trays }
 import ./layout { Shell }
@@ -29,6 +31,16 @@ view OfferScreen(id: Text) at "/offers/{id}" in Shell {
       </hgroup>
       <div class="row screen-only">
         <button class="ghost" on.click={Window.print()}><Icon name={icons.printer}/>"Print"</button>
+        if not @offer.is_grower {
+          <button
+            on.click={
+              await Server.picks.repeat(id)
+              router.push("/growers/{@offer.grower_id}")
+            }
+          >
+            "Pick these again"
+          </button>
+        }
       </div>
     </header>
     <News offer={@offer}/>

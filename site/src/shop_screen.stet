@@ -82,7 +82,13 @@ view CartPanel(grower_id: Str, shop: Shop, order: Order, rides: [FreeRide]) {
       <p class="muted">"Pick some trays, and they'll be stacked here, tallest first."</p>
     } else {
       <BillSummary bill={order.bill()} cart={order.cart}/>
-      <a class="button primary" href="/growers/{grower_id}/offer">"Review the offer"</a>
+      if shop.listings.first_where(it => order.trays_of(it.id) > it.stock) is some(scarce) {
+        <p class="alert warning">
+          "You've picked more {scarce.plant.name} than the {scarce.stock} left."
+        </p>
+      } else {
+        <a class="button primary" href="/growers/{grower_id}/offer">"Review the offer"</a>
+      }
       <FreeRideList grower_id={grower_id} order={order} rides={rides}/>
     }
   </aside>
