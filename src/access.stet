@@ -37,6 +37,7 @@ pub fn grower(db: State, id: Str) -> Grower {
 }
 
 fn find_grower(db: State, id: Str) -> Grower? {
+  if db.disabled.has(id) { return none }
   business = try db.businesses.get(id)
   Grower { id, profile: business.profile, cart: try business.profile.cart() }
 }
@@ -49,6 +50,7 @@ pub fn listings_of(db: State, grower_id: Str) -> List<Listed> {
 }
 
 pub fn listing(db: State, grower_id: Str, id: Str) -> Listing {
+  _ = grower(db, grower_id)
   db.listings.get((grower_id, id)) else fail calls.not_found("That's no longer on the board.")
 }
 

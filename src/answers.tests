@@ -7,8 +7,10 @@ import ./businesses { a_grower, new_buyer, new_grower, usual_cart }
 import ./listings { change_listing, listed }
 import ./main { play }
 import ./offers { offer }
+import ./people { id_of }
 import ./picks { Nursery, open_nursery }
 import ./inbox
+import ./board
 
 // The trays of pansies, sage and roses that are left, which start at 40, 20 and 9.
 pub fn stock(nursery: Nursery) -> List<Int> {
@@ -191,5 +193,23 @@ test "a form that was opened before a sale can't put the sold trays back" with s
       Server.listings.update(nursery.rose, calls.Edit.of(was, dearer))
     ) fails _
     expect stock(nursery)[2] == 0
+  })
+}
+
+test "nobody trades with an account while it's disabled" with scenarios {
+  play(() => {
+    (nursery, bea, admin) = (open_nursery(), new_buyer("Bea"), signed_in("admin"))
+    id = offer(nursery, bea, [(nursery.rose, 1)])
+    admin.send(Server.people.set_disabled(nursery.id, true))
+    expect bea.send(Server.board.growers()).is_empty()
+    expect bea.send(Server.board.shop(nursery.id)) fails e and e.kind is :not_found
+    expect nursery.pick(bea, nursery.rose, 1) fails e and e.kind is :not_found
+    expect bea.send(Server.inbox.one(id)).obstacle == "The grower's account has been disabled."
+
+    admin.send(Server.people.set_disabled(nursery.id, false))
+    expect bea.send(Server.board.growers()).size == 1
+    admin.send(Server.people.set_disabled(id_of(admin, "Bea"), true))
+    expect accept_as(signed_in("Gil"), id) fails e
+      and e.message.contains("buyer's account has been disabled")
   })
 }

@@ -5,6 +5,8 @@ import ./state { Listing, State, Terms }
 // Returns why an offer can't be accepted now, or none if it can.
 pub fn refusal(db: State, terms: Terms, now: Moment) -> Text? {
   if state.is_past(terms.deliver_on, now) { return "Its delivery day has passed." }
+  if db.disabled.has(terms.buyer_id) { return "The buyer's account has been disabled." }
+  if db.disabled.has(terms.grower_id) { return "The grower's account has been disabled." }
   obstacle(db, terms.grower_id, terms.order)
 }
 

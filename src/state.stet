@@ -15,6 +15,7 @@ import ./roles { Role }
 pub type UserName = Text
   where not it.is_blank() and it.char_count() <= 100, "Enter a name of up to 100 characters."
 
+// Whatever is added here is kept from the page, which can read and set only the profile.
 pub data Business { profile: Profile }
 
 // `stock` is the number of trays that haven't been sold.
@@ -65,6 +66,9 @@ pub type State {
   pub names: store.Table<Text, UserName> = store.Table(),
   pub businesses: store.Table<Text, Business> = store.Table(),  // by user id
 
+  // When each disabled account was disabled, by user id. Nobody can trade with those.
+  pub disabled: store.Table<Text, Moment> = store.Table(),
+
   // By the grower's id, and then its own.
   pub listings: store.Table<(Text, Text), Listing> = store.Table(),
 
@@ -106,12 +110,17 @@ pub State is saved_state.Stored {
   // nothing is saved.
   fn rules(before: State, after: State, edit tx: saved_state.Tx) {
     // A new table won't compile until it's listed here. Give it a rule, or write `name: _`.
-    State { names, businesses, listings, picks, offers } = after
+    State { names, businesses, disabled, listings, picks, offers } = after
 
     only_own_name = names.all_changes(before.names, (member_id, _, _) => member_id == tx.user_id)
     tx.guard_rule(
       "only staff can set someone else's name",
       only_own_name or tx.role >= Role.staff.rank(),
+    )
+
+    tx.guard_rule(
+      "only staff disable an account",
+      tx.role >= Role.staff.rank() or disabled.all_changes(before.disabled, (_, _, _) => false),
     )
 
     own_business = businesses.all_changes(before.businesses, (id, _, _) => id == tx.user_id)

@@ -67,6 +67,12 @@ test "only staff can set someone else's name" {
   expect broken_rule("bo", Role.staff.rank(), db => db.names.put("bea", "Bea")) is none
 }
 
+test "only staff disable an account" {
+  expect broken_rule("gus", db => db.disabled.put("gil", Moment.epoch()))
+    == "only staff disable an account"
+  expect broken_rule("gus", Role.staff.rank(), db => db.disabled.put("gil", Moment.epoch())) is none
+}
+
 test "only its owner changes a business" {
   rule = "only its owner changes a business"
   expect broken_rule("bea", db => db.businesses.put("bea", Business { profile: a_buyer("New") }))
