@@ -5,6 +5,7 @@ import server/backend { Tx, User }
 import server/private_rows { Private }
 import ../share/profile { Note }
 import ./access
+import ./offer_mail
 import ./selling
 import ./state { Offer, Outcome, State, Terms, Verdict }
 
@@ -17,16 +18,19 @@ export mutation accept(user: User, edit db: State, edit tx: Tx, id: Text, reply:
 
   selling.take_stock(edit db, terms.grower_id, terms.order)
   close(edit db, id, terms, Outcome { verdict: :accepted, reply, at: tx.now })
+  offer_mail.tell(db, edit tx, terms.buyer_id, id, :accepted)
 }
 
 export mutation decline(user: User, edit db: State, edit tx: Tx, id: Text, reply: Note) {
   terms = waiting_terms(db, user, id, :declined)
   close(edit db, id, terms, Outcome { verdict: :declined, reply, at: tx.now })
+  offer_mail.tell(db, edit tx, terms.buyer_id, id, :declined)
 }
 
 export mutation withdraw(user: User, edit db: State, edit tx: Tx, id: Text) {
   terms = waiting_terms(db, user, id, :withdrawn)
   close(edit db, id, terms, Outcome { verdict: :withdrawn, reply: "", at: tx.now })
+  offer_mail.tell(db, edit tx, terms.grower_id, id, :withdrawn)
 }
 
 fn waiting_terms(db: State, user: User, id: Str, verdict: Verdict) -> Terms {

@@ -6,6 +6,7 @@ import server/private_rows { Private }
 import ../share/orders { Order, order_of }
 import ../share/profile { Note }
 import ./access
+import ./offer_mail
 import ./selling
 import ./state { Offer, State, Terms }
 
@@ -48,6 +49,7 @@ export mutation make(
   id = tx.new_id()
   db.offers.insert(id, Private(user.id, Offer { terms }))
   db.picks.remove((user.id, grower_id))
+  offer_mail.tell(db, edit tx, grower_id, id, :made)
   id
 }
 

@@ -8,6 +8,7 @@ import ./board
 import ./businesses
 import ./inbox
 import ./listings
+import ./offer_mail
 import ./offers
 import ./people
 import ./picks
@@ -36,6 +37,7 @@ pub fn add(edit router: backend.Router) {
   backend.add_sign_out(edit router, database)
   router.background(() => account_mail.send_codes(database))
   router.background(() => account_mail.send_links(database))
+  router.background(() => offer_mail.send_notices())
 }
 
 // Says who sent each request.

@@ -1,0 +1,45 @@
+import server/scenarios { Checkpoint, checkpoint, wait }
+import ./answers
+import ./businesses { new_buyer }
+import ./main { play }
+import ./offers { offer }
+import ./picks { open_nursery }
+
+// The lines of the mail that someone has been sent.
+fn mail_to(name: Str, since: Checkpoint) -> List<Text> {
+  wait(10s)
+  sent = since.outgoing_calls("MAIL")
+    .filter(call => call.text.lower_ascii().contains("{name}@example.com"))
+  sent.flat_map(
+    call => call.body.lines().filter(line => not line.is_blank()).map(line => Text(line))
+  )
+}
+
+test "the other side is mailed when an offer is made, and when it's closed" with scenarios {
+  play(() => {
+    (nursery, bea) = (open_nursery(), new_buyer("Bea"))
+    var since = checkpoint()
+    id = offer(nursery, bea, [(nursery.rose, 1)])
+    link: Text = "https://app.example/offers/{id}"
+    expect mail_to("gil", since) == ["Bea Gardens has made you an offer.", link]
+    expect mail_to("bea", since).is_empty()
+
+    since = checkpoint()
+    match each(0..3) {
+      0 => {
+        nursery.gil.send(Server.answers.accept(id, ""))
+        expect mail_to("bea", since) == ["Gil Nursery has accepted your offer.", link]
+      }
+      1 => {
+        nursery.gil.send(Server.answers.decline(id, ""))
+        expect mail_to("bea", since) == ["Gil Nursery has declined your offer.", link]
+      }
+      else => {
+        bea.send(Server.answers.withdraw(id))
+        expect mail_to("gil", since) == ["Bea Gardens has withdrawn their offer.", link]
+      }
+    }
+
+    expect since.outgoing_calls("MAIL").size == 1
+  })
+}
