@@ -133,3 +133,17 @@ dialog.roomy { width: 36rem }
 @media print {
   .screen-only { display: none }
 }
+
+/* What a visitor sees */
+.welcome { display: grid; grid-template-columns: repeat(auto-fit, minmax(min(22rem, 100%), 1fr)); gap: 2rem 4rem; align-items: center; align-content: center; max-width: 66rem; min-height: 100dvh; margin-inline: auto; padding: 2rem 1.25rem }
+.pitch { display: grid; gap: 1rem }
+.pitch > * { margin: 0 }
+.pitch h1 { font-size: clamp(2rem, 5vw, 3rem); line-height: 1.05 }
+.pitch h1 + p { color: var(--muted-foreground); font-size: 1.1rem }
+.pitch .wordmark { display: flex; align-items: center; gap: .5rem; color: var(--primary-text); font: 700 1.25rem var(--font-heading) }
+.pitch .carts svg { width: auto; max-width: 100%; height: 22rem; max-height: none }
+.pitch figcaption { display: none }
+
+@media (width < 52rem) {
+  .pitch .carts svg { height: 12rem; margin-inline: auto }
+}

@@ -1,7 +1,9 @@
 // Scenes run the real main on a simulated network, disk and clock.
-import test_tabs { BrowserTab, css }
+import calls { Seen }
+import test_tabs { BrowserTab, css, open_tab }
 import server/scenarios
 import server/scenarios { TestClient }
+import ../share/orders { order_of }
 import ../share/plants { Category, Color, Plant, Price, Supply }
 import ../share/profile { CartTerms, Profile }
 import ../share/units { Inches }
@@ -9,6 +11,7 @@ import ./account { joined }
 import ./board
 import ./businesses
 import ./listings
+import ./offers { march }
 import ./picks
 
 // Starts the server and runs a scene. Put any settings that the server needs here, as in "LIMIT=5".
@@ -102,13 +105,25 @@ fn Season.pick(self, picks: [(Int, Int)]) {
   }
 }
 
+// Offers what has been picked, and returns the offer's address.
+fn Season.make_offer(self) -> Text {
+  shop = @buyer.send(Server.board.shop(@grower_id))
+  order = order_of(shop.cart, shop.listings, @buyer.send(Server.picks.from_grower(@grower_id)))
+  note = "Before the weekend sale, please."
+  "/offers/{@buyer.send(Server.offers.make(@grower_id, Seen.of(order), march(12), note))}"
+}
+
 test "every screen fits on a phone" with scenarios, test_tabs {
   set_time_limit(2m)
   play(() => {
     season = spring()
     (buying, selling) = (season.buyer.open_tab("/"), season.grower.open_tab("/", browser: "other"))
-    expect fits_a_phone(buying, ["/", "/growers/{season.grower_id}", "/business"])
-    expect fits_a_phone(selling, ["/stock", "/business", "/account"])
+    shop: Text = "/growers/{season.grower_id}"
+    expect fits_a_phone(buying, ["/", copy shop, "{shop}/offer", "/business"])
+    expect fits_a_phone(selling, [
+      "/stock", "/business", "/account", season.make_offer(), "/offers",
+    ])
+    expect fits_a_phone(open_tab("/", browser: "visitor"), ["/", "/forgot-password"])
   })
 }
 

@@ -2,7 +2,7 @@
 // import that file here.
 import calls { CallError }
 import site
-import ./layout { Plain }
+import ./layout { Layout }
 import ./account_screen
 import ./board_screen
 import ./business_screen
@@ -12,20 +12,22 @@ import ./people_screen
 import ./reset_screens
 import ./review_screen
 import ./shop_screen
-import ./sign_in { SignInForm }
 import ./stock_screen
+import ./welcome { Welcome }
 
 // The page's settings, which an ordinary app leaves as they are.
 const config = site.Config {}
 
 // This takes a screen's place if there's no such address, or if a query that the screen awaits is
 // refused.
-view ErrorPage(error: CallError) at else in Plain {
+view ErrorPage(error: CallError) at else in Layout {
   // If a session has just ended, the layout is already offering a sign-in.
   if error.kind is :signed_out and not Server.session_ended {
-    <SignInForm/>
+    <Welcome/>
   } else {
-    <h1>{error.message}</h1>
-    <a href="/">"Go to the board"</a>
+    <main class="flow narrow">
+      <h1>{error.message}</h1>
+      <a href="/">"Go to the board"</a>
+    </main>
   }
 }
