@@ -20,6 +20,11 @@
 .sign-in-again > .row { order: -1 }
 .sign-in-again::backdrop { background: var(--background) }
 fieldset[name=code] { display: contents }
+.row-buttons { display: inline-flex; gap: .25rem }
+.row-buttons button { margin: 0 }
+.shell > main.narrow { max-width: 38rem; margin-inline: auto }
+.shell > main > .stats { margin-bottom: 2rem }
+.shell > main > .alert { max-width: none }
 dialog.roomy { width: 36rem }
 
 .plant { display: flex; align-items: center; gap: .75rem; min-width: 0; overflow-wrap: anywhere }
@@ -80,6 +85,7 @@ dialog.roomy { width: 36rem }
 
 @media (width < 75rem) {
   .workbench { grid-template-columns: minmax(0, 1fr) }
+  .order-sheet + aside { order: -1 }
 }
 
 @media screen and (width >= 75rem) {
@@ -129,6 +135,8 @@ dialog.roomy { width: 36rem }
 .loading-list h2 small { font-weight: 400 }
 .loading-list .card { padding: 1rem; break-inside: avoid }
 .loading-list ol { margin: .5rem 0 0; overflow-wrap: anywhere }
+
+.loading-list li + li { margin-top: .4rem }
 
 @media print {
   .screen-only { display: none }

@@ -55,6 +55,7 @@ test "a grower joins, states their cart, and is told of a mistake in it" with sc
     expect tab.is_visible("A shelf can hold from 1 to 20 trays.")
     tab.type("Trays per shelf", "4")
     tab.click("Set up my business")
+    expect tab.address() == "/stock"
     tab.visit("/business")
     expect tab.value("Cart height") == "60" and tab.value("Trays per shelf") == "4"
     expect tab.value("Delivery per cart") == "45.00"

@@ -23,12 +23,13 @@ view SetUpForm() {
     edits={edit @draft}
     key={1}
     on.submit={
+      is_grower = @draft.trade.grower.is_on()
       await Server.businesses.set_up(form)
-      router.push("/")
+      router.push(if is_grower { "/stock" } else { "/" })
     }
   >
     <fieldset class="trades">
-      <legend>"What do you do?"</legend>
+      <legend>"What do you do? This can't be changed later."</legend>
       <label class="card">
         <input type="radio" name="trade" value="buyer" checked={edit @draft.trade}/>
         <span>
@@ -93,6 +94,6 @@ view CartFields(edit cart: Draft<CartTerms>) {
   <div class="field-row">
     <AmountField label="Cart height" unit="inches" value={edit @cart.height}/>
     <AmountField label="Trays per shelf" unit="trays" value={edit @cart.trays_per_shelf}/>
-    <AmountField label="Delivery per cart" unit="$" value={edit @cart.charge}/>
+    <AmountField label="Delivery per cart" unit="dollars" value={edit @cart.charge}/>
   </div>
 }

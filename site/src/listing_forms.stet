@@ -80,7 +80,7 @@ view SupplyFields(edit supply: Draft<Supply>) {
   </div>
   <div class="field-row">
     <AmountField label="Tray height" unit="inches" value={edit @supply.plant.height}/>
-    <AmountField label="Price per tray" unit="$" value={edit @supply.plant.price}/>
+    <AmountField label="Price per tray" unit="dollars" value={edit @supply.plant.price}/>
     <AmountField label="Quantity" unit="trays" value={edit @supply.stock}/>
   </div>
   <p class="muted">"Measure from the bottom of the tray, and add any clearance that it needs."</p>

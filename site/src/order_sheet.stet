@@ -45,10 +45,10 @@ pub view OrderSheet(order: Order, bill: Bill) {
 fn columns() -> List<Column> {
   [
     data_table.column("plant.name", "Plant", cell_class: "wrap"),
-    data_table.column("plant.height", "Height", cell_class: "wide-only"),
-    data_table.column("trays", "Trays"),
-    data_table.column("plant.price", "Price"),
-    data_table.column("delivered", "Delivered"),
-    data_table.column("cost", "Plants in all"),
+    data_table.column("plant.height", "Height", width: 90, cell_class: "wide-only"),
+    data_table.column("trays", "Trays", width: 80),
+    data_table.column("plant.price", "Price", width: 100),
+    data_table.column("delivered", "Delivered", width: 110),
+    data_table.column("cost", "Subtotal", width: 120),
   ]
 }

@@ -14,7 +14,12 @@ view StockScreen() at "/stock" in Shell {
   live inventory = await Server.listings.mine()
   live columns = [
     data_table.column("plant.name", "Plant", cell_class: "wrap", also_shows: ["plant.contents"]),
-    data_table.column("plant.category", "Kind", options: category_options()),
+    data_table.column(
+      "plant.category",
+      "Kind",
+      options: category_options(),
+      cell_class: "wide-only",
+    ),
     data_table.column("plant.height", "Height"),
     data_table.column("plant.price", "Price a tray"),
     data_table.column("stock", "Trays left"),
@@ -30,7 +35,7 @@ view StockScreen() at "/stock" in Shell {
     <header>
       <hgroup>
         <h1>"Your stock"</h1>
-        <p>"Your cart: {cart_terms(@inventory.cart)} · " <a href="/business">"Change"</a></p>
+        <p><a href="/business">"Your cart"</a> ": {cart_terms(@inventory.cart)}"</p>
       </hgroup>
       <button class="primary" on.click={@is_adding = true}>
         <Icon name={icons.plus}/>"List a plant"
@@ -67,24 +72,26 @@ view RowButtons(listed: Listed, on.edit) {
   live name = listed.plant.name
   live decision = calls.deciding_on(listed)
 
-  <button class="ghost icon small" aria-label="Edit {@name}" on.click={on.edit()}>
-    <Icon name={icons.pencil}/>
-  </button>
-  <button
-    class="ghost icon small"
-    aria-label="Remove {@name}"
-    on.click={
-      detail = "An offer that includes it can't be accepted after that."
-      if await dialog.confirm(
-        "Remove {@name}?",
-        detail: detail,
-        accept: "Remove",
-        is_destructive: true,
-      ) {
-        await Server.listings.remove(@decision.seen)
+  <span class="row-buttons">
+    <button class="ghost icon small" aria-label="Edit {@name}" on.click={on.edit()}>
+      <Icon name={icons.pencil}/>
+    </button>
+    <button
+      class="ghost icon small"
+      aria-label="Remove {@name}"
+      on.click={
+        detail = "An offer that includes it can't be accepted after that."
+        if await dialog.confirm(
+          "Remove {@name}?",
+          detail: detail,
+          accept: "Remove",
+          is_destructive: true,
+        ) {
+          await Server.listings.remove(@decision.seen)
+        }
       }
-    }
-  >
-    <Icon name={icons.trash_2}/>
-  </button>
+    >
+      <Icon name={icons.trash_2}/>
+    </button>
+  </span>
 }
