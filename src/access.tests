@@ -1,9 +1,18 @@
+import calls { Edit, Seen }
 import server/access_test { Customer }
-import server/scenarios { anonymous }
+import server/request_search
+import server/scenarios { TestClient, anonymous }
 import server/two_worlds
+import ../share/profile { Profile }
 import ./account { joined, signed_in }
+import ./answers
+import ./businesses { a_buyer, new_buyer }
+import ./listings { change_listing, list, listed }
 import ./main { play }
+import ./offers { make_offer }
 import ./people { invited }
+import ./picks { Nursery, open_nursery }
+import ./inbox
 
 // This fails if a user can see or change what's another's, or use what's only for staff. It finds
 // each export by itself, so only what the app is meant to share is listed here.
@@ -13,12 +22,59 @@ test "each route keeps users apart" with scenarios {
     :shared("/_calls/account/join"),
     :shared("/_calls/reset/*"),
     :shared("/_calls/board/*"),
+
+    // A buyer may pick from any grower, and make them an offer.
+    :shared_input("/_calls/picks/* /_calls/offers/make", "grower_id"),
+    :shared_input("/_calls/picks/set", "listing_id"),
   ])
 }
 
-// The test above lets a `:shared` route send anything. This one plays a scene twice, changing only
-// a secret, and fails if any route then sends an outsider something different. Copy it for each
-// thing that your app hides, such as a private title or a bid.
+test "no request breaks a rule, or gets a 500" (seed: request_search.Seed) with scenarios {
+  set_time_limit(5m)
+  request_search.run(play, seed, set_up_users)
+}
+
+// The first test lets a `:shared` route send anything. These play a scene twice, changing only a
+// secret, and fail if any route then sends an outsider something different.
+test "nobody else can tell what a buyer has picked, not even the grower" with scenarios {
+  set_time_limit(5m)
+  two_worlds.run(play, worlds => {
+    (nursery, bea, bo) = (open_nursery(), new_buyer("Bea"), new_buyer("Bo"))
+    trade_every_way(nursery, bo)
+    _ = worlds.secretly(
+      owner: bea,
+      outsiders: [copy nursery.gil, bo, signed_in("admin")],
+      () => bea.post_call(Server.picks.set(nursery.rose, nursery.id, 3)),
+    )
+  })
+}
+
+test "nobody but the grower can tell what a buyer has offered" with scenarios {
+  set_time_limit(5m)
+  two_worlds.run(play, worlds => {
+    (nursery, other, bea, bo) =
+      (open_nursery(), open_nursery(name: "Gus"), new_buyer("Bea"), new_buyer("Bo"))
+    trade_every_way(other, bo)
+    _ = make_offer(nursery, bo, [(nursery.rose, 5)])
+    _ = worlds.secretly_either(
+      owner: bea,
+      outsiders: [copy other.gil, bo, signed_in("admin")],
+      () => bea.post_call(Server.inbox.one(make_offer(nursery, bea, [(nursery.rose, 9)]))),
+      () => bea.post_call(Server.inbox.one(make_offer(nursery, bea, [(nursery.sage, 1)]))),
+    )
+  })
+}
+
+test "a buyer's address is hidden from growers that they've made no offer to" with scenarios {
+  set_time_limit(5m)
+  two_worlds.run(play, worlds => {
+    (nursery, bea, bo) = (open_nursery(), new_buyer("Bea"), new_buyer("Bo"))
+    trade_every_way(nursery, bo)
+    nursery.pick(bea, nursery.rose, 1)
+    _ = worlds.secretly(owner: bea, outsiders: [copy nursery.gil, bo], () => move(bea))
+  })
+}
+
 test "only staff can tell what a member's email address is" with scenarios {
   set_time_limit(5m)
   two_worlds.run(play, worlds => {
@@ -38,18 +94,42 @@ const only_for_admins = """
   /_calls/people/set_disabled
   """
 
-// This is called for each of two users, on one server. If the test can't make an export work, it
-// prints a line to add here, and a release waits for that.
+// This is called for each of two pairs of a grower and a buyer, on one server. If the test can't
+// make an export work, it prints a line to add here, and a release waits for that.
 fn set_up_users(name: Str) -> Customer {
-  (user, signed_out, admin) = (joined(name), joined("old-{name}"), signed_in("admin"))
+  (signed_out, admin) = (joined("old-{name}"), signed_in("admin"))
   expect signed_out.post("/_calls/sign_out", "").status() == 204
   ((clerk, _), (leaver, leaver_id)) =
     (invited("clerk-{name}", :staff), invited("left-{name}", :staff))
+  (nursery, buyer) = (open_nursery(name: "grower-{name}"), new_buyer(name))
+  leaver.send(Server.businesses.set_up(a_buyer("left-{name}")))
+  _ = make_offer(nursery, leaver, [(nursery.pansy, 1)])
+  trade_every_way(nursery, buyer)
   Customer {
-    people: [user],
-    staff: [copy admin, copy clerk],  // They may see every user's data.
+    people: [copy nursery.gil, buyer],
+    staff: [copy admin, copy clerk],
     staff_only: ["/_calls/people/*"],
     refused: [(signed_out, "/_calls/account/my_name"), (clerk, only_for_admins)],
     leavers: [(leaver, admin.new_call(Server.people.set_disabled(leaver_id, true)))],
   }
+}
+
+// Sends each mutation once, which shows the tests above how, and leaves an offer and a pick open.
+fn trade_every_way(nursery: Nursery, buyer: TestClient) {
+  (grower, wanted) = (copy nursery.gil, [(copy nursery.rose, 2), (copy nursery.pansy, 1)])
+  grower.send(Server.listings.remove(Seen.of(listed(grower, list(grower, "Mint", 6, 15, 2)))))
+  change_listing(grower, nursery.sage, it => it.stock = 2)
+  grower.send(Server.answers.accept(make_offer(nursery, buyer, wanted), ""))
+  grower.send(Server.answers.decline(make_offer(nursery, buyer, wanted), ""))
+  buyer.send(Server.answers.withdraw(make_offer(nursery, buyer, wanted)))
+  buyer.send(Server.picks.repeat(make_offer(nursery, buyer, wanted)))
+  _ = move(buyer)
+}
+
+fn move(owner: TestClient) -> scenarios.Reply {
+  was = owner.send(Server.businesses.mine()) else panic("they have a business")
+  owner.post_call(Server.businesses.update(Edit.of(was, Profile {
+    ..was,
+    place: "Upper {was.place}",
+  })))
 }

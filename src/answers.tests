@@ -6,7 +6,7 @@ import ./account { signed_in }
 import ./businesses { a_grower, new_buyer, new_grower, usual_cart }
 import ./listings { change_listing, listed }
 import ./main { play }
-import ./offers { offer }
+import ./offers { make_offer }
 import ./people { id_of }
 import ./picks { Nursery, open_nursery }
 import ./inbox
@@ -26,8 +26,8 @@ fn verdict(person: TestClient, id: Str) -> Verdict? {
 test "accepting takes every tray, and an offer that's then short takes none" with scenarios {
   play(() => {
     (nursery, bea, bo) = (open_nursery(), new_buyer("Bea"), new_buyer("Bo"))
-    beas = offer(nursery, bea, [(nursery.pansy, 37), (nursery.rose, 2)])
-    bos = offer(nursery, bo, [(nursery.rose, 7), (nursery.sage, 5), (nursery.pansy, 4)])
+    beas = make_offer(nursery, bea, [(nursery.pansy, 37), (nursery.rose, 2)])
+    bos = make_offer(nursery, bo, [(nursery.rose, 7), (nursery.sage, 5), (nursery.pansy, 4)])
     accept_as(nursery.gil, beas)
     expect stock(nursery) == [3, 20, 7] and verdict(bea, beas) == :accepted
 
@@ -46,7 +46,7 @@ test "of five offers for four roses each, accepted at once, exactly two go throu
   play(() => {
     nursery = open_nursery()
     ids = ["Bea", "Bo", "Cy", "Di", "Ed"].map(name => {
-      offer(nursery, new_buyer(name), [(nursery.rose, 4), (nursery.pansy, 1)])
+      make_offer(nursery, new_buyer(name), [(nursery.rose, 4), (nursery.pansy, 1)])
     })
 
     replies = simulate(only: [], () => {
@@ -61,7 +61,7 @@ test "of five offers for four roses each, accepted at once, exactly two go throu
 test "if an offer is withdrawn as it's accepted, just one of those happens" with scenarios {
   play(() => {
     (nursery, bea) = (open_nursery(), new_buyer("Bea"))
-    id = offer(nursery, bea, [(nursery.rose, 4)])
+    id = make_offer(nursery, bea, [(nursery.rose, 4)])
     replies = simulate(only: [], () => tasks.map_index(2, i => {
       if i == 0 {
         nursery.gil.post_call(Server.answers.accept(id, ""))
@@ -80,7 +80,7 @@ test "a sale is all or nothing, and is made once, if the server crashes or its d
   set_time_limit(2m)
   play(() => {
     (nursery, bea) = (open_nursery(), new_buyer("Bea"))
-    id = offer(nursery, bea, [(nursery.rose, 4), (nursery.pansy, 10)])
+    id = make_offer(nursery, bea, [(nursery.rose, 4), (nursery.pansy, 10)])
     same_call = nursery.gil.with_header("idempotency-key", "the-sale")
     _ = simulate(() => same_call.post_call(Server.answers.accept(id, "")))
     expect stock(nursery) == if verdict(bea, id) is none { [40, 20, 9] } else { [30, 20, 5] }
@@ -94,7 +94,7 @@ test "a sale is all or nothing, and is made once, if the server crashes or its d
 test "only the grower answers an offer, and only the buyer withdraws it" with scenarios {
   play(() => {
     (nursery, bea) = (open_nursery(), new_buyer("Bea"))
-    id = offer(nursery, bea, [(nursery.rose, 4)])
+    id = make_offer(nursery, bea, [(nursery.rose, 4)])
     (accepting, declining) = (Server.answers.accept(id, ""), Server.answers.decline(id, ""))
     for call in [copy accepting, copy declining] {
       expect bea.send(call) fails e and e.kind is :forbidden
@@ -112,7 +112,7 @@ test "only the grower answers an offer, and only the buyer withdraws it" with sc
 test "an offer is closed once, and only accepting it takes stock" with scenarios {
   play(() => {
     (nursery, bea) = (open_nursery(), new_buyer("Bea"))
-    id = offer(nursery, bea, [(nursery.rose, 4)])
+    id = make_offer(nursery, bea, [(nursery.rose, 4)])
     closings = [
       (copy nursery.gil, Server.answers.accept(id, "")),
       (copy nursery.gil, Server.answers.decline(id, "")),
@@ -133,7 +133,7 @@ test "an offer can be accepted until its delivery day has ended everywhere" with
   play(() => {
     (nursery, bea) = (open_nursery(), new_buyer("Bea"))
     (early, late) =
-      (offer(nursery, bea, [(nursery.rose, 1)]), offer(nursery, bea, [(nursery.rose, 1)]))
+      (make_offer(nursery, bea, [(nursery.rose, 1)]), make_offer(nursery, bea, [(nursery.rose, 1)]))
     wait(24h * 12 + 2h + 55m)
     gil = signed_in("Gil")
     accept_as(gil, early)
@@ -150,7 +150,8 @@ fn change_cart(grower: TestClient, cart: CartTerms) {
 test "an offer isn't accepted once its trays wouldn't fit as they were stacked" with scenarios {
   play(() => {
     (nursery, bea) = (open_nursery(), new_buyer("Bea"))
-    (gil, id) = (copy nursery.gil, offer(nursery, bea, [(nursery.rose, 8), (nursery.pansy, 8)]))
+    (gil, id) =
+      (copy nursery.gil, make_offer(nursery, bea, [(nursery.rose, 8), (nursery.pansy, 8)]))
     for smaller in [
       CartTerms { ..usual_cart, height: 59 },
       CartTerms { ..usual_cart, trays_per_shelf: 3 },
@@ -172,7 +173,7 @@ test "an offer isn't accepted once its trays wouldn't fit as they were stacked" 
 test "an offer for a listing that has been removed can only be declined" with scenarios {
   play(() => {
     (nursery, bea) = (open_nursery(), new_buyer("Bea"))
-    id = offer(nursery, bea, [(nursery.rose, 1), (nursery.sage, 1)])
+    id = make_offer(nursery, bea, [(nursery.rose, 1), (nursery.sage, 1)])
     nursery.gil.send(Server.listings.remove(calls.Seen.of(listed(nursery.gil, nursery.sage))))
     expect accept_as(nursery.gil, id) fails e
       and e.message.contains("Sage is no longer on the board.")
@@ -186,7 +187,7 @@ test "a form that was opened before a sale can't put the sold trays back" with s
   play(() => {
     (nursery, bea) = (open_nursery(), new_buyer("Bea"))
     was = Supply { plant: listed(nursery.gil, nursery.rose).plant, stock: 9 }
-    accept_as(nursery.gil, offer(nursery, bea, [(nursery.rose, 9)]))
+    accept_as(nursery.gil, make_offer(nursery, bea, [(nursery.rose, 9)]))
     var dearer = copy was
     dearer.plant.price = 50
     expect nursery.gil.send(
@@ -199,7 +200,7 @@ test "a form that was opened before a sale can't put the sold trays back" with s
 test "nobody trades with an account while it's disabled" with scenarios {
   play(() => {
     (nursery, bea, admin) = (open_nursery(), new_buyer("Bea"), signed_in("admin"))
-    id = offer(nursery, bea, [(nursery.rose, 1)])
+    id = make_offer(nursery, bea, [(nursery.rose, 1)])
     admin.send(Server.people.set_disabled(nursery.id, true))
     expect bea.send(Server.board.growers()).is_empty()
     expect bea.send(Server.board.shop(nursery.id)) fails e and e.kind is :not_found

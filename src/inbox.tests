@@ -5,7 +5,7 @@ import ./answers { stock }
 import ./businesses { new_buyer }
 import ./listings { change_listing, column }
 import ./main { play }
-import ./offers { offer }
+import ./offers { make_offer }
 import ./picks { bill_shown, open_nursery, type_trays }
 
 with scenarios, test_tabs
@@ -87,7 +87,7 @@ test "when stock goes to one buyer, the other's offer says why it can't be fille
   play(() => {
     (nursery, bea, bo) = (open_nursery(), new_buyer("Bea"), new_buyer("Bo"))
     (beas, bos) =
-      (offer(nursery, bea, [(nursery.rose, 6)]), offer(nursery, bo, [(nursery.rose, 4)]))
+      (make_offer(nursery, bea, [(nursery.rose, 6)]), make_offer(nursery, bo, [(nursery.rose, 4)]))
     (buying, selling) = (bo.open_tab("/offers/{bos}"), nursery.gil.open_tab("/offers/{bos}"))
     nursery.gil.send(Server.answers.accept(beas, ""))
     expect becomes_true(5s, () => stage_shown(buying) == "Can't be filled")
@@ -102,7 +102,7 @@ test "when stock goes to one buyer, the other's offer says why it can't be fille
 test "a grower whose acceptance is overtaken by a withdrawal is told so" {
   play(() => {
     (nursery, bea) = (open_nursery(), new_buyer("Bea"))
-    address: Text = "/offers/{offer(nursery, bea, [(nursery.rose, 6)])}"
+    address: Text = "/offers/{make_offer(nursery, bea, [(nursery.rose, 6)])}"
     (buying, selling) = (bea.open_tab(address), nursery.gil.open_tab(address))
     selling.set_network(:late_request(3s))
     press_and_confirm(selling, "Accept", "Sell them")
@@ -117,13 +117,13 @@ test "a grower whose acceptance is overtaken by a withdrawal is told so" {
 test "each side's list has just their offers, and counts only sales in its totals" {
   play(() => {
     (nursery, bea, bo) = (open_nursery(), new_buyer("Bea"), new_buyer("Bo"))
-    _ = offer(nursery, bo, [(nursery.rose, 3)])
-    _ = offer(nursery, bo, [(nursery.sage, 1)])
+    _ = make_offer(nursery, bo, [(nursery.rose, 3)])
+    _ = make_offer(nursery, bo, [(nursery.sage, 1)])
     for wanted in [(copy nursery.rose, 9), (copy nursery.pansy, 4)] {
-      nursery.gil.send(Server.answers.accept(offer(nursery, bea, [wanted]), ""))
+      nursery.gil.send(Server.answers.accept(make_offer(nursery, bea, [wanted]), ""))
     }
 
-    nursery.gil.send(Server.answers.decline(offer(nursery, bea, [(nursery.sage, 5)]), ""))
+    nursery.gil.send(Server.answers.decline(make_offer(nursery, bea, [(nursery.sage, 5)]), ""))
 
     selling = nursery.gil.open_tab("/offers")
     expect selling.texts(css("nav .count")) == ["2"]
@@ -146,7 +146,7 @@ test "each side's list has just their offers, and counts only sales in its total
 test "an offer that nobody answers expires" {
   play(() => {
     nursery = open_nursery()
-    id = offer(nursery, new_buyer("Bea"), [(nursery.rose, 3)])
+    id = make_offer(nursery, new_buyer("Bea"), [(nursery.rose, 3)])
     wait(24h * 13)
     tab = signed_in("Gil").open_tab("/offers/{id}")
     expect stage_shown(tab) == "Expired" and not tab.is_visible("Accept")
@@ -163,9 +163,9 @@ test "a list with no offers says what to do" {
 test "a grower is warned of the offers that accepting one would leave short" {
   play(() => {
     (nursery, bea) = (open_nursery(), new_buyer("Bea"))
-    id = offer(nursery, bea, [(nursery.rose, 6), (nursery.pansy, 1)])
-    _ = offer(nursery, new_buyer("Bo"), [(nursery.rose, 4)])
-    _ = offer(nursery, new_buyer("Cy"), [(nursery.rose, 3), (nursery.sage, 20)])
+    id = make_offer(nursery, bea, [(nursery.rose, 6), (nursery.pansy, 1)])
+    _ = make_offer(nursery, new_buyer("Bo"), [(nursery.rose, 4)])
+    _ = make_offer(nursery, new_buyer("Cy"), [(nursery.rose, 3), (nursery.sage, 20)])
     expect nursery.gil.open_tab("/offers/{id}").texts(css(".rivals"))
       == ["If you accept this, there won't be enough left for Bo Gardens ($205.00)."]
     expect bea.send(Server.inbox.one(id)).rivals.is_empty()
@@ -175,7 +175,7 @@ test "a grower is warned of the offers that accepting one would leave short" {
 test "a buyer picks an offer's trays again, and has to come down to what's left" {
   play(() => {
     (nursery, bea) = (open_nursery(), new_buyer("Bea"))
-    id = offer(nursery, bea, [(nursery.rose, 6), (nursery.pansy, 2)])
+    id = make_offer(nursery, bea, [(nursery.rose, 6), (nursery.pansy, 2)])
     nursery.gil.send(Server.answers.accept(id, ""))
     nursery.pick(bea, nursery.sage, 1)
     expect nursery.gil.send(Server.picks.repeat(id)) fails e and e.kind is :forbidden

@@ -2,7 +2,7 @@ import server/scenarios { Checkpoint, checkpoint, wait }
 import ./answers
 import ./businesses { new_buyer }
 import ./main { play }
-import ./offers { offer }
+import ./offers { make_offer }
 import ./picks { open_nursery }
 
 // The lines of the mail that someone has been sent.
@@ -19,7 +19,7 @@ test "the other side is mailed when an offer is made, and when it's closed" with
   play(() => {
     (nursery, bea) = (open_nursery(), new_buyer("Bea"))
     var since = checkpoint()
-    id = offer(nursery, bea, [(nursery.rose, 1)])
+    id = make_offer(nursery, bea, [(nursery.rose, 1)])
     link: Text = "https://app.example/offers/{id}"
     expect mail_to("gil", since) == ["Bea Gardens has made you an offer.", link]
     expect mail_to("bea", since).is_empty()

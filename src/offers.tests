@@ -18,7 +18,7 @@ fn order_for(nursery: Nursery, buyer: TestClient) -> Order {
 }
 
 // Picks these trays, offers for them to come on March 12, and returns the offer's id.
-pub fn offer(nursery: Nursery, buyer: TestClient, wanted: [(Text, Int)]) -> Text {
+pub fn make_offer(nursery: Nursery, buyer: TestClient, wanted: [(Text, Int)]) -> Text {
   for (listing_id, trays) in wanted { nursery.pick(buyer, listing_id, trays) }
   send(nursery, buyer, order_for(nursery, buyer))
 }
@@ -30,7 +30,7 @@ fn send(nursery: Nursery, buyer: TestClient, seen: Order, day: time.Date = march
 test "an offer keeps its prices, clears the picks, and takes no stock" with scenarios {
   play(() => {
     (nursery, bea) = (open_nursery(), new_buyer("Bea"))
-    id = offer(nursery, bea, [(nursery.rose, 9), (nursery.pansy, 2)])
+    id = make_offer(nursery, bea, [(nursery.rose, 9), (nursery.pansy, 2)])
     change_listing(nursery.gil, nursery.rose, it => it.plant.price = 99)
 
     made = nursery.gil.send(Server.inbox.one(id))
@@ -43,7 +43,7 @@ test "an offer keeps its prices, clears the picks, and takes no stock" with scen
 test "only its buyer and its grower can open an offer" with scenarios {
   play(() => {
     (nursery, bea) = (open_nursery(), new_buyer("Bea"))
-    id = offer(nursery, bea, [(nursery.rose, 1)])
+    id = make_offer(nursery, bea, [(nursery.rose, 1)])
     expect bea.send(Server.inbox.one(id)).grower.name == "Gil Nursery"
     for outsider in [new_buyer("Bo"), new_grower("Gus"), signed_in("admin")] {
       expect outsider.send(Server.inbox.one(id)) fails e and e.kind is :not_found
@@ -95,9 +95,9 @@ test "the delivery day is from today to a year from now" with scenarios {
 test "a buyer makes at most 50 offers in a day" with scenarios {
   play(() => {
     (nursery, bea) = (open_nursery(), new_buyer("Bea"))
-    for _ in 0..50 { _ = offer(nursery, bea, [(nursery.rose, 1)]) }
-    expect offer(nursery, bea, [(nursery.rose, 1)]) fails e and e.message.contains("50 offers")
+    for _ in 0..50 { _ = make_offer(nursery, bea, [(nursery.rose, 1)]) }
+    expect make_offer(nursery, bea, [(nursery.rose, 1)]) fails e and e.message.contains("50 offers")
     wait(25h)
-    _ = offer(nursery, bea, [(nursery.rose, 1)])
+    _ = make_offer(nursery, bea, [(nursery.rose, 1)])
   })
 }
