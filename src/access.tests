@@ -6,7 +6,7 @@ import server/two_worlds
 import ../share/profile { Profile }
 import ./account { joined, signed_in }
 import ./answers
-import ./businesses { a_buyer, new_buyer }
+import ./businesses { new_buyer }
 import ./listings { change_listing, list, listed }
 import ./main { play }
 import ./offers { make_offer }
@@ -102,8 +102,6 @@ fn set_up_users(name: Str) -> Customer {
   ((clerk, _), (leaver, leaver_id)) =
     (invited("clerk-{name}", :staff), invited("left-{name}", :staff))
   (nursery, buyer) = (open_nursery(name: "grower-{name}"), new_buyer(name))
-  leaver.send(Server.businesses.set_up(a_buyer("left-{name}")))
-  _ = make_offer(nursery, leaver, [(nursery.pansy, 1)])
   trade_every_way(nursery, buyer)
   Customer {
     people: [copy nursery.gil, buyer],

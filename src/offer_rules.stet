@@ -1,51 +1,80 @@
-// What `State.rules` asks of each offer. These are written apart from the mutations' own checks, so
-// that one slip can't change both.
+// What `State.rules` asks of a change to the offers. These are written apart from the mutations'
+// own checks, so that one slip can't change both. They look inside private rows, so the claim in
+// main.stet lets nothing else call them.
+import server/private_rows { Private }
 import ./state { Offer, State, Terms }
 
-// The offer is on the grower's cart, for plants just as they're listed, and its bill is right.
-pub fn is_as_listed(db: State, terms: Terms) -> Bool {
-  db.cart_of(terms.grower_id) == terms.order.cart
-    and terms.bill == terms.order.bill()
-    and terms.order.lines.all(
-      line => db.listings.get((terms.grower_id, line.listing_id))?.plant == line.plant
-    )
+// A new offer is on the grower's cart, for plants just as they're listed, and its bill is right.
+pub fn are_made_as_listed(before: State, after: State, user_id: Str) -> Bool {
+  after.offers.all_changes(before.offers, (_, was, now) => {
+    if was is not none { return true }
+    terms = opened(now)?.terms else return true
+    terms.buyer_id == user_id
+      and before.is_buyer(user_id)
+      and before.cart_of(terms.grower_id) == terms.order.cart
+      and terms.bill == terms.order.bill()
+      and terms.order.lines.all(line => {
+        before.listings.get((terms.grower_id, line.listing_id))?.plant == line.plant
+      })
+  })
 }
 
-// `was` is none for a new offer.
-pub fn may_change_outcome(user_id: Str, was: Offer?, now: Offer?) -> Bool {
-  if was?.outcome == now?.outcome { return true }
-  waiting = was else return false
-  waiting.outcome is none and match now?.outcome?.verdict {
-    some(:withdrawn) => user_id == waiting.terms.buyer_id
-    else => user_id == waiting.terms.grower_id
-  }
+// Removing an offer counts as changing its terms.
+pub fn keep_their_terms(before: State, after: State) -> Bool {
+  after.offers.all_changes(before.offers, (_, was, now) => {
+    was is none or opened(was)?.terms == opened(now)?.terms
+  })
 }
 
-pub fn count_sale(offer: Offer?) -> Int {
-  if offer?.outcome?.verdict == :accepted { 1 } else { 0 }
+pub fn are_closed_once(before: State, after: State, user_id: Str) -> Bool {
+  after.offers.all_changes(before.offers, (_, was, now) => {
+    outcome = opened(now)?.outcome
+    if outcome == opened(was)?.outcome { return true }
+    Offer { terms, outcome: none } = opened(was) else return false
+    user_id == if outcome?.verdict == :withdrawn { terms.buyer_id } else { terms.grower_id }
+  })
 }
 
-// The terms of an offer that this change accepts.
-pub fn new_sale(was: Offer?, now: Offer?) -> Terms? {
-  if count_sale(now) > count_sale(was) { now?.terms } else { none }
-}
-
-pub fn takes_every_tray(before: State, after: State, sale: Terms) -> Bool {
-  sale.order.lines.all(line => {
+// Each listing's stock falls by just the trays that were sold.
+pub fn take_every_tray(before: State, after: State) -> Bool {
+  all_sales(before, after, (_, sale) => sale.order.lines.all(line => {
     key = (sale.grower_id, line.listing_id)
     before.listings.get(key) is some(had)
       and after.listings.get(key) is some(left)
       and had.stock - left.stock == sale.order.trays_of(line.listing_id)
+  }))
+}
+
+// Stock can't go below zero. So with the rule above, the only way left to sell a tray twice would
+// be for two offers to be accepted together, and count the same fall in stock.
+pub fn are_sold_singly(before: State, after: State) -> Bool {
+  all_sales(before, after, (id, _) => all_sales(before, after, (other_id, _) => other_id == id))
+}
+
+// The day hasn't passed, the cart is no smaller than in the offer, and no plant is taller.
+pub fn are_deliverable(before: State, after: State, now: Moment) -> Bool {
+  all_sales(before, after, (_, sale) => {
+    cart = before.cart_of(sale.grower_id) else return false
+    not state.is_past(sale.deliver_on, now)
+      and cart.height >= sale.order.cart.height
+      and cart.trays_per_shelf >= sale.order.cart.trays_per_shelf
+      and sale.order.lines.all(line => {
+        before.listings.get((sale.grower_id, line.listing_id)) is some(listing)
+          and listing.plant.height <= line.plant.height
+      })
   })
 }
 
-// The cart is no smaller than when the offer was made, and no plant is taller.
-pub fn still_fits(db: State, sale: Terms) -> Bool {
-  db.cart_of(sale.grower_id) is some(cart)
-    and cart.height >= sale.order.cart.height
-    and cart.trays_per_shelf >= sale.order.cart.trays_per_shelf
-    and sale.order.lines.all(line => {
-      db.listings.get((sale.grower_id, line.listing_id)) is some(listing)
-        and listing.plant.height <= line.plant.height
-    })
+// Tests the id and the terms of each offer that this change accepts.
+fn all_sales(before: State, after: State, rule: fn(Text, Terms) -> Bool) -> Bool {
+  after.offers.all_changes(before.offers, (id, was, now) => {
+    offer = opened(now) else return true
+    is_new_sale = offer.outcome?.verdict == :accepted and opened(was)?.outcome?.verdict != :accepted
+    not is_new_sale or rule(id, offer.terms)
+  })
+}
+
+fn opened(row: Private<Offer>?) -> Offer? {
+  stored = try row
+  try stored.read(private_rows.read_as(stored.owner))
 }

@@ -8,6 +8,7 @@ import server/store
 import ../share/orders { Bill, Order, Picks }
 import ../share/plants { Listed, Plant, Stock }
 import ../share/profile { CartTerms, Note, Profile }
+import ./board_rules
 import ./offer_rules
 import ./roles { Role }
 
@@ -109,8 +110,9 @@ pub State is saved_state.Stored {
   // This runs after every change, whichever mutation, job or sign-up made it. If a rule is broken,
   // nothing is saved.
   fn rules(before: State, after: State, edit tx: saved_state.Tx) {
-    // A new table won't compile until it's listed here. Give it a rule, or write `name: _`.
-    State { names, businesses, disabled, listings, picks, offers } = after
+    // A new table won't compile until it's listed here. Give it a rule, here or in one of the
+    // files of rules.
+    State { names, disabled, businesses: _, listings: _, picks: _, offers: _ } = after
 
     only_own_name = names.all_changes(before.names, (member_id, _, _) => member_id == tx.user_id)
     tx.guard_rule(
@@ -123,95 +125,52 @@ pub State is saved_state.Stored {
       tx.role >= Role.staff.rank() or disabled.all_changes(before.disabled, (_, _, _) => false),
     )
 
-    own_business = businesses.all_changes(before.businesses, (id, _, _) => id == tx.user_id)
+    // `stet prove` shows that no mutation breaks any of the rest.
+    own_business = board_rules.only_own_business(before, after, tx.user_id)
     kept_own_business = tx.keeps_rule("only its owner changes a business", own_business)
     proved require kept_own_business
 
-    same_trade = businesses.all_changes(before.businesses, (_, was, now) => {
-      was is none or was?.profile.is_grower() == now?.profile.is_grower()
-    })
-
+    same_trade = board_rules.keep_their_trade(before, after)
     kept_same_trade = tx.keeps_rule("a business stays a grower or a buyer", same_trade)
     proved require kept_same_trade
 
-    own_listings = listings.all_changes(before.listings, (key, _, _) => key.0 == tx.user_id)
+    own_listings = board_rules.only_own_listings(before, after, tx.user_id)
     kept_own_listings = tx.keeps_rule("only its grower changes a listing", own_listings)
     proved require kept_own_listings
 
-    // This can be broken by a taller tray, or by a lower cart.
-    trays_fit = listings.all_changes(before.listings, (key, was, now) => {
-      height = now?.plant.height else return true
-      height == was?.plant.height or (after.cart_of(key.0) is some(cart) and height <= cart.height)
-    })
-      and businesses.all_changes(before.businesses, (id, _, _) => {
-        cart = after.cart_of(id) else return true
-        listings.all().under(id).values().all(listing => listing.plant.height <= cart.height)
-      })
-
+    trays_fit = board_rules.trays_fit(before, after)
     kept_trays_fit = tx.keeps_rule("every listed tray fits on its grower's cart", trays_fit)
     proved require kept_trays_fit
 
-    own_picks = picks.all_changes(before.picks, (key, _, now) => {
-      key.0 == tx.user_id and (now is none or now?.owner == tx.user_id)
-    })
-
+    own_picks = board_rules.only_own_picks(before, after, tx.user_id)
     kept_own_picks = tx.keeps_rule("only their buyer changes picks", own_picks)
     proved require kept_own_picks
 
-    honest_offers = offers.all_changes(before.offers, (_, was, now) => {
-      if was is not none { return true }
-      terms = opened(now)?.terms else return true
-      terms.buyer_id == tx.user_id
-        and before.is_buyer(tx.user_id)
-        and offer_rules.is_as_listed(before, terms)
-    })
+    as_listed = offer_rules.are_made_as_listed(before, after, tx.user_id)
+    kept_as_listed =
+      tx.keeps_rule("a buyer offers in their own name, at the listed prices", as_listed)
+    proved require kept_as_listed
 
-    kept_honest_offers =
-      tx.keeps_rule("a buyer offers in their own name, at the listed prices", honest_offers)
-    proved require kept_honest_offers
+    same_terms = offer_rules.keep_their_terms(before, after)
+    kept_same_terms = tx.keeps_rule("an offer's terms never change", same_terms)
+    proved require kept_same_terms
 
-    fixed_terms = offers.all_changes(before.offers, (_, was, now) => {
-      was is none or opened(was)?.terms == opened(now)?.terms
-    })
-
-    kept_fixed_terms = tx.keeps_rule("an offer's terms never change", fixed_terms)
-    proved require kept_fixed_terms
-
-    closed_once = offers.all_changes(before.offers, (_, was, now) => {
-      offer_rules.may_change_outcome(tx.user_id, opened(was), opened(now))
-    })
-
+    closed_once = offer_rules.are_closed_once(before, after, tx.user_id)
     kept_closed_once = tx.keeps_rule("an offer is closed once, and by the right side", closed_once)
     proved require kept_closed_once
 
-    takes_every_tray = offers.all_changes(before.offers, (_, was, now) => {
-      sale = offer_rules.new_sale(opened(was), opened(now)) else return true
-      offer_rules.takes_every_tray(before, after, sale)
-    })
+    every_tray = offer_rules.take_every_tray(before, after)
+    kept_every_tray =
+      tx.keeps_rule("accepting an offer takes every tray in it out of stock", every_tray)
+    proved require kept_every_tray
 
-    kept_takes_every_tray =
-      tx.keeps_rule("accepting an offer takes every tray in it out of stock", takes_every_tray)
-    proved require kept_takes_every_tray
+    sold_singly = offer_rules.are_sold_singly(before, after)
+    kept_sold_singly = tx.keeps_rule("offers are accepted one at a time", sold_singly)
+    proved require kept_sold_singly
 
-    // Stock can't go below zero. So with the rule above, the only way left to sell a tray twice
-    // would be for two offers to be accepted together, and count the same fall in stock.
-    sales = offers.total_change(before.offers, row => offer_rules.count_sale(opened(row)))
-    kept_one_at_a_time = tx.keeps_rule("offers are accepted one at a time", sales <= 1)
-    proved require kept_one_at_a_time
-
-    deliverable = offers.all_changes(before.offers, (_, was, now) => {
-      sale = offer_rules.new_sale(opened(was), opened(now)) else return true
-      not is_past(sale.deliver_on, tx.now) and offer_rules.still_fits(before, sale)
-    })
-
+    deliverable = offer_rules.are_deliverable(before, after, tx.now)
     kept_deliverable =
       tx.keeps_rule("an offer is accepted in time, and while it still fits its carts", deliverable)
     proved require kept_deliverable
   }
-}
-
-// Only the rules can call this, as main.stet claims.
-fn opened(row: Private<Offer>?) -> Offer? {
-  stored = try row
-  try stored.read(private_rows.read_as(stored.owner))
 }
