@@ -19,6 +19,11 @@ pub data Order { cart: CartTerms, lines: List<Line> }
 
 // The tallest plant comes first. A pick whose listing has been removed is left out.
 pub fn order_of(cart: CartTerms, listings: [Listed], picks: Picks) -> Order {
+  claim result.cart == cart
+  claim every line in result.lines {
+    any listed in listings { listed.id == line.listing_id and listed.plant == line.plant }
+  }
+
   var lines = List<Line>()
   for listed in listings {
     trays = picks.get(listed.id) else 0
@@ -31,11 +36,20 @@ pub fn order_of(cart: CartTerms, listings: [Listed], picks: Picks) -> Order {
   Order { cart, lines }
 }
 
-pub fn Order.trays_of(self, listing_id: Str) -> Int {
-  @lines.sum(line => if line.listing_id == listing_id { Int(line.trays) } else { 0 })
+pub fn Order.trays_of(self, listing_id: Str) -> Int { trays_in(@lines, listing_id) }
+
+pub fn trays_in(lines: [Line], listing_id: Str) -> Int {
+  lines.sum(line => if line.listing_id == listing_id { Int(line.trays) } else { 0 })
 }
 
 pub fn Order.trays(self) -> List<Tray> {
+  // Each line gives just as many trays as it asks for, and they're of its plant's height.
+  claim every index, line in @lines {
+    result.count(tray => tray == Tray { line: index, height: line.plant.height }) == line.trays
+  }
+
+  claim result.size == @lines.sum(line => Int(line.trays))
+
   var trays = List<Tray>()
   for index, line in @lines {
     trays.grow_by(line.trays, Tray { line: index, height: line.plant.height })

@@ -46,6 +46,10 @@ fn find_grower(db: State, id: Str) -> Grower? {
 // Everyone who is signed in may read every listing, but only its grower may change it.
 
 pub fn listings_of(db: State, grower_id: Str) -> List<Listed> {
+  claim every listed in result {
+    db.listings.row((grower_id, listed.id))?.plant == listed.plant
+  }
+
   db.listings.all().under(grower_id).map(row => row.value().shown(row.key().1))
 }
 

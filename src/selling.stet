@@ -45,7 +45,23 @@ pub fn has_stock_for_both(db: State, grower_id: Str, first: Order, second: Order
 
 // The caller has made sure that there's no obstacle.
 pub fn take_stock(edit db: State, grower_id: Str, order: Order) {
-  for line in order.lines {
+  claim every id: Text {
+    if (old db).listings.row((grower_id, id)) is some(had) {
+      db.listings.row((grower_id, id)) is some(left)
+        and left.plant == had.plant
+        and left.stock == had.stock - order.trays_of(id)
+    }
+  }
+
+  for done, line in order.lines {
+    invariant every id: Text {
+      if (old db).listings.row((grower_id, id)) is some(had) {
+        db.listings.row((grower_id, id)) is some(left)
+          and left.plant == had.plant
+          and left.stock == had.stock - orders.trays_in(order.lines[..done], id)
+      }
+    }
+
     listing = db.listings.get((grower_id, line.listing_id)) else panic("it has just been seen")
     db.listings.put((grower_id, line.listing_id), Listing {
       ..listing,
