@@ -60,3 +60,12 @@ test "taking any part of a ride costs no more delivery, and one more tray would"
     }
   }
 }
+
+test "hundreds of half-empty carts, with every height on offer, are still quick to fill" {
+  board = List.filled_by(120, i => listing("{i + 1}", i + 1, 10, stock: 1_000))
+  trees = picks_of(List.filled_by(60, i => ("{i + 61}", 7)))
+  order = order_of(CartTerms { height: 120, trays_per_shelf: 1, charge: 45 }, board, trees)
+  found = find(order, board)
+  expect found.size == 59 and found[0].trays == 580
+  expect found[58].listed.id == "59" and found[58].trays == 7
+}

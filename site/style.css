@@ -62,6 +62,7 @@ dialog.roomy { width: 36rem }
 .stepper.picked input { border-color: var(--primary); background: var(--sky); color: inherit; font-weight: 600 }
 
 .side-panel { display: grid; gap: .875rem; padding: 1rem }
+.side-panel .carts.many { max-height: 19rem; overflow-y: auto }
 .side-panel > header { display: flex; align-items: center; justify-content: space-between; min-height: 2rem }
 
 .bill { display: grid; grid-template-columns: 1fr; gap: .25rem; margin: 0; font-variant-numeric: tabular-nums }
@@ -102,6 +103,7 @@ dialog.roomy { width: 36rem }
 .carts figure { width: 100%; margin: 0; break-inside: avoid }
 .carts svg { display: block; width: 100%; height: auto; max-height: 16rem }
 .carts figcaption { margin: 0; color: var(--muted-foreground); font-size: .75rem; text-align: center }
+.side-panel .carts.many figcaption span { display: none }
 .carts text { fill: var(--muted-foreground); dominant-baseline: central }
 .carts .headroom { text-anchor: middle }
 .carts .backdrop { fill: var(--sky) }

@@ -21,7 +21,8 @@ pub view CartDrawings(order: Order) {
         <CartDrawing cart={cart} terms={order.cart} lines={order.lines} number={i + 1}/>
         <figcaption>
           <strong>"Cart {i + 1}"</strong>
-          " · {trays(cart.shelves.sum(shelf => shelf.trays.size))} · {cart.height()} of {inches(order.cart.height)}"
+          " · {trays(cart.shelves.sum(shelf => shelf.trays.size))}"
+          <span>" · {cart.height()} of {inches(order.cart.height)}"</span>
         </figcaption>
       </figure>
     }
