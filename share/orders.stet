@@ -92,5 +92,7 @@ pub fn full_cart_bill(plant: Plant, cart: CartTerms) -> Bill {
 
 // This is to the nearest cent. With no trays there's nothing to pay.
 fn share(amount: Usd, trays: Int) -> Usd {
+  claim if trays > 0 { -trays <= 2 * (result.units * trays - amount.units) <= trays }
+
   if trays < 1 { 0 } else { amount.div(trays, :half_up) }
 }

@@ -36,6 +36,9 @@ pub fn stack(trays: [Tray], terms: CartTerms) -> List<Cart> {
     }
   }
 
+  // Nobody pays for a later cart to carry a shelf that an earlier one has room for.
+  claim wastes_no_gap(result, terms.height)
+
   // No tray is left behind, or loaded twice.
   claim every tray: Tray {
     result.sum(cart => copies_on(cart.shelves, tray)) == trays.count(other => other == tray)
@@ -53,6 +56,14 @@ spec fn is_sound(shelf: Shelf, size: Int) -> Bool {
 
 spec fn is_full_down_to(shelf: Shelf, size: Int, height: Int) -> Bool {
   shelf.trays.size == size and every tray in shelf.trays { tray.height >= height }
+}
+
+spec fn wastes_no_gap(carts: [Cart], cart_height: Int) -> Bool {
+  every later in 0..carts.size {
+    every earlier in 0..later {
+      every shelf in carts[later].shelves { carts[earlier].height() + shelf.height > cart_height }
+    }
+  }
 }
 
 spec fn copies_on(shelves: [Shelf], tray: Tray) -> Int {
@@ -116,6 +127,8 @@ fn load_carts(shelves: [Shelf], cart_height: Inches) -> List<Cart> {
   claim every tray: Tray {
     result.sum(cart => copies_on(cart.shelves, tray)) == copies_on(shelves, tray)
   }
+
+  claim wastes_no_gap(result, cart_height)
 
   var carts = List<Cart>()
   for shelf in shelves {

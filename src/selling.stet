@@ -13,6 +13,17 @@ pub fn refusal(db: State, terms: Terms, now: Moment) -> Text? {
 // Returns why the grower can't deliver the order as it was stacked, or none if they can. A new
 // price is no obstacle, and nor is a shorter plant or a larger cart.
 pub fn obstacle(db: State, grower_id: Str, order: Order) -> Text? {
+  // The store's rules would all hold if every offer were refused, so this says just when one isn't.
+  claim (result is none)
+    == (db.cart_of(grower_id) is some(current)
+      and current.height >= order.cart.height
+      and current.trays_per_shelf >= order.cart.trays_per_shelf
+      and every line in order.lines {
+        db.listings.row((grower_id, line.listing_id)) is some(listing)
+          and listing.stock >= order.trays_of(line.listing_id)
+          and listing.plant.height <= line.plant.height
+      })
+
   cart = db.cart_of(grower_id) else return "The grower has no cart."
   if cart.height < order.cart.height or cart.trays_per_shelf < order.cart.trays_per_shelf {
     return "The cart is smaller than when these trays were stacked."
