@@ -11,7 +11,7 @@ import ./state { Offer, Outcome, State, Terms, Verdict }
 
 // This is one transaction, so no other sale can come between looking at the stock and taking it.
 export mutation accept(user: User, edit db: State, edit tx: Tx, id: Text, reply: Note) {
-  terms = waiting_terms(db, user, id, :accepted)
+  terms = waiting_terms(db, user, id, :accepted, tx.now)
   if selling.refusal(db, terms, tx.now) is some(reason) {
     fail calls.invalid("This offer can't be accepted. {reason}")
   }
@@ -22,21 +22,25 @@ export mutation accept(user: User, edit db: State, edit tx: Tx, id: Text, reply:
 }
 
 export mutation decline(user: User, edit db: State, edit tx: Tx, id: Text, reply: Note) {
-  terms = waiting_terms(db, user, id, :declined)
+  terms = waiting_terms(db, user, id, :declined, tx.now)
   close(edit db, id, terms, Outcome { verdict: :declined, reply, at: tx.now })
   offer_mail.tell(db, edit tx, terms.buyer_id, id, :declined)
 }
 
 export mutation withdraw(user: User, edit db: State, edit tx: Tx, id: Text) {
-  terms = waiting_terms(db, user, id, :withdrawn)
+  terms = waiting_terms(db, user, id, :withdrawn, tx.now)
   close(edit db, id, terms, Outcome { verdict: :withdrawn, reply: "", at: tx.now })
   offer_mail.tell(db, edit tx, terms.grower_id, id, :withdrawn)
 }
 
-fn waiting_terms(db: State, user: User, id: Str, verdict: Verdict) -> Terms {
+fn waiting_terms(db: State, user: User, id: Str, verdict: Verdict, now: Moment) -> Terms {
   offer = access.offer_to_close(db, user, id, verdict)
   if offer.outcome is some(outcome) {
     fail calls.invalid("This offer has already been {outcome.verdict.name}.")
+  }
+
+  if state.is_past(offer.terms.deliver_on, now) {
+    fail calls.invalid("This offer has expired. Its delivery day has passed.")
   }
 
   offer.terms

@@ -139,6 +139,9 @@ test "an offer can be accepted until its delivery day has ended everywhere" with
     accept_as(gil, early)
     wait(10m)
     expect accept_as(gil, late) fails e and e.message.contains("Its delivery day has passed.")
+    expect gil.send(Server.answers.decline(late, "")) fails e and e.message.contains("has expired")
+    expect signed_in("Bea").send(Server.answers.withdraw(late)) fails e
+      and e.message.contains("has expired")
   })
 }
 
