@@ -134,3 +134,19 @@ fn fits_a_phone(tab: BrowserTab, addresses: [Text]) -> Bool {
     not tab.overflows_horizontally(css("html"))
   })
 }
+
+test "nothing that a buyer or a grower presses breaks the page" with scenarios, test_tabs {
+  set_time_limit(3m)
+  play(() => {
+    season = spring()
+    offer = season.make_offer()
+    season.pick([(1, 6), (6, 2)])
+    tab = match each(0..3) {
+      0 => season.buyer.open_tab("/growers/{season.grower_id}")
+      1 => season.grower.open_tab(offer)
+      else => season.grower.open_tab("/stock")
+    }
+
+    tab.run_random_steps(40)
+  })
+}

@@ -206,3 +206,17 @@ test "the empty spaces are offered, and filling them costs no more delivery"
     expect tab.is_visible("Nothing else would fit without another cart.")
   })
 }
+
+test "a count that can't be used doesn't stay in its field" with scenarios, test_tabs {
+  play(() => {
+    nursery = open_nursery()
+    tab = new_buyer("Bea").open_tab("/growers/{nursery.id}")
+    type_trays(tab, "Rose", 9)
+    tab.type("Trays of Rose", each("50", "lots", "2.5"))
+    tab.press("tab")
+    expect tab.value("Trays of Rose") == "9" and bill_shown(tab)[0] == "$360.00"
+    tab.type("Trays of Rose", "")
+    tab.press("tab")
+    expect tab.value("Trays of Rose") == "0" and bill_shown(tab).is_empty()
+  })
+}

@@ -116,8 +116,14 @@ view Stepper(grower_id: Str, listed: Listed, picked: Int) {
     <input
       inputmode="numeric"
       aria-label="Trays of {@name}"
-      value={picked}
-      on.change={choose(value)}
+      value="{picked}"
+      on.change={
+        if value.is_blank() {
+          choose(0)
+        } else if value.trim().to_int() is some(typed) {
+          choose(typed)
+        }
+      }
     />
     <button
       class="icon small"
