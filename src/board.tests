@@ -60,3 +60,22 @@ test "a newcomer is asked to set up, and a visitor sees nothing" with scenarios,
     expect anonymous().send(Server.board.plants(Query {})) fails e and e.kind is :signed_out
   })
 }
+
+test "the board sorts by each of its columns" with scenarios {
+  play(() => {
+    stock_the_board()
+    _ = list(new_grower("Ada"), "Viola", 4, 30, 12)
+    bea = new_buyer("Bea")
+    for (sort, expected) in [
+      ("grower", "Viola, Pansy, Rose, Pansy mix"),
+      ("plant.category", "Pansy, Pansy mix, Viola, Rose"),
+      ("plant.height", "Viola, Pansy, Pansy mix, Rose"),
+      ("plant.price", "Pansy mix, Pansy, Viola, Rose"),
+      ("stock", "Rose, Viola, Pansy mix, Pansy"),
+      ("per_cart", "Rose, Pansy mix, Pansy, Viola"),
+    ] {
+      rows = bea.send(Server.board.plants(Query { sort })).rows
+      expect rows.map(row => row.plant.name).join(", ") == expected
+    }
+  })
+}

@@ -1,9 +1,10 @@
+import calls { Seen }
 import test_tabs { BrowserTab, becomes_true, css, wait }
 import server/scenarios
 import ./account { signed_in }
 import ./answers { stock }
 import ./businesses { new_buyer }
-import ./listings { change_listing, column }
+import ./listings { change_listing, column, listed }
 import ./main { play }
 import ./offers { make_offer }
 import ./picks { bill_shown, open_nursery, type_trays }
@@ -30,11 +31,14 @@ test "a buyer sends an offer, the grower accepts it, and both see the same bill"
     buying.click("Send the offer")
     expect stage_shown(buying) == "Waiting" and not buying.is_visible("Accept")
 
+    expect buying.texts(css(".contact > *")) == ["From", "Gil Nursery", "Gilton"]
+
     selling = nursery.gil.open_tab(buying.address())
     expect selling.texts(css("h1")) == ["Offer from Bea Gardens"] and bill_shown(selling) == bill
     expect selling.is_visible("For Friday, March 12, 2027") and selling.is_visible("Early, please.")
-    expect selling.texts(css(".contact p")) == ["Bea Gardens", "1 Bea Road"]
+    expect selling.texts(css(".contact > *")) == ["Deliver to", "Bea Gardens", "1 Bea Road"]
     expect column(selling, 1) == ["Rose", "Pansy"] and column(selling, 3) == ["9", "2"]
+    expect column(selling, 2) == ["25 in", "5 in"]
     expect column(selling, 4) == ["$40.00", "$12.50"] and column(selling, 5) == ["$48.18", "$20.68"]
     expect column(selling, 6) == ["$360.00", "$25.00"] and not selling.is_visible("Withdraw")
     expect selling.texts(css(".carts .measure")) == ["25 in", "25 in", "25 in"]
@@ -94,7 +98,9 @@ test "when stock goes to one buyer, the other's offer says why it can't be fille
     expect buying.has_text(css(".alert"), "Rose has only 3 trays left.")
     wait(3s)
     expect selling.is_disabled("Accept")
+    selling.type("Reply to the buyer", "Sorry.")
     press_and_confirm(selling, "Decline", "Decline it")
+    expect selling.is_visible("Gil Nursery declined this offer on Mar 1, 2027. “Sorry.”")
     expect stage_shown(selling) == "Declined" and stock(nursery)[2] == 3
   })
 }
@@ -166,6 +172,10 @@ test "a grower is warned of the offers that accepting one would leave short" {
     id = make_offer(nursery, bea, [(nursery.rose, 6), (nursery.pansy, 1)])
     _ = make_offer(nursery, new_buyer("Bo"), [(nursery.rose, 4)])
     _ = make_offer(nursery, new_buyer("Cy"), [(nursery.rose, 3), (nursery.sage, 20)])
+
+    // Di's offer is short already, so it isn't this one that would stop it.
+    _ = make_offer(nursery, new_buyer("Di"), [(nursery.rose, 9), (nursery.pansy, 40)])
+    change_listing(nursery.gil, nursery.pansy, it => it.stock = 39)
     expect nursery.gil.open_tab("/offers/{id}").texts(css(".rivals"))
       == ["If you accept this, there won't be enough left for Bo Gardens ($205.00)."]
     expect bea.send(Server.inbox.one(id)).rivals.is_empty()
@@ -188,5 +198,11 @@ test "a buyer picks an offer's trays again, and has to come down to what's left"
     expect not tab.is_visible("Review the offer")
     tab.click("One less Rose")
     expect tab.is_visible("Review the offer")
+
+    for gone in [copy nursery.rose, copy nursery.pansy] {
+      nursery.gil.send(Server.listings.remove(Seen.of(listed(nursery.gil, gone))))
+    }
+
+    expect bea.send(Server.picks.repeat(id)) fails e and e.message.contains("None of those plants")
   })
 }

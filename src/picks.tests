@@ -104,8 +104,15 @@ test "a buyer picks trays, sees what they cost, and finds them again later"
     expect tab.is_visible("$8.18 of it is delivery") and tab.is_disabled("One more Rose")
     expect tab.texts(css(".figure small")) == ["$20.68 delivered", "$48.18 delivered"]
 
+    expect column(tab, 2) == ["5 in", "25 in", "12 in"] and column(tab, 4)[2] == "$18.00"
+
     phone = bea.open_tab("/", browser: "phone")
     expect phone.is_visible("11 trays picked")
+    phone.resize(390, 800)
+    phone.click(css(".grower"))
+    expect phone.texts(css(".running-total :is(span, strong)"))
+      == ["11 trays on 2 carts", "$43.18 a tray"]
+    expect phone.texts(css(".plant .narrow-only"))[0] == "$12.50 · 5 in · 40 left"
     tab.click("Start over")
     tab.click("Empty them")
     expect bill_shown(tab).is_empty() and tab.value("Trays of Rose") == "0"
@@ -132,6 +139,13 @@ test "a buyer is told when there are fewer than they want" with scenarios, test_
     wait(1s)
     tab.click("One less Rose")
     expect tab.value("Trays of Rose") == "4"
+
+    // What has sold out is listed only until it's taken off.
+    change_listing(nursery.gil, nursery.rose, it => it.stock = 0)
+    expect becomes_true(5s, () => column(tab, 3) == ["40", "Sold out", "20"])
+    wait(1s)
+    tab.click("One less Rose")
+    expect column(tab, 1) == ["Pansy", "Sage"]
   })
 }
 
@@ -182,6 +196,9 @@ test "the carts are drawn to scale, with each tray in its place" with scenarios,
     inch = cart.height / 60.0
     expect ((pansy.y - cart.y) / inch).round() == 5.0 and (pansy.height / inch).round() == 5.0
     expect ((pansy.x - cart.x) / cart.width * 4.0).round() == 2.0
+
+    // The sage isn't stretched to the height of the rose beside it.
+    expect (tab.bounding_box(drawn(2, 1, ".tray:nth-child(2)")).height / inch).round() == 12.0
   })
 }
 
