@@ -9,6 +9,8 @@ The brief is silent on these. Each has the answer that the app gives today.
   day, at the listed prices.
 - **Does a shelf take up any height itself?** No. A grower who wants clearance adds it to the
   height of the tray.
+- **Does a waiting offer hold its trays?** No. Several buyers can offer for the same stock, and the
+  grower is warned when accepting one would leave another short.
 - **Should growers be vetted?** They aren't. Anyone with an email address can join as either kind
   of business, and staff can disable them afterward.
 
@@ -38,3 +40,31 @@ The brief is silent on these. Each has the answer that the app gives today.
 10. Only its buyer and its grower can see an offer. Only the buyer can see their picks.
 11. Nobody changes another's business, listings or picks.
 12. Every listed tray fits on its grower's cart.
+
+## Other rules that a user would notice
+- Heights are whole inches up to 120, and money is US dollars. A shelf holds 1 to 20 trays.
+- Each shelf goes on the first cart with room for it, so a short one can top off an earlier cart.
+- Every tray bears the same share of the delivery charge, rounded to the nearest cent. The total is
+  exact, so it can differ by a few cents from the cost per tray times the trays.
+- Each free ride assumes that no other is taken, and is never more than what's in stock.
+- The board's "Delivered" figure is for a cart that's full of that one plant, whatever is in stock.
+- A sold-out listing is hidden from the board, and so is a grower with nothing to sell.
+- An offer is to one grower, and has at most 1,000 trays. A buyer makes at most 50 offers in 24
+  hours, and a grower has at most 500 listings.
+- Picks are saved for each grower until they're offered or cleared. A pick goes if its listing is
+  removed. "Pick these again" sets the counts from an earlier offer, and keeps any other picks.
+- If the picks, the prices or the cart change while a buyer reviews an offer, it's stopped once so
+  that they can look again.
+- A delivery day is from today to a year ahead. It has passed once it has ended everywhere, at noon
+  UTC the next day. An offer that's still waiting then expires, and nobody can close it.
+- A waiting offer keeps its prices when the grower changes theirs. It shows as "Can't be filled"
+  while stock is short, a plant is taller or removed, the cart is smaller, or either account is
+  disabled, and it can be accepted again if that's put right.
+- An offer names each plant as it was listed at the time. Renaming the listing doesn't change that,
+  and the offer's trays still come out of that listing's stock.
+- An accepted offer can't be canceled here, and no payment is taken. A grower who agrees to cancel
+  puts the trays back by editing the quantity.
+- A grower who has been made an offer goes on seeing that buyer's current details on it.
+- The other side is emailed when an offer is made, accepted, declined or withdrawn. The mail names
+  the business and links to the offer, and has no trays or prices.
+- A disabled grower's listings leave the board until they're enabled again.
