@@ -31,10 +31,7 @@ export mutation make(
   )
   check_day(deliver_on, tx.now)
   if selling.obstacle(db, grower_id, order) is some(reason) { fail calls.invalid(reason) }
-  if access.offers(db, user).count((_, offer) => offer.terms.made_at > tx.now - 24h)
-      >= max_offers_a_day {
-    fail calls.invalid("You can make {max_offers_a_day} offers in a day. Try again tomorrow.")
-  }
+  check_daily_limit(db, user, tx.now)
 
   terms = Terms {
     buyer_id: user.id,
@@ -71,5 +68,12 @@ fn check_day(day: time.Date, now: Moment) {
 
   if time.days_between(time.date(now), day) > 366 {
     fail calls.invalid("Choose a day within a year.", field: "deliver_on")
+  }
+}
+
+fn check_daily_limit(db: State, user: User, now: Moment) {
+  recent = access.offers(db, user).count((_, offer) => offer.terms.made_at > now - 24h)
+  if recent >= max_offers_a_day {
+    fail calls.invalid("You can make {max_offers_a_day} offers in a day. Try again tomorrow.")
   }
 }
