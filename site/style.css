@@ -62,7 +62,7 @@ dialog.roomy { width: 36rem }
 .stepper.picked input { border-color: var(--primary); background: var(--sky); color: inherit; font-weight: 600 }
 
 .side-panel { display: grid; gap: .875rem; padding: 1rem }
-.side-panel .carts.many { max-height: 19rem; overflow-y: auto }
+.side-panel .carts.many { max-height: 23rem; overflow-y: auto }
 .side-panel > header { display: flex; align-items: center; justify-content: space-between; min-height: 2rem }
 
 .bill { display: grid; grid-template-columns: 1fr; gap: .25rem; margin: 0; font-variant-numeric: tabular-nums }

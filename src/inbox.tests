@@ -31,7 +31,7 @@ test "a buyer sends an offer, the grower accepts it, and both see the same bill"
     buying.click("Send the offer")
     expect stage_shown(buying) == "Waiting" and not buying.is_visible("Accept")
 
-    expect buying.texts(css(".contact > *")) == ["From", "Gil Nursery", "Gilton"]
+    expect buying.texts(css(".contact > *")) == ["Ships from", "Gil Nursery", "Gilton"]
 
     selling = nursery.gil.open_tab(buying.address())
     expect selling.texts(css("h1")) == ["Offer from Bea Gardens"] and bill_shown(selling) == bill

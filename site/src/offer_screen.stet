@@ -48,7 +48,10 @@ view OfferScreen(id: Text) at "/offers/{id}" in Shell {
       <OrderSheet order={@offer.order} bill={@offer.bill}/>
       <aside class="card side-panel">
         <BillSummary bill={@offer.bill} cart={@offer.order.cart}/>
-        <Contact title={if @offer.is_grower { "Deliver to" } else { "From" }} profile={@other}/>
+        <Contact
+          title={if @offer.is_grower { "Deliver to" } else { "Ships from" }}
+          profile={@other}
+        />
         if not @offer.note.is_blank() {
           <div class="remark"><h3>"The buyer's note"</h3><p>{@offer.note}</p></div>
         }

@@ -77,7 +77,7 @@ view CartPanel(grower_id: Str, shop: Shop, order: Order, rides: [FreeRide]) {
     </header>
     <CartDrawings order={order}/>
     if not shop.may_buy {
-      <p class="muted">"Once an account is set up as a garden center, it can pick trays here."</p>
+      <p class="muted">"Only a garden center's account can pick trays."</p>
     } else if order.lines.is_empty() {
       <p class="muted">"Pick some trays, and they'll be stacked here, tallest first."</p>
     } else {
