@@ -45,7 +45,24 @@ pub fn take_every_tray(before: State, after: State) -> Bool {
   }))
 }
 
-// Stock can't go below zero. So with the rule above, the only way left to sell a tray twice would
+// A sale changes no listing that isn't in it, and only the stock of those that are.
+pub fn take_nothing_else(before: State, after: State) -> Bool {
+  all_sales(before, after, (_, sale) => {
+    after.listings.all_changes(before.listings, (key, had, left) => {
+      is_sold = key.0 == sale.grower_id and sale.order.lines.any(line => line.listing_id == key.1)
+      if is_sold { had?.plant == left?.plant } else { had == left }
+    })
+  })
+}
+
+// Making, declining or withdrawing an offer leaves every listing as it was.
+pub fn take_nothing_unless_accepted(before: State, after: State) -> Bool {
+  after.offers.all_changes(before.offers, (_, was, now) => {
+    is_new_sale(was, now) or after.listings.all_changes(before.listings, (_, _, _) => false)
+  })
+}
+
+// Stock can't go below zero. So with the rules above, the only way left to sell a tray twice would
 // be for two offers to be accepted together, and count the same fall in stock.
 pub fn are_sold_singly(before: State, after: State) -> Bool {
   all_sales(before, after, (id, _) => all_sales(before, after, (other_id, _) => other_id == id))
@@ -69,9 +86,12 @@ pub fn are_deliverable(before: State, after: State, now: Moment) -> Bool {
 fn all_sales(before: State, after: State, rule: fn(Text, Terms) -> Bool) -> Bool {
   after.offers.all_changes(before.offers, (id, was, now) => {
     offer = opened(now) else return true
-    is_new_sale = offer.outcome?.verdict == :accepted and opened(was)?.outcome?.verdict != :accepted
-    not is_new_sale or rule(id, offer.terms)
+    not is_new_sale(was, now) or rule(id, offer.terms)
   })
+}
+
+fn is_new_sale(was: Private<Offer>?, now: Private<Offer>?) -> Bool {
+  opened(now)?.outcome?.verdict == :accepted and opened(was)?.outcome?.verdict != :accepted
 }
 
 fn opened(row: Private<Offer>?) -> Offer? {

@@ -64,6 +64,11 @@ pub fn take_stock(edit db: State, grower_id: Str, order: Order) {
     }
   }
 
+  claim every key: (Text, Text) {
+    (key.0 == grower_id and order.lines.any(line => line.listing_id == key.1))
+      or db.listings.row(key) == (old db).listings.row(key)
+  }
+
   for done, line in order.lines {
     invariant every id: Text {
       if (old db).listings.row((grower_id, id)) is some(had) {

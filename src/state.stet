@@ -164,6 +164,14 @@ pub State is saved_state.Stored {
       tx.keeps_rule("accepting an offer takes every tray in it out of stock", every_tray)
     proved require kept_every_tray
 
+    nothing_else = offer_rules.take_nothing_else(before, after)
+    kept_nothing_else = tx.keeps_rule("accepting an offer takes nothing else", nothing_else)
+    proved require kept_nothing_else
+
+    only_sales = offer_rules.take_nothing_unless_accepted(before, after)
+    kept_only_sales = tx.keeps_rule("an offer takes nothing unless it's accepted", only_sales)
+    proved require kept_only_sales
+
     sold_singly = offer_rules.are_sold_singly(before, after)
     kept_sold_singly = tx.keeps_rule("offers are accepted one at a time", sold_singly)
     proved require kept_sold_singly

@@ -186,6 +186,41 @@ test "accepting an offer takes every tray in it out of stock" {
     == rule
 }
 
+// Gil might make any of these edits by themselves, but none is part of selling roses and pansies.
+fn tamper(edit db: State, way: Int) {
+  match way {
+    0 => _ = db.listings.update(("gil", "maple"), listing => { listing.stock = 0 })
+    1 => _ = db.listings.update(("gil", "maple"), listing => { listing.stock = 2 })
+    2 => _ = db.listings.update(("gil", "rose"), listing => { listing.plant.price = 1 })
+    3 => db.listings.remove(("gil", "maple"))
+    else => db.listings.put(("gil", "oak"), Listing { plant: a_plant("Oak", 50), stock: 1 })
+  }
+}
+
+test "accepting an offer takes nothing else" {
+  var stocked = sample_state()
+  list_maple(edit stocked, "gil", 50)
+  way = each(0..5)
+  expect broken_rule("gil", before: stocked, db => tamper(edit db, way)) is none
+  expect broken_rule("gil", before: stocked, db => sell(edit db, "bea")) is none
+
+  both = broken_rule("gil", before: stocked, db => {
+    sell(edit db, "bea")
+    tamper(edit db, way)
+  })
+
+  expect both == "accepting an offer takes nothing else"
+}
+
+test "an offer takes nothing unless it's accepted" {
+  sold_and_declined = broken_rule("gil", db => {
+    sell(edit db, "bea", roses_left: each(4, 10, 16))
+    close(edit db, "bea", :declined)
+  })
+
+  expect sold_and_declined == "an offer takes nothing unless it's accepted"
+}
+
 test "offers are accepted one at a time" {
   both = broken_rule("gil", db => {
     for buyer_id in ["bea", "bo"] { sell(edit db, buyer_id) }
