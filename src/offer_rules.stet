@@ -82,6 +82,15 @@ pub fn are_deliverable(before: State, after: State, now: Moment) -> Bool {
   })
 }
 
+// No offer is made or accepted while either side is disabled. It can still be declined or withdrawn.
+pub fn leave_out_the_disabled(before: State, after: State) -> Bool {
+  after.offers.all_changes(before.offers, (_, was, now) => {
+    terms = opened(now)?.terms else return true
+    is_a_deal = was is none or is_new_sale(was, now)
+    not (is_a_deal and (before.disabled.has(terms.buyer_id) or before.disabled.has(terms.grower_id)))
+  })
+}
+
 // Tests the id and the terms of each offer that this change accepts.
 fn all_sales(before: State, after: State, rule: fn(Text, Terms) -> Bool) -> Bool {
   after.offers.all_changes(before.offers, (id, was, now) => {

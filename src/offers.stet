@@ -30,8 +30,6 @@ export mutation make(
     message: "Your picks, or the grower's prices or cart, have changed. Check the offer, and send it again.",
   )
   check_day(deliver_on, tx.now)
-  if selling.obstacle(db, grower_id, order) is some(reason) { fail calls.invalid(reason) }
-  check_daily_limit(db, user, tx.now)
 
   terms = Terms {
     buyer_id: user.id,
@@ -42,6 +40,10 @@ export mutation make(
     note,
     made_at: tx.now,
   }
+
+  // Nobody makes an offer that couldn't be accepted straight away.
+  if selling.refusal(db, terms, tx.now) is some(reason) { fail calls.invalid(reason) }
+  check_daily_limit(db, user, tx.now)
 
   id = tx.new_id()
   db.offers.insert(id, Private(user.id, Offer { terms }))

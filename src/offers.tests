@@ -1,9 +1,11 @@
+import tasks
 import server/scenarios { TestClient, anonymous, wait }
 import ../share/profile { CartTerms }
 import ./account { signed_in }
 import ./businesses { new_buyer, new_grower }
 import ./listings { change_listing, listed }
 import ./main { play }
+import ./people { id_of }
 import ./picks { Nursery, open_nursery }
 import ./board
 import ./inbox
@@ -99,5 +101,26 @@ test "a buyer makes at most 50 offers in a day" with scenarios {
     expect make_offer(nursery, bea, [(nursery.rose, 1)]) fails e and e.message.contains("50 offers")
     wait(25h)
     _ = make_offer(nursery, bea, [(nursery.rose, 1)])
+  })
+}
+
+test "an offer that's sent as either side is disabled is made before that, or is refused"
+    with scenarios {
+  play(() => {
+    (nursery, bea, admin) = (open_nursery(), new_buyer("Bea"), signed_in("admin"))
+    nursery.pick(bea, nursery.rose, 1)
+    offering = Server.offers.make(nursery.id, Seen.of(order_for(nursery, bea)), march(12), "")
+    who = each("Bea", "Gil")
+    disabling = Server.people.set_disabled(id_of(admin, who), true)
+    replies = simulate(only: [], () => tasks.map_index(2, i => {
+      if i == 0 { admin.post_call(disabling) } else { bea.post_call(offering) }
+    }))
+
+    other_side = if who == "Bea" { nursery.gil } else { bea }
+    offers_made = other_side.send(Server.inbox.list()).size
+    expect replies[0].status() == 200
+    expect (who[..], replies[1].status(), offers_made) is (_, 200, 1)
+      | ("Bea", 401, 0)
+      | ("Gil", 404, 0)
   })
 }

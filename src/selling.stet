@@ -12,7 +12,7 @@ pub fn refusal(db: State, terms: Terms, now: Moment) -> Text? {
 
 // Returns why the grower can't deliver the order as it was stacked, or none if they can. A new
 // price is no obstacle, and nor is a shorter plant or a larger cart.
-pub fn obstacle(db: State, grower_id: Str, order: Order) -> Text? {
+fn obstacle(db: State, grower_id: Str, order: Order) -> Text? {
   // The store's rules would all hold if every offer were refused, so this says just when one isn't.
   claim (result is none)
     == (db.cart_of(grower_id) is some(current)

@@ -180,5 +180,9 @@ pub State is saved_state.Stored {
     kept_deliverable =
       tx.keeps_rule("an offer is accepted in time, and while it still fits its carts", deliverable)
     proved require kept_deliverable
+
+    both_enabled = offer_rules.leave_out_the_disabled(before, after)
+    kept_both_enabled = tx.keeps_rule("nobody trades with a disabled account", both_enabled)
+    proved require kept_both_enabled
   }
 }

@@ -242,3 +242,17 @@ test "an offer is accepted in time, and while it still fits its carts" {
 
   expect broken_rule("gil", before: changed, db => sell(edit db, "bea")) == rule
 }
+
+test "nobody trades with a disabled account" {
+  var shut_out = sample_state()
+  who = each("bea", "gil", "bo")
+  shut_out.disabled.put(who, Moment.epoch())
+  broken: Text? = if who == "bo" { none } else { "nobody trades with a disabled account" }
+  offer = Offer { terms: terms_from("bea") }
+  expect broken_rule("bea", before: shut_out, db => put_offer(edit db, "new", offer)) == broken
+  expect broken_rule("gil", before: shut_out, db => sell(edit db, "bea")) == broken
+
+  // The other side can still get rid of the offer.
+  expect broken_rule("gil", before: shut_out, db => close(edit db, "bea", :declined)) is none
+  expect broken_rule("bea", before: shut_out, db => close(edit db, "bea", :withdrawn)) is none
+}
