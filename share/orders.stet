@@ -1,5 +1,5 @@
 // The trays that a buyer wants from one grower, and what they cost once they're delivered.
-import ./plants { Listed, Plant }
+import ./plants { Listed, Plant, are_distinct }
 import ./profile { CartTerms }
 import ./stacking { Cart, Tray }
 import ./units { Usd }
@@ -24,8 +24,25 @@ pub fn order_of(cart: CartTerms, listings: [Listed], picks: Picks) -> Order {
     any listed in listings { listed.id == line.listing_id and listed.plant == line.plant }
   }
 
+  // Each line has just the count that was picked, and no pick is left out or put in twice.
+  claim every line in result.lines { picks.get(line.listing_id) == line.trays }
+  claim if are_distinct(listings) {
+    every listed in listings { result.trays_of(listed.id) == (picks.get(listed.id) else 0) }
+  }
+
+  claim every i in 1..result.lines.size {
+    result.lines[i - 1].plant.height >= result.lines[i].plant.height
+  }
+
   var lines = List<Line>()
-  for listed in listings {
+  for done, listed in listings {
+    invariant if are_distinct(listings) {
+      every id: Text {
+        trays_in(lines, id)
+          == if listings[..done].any(it => it.id == id) { picks.get(id) else 0 } else { 0 }
+      }
+    }
+
     trays = picks.get(listed.id) else 0
     if trays > 0 {
       lines.push(Line { listing_id: listed.id, plant: listed.plant, trays })

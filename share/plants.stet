@@ -47,3 +47,9 @@ pub data Supply { plant: Plant, stock: Stock }
 pub data Listed { key id: Text, plant: Plant, stock: Stock }
 
 pub Listed is fields.Fields
+
+pub spec fn are_distinct(listings: [Listed]) -> Bool {
+  every j in 0..listings.size {
+    every i in 0..j { listings[i].id != listings[j].id }
+  }
+}

@@ -4,7 +4,7 @@ import calls
 import server/backend { User }
 import server/private_rows { Private }
 import ../share/orders { Picks }
-import ../share/plants { Listed }
+import ../share/plants { Listed, are_distinct }
 import ../share/profile { CartTerms, Profile }
 import ./state { Business, Listing, Offer, State, Verdict }
 
@@ -50,7 +50,13 @@ pub fn listings_of(db: State, grower_id: Str) -> List<Listed> {
     db.listings.row((grower_id, listed.id))?.plant == listed.plant
   }
 
-  db.listings.all().under(grower_id).map(row => row.value().shown(row.key().1))
+  // Each of the grower's listings is there, once.
+  claim are_distinct(result)
+  claim every id: Text {
+    if db.listings.row((grower_id, id)) is not none { result.any(listed => listed.id == id) }
+  }
+
+  db.listings.all().under(grower_id).to_list().map(((key, listing)) => listing.shown(key.1))
 }
 
 pub fn listing(db: State, grower_id: Str, id: Str) -> Listing {
@@ -67,11 +73,22 @@ pub fn own_listing(db: State, user: User, id: Str) -> Listing {
 // The user's picks from one grower, without those whose listings have been removed.
 pub fn own_picks(db: State, user: User, grower_id: Str) -> Picks {
   claim before private_rows.read_as(owner) { owner == user.id }
+  claim every id: Text {
+    (result.get(id) else 0) == picked(db, user.id, grower_id, id)
+  }
 
   stored = db.picks.get((user.id, grower_id)) else return Map()
   var picks: Picks = stored.read(private_rows.read_as(user.id)) else return Map()
   picks.retain((listing_id, _) => db.listings.has((grower_id, listing_id)))
   picks
+}
+
+// How many trays of a listing a buyer has picked. That's none once it's off the board.
+pub spec fn picked(db: State, buyer_id: Str, grower_id: Str, listing_id: Str) -> Int {
+  if db.listings.row((grower_id, listing_id)) is none { return 0 }
+  stored = db.picks.row((buyer_id, grower_id)) else return 0
+  picks = stored.read(private_rows.read_as(buyer_id)) else return 0
+  picks.get(listing_id) else 0
 }
 
 // ## Offers

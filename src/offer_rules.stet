@@ -2,13 +2,12 @@
 // own checks, so that one slip can't change both. They look inside private rows, so the claim in
 // main.stet lets nothing else call them.
 import server/private_rows { Private }
+import ./access
 import ./state { Offer, State, Terms }
 
 // A new offer is on the grower's cart, for plants just as they're listed, and its bill is right.
 pub fn are_made_as_listed(before: State, after: State, user_id: Str) -> Bool {
-  after.offers.all_changes(before.offers, (_, was, now) => {
-    if was is not none { return true }
-    terms = opened(now)?.terms else return true
+  all_new_offers(before, after, terms => {
     terms.buyer_id == user_id
       and before.is_buyer(user_id)
       and before.cart_of(terms.grower_id) == terms.order.cart
@@ -17,6 +16,36 @@ pub fn are_made_as_listed(before: State, after: State, user_id: Str) -> Bool {
         before.listings.get((terms.grower_id, line.listing_id))?.plant == line.plant
       })
   })
+}
+
+// A new offer has from 1 to 1,000 trays, and no listing is in it twice.
+pub fn are_well_formed(before: State, after: State) -> Bool {
+  all_new_offers(before, after, terms => {
+    order = terms.order
+    not order.lines.is_empty()
+      and order.lines.sum(line => Int(line.trays)) <= 1_000
+      and order.lines.all(line => order.trays_of(line.listing_id) == line.trays)
+  })
+}
+
+// Of each plant that the grower lists, a new offer has just as many trays as its buyer had picked.
+pub fn are_made_as_picked(before: State, after: State) -> Bool {
+  all_new_offers(before, after, terms => is_as_picked(before, terms))
+}
+
+fn is_as_picked(db: State, terms: Terms) -> Bool {
+  spec counts_agree = every id: Text {
+    terms.order.trays_of(id) == access.picked(db, terms.buyer_id, terms.grower_id, id)
+  }
+
+  claim if counts_agree { result }
+
+  stored = db.picks.get((terms.buyer_id, terms.grower_id))
+  picks = stored?.read(private_rows.read_as(terms.buyer_id))
+  db.listings.all()
+    .under(terms.grower_id)
+    .keys()
+    .all(key => { terms.order.trays_of(key.1) == (picks?.get(key.1) else 0) })
 }
 
 // Removing an offer counts as changing its terms.
@@ -82,12 +111,22 @@ pub fn are_deliverable(before: State, after: State, now: Moment) -> Bool {
   })
 }
 
-// No offer is made or accepted while either side is disabled. It can still be declined or withdrawn.
+// No offer is made or accepted while either side is disabled. It can still be declined or
+// withdrawn.
 pub fn leave_out_the_disabled(before: State, after: State) -> Bool {
   after.offers.all_changes(before.offers, (_, was, now) => {
     terms = opened(now)?.terms else return true
     is_a_deal = was is none or is_new_sale(was, now)
-    not (is_a_deal and (before.disabled.has(terms.buyer_id) or before.disabled.has(terms.grower_id)))
+    not (is_a_deal
+      and (before.disabled.has(terms.buyer_id) or before.disabled.has(terms.grower_id)))
+  })
+}
+
+// Tests the terms of each offer that this change makes.
+fn all_new_offers(before: State, after: State, rule: fn(Terms) -> Bool) -> Bool {
+  after.offers.all_changes(before.offers, (_, was, now) => {
+    offer = opened(now) else return true
+    was is not none or rule(offer.terms)
   })
 }
 

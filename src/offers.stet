@@ -3,10 +3,11 @@ import calls { Seen }
 import time
 import server/backend { Tx, User }
 import server/private_rows { Private }
-import ../share/orders { Order, order_of }
+import ../share/orders { Order, max_trays, order_of }
 import ../share/profile { Note }
 import ./access
 import ./offer_mail
+import ./picks
 import ./selling
 import ./state { Offer, State, Terms }
 
@@ -53,6 +54,27 @@ export mutation make(
 }
 
 fn picked_order(db: State, user: User, grower_id: Str) -> Order {
+  claim if succeeds {
+    db.is_buyer(user.id) and db.cart_of(grower_id) == result.cart
+  }
+
+  claim if succeeds {
+    not result.lines.is_empty() and result.lines.sum(line => Int(line.trays)) <= max_trays
+  }
+
+  claim if succeeds {
+    every line in result.lines {
+      db.listings.row((grower_id, line.listing_id))?.plant == line.plant
+        and line.trays == result.trays_of(line.listing_id)
+    }
+  }
+
+  claim if succeeds {
+    every id: Text {
+      result.trays_of(id) == access.picked(db, user.id, grower_id, id)
+    }
+  }
+
   access.check_is_buyer(db, user)
   cart = access.grower(db, grower_id).cart
   order = order_of(cart, access.listings_of(db, grower_id), access.own_picks(db, user, grower_id))
@@ -60,6 +82,7 @@ fn picked_order(db: State, user: User, grower_id: Str) -> Order {
     fail calls.invalid("You have no trays picked from this grower.")
   }
 
+  picks.check_total(order.lines.sum(line => Int(line.trays)))
   order
 }
 

@@ -58,14 +58,17 @@ export mutation repeat(user: User, edit db: State, offer_id: Text) {
 
 fn save(edit db: State, user: User, grower_id: Str, take picks: Picks) {
   picks.retain((_, trays) => trays > 0)
-  if total(picks) > max_trays {
-    fail calls.invalid("An offer can have up to {max_trays.with_commas()} trays.")
-  }
-
+  check_total(total(picks))
   if picks.is_empty() {
     db.picks.remove((user.id, grower_id))
   } else {
     db.picks.put((user.id, grower_id), Private(user.id, picks))
+  }
+}
+
+pub fn check_total(trays: Int) {
+  if trays > max_trays {
+    fail calls.invalid("An offer can have up to {max_trays.with_commas()} trays.")
   }
 }
 

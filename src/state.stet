@@ -151,6 +151,15 @@ pub State is saved_state.Stored {
       tx.keeps_rule("a buyer offers in their own name, at the listed prices", as_listed)
     proved require kept_as_listed
 
+    well_formed = offer_rules.are_well_formed(before, after)
+    kept_well_formed =
+      tx.keeps_rule("an offer has 1 to 1,000 trays, and no listing twice", well_formed)
+    proved require kept_well_formed
+
+    as_picked = offer_rules.are_made_as_picked(before, after)
+    kept_as_picked = tx.keeps_rule("an offer is just what its buyer picked", as_picked)
+    proved require kept_as_picked
+
     same_terms = offer_rules.keep_their_terms(before, after)
     kept_same_terms = tx.keeps_rule("an offer's terms never change", same_terms)
     proved require kept_same_terms

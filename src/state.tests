@@ -1,12 +1,12 @@
 // These tests break each rule in `State.rules` on purpose. The mutations never do, so nothing else
 // would notice if a rule were weakened or removed.
-import ../share/orders { Line }
+import ../share/orders { Line, TrayCount, picks_of }
 import ./businesses { a_buyer, a_grower, usual_cart }
 import ./listings { a_plant }
 import ./offers { march }
 
 // Gil and Gus are growers, and Bea and Bo are buyers. Gil lists pansies and roses, and each
-// buyer has made Gil an offer, whose id is their own.
+// buyer has made Gil an offer, whose id is their own, and has picked the same trays again.
 fn sample_state() -> State {
   var sample = State {}
   for id in ["gil", "gus"] {
@@ -19,7 +19,11 @@ fn sample_state() -> State {
 
   sample.listings.insert(("gil", "pansy"), Listing { plant: a_plant("Pansy", 6), stock: 10 })
   sample.listings.insert(("gil", "rose"), Listing { plant: a_plant("Rose", 30), stock: 10 })
-  for id in ["bea", "bo"] { put_offer(edit sample, id, Offer { terms: terms_from(id) }) }
+  for id in ["bea", "bo"] {
+    put_offer(edit sample, id, Offer { terms: terms_from(id) })
+    pick(edit sample, id, [("rose", 6), ("pansy", 2)])
+  }
+
   sample
 }
 
@@ -44,6 +48,10 @@ fn terms_from(buyer_id: Str) -> Terms {
 
 fn put_offer(edit db: State, id: Str, offer: Offer) {
   db.offers.put(id, Private(offer.terms.buyer_id, offer))
+}
+
+fn pick(edit db: State, buyer_id: Str, counts: [(Text, TrayCount)]) {
+  db.picks.put((buyer_id, "gil"), Private(buyer_id, picks_of(counts)))
 }
 
 // Returns the name of the first rule that stops `user_id` from making this edit to the sample.
@@ -137,6 +145,42 @@ test "a buyer offers in their own name, at the listed prices" {
   terms.bill = terms.order.bill()
   if cheat == 3 { terms.bill.delivery = 0 }
   expect broken_rule("bea", db => put_offer(edit db, "new", Offer { terms })) == rule
+}
+
+// The rule that's broken if Bea picks some trays and then offers for these, with the right bill.
+fn broken_by_offer(picked: [(Text, TrayCount)], offered: [(Text, TrayCount)]) -> Text? {
+  var before = sample_state(), terms = terms_from("bea")
+  pick(edit before, "bea", picked)
+  terms.order.lines = offered.map(((listing_id, trays)) => {
+    listing = before.listings.get(("gil", listing_id)) else panic("Gil lists it")
+    Line { listing_id, plant: listing.plant, trays }
+  })
+
+  terms.bill = terms.order.bill()
+  broken_rule("bea", before: before, db => put_offer(edit db, "new", Offer { terms }))
+}
+
+test "an offer has 1 to 1,000 trays, and no listing twice" {
+  rule = "an offer has 1 to 1,000 trays, and no listing twice"
+  expect broken_by_offer([], []) == rule
+  expect broken_by_offer([("rose", 1)], [("rose", 1)]) is none
+  expect broken_by_offer([("rose", 999), ("pansy", 1)], [("rose", 999), ("pansy", 1)]) is none
+  expect broken_by_offer([("rose", 999), ("pansy", 2)], [("rose", 999), ("pansy", 2)]) == rule
+  expect broken_by_offer([("rose", 3)], [("rose", 3), ("rose", each(1, 3))]) == rule
+}
+
+test "an offer is just what its buyer picked" {
+  rule = "an offer is just what its buyer picked"
+  expect broken_by_offer([("rose", 3)], [("rose", each(2, 4))]) == rule
+  expect broken_by_offer([("rose", 3)], [("rose", 3), ("pansy", 1)]) == rule
+  expect broken_by_offer([("rose", 3), ("pansy", 1)], [("rose", 3)]) == rule
+  expect broken_by_offer([("rose", 3), ("pansy", 0), ("removed", 5)], [("rose", 3)]) is none
+
+  // Bo has picked these trays, but Bea hasn't.
+  var unpicked = sample_state()
+  unpicked.picks.remove(("bea", "gil"))
+  offer = Offer { terms: terms_from("bea") }
+  expect broken_rule("bea", before: unpicked, db => put_offer(edit db, "new", offer)) == rule
 }
 
 test "an offer's terms never change" {
