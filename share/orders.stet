@@ -80,6 +80,16 @@ pub fn Order.carts(self) -> List<Cart> { stacking.stack(@trays(), @cart) }
 pub data Bill { trays: Int, carts: Int, plants: Usd, delivery: Usd }
 
 pub fn Order.bill(self) -> Bill {
+  // Delivery is the charge for each cart that's drawn, and the plants cost their price a tray.
+  claim result.carts == @carts().size
+  claim result.delivery.units == @cart.charge.units * result.carts
+  claim result.plants.units == @lines.sum(line => line.plant.price.units * line.trays)
+
+  // Nobody pays for a tray that isn't on a cart, or for a cart that carries nothing.
+  claim result.trays == @lines.sum(line => Int(line.trays))
+  claim result.trays == @carts().sum(cart => stacking.trays_on(cart.shelves))
+  claim result.carts <= result.trays and (result.carts == 0) == @lines.is_empty()
+
   carts = @carts().size
   Bill {
     trays: @lines.sum(line => Int(line.trays)),
@@ -89,17 +99,37 @@ pub fn Order.bill(self) -> Bill {
   }
 }
 
-pub fn Line.cost(self) -> Usd { @plant.price * @trays }
+pub fn Line.cost(self) -> Usd {
+  claim result.units == @plant.price.units * @trays
 
-pub fn Bill.total(self) -> Usd { @plants + @delivery }
+  @plant.price * @trays
+}
+
+pub fn Bill.total(self) -> Usd {
+  claim result.units == @plants.units + @delivery.units
+
+  @plants + @delivery
+}
 
 // The average cost of a tray, with its delivery.
-pub fn Bill.per_tray(self) -> Usd { share(@total(), @trays) }
+pub fn Bill.per_tray(self) -> Usd {
+  claim is_nearest_share(result.units, @plants.units + @delivery.units, @trays)
+
+  share(@total(), @trays)
+}
 
 // Every tray bears the same part of the delivery charge, whatever its height.
-pub fn Bill.delivery_per_tray(self) -> Usd { share(@delivery, @trays) }
+pub fn Bill.delivery_per_tray(self) -> Usd {
+  claim is_nearest_share(result.units, @delivery.units, @trays)
 
-pub fn Bill.delivered_price(self, plant: Plant) -> Usd { plant.price + @delivery_per_tray() }
+  share(@delivery, @trays)
+}
+
+pub fn Bill.delivered_price(self, plant: Plant) -> Usd {
+  claim is_nearest_share(result.units - plant.price.units, @delivery.units, @trays)
+
+  plant.price + @delivery_per_tray()
+}
 
 // The bill for a cart that's full of just this plant, which lets a buyer compare growers.
 pub fn full_cart_bill(plant: Plant, cart: CartTerms) -> Bill {
@@ -107,9 +137,13 @@ pub fn full_cart_bill(plant: Plant, cart: CartTerms) -> Bill {
   Bill { trays, carts: 1, plants: plant.price * trays, delivery: cart.charge }
 }
 
-// This is to the nearest cent. With no trays there's nothing to pay.
+// A tray's share is to the nearest cent. With no trays there's nothing to pay.
+spec fn is_nearest_share(cents: Int, all_cents: Int, trays: Int) -> Bool {
+  if trays > 0 { -trays <= 2 * (cents * trays - all_cents) <= trays } else { cents == 0 }
+}
+
 fn share(amount: Usd, trays: Int) -> Usd {
-  claim if trays > 0 { -trays <= 2 * (result.units * trays - amount.units) <= trays }
+  claim is_nearest_share(result.units, amount.units, trays)
 
   if trays < 1 { 0 } else { amount.div(trays, :half_up) }
 }

@@ -44,6 +44,9 @@ pub fn stack(trays: [Tray], terms: CartTerms) -> List<Cart> {
     result.sum(cart => copies_on(cart.shelves, tray)) == trays.count(other => other == tray)
   }
 
+  claim result.sum(cart => trays_on(cart.shelves)) == trays.size
+  claim result.size <= trays.size
+
   load_carts(fill_shelves(trays, terms.trays_per_shelf), terms.height)
 }
 
@@ -66,6 +69,8 @@ spec fn wastes_no_gap(carts: [Cart], cart_height: Int) -> Bool {
   }
 }
 
+pub spec fn trays_on(shelves: [Shelf]) -> Int { shelves.sum(shelf => shelf.trays.size) }
+
 spec fn copies_on(shelves: [Shelf], tray: Tray) -> Int {
   shelves.sum(shelf => shelf.trays.count(other => other == tray))
 }
@@ -84,6 +89,8 @@ fn fill_shelves(trays: [Tray], size: ShelfSize) -> List<Shelf> {
   claim every tray: Tray {
     copies_on(result, tray) == trays.count(other => other == tray)
   }
+
+  claim trays_on(result) == trays.size and result.size <= trays.size
 
   tallest_first = trays.sorted_by(tray => -tray.height)
   var shelves = List<Shelf>()
@@ -128,6 +135,8 @@ fn load_carts(shelves: [Shelf], cart_height: Inches) -> List<Cart> {
     result.sum(cart => copies_on(cart.shelves, tray)) == copies_on(shelves, tray)
   }
 
+  claim result.sum(cart => trays_on(cart.shelves)) == trays_on(shelves)
+  claim result.size <= shelves.size
   claim wastes_no_gap(result, cart_height)
 
   var carts = List<Cart>()
