@@ -4,6 +4,7 @@
 // `counts` has the number of trays of each height, by that height. `rooms` has the inches that are
 // left on each of a row of carts.
 import ./profile { CartTerms }
+import ./units { Inches }
 
 part proofs/cart_model
 
@@ -48,4 +49,12 @@ pub spec fn alike(carts: Int, room: Int) -> [Int] {
   claim every each_room in result { each_room == room }
 
   range_list(0, carts).map(_ => room)
+}
+
+// Loads shelves of these heights in turn, each on the first cart that has room for it.
+pub spec fn one_by_one(rooms: [Int], heights: [Inches]) -> [Int] {
+  claim result.size == rooms.size
+
+  last = heights.last() else return rooms
+  with_shelves(one_by_one(rooms, heights[..heights.size - 1]), last, 1)
 }

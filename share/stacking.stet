@@ -1,7 +1,10 @@
 // Stacks trays onto shelves, and shelves onto carts. The page stacks a buyer's picks as they
 // change, and the server stacks them again for an offer.
+import ./cart_model { alike, carts_needed, one_by_one }
 import ./profile { CartTerms, ShelfSize }
 import ./units { Inches }
+
+part proofs/stacking
 
 // `line` says which of an order's lines the tray is from.
 pub data Tray { line: Int, height: Inches }
@@ -47,7 +50,21 @@ pub fn stack(trays: [Tray], terms: CartTerms) -> List<Cart> {
   claim result.sum(cart => trays_on(cart.shelves)) == trays.size
   claim result.size <= trays.size
 
-  load_carts(fill_shelves(trays, terms.trays_per_shelf), terms.height)
+  // The number of carts depends only on how many trays there are of each height.
+  claim result.size == carts_needed(counts_of(trays), terms)
+
+  shelves = fill_shelves(trays, terms.trays_per_shelf)
+  carts = load_carts(shelves, terms.height)
+  proof follows_the_model(trays, shelves, carts, terms)
+  carts
+}
+
+// How many trays there are of each height, by that height.
+pub spec fn counts_of(trays: [Tray]) -> [Int] {
+  claim result.size == 121
+  claim every height in 0..121 { result[height] == trays.count(tray => tray.height == height) }
+
+  range_list(0, 121).map(height => trays.count(tray => tray.height == height))
 }
 
 // A shelf is within its tray count, and is exactly as tall as its tallest tray.
@@ -91,6 +108,7 @@ fn fill_shelves(trays: [Tray], size: ShelfSize) -> List<Shelf> {
   }
 
   claim trays_on(result) == trays.size and result.size <= trays.size
+  claim are_filled_from(result, trays, size)
 
   tallest_first = trays.sorted_by(tray => -tray.height)
   var shelves = List<Shelf>()
@@ -113,11 +131,20 @@ fn fill_shelves(trays: [Tray], size: ShelfSize) -> List<Shelf> {
       every other in shelf.trays { done > 0 and other.height >= tallest_first[done - 1].height }
     }
 
+    invariant done == (shelves.size - 1) * size + (shelves.last()?.trays.size else size)
+    invariant every i, shelf in shelves {
+      i * size < done and shelf.height == tallest_first[i * size].height
+    }
+
     if shelves.last() is some(last) and last.trays.size < size {
       shelves[shelves.size - 1].trays.push(tray)
     } else {
       shelves.push(Shelf { height: tray.height, trays: [tray] })
     }
+  }
+
+  prove every i, shelf in shelves { is_height_at(shelf.height, trays, i * size) } by {
+    tallest_come_first(tallest_first, trays, i * size)
   }
 
   shelves
@@ -138,13 +165,19 @@ fn load_carts(shelves: [Shelf], cart_height: Inches) -> List<Cart> {
   claim result.sum(cart => trays_on(cart.shelves)) == trays_on(shelves)
   claim result.size <= shelves.size
   claim wastes_no_gap(result, cart_height)
+  claim are_loaded_from(result, shelves, cart_height)
 
   var carts = List<Cart>()
-  for shelf in shelves {
+  for done, shelf in shelves {
+    invariant carts.size <= done and are_loaded_from(carts, shelves[..done], cart_height)
+
+    spec before = carts
     match carts.find_where(cart => cart.height() + shelf.height <= cart_height) {
       some(roomy) => carts[roomy].shelves.push(shelf)
       none => carts.push(Cart { shelves: [shelf] })
     }
+
+    proof loads_one_more(before, carts, shelves[..done], shelf, cart_height)
   }
 
   carts
