@@ -61,6 +61,41 @@ test "taking any part of a ride costs no more delivery, and one more tray would"
   }
 }
 
+// Five of these can come to the 1,000 trays that an order may have.
+data Lot { height: Inches, picked: Int, spare: Int }
+  where 0 <= picked <= 200 and 0 <= spare <= 2_500
+
+test "on any cart, and in an order of any size, a ride is free and is as large as it can be" (
+  lots: [Lot; 5],
+  terms: CartTerms,
+) {
+  board = List.filled_by(5, i => {
+    // Every height is folded into the cart, so that none is wasted as too tall.
+    listing("{i}", 1 + lots[i].height % terms.height, 10, stock: lots[i].picked + lots[i].spare)
+  })
+
+  picks = picks_of(List.filled_by(5, i => (board[i].id, lots[i].picked)))
+  order = order_of(terms, board, picks)
+  (found, bill) = (find(order, board), order.bill())
+
+  for i, listed in board {
+    free = found.first_where(ride => ride.listed == listed)?.trays else 0
+    most = min(lots[i].spare, 1_000 - bill.trays)
+    expect free <= most
+    for extra in [free / 2, free, free + 1] {
+      if extra > most { continue }
+      var more = copy picks
+      more[listed.id] = lots[i].picked + extra
+      expect (order_of(terms, board, more).carts().size <= bill.carts) == (extra <= free)
+    }
+  }
+}
+
+test "a plant that's taller than the cart never rides" {
+  expect rides([listing("oak", 61, 90), listing("rose", 60, 40)], picks_of([("rose", 3)]))
+    == ["1 rose"]
+}
+
 test "hundreds of half-empty carts, with every height on offer, are still quick to fill" {
   board = List.filled_by(120, i => listing("{i + 1}", i + 1, 10, stock: 1_000))
   trees = picks_of(List.filled_by(60, i => ("{i + 61}", 7)))

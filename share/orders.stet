@@ -1,4 +1,5 @@
 // The trays that a buyer wants from one grower, and what they cost once they're delivered.
+import ./cart_model { carts_needed }
 import ./plants { Listed, Plant, are_distinct }
 import ./profile { CartTerms }
 import ./stacking { Cart, Tray }
@@ -30,6 +31,7 @@ pub fn order_of(cart: CartTerms, listings: [Listed], picks: Picks) -> Order {
     every listed in listings { result.trays_of(listed.id) == (picks.get(listed.id) else 0) }
   }
 
+  claim has_heights_of(result.lines, listings, picks)
   claim every i in 1..result.lines.size {
     result.lines[i - 1].plant.height >= result.lines[i].plant.height
   }
@@ -53,10 +55,33 @@ pub fn order_of(cart: CartTerms, listings: [Listed], picks: Picks) -> Order {
   Order { cart, lines }
 }
 
+// The lines have as many trays of each height as were picked.
+pub spec fn has_heights_of(lines: [Line], listings: [Listed], picks: Picks) -> Bool {
+  every height in 0..121 {
+    trays_of_height(lines, height) == listings.sum(it => picked_of_height(it, picks, height))
+  }
+}
+
+pub spec fn picked_of_height(listed: Listed, picks: Picks, height: Int) -> Int {
+  if listed.plant.height == height { picks.get(listed.id) else 0 } else { 0 }
+}
+
 pub fn Order.trays_of(self, listing_id: Str) -> Int { trays_in(@lines, listing_id) }
 
 pub fn trays_in(lines: [Line], listing_id: Str) -> Int {
   lines.sum(line => if line.listing_id == listing_id { Int(line.trays) } else { 0 })
+}
+
+// How many trays there are of each height, by that height.
+pub spec fn Order.counts(self) -> [Int] {
+  claim result.size == 121
+  claim every height in 0..121 { result[height] == trays_of_height(@lines, height) }
+
+  range_list(0, 121).map(height => trays_of_height(@lines, height))
+}
+
+pub spec fn trays_of_height(lines: [Line], height: Int) -> Int {
+  lines.sum(line => if line.plant.height == height { Int(line.trays) } else { 0 })
 }
 
 pub fn Order.trays(self) -> List<Tray> {
@@ -66,6 +91,9 @@ pub fn Order.trays(self) -> List<Tray> {
   }
 
   claim result.size == @lines.sum(line => Int(line.trays))
+  claim every height in 0..121 {
+    result.count(tray => tray.height == height) == trays_of_height(@lines, height)
+  }
 
   var trays = List<Tray>()
   for index, line in @lines {
@@ -81,7 +109,7 @@ pub data Bill { trays: Int, carts: Int, plants: Usd, delivery: Usd }
 
 pub fn Order.bill(self) -> Bill {
   // Delivery is the charge for each cart that's drawn, and the plants cost their price a tray.
-  claim result.carts == @carts().size
+  claim result.carts == @carts().size and result.carts == carts_needed(@counts(), @cart)
   claim result.delivery.units == @cart.charge.units * result.carts
   claim result.plants.units == @lines.sum(line => line.plant.price.units * line.trays)
 
