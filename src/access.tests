@@ -121,7 +121,7 @@ fn trade_every_way(nursery: Nursery, buyer: TestClient) {
   grower.send(Server.answers.decline(make_offer(nursery, buyer, wanted), ""))
   buyer.send(Server.answers.withdraw(make_offer(nursery, buyer, wanted)))
   buyer.send(Server.picks.repeat(make_offer(nursery, buyer, wanted)))
-  _ = move(buyer)
+  for owner in [grower, copy buyer] { _ = move(owner) }
 }
 
 fn move(owner: TestClient) -> scenarios.Reply {

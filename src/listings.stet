@@ -36,6 +36,25 @@ export mutation update(user: User, edit db: State, id: Text, change: Edit<Supply
   supply
 }
 
+// A form is only saved if the stock is still what it began with, and then saves just what was
+// typed. This is only here to be proved.
+pub fn refuses_an_old_form(
+  user: User,
+  edit db: State,
+  id: Text,
+  shown: Supply,
+  typed: Supply,
+) -> Bool fails nothing {
+  claim result
+
+  stock_before = db.listings.get((user.id, id))?.stock
+  _ = update(user, edit db, id, Edit.of(shown, typed)) catch _ {
+    return db.listings.get((user.id, id))?.stock == stock_before
+  }
+
+  stock_before == shown.stock and db.listings.get((user.id, id))?.stock == typed.stock
+}
+
 export mutation remove(user: User, edit db: State, seen: Seen<Listed>) {
   _ = access.own_cart(db, user)
   id = seen.value.id

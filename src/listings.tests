@@ -3,7 +3,10 @@ import server/scenarios { TestClient }
 import ../share/plants { Price, Stock }
 import ../share/units { Inches }
 import ./businesses { a_grower, new_buyer, new_grower, usual_cart }
+import ./answers
 import ./main { play }
+import ./offers { make_offer }
+import ./picks { open_nursery }
 
 pub fn a_plant(name: Str, height: Inches, price: Price = 10) -> Plant {
   Plant { name, contents: "", category: :annual, color: :pink, height, price }
@@ -127,6 +130,32 @@ test "a grower lists a plant, is told of a mistake, edits it and removes it"
     tab.click("Remove Basil")
     tab.click("Remove")
     expect column(tab, 1) == ["Zinnia"]
+  })
+}
+
+test "a sale that's made while a listing's form is open isn't undone by saving it"
+    with scenarios, test_tabs {
+  play(() => {
+    nursery = open_nursery()
+    offer = make_offer(nursery, new_buyer("Bea"), [(nursery.rose, 7)])
+    tab = nursery.gil.open_tab("/stock")
+    tab.click("Edit Rose")
+    tab.type("Price per tray", "50")
+
+    // The page stops the form if it has heard of the sale, and otherwise the server does.
+    has_heard = each(true, false)
+    if not has_heard { tab.set_network(:offline) }
+    nursery.gil.send(Server.answers.accept(offer, ""))
+    test_tabs.wait(1s)
+    tab.click("Save")
+    tab.set_network(:ok)
+    test_tabs.wait(20s)
+    refusal = if has_heard { "That wasn't saved" } else { "That didn't go through" }
+    expect tab.has_text(css("dialog"), refusal) and tab.value("Quantity") == "2"
+
+    tab.click("Save")
+    rose = listed(nursery.gil, nursery.rose)
+    expect rose.stock == 2 and rose.plant.price == 50
   })
 }
 
