@@ -11,6 +11,10 @@ import ./state { Offer, Outcome, State, Terms, Verdict }
 
 // This is one transaction, so no other sale can come between looking at the stock and taking it.
 export mutation accept(user: User, edit db: State, edit tx: Tx, id: Text, reply: Note) {
+  // A good offer is never turned away.
+  claim succeeds == may_accept(old db, user, id, old tx.now)
+  claim if succeeds { access.offer(db, user, id).outcome?.verdict == :accepted }
+
   terms = waiting_terms(db, user, id, :accepted, tx.now)
   if selling.refusal(db, terms, tx.now) is some(reason) {
     fail calls.invalid("This offer can't be accepted. {reason}")
@@ -31,6 +35,15 @@ export mutation withdraw(user: User, edit db: State, edit tx: Tx, id: Text) {
   terms = waiting_terms(db, user, id, :withdrawn, tx.now)
   close(edit db, id, terms, Outcome { verdict: :withdrawn, reply: "", at: tx.now })
   offer_mail.tell(db, edit tx, terms.grower_id, id, :withdrawn)
+}
+
+// The offer is to this grower, is still waiting, and can be filled.
+spec fn may_accept(db: State, user: User, id: Str, now: Moment) -> Bool {
+  stored = db.offers.row(id) else return false
+  offer = access.open_offer(user, stored) else return false
+  offer.terms.grower_id == user.id
+    and offer.outcome is none
+    and selling.can_be_sold(db, offer.terms, now)
 }
 
 fn waiting_terms(db: State, user: User, id: Str, verdict: Verdict, now: Moment) -> Terms {

@@ -2,8 +2,29 @@
 import ../share/orders { Line, Order }
 import ./state { Listing, State, Terms }
 
+// The store's rules would all hold if every offer were refused, so this says just when one isn't.
+pub spec fn can_be_sold(db: State, terms: Terms, now: Moment) -> Bool {
+  not state.is_past(terms.deliver_on, now)
+    and db.disabled.row(terms.buyer_id) is none
+    and db.disabled.row(terms.grower_id) is none
+    and can_fill(db, terms.grower_id, terms.order)
+}
+
+spec fn can_fill(db: State, grower_id: Str, order: Order) -> Bool {
+  db.cart_of(grower_id) is some(current)
+    and current.height >= order.cart.height
+    and current.trays_per_shelf >= order.cart.trays_per_shelf
+    and every line in order.lines {
+      db.listings.row((grower_id, line.listing_id)) is some(listing)
+        and listing.stock >= order.trays_of(line.listing_id)
+        and listing.plant.height <= line.plant.height
+    }
+}
+
 // Returns why an offer can't be accepted now, or none if it can.
 pub fn refusal(db: State, terms: Terms, now: Moment) -> Text? {
+  claim (result is none) == can_be_sold(db, terms, now)
+
   if state.is_past(terms.deliver_on, now) { return "Its delivery day has passed." }
   if db.disabled.has(terms.buyer_id) { return "The buyer's account has been disabled." }
   if db.disabled.has(terms.grower_id) { return "The grower's account has been disabled." }
@@ -13,16 +34,7 @@ pub fn refusal(db: State, terms: Terms, now: Moment) -> Text? {
 // Returns why the grower can't deliver the order as it was stacked, or none if they can. A new
 // price is no obstacle, and nor is a shorter plant or a larger cart.
 fn obstacle(db: State, grower_id: Str, order: Order) -> Text? {
-  // The store's rules would all hold if every offer were refused, so this says just when one isn't.
-  claim (result is none)
-    == (db.cart_of(grower_id) is some(current)
-      and current.height >= order.cart.height
-      and current.trays_per_shelf >= order.cart.trays_per_shelf
-      and every line in order.lines {
-        db.listings.row((grower_id, line.listing_id)) is some(listing)
-          and listing.stock >= order.trays_of(line.listing_id)
-          and listing.plant.height <= line.plant.height
-      })
+  claim (result is none) == can_fill(db, grower_id, order)
 
   cart = db.cart_of(grower_id) else return "The grower has no cart."
   if cart.height < order.cart.height or cart.trays_per_shelf < order.cart.trays_per_shelf {
@@ -62,6 +74,11 @@ pub fn take_stock(edit db: State, grower_id: Str, order: Order) {
         and left.plant == had.plant
         and left.stock == had.stock - order.trays_of(id)
     }
+  }
+
+  // No other row changes, and no plant does.
+  claim every key: (Text, Text) {
+    db.listings.row(key)?.plant == (old db).listings.row(key)?.plant
   }
 
   claim every key: (Text, Text) {

@@ -42,7 +42,11 @@ pub data Terms {
 
 // The server doesn't know anyone's time zone, so a day is past once it has ended everywhere. That's
 // at noon UTC on the next day.
-pub fn is_past(day: time.Date, now: Moment) -> Bool { day < time.date(now - 12h) }
+pub fn is_past(day: time.Date, now: Moment) -> Bool {
+  claim if day.year < 9999 { result == (now >= day.start_of_day() + 36h) }
+
+  day < time.date(now - 12h)
+}
 
 pub type Verdict = accepted | declined | withdrawn
 

@@ -49,7 +49,8 @@ proof fn one_more_shelf(rooms: [Int], height: Int, shelves: Int) {
     taken = min(shelves, max(room, 0) / height)
     one_more_shelf(rooms[1..], height, shelves - taken)
     prove max(room - taken * height, 0) / height == max(room, 0) / height - taken
-    prove with_shelves(rooms, height, shelves)[1..] == with_shelves(rooms[1..], height, shelves - taken)
+    prove with_shelves(rooms, height, shelves)[1..]
+      == with_shelves(rooms[1..], height, shelves - taken)
   }
 }
 
@@ -70,17 +71,19 @@ proof fn loads_together(rooms: [Int], heights: [Inches], from: Int, to: Int, hei
 
 // These are the heights of the shelves that the trays fill, tallest first.
 pub spec fn are_shelves_for(heights: [Inches], counts: [Int], terms: CartTerms) -> Bool {
-  counts.size == 121
-    and every height in 1..=terms.height + 1 {
-      0 <= shelves_down_to(counts, terms, height) <= heights.size
-        and every i in 0..heights.size { (heights[i] >= height) == (i < shelves_down_to(counts, terms, height)) }
+  counts.size == 121 and every height in 1..=terms.height + 1 {
+    0 <= shelves_down_to(counts, terms, height) <= heights.size and every i in 0..heights.size {
+      (heights[i] >= height) == (i < shelves_down_to(counts, terms, height))
     }
+  }
 }
 
 pub proof fn loads_by_height(heights: [Inches], counts: [Int], terms: CartTerms, height: Int) {
   require are_shelves_for(heights, counts, terms) and 1 <= height <= terms.height + 1
-  claim rooms_down_to(counts, terms, height)
-    == one_by_one(alike(counts.sum(), terms.height), heights[..shelves_down_to(counts, terms, height)])
+  claim rooms_down_to(counts, terms, height) == one_by_one(
+    alike(counts.sum(), terms.height),
+    heights[..shelves_down_to(counts, terms, height)],
+  )
   decreases terms.height + 1 - height
 
   if height <= terms.height {
