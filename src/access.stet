@@ -121,8 +121,16 @@ pub fn offer_to_close(db: State, user: User, id: Str, verdict: Verdict) -> Offer
   found
 }
 
+pub spec fn is_party_to(db: State, user_id: Str, offer_id: Str) -> Bool {
+  stored = db.offers.row(offer_id) else return false
+  terms = stored.read(private_rows.read_as(stored.owner))?.terms else return false
+  user_id == terms.buyer_id or user_id == terms.grower_id
+}
+
 // The offers that the user has made or been made, by id.
 pub fn offers(db: State, user: User) -> Map<Text, Offer> {
+  claim every id, _ in result { is_party_to(db, user.id, id) }
+
   var found = Map<Text, Offer>()
   for row in db.offers.all_with_key(it => it.party, user.id) {
     if open_offer(user, row.value()) is some(opened) { found[row.key()] = opened }

@@ -28,6 +28,10 @@ pub OfferRow is fields.Fields
 
 // Those that are open come first, and then the newest.
 export query list(user: User, now: Now, db: State) -> List<OfferRow> {
+  claim if succeeds {
+    every row in result { access.is_party_to(db, user.id, row.id) }
+  }
+
   rows = access.offers(db, user).map((id, offer) => {
     Terms { buyer_id, grower_id, bill, deliver_on, .. } = offer.terms
     OfferRow {
