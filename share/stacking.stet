@@ -39,6 +39,9 @@ pub fn stack(trays: [Tray], terms: CartTerms) -> List<Cart> {
     }
   }
 
+  // On each cart, the shelves get no taller from the bottom up.
+  claim every cart in result { is_tallest_first(cart.shelves) }
+
   // Nobody pays for a later cart to carry a shelf that an earlier one has room for.
   claim wastes_no_gap(result, terms.height)
 
@@ -78,6 +81,12 @@ spec fn is_full_down_to(shelf: Shelf, size: Int, height: Int) -> Bool {
   shelf.trays.size == size and every tray in shelf.trays { tray.height >= height }
 }
 
+spec fn is_tallest_first(shelves: [Shelf]) -> Bool {
+  every j in 0..shelves.size {
+    every i in 0..j { shelves[i].height >= shelves[j].height }
+  }
+}
+
 spec fn wastes_no_gap(carts: [Cart], cart_height: Int) -> Bool {
   every later in 0..carts.size {
     every earlier in 0..later {
@@ -108,6 +117,7 @@ fn fill_shelves(trays: [Tray], size: ShelfSize) -> List<Shelf> {
   }
 
   claim trays_on(result) == trays.size and result.size <= trays.size
+  claim is_tallest_first(result)
   claim are_filled_from(result, trays, size)
 
   tallest_first = trays.sorted_by(tray => -tray.height)
@@ -166,10 +176,19 @@ fn load_carts(shelves: [Shelf], cart_height: Inches) -> List<Cart> {
   claim result.size <= shelves.size
   claim wastes_no_gap(result, cart_height)
   claim are_loaded_from(result, shelves, cart_height)
+  claim if is_tallest_first(shelves) {
+    every cart in result { is_tallest_first(cart.shelves) }
+  }
 
   var carts = List<Cart>()
   for done, shelf in shelves {
     invariant carts.size <= done and are_loaded_from(carts, shelves[..done], cart_height)
+    invariant if is_tallest_first(shelves) {
+      every cart in carts {
+        is_tallest_first(cart.shelves)
+          and every lower in cart.shelves { done > 0 and lower.height >= shelves[done - 1].height }
+      }
+    }
 
     spec before = carts
     match carts.find_where(cart => cart.height() + shelf.height <= cart_height) {

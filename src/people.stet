@@ -88,6 +88,8 @@ export mutation set_disabled(
   id: Text,
   is_disabled: Bool,
 ) {
+  claim if succeeds { (db.disabled.row(id) is not none) == is_disabled }
+
   if is_disabled {
     members.disable(edit tx, id, members.as_staff(staff), database)
     db.disabled.put(id, tx.now)
