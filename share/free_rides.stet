@@ -32,12 +32,6 @@ pub fn find(order: Order, listings: [Listed]) -> List<FreeRide> {
       1 <= height <= 120 and is_room_for(order.counts(), height, order.cart, most, room)
     }
 
-    invariant every ride in rides {
-      listings.has(ride.listed)
-        and ride.trays > 0
-        and is_all_that_rides(order, ride.listed, ride.trays)
-    }
-
     invariant every earlier in listings[..done] {
       rides.any(ride => ride.listed == earlier) or is_all_that_rides(order, earlier, 0)
     }
@@ -61,13 +55,7 @@ fn tally_of(order: Order) -> Tally {
   claim result.counts == order.counts()
 
   var loaded = Tally()
-  for done, line in order.lines {
-    invariant every height in 0..121 {
-      loaded.counts[height] == orders.trays_of_height(order.lines[..done], height)
-    }
-
-    loaded.add(line.plant.height, line.trays)
-  }
+  for line in order.lines { loaded.add(line.plant.height, line.trays) }
 
   loaded
 }

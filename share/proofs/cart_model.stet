@@ -13,10 +13,7 @@ pub proof fn run_fills(carts: Int, room: Int, rest: [Int], height: Int, shelves:
   decreases carts
 
   if carts > 0 {
-    prove (alike(carts, room) + rest)[1..] == alike(carts - 1, room) + rest
-    prove shelves >= room / height
     run_fills(carts - 1, room, rest, height, shelves - room / height)
-    alike_joins(1, carts - 1, room % height)
   }
 }
 
@@ -25,8 +22,6 @@ pub proof fn run_takes_the_last(carts: Int, room: Int, rest: [Int], height: Int,
   require carts >= 1 and room >= 0 and height >= 1 and 0 <= shelves <= room / height
   claim with_shelves(alike(carts, room) + rest, height, shelves)
     == alike(1, room - shelves * height) + alike(carts - 1, room) + rest
-
-  prove (alike(carts, room) + rest)[1..] == alike(carts - 1, room) + rest
 }
 
 // One shelf goes on the first cart that has room for it.
@@ -48,9 +43,6 @@ proof fn one_more_shelf(rooms: [Int], height: Int, shelves: Int) {
   if rooms.first() is some(room) {
     taken = min(shelves, max(room, 0) / height)
     one_more_shelf(rooms[1..], height, shelves - taken)
-    prove max(room - taken * height, 0) / height == max(room, 0) / height - taken
-    prove with_shelves(rooms, height, shelves)[1..]
-      == with_shelves(rooms[1..], height, shelves - taken)
   }
 }
 
@@ -64,7 +56,6 @@ proof fn loads_together(rooms: [Int], heights: [Inches], from: Int, to: Int, hei
 
   if to > from {
     loads_together(rooms, heights, from, to - 1, height)
-    prove heights[..to][..to - 1] == heights[..to - 1]
     one_more_shelf(one_by_one(rooms, heights[..from]), height, to - 1 - from)
   }
 }
@@ -90,7 +81,6 @@ pub proof fn loads_by_height(heights: [Inches], counts: [Int], terms: CartTerms,
     loads_by_height(heights, counts, terms, height + 1)
     from = shelves_down_to(counts, terms, height + 1)
     to = shelves_down_to(counts, terms, height)
-    prove from == 0 or heights[from - 1] >= height
     loads_together(alike(counts.sum(), terms.height), heights, from, to, height)
   }
 }

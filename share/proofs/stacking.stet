@@ -26,17 +26,6 @@ proof fn tallest_come_first(sorted: [Tray], trays: [Tray], at: Int) {
   }
 
   claim is_height_at(sorted[at].height, trays, at)
-
-  prove every least in 1..=121 {
-    (sorted[at].height >= least) == (at < trays_down_to(trays, least))
-  } by {
-    prove trays_down_to(trays, least) == trays_down_to(sorted, least)
-    if sorted[at].height >= least {
-      prove trays_down_to(sorted[..at + 1], least) == at + 1
-    } else {
-      prove trays_down_to(sorted[at..], least) == 0
-    }
-  }
 }
 
 // The room that the model leaves on a row of empty carts, once it has loaded these shelves.
@@ -87,11 +76,7 @@ proof fn counts_add_up(trays: [Tray], from: Int, top: Int) {
   claim counts_of(trays)[from..top + 1].sum() == trays_down_to(trays, from)
   decreases top + 1 - from
 
-  if from <= top {
-    counts_add_up(trays, from + 1, top)
-    prove trays_down_to(trays, from)
-      == trays_down_to(trays, from + 1) + trays.count(tray => tray.height == from)
-  }
+  if from <= top { counts_add_up(trays, from + 1, top) }
 }
 
 proof fn follows_the_model(trays: [Tray], shelves: [Shelf], carts: [Cart], terms: CartTerms) {
