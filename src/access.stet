@@ -121,9 +121,14 @@ pub fn offer_to_close(db: State, user: User, id: Str, verdict: Verdict) -> Offer
   found
 }
 
+// The offer as it's saved, whoever may see it.
+pub spec fn saved_offer(db: State, id: Str) -> Offer? {
+  stored = try db.offers.row(id)
+  try stored.read(private_rows.read_as(stored.owner))
+}
+
 pub spec fn is_party_to(db: State, user_id: Str, offer_id: Str) -> Bool {
-  stored = db.offers.row(offer_id) else return false
-  terms = stored.read(private_rows.read_as(stored.owner))?.terms else return false
+  terms = saved_offer(db, offer_id)?.terms else return false
   user_id == terms.buyer_id or user_id == terms.grower_id
 }
 

@@ -11,10 +11,6 @@ import ./state { Offer, Outcome, State, Terms, Verdict }
 
 // This is one transaction, so no other sale can come between looking at the stock and taking it.
 export mutation accept(user: User, edit db: State, edit tx: Tx, id: Text, reply: Note) {
-  // A good offer is never turned away.
-  claim succeeds == may_accept(old db, user, id, old tx.now)
-  claim if succeeds { access.offer(db, user, id).outcome?.verdict == :accepted }
-
   terms = waiting_terms(db, user, id, :accepted, tx.now)
   if selling.refusal(db, terms, tx.now) is some(reason) {
     fail calls.invalid("This offer can't be accepted. {reason}")
@@ -37,15 +33,6 @@ export mutation withdraw(user: User, edit db: State, edit tx: Tx, id: Text) {
   offer_mail.tell(db, edit tx, terms.grower_id, id, :withdrawn)
 }
 
-// The offer is to this grower, is still waiting, and can be filled.
-spec fn may_accept(db: State, user: User, id: Str, now: Moment) -> Bool {
-  stored = db.offers.row(id) else return false
-  offer = access.open_offer(user, stored) else return false
-  offer.terms.grower_id == user.id
-    and offer.outcome is none
-    and selling.can_be_sold(db, offer.terms, now)
-}
-
 fn waiting_terms(db: State, user: User, id: Str, verdict: Verdict, now: Moment) -> Terms {
   offer = access.offer_to_close(db, user, id, verdict)
   if offer.outcome is some(outcome) {
@@ -61,4 +48,21 @@ fn waiting_terms(db: State, user: User, id: Str, verdict: Verdict, now: Moment) 
 
 fn close(edit db: State, id: Str, terms: Terms, outcome: Outcome) {
   db.offers.put(id, Private(terms.buyer_id, Offer { terms, outcome }))
+}
+
+// A good offer is never turned away, and no other gets through. This is only here to be proved. As
+// claims on `accept` itself, these get in the way of proving the store's rules.
+pub fn accepts_just_good_offers(user: User, edit db: State, edit tx: Tx, id: Text, reply: Note) {
+  claim succeeds == may_accept(old db, user, id, old tx.now)
+  claim if succeeds { access.saved_offer(db, id)?.outcome?.verdict == :accepted }
+
+  accept(user, edit db, edit tx, id, reply)
+}
+
+// The offer is to this grower, is still waiting, and can be filled.
+spec fn may_accept(db: State, user: User, id: Str, now: Moment) -> Bool {
+  offer = access.saved_offer(db, id) else return false
+  offer.terms.grower_id == user.id
+    and offer.outcome is none
+    and selling.can_be_sold(db, offer.terms, now)
 }
