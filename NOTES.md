@@ -30,8 +30,9 @@ The brief is silent on these. Each has the answer that the app gives today.
 2. No cart is loaded past its height, and no shelf past its tray count.
 3. Every tray in an offer is on a cart, once.
 4. Adding trays that are said to ride free never raises the delivery charge.
-5. Accepting an offer takes every tray in it out of stock, or takes none.
-6. Two buyers are never sold the same stock.
+5. Accepting an offer takes every tray in it out of stock, or takes none, and it takes nothing else.
+   Making, declining or withdrawing one takes nothing.
+6. Two buyers are never sold the same stock, and an old form can't put sold trays back.
 7. An offer is made by a buyer in their own name, at the grower's listed prices and on the
    grower's cart. Its trays, prices and day never change afterward.
 8. Only its grower accepts or declines an offer, only its buyer withdraws it, and that's final.
@@ -40,6 +41,9 @@ The brief is silent on these. Each has the answer that the app gives today.
 10. Only its buyer and its grower can see an offer. Only the buyer can see their picks.
 11. Nobody changes another's business, listings or picks.
 12. Every listed tray fits on its grower's cart.
+13. An offer has just the trays that its buyer picked: from 1 to 1,000, with no listing twice.
+14. The bill is each plant's price times its trays, plus the charge for each cart that's drawn.
+15. No offer is made or accepted while its buyer or its grower is disabled.
 
 ## Other rules that a user would notice
 - Heights are whole inches up to 120, and money is US dollars. A shelf holds 1 to 20 trays.
@@ -49,8 +53,10 @@ The brief is silent on these. Each has the answer that the app gives today.
 - Each free ride assumes that no other is taken, and is never more than what's in stock.
 - The board's "Delivered" figure is for a cart that's full of that one plant, whatever is in stock.
 - A sold-out listing is hidden from the board, and so is a grower with nothing to sell.
-- An offer is to one grower, and has at most 1,000 trays. A buyer makes at most 50 offers in 24
-  hours, and a grower has at most 500 listings.
+- An offer is to one grower. A buyer makes at most 50 offers in 24 hours, and a grower has at most
+  500 listings.
+- If trays are sold while a grower is editing that listing, the save is stopped once, and the form
+  shows the new quantity.
 - Picks are saved for each grower until they're offered or cleared. A pick goes if its listing is
   removed. "Pick these again" sets the counts from an earlier offer, and keeps any other picks.
 - If the picks, the prices or the cart change while a buyer reviews an offer, it's stopped once so
@@ -67,4 +73,5 @@ The brief is silent on these. Each has the answer that the app gives today.
 - A grower who has been made an offer goes on seeing that buyer's current details on it.
 - The other side is emailed when an offer is made, accepted, declined or withdrawn. The mail names
   the business and links to the offer, and has no trays or prices.
-- A disabled grower's listings leave the board until they're enabled again.
+- A disabled grower's listings leave the board until they're enabled again. The other side can
+  still decline or withdraw a disabled account's offer.

@@ -11,29 +11,57 @@ A spring plant board. Growers list trays of plants, and state their cart's heigh
 It starts empty. To try it, create an account and set it up as a grower, and then create a buyer's in a private window. Anyone can join, with a code that's mailed to them. Staff can invite and disable members. Admins give roles, and can demote or disable each other.
 
 ## What's proved
+The proofs are about calls that return, so they don't rule out a panic. They take the word of Stet's libraries for what the store does.
+
 **For the stacking, whatever the trays and the cart:**
 - No cart is loaded past its height or any shelf past its tray count, and each shelf is just as tall as its tallest tray.
 - Every tray is loaded exactly once, and an order gives the stacking just the trays that its lines ask for.
-- Taller shelves are filled first, with the tallest trays. No shelf is on a later cart if an earlier one has room for it. That isn't always the fewest carts possible.
+- Taller shelves are filled first, with the tallest trays, and go lower on their cart. No shelf is on a later cart if an earlier one has room for it. That isn't always the fewest carts possible.
+
+**For the bill:**
+- Delivery is the charge times the carts that the stacking loads, the plants cost their prices times their trays, and the total is the two together.
+- The trays that are billed are as many as are on the carts. An order's costs per tray are right to the nearest cent.
+
+**For the free rides, on any cart and any order:**
+- Adding some or all of one ride to the picks never raises the delivery on the real bill. The quick count that finds the rides always gives the same number of carts as the stacking.
+- A ride is in stock, fits the cart, and keeps the order within 1,000 trays. It only stops short of those limits where one more tray would take another cart, and no listing is left out if a single tray of it would ride.
 
 **For every mutation, and checked again on every write:**
-- Accepting an offer lowers each listing's stock by just the trays in it. Stock can't go below zero, and offers are accepted one at a time, so a tray isn't sold twice. The quantity that a grower types in is taken on trust.
-- An offer is made by a buyer in their own name, for plants and a cart just as the grower lists them. Its trays, prices and day never change.
+- Accepting an offer lowers each listing's stock by just the trays in it, and changes nothing else in any listing. Making, declining or withdrawing an offer changes no listing.
+- Stock can't go below zero, and offers are accepted one at a time, so a tray isn't sold twice. The quantity that a grower types in is taken on trust.
+- An offer is made by a buyer in their own name, for plants and a cart just as the grower lists them, and with the bill above. Its trays, prices and day never change.
+- It has just the trays that the buyer had picked of the plants still listed. That's from 1 to 1,000 trays, with no listing twice.
 - Only its grower accepts or declines it, only its buyer withdraws it, and it's closed once.
-- It isn't accepted after its day, or once a plant in it is taller or the cart is smaller. Working out when a day ends is only tested.
+- It isn't accepted after its day, which ends at noon UTC on the next, or once a plant in it is taller or the cart is smaller.
+- It's neither made nor accepted while its buyer or its grower is disabled. That goes by the app's own table of disabled accounts. Only one mutation may disable or enable an account, and it's proved to update that table.
 - Nobody changes another's business, listings or picks, and no listing is made too tall for its grower's cart, or a cart too low for a listing.
 
-**For privacy:** only two functions, besides the store's rules and indexes, can look inside a saved offer or a buyer's picks. One gives an offer only to its buyer or its grower, and the other reads only the user's own picks. That each query passes them the real user, and leaks nothing another way, is only tested.
+No change may skip these proofs. They're about changes, and nothing checks rows that an earlier release saved.
+
+**For two mutations in particular:**
+- When a grower accepts, it goes through just if the offer is to them, is waiting and in time, is in stock and still fits, and neither side is disabled.
+- A listing's form isn't saved if the stock is no longer what the form began with, so an old form can't put sold trays back. That the page sends what its form began with is only tested.
+
+**For privacy:**
+- Only two functions, besides the store's rules and indexes, can look inside a saved offer or a buyer's picks. One gives an offer only to its buyer or its grower, and the other reads only the user's own picks.
+- Opening someone else's offer gets the same reply as opening one that doesn't exist, and each row in a user's list of offers has the id of one of their own.
+- The picks that a user is shown for a grower don't depend on anyone else's.
+- That the other queries and mutations leak nothing, as by a count or a refusal, is only tested.
+
+## What's only checked as it runs
+Only staff can disable an account or set someone else's name. The store refuses any other such write.
 
 ## What's only tested
-- The free rides. The search is proved to stop just before the first tray that takes another cart, but by a quick count of the carts. That this count matches the real stacking, and that each suggestion is free and in stock, is tested on generated orders.
-- The bill's sums, the board's search and sorting, the mail, and disabling an account.
-- That a good offer does get accepted, and that a refused one leaves the stock alone, including in races and crashes.
-- Everything on the page, including the drawings. Scenes read its figures back, and compare them with answers that were worked out by hand.
+- That the store makes each mutation all or nothing, and one at a time, so that a refused acceptance leaves the stock alone. Scenes crash the server during a sale. Others race acceptances, withdrawals and an old form in 400 generated runs, and compare every answer with a plain ledger.
+- That a good offer can be made, declined or withdrawn, that a pick saves the count that was sent, and the limits on days, offers a day and listings.
+- The board's search, sorting and "Delivered" figure, the order of the free rides, the warning about rival offers, and the mail.
+- Signing in, and that a disabled account is signed out and leaves the board.
+- Everything on the page, including the drawings, and that it gives the proved functions the right picks and listings. Scenes read its figures back, and compare them with answers that were worked out by hand.
 
 ## Finding your way
 - share/ has what the page and the server both use. Start with stacking.stet, orders.stet and free_rides.stet.
-- src/ is the server. state.stet has the data and lists its rules, access.stet says who may see and do what, and answers.stet is where a sale happens.
+- share/cart_model.stet and share/proofs/ tie the quick count to the stacking. If you change how trays are stacked, change the model and cart_count.stet with it.
+- src/ is the server. state.stet has the data and lists its rules, access.stet says who may see and do what, and answers.stet is where a sale happens. secrets.stet has proofs about privacy.
 - site/ is the page, which starts in site/src/app.stet.
 - `stet test --scripts` also opens the built server in Chromium, and takes the largest offer through it.
 
