@@ -27,6 +27,11 @@ pub fn new_buyer(name: Str) -> TestClient {
   buyer
 }
 
+pub fn move_to(owner: TestClient, place: Str) {
+  was = owner.send(Server.businesses.mine()) else panic("they have a business")
+  _ = owner.send(Server.businesses.update(Edit.of(was, Profile { ..was, place })))
+}
+
 test "a business is set up once, and stays the same kind" with scenarios {
   play(() => {
     bea = new_buyer("Bea")

@@ -3,7 +3,7 @@ import test_tabs { BrowserTab, becomes_true, css, wait }
 import server/scenarios
 import ./account { signed_in }
 import ./answers { stock }
-import ./businesses { new_buyer }
+import ./businesses { move_to, new_buyer }
 import ./listings { change_listing, column, listed }
 import ./main { play }
 import ./offers { make_offer }
@@ -52,6 +52,21 @@ test "a buyer sends an offer, the grower accepts it, and both see the same bill"
     expect becomes_true(5s, () => stage_shown(buying) == "Accepted")
     expect buying.is_visible("Gil Nursery accepted this offer on Mar 1, 2027. “See you at 7.”")
     expect not buying.is_visible("Withdraw") and stock(nursery) == [38, 20, 0]
+  })
+}
+
+test "a sale goes to the address that the grower agreed to, wherever the buyer moves" {
+  play(() => {
+    (nursery, bea) = (open_nursery(), new_buyer("Bea"))
+    selling = nursery.gil.open_tab("/offers/{make_offer(nursery, bea, [(nursery.rose, 6)])}")
+    selling.click("Accept")
+    moves_first = each(true, false)
+    if moves_first { move_to(bea, "9 Far Lane") }
+    selling.click("Sell them")
+    if not moves_first { move_to(bea, "9 Far Lane") }
+    wait(3s)
+    expect stage_shown(selling) == "Accepted"
+    expect selling.texts(css(".contact > *")) == ["Deliver to", "Bea Gardens", "1 Bea Road"]
   })
 }
 
