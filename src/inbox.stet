@@ -75,6 +75,11 @@ pub data OfferDetails {
 }
 
 export query one(user: User, now: Now, db: State, id: Text) -> OfferDetails {
+  // The saved terms never change, so neither does what the two sides read of the deal.
+  claim if succeeds {
+    access.saved_offer(db, id) is some(saved) and shows(result, saved.terms)
+  }
+
   offer = access.offer(db, user, id)
   (terms, stage) = (offer.terms, stage_of(db, offer, now))
   OfferDetails {
@@ -92,6 +97,14 @@ export query one(user: User, now: Now, db: State, id: Text) -> OfferDetails {
     rivals: if stage is :waiting { rivals_of(db, user, id, terms.order, now) } else { [] },
     outcome: offer.outcome,
   }
+}
+
+spec fn shows(details: OfferDetails, terms: Terms) -> Bool {
+  details.order == terms.order
+    and details.bill == terms.bill
+    and details.deliver_on == terms.deliver_on
+    and details.note == terms.note
+    and (terms.deliver_to is none or terms.deliver_to == details.buyer.place)
 }
 
 fn rivals_of(db: State, user: User, id: Str, order: Order, now: Moment) -> List<Rival> {

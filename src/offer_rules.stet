@@ -48,6 +48,12 @@ fn is_as_picked(db: State, terms: Terms) -> Bool {
     .all(key => { terms.order.trays_of(key.1) == (picks?.get(key.1) else 0) })
 }
 
+pub fn have_the_buyers_address(before: State, after: State) -> Bool {
+  all_new_offers(before, after, terms => {
+    before.businesses.get(terms.buyer_id) is some(buyer) and terms.deliver_to == buyer.profile.place
+  })
+}
+
 // Removing an offer counts as changing its terms.
 pub fn keep_their_terms(before: State, after: State) -> Bool {
   after.offers.all_changes(before.offers, (_, was, now) => {

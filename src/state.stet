@@ -7,7 +7,7 @@ import server/saved_state
 import server/store
 import ../share/orders { Bill, Order, Picks }
 import ../share/plants { Listed, Plant, Stock }
-import ../share/profile { CartTerms, Note, Profile }
+import ../share/profile { CartTerms, Note, Place, Profile }
 import ./board_rules
 import ./offer_rules
 import ./roles { Role }
@@ -29,13 +29,15 @@ pub fn Listing.describe_stock(self) -> Text {
   "{@plant.name} has only {@stock.with_noun("tray", "trays")} left."
 }
 
-// An offer has its own copy of the plants and the cart, so it reads the same after they change.
+// An offer has its own copy of the plants, the cart and the buyer's address, so it reads the same
+// after they change. `deliver_to` is only none in an offer that an earlier release saved.
 pub data Terms {
   buyer_id: Text,
   grower_id: Text,
   order: Order,
   bill: Bill,
   deliver_on: time.Date,
+  deliver_to: Place? = none,
   note: Note,
   made_at: Moment,
 }
@@ -163,6 +165,10 @@ pub State is saved_state.Stored {
     as_picked = offer_rules.are_made_as_picked(before, after)
     kept_as_picked = tx.keeps_rule("an offer is just what its buyer picked", as_picked)
     proved require kept_as_picked
+
+    addressed = offer_rules.have_the_buyers_address(before, after)
+    kept_addressed = tx.keeps_rule("an offer is for its buyer's address", addressed)
+    proved require kept_addressed
 
     same_terms = offer_rules.keep_their_terms(before, after)
     kept_same_terms = tx.keeps_rule("an offer's terms never change", same_terms)

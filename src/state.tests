@@ -41,6 +41,7 @@ fn terms_from(buyer_id: Str) -> Terms {
     order,
     bill: order.bill(),
     deliver_on: march(12),
+    deliver_to: a_buyer(buyer_id).place,
     note: "",
     made_at,
   }
@@ -181,6 +182,13 @@ test "an offer is just what its buyer picked" {
   unpicked.picks.remove(("bea", "gil"))
   offer = Offer { terms: terms_from("bea") }
   expect broken_rule("bea", before: unpicked, db => put_offer(edit db, "new", offer)) == rule
+}
+
+test "an offer is for its buyer's address" {
+  elsewhere: Place? = each(none, some(a_buyer("bo").place))
+  offer = Offer { terms: Terms { ..terms_from("bea"), deliver_to: elsewhere } }
+  expect broken_rule("bea", db => put_offer(edit db, "new", offer))
+    == "an offer is for its buyer's address"
 }
 
 test "an offer's terms never change" {
