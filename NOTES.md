@@ -34,7 +34,7 @@ The brief is silent on these. Each has the answer that the app gives today.
    Making, declining or withdrawing one takes nothing.
 6. Two buyers are never sold the same stock, and an old form can't put sold trays back.
 7. An offer is made by a buyer in their own name, at the grower's listed prices and on the
-   grower's cart. Its trays, prices and day never change afterward.
+   grower's cart, for the buyer's address. Its trays, prices, day and address never change afterward.
 8. Only its grower accepts or declines an offer, only its buyer withdraws it, and that's final.
 9. An offer isn't accepted after its delivery day, or once its trays no longer fit as they were
    stacked.
@@ -70,7 +70,10 @@ The brief is silent on these. Each has the answer that the app gives today.
   and the offer's trays still come out of that listing's stock.
 - An accepted offer can't be canceled here, and no payment is taken. A grower who agrees to cancel
   puts the trays back by editing the quantity.
-- A grower who has been made an offer goes on seeing that buyer's current details on it.
+- If a buyer changes their address, their open and accepted offers say so, and stay as they were.
+  An offer from a release that didn't save addresses shows the buyer's current one.
+- A grower who has been made an offer goes on seeing that buyer's current name, phone and notes for
+  the driver on it.
 - The other side is emailed when an offer is made, accepted, declined or withdrawn. The mail names
   the business and links to the offer, and has no trays or prices.
 - A disabled grower's listings leave the board until they're enabled again. The other side can

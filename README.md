@@ -29,7 +29,7 @@ The proofs are about calls that return, so they don't rule out a panic. They tak
 **For every mutation, and checked again on every write:**
 - Accepting an offer lowers each listing's stock by just the trays in it, and changes nothing else in any listing. Making, declining or withdrawing an offer changes no listing.
 - Stock can't go below zero, and offers are accepted one at a time, so a tray isn't sold twice. The quantity that a grower types in is taken on trust.
-- An offer is made by a buyer in their own name, for plants and a cart just as the grower lists them, and with the bill above. Its trays, prices and day never change.
+- An offer is made by a buyer in their own name, for plants and a cart just as the grower lists them, with the bill above, and for the buyer's address. Its trays, prices, day and address never change, and opening it gives the ones that were saved.
 - It has just the trays that the buyer had picked of the plants still listed. That's from 1 to 1,000 trays, with no listing twice.
 - Only its grower accepts or declines it, only its buyer withdraws it, and it's closed once.
 - It isn't accepted after its day, which ends at noon UTC on the next, or once a plant in it is taller or the cart is smaller.

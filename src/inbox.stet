@@ -57,10 +57,12 @@ export query waiting_count(user: User, now: Now, db: State) -> Int {
 // Another buyer's offer, which could no longer be filled if this one were accepted.
 pub data Rival { key id: Text, buyer: Text, total: Usd }
 
-// `obstacle` says why an offer is blocked. Only its grower is shown any rivals.
+// `buyer` has the address that the offer is for, and `has_buyer_moved` says that they've changed
+// theirs since. `obstacle` says why an offer is blocked. Only its grower is shown any rivals.
 pub data OfferDetails {
   is_grower: Bool,
   buyer: Profile,
+  has_buyer_moved: Bool,
   grower: Profile,
   grower_id: Text,
   order: Order,
@@ -82,9 +84,12 @@ export query one(user: User, now: Now, db: State, id: Text) -> OfferDetails {
 
   offer = access.offer(db, user, id)
   (terms, stage) = (offer.terms, stage_of(db, offer, now))
+  buyer = profile_of(db, terms.buyer_id)
+  place = terms.deliver_to else buyer.place
   OfferDetails {
     is_grower: terms.grower_id == user.id,
-    buyer: profile_of(db, terms.buyer_id),
+    buyer: Profile { ..buyer, place },
+    has_buyer_moved: place != buyer.place,
     grower: profile_of(db, terms.grower_id),
     grower_id: terms.grower_id,
     order: terms.order,

@@ -25,7 +25,7 @@ test "a buyer sends an offer, the grower accepts it, and both see the same bill"
     for (name, trays) in [("Pansy", 2), ("Rose", 9)] { type_trays(buying, name, trays) }
     buying.click("Review the offer")
     bill: List<Text> = ["$385.00", "$90.00", "$475.00", "$43.18"]
-    expect bill_shown(buying) == bill
+    expect bill_shown(buying) == bill and buying.texts(css(".destination p")) == ["1 Bea Road"]
     buying.type("Deliver on", "2027-03-12")
     buying.type("Note for the grower", "Early, please.")
     buying.click("Send the offer")
@@ -67,6 +67,23 @@ test "a sale goes to the address that the grower agreed to, wherever the buyer m
     wait(3s)
     expect stage_shown(selling) == "Accepted"
     expect selling.texts(css(".contact > *")) == ["Deliver to", "Bea Gardens", "1 Bea Road"]
+  })
+}
+
+test "after a buyer moves, just their earlier offers say so" {
+  play(() => {
+    (nursery, bea) = (open_nursery(), new_buyer("Bea"))
+    earlier = make_offer(nursery, bea, [(nursery.rose, 1)])
+    move_to(bea, "9 Far Lane")
+    later = make_offer(nursery, bea, [(nursery.rose, 1)])
+    tab = (if each(true, false) { nursery.gil } else { bea }).open_tab("/offers/{earlier}")
+    expect tab.texts(css(".moved")) == [
+      "Bea Gardens has changed their address since making this offer. It's still for 1 Bea Road.",
+    ]
+
+    tab.visit("/offers/{later}")
+    expect tab.count(css(".moved")) == 0
+    expect nursery.gil.send(Server.inbox.one(later)).buyer.place == "9 Far Lane"
   })
 }
 

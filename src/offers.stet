@@ -38,6 +38,7 @@ export mutation make(
     order,
     bill: order.bill(),
     deliver_on,
+    deliver_to: access.own_business(db, user).profile.place,
     note,
     made_at: tx.now,
   }

@@ -85,7 +85,9 @@ view ProfileFields(edit profile: Draft<Profile>) {
     <p class="muted">"Everyone who signs in can see these details."</p>
     <CartFields cart={edit @profile.trade.grower}/>
   } else {
-    <p class="muted">"A grower sees these details only once you've made them an offer."</p>
+    <p class="muted">
+      "A grower sees these details only once you've made them an offer. Each offer keeps the address that it was made for."
+    </p>
   }
 }
 

@@ -44,6 +44,11 @@ view OfferScreen(id: Text) at "/offers/{id}" in Shell {
       </div>
     </header>
     <News offer={@offer}/>
+    if @offer.has_buyer_moved and @offer.stage is :waiting | :blocked | :accepted {
+      <p class="alert warning moved">
+        "{@offer.buyer.name} has changed their address since making this offer. It's still for {@offer.buyer.place}."
+      </p>
+    }
     <div class="workbench">
       <OrderSheet order={@offer.order} bill={@offer.bill}/>
       <aside class="card side-panel">

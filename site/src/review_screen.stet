@@ -4,6 +4,7 @@ import locale
 import router
 import ../../share/orders { Order, order_of }
 import ../../src/board
+import ../../src/businesses
 import ../../src/offers
 import ../../src/picks
 import ./bill_summary { BillSummary }
@@ -13,6 +14,7 @@ import ./order_sheet { OrderSheet }
 view ReviewScreen(id: Text) at "/growers/{id}/offer" in Shell {
   live shop = await Server.board.shop(id)
   live picked = await Server.picks.from_grower(id)
+  live mine = await Server.businesses.mine()
   live order = order_of(@shop.cart, @shop.listings, @picked)
   live bill = @order.bill()
 
@@ -29,6 +31,9 @@ view ReviewScreen(id: Text) at "/growers/{id}/offer" in Shell {
         <OrderSheet order={@order} bill={@bill}/>
         <aside class="card side-panel">
           <BillSummary bill={@bill} cart={@order.cart}/>
+          if @mine is some(buyer) {
+            <div class="remark destination"><h3>"Deliver to"</h3><p>{buyer.place}</p></div>
+          }
           <OfferForm grower_id={id} order={@order} grower_note={@shop.profile.note}/>
         </aside>
       </div>
