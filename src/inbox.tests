@@ -214,6 +214,22 @@ test "a grower is warned of the offers that accepting one would leave short" {
   })
 }
 
+test "a grower who reuses a sold-out listing is warned before selling its old plant again" {
+  play(() => {
+    (nursery, bea, bo) = (open_nursery(), new_buyer("Bea"), new_buyer("Bo"))
+    bos = make_offer(nursery, bo, [(nursery.rose, 4), (nursery.sage, 1)])
+    nursery.gil.send(Server.answers.accept(make_offer(nursery, bea, [(nursery.rose, 9)]), ""))
+    change_listing(nursery.gil, nursery.rose, it => {
+      (it.plant.name, it.plant.contents, it.stock) = ("Tomato", "18 pots", 50)
+    })
+
+    change = "The listing for Rose (Annuals, Pink) is now for Tomato (18 pots, Annuals, Pink)."
+    advice = "Accepting takes the trays out of its stock, so check that it's the same plant."
+    expect nursery.gil.open_tab("/offers/{bos}").texts(css(".alert")) == ["{change} {advice}"]
+    expect bo.open_tab("/offers/{bos}").texts(css(".alert")) == [change]
+  })
+}
+
 test "a buyer picks an offer's trays again, and has to come down to what's left" {
   play(() => {
     (nursery, bea) = (open_nursery(), new_buyer("Bea"))
