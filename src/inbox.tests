@@ -1,6 +1,7 @@
 import calls { Seen }
 import test_tabs { BrowserTab, becomes_true, css, wait }
 import server/scenarios
+import ../share/plants { Plant }
 import ./account { signed_in }
 import ./answers { stock }
 import ./businesses { move_to, new_buyer }
@@ -227,6 +228,31 @@ test "a grower who reuses a sold-out listing is warned before selling its old pl
     advice = "Accepting takes the trays out of its stock, so check that it's the same plant."
     expect nursery.gil.open_tab("/offers/{bos}").texts(css(".alert")) == ["{change} {advice}"]
     expect bo.open_tab("/offers/{bos}").texts(css(".alert")) == [change]
+  })
+}
+
+test "a waiting offer points out any change to its plant, but for a new price or a lower height" {
+  play(() => {
+    nursery = open_nursery()
+    id = make_offer(nursery, new_buyer("Bea"), [(nursery.rose, 1), (nursery.sage, 1)])
+    changed = each("name", "contents", "category", "color", "height", "price")
+
+    // A field that's added to a plant won't compile until it has a case here.
+    Plant { name, contents, category, color, height, price } =
+      listed(nursery.gil, nursery.sage).plant
+    plant = Plant {
+      name: if changed == "name" { "Thyme" } else { name },
+      contents: if changed == "contents" { "6 pots" } else { contents },
+      category: if changed == "category" { :herb } else { category },
+      color: if changed == "color" { :blue } else { color },
+      height: if changed == "height" { height - 1 } else { height },
+      price: if changed == "price" { price + 1 } else { price },
+    }
+
+    change_listing(nursery.gil, nursery.sage, it => it.plant = plant)
+    tab = nursery.gil.open_tab("/offers/{id}")
+    expect stage_shown(tab) == "Waiting"
+    expect tab.count(css(".alert")) == if changed is "height" | "price" { 0 } else { 1 }
   })
 }
 
