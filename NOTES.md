@@ -67,7 +67,8 @@ The brief is silent on these. Each has the answer that the app gives today.
   while stock is short, a plant is taller or removed, the cart is smaller, or either account is
   disabled, and it can be accepted again if that's put right.
 - An offer names each plant as it was listed at the time. Renaming the listing doesn't change that,
-  and the offer's trays still come out of that listing's stock.
+  and the offer's trays still come out of that listing's stock. A waiting offer warns both sides if
+  a listing's name, contents, kind or color has changed.
 - An accepted offer can't be canceled here, and no payment is taken. A grower who agrees to cancel
   puts the trays back by editing the quantity.
 - If a buyer changes their address, their open and accepted offers say so, and stay as they were.

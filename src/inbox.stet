@@ -3,6 +3,7 @@ import fields
 import time
 import server/backend { Now, User }
 import ../share/orders { Bill, Order }
+import ../share/plants { Plant }
 import ../share/profile { Profile }
 import ../share/units { Usd }
 import ./access
@@ -57,6 +58,9 @@ export query waiting_count(user: User, now: Now, db: State) -> Int {
 // Another buyer's offer, which could no longer be filled if this one were accepted.
 pub data Rival { key id: Text, buyer: Text, total: Usd }
 
+// A listing that no longer describes the plant that was offered for.
+pub data Relisting { key id: Text, was: Plant, now: Plant }
+
 // `buyer` has the address that the offer is for, and `has_buyer_moved` says that they've changed
 // theirs since. `obstacle` says why an offer is blocked. Only its grower is shown any rivals.
 pub data OfferDetails {
@@ -73,6 +77,7 @@ pub data OfferDetails {
   stage: Stage,
   obstacle: Text?,
   rivals: List<Rival>,
+  relistings: List<Relisting>,
   outcome: Outcome?,
 }
 
@@ -100,6 +105,7 @@ export query one(user: User, now: Now, db: State, id: Text) -> OfferDetails {
     stage,
     obstacle: if stage is :blocked { selling.refusal(db, terms, now) } else { none },
     rivals: if stage is :waiting { rivals_of(db, user, id, terms.order, now) } else { [] },
+    relistings: if stage is :waiting { relistings_in(db, terms) } else { [] },
     outcome: offer.outcome,
   }
 }
@@ -127,6 +133,16 @@ fn rivals_of(db: State, user: User, id: Str, order: Order, now: Moment) -> List<
   }
 
   rivals
+}
+
+// Only the grower knows whether they've mended a spelling or reused the listing for another plant,
+// so this doesn't block the offer.
+fn relistings_in(db: State, terms: Terms) -> List<Relisting> {
+  terms.order.lines.filter_map(line => {
+    (was, now) = (line.plant, access.listing(db, terms.grower_id, line.listing_id).plant)
+    if Plant { ..now, height: was.height, price: was.price } == was { return none }
+    Relisting { id: line.listing_id, was, now }
+  })
 }
 
 fn stage_of(db: State, offer: Offer, now: Moment) -> Stage {

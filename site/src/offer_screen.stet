@@ -3,6 +3,7 @@ import icons { Icon }
 import locale
 import router
 import widgets/dialog
+import ../../share/plants { Plant }
 import ../../share/profile { Profile }
 import ../../src/answers
 import ../../src/inbox { OfferDetails }
@@ -47,6 +48,14 @@ view OfferScreen(id: Text) at "/offers/{id}" in Shell {
     if @offer.has_buyer_moved and @offer.stage is :waiting | :blocked | :accepted {
       <p class="alert warning moved">
         "{@offer.buyer.name} has changed their address since making this offer. It's still for {@offer.buyer.place}."
+      </p>
+    }
+    for relisting in @offer.relistings {
+      <p class="alert warning">
+        "The listing for {describe(relisting.was)} is now for {describe(relisting.now)}."
+        if @offer.is_grower {
+          " Accepting takes the trays out of its stock, so check that it's the same plant."
+        }
       </p>
     }
     <div class="workbench">
@@ -97,6 +106,12 @@ view News(offer: OfferDetails) {
       if not outcome.reply.is_blank() { " “{outcome.reply}”" }
     </p>
   }
+}
+
+// Such as "Sage (18 pots, Herbs, Purple)".
+fn describe(plant: Plant) -> Text {
+  parts = [plant.contents[..], plant.category.label, plant.color.label]
+  "{plant.name} ({parts.filter(part => not part.is_blank()).join(", ")})"
 }
 
 view Contact(title: Str, profile: Profile) {
