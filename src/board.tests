@@ -61,6 +61,20 @@ test "a newcomer is asked to set up, and a visitor sees nothing" with scenarios,
   })
 }
 
+test "the board finds the longest name, and refuses a search that's far longer" with scenarios {
+  play(() => {
+    (name, bea) = ("🌷".repeat(80), new_buyer("Bea"))
+    _ = list(new_grower("Gil"), name, 7, 12, 40)
+    expect bea.send(Server.board.plants(Query { search: name })).total == 1
+
+    words = List.filled_by(1_000, number => "{number}").join(each(" ", ","))
+    for query in [Query { search: words }, Query { filter: words }, Query { sort: words }] {
+      expect bea.send(Server.board.plants(query)) fails e
+        and e.message == "That search is too long."
+    }
+  })
+}
+
 test "the board sorts by each of its columns" with scenarios {
   play(() => {
     stock_the_board()
