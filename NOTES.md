@@ -52,6 +52,7 @@ The brief is silent on these. Each has the answer that the app gives today.
   exact, so it can differ by a few cents from the cost per tray times the trays.
 - Each free ride assumes that no other is taken, and is never more than what's in stock.
 - The board's "Delivered" figure is for a cart that's full of that one plant, whatever is in stock.
+- The board refuses a search of over 2,000 bytes, counting its filter and its sort.
 - A sold-out listing is hidden from the board, and so is a grower with nothing to sell.
 - An offer is to one grower. A buyer makes at most 50 offers in 24 hours, and a grower has at most
   500 listings.

@@ -63,7 +63,7 @@ Only staff can disable an account or set someone else's name. The store refuses 
 - share/cart_model.stet and share/proofs/ tie the quick count to the stacking. If you change how trays are stacked, change the model and cart_count.stet with it.
 - src/ is the server. state.stet has the data and lists its rules, access.stet says who may see and do what, and answers.stet is where a sale happens. secrets.stet has proofs about privacy.
 - site/ is the page, which starts in site/src/app.stet.
-- `stet test --scripts` also opens the built server in Chromium, and takes the largest offer through it.
+- `stet test --scripts` also opens the built server in Chromium, takes the largest offer through it, and times its answers to huge texts.
 
 The page uses Stet's look, data tables, dialogs, toasts, tooltips, icons and avatar. It leaves out tabs, since the offers table's status filter does that job; relative times, since a delivery needs its exact day; and zoomable and panes, since the carts fit the screen and each offer lists its shelves in words.
 

@@ -1,4 +1,5 @@
 // What everyone who is signed in can browse: the growers, and all the plants that they have.
+import calls
 import fields
 import text_search
 import extra/data_table { Query, ServerPage }
@@ -39,6 +40,10 @@ pub data Shop { profile: Profile, cart: CartTerms, listings: List<Listed>, may_b
 
 const showcase_size = 6
 
+// Reading a query takes time by the square of its parts. This has room for the longest name,
+// contents and grower together, with every kind ticked.
+const max_query_bytes = 2_000
+
 // A grower is on the board while they have something to sell.
 export query growers(_user: User, db: State) -> List<GrowerCard> {
   var cards = access.growers(db).map(grower => card_for(db, grower))
@@ -48,6 +53,10 @@ export query growers(_user: User, db: State) -> List<GrowerCard> {
 }
 
 export query plants(_user: User, db: State, query: Query) -> ServerPage<BoardRow> {
+  if query.search.size + query.filter.size + query.sort.size > max_query_bytes {
+    fail calls.invalid("That search is too long.")
+  }
+
   (words, kinds) = (query.search_words(), query.filter_values("plant.category"))
   var rows = List<BoardRow>()
   for grower in access.growers(db) {
