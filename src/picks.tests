@@ -1,5 +1,6 @@
 import test_tabs { BrowserTab, becomes_true, css, wait }
 import server/scenarios { TestClient }
+import ../share/profile { CartTerms }
 import ./account { joined }
 import ./businesses { new_buyer, new_grower }
 import ./listings { change_listing, column, list, listed }
@@ -221,6 +222,27 @@ test "the empty spaces are offered, and filling them costs no more delivery"
     tab.click("Add 8 Pansy")
     expect bill_shown(tab) == ["$420.00", "$45.00", "$465.00", "$29.06"]
     expect tab.is_visible("Nothing else would fit without another cart.")
+  })
+}
+
+test "a ride that saves a whole cart is quoted at what it will cost" with scenarios, test_tabs {
+  play(() => {
+    gil = new_grower("Gil", cart: CartTerms { height: 60, trays_per_shelf: 2, charge: 45 })
+    _ = (list(gil, "Maple", 31, 90, 3), list(gil, "Rose", 26, 40, 1))
+    _ = (list(gil, "Phlox", 18, 30, 8), list(gil, "Sage", 11, 18, 8))
+    tab = new_buyer("Bea").open_tab("/")
+    tab.click(css(".grower"))
+    for (name, trays) in [("Maple", 2), ("Rose", 1), ("Phlox", 8), ("Sage", 8)] {
+      type_trays(tab, name, trays)
+    }
+
+    // A third maple takes the rose onto its shelf, and then the rest pack onto three carts.
+    expect tab.is_visible("Delivery, 4 carts at $45.00")
+    quote = tab.texts(css(".free-rides small"))
+    tab.click("Add 1 Maple")
+    expect tab.is_visible("Delivery, 3 carts at $45.00")
+      and tab.is_visible("$6.75 of it is delivery")
+    expect quote == ["31 in · $90.00 · delivery falls to $6.75 a tray"]
   })
 }
 
