@@ -1,4 +1,6 @@
 // The trays that a buyer wants from one grower, and what they cost once they're delivered.
+import bytes { Bytes }
+import json { Json }
 import ./cart_model { carts_needed }
 import ./plants { Listed, Plant, are_distinct }
 import ./profile { CartTerms }
@@ -105,7 +107,16 @@ pub fn Order.trays(self) -> List<Tray> {
 
 pub fn Order.carts(self) -> List<Cart> { stacking.stack(@trays(), @cart) }
 
-pub data Bill { trays: Int, carts: Int, plants: Usd, delivery: Usd }
+// Only this file can make a bill or change one, so no screen can work out a cost of its own.
+pub type Bill {
+  pub readonly trays: Int,
+  pub readonly carts: Int,
+  pub readonly plants: Usd,
+  pub readonly delivery: Usd,
+}
+
+pub Bill is Json
+pub Bill is Bytes
 
 pub fn Order.bill(self) -> Bill {
   // Delivery is the charge for each cart that's drawn, and the plants cost their price a tray.

@@ -36,7 +36,8 @@ test "an offer keeps its prices, clears the picks, and takes no stock" with scen
     change_listing(nursery.gil, nursery.rose, it => it.plant.price = 99)
 
     made = nursery.gil.send(Server.inbox.one(id))
-    expect made.bill == orders.Bill { trays: 11, carts: 2, plants: 385, delivery: 90 }
+    expect made.bill.trays == 11 and made.bill.carts == 2
+    expect made.bill.plants == 385 and made.bill.delivery == 90
     expect made.order.lines[0].plant.price == 40 and made.buyer.place == "1 Bea Road"
     expect nursery.picks_of(bea).is_empty() and listed(nursery.gil, nursery.rose).stock == 9
   })

@@ -144,7 +144,10 @@ test "a buyer offers in their own name, at the listed prices" {
   if cheat == 1 { terms.order.cart.charge = 1 }
   if cheat == 2 { terms.grower_id = "gus" }
   terms.bill = terms.order.bill()
-  if cheat == 3 { terms.bill.delivery = 0 }
+  if cheat == 3 {
+    terms.bill = Order { ..terms.order, cart: CartTerms { ..usual_cart, charge: 0 } }.bill()
+  }
+
   expect broken_rule("bea", db => put_offer(edit db, "new", Offer { terms })) == rule
 }
 
