@@ -1,7 +1,7 @@
 // Finds the listings that would ride in an order's empty spaces at no extra charge.
 import ./cart_count { Tally }
 import ./cart_model { carts_needed }
-import ./orders { Order, Picks, has_heights_of, max_trays, order_of, picked_of_height }
+import ./orders { Bill, Line, Order, Picks, has_heights_of, max_trays, order_of, picked_of_height }
 import ./plants { Listed, are_distinct }
 import ./profile { CartTerms }
 import ./units { Inches }
@@ -10,6 +10,13 @@ part proofs/free_rides
 
 // Up to this many more trays of a listing fit on the carts that the order already takes.
 pub data FreeRide { listed: Listed, trays: Int }
+
+// The bill once the whole ride is added. That can have fewer carts, since a tray that's added can
+// make the shelves pack better.
+pub fn FreeRide.bill_with(self, order: Order) -> Bill {
+  added = Line { listing_id: @listed.id, plant: @listed.plant, trays: @trays }
+  Order { ..order, lines: order.lines + [added] }.bill()
+}
 
 // Each ride assumes that no other is taken. Those that add the most trays come first.
 pub fn find(order: Order, listings: [Listed]) -> List<FreeRide> {

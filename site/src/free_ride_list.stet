@@ -1,6 +1,6 @@
 // The listings that would ride in the carts' empty spaces, with a button to add each.
 import ../../share/free_rides { FreeRide }
-import ../../share/orders { Bill, Order }
+import ../../share/orders { Order }
 import ../../src/picks
 import ./format { dollars, inches }
 import ./plant_label { Thumbnail }
@@ -9,8 +9,6 @@ import ./plant_label { Thumbnail }
 const most_shown = 3
 
 pub view FreeRideList(grower_id: Str, order: Order, rides: [FreeRide]) {
-  live bill = order.bill()
-
   <div class="free-rides">
     <h3>"Rides at no extra delivery charge"</h3>
     if rides.is_empty() {
@@ -19,7 +17,7 @@ pub view FreeRideList(grower_id: Str, order: Order, rides: [FreeRide]) {
     <ul>
       for ride in rides[..min(rides.size, most_shown)] key ride.listed.id {
         plant = ride.listed.plant
-        fuller = Bill { ..@bill, trays: @bill.trays + ride.trays }
+        fuller = ride.bill_with(order)
         <li class="plant">
           <Thumbnail plant={plant}/>
           <span>
