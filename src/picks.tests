@@ -246,6 +246,20 @@ test "a ride that saves a whole cart is quoted at what it will cost" with scenar
   })
 }
 
+test "at the limit on trays, a buyer isn't told that a half-empty cart is full"
+    with scenarios, test_tabs {
+  play(() => {
+    (nursery, bea) = (open_nursery(), new_buyer("Bea"))
+
+    // A cart takes 80 of these, so the thirteenth has 40.
+    nursery.pick(bea, list(nursery.gil, "Plugs", 3, 9, 5_000), 999)
+    tab = bea.open_tab("/growers/{nursery.id}")
+    tab.click("Fill the space with Plugs")
+    expect tab.texts(css(".carts .headroom")) == ["30 in free"]
+    expect tab.texts(css(".free-rides p")) == ["An offer can have up to 1,000 trays."]
+  })
+}
+
 test "a count that can't be used doesn't stay in its field" with scenarios, test_tabs {
   play(() => {
     nursery = open_nursery()
