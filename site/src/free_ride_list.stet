@@ -1,6 +1,6 @@
 // The listings that would ride in the carts' empty spaces, with a button to add each.
 import ../../share/free_rides { FreeRide }
-import ../../share/orders { Order }
+import ../../share/orders { Order, max_trays }
 import ../../src/picks
 import ./format { dollars, inches }
 import ./plant_label { Thumbnail }
@@ -11,7 +11,9 @@ const most_shown = 3
 pub view FreeRideList(grower_id: Str, order: Order, rides: [FreeRide]) {
   <div class="free-rides">
     <h3>"Rides at no extra delivery charge"</h3>
-    if rides.is_empty() {
+    if order.lines.sum(line => Int(line.trays)) >= max_trays {
+      <p class="muted">"An offer can have up to {max_trays.with_commas()} trays."</p>
+    } else if rides.is_empty() {
       <p class="muted">"Nothing else would fit without another cart."</p>
     }
     <ul>
