@@ -12,7 +12,22 @@ The brief is silent on these. Each has the answer that the app gives today.
 - **Does a waiting offer hold its trays?** No. Several buyers can offer for the same stock, and the
   grower is warned when accepting one would leave another short.
 - **Should growers be vetted?** They aren't. Anyone with an email address can join as either kind
-  of business, and staff can disable them afterward.
+  of business, and staff can disable them afterward. Names aren't checked either, so one can copy
+  another's, or put a link in the mail about an offer.
+- **Should the stacking look for the fewest carts?** It doesn't, so a buyer can pay for one too
+  many. With 60 inches and 4 trays a shelf, 8 trays of 24 inches and 16 of 18 take three carts, and
+  would fit on two. Adding a tray can even save a cart.
+- **Should editing a listing's name or contents block the offers for it?** It only warns, so that a
+  spelling can be mended. A grower who reuses a listing and ignores the warning sells a plant that
+  they may not have. A buyer's picks follow the listing too.
+- **May a buyer correct the address on an offer?** No. They withdraw it and send another, or once
+  it's accepted they tell the grower outside the app.
+- **Should a grower lose sight of a buyer after a declined or withdrawn offer?** They don't. It goes
+  on showing the buyer's current name, phone and notes for the driver.
+- **Should a sale be cancelable?** It isn't. If the two agree to drop one and the grower puts the
+  trays back, it still shows as accepted and counts in both sides' totals.
+- **Should old offers ever be removed?** They aren't, and a grower's list reads them all, so
+  thousands of very large ones would make it slow.
 
 ## Who may see and do what
 - **A visitor** can join or sign in, and sees nothing of the board.
@@ -34,7 +49,7 @@ The brief is silent on these. Each has the answer that the app gives today.
    Making, declining or withdrawing one takes nothing.
 6. Two buyers are never sold the same stock, and an old form can't put sold trays back.
 7. An offer is made by a buyer in their own name, at the grower's listed prices and on the
-   grower's cart, for the buyer's address. Its trays, prices, day and address never change afterward.
+   grower's cart, for the buyer's address. Its trays, prices, day and address never change.
 8. Only its grower accepts or declines an offer, only its buyer withdraws it, and that's final.
 9. An offer isn't accepted after its delivery day, or once its trays no longer fit as they were
    stacked.
@@ -74,8 +89,6 @@ The brief is silent on these. Each has the answer that the app gives today.
   puts the trays back by editing the quantity.
 - If a buyer changes their address, their open and accepted offers say so, and stay as they were.
   An offer from a release that didn't save addresses shows the buyer's current one.
-- A grower who has been made an offer goes on seeing that buyer's current name, phone and notes for
-  the driver on it.
 - The other side is emailed when an offer is made, accepted, declined or withdrawn. The mail names
   the business and links to the offer, and has no trays or prices.
 - A disabled grower's listings leave the board until they're enabled again. The other side can

@@ -28,8 +28,8 @@ The proofs are about calls that return, so they don't rule out a panic. They tak
 
 **For every mutation, and checked again on every write:**
 - Accepting an offer lowers each listing's stock by just the trays in it, and changes nothing else in any listing. Making, declining or withdrawing an offer changes no listing.
-- Stock can't go below zero, and offers are accepted one at a time, so a tray isn't sold twice. The quantity that a grower types in is taken on trust.
-- An offer is made by a buyer in their own name, for plants and a cart just as the grower lists them, with the bill above, and for the buyer's address. Its trays, prices, day and address never change, and opening it gives the ones that were saved.
+- Stock can't go below zero, and offers are accepted one at a time, so a listing's tray isn't sold twice. The quantity that a grower types in is taken on trust, and so is that a listing they've edited is still the same plant.
+- An offer is made by a buyer in their own name, for plants and a cart just as the grower lists them, with the bill above, and for the buyer's address. Its trays, prices, day and address never change.
 - It has just the trays that the buyer had picked of the plants still listed. That's from 1 to 1,000 trays, with no listing twice.
 - Only its grower accepts or declines it, only its buyer withdraws it, and it's closed once.
 - It isn't accepted after its day, which ends at noon UTC on the next, or once a plant in it is taller or the cart is smaller.
@@ -38,7 +38,8 @@ The proofs are about calls that return, so they don't rule out a panic. They tak
 
 No change may skip these proofs. They're about changes, and nothing checks rows that an earlier release saved.
 
-**For two mutations in particular:**
+**For three calls in particular:**
+- Opening an offer gives the trays, bill, day, note and address that were saved with it. One that was saved without an address gives the buyer's current one.
 - When a grower accepts, it goes through just if the offer is to them, is waiting and in time, is in stock and still fits, and neither side is disabled.
 - A listing's form isn't saved if the stock is no longer what the form began with, so an old form can't put sold trays back. That the page sends what its form began with is only tested.
 
@@ -54,7 +55,8 @@ Only staff can disable an account or set someone else's name. The store refuses 
 ## What's only tested
 - That the store makes each mutation all or nothing, and one at a time, so that a refused acceptance leaves the stock alone. Scenes crash the server during a sale. Others race acceptances, withdrawals and an old form in 400 generated runs, and compare every answer with a plain ledger.
 - That a good offer can be made, declined or withdrawn, that a pick saves the count that was sent, and the limits on days, offers a day and listings.
-- The board's search, sorting and "Delivered" figure, the order of the free rides, the warning about rival offers, and the mail.
+- That an offer is stopped if its trays, prices or cart aren't those that the buyer was shown, and that it saves the day and the note that they sent.
+- The board's search, sorting and "Delivered" figure, the order of the free rides and the cost that's quoted for each, the warnings on an offer, and the mail.
 - Signing in, and that a disabled account is signed out and leaves the board.
 - Everything on the page, including the drawings, and that it gives the proved functions the right picks and listings. Scenes read its figures back, and compare them with answers that were worked out by hand.
 
