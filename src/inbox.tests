@@ -1,6 +1,6 @@
 import calls { Seen }
 import test_tabs { BrowserTab, becomes_true, css, wait }
-import server/scenarios
+import server/scenarios { TestClient }
 import ../share/plants { Plant }
 import ./account { signed_in }
 import ./answers { stock }
@@ -8,7 +8,7 @@ import ./businesses { move_to, new_buyer }
 import ./listings { change_listing, column, listed }
 import ./main { play }
 import ./offers { make_offer }
-import ./picks { bill_shown, open_nursery, type_trays }
+import ./picks { Nursery, bill_shown, open_nursery, type_trays }
 
 with scenarios, test_tabs
 
@@ -215,19 +215,50 @@ test "a grower is warned of the offers that accepting one would leave short" {
   })
 }
 
-test "a grower who reuses a sold-out listing is warned before selling its old plant again" {
+// Bo offers $223.00 for four roses and a tray of sage.
+fn bos_offer(nursery: Nursery, bo: TestClient) -> Text {
+  make_offer(nursery, bo, [(nursery.rose, 4), (nursery.sage, 1)])
+}
+
+test "a sold-out listing that's reused for another plant can't sell its old one again" {
   play(() => {
     (nursery, bea, bo) = (open_nursery(), new_buyer("Bea"), new_buyer("Bo"))
-    bos = make_offer(nursery, bo, [(nursery.rose, 4), (nursery.sage, 1)])
-    nursery.gil.send(Server.answers.accept(make_offer(nursery, bea, [(nursery.rose, 9)]), ""))
+    (bos, beas) = (bos_offer(nursery, bo), make_offer(nursery, bea, [(nursery.rose, 9)]))
+    nursery.gil.send(Server.answers.accept(beas, ""))
     change_listing(nursery.gil, nursery.rose, it => {
-      (it.plant.name, it.plant.contents, it.stock) = ("Tomato", "18 pots", 50)
+      (it.plant.name, it.plant.height, it.plant.price, it.stock) = ("Tomato", 14, 19, 50)
     })
 
-    change = "The listing for Rose (Annuals, Pink) is now for Tomato (18 pots, Annuals, Pink)."
-    advice = "Accepting takes the trays out of its stock, so check that it's the same plant."
-    expect nursery.gil.open_tab("/offers/{bos}").texts(css(".alert")) == ["{change} {advice}"]
-    expect bo.open_tab("/offers/{bos}").texts(css(".alert")) == [change]
+    expect nursery.gil.send(Server.answers.accept(bos, "")) fails e and e.kind is :invalid
+    expect stock(nursery) == [40, 20, 50]
+    for side in [copy nursery.gil, bo] {
+      tab = side.open_tab("/offers/{bos}")
+      expect stage_shown(tab) == "Can't be filled"
+      expect tab.texts(css(".relisting"))
+        == ["The listing for “Rose” (Annuals, Pink) is now for “Tomato” (Annuals, Pink)."]
+      tab.visit("/offers")
+      expect column(tab, 2)[0] == "Can't be filled"
+    }
+
+    sale = bea.open_tab("/offers/{beas}")
+    expect stage_shown(sale) == "Accepted" and sale.count(css(".relisting")) == 0
+    expect column(sale, 1) == ["Rose"] and column(sale, 3) == ["9"]
+  })
+}
+
+test "a sale is refused if its listing is renamed while the grower is confirming it" {
+  play(() => {
+    nursery = open_nursery()
+    selling = nursery.gil.open_tab("/offers/{bos_offer(nursery, new_buyer("Bo"))}")
+    selling.click("Accept")
+    other_tab = nursery.gil.open_tab("/stock")
+    other_tab.click("Edit Rose")
+    other_tab.type("Plant name", "Tea rose")
+    other_tab.click("Save")
+    wait(3s)
+    selling.click("Sell them")
+    expect stock(nursery) == [40, 20, 9] and stage_shown(selling) == "Can't be filled"
+    expect selling.has_text(css("#notices"), "This offer can't be accepted.")
   })
 }
 
