@@ -262,28 +262,50 @@ test "a sale is refused if its listing is renamed while the grower is confirming
   })
 }
 
-test "a waiting offer points out any change to its plant, but for a new price or a lower height" {
+test "a change to what a listing is blocks its offers until it's changed back" {
   play(() => {
     nursery = open_nursery()
-    id = make_offer(nursery, new_buyer("Bea"), [(nursery.rose, 1), (nursery.sage, 1)])
-    changed = each("name", "contents", "category", "color", "height", "price")
+    id = bos_offer(nursery, new_buyer("Bo"))
+    changed = each("name", "contents", "category", "color")
+    sage = listed(nursery.gil, nursery.sage).plant
 
     // A field that's added to a plant won't compile until it has a case here.
-    Plant { name, contents, category, color, height, price } =
-      listed(nursery.gil, nursery.sage).plant
+    Plant { name, contents, category, color, height, price } = sage
     plant = Plant {
-      name: if changed == "name" { "Thyme" } else { name },
+      name: if changed == "name" { "sage" } else { name },
       contents: if changed == "contents" { "6 pots" } else { contents },
       category: if changed == "category" { :herb } else { category },
       color: if changed == "color" { :blue } else { color },
-      height: if changed == "height" { height - 1 } else { height },
-      price: if changed == "price" { price + 1 } else { price },
+      height,
+      price,
     }
 
     change_listing(nursery.gil, nursery.sage, it => it.plant = plant)
     tab = nursery.gil.open_tab("/offers/{id}")
-    expect stage_shown(tab) == "Waiting"
-    expect tab.count(css(".alert")) == if changed is "height" | "price" { 0 } else { 1 }
+    expect stage_shown(tab) == "Can't be filled" and tab.is_disabled("Accept")
+    expect tab.count(css(".relisting")) == 1
+    expect nursery.gil.send(Server.answers.accept(id, "")) fails e and e.kind is :invalid
+
+    change_listing(nursery.gil, nursery.sage, it => it.plant = sage)
+    wait(3s)
+    expect stage_shown(tab) == "Waiting" and tab.count(css(".alert")) == 0
+    press_and_confirm(tab, "Accept", "Sell them")
+    expect stock(nursery) == [40, 19, 5]
+  })
+}
+
+test "a new price or a lower height blocks nothing" {
+  play(() => {
+    nursery = open_nursery()
+    id = bos_offer(nursery, new_buyer("Bo"))
+    change_listing(nursery.gil, nursery.rose, it => {
+      (it.plant.price, it.plant.height) = (50, 20)
+    })
+
+    tab = nursery.gil.open_tab("/offers/{id}")
+    expect stage_shown(tab) == "Waiting" and tab.count(css(".alert")) == 0
+    press_and_confirm(tab, "Accept", "Sell them")
+    expect stage_shown(tab) == "Accepted" and bill_shown(tab)[2] == "$223.00"
   })
 }
 

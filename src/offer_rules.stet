@@ -2,6 +2,7 @@
 // own checks, so that one slip can't change both. They look inside private rows, so the claim in
 // main.stet lets nothing else call them.
 import server/private_rows { Private }
+import ../share/plants { Plant }
 import ./access
 import ./state { Offer, State, Terms }
 
@@ -115,6 +116,14 @@ pub fn are_deliverable(before: State, after: State, now: Moment) -> Bool {
           and listing.plant.height <= line.plant.height
       })
   })
+}
+
+// Each listing in a sale is still the plant that was offered for, in all but its height and price.
+pub fn sell_what_was_offered_for(before: State, after: State) -> Bool {
+  all_sales(before, after, (_, sale) => sale.order.lines.all(line => {
+    before.listings.get((sale.grower_id, line.listing_id)) is some(listing)
+      and Plant { ..listing.plant, height: line.plant.height, price: line.plant.price } == line.plant
+  }))
 }
 
 // No offer is made or accepted while either side is disabled. It can still be declined or

@@ -18,6 +18,10 @@ spec fn can_fill(db: State, grower_id: Str, order: Order) -> Bool {
       db.listings.row((grower_id, line.listing_id)) is some(listing)
         and listing.stock >= order.trays_of(line.listing_id)
         and listing.plant.height <= line.plant.height
+        and listing.plant.name == line.plant.name
+        and listing.plant.contents == line.plant.contents
+        and listing.plant.category == line.plant.category
+        and listing.plant.color == line.plant.color
     }
 }
 

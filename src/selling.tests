@@ -21,11 +21,14 @@ const wanted: [[Int; 3]; 4] = [[0, 10, 5], [30, 0, 4], [10, 11, 1], [11, 9, 0]]
 type OfferNumber = Int where 0 <= it < 4
 
 // The old form raises the price of roses. It was opened before any sale, so it still says 9 trays.
+// The forms that rename the sage and change it back both say 20.
 type Step =
   | accept(OfferNumber)
   | decline(OfferNumber)
   | withdraw(OfferNumber)
   | save_old_form
+  | rename_sage
+  | change_sage_back
   | count_stock
   | look_at(OfferNumber)
 
@@ -35,6 +38,7 @@ data Ledger {
   left: List<Int> = [40, 20, 9],
   verdicts: List<Verdict?> = [none, none, none, none],
   is_repriced: Bool = false,
+  is_renamed: Bool = false,
 }
 
 fn Ledger.answer(edit self, step: Step) -> Answer {
@@ -42,6 +46,7 @@ fn Ledger.answer(edit self, step: Step) -> Answer {
     :accept(offer) => {
       after = List.filled_by(3, plant => @left[plant] - wanted[offer][plant])
       if @verdicts[offer] is not none or after.any(trays => trays < 0) { return :refused }
+      if @is_renamed and wanted[offer][1] > 0 { return :refused }
       @left = after
       @close(offer, :accepted)
     }
@@ -50,6 +55,11 @@ fn Ledger.answer(edit self, step: Step) -> Answer {
     :save_old_form => {
       if @is_repriced or @left[2] != 9 { return :refused }
       @is_repriced = true
+      :done
+    }
+    :rename_sage | :change_sage_back => {
+      if @is_renamed == (step is :rename_sage) or @left[1] != 20 { return :refused }
+      @is_renamed = step is :rename_sage
       :done
     }
     :count_stock => :left(@left)
@@ -64,7 +74,14 @@ fn Ledger.close(edit self, offer: OfferNumber, verdict: Verdict) -> Answer {
 }
 
 // Bea and Bo take turns to make the offers.
-data Market { nursery: Nursery, buyers: List<TestClient>, ids: List<Text>, old_form: Edit<Supply> }
+data Market {
+  nursery: Nursery,
+  buyers: List<TestClient>,
+  ids: List<Text>,
+  old_form: Edit<Supply>,
+  sage: Supply,
+  thyme: Supply,
+}
 
 fn open_market() -> Market {
   nursery = open_nursery()
@@ -78,7 +95,10 @@ fn open_market() -> Market {
   was = Supply { plant: listed(nursery.gil, nursery.rose).plant, stock: 9 }
   var dearer = copy was
   dearer.plant.price = 50
-  Market { nursery, buyers, ids, old_form: Edit.of(was, dearer) }
+  sage = Supply { plant: listed(nursery.gil, nursery.sage).plant, stock: 20 }
+  var thyme = copy sage
+  thyme.plant.name = "Thyme"
+  Market { nursery, buyers, ids, old_form: Edit.of(was, dearer), sage, thyme }
 }
 
 fn Market.answer(self, step: Step) -> Answer {
@@ -88,6 +108,9 @@ fn Market.answer(self, step: Step) -> Answer {
     :decline(offer) => gil.post_call(Server.answers.decline(@ids[offer], ""))
     :withdraw(offer) => @buyers[offer % 2].post_call(Server.answers.withdraw(@ids[offer]))
     :save_old_form => gil.post_call(Server.listings.update(@nursery.rose, @old_form))
+    :rename_sage => gil.post_call(Server.listings.update(@nursery.sage, Edit.of(@sage, @thyme)))
+    :change_sage_back =>
+      gil.post_call(Server.listings.update(@nursery.sage, Edit.of(@thyme, @sage)))
     :count_stock => return :left(stock(@nursery))
     :look_at(offer) => {
       return :outcome(@buyers[offer % 2].send(Server.inbox.one(@ids[offer])).outcome?.verdict)

@@ -200,6 +200,10 @@ pub State is saved_state.Stored {
       tx.keeps_rule("an offer is accepted in time, and while it still fits its carts", deliverable)
     proved require kept_deliverable
 
+    same_plants = offer_rules.sell_what_was_offered_for(before, after)
+    kept_same_plants = tx.keeps_rule("a sale is of the plants that were offered for", same_plants)
+    proved require kept_same_plants
+
     both_enabled = offer_rules.leave_out_the_disabled(before, after)
     kept_both_enabled = tx.keeps_rule("nobody trades with a disabled account", both_enabled)
     proved require kept_both_enabled

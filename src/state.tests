@@ -298,6 +298,23 @@ test "an offer is accepted in time, and while it still fits its carts" {
   expect broken_rule("gil", before: changed, db => sell(edit db, "bea")) == rule
 }
 
+test "a sale is of the plants that were offered for" {
+  var changed = sample_state()
+  way = each(0..6)
+  _ = changed.listings.update(("gil", "pansy"), listing => match way {
+    0 => listing.plant.name = "pansy"
+    1 => listing.plant.contents = "6 pots"
+    2 => listing.plant.category = :herb
+    3 => listing.plant.color = :blue
+    4 => listing.plant.height = 5
+    else => listing.plant.price = 11
+  })
+
+  broken: Text? = if way < 4 { "a sale is of the plants that were offered for" } else { none }
+  expect broken_rule("gil", before: changed, db => sell(edit db, "bea")) == broken
+  expect broken_rule("gil", before: changed, db => close(edit db, "bea", :declined)) is none
+}
+
 test "nobody trades with a disabled account" {
   var shut_out = sample_state()
   who = each("bea", "gil", "bo")
