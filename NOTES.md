@@ -17,9 +17,6 @@ The brief is silent on these. Each has the answer that the app gives today.
 - **Should the stacking look for the fewest carts?** It doesn't, so a buyer can pay for one too
   many. With 60 inches and 4 trays a shelf, 8 trays of 24 inches and 16 of 18 take three carts, and
   would fit on two. Adding a tray can even save a cart.
-- **Should editing a listing's name or contents block the offers for it?** It only warns, so that a
-  spelling can be mended. A grower who reuses a listing and ignores the warning sells a plant that
-  they may not have. A buyer's picks follow the listing too.
 - **May a buyer correct the address on an offer?** No. They withdraw it and send another, or once
   it's accepted they tell the grower outside the app.
 - **Should a grower lose sight of a buyer after a declined or withdrawn offer?** They don't. It goes
@@ -59,6 +56,8 @@ The brief is silent on these. Each has the answer that the app gives today.
 13. An offer has just the trays that its buyer picked: from 1 to 1,000, with no listing twice.
 14. The bill is each plant's price times its trays, plus the charge for each cart that's drawn.
 15. No offer is made or accepted while its buyer or its grower is disabled.
+16. An offer is never accepted out of a listing whose name, contents, kind or color isn't what the
+    buyer offered for.
 
 ## Other rules that a user would notice
 - Heights are whole inches up to 120, and money is US dollars. A shelf holds 1 to 20 trays.
@@ -82,9 +81,10 @@ The brief is silent on these. Each has the answer that the app gives today.
 - A waiting offer keeps its prices when the grower changes theirs. It shows as "Can't be filled"
   while stock is short, a plant is taller or removed, the cart is smaller, or either account is
   disabled, and it can be accepted again if that's put right.
-- An offer names each plant as it was listed at the time. Renaming the listing doesn't change that,
-  and the offer's trays still come out of that listing's stock. A waiting offer warns both sides if
-  a listing's name, contents, kind or color has changed.
+- An offer names each plant as it was listed at the time. An open one also shows as "Can't be
+  filled" while a listing's name, contents, kind or color differs from that, even by a capital or a
+  space. Both sides are told what each such listing was and is, and changing it back puts it right.
+- A buyer's picks follow their listing, whatever plant it becomes.
 - An accepted offer can't be canceled here, and no payment is taken. A grower who agrees to cancel
   puts the trays back by editing the quantity.
 - If a buyer changes their address, their open and accepted offers say so, and stay as they were.

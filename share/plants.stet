@@ -40,6 +40,11 @@ pub data Plant {
   price: Price,
 }
 
+// A plant grows and its price moves. Any other difference, even in spelling, makes it another plant.
+pub fn Plant.is_same_as(self, other: Plant) -> Bool {
+  Plant { ..self, height: other.height, price: other.price } == other
+}
+
 // `stock` is the number of trays that haven't been sold.
 pub data Supply { plant: Plant, stock: Stock }
 

@@ -105,7 +105,7 @@ export query one(user: User, now: Now, db: State, id: Text) -> OfferDetails {
     stage,
     obstacle: if stage is :blocked { selling.refusal(db, terms, now) } else { none },
     rivals: if stage is :waiting { rivals_of(db, user, id, terms.order, now) } else { [] },
-    relistings: if stage is :waiting { relistings_in(db, terms) } else { [] },
+    relistings: if stage is :blocked { relistings_in(db, terms) } else { [] },
     outcome: offer.outcome,
   }
 }
@@ -135,13 +135,12 @@ fn rivals_of(db: State, user: User, id: Str, order: Order, now: Moment) -> List<
   rivals
 }
 
-// Only the grower knows whether they've mended a spelling or reused the listing for another plant,
-// so this doesn't block the offer.
+// An offer's obstacle is only the first that was found, so these are all listed beside it.
 fn relistings_in(db: State, terms: Terms) -> List<Relisting> {
   terms.order.lines.filter_map(line => {
-    (was, now) = (line.plant, access.listing(db, terms.grower_id, line.listing_id).plant)
-    if Plant { ..now, height: was.height, price: was.price } == was { return none }
-    Relisting { id: line.listing_id, was, now }
+    now = try db.listings.get((terms.grower_id, line.listing_id))?.plant
+    if now.is_same_as(line.plant) { return none }
+    Relisting { id: line.listing_id, was: line.plant, now }
   })
 }
 

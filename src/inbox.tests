@@ -8,6 +8,7 @@ import ./businesses { move_to, new_buyer }
 import ./listings { change_listing, column, listed }
 import ./main { play }
 import ./offers { make_offer }
+import ./people
 import ./picks { Nursery, bill_shown, open_nursery, type_trays }
 
 with scenarios, test_tabs
@@ -291,6 +292,39 @@ test "a change to what a listing is blocks its offers until it's changed back" {
     expect stage_shown(tab) == "Waiting" and tab.count(css(".alert")) == 0
     press_and_confirm(tab, "Accept", "Sell them")
     expect stock(nursery) == [40, 19, 5]
+  })
+}
+
+test "each changed listing is named, whatever else is in the way, until the offer is closed" {
+  play(() => {
+    (nursery, bo) = (open_nursery(), new_buyer("Bo"))
+    id = make_offer(nursery, bo, [(nursery.rose, 4), (nursery.sage, 1), (nursery.pansy, 1)])
+    nursery.gil.send(Server.listings.remove(Seen.of(listed(nursery.gil, nursery.rose))))
+    change_listing(nursery.gil, nursery.sage, it => it.plant.name = "Sage ")
+    change_listing(nursery.gil, nursery.pansy, it => {
+      (it.plant.contents, it.plant.category, it.plant.color) = ("6 pots", :herb, :blue)
+    })
+
+    is_declined = each(true, false)
+    if not is_declined {
+      signed_in("admin").send(Server.people.set_disabled(nursery.id, true))
+    }
+
+    tab = bo.open_tab("/offers/{id}")
+    expect tab.texts(css(".relisting")) == [
+      "The listing for “Sage” (Annuals, Pink) is now for “Sage ” (Annuals, Pink).",
+      "The listing for “Pansy” (Annuals, Pink) is now for “Pansy” (“6 pots”, Herbs, Blue).",
+    ]
+
+    if is_declined {
+      nursery.gil.send(Server.answers.decline(id, ""))
+      wait(3s)
+    } else {
+      press_and_confirm(tab, "Withdraw", "Withdraw it")
+    }
+
+    expect stage_shown(tab) == if is_declined { "Declined" } else { "Withdrawn" }
+    expect tab.count(css(".relisting")) == 0
   })
 }
 

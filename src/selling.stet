@@ -55,6 +55,10 @@ fn obstacle(db: State, grower_id: Str, order: Order) -> Text? {
 fn line_obstacle(db: State, grower_id: Str, order: Order, line: Line) -> Text? {
   listing = db.listings.get((grower_id, line.listing_id))
     else return "{line.plant.name} is no longer on the board."
+  if not listing.plant.is_same_as(line.plant) {
+    return "The listing for {line.plant.name} has changed since the offer was made."
+  }
+
   if listing.stock < order.trays_of(line.listing_id) { return listing.describe_stock() }
   if listing.plant.height > line.plant.height {
     return "{line.plant.name} has grown to {listing.plant.height} inches since these trays were stacked."

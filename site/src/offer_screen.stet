@@ -45,17 +45,14 @@ view OfferScreen(id: Text) at "/offers/{id}" in Shell {
       </div>
     </header>
     <News offer={@offer}/>
+    for relisting in @offer.relistings {
+      <p class="alert warning relisting">
+        "The listing for {describe(relisting.was)} is now for {describe(relisting.now)}."
+      </p>
+    }
     if @offer.has_buyer_moved and @offer.stage is :waiting | :blocked | :accepted {
       <p class="alert warning moved">
         "{@offer.buyer.name} has changed their address since making this offer. It's still for {@offer.buyer.place}."
-      </p>
-    }
-    for relisting in @offer.relistings {
-      <p class="alert warning">
-        "The listing for {describe(relisting.was)} is now for {describe(relisting.now)}."
-        if @offer.is_grower {
-          " Accepting takes the trays out of its stock, so check that it's the same plant."
-        }
       </p>
     }
     <div class="workbench">
@@ -108,10 +105,10 @@ view News(offer: OfferDetails) {
   }
 }
 
-// Such as "Sage (18 pots, Herbs, Purple)".
+// Such as “Sage” (“18 pots”, Herbs, Purple). The quotes show a stray space, which counts as a change.
 fn describe(plant: Plant) -> Text {
-  parts = [plant.contents[..], plant.category.label, plant.color.label]
-  "{plant.name} ({parts.filter(part => not part.is_blank()).join(", ")})"
+  contents = if plant.contents.is_empty() { "" } else { "“{plant.contents}”, " }
+  "“{plant.name}” ({contents}{plant.category.label}, {plant.color.label})"
 }
 
 view Contact(title: Str, profile: Profile) {
