@@ -84,6 +84,7 @@ The brief is silent on these. Each has the answer that the app gives today.
 - An offer names each plant as it was listed at the time. An open one also shows as "Can't be
   filled" while a listing's name, contents, kind or color differs from that, even by a capital or a
   space. Both sides are told what each such listing was and is, and changing it back puts it right.
+- A listing's form warns of that whenever open offers include it, and says how many do.
 - A buyer's picks follow their listing, whatever plant it becomes.
 - An accepted offer can't be canceled here, and no payment is taken. A grower who agrees to cancel
   puts the trays back by editing the quantity.

@@ -1,6 +1,6 @@
 // A grower's own listings.
 import calls { Edit, Seen }
-import server/backend { Tx, User }
+import server/backend { Now, Tx, User }
 import ../share/plants { Listed, Plant, Supply }
 import ../share/profile { CartTerms }
 import ./access
@@ -9,10 +9,17 @@ import ./state { Listing, State }
 // A buyer's page gets all of a grower's listings at once.
 const max_listings = 500
 
-pub data Inventory { cart: CartTerms, listings: List<Listed> }
+// `open_offers` is how many offers are waiting on each listing, by its id, if any are.
+pub data Inventory { cart: CartTerms, listings: List<Listed>, open_offers: Map<Text, Int> }
 
-export query mine(user: User, db: State) -> Inventory {
-  Inventory { cart: access.own_cart(db, user), listings: access.listings_of(db, user.id) }
+export query mine(user: User, now: Now, db: State) -> Inventory {
+  cart = access.own_cart(db, user)
+  var open_offers = Map<Text, Int>()
+  for _, offer in access.offers_to_answer(db, user, now) {
+    for line in offer.terms.order.lines { open_offers.get_or_insert(line.listing_id, 0) += 1 }
+  }
+
+  Inventory { cart, listings: access.listings_of(db, user.id), open_offers }
 }
 
 export mutation add(user: User, edit db: State, edit tx: Tx, supply: Supply) -> Text {

@@ -2,6 +2,7 @@ import test_tabs { BrowserTab, css }
 import server/scenarios { TestClient }
 import ../share/plants { Price, Stock }
 import ../share/units { Inches }
+import ./account { signed_in }
 import ./businesses { a_grower, new_buyer, new_grower, usual_cart }
 import ./answers
 import ./main { play }
@@ -156,6 +157,47 @@ test "a sale that's made while a listing's form is open isn't undone by saving i
     tab.click("Save")
     rose = listed(nursery.gil, nursery.rose)
     expect rose.stock == 2 and rose.plant.price == 50
+  })
+}
+
+// The first sentence of each warning in a listing's form.
+fn warnings_for(tab: BrowserTab, name: Str) -> List<Text> {
+  tab.click("Edit {name}")
+  warnings = tab.texts(css("dialog .alert")).map(warning => Text(warning.cut('.').0))
+  tab.click("Cancel")
+  warnings
+}
+
+test "a listing's form warns of the offers that are waiting on it, and of no others"
+    with scenarios, test_tabs {
+  play(() => {
+    (nursery, bo) = (open_nursery(), new_buyer("Bo"))
+    (gil, pansies) = (copy nursery.gil, [(copy nursery.pansy, 1)])
+    gil.send(Server.answers.accept(make_offer(nursery, bo, pansies), ""))
+    gil.send(Server.answers.decline(make_offer(nursery, bo, pansies), ""))
+    bo.send(Server.answers.withdraw(make_offer(nursery, bo, pansies)))
+    _ = make_offer(nursery, bo, [(nursery.rose, 4), (nursery.sage, 1)])
+    _ = make_offer(nursery, bo, [(nursery.rose, 9)])
+
+    // The second can't be filled for now, but is still waiting.
+    change_listing(gil, nursery.rose, it => it.stock = 8)
+    tab = gil.open_tab("/stock")
+    expect warnings_for(tab, "Rose") == ["2 offers are waiting on this listing"]
+    expect warnings_for(tab, "Sage") == ["1 offer is waiting on this listing"]
+    expect warnings_for(tab, "Pansy").is_empty()
+
+    // An offer may come while the form is open.
+    tab.click("Edit Pansy")
+    tab.type("Plant name", "Viola")
+    _ = make_offer(nursery, bo, pansies)
+    test_tabs.wait(3s)
+    expect tab.has_text(css("dialog .alert"), "If you change its name, contents, kind or color")
+    tab.click("Save")
+    expect listed(gil, nursery.pansy).plant.name == "Viola"
+
+    tab.close()
+    test_tabs.wait(24h * 13)
+    expect warnings_for(signed_in("Gil").open_tab("/stock"), "Rose").is_empty()
   })
 }
 

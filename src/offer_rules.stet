@@ -122,7 +122,8 @@ pub fn are_deliverable(before: State, after: State, now: Moment) -> Bool {
 pub fn sell_what_was_offered_for(before: State, after: State) -> Bool {
   all_sales(before, after, (_, sale) => sale.order.lines.all(line => {
     before.listings.get((sale.grower_id, line.listing_id)) is some(listing)
-      and Plant { ..listing.plant, height: line.plant.height, price: line.plant.price } == line.plant
+      and Plant { ..listing.plant, height: line.plant.height, price: line.plant.price }
+        == line.plant
   }))
 }
 

@@ -32,7 +32,7 @@ pub view NewListing(on.close) {
   </dialog.Dialog>
 }
 
-pub view EditListing(listed: Listed, on.close) {
+pub view EditListing(listed: Listed, open_offers: Int, on.close) {
   var draft = Draft.of(Supply { plant: listed.plant, stock: listed.stock })
 
   <dialog.Dialog aria-label="Edit a listing" class="roomy" on.close={on.close()}>
@@ -46,6 +46,12 @@ pub view EditListing(listed: Listed, on.close) {
       }
     >
       <SupplyFields supply={edit @draft}/>
+      if open_offers > 0 {
+        <p class="alert warning">
+          "{open_offers.with_noun("offer is", "offers are")} waiting on this listing. "
+          "If you change its name, contents, kind or color, even to mend a spelling, no such offer can be accepted until you change it back."
+        </p>
+      }
       <p class="muted">
         "Offers that are waiting keep their prices. If you raise the height, those that include this plant can't be accepted."
       </p>

@@ -63,7 +63,11 @@ view StockScreen() at "/stock" in Shell {
     </DataTable>
     if @is_adding { <NewListing on.close={@is_adding = false}/> }
     if @inventory.listings.first_where(it => it.id == @editing_id) is some(listed) {
-      <EditListing listed={listed} on.close={@editing_id = none}/>
+      <EditListing
+        listed={listed}
+        open_offers={@inventory.open_offers.get(listed.id) else 0}
+        on.close={@editing_id = none}
+      />
     }
   </main>
 }
