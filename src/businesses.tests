@@ -27,10 +27,14 @@ pub fn new_buyer(name: Str) -> TestClient {
   buyer
 }
 
-pub fn move_to(owner: TestClient, place: Str) {
+pub fn change_profile(owner: TestClient, change: fn(edit Profile)) {
   was = owner.send(Server.businesses.mine()) else panic("they have a business")
-  _ = owner.send(Server.businesses.update(Edit.of(was, Profile { ..was, place })))
+  var now = copy was
+  change(edit now)
+  _ = owner.send(Server.businesses.update(Edit.of(was, now)))
 }
+
+pub fn move_to(owner: TestClient, place: Str) { change_profile(owner, it => it.place = place) }
 
 test "a business is set up once, and stays the same kind" with scenarios {
   play(() => {

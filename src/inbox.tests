@@ -4,7 +4,7 @@ import server/scenarios { TestClient }
 import ../share/plants { Plant }
 import ./account { signed_in }
 import ./answers { stock }
-import ./businesses { move_to, new_buyer }
+import ./businesses { change_profile, move_to, new_buyer }
 import ./listings { change_listing, column, listed }
 import ./main { play }
 import ./offers { make_offer }
@@ -86,6 +86,38 @@ test "after a buyer moves, just their earlier offers say so" {
     tab.visit("/offers/{later}")
     expect tab.count(css(".moved")) == 0
     expect nursery.gil.send(Server.inbox.one(later)).buyer.place == "9 Far Lane"
+  })
+}
+
+test "a grower sees a buyer's phone and driver's notes just while an offer is open or accepted" {
+  play(() => {
+    (nursery, bo) = (open_nursery(), new_buyer("Bo"))
+    change_profile(nursery.gil, it => it.phone = "555-0142")
+    change_profile(bo, it => { (it.phone, it.note) = ("555-0199", "Gate code 4471") })
+    id = make_offer(nursery, bo, [(nursery.rose, 4), (nursery.sage, 1)], note: "Early, please.")
+    stage = Stage.all[each(0..Stage.all.size)]
+    match stage {
+      :waiting => {}
+      :blocked => change_listing(nursery.gil, nursery.rose, it => it.stock = 0)
+      :accepted => nursery.gil.send(Server.answers.accept(id, ""))
+      :declined => nursery.gil.send(Server.answers.decline(id, ""))
+      :withdrawn => bo.send(Server.answers.withdraw(id))
+      :expired => {}
+    }
+
+    // A sale keeps them after its day.
+    if stage is :accepted | :expired { wait(24h * 13) }
+    is_shown = stage is :waiting | :blocked | :accepted
+    selling = signed_in("Gil").open_tab("/offers/{id}")
+    expect selling.texts(css(".contact p"))[..2] == ["Bo Gardens", "1 Bo Road"]
+    expect selling.is_visible("Early, please.")
+    for secret in ["555-0199", "Gate code 4471"] {
+      expect selling.is_visible(secret) == is_shown
+      expect selling.received_text().contains(secret) == is_shown
+    }
+
+    buying = signed_in("Bo").open_tab("/offers/{id}")
+    expect buying.texts(css(".contact p")) == ["Gil Nursery", "Gilton", "555-0142"]
   })
 }
 

@@ -20,13 +20,24 @@ fn order_for(nursery: Nursery, buyer: TestClient) -> Order {
 }
 
 // Picks these trays, offers for them to come on March 12, and returns the offer's id.
-pub fn make_offer(nursery: Nursery, buyer: TestClient, wanted: [(Text, Int)]) -> Text {
+pub fn make_offer(
+  nursery: Nursery,
+  buyer: TestClient,
+  wanted: [(Text, Int)],
+  note: Str = "",
+) -> Text {
   for (listing_id, trays) in wanted { nursery.pick(buyer, listing_id, trays) }
-  send(nursery, buyer, order_for(nursery, buyer))
+  send(nursery, buyer, order_for(nursery, buyer), note: note)
 }
 
-fn send(nursery: Nursery, buyer: TestClient, seen: Order, day: time.Date = march(12)) -> Text {
-  buyer.send(Server.offers.make(nursery.id, Seen.of(seen), day, ""))
+fn send(
+  nursery: Nursery,
+  buyer: TestClient,
+  seen: Order,
+  day: time.Date = march(12),
+  note: Str = "",
+) -> Text {
+  buyer.send(Server.offers.make(nursery.id, Seen.of(seen), day, note))
 }
 
 test "an offer keeps its prices, clears the picks, and takes no stock" with scenarios {
