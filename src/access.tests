@@ -6,10 +6,10 @@ import server/two_worlds
 import ../share/profile { Profile }
 import ./account { joined, signed_in }
 import ./answers
-import ./businesses { new_buyer }
+import ./businesses { a_buyer, new_buyer }
 import ./listings { change_listing, list, listed }
 import ./main { play }
-import ./offers { make_offer }
+import ./offers { make_offer, march }
 import ./people { invited }
 import ./picks { Nursery, open_nursery }
 import ./inbox
@@ -72,6 +72,37 @@ test "a buyer's address is hidden from growers that they've made no offer to" wi
     trade_every_way(nursery, bo)
     nursery.pick(bea, nursery.rose, 1)
     _ = worlds.secretly(owner: bea, outsiders: [copy nursery.gil, bo], () => move(bea))
+  })
+}
+
+test "a buyer's phone and driver's notes are hidden once their offers have ended unsold"
+    with scenarios {
+  set_time_limit(5m)
+  two_worlds.run(play, worlds => {
+    (nursery, other) = (open_nursery(), open_nursery(name: "Gus"))
+    wanted = [(copy nursery.rose, 8)]
+    expired = make_offer(nursery, new_buyer("Bea"), wanted)
+    scenarios.wait(24h * 13)
+
+    (gil, bea, bo) = (signed_in("Gil"), signed_in("Bea"), new_buyer("Bo"))
+    (declined, withdrawn) = (
+      make_offer(nursery, bea, wanted, day: march(20)),
+      make_offer(nursery, bea, wanted, day: march(20)),
+    )
+    gil.send(Server.answers.decline(declined, ""))
+    bea.send(Server.answers.withdraw(withdrawn))
+
+    // Neither Gil's offer from another buyer counts, nor Bea's to another grower.
+    _ = make_offer(nursery, bo, wanted, day: march(20))
+    _ = make_offer(other, bea, [(other.rose, 1)], day: march(20))
+    for id in [expired, declined, withdrawn] { _ = gil.send(Server.inbox.one(id)) }
+    was = a_buyer("Bea")
+    change = Edit.of(was, Profile { ..was, phone: "555-0199", note: "Gate code 4471" })
+    _ = worlds.secretly(
+      owner: bea,
+      outsiders: [gil, bo],
+      () => bea.post_call(Server.businesses.update(change)),
+    )
   })
 }
 

@@ -7,6 +7,7 @@ import ../share/plants { Plant }
 import ../share/profile { Profile }
 import ../share/units { Usd }
 import ./access
+import ./secrets
 import ./selling
 import ./state { Offer, Outcome, State, Terms }
 
@@ -85,6 +86,16 @@ export query one(user: User, now: Now, db: State, id: Text) -> OfferDetails {
   // The saved terms never change, so neither does what the two sides read of the deal.
   claim if succeeds {
     access.saved_offer(db, id) is some(saved) and shows(result, saved.terms)
+  }
+
+  // Until an offer ends unsold, its grower has the buyer's current phone and notes for the driver.
+  claim if succeeds and access.saved_offer(db, id) is some(saved) {
+    current = db.businesses.row(saved.terms.buyer_id)?.profile
+    if user.id != saved.terms.buyer_id and secrets.ended_unsold(saved, now) {
+      result.buyer.phone == "" and result.buyer.note == ""
+    } else {
+      result.buyer.phone == current?.phone and result.buyer.note == current?.note
+    }
   }
 
   offer = access.offer(db, user, id)

@@ -19,15 +19,16 @@ fn order_for(nursery: Nursery, buyer: TestClient) -> Order {
   order_of(shop.cart, shop.listings, nursery.picks_of(buyer))
 }
 
-// Picks these trays, offers for them to come on March 12, and returns the offer's id.
+// Picks these trays, offers for them, and returns the offer's id.
 pub fn make_offer(
   nursery: Nursery,
   buyer: TestClient,
   wanted: [(Text, Int)],
+  day: time.Date = march(12),
   note: Str = "",
 ) -> Text {
   for (listing_id, trays) in wanted { nursery.pick(buyer, listing_id, trays) }
-  send(nursery, buyer, order_for(nursery, buyer), note: note)
+  send(nursery, buyer, order_for(nursery, buyer), day: day, note: note)
 }
 
 fn send(

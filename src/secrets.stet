@@ -5,6 +5,7 @@ import error
 import server/backend { Now, User }
 import server/private_rows { Private }
 import ../share/orders { Picks }
+import ../share/profile { Note, Phone }
 import ./access
 import ./inbox
 import ./picks
@@ -57,4 +58,35 @@ pub fn hides_an_offer(
   db.offers.put(id, Private(secret.terms.buyer_id, secret))
   after = reply_of(() => inbox.one(user, now, db, id))
   proof_only(identical(before, after))
+}
+
+// Once an offer has ended unsold, nothing in it depends on its buyer's phone or driver's notes.
+pub fn hides_a_buyers_contact(
+  user: User,
+  now: Now,
+  edit db: State,
+  id: Text,
+  phone: Phone,
+  note: Note,
+) -> ProofOnly<Bool> fails nothing {
+  claim result
+
+  stored = db.offers.get(id) else return proof_only(true)
+  offer = access.open_offer(user, stored) else return proof_only(true)
+  buyer_id = offer.terms.buyer_id
+  if user.id == buyer_id or not ended_unsold(offer, now) { return proof_only(true) }
+  var buyer = db.businesses.get(buyer_id) else return proof_only(true)
+  before = reply_of(() => inbox.one(user, now, db, id))
+  (buyer.profile.phone, buyer.profile.note) = (phone, note)
+  db.businesses.put(buyer_id, buyer)
+  after = reply_of(() => inbox.one(user, now, db, id))
+  proof_only(identical(before, after))
+}
+
+// The offer was declined or withdrawn, or has expired. Only proofs use this.
+pub fn ended_unsold(offer: Offer, now: Moment) -> Bool {
+  match offer.outcome {
+    some(outcome) => outcome.verdict is :declined | :withdrawn
+    none => state.is_past(offer.terms.deliver_on, now)
+  }
 }
