@@ -19,8 +19,6 @@ The brief is silent on these. Each has the answer that the app gives today.
   would fit on two. Adding a tray can even save a cart.
 - **May a buyer correct the address on an offer?** No. They withdraw it and send another, or once
   it's accepted they tell the grower outside the app.
-- **Should a grower lose sight of a buyer after a declined or withdrawn offer?** They don't. It goes
-  on showing the buyer's current name, phone and notes for the driver.
 - **Should a sale be cancelable?** It isn't. If the two agree to drop one and the grower puts the
   trays back, it still shows as accepted and counts in both sides' totals.
 - **Should old offers ever be removed?** They aren't, and a grower's list reads them all, so
@@ -31,7 +29,8 @@ The brief is silent on these. Each has the answer that the app gives today.
 - **Anyone who is signed in** sees the board: each grower's details, cart and listings. They set
   up one business, a grower or a garden center, and it stays that kind.
 - **A grower** changes their own details, cart and listings. They see the offers made to them,
-  with the buyer's details, and accept or decline each.
+  with the buyer's details, and accept or decline each. A declined, withdrawn or expired offer
+  shows the buyer's name, its address and its note, but no phone or driver's notes.
 - **A buyer** changes their own details, picks trays, and makes offers. They see their own picks
   and offers, and can withdraw an offer that's still waiting.
 - **Staff and admins** invite and disable people, and admins give roles. That shows them nobody's
@@ -58,6 +57,8 @@ The brief is silent on these. Each has the answer that the app gives today.
 15. No offer is made or accepted while its buyer or its grower is disabled.
 16. An offer is never accepted out of a listing whose name, contents, kind or color isn't what the
     buyer offered for.
+17. A grower gets a buyer's phone and driver's notes only through an offer of that buyer's that is
+    still open or was accepted.
 
 ## Other rules that a user would notice
 - Heights are whole inches up to 120, and money is US dollars. A shelf holds 1 to 20 trays.

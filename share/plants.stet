@@ -40,8 +40,7 @@ pub data Plant {
   price: Price,
 }
 
-// A plant grows and its price moves. Any other difference, even in spelling, makes it another
-// plant.
+// Heights and prices move. Any other difference, even in spelling, makes it another plant.
 pub fn Plant.is_same_as(self, other: Plant) -> Bool {
   Plant { ..self, height: other.height, price: other.price } == other
 }

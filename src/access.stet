@@ -121,6 +121,18 @@ pub fn offer_to_close(db: State, user: User, id: Str, verdict: Verdict) -> Offer
   found
 }
 
+// An offer's buyer, as the user may see them. Its grower only has their phone and their notes for
+// the driver while it's open, or once it's accepted.
+pub fn buyer_of(db: State, user: User, opened: Offer, now: Moment) -> Profile {
+  buyer = db.profile_of(opened.terms.buyer_id)
+  is_open = opened.outcome is none and not state.is_past(opened.terms.deliver_on, now)
+  if user.id == opened.terms.buyer_id or is_open or opened.outcome?.verdict == :accepted {
+    return buyer
+  }
+
+  Profile { name: buyer.name, place: buyer.place, phone: "", note: "", trade: buyer.trade }
+}
+
 // The offer as it's saved, whoever may see it.
 pub spec fn saved_offer(db: State, id: Str) -> Offer? {
   stored = try db.offers.row(id)

@@ -92,7 +92,10 @@ test "a buyer's phone and driver's notes are hidden once their offers have ended
     gil.send(Server.answers.decline(declined, ""))
     bea.send(Server.answers.withdraw(withdrawn))
 
-    // Neither Gil's offer from another buyer counts, nor Bea's to another grower.
+    // Neither Gil's offers from another buyer count, nor Bea's to another grower.
+    gil.send(
+      Server.answers.accept(make_offer(nursery, bo, [(nursery.sage, 1)], day: march(20)), "")
+    )
     _ = make_offer(nursery, bo, wanted, day: march(20))
     _ = make_offer(other, bea, [(other.rose, 1)], day: march(20))
     for id in [expired, declined, withdrawn] { _ = gil.send(Server.inbox.one(id)) }

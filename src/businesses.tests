@@ -76,6 +76,7 @@ test "a buyer changes their address, and isn't asked about a cart" with scenario
     bea = new_buyer("Bea")
     tab = bea.open_tab("/business")
     expect not tab.is_visible("Cart height")
+    expect tab.has_text(css("form"), "your notes for the driver while that offer is open")
     tab.type("Delivery address", "2 Mill Lane")
     tab.click("Save")
     expect bea.send(Server.businesses.mine())?.place == "2 Mill Lane"

@@ -38,7 +38,7 @@ export query list(user: User, now: Now, db: State) -> List<OfferRow> {
     Terms { buyer_id, grower_id, bill, deliver_on, .. } = offer.terms
     OfferRow {
       id,
-      other: profile_of(db, if grower_id == user.id { buyer_id } else { grower_id }).name,
+      other: db.profile_of(if grower_id == user.id { buyer_id } else { grower_id }).name,
       stage: stage_of(db, offer, now),
       deliver_on,
       trays: bill.trays,
@@ -100,13 +100,13 @@ export query one(user: User, now: Now, db: State, id: Text) -> OfferDetails {
 
   offer = access.offer(db, user, id)
   (terms, stage) = (offer.terms, stage_of(db, offer, now))
-  buyer = profile_of(db, terms.buyer_id)
+  buyer = access.buyer_of(db, user, offer, now)
   place = terms.deliver_to else buyer.place
   OfferDetails {
     is_grower: terms.grower_id == user.id,
     buyer: Profile { ..buyer, place },
     has_buyer_moved: place != buyer.place,
-    grower: profile_of(db, terms.grower_id),
+    grower: db.profile_of(terms.grower_id),
     grower_id: terms.grower_id,
     order: terms.order,
     bill: terms.bill,
@@ -137,7 +137,7 @@ fn rivals_of(db: State, user: User, id: Str, order: Order, now: Moment) -> List<
     if not selling.has_stock_for_both(db, terms.grower_id, order, terms.order) {
       rivals.push(Rival {
         id: other_id,
-        buyer: profile_of(db, terms.buyer_id).name,
+        buyer: db.profile_of(terms.buyer_id).name,
         total: terms.bill.total(),
       })
     }
@@ -163,8 +163,4 @@ fn stage_of(db: State, offer: Offer, now: Moment) -> Stage {
     none if state.is_past(offer.terms.deliver_on, now) => :expired
     none => if selling.refusal(db, offer.terms, now) is none { :waiting } else { :blocked }
   }
-}
-
-fn profile_of(db: State, id: Str) -> Profile {
-  db.businesses.get(id)?.profile else panic("a business is never removed")
 }

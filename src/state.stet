@@ -88,6 +88,11 @@ pub type State {
 
 pub State is store.Tables
 
+// The id has to be a business's, as those in an offer are.
+pub fn State.profile_of(self, user_id: Str) -> Profile {
+  @businesses.get(user_id)?.profile else panic("a business is never removed")
+}
+
 // This is none for anyone but a grower.
 pub fn State.cart_of(self, user_id: Str) -> CartTerms? { @businesses.get(user_id)?.profile.cart() }
 

@@ -86,7 +86,8 @@ view ProfileFields(edit profile: Draft<Profile>) {
     <CartFields cart={edit @profile.trade.grower}/>
   } else {
     <p class="muted">
-      "A grower sees these details only once you've made them an offer. Each offer keeps the address that it was made for."
+      "A grower sees your name and address only once you've made them an offer, and each offer keeps the address that it was made for. "
+      "They see your phone and your notes for the driver while that offer is open, and after they accept it, but not once it's declined, withdrawn or expired."
     </p>
   }
 }

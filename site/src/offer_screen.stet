@@ -105,8 +105,7 @@ view News(offer: OfferDetails) {
   }
 }
 
-// Such as “Sage” (“18 pots”, Herbs, Purple). The quotes show a stray space, which counts as a
-// change.
+// Such as “Sage” (“18 pots”, Herbs, Purple). The quotes show up a stray space.
 fn describe(plant: Plant) -> Text {
   contents = if plant.contents.is_empty() { "" } else { "“{plant.contents}”, " }
   "“{plant.name}” ({contents}{plant.category.label}, {plant.color.label})"
