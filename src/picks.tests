@@ -273,3 +273,27 @@ test "a count that can't be used doesn't stay in its field" with scenarios, test
     expect tab.value("Trays of Rose") == "0" and bill_shown(tab).is_empty()
   })
 }
+
+test "a count that isn't a whole number of 0 or more changes nothing, and commas are read"
+    with scenarios, test_tabs {
+  play(() => {
+    (nursery, bea) = (open_nursery(), new_buyer("Bea"))
+    plugs = list(nursery.gil, "Plugs", 3, 9, 5_000)
+    tab = bea.open_tab("/growers/{nursery.id}")
+    type_trays(tab, "Plugs", 12)
+    key = each("enter", "tab")
+    for typed in ["-3", "2.5", "lots"] {
+      tab.type("Trays of Plugs", typed)
+      tab.press(key)
+      expect tab.value("Trays of Plugs") == "12" and nursery.picks_of(bea).get(plugs) == 12
+      expect tab.is_visible("Plugs stays at 12 trays. Enter a whole number from 0 to 1,000.")
+      wait(10s)
+      expect not tab.has_text(css("body"), "Enter a whole number")
+    }
+
+    tab.type("Trays of Plugs", "1,000")
+    tab.press(key)
+    expect nursery.picks_of(bea).get(plugs) == 1_000 and bill_shown(tab)[2] == "$9,585.00"
+    expect tab.is_visible("Delivery, 13 carts at $45.00")
+  })
+}
