@@ -297,3 +297,34 @@ test "a count that isn't a whole number of 0 or more changes nothing, and commas
     expect tab.is_visible("Delivery, 13 carts at $45.00")
   })
 }
+
+const spellings: List<Text> = [
+  "7", " 7 ", "007", "+7", "-7", "-0", "0", "7.0", "7.5", "7,5", "7e1", "0x7", "٧", "７", "7 trays",
+  "1,000", "1.000", "1 000", "10,00", ",100", "100,", "2,500", "-1,000", "1,000.0",
+  "99999999999999999999",
+]
+
+test "the tray counter reads a number just as a listing's Quantity does" with scenarios, test_tabs {
+  set_time_limit(3m)
+  play(() => {
+    (nursery, bea) = (open_nursery(), new_buyer("Bea"))
+    plugs = list(nursery.gil, "Plugs", 3, 9, 5_000)
+    (buying, selling) = (bea.open_tab("/growers/{nursery.id}"), nursery.gil.open_tab("/stock"))
+    for typed in spellings {
+      selling.click("Edit Sage")
+      selling.type("Quantity", typed)
+      selling.click("Save")
+      is_refused = selling.count(css(".field-error")) > 0
+      if is_refused { selling.click("Cancel") }
+      quantity = listed(nursery.gil, nursery.sage).stock
+
+      type_trays(buying, "Plugs", 12)
+      buying.type("Trays of Plugs", typed)
+      buying.press("enter")
+      picked = nursery.picks_of(bea).get(plugs) else 0
+      expect (typed, Int(picked)) == (typed, if is_refused { 12 } else { min(quantity, 1_000) })
+      expect buying.has_text(css("body"), "Enter a whole number") == is_refused
+      wait(10s)
+    }
+  })
+}
