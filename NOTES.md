@@ -75,6 +75,9 @@ The brief is silent on these. Each has the answer that the app gives today.
   shows the new quantity.
 - Picks are saved for each grower until they're offered or cleared. A pick goes if its listing is
   removed. "Pick these again" sets the counts from an earlier offer, and keeps any other picks.
+- The tray counter reads a number as a listing's Quantity does, commas and all. A blank or 0 clears
+  the pick, and too large a count comes down to the most that's allowed. Anything that isn't a
+  whole number of 0 or more leaves the pick as it was, and the buyer is told why.
 - If the picks, the prices or the cart change while a buyer reviews an offer, it's stopped once so
   that they can look again.
 - A delivery day is from today to a year ahead. It has passed once it has ended everywhere, at noon

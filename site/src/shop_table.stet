@@ -1,4 +1,5 @@
 // The table of a grower's plants, with a control for picking each.
+import editing { Draft }
 import icons { Icon }
 import extra/data_table { Column, DataTable, Query }
 import widgets/toasts
@@ -96,12 +97,34 @@ view Stepper(grower_id: Str, listed: Listed, picked: Int) {
   live name = listed.plant.name
   live most = min(listed.stock, max_trays)
 
+  // A draft reads its text as every form's fields do, and lets this view say why some won't do.
+  var typed = Draft.of(picked)
+
+  task follow_pick {
+    restart on picked
+
+    @typed.set(picked)
+  }
+
   fn choose(wanted: Int) {
     if wanted > @most and wanted > picked {
       toasts.show("You can have up to {format.trays(@most)} of {@name}.", kind: :warning)
     }
 
-    Server.picks.set(listed.id, grower_id, wanted.clamp(0, @most))
+    Server.picks.set(listed.id, grower_id, min(wanted, @most))
+  }
+
+  fn choose_typed() {
+    if @typed.text().is_blank() {
+      choose(0)
+    } else if @typed.value() is some(wanted) and wanted >= 0 {
+      choose(wanted)
+    } else {
+      advice = "Enter a whole number from 0 to {@most.with_commas()}."
+      toasts.show("{@name} stays at {format.trays(picked)}. {advice}", kind: :warning)
+    }
+
+    @typed.set(picked)
   }
 
   <span class="stepper" class.picked={picked > 0}>
@@ -116,14 +139,8 @@ view Stepper(grower_id: Str, listed: Listed, picked: Int) {
     <input
       inputmode="numeric"
       aria-label="Trays of {@name}"
-      value="{picked}"
-      on.change={
-        if value.is_blank() {
-          choose(0)
-        } else if value.trim().to_int() is some(typed) {
-          choose(typed)
-        }
-      }
+      value={edit @typed}
+      on.change={choose_typed()}
     />
     <button
       class="icon small"
