@@ -1,4 +1,5 @@
 import tasks
+import test_tabs { BrowserTab, css }
 import server/scenarios { TestClient, anonymous, wait }
 import ../share/profile { CartTerms }
 import ./account { signed_in }
@@ -6,7 +7,7 @@ import ./businesses { new_buyer, new_grower }
 import ./listings { change_listing, listed }
 import ./main { play }
 import ./people { id_of }
-import ./picks { Nursery, open_nursery }
+import ./picks { Nursery, bill_shown, open_nursery, type_trays }
 import ./board
 import ./inbox
 
@@ -135,5 +136,43 @@ test "an offer that's sent as either side is disabled is made before that, or is
     expect (who[..], replies[1].status(), offers_made) is (_, 200, 1)
       | ("Bea", 401, 0)
       | ("Gil", 404, 0)
+  })
+}
+
+// ## Through the page
+
+fn day_and_note(tab: BrowserTab) -> (Text, Text) {
+  (tab.value("Deliver on"), tab.value("Note for the grower"))
+}
+
+// This goes by links, since loading an address starts the page afresh.
+fn review(tab: BrowserTab, nursery: Nursery, roses: Int) {
+  tab.click("Board")
+  tab.click(css(".grower[href$='{nursery.id}']"))
+  type_trays(tab, "Rose", roses)
+  tab.click("Review the offer")
+}
+
+test "the day and the note wait while the trays are changed, and go with the offer"
+    with scenarios, test_tabs {
+  play(() => {
+    (gil, gus, bea) = (open_nursery(), open_nursery(name: "Gus"), new_buyer("Bea"))
+    tab = bea.open_tab("/")
+    review(tab, gil, 4)
+    tab.type("Deliver on", "2027-03-09")
+    tab.type("Note for the grower", "Before 9, please.")
+    tab.click("Change the trays")
+    tab.click("One more Rose")
+    tab.click("Review the offer")
+    expect day_and_note(tab) == ("2027-03-09", "Before 9, please.")
+    expect bill_shown(tab)[2] == "$245.00" and tab.count(css("#notices")) == 0
+
+    review(tab, gus, 1)
+    expect day_and_note(tab) == ("", "")
+    review(tab, gil, 5)
+    tab.click("Send the offer")
+    expect tab.is_visible("For Tuesday, March 9, 2027") and tab.is_visible("Before 9, please.")
+    review(tab, gil, 1)
+    expect day_and_note(tab) == ("", "")
   })
 }
