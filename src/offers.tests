@@ -2,7 +2,7 @@ import tasks
 import test_tabs { BrowserTab, css }
 import server/scenarios { TestClient, anonymous, wait }
 import ../share/profile { CartTerms }
-import ./account { signed_in }
+import ./account { sign_in_by_form, signed_in }
 import ./businesses { new_buyer, new_grower }
 import ./listings { change_listing, listed }
 import ./main { play }
@@ -174,5 +174,71 @@ test "the day and the note wait while the trays are changed, and go with the off
     expect tab.is_visible("For Tuesday, March 9, 2027") and tab.is_visible("Before 9, please.")
     review(tab, gil, 1)
     expect day_and_note(tab) == ("", "")
+  })
+}
+
+type Detour = back_button | another_grower | start_over | refused_send | other_screens
+
+test "an unsent day or note outlasts any detour in its tab" with scenarios, test_tabs {
+  set_time_limit(2m)
+  play(() => {
+    (gil, gus, bea) = (open_nursery(), open_nursery(name: "Gus"), new_buyer("Bea"))
+    tab = bea.open_tab("/")
+    review(tab, gil, 4)
+    detour = Detour.all[each(0..Detour.all.size)]
+
+    // The first day has passed, and the second is left blank.
+    for (day, note) in [("2027-02-01", ""), ("", "Before 9.\nRing twice.")] {
+      tab.type("Deliver on", day)
+      tab.type("Note for the grower", note)
+      match detour {
+        :back_button => {
+          tab.click("Change the trays")
+          tab.back()
+        }
+        :another_grower => {
+          review(tab, gus, 1)
+          expect day_and_note(tab) == ("", "")
+          tab.type("Deliver on", "2027-03-20")
+          tab.type("Note for the grower", "For Gus.")
+          tab.click("Send the offer")
+        }
+        :start_over => {
+          tab.click("Change the trays")
+          tab.click("Start over")
+          tab.click("Empty them")
+          tab.back()
+          expect tab.is_visible("You have no trays picked from this grower.")
+
+          // With no form to put it in, Stet quotes what was typed.
+          tab.click("Dismiss")
+        }
+        :refused_send => tab.click("Send the offer")
+        :other_screens => for _ in 0..5 {
+          tab.click("Offers")
+          tab.click("Business")
+        }
+      }
+
+      if detour is not :back_button { review(tab, gil, 5) }
+      expect day_and_note(tab) == (day, note)
+      expect tab.texts(css("#notices")) == []
+    }
+  })
+}
+
+test "an unsent day and note go when the buyer signs out" with scenarios, test_tabs {
+  set_time_limit(2m)
+  play(() => {
+    (gil, bea, _) = (open_nursery(), new_buyer("Bea"), new_buyer("Bo"))
+    tab = bea.open_tab("/")
+    review(tab, gil, 4)
+    tab.type("Deliver on", "2027-03-09")
+    tab.type("Note for the grower", "Before 9, please.")
+    tab.click("Change the trays")
+    (if each(true, false) { tab } else { bea.open_tab("/") }).click("Sign out")
+    sign_in_by_form(tab, each("Bea", "Bo"), "a-password")
+    review(tab, gil, 5)
+    expect day_and_note(tab) == ("", "") and not tab.has_text(css("body"), "Before 9")
   })
 }
