@@ -78,6 +78,8 @@ The brief is silent on these. Each has the answer that the app gives today.
 - The tray counter reads a number as a listing's Quantity does, commas and all. A blank or 0 clears
   the pick, and too large a count comes down to the most that's allowed. Anything that isn't a
   whole number of 0 or more leaves the pick as it was, and the buyer is told why.
+- The day and the note of an offer that isn't sent yet are kept in that tab, for each grower. They
+  go when the offer is sent, when the buyer signs out, or at a reload.
 - If the picks, the prices or the cart change while a buyer reviews an offer, it's stopped once so
   that they can look again.
 - A delivery day is from today to a year ahead. It has passed once it has ended everywhere, at noon

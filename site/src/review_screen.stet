@@ -11,6 +11,13 @@ import ./bill_summary { BillSummary }
 import ./layout { Field, Shell }
 import ./order_sheet { OrderSheet }
 
+// What an offer's form has in it.
+data Unsent { day: Text = "", note: Text = "" }
+
+// By the grower's id. This outlasts the form, so that a buyer can leave to change their trays.
+// Signing out loads the page afresh, which empties it.
+var unsent = Map<Text, Unsent>()
+
 view ReviewScreen(id: Text) at "/growers/{id}/offer" in Shell {
   live shop = await Server.board.shop(id)
   live picked = await Server.picks.from_grower(id)
@@ -43,11 +50,13 @@ view ReviewScreen(id: Text) at "/growers/{id}/offer" in Shell {
 
 view OfferForm(grower_id: Str, order: Order, grower_note: Str) {
   live decision = calls.deciding_on(order)
+  live typed = @unsent.get(grower_id) else Unsent {}
   var today = locale.local_date(Clock.now())
 
   <form
     on.submit={
       id = await Server.offers.make(grower_id, @decision.seen, form)
+      _ = @unsent.swap_remove(grower_id)
       router.replace("/offers/{id}")
     }
   >
@@ -57,9 +66,18 @@ view OfferForm(grower_id: Str, order: Order, grower_note: Str) {
       type="date"
       min={@today.map(day => "{day}")}
       required
+      value={@typed.day}
+      on.input={@unsent[grower_id] = Unsent { ..@typed, day: value }}
     />
     if not grower_note.is_blank() { <p class="muted">"The grower says: {grower_note}"</p> }
-    <label>"Note for the grower" <textarea name="note"></textarea></label>
+    <label>
+      "Note for the grower"
+      <textarea
+        name="note"
+        value={@typed.note}
+        on.input={@unsent[grower_id] = Unsent { ..@typed, note: value }}
+      ></textarea>
+    </label>
     <button class="primary">"Send the offer"</button>
     <p class="muted">
       "Nothing is held for you until they accept. You can withdraw it until then."
