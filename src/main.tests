@@ -135,6 +135,22 @@ fn fits_a_phone(tab: BrowserTab, addresses: [Text]) -> Bool {
   })
 }
 
+test "a panel with one cart or two has room for its last line at 1280 by 800"
+    with scenarios, test_tabs {
+  play(() => {
+    season = spring()
+    carts = each(2, 1)
+    if carts == 1 { season.pick([(0, 0), (2, 0), (4, 0)]) }
+    tab = season.buyer.open_tab("/growers/{season.grower_id}")
+    tab.resize(1280, 800)
+    expect tab.count(css(".carts figure")) == carts
+    panel = tab.bounding_box(css("#carts"))
+    last_line = tab.bounding_box(css(".free-rides > p"))
+    expect last_line.y + last_line.height + 8.0 <= panel.y + panel.height
+    expect panel.height <= 800.0 - tab.bounding_box(css(".shell > header")).height
+  })
+}
+
 test "nothing that a buyer or a grower presses breaks the page" with scenarios, test_tabs {
   set_time_limit(3m)
   play(() => {
