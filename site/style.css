@@ -94,6 +94,19 @@ dialog.roomy { width: 36rem }
   .shell > main:not(.narrow) { max-width: 88rem }
   .workbench > aside { position: sticky; top: 4.25rem; max-height: calc(100dvh - 5rem); overflow-y: auto }
   .running-total { display: none }
+
+  /* The drawings shrink in a short window, to leave room for the rest of the panel. */
+  .side-panel .carts svg { max-height: clamp(9rem, 100dvh - 38.5rem, 16rem) }
+
+  /* A panel that's still too long says so. The words stick to its edge, and at its end they slide under a blank strip. */
+  .workbench > aside { display: flex; flex-direction: column; padding-bottom: 0; scroll-padding-bottom: 2rem }
+  .workbench > aside > * { flex: none }
+  .workbench > aside::before, .workbench > aside::after { order: 1; flex: none; height: 1.375rem; margin-inline: -1rem }
+  .workbench > aside::before {
+    content: "Scroll for more ↓" / ""; position: sticky; bottom: 0; margin-top: -.625rem; border-top: 1px solid var(--border);
+    background: var(--sky); color: var(--primary-text); font-size: .8rem; font-weight: 600; line-height: 1.25rem; text-align: center;
+  }
+  .workbench > aside::after { content: ""; position: relative; margin-top: -2.25rem; background: inherit }
 }
 
 /* The drawings of carts */
