@@ -1,28 +1,25 @@
 # Notes
 
 ## Open questions
-The brief is silent on these. Each has the answer that the app gives today.
+There are none.
 
-- **Is the delivery charge for each cart, or for each delivery?** For each cart. That's what makes
-  an empty space worth filling.
-- **May a buyer offer less than the listed price?** No. An offer is for certain trays on a certain
-  day, at the listed prices.
-- **Does a shelf take up any height itself?** No. A grower who wants clearance adds it to the
-  height of the tray.
-- **Does a waiting offer hold its trays?** No. Several buyers can offer for the same stock, and the
-  grower is warned when accepting one would leave another short.
-- **Should growers be vetted?** They aren't. Anyone with an email address can join as either kind
-  of business, and staff can disable them afterward. Names aren't checked either, so one can copy
-  another's, or put a link in the mail about an offer.
-- **Should the stacking look for the fewest carts?** It doesn't, so a buyer can pay for one too
-  many. With 60 inches and 4 trays a shelf, 8 trays of 24 inches and 16 of 18 take three carts, and
-  would fit on two. Adding a tray can even save a cart.
-- **May a buyer correct the address on an offer?** No. They withdraw it and send another, or once
-  it's accepted they tell the grower outside the app.
-- **Should a sale be cancelable?** It isn't. If the two agree to drop one and the grower puts the
-  trays back, it still shows as accepted and counts in both sides' totals.
-- **Should old offers ever be removed?** They aren't, and a grower's list reads them all, so
-  thousands of very large ones would make it slow.
+## Settled by the owner
+- **Delivery is charged for each cart,** which is what makes an empty space worth filling.
+- **Offers are at the listed prices.**
+- **A shelf takes no height.** A grower who wants clearance adds it to the height of the tray.
+- **A waiting offer holds no stock.** Several buyers can offer for the same trays, and the grower is
+  warned when accepting one would leave another short.
+- **Nobody is vetted.** Anyone with an email address can join as either kind of business, and staff
+  can disable them afterward. Names aren't checked either, so one can copy another's, or put a link
+  in the mail about an offer.
+- **Stacking stays tallest first, even where another arrangement would save a cart.** With 60 inches
+  and 4 trays a shelf, 8 trays of 24 inches and 16 of 18 take three carts, and would fit on two.
+- **An offer's address can't be corrected.** The buyer withdraws it and sends another, or once it's
+  accepted they tell the grower outside the app.
+- **A sale can't be canceled.** If the two agree to drop one and the grower puts the trays back, it
+  still shows as accepted and counts in both sides' totals.
+- **Offers are never removed.** A grower's list reads them all, so thousands of very large ones
+  would make it slow.
 
 ## Who may see and do what
 - **A visitor** can join or sign in, and sees nothing of the board.

@@ -225,6 +225,17 @@ test "the empty spaces are offered, and filling them costs no more delivery"
   })
 }
 
+test "trays go tallest first, even where another arrangement would save a cart"
+    with scenarios, test_tabs {
+  play(() => {
+    nursery = open_nursery()
+    _ = (list(nursery.gil, "Lilac", 24, 50, 8), list(nursery.gil, "Phlox", 18, 30, 16))
+    tab = new_buyer("Bea").open_tab("/growers/{nursery.id}")
+    for (name, trays) in [("Lilac", 8), ("Phlox", 16)] { type_trays(tab, name, trays) }
+    expect tab.is_visible("Delivery, 3 carts at $45.00") and bill_shown(tab)[1] == "$135.00"
+  })
+}
+
 test "a ride that saves a whole cart is quoted at what it will cost" with scenarios, test_tabs {
   play(() => {
     gil = new_grower("Gil", cart: CartTerms { height: 60, trays_per_shelf: 2, charge: 45 })
