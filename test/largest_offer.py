@@ -1,6 +1,7 @@
 #!/usr/bin/env python3
 """Takes the largest offer that's allowed through the built server: 1,000 trays from 500 listings,
-each on a cart of its own. It's accepted, the server is killed, and the sale has to be there still.
+each on a cart of its own. Every listing is changed, which blocks it, and is changed back. It's then
+accepted, the server is killed, and the sale has to be there still.
 """
 import datetime
 
@@ -32,10 +33,24 @@ def offer_everything(grower, buyer):
     return buyer.call("offers/make", grower_id=grower_id, seen=seen, deliver_on=day, note="")
 
 
+def recolor_everything(grower, color):
+    for listed in grower.call("listings/mine")["listings"]:
+        was = {"plant": listed["plant"], "stock": listed["stock"]}
+        now = {**was, "plant": {**listed["plant"], "color": color}}
+        grower.call("listings/update", id=listed["id"], change={"was": was, "now": now})
+
+
 server = start()
 try:
     grower, buyer = Business("gil", {"grower": CART}), Business("bea", "buyer")
     offer_id = offer_everything(grower, buyer)
+    assert len(grower.call("listings/mine")["open_offers"]) == 500
+
+    recolor_everything(grower, "blue")
+    offer = buyer.call("inbox/one", id=offer_id)
+    assert (offer["stage"], len(offer["relistings"])) == ("blocked", 500), offer["stage"]
+    recolor_everything(grower, "pink")
+
     grower.call("answers/accept", id=offer_id, reply="")
     server.kill()
     server.wait()
