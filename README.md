@@ -1,6 +1,6 @@
 # Fill the Grower's Cart
 
-A spring plant board. Growers list trays of plants, and state their cart's height, trays per shelf and delivery charge. A garden center's buyer picks trays and watches them stack onto carts, tallest first, with the delivered cost per tray and the listings that would ride in the empty spaces at no extra charge. The buyer sends an offer, and the grower accepts or declines it. NOTES.md has the rules, and the questions that the brief left open.
+A spring plant board. Growers list trays of plants, and state their cart's height, trays per shelf and delivery charge. A garden center's buyer picks trays and watches them stack onto carts, tallest first, with the delivered cost per tray and the listings that would ride in the empty spaces at no extra charge. The buyer sends an offer, and the grower accepts or declines it. NOTES.md has the rules, and the owner's answers to what the brief left open.
 
     stet run --watch    # serves it at http://127.0.0.1:8081, and prints the mail that it would send
     stet test           # checks the code and runs its tests, which need Node 22.15 or later and Chromium
@@ -28,7 +28,8 @@ The proofs are about calls that return, so they don't rule out a panic. They tak
 
 **For every mutation, and checked again on every write:**
 - Accepting an offer lowers each listing's stock by just the trays in it, and changes nothing else in any listing. Making, declining or withdrawing an offer changes no listing.
-- Stock can't go below zero, and offers are accepted one at a time, so a listing's tray isn't sold twice. The quantity that a grower types in is taken on trust, and so is that a listing they've edited is still the same plant.
+- Stock can't go below zero, and offers are accepted one at a time, so a listing's tray isn't sold twice. The quantity that a grower types in is taken on trust.
+- An offer is never accepted out of a listing whose name, contents, kind or color isn't what the buyer offered for. A listing that's changed back counts as the same plant.
 - An offer is made by a buyer in their own name, for plants and a cart just as the grower lists them, with the bill above, and for the buyer's address. Its trays, prices, day and address never change.
 - It has just the trays that the buyer had picked of the plants still listed. That's from 1 to 1,000 trays, with no listing twice.
 - Only its grower accepts or declines it, only its buyer withdraws it, and it's closed once.
@@ -40,25 +41,26 @@ No change may skip these proofs. They're about changes, and nothing checks rows 
 
 **For three calls in particular:**
 - Opening an offer gives the trays, bill, day, note and address that were saved with it. One that was saved without an address gives the buyer's current one.
-- When a grower accepts, it goes through just if the offer is to them, is waiting and in time, is in stock and still fits, and neither side is disabled.
+- When a grower accepts, it goes through just if the offer is to them, is waiting and in time, is in stock, is for the plants that are listed and still fits, and neither side is disabled.
 - A listing's form isn't saved if the stock is no longer what the form began with, so an old form can't put sold trays back. That the page sends what its form began with is only tested.
 
 **For privacy:**
 - Only two functions, besides the store's rules and indexes, can look inside a saved offer or a buyer's picks. One gives an offer only to its buyer or its grower, and the other reads only the user's own picks.
 - Opening someone else's offer gets the same reply as opening one that doesn't exist, and each row in a user's list of offers has the id of one of their own.
+- Opening an offer that was declined, was withdrawn or has expired gives its grower neither the buyer's phone nor their notes for the driver, and nothing in the reply depends on those. Any other offer gives the current ones.
 - The picks that a user is shown for a grower don't depend on anyone else's.
-- That the other queries and mutations leak nothing, as by a count or a refusal, is only tested.
+- That the other queries and mutations leak nothing, whether a buyer's phone or by a count or a refusal, is only tested.
 
 ## What's only checked as it runs
 Only staff can disable an account or set someone else's name. The store refuses any other such write.
 
 ## What's only tested
-- That the store makes each mutation all or nothing, and one at a time, so that a refused acceptance leaves the stock alone. Scenes crash the server during a sale. Others race acceptances, withdrawals and an old form in 400 generated runs, and compare every answer with a plain ledger.
+- That the store makes each mutation all or nothing, and one at a time, so that a refused acceptance leaves the stock alone. Scenes crash the server during a sale. Others race acceptances, withdrawals, an old form and a renamed listing in 400 generated runs, and compare every answer with a plain ledger.
 - That a good offer can be made, declined or withdrawn, that a pick saves the count that was sent, and the limits on days, offers a day and listings.
 - That an offer is stopped if its trays, prices or cart aren't those that the buyer was shown, and that it saves the day and the note that they sent.
-- The board's search, sorting and "Delivered" figure, the order of the free rides and the cost that's quoted for each, the warnings on an offer, and the mail.
+- The board's search, sorting and "Delivered" figure, the order of the free rides and the cost that's quoted for each, the stage that an offer shows, the warnings on it and on a listing's form, and the mail.
 - Signing in, and that a disabled account is signed out and leaves the board.
-- Everything on the page, including the drawings, and that it gives the proved functions the right picks and listings. Scenes read its figures back, and compare them with answers that were worked out by hand.
+- Everything on the page, including the drawings, and that it gives the proved functions the right picks and listings. Scenes read its figures back, and compare them with answers that were worked out by hand. One compares the tray counter with a listing's Quantity. That a long side panel says it scrolls was only checked by eye.
 
 ## Finding your way
 - share/ has what the page and the server both use. Start with stacking.stet, orders.stet and free_rides.stet.
