@@ -12,7 +12,7 @@ import ./selling
 import ./state { Offer, Outcome, State, Terms }
 
 // An offer is `blocked` while it's waiting and the grower can't fill it.
-pub type Stage = waiting | blocked | accepted | declined | withdrawn | expired
+pub type Stage = waiting | blocked | accepted | declined | withdrawn | countered | expired
 
 // `other` is the name of the business on the other side.
 pub data OfferRow {
@@ -160,6 +160,7 @@ fn stage_of(db: State, offer: Offer, now: Moment) -> Stage {
     some(:accepted) => :accepted
     some(:declined) => :declined
     some(:withdrawn) => :withdrawn
+    some(:countered) => :countered
     none if state.is_past(offer.terms.deliver_on, now) => :expired
     none => if selling.refusal(db, offer.terms, now) is none { :waiting } else { :blocked }
   }

@@ -102,6 +102,7 @@ test "a grower sees a buyer's phone and driver's notes just while an offer is op
       :accepted => nursery.gil.send(Server.answers.accept(id, ""))
       :declined => nursery.gil.send(Server.answers.decline(id, ""))
       :withdrawn => bo.send(Server.answers.withdraw(id))
+      :countered => return  // No mutation counters an offer yet.
       :expired => {}
     }
 

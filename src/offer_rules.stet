@@ -6,9 +6,9 @@ import ../share/plants { Plant }
 import ./access
 import ./state { Offer, State, Terms }
 
-// A new offer is on the grower's cart, for plants just as they're listed, and its bill is right.
+// A buyer's offer is on the grower's cart, for plants just as they're listed, and its bill is right.
 pub fn are_made_as_listed(before: State, after: State, user_id: Str) -> Bool {
-  all_new_offers(before, after, terms => {
+  all_new_from_buyers(before, after, terms => {
     terms.buyer_id == user_id
       and before.is_buyer(user_id)
       and before.cart_of(terms.grower_id) == terms.order.cart
@@ -29,9 +29,9 @@ pub fn are_well_formed(before: State, after: State) -> Bool {
   })
 }
 
-// Of each plant that the grower lists, a new offer has just as many trays as its buyer had picked.
+// Of each plant that the grower lists, a buyer's offer has just as many trays as they had picked.
 pub fn are_made_as_picked(before: State, after: State) -> Bool {
-  all_new_offers(before, after, terms => is_as_picked(before, terms))
+  all_new_from_buyers(before, after, terms => is_as_picked(before, terms))
 }
 
 fn is_as_picked(db: State, terms: Terms) -> Bool {
@@ -50,7 +50,7 @@ fn is_as_picked(db: State, terms: Terms) -> Bool {
 }
 
 pub fn have_the_buyers_address(before: State, after: State) -> Bool {
-  all_new_offers(before, after, terms => {
+  all_new_from_buyers(before, after, terms => {
     before.businesses.get(terms.buyer_id) is some(buyer) and terms.deliver_to == buyer.profile.place
   })
 }
@@ -62,12 +62,19 @@ pub fn keep_their_terms(before: State, after: State) -> Bool {
   })
 }
 
+// Its sender withdraws it, and the other side does anything else. Only a grower counters.
 pub fn are_closed_once(before: State, after: State, user_id: Str) -> Bool {
   after.offers.all_changes(before.offers, (_, was, now) => {
     outcome = opened(now)?.outcome
     if outcome == opened(was)?.outcome { return true }
     Offer { terms, outcome: none } = opened(was) else return false
-    user_id == if outcome?.verdict == :withdrawn { terms.buyer_id } else { terms.grower_id }
+    is_withdrawn = outcome?.verdict == :withdrawn
+    if terms.counter_to is none {
+      user_id == if is_withdrawn { terms.buyer_id } else { terms.grower_id }
+    } else {
+      outcome?.verdict != :countered
+        and user_id == if is_withdrawn { terms.grower_id } else { terms.buyer_id }
+    }
   })
 }
 
@@ -91,7 +98,7 @@ pub fn take_nothing_else(before: State, after: State) -> Bool {
   })
 }
 
-// Making, declining or withdrawing an offer leaves every listing as it was.
+// Making, declining, withdrawing or countering an offer leaves every listing as it was.
 pub fn take_nothing_unless_accepted(before: State, after: State) -> Bool {
   after.offers.all_changes(before.offers, (_, was, now) => {
     is_new_sale(was, now) or after.listings.all_changes(before.listings, (_, _, _) => false)
@@ -139,26 +146,31 @@ pub fn leave_out_the_disabled(before: State, after: State) -> Bool {
 }
 
 // Tests the terms of each offer that this change makes.
-fn all_new_offers(before: State, after: State, rule: fn(Terms) -> Bool) -> Bool {
+pub fn all_new_offers(before: State, after: State, rule: fn(Terms) -> Bool) -> Bool {
   after.offers.all_changes(before.offers, (_, was, now) => {
     offer = opened(now) else return true
     was is not none or rule(offer.terms)
   })
 }
 
+// The same, leaving out counter-offers, which counter_rules.stet tests.
+fn all_new_from_buyers(before: State, after: State, rule: fn(Terms) -> Bool) -> Bool {
+  all_new_offers(before, after, terms => terms.counter_to is not none or rule(terms))
+}
+
 // Tests the id and the terms of each offer that this change accepts.
-fn all_sales(before: State, after: State, rule: fn(Text, Terms) -> Bool) -> Bool {
+pub fn all_sales(before: State, after: State, rule: fn(Text, Terms) -> Bool) -> Bool {
   after.offers.all_changes(before.offers, (id, was, now) => {
     offer = opened(now) else return true
     not is_new_sale(was, now) or rule(id, offer.terms)
   })
 }
 
-fn is_new_sale(was: Private<Offer>?, now: Private<Offer>?) -> Bool {
+pub fn is_new_sale(was: Private<Offer>?, now: Private<Offer>?) -> Bool {
   opened(now)?.outcome?.verdict == :accepted and opened(was)?.outcome?.verdict != :accepted
 }
 
-fn opened(row: Private<Offer>?) -> Offer? {
+pub fn opened(row: Private<Offer>?) -> Offer? {
   stored = try row
   try stored.read(private_rows.read_as(stored.owner))
 }

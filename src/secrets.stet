@@ -83,10 +83,10 @@ pub fn hides_a_buyers_contact(
   proof_only(identical(before, after))
 }
 
-// The offer was declined or withdrawn, or has expired. Only proofs use this.
+// The offer was declined, withdrawn or countered, or has expired. Only proofs use this.
 pub fn ended_unsold(offer: Offer, now: Moment) -> Bool {
   match offer.outcome {
-    some(outcome) => outcome.verdict is :declined | :withdrawn
+    some(outcome) => outcome.verdict is :declined | :withdrawn | :countered
     none => state.is_past(offer.terms.deliver_on, now)
   }
 }

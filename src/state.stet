@@ -9,6 +9,7 @@ import ../share/orders { Bill, Order, Picks }
 import ../share/plants { Listed, Plant, Stock }
 import ../share/profile { CartTerms, Note, Place, Profile }
 import ./board_rules
+import ./counter_rules
 import ./offer_rules
 import ./roles { Role }
 
@@ -31,6 +32,7 @@ pub fn Listing.describe_stock(self) -> Text {
 
 // An offer has its own copy of the plants, the cart and the buyer's address, so it reads the same
 // after they change. `deliver_to` is only none in an offer that an earlier release saved.
+// In a grower's counter-offer, `counter_to` is the id of the buyer's offer. `note` is the sender's.
 pub data Terms {
   buyer_id: Text,
   grower_id: Text,
@@ -40,6 +42,17 @@ pub data Terms {
   deliver_to: Place? = none,
   note: Note,
   made_at: Moment,
+  counter_to: Text? = none,
+}
+
+pub fn Terms.is_counter(self) -> Bool { @counter_to is not none }
+
+pub fn Terms.sender_id(self) -> Text {
+  if @is_counter() { @grower_id } else { @buyer_id }
+}
+
+pub fn Terms.recipient_id(self) -> Text {
+  if @is_counter() { @buyer_id } else { @grower_id }
 }
 
 // The server doesn't know anyone's time zone, so a day is past once it has ended everywhere. That's
@@ -50,9 +63,10 @@ pub fn is_past(day: time.Date, now: Moment) -> Bool {
   day < time.date(now - 12h)
 }
 
-pub type Verdict = accepted | declined | withdrawn
+pub type Verdict = accepted | declined | withdrawn | countered
 
-pub data Outcome { verdict: Verdict, reply: Note, at: Moment }
+// An offer that was countered has its counter-offer's id.
+pub data Outcome { verdict: Verdict, reply: Note, at: Moment, counter_id: Text? = none }
 
 // An offer with no outcome is waiting for one.
 pub data Offer { terms: Terms, outcome: Outcome? = none }
@@ -145,8 +159,13 @@ pub State is saved_state.Stored {
     kept_same_trade = tx.keeps_rule("a business stays a grower or a buyer", same_trade)
     proved require kept_same_trade
 
+    // The rules about sales, below, hold such a buyer to just the counter-offer's trays.
     own_listings = board_rules.only_own_listings(before, after, tx.user_id)
-    kept_own_listings = tx.keeps_rule("only its grower changes a listing", own_listings)
+      or counter_rules.is_accepted_by(before, after, tx.user_id)
+    kept_own_listings = tx.keeps_rule(
+      "only its grower changes a listing, or a buyer who accepts their counter-offer",
+      own_listings,
+    )
     proved require kept_own_listings
 
     trays_fit = board_rules.trays_fit(before, after)
@@ -212,5 +231,32 @@ pub State is saved_state.Stored {
     both_enabled = offer_rules.leave_out_the_disabled(before, after)
     kept_both_enabled = tx.keeps_rule("nobody trades with a disabled account", both_enabled)
     proved require kept_both_enabled
+
+    answers_offer = counter_rules.answer_an_open_offer(before, after, tx.user_id, tx.now)
+    kept_answers_offer =
+      tx.keeps_rule("a counter-offer is its grower's answer to an open offer", answers_offer)
+    proved require kept_answers_offer
+
+    linked = counter_rules.replace_their_offer(before, after)
+    kept_linked = tx.keeps_rule("an offer is countered just as its counter-offer is made", linked)
+    proved require kept_linked
+
+    no_dearer = counter_rules.raise_no_price(before, after)
+    kept_no_dearer = tx.keeps_rule("a counter-offer raises no price", no_dearer)
+    proved require kept_no_dearer
+
+    from_stock = counter_rules.are_made_from_stock(before, after)
+    kept_from_stock =
+      tx.keeps_rule("a counter-offer is of today's stock, at the lower prices", from_stock)
+    proved require kept_from_stock
+
+    same_delivery = counter_rules.keep_to_the_delivery(before, after)
+    kept_same_delivery =
+      tx.keeps_rule("a counter-offer is for the same address, within 30 days", same_delivery)
+    proved require kept_same_delivery
+
+    agreed = counter_rules.sell_only_what_the_buyer_agreed(before, after, tx.user_id)
+    kept_agreed = tx.keeps_rule("a buyer is sold only what they sent or accepted", agreed)
+    proved require kept_agreed
   }
 }

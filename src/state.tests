@@ -7,7 +7,7 @@ import ./offers { march }
 
 // Gil and Gus are growers, and Bea and Bo are buyers. Gil lists pansies and roses, and each
 // buyer has made Gil an offer, whose id is their own, and has picked the same trays again.
-fn sample_state() -> State {
+pub fn sample_state() -> State {
   var sample = State {}
   for id in ["gil", "gus"] {
     sample.businesses.insert(id, Business { profile: a_grower(id) })
@@ -28,7 +28,7 @@ fn sample_state() -> State {
 }
 
 // Six of Gil's ten roses, and two of the pansies.
-fn terms_from(buyer_id: Str) -> Terms {
+pub fn terms_from(buyer_id: Str) -> Terms {
   lines: List<Line> = [
     Line { listing_id: "rose", plant: a_plant("Rose", 30), trays: 6 },
     Line { listing_id: "pansy", plant: a_plant("Pansy", 6), trays: 2 },
@@ -47,7 +47,7 @@ fn terms_from(buyer_id: Str) -> Terms {
   }
 }
 
-fn put_offer(edit db: State, id: Str, offer: Offer) {
+pub fn put_offer(edit db: State, id: Str, offer: Offer) {
   db.offers.put(id, Private(offer.terms.buyer_id, offer))
 }
 
@@ -56,7 +56,7 @@ fn pick(edit db: State, buyer_id: Str, counts: [(Text, TrayCount)]) {
 }
 
 // Returns the name of the first rule that stops `user_id` from making this edit to the sample.
-fn broken_rule(
+pub fn broken_rule(
   user_id: Str,
   role: Int = 0,
   before: State = sample_state(),
@@ -98,18 +98,18 @@ test "a business stays a grower or a buyer" {
   expect broken_rule("bea", db => db.businesses.remove("bea")) == rule
 }
 
-fn list_maple(edit db: State, grower_id: Str, height: Int) {
+pub fn list_maple(edit db: State, grower_id: Str, height: Int) {
   db.listings.put((grower_id, "maple"), Listing { plant: a_plant("Maple", height), stock: 1 })
 }
 
 test "only its grower changes a listing" {
-  rule = "only its grower changes a listing"
+  rule = "only its grower changes a listing, or a buyer who accepts their counter-offer"
   expect broken_rule("gil", db => list_maple(edit db, "gil", 60)) is none
   expect broken_rule("gus", db => list_maple(edit db, "gil", 60)) == rule
   expect broken_rule("gus", db => db.listings.remove(("gil", "rose"))) == rule
 }
 
-fn set_gils_cart(edit db: State, cart: CartTerms) {
+pub fn set_gils_cart(edit db: State, cart: CartTerms) {
   db.businesses.put("gil", Business { profile: a_grower("gil", cart: cart) })
 }
 
@@ -242,7 +242,7 @@ test "accepting an offer takes every tray in it out of stock" {
 }
 
 // Gil might make any of these edits by themselves, but none is part of selling roses and pansies.
-fn tamper(edit db: State, way: Int) {
+pub fn tamper(edit db: State, way: Int) {
   match way {
     0 => _ = db.listings.update(("gil", "maple"), listing => { listing.stock = 0 })
     1 => _ = db.listings.update(("gil", "maple"), listing => { listing.stock = 2 })

@@ -7,6 +7,7 @@ pub table label(stage: Stage) -> Str {
   :accepted  => "Accepted"
   :declined  => "Declined"
   :withdrawn => "Withdrawn"
+  :countered => "Countered"
   :expired   => "Expired"
 }
 
