@@ -31,6 +31,25 @@ pub fn starting_picks(first: Order, today: [Listed]) -> Picks {
   picks
 }
 
+pub type Change = added(Line) | dropped(Line) | changed(was: Line, now: Line)
+
+// Each plant that differs between the two orders. Those of the first offer come first.
+pub fn changes(first: Order, counter: Order) -> List<Change> {
+  var found = List<Change>()
+  for was in first.lines {
+    match line_for(counter, was.listing_id, was.plant) {
+      none => found.push(:dropped(was))
+      some(now) => if now != was { found.push(:changed(was, now)) }
+    }
+  }
+
+  for now in counter.lines {
+    if line_for(first, now.listing_id, now.plant) is none { found.push(:added(now)) }
+  }
+
+  found
+}
+
 // A listing that has become another plant doesn't match its old line.
 fn line_for(order: Order, listing_id: Str, plant: Plant) -> Line? {
   order.lines.first_where(line => line.listing_id == listing_id and line.plant.is_same_as(plant))

@@ -56,3 +56,27 @@ test "a counter-offer starts from what's left of the offer's trays" {
 
   expect start_from([]).is_empty()
 }
+
+test "the changes are the plants that are added, dropped, or differ in count, height or price" {
+  first = first_order()
+  (rose, pansy) = (first.lines[0], first.lines[1])
+  expect changes(first, Order { cart, lines: [pansy, rose] }).is_empty()
+
+  var other = copy rose
+  way = each(0..5)
+  match way {
+    0 => other.trays = 6
+    1 => other.plant.height = 26
+    2 => other.plant.price = 39
+    3 => other.plant.color = :red
+    else => other.listing_id = "second rose"
+  }
+
+  expected: List<Change> = if way < 3 {
+    [:changed(rose, other)]
+  } else {
+    [:dropped(rose), :added(other)]
+  }
+
+  expect changes(first, Order { cart, lines: [other, pansy] }) == expected
+}

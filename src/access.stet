@@ -110,15 +110,27 @@ pub fn offer(db: State, user: User, id: Str) -> Offer {
 
 pub fn offer_to_close(db: State, user: User, id: Str, verdict: Verdict) -> Offer {
   found = offer(db, user, id)
-  if verdict is :withdrawn {
-    if user.id != found.terms.buyer_id {
-      fail calls.forbidden("Only the buyer can withdraw an offer.")
-    }
-  } else if user.id != found.terms.grower_id {
-    fail calls.forbidden("Only the grower can accept or decline an offer.")
+  closer_id = if verdict is :withdrawn {
+    found.terms.sender_id()
+  } else {
+    found.terms.recipient_id()
+  }
+
+  is_counter = found.terms.is_counter()
+  if user.id != closer_id or (is_counter and verdict is :countered) {
+    fail calls.forbidden(who_may_close(is_counter, verdict))
   }
 
   found
+}
+
+table who_may_close(is_counter: Bool, verdict: Verdict) -> Str {
+  false | :withdrawn => "Only the buyer can withdraw an offer."
+  false | :countered => "Only the grower can propose changes to an offer."
+  false | _          => "Only the grower can accept or decline an offer."
+  true  | :withdrawn => "Only the grower can withdraw a counter-offer."
+  true  | :countered => "A counter-offer can't be countered."
+  true  | _          => "Only the buyer can accept or decline a counter-offer."
 }
 
 // An offer's buyer, as the user may see them. Its grower only has their phone and their notes for

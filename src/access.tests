@@ -7,6 +7,7 @@ import ../share/profile { Profile }
 import ./account { joined, signed_in }
 import ./answers
 import ./businesses { a_buyer, new_buyer }
+import ./counters { counter }
 import ./listings { change_listing, list, listed }
 import ./main { play }
 import ./offers { make_offer, march }
@@ -146,7 +147,8 @@ fn set_up_users(name: Str) -> Customer {
   }
 }
 
-// Sends each mutation once, which shows the tests above how, and leaves an offer and a pick open.
+// Sends each mutation once, which shows the tests above how, and leaves an offer, a counter-offer
+// and a pick open.
 fn trade_every_way(nursery: Nursery, buyer: TestClient) {
   (grower, wanted) = (copy nursery.gil, [(copy nursery.rose, 2), (copy nursery.pansy, 1)])
   grower.send(Server.listings.remove(Seen.of(listed(grower, list(grower, "Mint", 6, 15, 2)))))
@@ -154,6 +156,9 @@ fn trade_every_way(nursery: Nursery, buyer: TestClient) {
   grower.send(Server.answers.accept(make_offer(nursery, buyer, wanted), ""))
   grower.send(Server.answers.decline(make_offer(nursery, buyer, wanted), ""))
   buyer.send(Server.answers.withdraw(make_offer(nursery, buyer, wanted)))
+  fewer = [(copy nursery.rose, 1)]
+  buyer.send(Server.answers.accept(counter(nursery, make_offer(nursery, buyer, wanted), fewer), ""))
+  _ = counter(nursery, make_offer(nursery, buyer, wanted), fewer)
   buyer.send(Server.picks.repeat(make_offer(nursery, buyer, wanted)))
   for owner in [grower, copy buyer] { _ = move(owner) }
 }

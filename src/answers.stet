@@ -1,11 +1,12 @@
-// Closing an offer: its grower accepts or declines it, or its buyer withdraws it. An offer's terms
-// never change and it's closed only once, so its id is enough to say what the person decided on.
+// Closing an offer or a counter-offer: its sender withdraws it, or the other side accepts or
+// declines it. Its terms never change and it's closed only once, so its id is enough to say what
+// the person decided on.
 import calls
 import server/backend { Tx, User }
 import server/private_rows { Private }
 import ../share/profile { Note }
 import ./access
-import ./offer_mail
+import ./offer_mail { Event }
 import ./selling
 import ./state { Offer, Outcome, State, Terms, Verdict }
 
@@ -18,22 +19,25 @@ export mutation accept(user: User, edit db: State, edit tx: Tx, id: Text, reply:
 
   selling.take_stock(edit db, terms.grower_id, terms.order)
   close(edit db, id, terms, Outcome { verdict: :accepted, reply, at: tx.now })
-  offer_mail.tell(db, edit tx, terms.buyer_id, id, :accepted)
+  event: Event = if terms.is_counter() { :counter_accepted } else { :accepted }
+  offer_mail.tell(db, edit tx, terms.sender_id(), id, event)
 }
 
 export mutation decline(user: User, edit db: State, edit tx: Tx, id: Text, reply: Note) {
   terms = waiting_terms(db, user, id, :declined, tx.now)
   close(edit db, id, terms, Outcome { verdict: :declined, reply, at: tx.now })
-  offer_mail.tell(db, edit tx, terms.buyer_id, id, :declined)
+  event: Event = if terms.is_counter() { :counter_declined } else { :declined }
+  offer_mail.tell(db, edit tx, terms.sender_id(), id, event)
 }
 
 export mutation withdraw(user: User, edit db: State, edit tx: Tx, id: Text) {
   terms = waiting_terms(db, user, id, :withdrawn, tx.now)
   close(edit db, id, terms, Outcome { verdict: :withdrawn, reply: "", at: tx.now })
-  offer_mail.tell(db, edit tx, terms.grower_id, id, :withdrawn)
+  event: Event = if terms.is_counter() { :counter_withdrawn } else { :withdrawn }
+  offer_mail.tell(db, edit tx, terms.recipient_id(), id, event)
 }
 
-fn waiting_terms(db: State, user: User, id: Str, verdict: Verdict, now: Moment) -> Terms {
+pub fn waiting_terms(db: State, user: User, id: Str, verdict: Verdict, now: Moment) -> Terms {
   offer = access.offer_to_close(db, user, id, verdict)
   if offer.outcome is some(outcome) {
     fail calls.invalid("This offer has already been {outcome.verdict.name}.")
@@ -46,7 +50,7 @@ fn waiting_terms(db: State, user: User, id: Str, verdict: Verdict, now: Moment) 
   offer.terms
 }
 
-fn close(edit db: State, id: Str, terms: Terms, outcome: Outcome) {
+pub fn close(edit db: State, id: Str, terms: Terms, outcome: Outcome) {
   db.offers.put(id, Private(terms.buyer_id, Offer { terms, outcome }))
 }
 
@@ -59,10 +63,11 @@ pub fn accepts_just_good_offers(user: User, edit db: State, edit tx: Tx, id: Tex
   accept(user, edit db, edit tx, id, reply)
 }
 
-// The offer is to this grower, is still waiting, and can be filled.
+// The offer was sent to this user, is still waiting, and can be filled.
 spec fn may_accept(db: State, user: User, id: Str, now: Moment) -> Bool {
   offer = access.saved_offer(db, id) else return false
-  offer.terms.grower_id == user.id
+  Terms { buyer_id, grower_id, counter_to, .. } = offer.terms
+  user.id == (if counter_to is none { grower_id } else { buyer_id })
     and offer.outcome is none
     and selling.can_be_sold(db, offer.terms, now)
 }

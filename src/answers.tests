@@ -145,7 +145,7 @@ test "an offer can be accepted until its delivery day has ended everywhere" with
   })
 }
 
-fn change_cart(grower: TestClient, cart: CartTerms) {
+pub fn change_cart(grower: TestClient, cart: CartTerms) {
   was = grower.send(Server.businesses.mine()) else never
   _ = grower.send(Server.businesses.update(calls.Edit.of(was, a_grower("Gil", cart: cart))))
 }

@@ -1,6 +1,4 @@
 // These break each rule about counter-offers on purpose, as state.tests does for the rest.
-import server/private_rows { Private }
-import ../share/orders { Order }
 import ./businesses { a_buyer, usual_cart }
 import ./listings { a_plant }
 import ./offers { march }

@@ -5,6 +5,7 @@ import ../share/plants { Plant }
 import ./account { signed_in }
 import ./answers { stock }
 import ./businesses { change_profile, move_to, new_buyer }
+import ./counters { counter }
 import ./listings { change_listing, column, listed }
 import ./main { play }
 import ./offers { make_offer }
@@ -102,7 +103,7 @@ test "a grower sees a buyer's phone and driver's notes just while an offer is op
       :accepted => nursery.gil.send(Server.answers.accept(id, ""))
       :declined => nursery.gil.send(Server.answers.decline(id, ""))
       :withdrawn => bo.send(Server.answers.withdraw(id))
-      :countered => return  // No mutation counters an offer yet.
+      :countered => _ = counter(nursery, id, [(nursery.rose, 3)])
       :expired => {}
     }
 

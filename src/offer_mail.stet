@@ -9,11 +9,15 @@ import server/saved_state { Tx }
 import ./mail_settings { Mailer }
 import ./state { State, database }
 
-pub table Event | subject: Str                  | deed: Str {
-  made          | "You have a new offer"        | "has made you an offer"
-  accepted      | "Your offer was accepted"     | "has accepted your offer"
-  declined      | "Your offer was declined"     | "has declined your offer"
-  withdrawn     | "An offer has been withdrawn" | "has withdrawn their offer"
+pub table Event     | subject: Str                         | deed: Str {
+  made              | "You have a new offer"               | "has made you an offer"
+  accepted          | "Your offer was accepted"            | "has accepted your offer"
+  declined          | "Your offer was declined"            | "has declined your offer"
+  withdrawn         | "An offer has been withdrawn"        | "has withdrawn their offer"
+  counter_made      | "You have a counter-offer"           | "has made you a counter-offer"
+  counter_accepted  | "Your counter-offer was accepted"    | "has accepted your counter-offer"
+  counter_declined  | "Your counter-offer was declined"    | "has declined your counter-offer"
+  counter_withdrawn | "A counter-offer has been withdrawn" | "has withdrawn their counter-offer"
 }
 
 data Notice { to_id: Text, from_name: Text, offer_id: Text, event: Event }

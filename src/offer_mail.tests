@@ -1,6 +1,7 @@
 import server/scenarios { Checkpoint, checkpoint, wait }
 import ./answers
 import ./businesses { new_buyer }
+import ./counters { counter, open_deal }
 import ./main { play }
 import ./offers { make_offer }
 import ./picks { open_nursery }
@@ -37,6 +38,37 @@ test "the other side is mailed when an offer is made, and when it's closed" with
       else => {
         bea.send(Server.answers.withdraw(id))
         expect mail_to("gil", since) == ["Bea Gardens has withdrawn their offer.", link]
+      }
+    }
+
+    expect since.outgoing_calls("MAIL").size == 1
+  })
+}
+
+test "the other side is mailed once when a counter-offer is sent, and once when it's closed"
+    with scenarios {
+  play(() => {
+    (nursery, bo, first) = open_deal()
+    wait(10s)
+    var since = checkpoint()
+    id = counter(nursery, first, [(nursery.rose, 6)])
+    link: Text = "https://app.example/offers/{id}"
+    expect mail_to("bo", since) == ["Gil Nursery has made you a counter-offer.", link]
+    expect since.outgoing_calls("MAIL").size == 1
+
+    since = checkpoint()
+    match each(0..3) {
+      0 => {
+        bo.send(Server.answers.accept(id, ""))
+        expect mail_to("gil", since) == ["Bo Gardens has accepted your counter-offer.", link]
+      }
+      1 => {
+        bo.send(Server.answers.decline(id, ""))
+        expect mail_to("gil", since) == ["Bo Gardens has declined your counter-offer.", link]
+      }
+      else => {
+        nursery.gil.send(Server.answers.withdraw(id))
+        expect mail_to("bo", since) == ["Gil Nursery has withdrawn their counter-offer.", link]
       }
     }
 

@@ -6,7 +6,8 @@ import ../share/plants { Plant }
 import ./access
 import ./state { Offer, State, Terms }
 
-// A buyer's offer is on the grower's cart, for plants just as they're listed, and its bill is right.
+// A buyer's offer is on the grower's cart, for plants just as they're listed, and its bill is
+// right.
 pub fn are_made_as_listed(before: State, after: State, user_id: Str) -> Bool {
   all_new_from_buyers(before, after, terms => {
     terms.buyer_id == user_id

@@ -87,7 +87,7 @@ fn picked_order(db: State, user: User, grower_id: Str) -> Order {
   order
 }
 
-fn check_day(day: time.Date, now: Moment) {
+pub fn check_day(day: time.Date, now: Moment) {
   if state.is_past(day, now) {
     fail calls.invalid("That day has passed.", field: "deliver_on")
   }
@@ -98,7 +98,10 @@ fn check_day(day: time.Date, now: Moment) {
 }
 
 fn check_daily_limit(db: State, user: User, now: Moment) {
-  recent = access.offers(db, user).count((_, offer) => offer.terms.made_at > now - 24h)
+  recent = access.offers(db, user).count((_, offer) => {
+    not offer.terms.is_counter() and offer.terms.made_at > now - 24h
+  })
+
   if recent >= max_offers_a_day {
     fail calls.invalid("You can make {max_offers_a_day} offers in a day. Try again tomorrow.")
   }

@@ -6,6 +6,7 @@ import ./account_mail
 import ./answers
 import ./board
 import ./businesses
+import ./counters
 import ./inbox
 import ./listings
 import ./offer_mail
@@ -28,6 +29,7 @@ pub fn add(edit router: backend.Router) {
   answers.add_routes(edit router)
   board.add_routes(edit router)
   businesses.add_routes(edit router)
+  counters.add_routes(edit router)
   inbox.add_routes(edit router)
   listings.add_routes(edit router)
   offers.add_routes(edit router)

@@ -1,0 +1,240 @@
+import server/scenarios { TestClient, wait }
+import ../share/orders { Line, picks_of }
+import ../share/profile { CartTerms }
+import ./account { signed_in }
+import ./answers { change_cart, stock }
+import ./businesses { new_buyer, usual_cart }
+import ./inbox { Stage }
+import ./listings { change_listing, list, listed }
+import ./main { play }
+import ./offers { make_offer, march }
+import ./people { id_of }
+import ./picks { Nursery, open_nursery }
+
+// Gil's nursery, Bo, and the id of Bo's offer of $465.00 for 8 roses and 8 pansies, on March 12.
+pub fn open_deal() -> (Nursery, TestClient, Text) {
+  (nursery, bo) = (open_nursery(), new_buyer("Bo"))
+  first =
+    make_offer(nursery, bo, [(nursery.rose, 8), (nursery.pansy, 8)], note: "Before 9, please.")
+  (nursery, bo, first)
+}
+
+// The order that the grower's page would show them.
+pub fn draft(nursery: Nursery, offer_id: Str, wanted: [(Text, Int)]) -> Order {
+  first = nursery.gil.send(Server.inbox.one(offer_id)).order
+  today = nursery.gil.send(Server.listings.mine())
+  counts = Map.of(wanted, ((id, trays)) => (id, orders.TrayCount(trays)))
+  order_of(cart_for(first, today.cart), listings_for(first, today.listings), counts)
+}
+
+// Proposes these trays, and returns the counter-offer's id.
+pub fn counter(
+  nursery: Nursery,
+  offer_id: Str,
+  wanted: [(Text, Int)],
+  day: time.Date = march(12),
+  note: Str = "",
+) -> Text {
+  propose(nursery.gil, offer_id, draft(nursery, offer_id, wanted), day: day, note: note)
+}
+
+fn propose(
+  person: TestClient,
+  offer_id: Str,
+  seen: Order,
+  day: time.Date = march(12),
+  note: Str = "",
+) -> Text {
+  person.send(Server.counters.send(offer_id, Seen.of(seen), day, note))
+}
+
+pub fn stage(person: TestClient, id: Str) -> Stage { person.send(Server.inbox.one(id)).stage }
+
+fn april(day: Int) -> time.Date { time.Date.of(2027, 4, day) else panic("it's in April") }
+
+test "a counter-offer closes the offer as it was, and takes stock only when the buyer accepts"
+    with scenarios {
+  play(() => {
+    (nursery, bo, first) = open_deal()
+    offered = bo.send(Server.inbox.one(first))
+    id = counter(nursery, first, [(nursery.rose, 6), (nursery.pansy, 8), (nursery.sage, 2)])
+    closed = bo.send(Server.inbox.one(first))
+    expect closed.stage is :countered and closed.outcome?.counter_id == id
+    expect (closed.order, closed.bill, closed.note) == (offered.order, offered.bill, offered.note)
+    expect stage(bo, id) is :waiting and stock(nursery) == [40, 20, 9]
+
+    bo.send(Server.answers.accept(id, "Thank you."))
+    sale = nursery.gil.send(Server.inbox.one(id))
+    expect sale.stage is :accepted and sale.outcome?.reply == "Thank you."
+    expect sale.bill.total() == 421 and stock(nursery) == [32, 18, 3]
+    expect stage(bo, first) is :countered
+  })
+}
+
+test "a counter-offer needs the grower's own trays in stock, a change, and a day in time"
+    with scenarios {
+  play(() => {
+    (nursery, bo, first) = open_deal()
+    (gil, other) = (copy nursery.gil, open_nursery(name: "Gus"))
+    same = [(copy nursery.rose, 8), (copy nursery.pansy, 8)]
+    expect counter(nursery, first, []) fails e and e.message.contains("at least one tray")
+    expect counter(nursery, first, [(nursery.rose, 10)]) fails e
+      and e.message == "Rose has only 9 trays left."
+    expect counter(nursery, first, same, note: "Hello.") fails e
+      and e.message.contains("just what they offered")
+    expect counter(nursery, first, same, day: april(12)) fails e
+      and e.message.contains("at most 30 days")
+
+    var mixed = draft(nursery, first, same)
+    mixed.lines.push(Line {
+      listing_id: other.pansy,
+      plant: listed(other.gil, other.pansy).plant,
+      trays: 1,
+    })
+
+    expect propose(gil, first, mixed, day: march(13)) fails e and e.code == "changed_elsewhere"
+    expect stage(bo, first) is :waiting and bo.send(Server.inbox.list()).size == 1
+
+    id = counter(nursery, first, same, day: april(11))
+    made = bo.send(Server.inbox.one(id))
+    expect made.bill.total() == 465 and made.deliver_on == april(11)
+  })
+}
+
+test "only the buyer answers a counter-offer, only the grower withdraws it, and nobody counters it"
+    with scenarios {
+  play(() => {
+    (nursery, bo, first) = open_deal()
+    (gil, seen) = (copy nursery.gil, draft(nursery, first, [(nursery.rose, 1)]))
+    expect propose(bo, first, seen) fails e and e.kind is :forbidden
+    id = counter(nursery, first, [(nursery.rose, 6)])
+    answering = [Server.answers.accept(id, ""), Server.answers.decline(id, "")]
+    for call in answering { expect gil.send(call) fails e and e.kind is :forbidden }
+    expect bo.send(Server.answers.withdraw(id)) fails e and e.kind is :forbidden
+    for side in [copy gil, copy bo] {
+      expect propose(side, id, seen) fails e and e.message == "A counter-offer can't be countered."
+    }
+
+    for outsider in [new_buyer("Bea"), open_nursery(name: "Gus").gil, signed_in("admin")] {
+      expect outsider.send(Server.inbox.one(id)) fails e and e.kind is :not_found
+      expect propose(outsider, first, seen) fails e and e.kind is :not_found
+      for call in answering[..] + [Server.answers.withdraw(id)] {
+        expect outsider.send(call) fails e and e.kind is :not_found
+      }
+    }
+
+    expect stage(bo, id) is :waiting and stock(nursery) == [40, 20, 9]
+  })
+}
+
+test "nothing reopens a countered offer, whatever becomes of its counter-offer" with scenarios {
+  play(() => {
+    (nursery, bo, first) = open_deal()
+    (gil, id) = (copy nursery.gil, counter(nursery, first, [(nursery.rose, 1)]))
+    way = each(0..4)
+    match way {
+      0 => bo.send(Server.answers.accept(id, ""))
+      1 => bo.send(Server.answers.decline(id, ""))
+      2 => gil.send(Server.answers.withdraw(id))
+      else => {}
+    }
+
+    closed = "This offer has already been countered."
+    expect counter(nursery, first, [(nursery.rose, 2)]) fails e and e.message == closed
+    expect gil.send(Server.answers.accept(first, "")) fails e and e.message == closed
+    expect gil.send(Server.answers.decline(first, "")) fails e and e.message == closed
+    expect bo.send(Server.answers.withdraw(first)) fails e and e.message == closed
+    expect stock(nursery) == [40, 20, if way == 0 { 8 } else { 9 }]
+  })
+}
+
+test "no grower sends a price that they weren't shown, or one that they made up" with scenarios {
+  play(() => {
+    (nursery, _, first) = open_deal()
+    var seen = draft(nursery, first, [(nursery.rose, 6), (nursery.pansy, 8)])
+    match each(0..6) {
+      0 => change_listing(nursery.gil, nursery.pansy, it => it.plant.price = 11)
+      1 => change_cart(nursery.gil, CartTerms { ..usual_cart, charge: 44 })
+      2 => nursery.gil.send(Server.listings.remove(Seen.of(listed(nursery.gil, nursery.rose))))
+      3 => seen.lines[0].plant.price = 39
+      4 => seen.cart.charge = 46
+      else => seen.lines.push(copy seen.lines[1])
+    }
+
+    expect propose(nursery.gil, first, seen) fails e and e.code == "changed_elsewhere"
+  })
+}
+
+test "a higher price is no change, but a lower one is, and so is a new height or cart"
+    with scenarios {
+  play(() => {
+    (nursery, _, first) = open_deal()
+    same = [(copy nursery.rose, 8), (copy nursery.pansy, 8)]
+    change_listing(nursery.gil, nursery.rose, it => it.plant.price = 50)
+    change_cart(nursery.gil, CartTerms { ..usual_cart, charge: 60 })
+    expect counter(nursery, first, same) fails e and e.message.contains("just what they offered")
+    match each(0..4) {
+      0 => change_listing(nursery.gil, nursery.pansy, it => it.plant.price = 12)
+      1 => change_listing(nursery.gil, nursery.pansy, it => it.plant.height = 6)
+      2 => change_cart(nursery.gil, CartTerms { ..usual_cart, height: 59 })
+      else => change_cart(nursery.gil, CartTerms { ..usual_cart, charge: 44 })
+    }
+
+    expect stage(nursery.gil, counter(nursery, first, same)) is :waiting
+  })
+}
+
+test "a counter-offer has at most 1,000 trays, and a day that an offer could have" with scenarios {
+  play(() => {
+    (nursery, bo) = (open_nursery(), new_buyer("Bo"))
+    plugs = list(nursery.gil, "Plugs", 3, 9, 5_000)
+    next_march = time.Date.of(2028, 3, 1) else never
+    first = make_offer(nursery, bo, [(plugs, 1)], day: next_march)
+    expect counter(nursery, first, [(plugs, 1_000), (nursery.rose, 1)]) fails e
+      and e.message.contains("up to 1,000 trays")
+    expect counter(nursery, first, [(plugs, 2)], day: next_march.plus_days(1) else never) fails e
+      and e.message.contains("within a year")
+    wait(30h)
+    expect counter(nursery, first, [(plugs, 2)], day: march(1)) fails e
+      and e.message == "That day has passed."
+    _ = counter(nursery, first, [(plugs, 1_000)], day: march(2))
+  })
+}
+
+test "an expired offer can't be countered, and a counter-offer expires by its own day"
+    with scenarios {
+  play(() => {
+    (early, bo, first) = open_deal()
+    wanted = [(copy early.rose, 1)]
+    unanswered = make_offer(early, bo, wanted)
+    later = counter(early, first, wanted, day: march(20))
+    sooner = counter(early, make_offer(early, bo, wanted, day: march(20)), wanted)
+    wait(24h * 13)
+
+    (nursery, buyer) = (Nursery { ..early, gil: signed_in("Gil") }, signed_in("Bo"))
+    expect counter(nursery, unanswered, wanted, day: march(20)) fails e
+      and e.message.contains("has expired")
+    expect buyer.send(Server.answers.accept(sooner, "")) fails e
+      and e.message.contains("has expired")
+    buyer.send(Server.answers.accept(later, ""))
+    expect [first, sooner, later].map(id => stage(buyer, id)) == [:countered, :expired, :accepted]
+  })
+}
+
+test "a counter-offer is neither made nor accepted while either side is disabled" with scenarios {
+  play(() => {
+    (nursery, bo, first) = open_deal()
+    (admin, wanted) = (signed_in("admin"), [(copy nursery.rose, 6)])
+    admin.send(Server.people.set_disabled(id_of(admin, "Bo"), true))
+    expect counter(nursery, first, wanted) fails e
+      and e.message == "The buyer's account has been disabled."
+
+    admin.send(Server.people.set_disabled(id_of(admin, "Bo"), false))
+    (id, buyer) = (counter(nursery, first, wanted), signed_in("Bo"))
+    admin.send(Server.people.set_disabled(nursery.id, true))
+    expect stage(buyer, id) is :blocked
+    expect buyer.send(Server.answers.accept(id, "")) fails e
+      and e.message.contains("grower's account has been disabled")
+    buyer.send(Server.answers.decline(id, ""))
+  })
+}
