@@ -136,6 +136,7 @@ dialog.roomy { width: 36rem }
 .ride { flex: none; min-width: 3.25rem; border: 1px dashed var(--primary-text); background: var(--sky); color: var(--primary-text); font-weight: 600 }
 
 /* An offer */
+.counter-tag { display: block; color: var(--muted-foreground); font-weight: 400 }
 .order-sheet .carts { grid-template-columns: repeat(auto-fit, minmax(min(13rem, 100%), 1fr)) }
 .order-sheet .carts:not(.many) svg { max-height: 21rem }
 .side-panel form, .side-panel .answer, .remark { padding-top: .875rem; border-top: 1px solid var(--border) }

@@ -3,10 +3,11 @@
 import calls
 import server/backend { User }
 import server/private_rows { Private }
+import server/store
 import ../share/orders { Picks }
 import ../share/plants { Listed, are_distinct }
 import ../share/profile { CartTerms, Profile }
-import ./state { Business, Listing, Offer, State, Verdict }
+import ./state { Business, Listing, Offer, OfferIndexes, State, Verdict }
 
 // ## Businesses
 
@@ -168,10 +169,25 @@ pub fn offers(db: State, user: User) -> Map<Text, Offer> {
   found
 }
 
-// The offers made to the user that are neither closed nor past their day, by id.
+// The open offers and counter-offers that were sent to the user, by id.
 pub fn offers_to_answer(db: State, user: User, now: Moment) -> Map<Text, Offer> {
+  still_open(db, user, now, it => it.waiting_for)
+}
+
+// The open offers and counter-offers for the user's own plants, by id. A buyer has none.
+pub fn offers_on_own_stock(db: State, user: User, now: Moment) -> Map<Text, Offer> {
+  still_open(db, user, now, it => it.wants_stock_of)
+}
+
+// Those that an index has under the user's id, unless they're past their day.
+fn still_open(
+  db: State,
+  user: User,
+  now: Moment,
+  index: fn(OfferIndexes) -> read store.Index<Text>,
+) -> Map<Text, Offer> {
   var found = Map<Text, Offer>()
-  for row in db.offers.all_with_key(it => it.waiting_for, user.id) {
+  for row in db.offers.all_with_key(index, user.id) {
     opened = open_offer(user, row.value()) else continue
     if not state.is_past(opened.terms.deliver_on, now) { found[row.key()] = opened }
   }

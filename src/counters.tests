@@ -1,3 +1,4 @@
+import test_tabs { css }
 import server/scenarios { TestClient, wait }
 import ../share/orders { Line, picks_of }
 import ../share/profile { CartTerms }
@@ -5,7 +6,7 @@ import ./account { signed_in }
 import ./answers { change_cart, stock }
 import ./businesses { new_buyer, usual_cart }
 import ./inbox { Stage }
-import ./listings { change_listing, list, listed }
+import ./listings { change_listing, column, list, listed, warnings_for }
 import ./main { play }
 import ./offers { make_offer, march }
 import ./people { id_of }
@@ -236,5 +237,68 @@ test "a counter-offer is neither made nor accepted while either side is disabled
     expect buyer.send(Server.answers.accept(id, "")) fails e
       and e.message.contains("grower's account has been disabled")
     buyer.send(Server.answers.decline(id, ""))
+  })
+}
+
+test "a counter-offer leaves the buyer's picks and their 50 offers alone, and awaits them"
+    with scenarios {
+  play(() => {
+    (nursery, bo, first) = open_deal()
+    for _ in 0..48 { _ = make_offer(nursery, bo, [(nursery.rose, 1)]) }
+    nursery.pick(bo, nursery.sage, 3)
+    sides = [copy nursery.gil, copy bo]
+    expect sides.map(side => side.send(Server.inbox.waiting_count())) == [49, 0]
+
+    _ = counter(nursery, first, [(nursery.rose, 6)])
+    expect sides.map(side => side.send(Server.inbox.waiting_count())) == [48, 1]
+    expect nursery.picks_of(bo) == picks_of([(nursery.sage, 3)])
+    expect bo.send(Server.inbox.one(make_offer(nursery, bo, []))).bill.total() == 99
+    expect make_offer(nursery, bo, [(nursery.rose, 1)]) fails e and e.message.contains("50 offers")
+  })
+}
+
+// ## Through the page
+
+test "both lists have the offer and its counter-offer, say who is awaited, and count one sale"
+    with scenarios, test_tabs {
+  play(() => {
+    (nursery, bo, first) = open_deal()
+    _ = make_offer(nursery, bo, [(nursery.sage, 1)])
+    id = counter(nursery, first, [(nursery.rose, 6), (nursery.pansy, 8), (nursery.sage, 2)])
+    (selling, buying) = (nursery.gil.open_tab("/offers"), bo.open_tab("/offers"))
+    expect column(selling, 8) == ["The buyer", "You", "Nobody"]
+    expect column(buying, 8) == ["You", "The grower", "Nobody"]
+    for tab in [copy selling, copy buying] {
+      expect tab.texts(css("nav .count")) == ["1"]
+      expect column(tab, 2) == ["Waiting", "Waiting", "Countered"]
+      expect column(tab, 7) == ["$421.00", "$63.00", "$465.00"]
+      expect tab.texts(css("tbody tr:first-child .counter-tag")) == ["Counter-offer"]
+      expect tab.count(css(".counter-tag")) == 1
+    }
+
+    bo.send(Server.answers.accept(id, ""))
+    test_tabs.wait(3s)
+    expect buying.count(css("nav .count")) == 0
+    for tab in [selling, buying] {
+      expect tab.texts(css(".stats dd")) == ["1", "16", "1", "$421.00"]
+    }
+  })
+}
+
+test "a listing's form warns of an open counter-offer, and not of the offer that it closed"
+    with scenarios, test_tabs {
+  play(() => {
+    (nursery, bo, first) = open_deal()
+    id = counter(nursery, first, [(nursery.pansy, 8), (nursery.sage, 1)])
+    tab = nursery.gil.open_tab("/stock")
+    for name in ["Pansy", "Sage"] {
+      expect warnings_for(tab, name) == ["1 offer is waiting on this listing"]
+    }
+
+    expect warnings_for(tab, "Rose").is_empty()
+
+    bo.send(Server.answers.decline(id, ""))
+    test_tabs.wait(3s)
+    expect warnings_for(tab, "Sage").is_empty()
   })
 }

@@ -14,11 +14,16 @@ import ./state { Offer, Outcome, State, Terms }
 // An offer is `blocked` while it's waiting and the grower can't fill it.
 pub type Stage = waiting | blocked | accepted | declined | withdrawn | countered | expired
 
+// Whose answer an offer is waiting for.
+pub type Awaited = you | other_side | nobody
+
 // `other` is the name of the business on the other side.
 pub data OfferRow {
   id: Text,
   other: Text,
+  is_counter: Bool,
   stage: Stage,
+  awaited: Awaited,
   deliver_on: time.Date,
   trays: Int,
   carts: Int,
@@ -36,10 +41,13 @@ export query list(user: User, now: Now, db: State) -> List<OfferRow> {
 
   rows = access.offers(db, user).map((id, offer) => {
     Terms { buyer_id, grower_id, bill, deliver_on, .. } = offer.terms
+    stage = stage_of(db, offer, now)
     OfferRow {
       id,
       other: db.profile_of(if grower_id == user.id { buyer_id } else { grower_id }).name,
-      stage: stage_of(db, offer, now),
+      is_counter: offer.terms.is_counter(),
+      stage,
+      awaited: awaited_by(user, offer.terms, stage),
       deliver_on,
       trays: bill.trays,
       carts: bill.carts,
@@ -56,14 +64,18 @@ export query waiting_count(user: User, now: Now, db: State) -> Int {
   access.offers_to_answer(db, user, now).size
 }
 
-// Another buyer's offer, which could no longer be filled if this one were accepted.
-pub data Rival { key id: Text, buyer: Text, total: Usd }
+// Another offer or counter-offer, which could no longer be filled if this one were accepted.
+pub data Rival { key id: Text, buyer: Text, total: Usd, is_counter: Bool }
+
+// The buyer's offer that a counter-offer answers.
+pub data FirstOffer { id: Text, order: Order, bill: Bill, deliver_on: time.Date, note: Text }
 
 // A listing that no longer describes the plant that was offered for.
 pub data Relisting { key id: Text, was: Plant, now: Plant }
 
 // `buyer` has the address that the offer is for, and `has_buyer_moved` says that they've changed
-// theirs since. `obstacle` says why an offer is blocked. Only its grower is shown any rivals.
+// theirs since. `obstacle` says why an offer is blocked. Only its grower is shown any rivals. A
+// counter-offer has a `first`, and its own `note` is the grower's.
 pub data OfferDetails {
   is_grower: Bool,
   buyer: Profile,
@@ -75,7 +87,9 @@ pub data OfferDetails {
   deliver_on: time.Date,
   note: Text,
   made_at: Moment,
+  first: FirstOffer?,
   stage: Stage,
+  awaited: Awaited,
   obstacle: Text?,
   rivals: List<Rival>,
   relistings: List<Relisting>,
@@ -113,7 +127,9 @@ export query one(user: User, now: Now, db: State, id: Text) -> OfferDetails {
     deliver_on: terms.deliver_on,
     note: terms.note,
     made_at: terms.made_at,
+    first: first_offer(db, user, terms),
     stage,
+    awaited: awaited_by(user, terms, stage),
     obstacle: if stage is :blocked { selling.refusal(db, terms, now) } else { none },
     rivals: if stage is :waiting { rivals_of(db, user, id, terms.order, now) } else { [] },
     relistings: if stage is :blocked { relistings_in(db, terms) } else { [] },
@@ -129,9 +145,15 @@ spec fn shows(details: OfferDetails, terms: Terms) -> Bool {
     and (terms.deliver_to is none or terms.deliver_to == details.buyer.place)
 }
 
+fn first_offer(db: State, user: User, counter: Terms) -> FirstOffer? {
+  id = try counter.counter_to
+  Terms { order, bill, deliver_on, note, .. } = access.offer(db, user, id).terms
+  FirstOffer { id, order, bill, deliver_on, note }
+}
+
 fn rivals_of(db: State, user: User, id: Str, order: Order, now: Moment) -> List<Rival> {
   var rivals = List<Rival>()
-  for other_id, other in access.offers_to_answer(db, user, now) {
+  for other_id, other in access.offers_on_own_stock(db, user, now) {
     terms = other.terms
     if other_id == id or selling.refusal(db, terms, now) is not none { continue }
     if not selling.has_stock_for_both(db, terms.grower_id, order, terms.order) {
@@ -139,6 +161,7 @@ fn rivals_of(db: State, user: User, id: Str, order: Order, now: Moment) -> List<
         id: other_id,
         buyer: db.profile_of(terms.buyer_id).name,
         total: terms.bill.total(),
+        is_counter: terms.is_counter(),
       })
     }
   }
@@ -164,4 +187,9 @@ fn stage_of(db: State, offer: Offer, now: Moment) -> Stage {
     none if state.is_past(offer.terms.deliver_on, now) => :expired
     none => if selling.refusal(db, offer.terms, now) is none { :waiting } else { :blocked }
   }
+}
+
+fn awaited_by(user: User, terms: Terms, stage: Stage) -> Awaited {
+  if stage is not :waiting | :blocked { return :nobody }
+  if terms.recipient_id() == user.id { :you } else { :other_side }
 }

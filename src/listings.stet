@@ -9,13 +9,14 @@ import ./state { Listing, State }
 // A buyer's page gets all of a grower's listings at once.
 const max_listings = 500
 
-// `open_offers` is how many offers are waiting on each listing, by its id, if any are.
+// `open_offers` is how many offers and counter-offers are waiting on each listing, by its id, if
+// any are.
 pub data Inventory { cart: CartTerms, listings: List<Listed>, open_offers: Map<Text, Int> }
 
 export query mine(user: User, now: Now, db: State) -> Inventory {
   cart = access.own_cart(db, user)
   var open_offers = Map<Text, Int>()
-  for _, offer in access.offers_to_answer(db, user, now) {
+  for _, offer in access.offers_on_own_stock(db, user, now) {
     for line in offer.terms.order.lines { open_offers.get_or_insert(line.listing_id, 0) += 1 }
   }
 

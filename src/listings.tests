@@ -161,7 +161,7 @@ test "a sale that's made while a listing's form is open isn't undone by saving i
 }
 
 // The first sentence of each warning in a listing's form.
-fn warnings_for(tab: BrowserTab, name: Str) -> List<Text> {
+pub fn warnings_for(tab: BrowserTab, name: Str) -> List<Text> {
   tab.click("Edit {name}")
   warnings = tab.texts(css("dialog .alert")).map(warning => Text(warning.cut('.').0))
   tab.click("Cancel")

@@ -71,14 +71,22 @@ pub data Outcome { verdict: Verdict, reply: Note, at: Moment, counter_id: Text? 
 // An offer with no outcome is waiting for one.
 pub data Offer { terms: Terms, outcome: Outcome? = none }
 
-pub data OfferIndexes { party: store.Index<Text>, waiting_for: store.Index<Text> }
+// An offer with no outcome is `waiting_for` one side's answer, and `wants_stock_of` its grower.
+pub data OfferIndexes {
+  party: store.Index<Text>,
+  waiting_for: store.Index<Text>,
+  wants_stock_of: store.Index<Text>,
+}
 
 pub OfferIndexes is store.Indexes<Text, Private<Offer>> {
   fn add_keys(edit self, _id: Text, stored: Private<Offer>) {
     offer = stored.read_for_index(@party)
     @party.add(offer.terms.buyer_id)
     @party.add(offer.terms.grower_id)
-    if offer.outcome is none { @waiting_for.add(offer.terms.grower_id) }
+    if offer.outcome is none {
+      @waiting_for.add(offer.terms.recipient_id())
+      @wants_stock_of.add(offer.terms.grower_id)
+    }
   }
 }
 

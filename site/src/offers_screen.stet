@@ -2,7 +2,7 @@
 import locale
 import extra/data_table { Column, DataTable, FilterOption }
 import ../../src/businesses
-import ../../src/inbox { OfferRow, Stage }
+import ../../src/inbox { Awaited, OfferRow, Stage }
 import ./format { dollars }
 import ./layout { Shell }
 import ./stages { StageBadge }
@@ -31,7 +31,10 @@ view OffersScreen() at "/offers" in Shell {
       <DataTable table={@table} label="Offers">
         view cell(row, field) {
           match field {
-            "other" => <a class="row-link" href="/offers/{row.id}">{row.other}</a>
+            "other" => <span>
+              <a class="row-link" href="/offers/{row.id}">{row.other}</a>
+              if row.is_counter { <small class="counter-tag">"Counter-offer"</small> }
+            </span>
             "stage" => <StageBadge stage={row.stage}/>
             "deliver_on" => "{locale.date(row.deliver_on)}"
             "per_tray" => "{dollars(row.per_tray)}"
@@ -64,6 +67,15 @@ view Totals(rows: [OfferRow], is_grower: Bool) {
 
 fn columns(is_grower: Bool) -> List<Column> {
   options = Stage.all.map(stage => FilterOption { value: stage.name, label: stages.label(stage) })
+  sides = [
+    FilterOption { value: Awaited.you.name, label: "You" },
+    FilterOption {
+      value: Awaited.other_side.name,
+      label: if is_grower { "The buyer" } else { "The grower" },
+    },
+    FilterOption { value: Awaited.nobody.name, label: "Nobody" },
+  ]
+
   [
     data_table.column("other", if is_grower { "Buyer" } else { "Grower" }, cell_class: "wrap"),
     data_table.column("stage", "Status", options: options, cell_class: "card-top"),
@@ -72,5 +84,6 @@ fn columns(is_grower: Bool) -> List<Column> {
     data_table.column("carts", "Carts", cell_class: "wide-only"),
     data_table.column("per_tray", "Per tray", cell_class: "wide-only"),
     data_table.column("total", "Total"),
+    data_table.column("awaited", "Awaiting", options: sides, searchable: false),
   ]
 }
