@@ -1,16 +1,16 @@
-import test_tabs { css }
+import test_tabs { BrowserTab, css }
 import server/scenarios { TestClient, wait }
 import ../share/orders { Line, picks_of }
 import ../share/profile { CartTerms }
 import ./account { signed_in }
 import ./answers { change_cart, stock }
-import ./businesses { new_buyer, usual_cart }
-import ./inbox { Stage }
+import ./businesses { change_profile, move_to, new_buyer, usual_cart }
+import ./inbox { Stage, press_and_confirm, stage_shown }
 import ./listings { change_listing, column, list, listed, warnings_for }
 import ./main { play }
 import ./offers { make_offer, march }
 import ./people { id_of }
-import ./picks { Nursery, open_nursery }
+import ./picks { Nursery, bill_shown, open_nursery }
 
 // Gil's nursery, Bo, and the id of Bo's offer of $465.00 for 8 roses and 8 pansies, on March 12.
 pub fn open_deal() -> (Nursery, TestClient, Text) {
@@ -300,5 +300,166 @@ test "a listing's form warns of an open counter-offer, and not of the offer that
     bo.send(Server.answers.decline(id, ""))
     test_tabs.wait(3s)
     expect warnings_for(tab, "Sage").is_empty()
+  })
+}
+
+// Such as "Changed: Rose, 8 → 6 trays".
+fn changes_shown(tab: BrowserTab) -> List<Text> {
+  (names, details) = (tab.texts(css(".changes li strong")), tab.texts(css(".changes .detail")))
+  badges = tab.texts(css(".changes .badge"))
+  List.filled_by(badges.size, i => "{badges[i]}: {names[i]}, {details[i]}")
+}
+
+// The carts, the total and the cost per tray, and then any new day, charge or size of cart.
+fn comparison(tab: BrowserTab) -> List<Text> { tab.texts(css(".comparison dd")) }
+
+test "a buyer sees new heights, prices and carts, and accepts at the counter-offer's total"
+    with scenarios, test_tabs {
+  play(() => {
+    (nursery, bo, first) = open_deal()
+    gil = copy nursery.gil
+    change_listing(gil, nursery.rose, it => { (it.plant.height, it.plant.price) = (26, 50) })
+    change_listing(gil, nursery.pansy, it => it.plant.price = 11)
+    change_listing(gil, nursery.sage, it => it.plant.price = 20)
+    change_cart(gil, CartTerms { ..usual_cart, charge: 60 })
+    _ = counter(
+      nursery,
+      first,
+      [(nursery.rose, 8), (nursery.pansy, 8), (nursery.sage, 1)],
+      note: "They grew.",
+    )
+
+    tab = bo.open_tab("/offers/{first}")
+    expect stage_shown(tab) == "Countered" and bill_shown(tab)[2] == "$465.00"
+    expect tab.has_text(css(".alert"), "Gil Nursery countered this offer on Mar 1, 2027.")
+    expect not tab.is_visible("Withdraw") and tab.count(css(".changes")) == 0
+    tab.click("See the counter-offer")
+    expect tab.texts(css("h1")) == ["Counter-offer from Gil Nursery"]
+      and not tab.is_visible("Withdraw")
+    expect changes_shown(tab) == [
+      "Changed: Rose, 25 → 26 in",
+      "Changed: Pansy, $12.50 → $11.00 a tray",
+      "Added: Sage, 1 tray at $20.00 · 12 in · Annuals, Pink",
+    ]
+
+    expect comparison(tab) == ["1 → 2", "$465.00 → $518.00", "$29.06 → $30.47"]
+    expect column(tab, 4) == ["$40.00", "$20.00", "$11.00"]
+      and tab.is_visible("Delivery, 2 carts at $45.00")
+    expect tab.texts(css(".remark:not(.contact) > *"))
+      == ["The buyer's note", "Before 9, please.", "The grower's note", "They grew."]
+
+    change_listing(gil, nursery.pansy, it => it.plant.price = 15)
+    tab.type("Reply to the grower", "Fine by me.")
+    tab.click("Accept")
+    expect tab.is_visible("Buy 17 trays for $518.00?")
+    tab.click("Buy them")
+    expect bill_shown(tab)[2] == "$518.00" and stock(nursery) == [32, 19, 1]
+
+    selling = gil.open_tab(tab.address())
+    expect selling.texts(css("h1")) == ["Counter-offer to Bo Gardens"]
+    expect selling.is_visible(
+      "Bo Gardens accepted this counter-offer on Mar 1, 2027. “Fine by me.”"
+    )
+    selling.click("See the first offer")
+    expect selling.address() == "/offers/{first}" and not selling.is_visible("Accept")
+  })
+}
+
+test "a new day, charge or size of cart is shown, and either side can end the counter-offer"
+    with scenarios, test_tabs {
+  play(() => {
+    (nursery, bo, first) = open_deal()
+    change_cart(nursery.gil, CartTerms { height: 72, trays_per_shelf: 5, charge: 29 })
+    id = counter(nursery, first, [(nursery.rose, 8), (nursery.pansy, 8)], day: march(19))
+    (buying, selling) = (bo.open_tab("/offers/{id}"), nursery.gil.open_tab("/offers/{id}"))
+    expect changes_shown(buying).is_empty() and not selling.is_visible("Accept")
+    expect comparison(buying) == [
+      "1 → 1", "$465.00 → $449.00", "$29.06 → $28.06", "Mar 12, 2027 → Mar 19, 2027",
+      "$45.00 → $29.00", "60 in, 4 a shelf → 72 in, 5 a shelf",
+    ]
+
+    if each(true, false) {
+      press_and_confirm(buying, "Decline", "Decline it")
+      expect buying.is_visible("Bo Gardens declined this counter-offer on Mar 1, 2027.")
+    } else {
+      press_and_confirm(selling, "Withdraw", "Withdraw it")
+      expect selling.is_visible("Gil Nursery withdrew this counter-offer on Mar 1, 2027.")
+    }
+  })
+}
+
+test "a buyer can pick the trays of either the offer or its counter-offer again"
+    with scenarios, test_tabs {
+  play(() => {
+    (nursery, bo, first) = open_deal()
+    id = counter(nursery, first, [(nursery.rose, 6), (nursery.sage, 2)])
+    is_first = each(true, false)
+    tab = bo.open_tab("/offers/{if is_first { first } else { id }}")
+    tab.click("Pick these again")
+    picked: List<Text> = if is_first { ["8", "8", "0"] } else { ["6", "0", "2"] }
+    expect ["Rose", "Pansy", "Sage"].map(name => tab.value("Trays of {name}")) == picked
+  })
+}
+
+test "a grower is warned when an offer and a counter-offer want the same trays, and a buyer isn't"
+    with scenarios, test_tabs {
+  play(() => {
+    (nursery, bo, first) = open_deal()
+    id = counter(nursery, first, [(nursery.rose, 6), (nursery.pansy, 8)])
+    beas = make_offer(nursery, new_buyer("Bea"), [(nursery.rose, 4)])
+    selling = nursery.gil.open_tab("/offers/{beas}")
+    expect selling.texts(css(".rivals")) == [
+      "If you accept this, there won't be enough left for your counter-offer to Bo Gardens ($385.00).",
+    ]
+    selling.click("Bo Gardens ($385.00)")
+    expect selling.texts(css(".rivals"))
+      == ["If they accept this, there won't be enough left for Bea Gardens ($205.00)."]
+
+    buying = bo.open_tab("/offers/{id}")
+    expect buying.count(css(".alert")) == 0
+    nursery.gil.send(Server.answers.accept(beas, ""))
+    test_tabs.wait(3s)
+    expect stage_shown(buying) == "Can't be filled" and buying.is_disabled("Accept")
+    expect bo.send(Server.answers.accept(id, "")) fails e
+      and e.message.contains("Rose has only 5 trays left.")
+    expect stock(nursery) == [40, 20, 5]
+    buying.click("See the first offer")
+    for secret in ["Bea Gardens", beas[..]] { expect not buying.received_text().contains(secret) }
+  })
+}
+
+test "a counter-offer is for the offer's address, and gives the phone only while open or accepted"
+    with scenarios, test_tabs {
+  set_time_limit(2m)
+  play(() => {
+    (nursery, bo, first) = open_deal()
+    change_profile(bo, it => { (it.phone, it.note) = ("555-0199", "Gate code 4471") })
+    move_to(bo, "9 Far Lane")
+    id = counter(nursery, first, [(nursery.rose, 6), (nursery.pansy, 8)])
+    ending = each("waiting", "accepted", "declined", "withdrawn", "expired")
+    match ending {
+      "accepted" => bo.send(Server.answers.accept(id, ""))
+      "declined" => bo.send(Server.answers.decline(id, ""))
+      "withdrawn" => nursery.gil.send(Server.answers.withdraw(id))
+      else => {}
+    }
+
+    if ending is "accepted" | "expired" { wait(24h * 13) }
+    (gil, secrets) = (signed_in("Gil"), ["555-0199", "Gate code 4471"])
+    tab = gil.open_tab("/offers/{first}")
+    expect stage_shown(tab) == "Countered" and stage(gil, id).name == ending
+    for secret in secrets { expect not tab.received_text().contains(secret) }
+
+    tab.click("See the counter-offer")
+    expect tab.texts(css(".contact p"))[..2] == ["Bo Gardens", "1 Bo Road"]
+    expect tab.is_visible("Before 9, please.")
+    is_shown = ending is "waiting" | "accepted"
+    for secret in secrets {
+      expect tab.is_visible(secret) == is_shown and tab.received_text().contains(secret) == is_shown
+    }
+
+    expect tab.count(css(".moved")) == if is_shown { 1 } else { 0 }
+    expect stock(Nursery { ..nursery, gil })
+      == if ending == "accepted" { [32, 20, 3] } else { [40, 20, 9] }
   })
 }

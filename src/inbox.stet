@@ -78,6 +78,7 @@ pub data Relisting { key id: Text, was: Plant, now: Plant }
 // counter-offer has a `first`, and its own `note` is the grower's.
 pub data OfferDetails {
   is_grower: Bool,
+  is_sender: Bool,
   buyer: Profile,
   has_buyer_moved: Bool,
   grower: Profile,
@@ -89,7 +90,6 @@ pub data OfferDetails {
   made_at: Moment,
   first: FirstOffer?,
   stage: Stage,
-  awaited: Awaited,
   obstacle: Text?,
   rivals: List<Rival>,
   relistings: List<Relisting>,
@@ -118,6 +118,7 @@ export query one(user: User, now: Now, db: State, id: Text) -> OfferDetails {
   place = terms.deliver_to else buyer.place
   OfferDetails {
     is_grower: terms.grower_id == user.id,
+    is_sender: terms.sender_id() == user.id,
     buyer: Profile { ..buyer, place },
     has_buyer_moved: place != buyer.place,
     grower: db.profile_of(terms.grower_id),
@@ -129,7 +130,6 @@ export query one(user: User, now: Now, db: State, id: Text) -> OfferDetails {
     made_at: terms.made_at,
     first: first_offer(db, user, terms),
     stage,
-    awaited: awaited_by(user, terms, stage),
     obstacle: if stage is :blocked { selling.refusal(db, terms, now) } else { none },
     rivals: if stage is :waiting { rivals_of(db, user, id, terms.order, now) } else { [] },
     relistings: if stage is :blocked { relistings_in(db, terms) } else { [] },

@@ -14,9 +14,9 @@ import ./picks { Nursery, bill_shown, open_nursery, type_trays }
 
 with scenarios, test_tabs
 
-fn stage_shown(tab: BrowserTab) -> Text { tab.texts(css("hgroup .badge")).join("") }
+pub fn stage_shown(tab: BrowserTab) -> Text { tab.texts(css("hgroup .badge")).join("") }
 
-fn press_and_confirm(tab: BrowserTab, button: Str, confirmation: Str) {
+pub fn press_and_confirm(tab: BrowserTab, button: Str, confirmation: Str) {
   tab.click(button)
   tab.click(confirmation)
 }

@@ -87,7 +87,8 @@ view ProfileFields(edit profile: Draft<Profile>) {
   } else {
     <p class="muted">
       "A grower sees your name and address only once you've made them an offer, and each offer keeps the address that it was made for. "
-      "They see your phone and your notes for the driver while that offer is open, and after they accept it, but not once it's declined, withdrawn or expired."
+      "They see your phone and your notes for the driver while that offer is open, and after they accept it, but not once it's declined, withdrawn, countered or expired. "
+      "The same goes for their counter-offer, while it's open and after you accept it."
     </p>
   }
 }

@@ -1,4 +1,4 @@
-// One offer, as its buyer or its grower sees it.
+// One offer or counter-offer, as its buyer or its grower sees it.
 import icons { Icon }
 import locale
 import router
@@ -9,6 +9,7 @@ import ../../src/answers
 import ../../src/inbox { OfferDetails }
 import ../../src/picks
 import ./bill_summary { BillSummary }
+import ./change_summary { ChangeSummary }
 import ./format { dollars, trays }
 import ./layout { Shell }
 import ./order_sheet { OrderSheet }
@@ -17,7 +18,8 @@ import ./stages { StageBadge }
 view OfferScreen(id: Text) at "/offers/{id}" in Shell {
   live offer = await Server.inbox.one(id)
   live other = if @offer.is_grower { @offer.buyer } else { @offer.grower }
-  live heading = "Offer {if @offer.is_grower { "from" } else { "to" }} {@other.name}"
+  live kind = if @offer.first is none { "Offer" } else { "Counter-offer" }
+  live heading = "{@kind} {if @offer.is_sender { "to" } else { "from" }} {@other.name}"
 
   <title>{@heading}</title>
   <main class="flow">
@@ -28,6 +30,9 @@ view OfferScreen(id: Text) at "/offers/{id}" in Shell {
           <StageBadge stage={@offer.stage}/>
           <span>"For {locale.date(@offer.deliver_on, :full)}"</span>
           <span>"Made {locale.moment_date(@offer.made_at)}"</span>
+          if @offer.first is some(first) {
+            <a class="screen-only" href="/offers/{first.id}">"See the first offer"</a>
+          }
         </p>
       </hgroup>
       <div class="row screen-only">
@@ -51,9 +56,18 @@ view OfferScreen(id: Text) at "/offers/{id}" in Shell {
       </p>
     }
     if @offer.has_buyer_moved and @offer.stage is :waiting | :blocked | :accepted {
+      which = if @offer.first is none { "this offer" } else { "the first offer" }
       <p class="alert warning moved">
-        "{@offer.buyer.name} has changed their address since making this offer. It's still for {@offer.buyer.place}."
+        "{@offer.buyer.name} has changed their address since making {which}. It's still for {@offer.buyer.place}."
       </p>
+    }
+    if @offer.first is some(first) {
+      <ChangeSummary
+        first={first}
+        order={@offer.order}
+        bill={@offer.bill}
+        deliver_on={@offer.deliver_on}
+      />
     }
     <div class="workbench">
       <OrderSheet order={@offer.order} bill={@offer.bill}/>
@@ -63,14 +77,13 @@ view OfferScreen(id: Text) at "/offers/{id}" in Shell {
           title={if @offer.is_grower { "Deliver to" } else { "Ships from" }}
           profile={@other}
         />
-        if not @offer.note.is_blank() {
-          <div class="remark"><h3>"The buyer's note"</h3><p>{@offer.note}</p></div>
-        }
+        <Remark title="The buyer's note" note={@offer.first?.note else @offer.note}/>
+        if @offer.first is not none { <Remark title="The grower's note" note={@offer.note}/> }
         if @offer.stage is :waiting | :blocked {
-          if @offer.is_grower {
-            <AnswerForm id={id} offer={@offer}/>
+          if @offer.is_sender {
+            <WithdrawButton id={id} noun={noun(@offer)}/>
           } else {
-            <WithdrawButton id={id}/>
+            <AnswerForm id={id} offer={@offer}/>
           }
         }
       </aside>
@@ -78,16 +91,21 @@ view OfferScreen(id: Text) at "/offers/{id}" in Shell {
   </main>
 }
 
+fn noun(offer: OfferDetails) -> Text {
+  if offer.first is none { "offer" } else { "counter-offer" }
+}
+
 // What has become of the offer, if there's anything to say.
 view News(offer: OfferDetails) {
   if offer.obstacle is some(reason) {
-    <p class="alert warning">"This offer can't be accepted as things stand. {reason}"</p>
+    <p class="alert warning">"This {noun(offer)} can't be accepted as things stand. {reason}"</p>
   } else if not offer.rivals.is_empty() {
     <p class="alert warning rivals">
       <span>
-        "If you accept this, there won't be enough left for "
+        "If {if offer.is_sender { "they" } else { "you" }} accept this, there won't be enough left for "
         for i, rival in offer.rivals {
           if i > 0 { " or " }
+          if rival.is_counter { "your counter-offer to " }
           <a href="/offers/{rival.id}">"{rival.buyer} ({dollars(rival.total)})"</a>
         }
         "."
@@ -96,11 +114,22 @@ view News(offer: OfferDetails) {
   } else if offer.stage is :expired {
     <p class="alert">"Its delivery day passed with no answer, so no trays were sold."</p>
   } else if offer.outcome is some(outcome) {
-    who = if outcome.verdict is :withdrawn { offer.buyer.name } else { offer.grower.name }
+    (sender, recipient) = if offer.first is none {
+      (offer.buyer.name, offer.grower.name)
+    } else {
+      (offer.grower.name, offer.buyer.name)
+    }
+
+    who = if outcome.verdict is :withdrawn { sender } else { recipient }
     did = if outcome.verdict is :withdrawn { "withdrew" } else { outcome.verdict.name }
     <p class="alert" class.success={outcome.verdict is :accepted}>
-      "{who} {did} this offer on {locale.moment_date(outcome.at)}."
-      if not outcome.reply.is_blank() { " “{outcome.reply}”" }
+      <span>
+        "{who} {did} this {noun(offer)} on {locale.moment_date(outcome.at)}."
+        if not outcome.reply.is_blank() { " “{outcome.reply}”" }
+        if outcome.counter_id is some(counter_id) {
+          " " <a href="/offers/{counter_id}">"See the counter-offer"</a>
+        }
+      </span>
     </p>
   }
 }
@@ -120,19 +149,32 @@ view Contact(title: Str, profile: Profile) {
   </div>
 }
 
+pub view Remark(title: Str, note: Str) {
+  if not note.is_blank() { <div class="remark"><h3>{title}</h3><p>{note}</p></div> }
+}
+
 view AnswerForm(id: Str, offer: OfferDetails) {
   var reply = ""
 
   <div class="stack answer screen-only">
-    <label>"Reply to the buyer" <textarea maxlength="500" value={edit @reply}></textarea></label>
+    <label>
+      if offer.is_grower { "Reply to the buyer" } else { "Reply to the grower" }
+      <textarea maxlength="500" value={edit @reply}></textarea>
+    </label>
     <div class="row">
       <button
         class="primary"
         disabled={offer.stage is :blocked}
         on.click={
-          question = "Sell {trays(offer.bill.trays)} for {dollars(offer.bill.total())}?"
-          detail = "They'll all come out of your stock. This can't be undone."
-          if await dialog.confirm(question, detail: detail, accept: "Sell them") {
+          verb = if offer.is_grower { "Sell" } else { "Buy" }
+          question = "{verb} {trays(offer.bill.trays)} for {dollars(offer.bill.total())}?"
+          detail = if offer.is_grower {
+            "They'll all come out of your stock. This can't be undone."
+          } else {
+            "That's the sale, for delivery to {offer.buyer.place}. This can't be undone."
+          }
+
+          if await dialog.confirm(question, detail: detail, accept: "{verb} them") {
             await Server.answers.accept(id, @reply)
           }
         }
@@ -142,7 +184,7 @@ view AnswerForm(id: Str, offer: OfferDetails) {
       <button
         on.click={
           if await dialog.confirm(
-            "Decline this offer?",
+            "Decline this {noun(offer)}?",
             accept: "Decline it",
             is_destructive: true,
           ) {
@@ -156,11 +198,15 @@ view AnswerForm(id: Str, offer: OfferDetails) {
   </div>
 }
 
-view WithdrawButton(id: Str) {
+view WithdrawButton(id: Str, noun: Str) {
   <button
     class="screen-only"
     on.click={
-      if await dialog.confirm("Withdraw this offer?", accept: "Withdraw it", is_destructive: true) {
+      if await dialog.confirm(
+        "Withdraw this {noun}?",
+        accept: "Withdraw it",
+        is_destructive: true,
+      ) {
         await Server.answers.withdraw(id)
       }
     }

@@ -1,0 +1,83 @@
+// How a counter-offer differs from the buyer's offer.
+import locale
+import time
+import ../../share/counter_offers { Change, changes }
+import ../../share/orders { Bill, Line, Order }
+import ../../share/profile { CartTerms }
+import ../../src/inbox { FirstOffer }
+import ./format { dollars, inches, trays }
+import ./plant_label { PlantLabel }
+
+// `deliver_on` is none while a grower has yet to choose the day.
+pub view ChangeSummary(first: FirstOffer, order: Order, bill: Bill, deliver_on: time.Date?) {
+  live (was, now) = (first.order.cart, order.cart)
+
+  <section class="card changes">
+    <h2>"What differs from the offer"</h2>
+    <dl class="comparison">
+      <Compared label="Carts" was="{first.bill.carts}" now="{bill.carts}"/>
+      <Compared label="Total" was={dollars(first.bill.total())} now={dollars(bill.total())}/>
+      <Compared
+        label="Delivered cost per tray"
+        was={dollars(first.bill.per_tray())}
+        now={dollars(bill.per_tray())}
+      />
+      if deliver_on is some(day) and day != first.deliver_on {
+        <Compared label="Deliver on" was={locale.date(first.deliver_on)} now={locale.date(day)}/>
+      }
+      if @was.charge != @now.charge {
+        <Compared label="Delivery per cart" was={dollars(@was.charge)} now={dollars(@now.charge)}/>
+      }
+      if size_of(@was) != size_of(@now) {
+        <Compared label="Cart size" was={size_of(@was)} now={size_of(@now)}/>
+      }
+    </dl>
+    <ul>
+      for i, change in changes(first.order, order) key i { <li><PlantChange change={change}/></li> }
+    </ul>
+  </section>
+}
+
+view Compared(label: Str, was: Str, now: Str) {
+  <div class.differs={was != now}><dt>{label}</dt><dd>"{was} → " <strong>{now}</strong></dd></div>
+}
+
+view PlantChange(change: Change) {
+  match change {
+    :added(line) => {
+      <PlantLabel plant={line.plant}><span class="detail">{describe(line)}</span></PlantLabel>
+      <span class="badge success">"Added"</span>
+    }
+    :dropped(line) => {
+      <PlantLabel plant={line.plant}><span class="detail">{describe(line)}</span></PlantLabel>
+      <span class="badge danger">"Dropped"</span>
+    }
+    :changed(was, now) => {
+      <PlantLabel plant={now.plant}><span class="detail">{differences(was, now)}</span></PlantLabel>
+      <span class="badge warning">"Changed"</span>
+    }
+  }
+}
+
+// The kind and the color may be all that tells an added plant from a dropped one.
+fn describe(line: Line) -> Text {
+  plant = line.plant
+  "{trays(line.trays)} at {dollars(plant.price)} · {inches(plant.height)} · {plant.category.label}, {plant.color.label}"
+}
+
+// Such as "8 → 6 trays · 25 → 26 in".
+fn differences(was: Line, now: Line) -> Text {
+  var parts = List<Text>()
+  if was.trays != now.trays { parts.push("{was.trays} → {trays(now.trays)}") }
+  if was.plant.height != now.plant.height {
+    parts.push("{was.plant.height} → {inches(now.plant.height)}")
+  }
+
+  if was.plant.price != now.plant.price {
+    parts.push("{dollars(was.plant.price)} → {dollars(now.plant.price)} a tray")
+  }
+
+  parts.join(" · ")
+}
+
+fn size_of(cart: CartTerms) -> Text { "{inches(cart.height)}, {cart.trays_per_shelf} a shelf" }
