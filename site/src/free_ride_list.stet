@@ -1,14 +1,16 @@
 // The listings that would ride in the carts' empty spaces, with a button to add each.
 import ../../share/free_rides { FreeRide }
-import ../../share/orders { Order, max_trays }
-import ../../src/picks
+import ../../share/orders { Order, TrayCount, max_trays }
 import ./format { dollars, inches }
 import ./plant_label { Thumbnail }
+
+// A listing's new count of trays.
+pub data Pick { listing_id: Text, trays: TrayCount }
 
 // The table of plants marks the rest.
 const most_shown = 3
 
-pub view FreeRideList(grower_id: Str, order: Order, rides: [FreeRide]) {
+pub view FreeRideList(order: Order, rides: [FreeRide], on.pick: Pick) {
   <div class="free-rides">
     <h3>"Rides at no extra delivery charge"</h3>
     if order.lines.sum(line => Int(line.trays)) >= max_trays {
@@ -29,9 +31,9 @@ pub view FreeRideList(grower_id: Str, order: Order, rides: [FreeRide]) {
             </small>
           </span>
           <AddRide
-            grower_id={grower_id}
             order={order}
             ride={ride}
+            on.pick={on.pick(value)}
             aria-label="Add {ride.trays} {plant.name}"
           />
         </li>
@@ -43,12 +45,12 @@ pub view FreeRideList(grower_id: Str, order: Order, rides: [FreeRide]) {
   </div>
 }
 
-pub view AddRide(grower_id: Str, order: Order, ride: FreeRide, ...button) {
+pub view AddRide(order: Order, ride: FreeRide, on.pick: Pick, ...button) {
   live id = ride.listed.id
 
   <button
     class="small ride"
-    on.click={Server.picks.set(@id, grower_id, order.trays_of(@id) + ride.trays)}
+    on.click={on.pick(Pick { listing_id: @id, trays: order.trays_of(@id) + ride.trays })}
     ...
   >
     "+{ride.trays}"

@@ -9,7 +9,7 @@ import ../../src/picks
 import ./bill_summary { BillSummary }
 import ./cart_drawing { CartDrawings }
 import ./format { cart_terms, carts, dollars, trays }
-import ./free_ride_list { FreeRideList }
+import ./free_ride_list { FreeRideList, Pick }
 import ./layout { Shell }
 import ./shop_table { ShopTable }
 
@@ -27,12 +27,21 @@ view ShopScreen(id: Text, find: Text = "") at "/growers/{id}" in Shell {
     latest
   }
 
+  fn save(pick: Pick) { Server.picks.set(pick.listing_id, id, pick.trays) }
+
   <title>{@shop.profile.name}</title>
   <main class="flow">
     <ShopHeader shop={@shop}/>
     <div class="workbench">
-      <ShopTable grower_id={id} shop={@shop} order={@order} rides={@rides} find={find}/>
-      <CartPanel grower_id={id} shop={@shop} order={@order} rides={@rides}/>
+      <ShopTable
+        listings={@shop.listings}
+        may_pick={@shop.may_buy}
+        order={@order}
+        rides={@rides}
+        find={find}
+        on.pick={save(value)}
+      />
+      <CartPanel grower_id={id} shop={@shop} order={@order} rides={@rides} on.pick={save(value)}/>
     </div>
     if not @order.lines.is_empty() { <RunningTotal bill={@order.bill()}/> }
   </main>
@@ -52,7 +61,7 @@ view ShopHeader(shop: Shop) {
   </hgroup>
 }
 
-view CartPanel(grower_id: Str, shop: Shop, order: Order, rides: [FreeRide]) {
+view CartPanel(grower_id: Str, shop: Shop, order: Order, rides: [FreeRide], on.pick: Pick) {
   <aside id="carts" class="card side-panel" aria-label="Your carts">
     <header>
       <h2>
@@ -89,7 +98,7 @@ view CartPanel(grower_id: Str, shop: Shop, order: Order, rides: [FreeRide]) {
       } else {
         <a class="button primary" href="/growers/{grower_id}/offer">"Review the offer"</a>
       }
-      <FreeRideList grower_id={grower_id} order={order} rides={rides}/>
+      <FreeRideList order={order} rides={rides} on.pick={on.pick(value)}/>
     }
   </aside>
 }

@@ -6,23 +6,28 @@ import widgets/toasts
 import ../../share/free_rides { FreeRide }
 import ../../share/orders { Bill, Order, max_trays }
 import ../../share/plants { Listed }
-import ../../src/board { Shop }
-import ../../src/picks
 import ./format
 import ./format { dollars, inches }
-import ./free_ride_list { AddRide }
+import ./free_ride_list { AddRide, Pick }
 import ./plant_label { PlantLabel, category_options }
 
-pub view ShopTable(grower_id: Str, shop: Shop, order: Order, rides: [FreeRide], find: Str) {
+pub view ShopTable(
+  listings: [Listed],
+  may_pick: Bool,
+  order: Order,
+  rides: [FreeRide],
+  find: Str = "",
+  on.pick: Pick,
+) {
   var query = Query { search: find, page_size: 50 }
   live bill = order.bill()
 
   // A plant that has sold out stays while it's picked, so that it can be taken off.
-  live rows = shop.listings.filter(listed => listed.stock > 0 or order.trays_of(listed.id) > 0)
+  live rows = listings.filter(listed => listed.stock > 0 or order.trays_of(listed.id) > 0)
   live table = data_table.table(
     @rows,
     it => it.id,
-    columns(shop.may_buy),
+    columns(may_pick),
     @query,
     default_sort: "plant.name",
     on.query: @query = value,
@@ -43,13 +48,13 @@ pub view ShopTable(grower_id: Str, shop: Shop, order: Order, rides: [FreeRide], 
           "stock" => <StockCell stock={listed.stock} picked={picked}/>
           "free" => if rides.first_where(it => it.listed.id == listed.id) is some(ride) {
             <AddRide
-              grower_id={grower_id}
               order={order}
               ride={ride}
+              on.pick={on.pick(value)}
               aria-label="Fill the space with {listed.plant.name}"
             />
           }
-          "trays" => <Stepper grower_id={grower_id} listed={listed} picked={picked}/>
+          "trays" => <Stepper listed={listed} picked={picked} on.pick={on.pick(value)}/>
           else => "{listed.plant.category.label}"
         }
       }
@@ -57,16 +62,16 @@ pub view ShopTable(grower_id: Str, shop: Shop, order: Order, rides: [FreeRide], 
   </div>
 }
 
-fn columns(may_buy: Bool) -> List<Column> {
+fn columns(may_pick: Bool) -> List<Column> {
   var all: List<Column> = [
     data_table.column("plant.name", "Plant", cell_class: "wrap", also_shows: ["plant.contents"]),
-    data_table.column("plant.category", "Kind", options: category_options(), hidden: may_buy),
+    data_table.column("plant.category", "Kind", options: category_options(), hidden: may_pick),
     data_table.column("plant.height", "Height", cell_class: "wide-only"),
     data_table.column("stock", "Left", cell_class: "wide-only"),
     data_table.column("plant.price", "Price", width: 124, cell_class: "wide-only"),
   ]
 
-  if may_buy {
+  if may_pick {
     all.push(data_table.column("trays", "Trays", width: 184, has_data: false))
     all.push(data_table.column("free", "Rides free", width: 90, has_data: false))
   }
@@ -93,7 +98,7 @@ view StockCell(stock: Int, picked: Int) {
   }
 }
 
-view Stepper(grower_id: Str, listed: Listed, picked: Int) {
+view Stepper(listed: Listed, picked: Int, on.pick: Pick) {
   live name = listed.plant.name
   live most = min(listed.stock, max_trays)
 
@@ -111,7 +116,7 @@ view Stepper(grower_id: Str, listed: Listed, picked: Int) {
       toasts.show("You can have up to {format.trays(@most)} of {@name}.", kind: :warning)
     }
 
-    Server.picks.set(listed.id, grower_id, min(wanted, @most))
+    on.pick(Pick { listing_id: listed.id, trays: min(wanted, @most) })
   }
 
   fn choose_typed() {
