@@ -157,7 +157,8 @@ dialog.roomy { width: 36rem }
 
 /* What differs in a counter-offer */
 .changes { display: grid; gap: .875rem; padding: 1rem }
-.changes h2 { margin: 0 }
+.changes h2, #send h2 { margin: 0 }
+#send { scroll-margin-top: 4.5rem }
 .comparison { display: flex; flex-wrap: wrap; gap: .5rem; margin: 0; font-variant-numeric: tabular-nums }
 .comparison > div { flex: auto; padding: .5rem .75rem; border: 1px solid var(--border); border-radius: var(--radius) }
 .comparison > .differs { background: var(--sky) }
@@ -166,7 +167,7 @@ dialog.roomy { width: 36rem }
 .changes ul { display: grid; grid-template-columns: repeat(auto-fill, minmax(min(24rem, 100%), 1fr)); gap: .75rem 2rem; margin: 0; padding: 0; list-style: none }
 .changes ul:empty { display: none }
 .changes li { display: flex; align-items: center; gap: .75rem; margin: 0; break-inside: avoid }
-.changes li > .plant { flex: 1 }
+.changes li > .badge { flex: none; justify-content: center; min-width: 4.5rem }
 .changes .detail { display: block; font-size: .875rem }
 
 @media print {

@@ -120,11 +120,29 @@ test "every screen fits on a phone" with scenarios, test_tabs {
     (buying, selling) = (season.buyer.open_tab("/"), season.grower.open_tab("/", browser: "other"))
     shop: Text = "/growers/{season.grower_id}"
     expect fits_a_phone(buying, ["/", copy shop, "{shop}/offer", "/business"])
+    offer = season.make_offer()
     expect fits_a_phone(selling, [
-      "/stock", "/business", "/account", season.make_offer(), "/offers",
+      "/stock",
+      "/business",
+      "/account",
+      copy offer,
+      "/offers",
+      "{offer}/counter",
     ])
+
+    propose_changes(selling)
+    expect fits_a_phone(buying, [selling.address(), offer, "/offers"])
     expect fits_a_phone(open_tab("/", browser: "visitor"), ["/", "/forgot-password"])
   })
+}
+
+// The tab is where a counter-offer is written, and is left at the one that's sent.
+fn propose_changes(tab: BrowserTab) {
+  tab.click("One less Pansy ‘Matrix Blue’")
+  tab.click("One more Sweet alyssum")
+  tab.type("Deliver on", "2027-03-19")
+  tab.click("Send the counter-offer")
+  expect tab.has_text(css("h1"), "Counter-offer to")
 }
 
 fn fits_a_phone(tab: BrowserTab, addresses: [Text]) -> Bool {
@@ -157,10 +175,16 @@ test "nothing that a buyer or a grower presses breaks the page" with scenarios, 
     season = spring()
     offer = season.make_offer()
     season.pick([(1, 6), (6, 2)])
-    tab = match each(0..3) {
+    tab = match each(0..5) {
       0 => season.buyer.open_tab("/growers/{season.grower_id}")
       1 => season.grower.open_tab(offer)
-      else => season.grower.open_tab("/stock")
+      2 => season.grower.open_tab("/stock")
+      3 => season.grower.open_tab("{offer}/counter")
+      else => {
+        selling = season.grower.open_tab("{offer}/counter", browser: "other")
+        propose_changes(selling)
+        season.buyer.open_tab(selling.address())
+      }
     }
 
     tab.run_random_steps(40)

@@ -13,7 +13,7 @@ pub view ChangeSummary(first: FirstOffer, order: Order, bill: Bill, deliver_on: 
   live (was, now) = (first.order.cart, order.cart)
 
   <section class="card changes">
-    <h2>"What differs from the offer"</h2>
+    <h2>"What differs from the first offer"</h2>
     <dl class="comparison">
       <Compared label="Carts" was="{first.bill.carts}" now="{bill.carts}"/>
       <Compared label="Total" was={dollars(first.bill.total())} now={dollars(bill.total())}/>
@@ -45,16 +45,16 @@ view Compared(label: Str, was: Str, now: Str) {
 view PlantChange(change: Change) {
   match change {
     :added(line) => {
-      <PlantLabel plant={line.plant}><span class="detail">{describe(line)}</span></PlantLabel>
       <span class="badge success">"Added"</span>
+      <PlantLabel plant={line.plant}><span class="detail">{describe(line)}</span></PlantLabel>
     }
     :dropped(line) => {
-      <PlantLabel plant={line.plant}><span class="detail">{describe(line)}</span></PlantLabel>
       <span class="badge danger">"Dropped"</span>
+      <PlantLabel plant={line.plant}><span class="detail">{describe(line)}</span></PlantLabel>
     }
     :changed(was, now) => {
-      <PlantLabel plant={now.plant}><span class="detail">{differences(was, now)}</span></PlantLabel>
       <span class="badge warning">"Changed"</span>
+      <PlantLabel plant={now.plant}><span class="detail">{differences(was, now)}</span></PlantLabel>
     }
   }
 }

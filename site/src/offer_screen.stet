@@ -195,6 +195,9 @@ view AnswerForm(id: Str, offer: OfferDetails) {
         "Decline"
       </button>
     </div>
+    if offer.first is none {
+      <a class="button" href="/offers/{id}/counter">"Propose changes"</a>
+    }
   </div>
 }
 

@@ -104,7 +104,7 @@ view CartPanel(grower_id: Str, shop: Shop, order: Order, rides: [FreeRide], on.p
 }
 
 // On a small screen the carts are below the table, so this keeps the main figures in view.
-view RunningTotal(bill: Bill) {
+pub view RunningTotal(bill: Bill) {
   <a class="running-total" href="#carts">
     <span>"{trays(bill.trays)} on {carts(bill.carts)}"</span>
     <strong>"{dollars(bill.per_tray())} a tray"</strong>

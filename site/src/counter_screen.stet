@@ -1,0 +1,133 @@
+// Where a grower writes a counter-offer. It's kept only in this screen until it's sent.
+import calls
+import locale
+import router
+import time
+import widgets/toasts
+import ../../share/counter_offers { cart_for, listings_for, max_days_later, starting_picks }
+import ../../share/free_rides
+import ../../share/orders { Bill, Order, max_trays, order_of }
+import ../../src/counters
+import ../../src/inbox { FirstOffer }
+import ../../src/listings { Inventory }
+import ./bill_summary { BillSummary }
+import ./cart_drawing { CartDrawings }
+import ./change_summary { ChangeSummary }
+import ./free_ride_list { FreeRideList, Pick }
+import ./layout { Field, Shell }
+import ./offer_screen { Remark }
+import ./shop_screen { RunningTotal }
+import ./shop_table { ShopTable }
+import ./stages
+
+view CounterScreen(id: Text) at "/offers/{id}/counter" in Shell {
+  live offer = await Server.inbox.one(id)
+  live inventory = await Server.listings.mine()
+  live heading = "Your counter-offer to {@offer.buyer.name}"
+
+  <title>{@heading}</title>
+  <main class="flow">
+    <header>
+      <hgroup>
+        <h1>{@heading}</h1>
+        <p>
+          "The plants that they asked for, and each cart, cost the lower of the offer's price and today's."
+        </p>
+      </hgroup>
+      <button on.click={router.push("/offers/{id}")}>"Back to the offer"</button>
+    </header>
+    if @offer.first is not none {
+      <p class="alert warning">"A counter-offer can't be countered."</p>
+    } else if @offer.stage is not :waiting | :blocked {
+      <p class="alert warning">
+        "This offer is now “{stages.label(@offer.stage)}”, so you can't propose changes to it."
+      </p>
+    } else {
+      <Proposal
+        first={FirstOffer {
+          id,
+          order: @offer.order,
+          bill: @offer.bill,
+          deliver_on: @offer.deliver_on,
+          note: @offer.note,
+        }}
+        inventory={@inventory}
+      />
+    }
+  </main>
+}
+
+view Proposal(first: FirstOffer, inventory: Inventory) {
+  var picked = starting_picks(first.order, inventory.listings)
+  live listings = listings_for(first.order, inventory.listings)
+  live order = order_of(cart_for(first.order, inventory.cart), @listings, @picked)
+  live bill = @order.bill()
+  live rides = free_rides.find(@order, @listings)
+
+  fn keep(pick: Pick) {
+    if @bill.trays - @order.trays_of(pick.listing_id) + pick.trays > max_trays {
+      toasts.show("An offer can have up to {max_trays.with_commas()} trays.", kind: :warning)
+    } else {
+      @picked[pick.listing_id] = pick.trays
+    }
+  }
+
+  <div class="workbench">
+    <ShopTable
+      listings={@listings}
+      may_pick={true}
+      order={@order}
+      rides={@rides}
+      on.pick={keep(value)}
+    />
+    <aside id="carts" class="card side-panel" aria-label="The carts">
+      <CartDrawings order={@order}/>
+      if @order.lines.is_empty() {
+        <p class="muted">"Add some trays, and they'll be stacked here, tallest first."</p>
+      } else {
+        <BillSummary bill={@bill} cart={@order.cart}/>
+        <a class="button" href="#send">"Review and send"</a>
+        <FreeRideList order={@order} rides={@rides} on.pick={keep(value)}/>
+      }
+    </aside>
+  </div>
+  if not @order.lines.is_empty() { <RunningTotal bill={@bill}/> }
+  <Review first={first} order={@order} bill={@bill}/>
+}
+
+view Review(first: FirstOffer, order: Order, bill: Bill) {
+  live decision = calls.deciding_on(order)
+  var day: time.Date? = first.deliver_on
+  var note = ""
+  var today = locale.local_date(Clock.now())
+
+  <div id="send" class="workbench">
+    <ChangeSummary first={first} order={order} bill={bill} deliver_on={@day}/>
+    <div class="card side-panel">
+      <h2>"Your answer"</h2>
+      <Remark title="The buyer's note" note={first.note}/>
+      <form
+        on.submit={
+          id = await Server.counters.send(first.id, @decision.seen, form)
+          router.replace("/offers/{id}")
+        }
+      >
+        // The buyer's own day may be yesterday here, and not yet have ended everywhere.
+        <Field
+          label="Deliver on"
+          name="deliver_on"
+          type="date"
+          min={@today.map(it => "{min(it, first.deliver_on)}")}
+          max={first.deliver_on.plus_days(max_days_later).map(it => "{it}")}
+          required
+          value={edit @day}
+        />
+        <label>"Note for the buyer" <textarea name="note" value={edit @note}></textarea></label>
+        <button class="primary">"Send the counter-offer"</button>
+        <p class="muted">
+          "This closes their offer for good, and holds no stock. If they accept, that's the sale. You can withdraw it until then."
+        </p>
+      </form>
+    </div>
+  </div>
+}
