@@ -57,6 +57,7 @@ test "nobody but the grower can tell what a buyer has offered" with scenarios {
       (open_nursery(), open_nursery(name: "Gus"), new_buyer("Bea"), new_buyer("Bo"))
     trade_every_way(other, bo)
     _ = make_offer(nursery, bo, [(nursery.rose, 5)])
+    _ = counter(nursery, make_offer(nursery, bo, [(nursery.rose, 8)]), [(nursery.rose, 6)])
     _ = worlds.secretly_either(
       owner: bea,
       outsiders: [copy other.gil, bo, signed_in("admin")],
@@ -92,6 +93,14 @@ test "a buyer's phone and driver's notes are hidden once their offers have ended
     )
     gil.send(Server.answers.decline(declined, ""))
     bea.send(Server.answers.withdraw(withdrawn))
+
+    // Each of these is countered, and the counter-offer is then declined or withdrawn.
+    signed_in_again = Nursery { ..nursery, gil: copy gil }
+    firsts = List.filled_by(2, _ => make_offer(nursery, bea, wanted, day: march(20)))
+    counters = firsts.map(id => counter(signed_in_again, id, wanted, day: march(21)))
+    bea.send(Server.answers.decline(counters[0], ""))
+    gil.send(Server.answers.withdraw(counters[1]))
+    for id in firsts + counters { _ = gil.send(Server.inbox.one(id)) }
 
     // Neither Gil's offers from another buyer count, nor Bea's to another grower.
     gil.send(

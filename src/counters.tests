@@ -1,5 +1,6 @@
+import tasks
 import test_tabs { BrowserTab, css }
-import server/scenarios { TestClient, wait }
+import server/scenarios { TestClient, kill, start, wait }
 import ../share/orders { Line, picks_of }
 import ../share/profile { CartTerms }
 import ./account { signed_in }
@@ -254,6 +255,42 @@ test "a counter-offer leaves the buyer's picks and their 50 offers alone, and aw
     expect nursery.picks_of(bo) == picks_of([(nursery.sage, 3)])
     expect bo.send(Server.inbox.one(make_offer(nursery, bo, []))).bill.total() == 99
     expect make_offer(nursery, bo, [(nursery.rose, 1)]) fails e and e.message.contains("50 offers")
+  })
+}
+
+test "if a counter-offer and a rival are accepted at once, exactly one goes through"
+    with scenarios {
+  set_time_limit(2m)
+  play(() => {
+    (nursery, bo, first) = open_deal()
+    id = counter(nursery, first, [(nursery.rose, 6), (nursery.pansy, 8)])
+    beas = make_offer(nursery, new_buyer("Bea"), [(nursery.rose, 4)])
+    calls_made = [(copy nursery.gil, beas), (bo, id)]
+    replies = simulate(only: [], () => tasks.map(calls_made, ((person, offer_id)) => {
+      person.post_call(Server.answers.accept(offer_id, ""))
+    }))
+
+    outcome = (replies[0].status(), replies[1].status(), stock(nursery))
+    expect outcome is (200, 400, [40, 20, 5]) | (400, 200, [32, 20, 3])
+  })
+}
+
+test "countering is all or nothing, and happens once, if the server crashes or its disk fails"
+    with scenarios {
+  set_time_limit(2m)
+  play(() => {
+    (nursery, bo, first) = open_deal()
+    seen = draft(nursery, first, [(nursery.rose, 6)])
+    same_call = nursery.gil.with_header("idempotency-key", "the-counter-offer")
+    _ = simulate(
+      () => same_call.post_call(Server.counters.send(first, Seen.of(seen), march(12), ""))
+    )
+    expect bo.send(Server.inbox.list()).map(row => row.stage) is [:waiting] | [:waiting, :countered]
+    id = propose(same_call, first, seen)
+    kill()
+    start([])
+    expect bo.send(Server.inbox.list()).map(row => (row.id, row.stage))
+      == [(id, :waiting), (first, :countered)]
   })
 }
 
