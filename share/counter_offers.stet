@@ -13,11 +13,37 @@ pub fn cart_for(first: Order, today: CartTerms) -> CartTerms {
 
 // Today's listings, with each plant that's in the first offer at no more than its price there.
 pub fn listings_for(first: Order, today: [Listed]) -> List<Listed> {
-  today.map(listed => {
-    line = line_for(first, listed.id, listed.plant) else return listed
-    price = min(listed.plant.price, line.plant.price)
-    Listed { ..listed, plant: Plant { ..listed.plant, price } }
-  })
+  claim result.size == today.size
+  claim every i, listed in result {
+    listed.id == today[i].id
+      and listed.stock == today[i].stock
+      and is_fairly_priced(first, listed.id, listed.plant, today[i].plant)
+  }
+
+  today.map(listed => Listed { ..listed, plant: plant_for(first, listed) })
+}
+
+fn plant_for(first: Order, listed: Listed) -> Plant {
+  claim is_fairly_priced(first, listed.id, result, listed.plant)
+
+  var price = listed.plant.price
+  for line in first.lines {
+    if line.is_for(listed.id, listed.plant) { price = min(price, line.plant.price) }
+  }
+
+  Plant { ..listed.plant, price }
+}
+
+// The plant is as it's listed, at the lowest of that price and any that the buyer offered for it.
+pub spec fn is_fairly_priced(first: Order, listing_id: Str, plant: Plant, listed: Plant) -> Bool {
+  plant == Plant { ..listed, price: plant.price }
+    and plant.price <= listed.price
+    and (every line in first.lines {
+      not line.is_for(listing_id, listed) or plant.price <= line.plant.price
+    })
+    and (plant.price == listed.price or any line in first.lines {
+      line.is_for(listing_id, listed) and plant.price == line.plant.price
+    })
 }
 
 // The first offer's trays, as far as the grower still has them.
@@ -50,7 +76,6 @@ pub fn changes(first: Order, counter: Order) -> List<Change> {
   found
 }
 
-// A listing that has become another plant doesn't match its old line.
 fn line_for(order: Order, listing_id: Str, plant: Plant) -> Line? {
-  order.lines.first_where(line => line.listing_id == listing_id and line.plant.is_same_as(plant))
+  order.lines.first_where(line => line.is_for(listing_id, plant))
 }

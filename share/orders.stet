@@ -138,6 +138,11 @@ pub fn Order.bill(self) -> Bill {
   }
 }
 
+// A listing that has become another plant doesn't match its old line.
+pub fn Line.is_for(self, listing_id: Str, plant: Plant) -> Bool {
+  @listing_id == listing_id and @plant.is_same_as(plant)
+}
+
 pub fn Line.cost(self) -> Usd {
   claim result.units == @plant.price.units * @trays
 

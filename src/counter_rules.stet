@@ -4,7 +4,7 @@ import time
 import ../share/orders { Line }
 import ../share/plants { Plant }
 import ../share/profile { CartTerms }
-import ./offer_rules { all_sales, opened }
+import ./offer_rules { opened }
 import ./state { Offer, State, Terms }
 
 // It's from the grower of a buyer's offer that was still open, and is to that buyer.
@@ -38,13 +38,13 @@ pub fn replace_their_offer(before: State, after: State) -> Bool {
   })
 }
 
-// The buyer never pays more for a plant that they had asked for, or for a cart. An offer has no
-// listing twice, so its first line for a plant is its only one.
+// The buyer never pays more for a plant that they had asked for, or for a cart.
 pub fn raise_no_price(before: State, after: State) -> Bool {
   all_new_counters(before, after, (first, counter) => {
     counter.order.cart.charge <= first.terms.order.cart.charge and counter.order.lines.all(line => {
-      asked = asked_for(first, line) else return true
-      line.plant.price <= asked.plant.price
+      first.terms.order.lines.all(
+        asked => not keeps(line, asked) or line.plant.price <= asked.plant.price
+      )
     })
   })
 }
@@ -59,9 +59,14 @@ pub fn are_made_from_stock(before: State, after: State) -> Bool {
       and counter.bill == counter.order.bill()
       and counter.order.lines.all(line => {
         listing = before.listings.get((counter.grower_id, line.listing_id)) else return false
-        listed_price = listing.plant.price
-        price = min(listed_price, asked_for(first, line)?.plant.price else listed_price)
-        line.plant == Plant { ..listing.plant, price } and line.trays <= listing.stock
+        price = line.plant.price
+        line.plant == Plant { ..listing.plant, price }
+          and line.trays <= listing.stock
+          and price <= listing.plant.price
+          and (price == listing.plant.price
+            or first.terms.order.lines.any(
+              asked => keeps(line, asked) and asked.plant.price == price
+            ))
       })
   })
 }
@@ -69,8 +74,10 @@ pub fn are_made_from_stock(before: State, after: State) -> Bool {
 // An offer that was saved without an address is for the buyer's current one.
 pub fn keep_to_the_delivery(before: State, after: State) -> Bool {
   all_new_counters(before, after, (first, counter) => {
-    buyer = before.businesses.get(counter.buyer_id) else return false
-    counter.deliver_to == (first.terms.deliver_to else buyer.profile.place)
+    place = first.terms.deliver_to
+      else before.businesses.get(counter.buyer_id)?.profile.place
+      else return false
+    counter.deliver_to == place
       and time.days_between(first.terms.deliver_on, counter.deliver_on) <= 30
   })
 }
@@ -89,18 +96,19 @@ pub fn sell_only_what_the_buyer_agreed(before: State, after: State, user_id: Str
   })
 }
 
-// Whether this change is that buyer's acceptance of a counter-offer.
+// Whether this change is that buyer's acceptance of a counter-offer, and touches no other offer.
 pub fn is_accepted_by(before: State, after: State, user_id: Str) -> Bool {
-  not all_sales(before, after, (_, sale) => sale.counter_to is none or sale.buyer_id != user_id)
+  changes_no_offer = after.offers.all_changes(before.offers, (_, _, _) => false)
+  not changes_no_offer and after.offers.all_changes(before.offers, (_, was, now) => {
+    terms = opened(now)?.terms else return false
+    offer_rules.is_new_sale(was, now) and terms.counter_to is not none and terms.buyer_id == user_id
+  })
 }
 
-// The first offer's line for the same listing, if that's still the same plant in all but its height
-// and price.
-fn asked_for(first: Offer, line: Line) -> Line? {
-  first.terms.order.lines.first_where(asked => {
-    asked.listing_id == line.listing_id
-      and Plant { ..asked.plant, height: line.plant.height, price: line.plant.price } == line.plant
-  })
+// The two are from the same listing, and are the same plant in all but its height and price.
+fn keeps(line: Line, asked: Line) -> Bool {
+  asked.listing_id == line.listing_id
+    and Plant { ..asked.plant, height: line.plant.height, price: line.plant.price } == line.plant
 }
 
 // Tests each counter-offer that this change makes, beside the offer that it answers, as that was.

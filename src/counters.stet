@@ -3,8 +3,8 @@ import calls { Seen }
 import time
 import server/backend { Tx, User }
 import server/private_rows { Private }
-import ../share/counter_offers { cart_for, changes, listings_for, max_days_later }
-import ../share/orders { Order, Picks, order_of }
+import ../share/counter_offers { cart_for, changes, is_fairly_priced, listings_for, max_days_later }
+import ../share/orders { Order, max_trays, order_of }
 import ../share/profile { Note }
 import ./access
 import ./answers
@@ -26,18 +26,8 @@ export mutation send(
   note: Note,
 ) -> Text {
   first = answers.waiting_terms(db, user, offer_id, :countered, tx.now)
-  wanted = Map.of(seen.value.lines, line => (line.listing_id, line.trays))
-  order = proposed_order(db, user, first.order, wanted)
-  seen.check_unchanged(
-    order,
-    message: "Your plants, prices or cart have changed. Check the counter-offer, and send it again.",
-  )
-  check_day(deliver_on, first.deliver_on, tx.now)
-
-  has_same_order = order.cart == first.order.cart and changes(first.order, order).is_empty()
-  if has_same_order and deliver_on == first.deliver_on {
-    fail calls.invalid("That's just what they offered. Change the trays or the day, or accept it.")
-  }
+  order = proposed_order(db, user, first.order, seen.value)
+  check_proposal(first, order, seen, deliver_on, tx.now)
 
   terms = Terms {
     buyer_id: first.buyer_id,
@@ -54,14 +44,42 @@ export mutation send(
   if selling.refusal(db, terms, tx.now) is some(reason) { fail calls.invalid(reason) }
 
   id = tx.new_id()
-  db.offers.insert(id, Private(first.buyer_id, Offer { terms }))
   outcome = Outcome { verdict: :countered, reply: "", at: tx.now, counter_id: id }
-  answers.close(edit db, offer_id, first, outcome)
+  save_both(edit db, offer_id, Offer { terms: first, outcome }, id, Offer { terms })
   offer_mail.tell(db, edit tx, first.buyer_id, id, :counter_made)
   id
 }
 
-fn proposed_order(db: State, user: User, first: Order, wanted: Picks) -> Order {
+fn save_both(edit db: State, first_id: Str, first: Offer, counter_id: Str, counter: Offer) {
+  claim (old db).offers.row(counter_id) is none
+  claim identical(access.saved_offer(db, first_id), some(first))
+  claim first_id == counter_id or identical(access.saved_offer(db, counter_id), some(counter))
+  claim every id: Text {
+    id == first_id or id == counter_id or identical(db.offers.row(id), (old db).offers.row(id))
+  }
+
+  db.offers.insert(counter_id, Private(counter.terms.buyer_id, counter))
+  db.offers.put(first_id, Private(first.terms.buyer_id, first))
+}
+
+fn proposed_order(db: State, user: User, first: Order, seen: Order) -> Order {
+  claim if succeeds {
+    db.cart_of(user.id) is some(today) and result.cart == cart_for(first, today)
+  }
+
+  claim if succeeds {
+    not result.lines.is_empty() and result.lines.sum(line => Int(line.trays)) <= max_trays
+  }
+
+  claim if succeeds {
+    every line in result.lines {
+      db.listings.row((user.id, line.listing_id)) is some(listing)
+        and is_fairly_priced(first, line.listing_id, line.plant, listing.plant)
+        and line.trays == result.trays_of(line.listing_id)
+    }
+  }
+
+  wanted = Map.of(seen.lines, line => (line.listing_id, line.trays))
   cart = cart_for(first, access.own_cart(db, user))
   order = order_of(cart, listings_for(first, access.listings_of(db, user.id)), wanted)
   if order.lines.is_empty() {
@@ -72,12 +90,24 @@ fn proposed_order(db: State, user: User, first: Order, wanted: Picks) -> Order {
   order
 }
 
-fn check_day(day: time.Date, buyers_day: time.Date, now: Moment) {
+fn check_proposal(first: Terms, order: Order, seen: Seen<Order>, day: time.Date, now: Moment) {
+  claim if succeeds { time.days_between(first.deliver_on, day) <= 30 }
+
+  seen.check_unchanged(
+    order,
+    message: "Your plants, prices or cart have changed. Check the counter-offer, and send it again.",
+  )
+
   offers.check_day(day, now)
-  if time.days_between(buyers_day, day) > max_days_later {
+  if time.days_between(first.deliver_on, day) > max_days_later {
     fail calls.invalid(
       "Choose a day at most {max_days_later} days after the buyer's.",
       field: "deliver_on",
     )
+  }
+
+  has_same_order = order.cart == first.order.cart and changes(first.order, order).is_empty()
+  if has_same_order and day == first.deliver_on {
+    fail calls.invalid("That's just what they offered. Change the trays or the day, or accept it.")
   }
 }

@@ -160,7 +160,7 @@ fn all_new_from_buyers(before: State, after: State, rule: fn(Terms) -> Bool) -> 
 }
 
 // Tests the id and the terms of each offer that this change accepts.
-pub fn all_sales(before: State, after: State, rule: fn(Text, Terms) -> Bool) -> Bool {
+fn all_sales(before: State, after: State, rule: fn(Text, Terms) -> Bool) -> Bool {
   after.offers.all_changes(before.offers, (id, was, now) => {
     offer = opened(now) else return true
     not is_new_sale(was, now) or rule(id, offer.terms)
