@@ -61,8 +61,38 @@ pub type Change = added(Line) | dropped(Line) | changed(was: Line, now: Line)
 
 // Each plant that differs between the two orders. Those of the first offer come first.
 pub fn changes(first: Order, counter: Order) -> List<Change> {
+  spec has_no_listing_twice = every a in counter.lines {
+    every b in counter.lines { a.listing_id != b.listing_id or a == b }
+  }
+
+  // Nothing that the buyer asked for is dropped or changed without their being told.
+  claim every was in first.lines {
+    counter.lines.has(was)
+      or result.has(:dropped(was))
+      or any now in counter.lines { result.has(:changed(was, now)) }
+  }
+
+  // Nor is anything slipped in.
+  claim if has_no_listing_twice {
+    every now in counter.lines {
+      first.lines.has(now)
+        or result.has(:added(now))
+        or any was in first.lines { result.has(:changed(was, now)) }
+    }
+  }
+
   var found = List<Change>()
-  for was in first.lines {
+  for done, was in first.lines {
+    invariant if has_no_listing_twice {
+      every earlier in first.lines[..done] {
+        every now in counter.lines {
+          not now.is_for(earlier.listing_id, earlier.plant)
+            or now == earlier
+            or found.has(:changed(earlier, now))
+        }
+      }
+    }
+
     match line_for(counter, was.listing_id, was.plant) {
       none => found.push(:dropped(was))
       some(now) => if now != was { found.push(:changed(was, now)) }

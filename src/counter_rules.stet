@@ -4,6 +4,7 @@ import time
 import ../share/orders { Line }
 import ../share/plants { Plant }
 import ../share/profile { CartTerms }
+import ./access
 import ./offer_rules { opened }
 import ./state { Offer, State, Terms }
 
@@ -36,6 +37,26 @@ pub fn replace_their_offer(before: State, after: State) -> Bool {
     not before.offers.has(counter_id)
       and opened(after.offers.get(counter_id))?.terms.counter_to == id
   })
+}
+
+// Each counter-offer's first offer is closed, as countered by it.
+pub spec fn are_paired(db: State) -> Bool {
+  every id: Text {
+    if access.saved_offer(db, id)?.terms.counter_to is some(first_id) {
+      access.saved_offer(db, first_id)?.outcome is some(outcome)
+        and outcome.verdict is :countered
+        and outcome.counter_id == id
+    }
+  }
+}
+
+// That's so of any data that has no counter-offers, and `State.rules` says that it then stays so.
+pub proof fn never_make_two_sales(db: State, id: Text, other_id: Text) {
+  require are_paired(db)
+  claim if access.saved_offer(db, id)?.terms.counter_to is some(first_id) {
+    access.saved_offer(db, first_id)?.outcome?.verdict != :accepted
+      and (other_id == id or access.saved_offer(db, other_id)?.terms.counter_to != first_id)
+  }
 }
 
 // The buyer never pays more for a plant that they had asked for, or for a cart.

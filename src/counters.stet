@@ -111,3 +111,22 @@ fn check_proposal(first: Terms, order: Order, seen: Seen<Order>, day: time.Date,
     fail calls.invalid("That's just what they offered. Change the trays or the day, or accept it.")
   }
 }
+
+// What's sent is just what the grower was shown. This is only here to be proved.
+pub fn sends_what_was_seen(
+  user: User,
+  edit db: State,
+  edit tx: Tx,
+  offer_id: Text,
+  seen: Seen<Order>,
+  day: time.Date,
+  note: Note,
+) -> Text {
+  claim if succeeds {
+    access.saved_offer(db, result)?.terms is some(sent)
+      and sent.order == seen.value
+      and (sent.deliver_on, sent.note) == (day, note)
+  }
+
+  send(user, edit db, edit tx, offer_id, seen, day, note)
+}

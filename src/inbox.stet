@@ -102,6 +102,14 @@ export query one(user: User, now: Now, db: State, id: Text) -> OfferDetails {
     access.saved_offer(db, id) is some(saved) and shows(result, saved.terms)
   }
 
+  // A counter-offer is compared with the buyer's offer as that was saved.
+  claim if succeeds and access.saved_offer(db, id)?.terms.counter_to is some(first_id) {
+    access.saved_offer(db, first_id) is some(saved)
+      and result.first is some(first)
+      and (first.order, first.bill) == (saved.terms.order, saved.terms.bill)
+      and (first.deliver_on, first.note) == (saved.terms.deliver_on, saved.terms.note)
+  }
+
   // Until an offer ends unsold, its grower has the buyer's current phone and notes for the driver.
   claim if succeeds and access.saved_offer(db, id) is some(saved) {
     current = db.businesses.row(saved.terms.buyer_id)?.profile

@@ -266,5 +266,9 @@ pub State is saved_state.Stored {
     agreed = counter_rules.sell_only_what_the_buyer_agreed(before, after, tx.user_id)
     kept_agreed = tx.keeps_rule("a buyer is sold only what they sent or accepted", agreed)
     proved require kept_agreed
+
+    if not tx.skips_proof {
+      proved require if counter_rules.are_paired(before) { counter_rules.are_paired(after) }
+    }
   }
 }
