@@ -1,16 +1,18 @@
 #!/usr/bin/env python3
 """Takes the largest offer that's allowed through the built server: 1,000 trays from 500 listings,
 each on a cart of its own. Every listing is changed, which blocks it, and is changed back. It's then
-accepted, the server is killed, and the sale has to be there still.
+accepted, the server is killed, and the sale has to be there still. Then the same order is offered
+again, and is answered with a counter-offer that changes every line, which the buyer accepts.
 """
 import datetime
 
 from support.built_server import Business, start
 
 CART = {"height": 120, "trays_per_shelf": 1, "charge": 45}
+DAY = str(datetime.date.today() + datetime.timedelta(days=7))
 
 
-def offer_everything(grower, buyer):
+def list_everything(grower):
     lines = []
     for number in range(500):
         plant = {
@@ -24,32 +26,36 @@ def offer_everything(grower, buyer):
         listing_id = grower.call("listings/add", supply={"plant": plant, "stock": 3})
         lines.append({"listing_id": listing_id, "plant": plant, "trays": 2})
 
+    return lines
+
+
+def offer_everything(buyer, lines):
     grower_id = buyer.call("board/growers")[0]["id"]
     for line in lines:
         buyer.call("picks/set", listing_id=line["listing_id"], grower_id=grower_id, trays=2)
 
-    day = str(datetime.date.today() + datetime.timedelta(days=7))
     seen = {"cart": CART, "lines": lines}
-    return buyer.call("offers/make", grower_id=grower_id, seen=seen, deliver_on=day, note="")
+    return buyer.call("offers/make", grower_id=grower_id, seen=seen, deliver_on=DAY, note="")
 
 
-def recolor_everything(grower, color):
+def change_everything(grower, stock=3, **details):
     for listed in grower.call("listings/mine")["listings"]:
         was = {"plant": listed["plant"], "stock": listed["stock"]}
-        now = {**was, "plant": {**listed["plant"], "color": color}}
+        now = {"plant": {**listed["plant"], **details}, "stock": stock}
         grower.call("listings/update", id=listed["id"], change={"was": was, "now": now})
 
 
 server = start()
 try:
     grower, buyer = Business("gil", {"grower": CART}), Business("bea", "buyer")
-    offer_id = offer_everything(grower, buyer)
+    lines = list_everything(grower)
+    offer_id = offer_everything(buyer, lines)
     assert len(grower.call("listings/mine")["open_offers"]) == 500
 
-    recolor_everything(grower, "blue")
+    change_everything(grower, color="blue")
     offer = buyer.call("inbox/one", id=offer_id)
     assert (offer["stage"], len(offer["relistings"])) == ("blocked", 500), offer["stage"]
-    recolor_everything(grower, "pink")
+    change_everything(grower, color="pink")
 
     grower.call("answers/accept", id=offer_id, reply="")
     server.kill()
@@ -60,6 +66,24 @@ try:
     assert offer["stage"] == "accepted", offer["stage"]
     assert offer["bill"] == {"trays": 1000, "carts": 1000, "plants": 5_000_000, "delivery": 45_000}
     assert [listed["stock"] for listed in grower.call("listings/mine")["listings"]] == [1] * 500
+
+    change_everything(grower, stock=2)
+    offer_id = offer_everything(buyer, lines)
+    change_everything(grower, stock=2, price=4000)
+    cheaper = [{**line, "plant": {**line["plant"], "price": 4000}} for line in lines]
+    seen = {"cart": CART, "lines": cheaper}
+    counter_id = grower.call("counters/send", offer_id=offer_id, seen=seen, deliver_on=DAY, note="é" * 500)
+    assert len(grower.call("listings/mine")["open_offers"]) == 500
+
+    server.kill()
+    server.wait()
+    server = start()
+    assert buyer.call("inbox/waiting_count") == 1
+    buyer.call("answers/accept", id=counter_id, reply="")
+    counter = grower.call("inbox/one", id=counter_id)
+    assert (counter["bill"]["plants"], counter["first"]["bill"]["plants"]) == (4_000_000, 5_000_000)
+    assert [row["stage"] for row in buyer.call("inbox/list")] == ["accepted", "countered", "accepted"]
+    assert [listed["stock"] for listed in grower.call("listings/mine")["listings"]] == [0] * 500
 finally:
     server.kill()
     server.wait()
