@@ -1,6 +1,6 @@
 # Fill the Grower's Cart
 
-A spring plant board. Growers list trays of plants, and state their cart's height, trays per shelf and delivery charge. A garden center's buyer picks trays and watches them stack onto carts, tallest first, with the delivered cost per tray and the listings that would ride in the empty spaces at no extra charge. The buyer sends an offer, and the grower accepts or declines it. NOTES.md has the rules, and the owner's answers to what the brief left open.
+A spring plant board. Growers list trays of plants, and state their cart's height, trays per shelf and delivery charge. A garden center's buyer picks trays and watches them stack onto carts, tallest first, with the delivered cost per tray and the listings that would ride in the empty spaces at no extra charge. The buyer sends an offer, and the grower accepts it, declines it, or proposes changes in a counter-offer, which the buyer then accepts or declines. NOTES.md has the rules, and the owner's answers to what the brief left open.
 
     stet run --watch    # serves it at http://127.0.0.1:8081, and prints the mail that it would send
     stet test           # checks the code and runs its tests, which need Node 22.15 or later and Chromium
@@ -11,7 +11,7 @@ A spring plant board. Growers list trays of plants, and state their cart's heigh
 It starts empty. To try it, create an account and set it up as a grower, and then create a buyer's in a private window. Anyone can join, with a code that's mailed to them. Staff can invite and disable members. Admins give roles, and can demote or disable each other.
 
 ## What's proved
-The proofs are about calls that return, so they don't rule out a panic. They take the word of Stet's libraries for what the store does.
+The proofs are about calls that return, so they don't rule out a panic. They take the word of Stet's libraries for what the store does. "An offer" takes in a counter-offer, and "a buyer's offer" doesn't.
 
 **For the stacking, whatever the trays and the cart:**
 - No cart is loaded past its height or any shelf past its tray count, and each shelf is just as tall as its tallest tray.
@@ -27,27 +27,34 @@ The proofs are about calls that return, so they don't rule out a panic. They tak
 - A ride is in stock, fits the cart, and keeps the order within 1,000 trays. It only stops short of those limits where one more tray would take another cart, and no listing is left out if a single tray of it would ride.
 
 **For every mutation, and checked again on every write:**
-- Accepting an offer lowers each listing's stock by just the trays in it, and changes nothing else in any listing. Making, declining or withdrawing an offer changes no listing.
+- Accepting an offer lowers each listing's stock by just the trays in it, and changes nothing else in any listing. Making, declining, withdrawing or countering an offer changes no listing.
 - Stock can't go below zero, and offers are accepted one at a time, so a listing's tray isn't sold twice. The quantity that a grower types in is taken on trust.
-- An offer is never accepted out of a listing whose name, contents, kind or color isn't what the buyer offered for. A listing that's changed back counts as the same plant.
-- An offer is made by a buyer in their own name, for plants and a cart just as the grower lists them, with the bill above, and for the buyer's address. Its trays, prices, day and address never change.
-- It has just the trays that the buyer had picked of the plants still listed. That's from 1 to 1,000 trays, with no listing twice.
-- Only its grower accepts or declines it, only its buyer withdraws it, and it's closed once.
+- An offer is never accepted out of a listing whose name, contents, kind or color isn't what the offer says. A listing that's changed back counts as the same plant.
+- A buyer's offer is made in their own name, for plants and a cart just as the grower lists them, with the bill above, and for the buyer's address. It has just the trays that they had picked of the plants still listed.
+- An offer has from 1 to 1,000 trays, with no listing twice. Its trays, prices, day and address never change.
+- Only the side that it was sent to accepts or declines it, only its sender withdraws it, and it's closed once. So a buyer is sold only what they sent or accepted.
 - It isn't accepted after its day, which ends at noon UTC on the next, or once a plant in it is taller or the cart is smaller.
 - It's neither made nor accepted while its buyer or its grower is disabled. That goes by the app's own table of disabled accounts. Only one mutation may disable or enable an account, and it's proved to update that table.
-- Nobody changes another's business, listings or picks, and no listing is made too tall for its grower's cart, or a cart too low for a listing.
+- Nobody changes another's business or picks. Nor their listings, except that a buyer who accepts a counter-offer takes its trays from its grower.
+- No listing is made too tall for its grower's cart, or a cart too low for a listing.
+- A counter-offer is made by the grower of a buyer's open offer, to that buyer, and closes that offer as countered. It can't itself be countered. So an offer has one at most, and the two never make two sales.
+- It never raises the price of a cart, or of a plant that it keeps from the same listing. Each costs the lower of the offer's price and today's, and any other plant costs its listed price.
+- It's of the grower's own listings, at today's heights and on today's cart, with every tray in stock and the bill above. It's for the offer's address, and at most 30 days after its day.
 
 No change may skip these proofs. They're about changes, and nothing checks rows that an earlier release saved.
 
-**For three calls in particular:**
-- Opening an offer gives the trays, bill, day, note and address that were saved with it. One that was saved without an address gives the buyer's current one.
-- When a grower accepts, it goes through just if the offer is to them, is waiting and in time, is in stock, is for the plants that are listed and still fits, and neither side is disabled.
+**For four calls in particular:**
+- Opening an offer gives the trays, bill, day, note and address that were saved with it. One that was saved without an address gives the buyer's current one. A counter-offer also gives the trays, bill, day and note that were saved with the buyer's offer.
+- When someone accepts, it goes through just if the offer was sent to them, is waiting and in time, is in stock, is for the plants that are listed and still fits, and neither side is disabled.
+- Sending a counter-offer saves just the trays, prices, cart, day and note that came with the call. That the page sends what it showed is only tested.
 - A listing's form isn't saved if the stock is no longer what the form began with, so an old form can't put sold trays back. That the page sends what its form began with is only tested.
+
+**For the list of what differs in a counter-offer:** no plant is added, dropped, or changed in count, height or price without being in it. That it has nothing else, and how it's worded, are only tested.
 
 **For privacy:**
 - Only two functions, besides the store's rules and indexes, can look inside a saved offer or a buyer's picks. One gives an offer only to its buyer or its grower, and the other reads only the user's own picks.
 - Opening someone else's offer gets the same reply as opening one that doesn't exist, and each row in a user's list of offers has the id of one of their own.
-- Opening an offer that was declined, was withdrawn or has expired gives its grower neither the buyer's phone nor their notes for the driver, and nothing in the reply depends on those. Any other offer gives the current ones.
+- Opening an offer that was declined, withdrawn or countered, or has expired, gives its grower neither the buyer's phone nor their notes for the driver, and nothing in the reply depends on those. Any other offer gives the current ones.
 - The picks that a user is shown for a grower don't depend on anyone else's.
 - That the other queries and mutations leak nothing, whether a buyer's phone or by a count or a refusal, is only tested.
 
@@ -55,21 +62,22 @@ No change may skip these proofs. They're about changes, and nothing checks rows 
 Only staff can disable an account or set someone else's name. The store refuses any other such write.
 
 ## What's only tested
-- That the store makes each mutation all or nothing, and one at a time, so that a refused acceptance leaves the stock alone. Scenes crash the server during a sale. Others race acceptances, withdrawals, an old form and a renamed listing in 400 generated runs, and compare every answer with a plain ledger.
-- That a good offer can be made, declined or withdrawn, that a pick saves the count that was sent, and the limits on days, offers a day and listings.
-- That an offer is stopped if its trays, prices or cart aren't those that the buyer was shown, and that it saves the day and the note that they sent.
-- The board's search, sorting and "Delivered" figure, the order of the free rides and the cost that's quoted for each, the stage that an offer shows, the warnings on it and on a listing's form, and the mail.
+- That the store makes each mutation all or nothing, and one at a time, so that a refused acceptance leaves the stock alone. Scenes crash the server during a sale and during a counter-offer. Others race acceptances, withdrawals, counter-offers, an old form and a renamed listing in 600 generated runs, and compare every answer with a plain ledger.
+- That a good offer can be made, declined, withdrawn or countered, that a pick saves the count that was sent, and the limits on days, offers a day and listings.
+- The trays that a counter-offer starts from, that one which changes nothing but the note is refused, and that it leaves the buyer's picks and their 50 offers alone.
+- That a buyer's offer is stopped if its trays, prices or cart aren't those that the buyer was shown, and that it saves the day and the note that they sent.
+- The board's search, sorting and "Delivered" figure, the order of the free rides and the cost that's quoted for each, the stage that an offer shows, whose answer it awaits, the totals, the warnings on it and on a listing's form, and the mail.
 - Signing in, and that a disabled account is signed out and leaves the board.
 - Everything on the page, including the drawings, and that it gives the proved functions the right picks and listings. Scenes read its figures back, and compare them with answers that were worked out by hand. One compares the tray counter with a listing's Quantity. That a long side panel says it scrolls was only checked by eye.
 
 ## Finding your way
-- share/ has what the page and the server both use. Start with stacking.stet, orders.stet and free_rides.stet.
+- share/ has what the page and the server both use. Start with stacking.stet, orders.stet and free_rides.stet. counter_offers.stet has a counter-offer's prices.
 - share/cart_model.stet and share/proofs/ tie the quick count to the stacking. If you change how trays are stacked, change the model and cart_count.stet with it.
-- src/ is the server. state.stet has the data and lists its rules, access.stet says who may see and do what, and answers.stet is where a sale happens. secrets.stet has proofs about privacy.
+- src/ is the server. state.stet has the data and lists its rules, access.stet says who may see and do what, answers.stet is where a sale happens, and counters.stet sends a counter-offer. secrets.stet has proofs about privacy.
 - site/ is the page, which starts in site/src/app.stet.
-- `stet test --scripts` also opens the built server in Chromium, takes the largest offer through it, and times its answers to huge texts.
+- `stet test --scripts` also opens the built server in Chromium, takes the largest offer and counter-offer through it, and times its answers to huge texts.
 
-The page uses Stet's look, data tables, dialogs, toasts, tooltips, icons and avatar. It leaves out tabs, since the offers table's status filter does that job; relative times, since a delivery needs its exact day; and zoomable and panes, since the carts fit the screen and each offer lists its shelves in words.
+The page uses Stet's look, data tables, dialogs, toasts, tooltips, icons and avatar. It leaves out tabs, since the offers table's status filter does that job; relative times, since a delivery needs its exact day; diff_view, since it compares lines of text and a counter-offer differs by plants and figures; and zoomable and panes, since the carts fit the screen and each offer lists its shelves in words.
 
 ## Putting it online
 Stet's pages are experimental, and `stet doc KNOWN.pages` lists their known bugs.
