@@ -44,6 +44,10 @@ def ordinary_calls(grower, buyer):
     buyer.call("picks/set", **pick)
     offer_id = buyer.call("offers/make", **offer)
     buyer.call("picks/set", **pick)
+
+    # This goes to an offer of its own, which no other call can close.
+    counter = {"offer_id": buyer.call("offers/make", **offer), "seen": order, "deliver_on": day, "note": ""}
+    buyer.call("picks/set", **pick)
     profile = buyer.call("businesses/mine")
     query = {"search": "", "filter": "", "sort": "", "page": 1, "page_size": 25}
     return {
@@ -56,6 +60,7 @@ def ordinary_calls(grower, buyer):
         "businesses/mine": (buyer, {}),
         "businesses/set_up": (buyer, {"profile": profile}),
         "businesses/update": (buyer, {"change": {"was": profile, "now": profile}}),
+        "counters/send": (grower, counter),
         "inbox/list": (buyer, {}),
         "inbox/one": (buyer, {"id": offer_id}),
         "inbox/waiting_count": (grower, {}),
