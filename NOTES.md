@@ -1,9 +1,9 @@
 # Notes
 
 ## Open questions
-- **Does a counter-offer keep a plant that comes from another listing?** For now it doesn't, even if
-  the two read alike, since a grower may list one plant in two sizes. So a rose that's removed and
-  listed again is at its new price, and the buyer sees one rose dropped and another added.
+- **Should a grower's list have the phone on an offer that ended unsold?** The ticket asks for the
+  buyer's phone in each row, but rule 17 keeps it from the grower then. So a declined, withdrawn,
+  countered or expired row has its address and no phone, and a search for the number doesn't find it.
 
 ## Settled by the owner
 - **Delivery is charged for each cart,** which is what makes an empty space worth filling.
@@ -22,6 +22,8 @@
   still shows as accepted and counts in both sides' totals.
 - **Offers are never removed.** A grower's list reads them all, so thousands of very large ones
   would make it slow.
+- **A counter-offer keeps a plant only if it's from the same listing.** A rose that's removed and
+  listed again is at its new price, and the buyer sees one rose dropped and another added.
 
 ## Who may see and do what
 - **A visitor** can join or sign in, and sees nothing of the board.
@@ -72,6 +74,8 @@ Here and below, "an offer" takes in a counter-offer, and "a buyer's offer" doesn
     lower of the offer's price and today's. Any other plant is at its listed price.
 21. A counter-offer is of the grower's own listings, at today's heights and on today's cart, with
     every tray in stock. It's for the offer's address, and a day at most 30 days after the buyer's.
+22. In a list of offers, a row's address is always the one that its offer is for.
+23. Nobody's list holds anything from an offer that isn't their own.
 
 ## Other rules that a user would notice
 - Heights are whole inches up to 120, and money is US dollars. A shelf holds 1 to 20 trays.
@@ -110,18 +114,27 @@ Here and below, "an offer" takes in a counter-offer, and "a buyer's offer" doesn
 - An accepted offer can't be canceled here, and no payment is taken. A grower who agrees to cancel
   puts the trays back by editing the quantity.
 - If a buyer changes their address, their open and accepted offers say so, and stay as they were.
-  An offer from a release that didn't save addresses shows the buyer's current one.
+  An offer from a release that didn't save addresses is taken to be for the buyer's current one, on
+  its own screen and in the list.
 - The other side is emailed once when an offer is made, accepted, declined or withdrawn. The mail
   names the business and links to the offer, and has no trays or prices.
 - The number beside "Offers" counts the open offers that await that user's answer. Each side's list
   says whose answer an open offer awaits, and its totals count only what was accepted.
+- A grower's list has each offer's address and the buyer's phone. A buyer's has the grower's phone,
+  whatever became of the offer, and no address. A phone is today's, just as it was typed, and its
+  place is empty if there's none to show. The driver's notes are in neither list.
+- The list's search finds a row by any part of the phone or the address that it shows, whatever the
+  capitals. "5550199" doesn't find "555-0199".
+- On a narrow screen the list still has both. A long one wraps, and leaves the status and the total
+  in sight.
 - A disabled grower's listings leave the board until they're enabled again. The other side can
   still decline or withdraw a disabled account's offer.
 
 ### Counter-offers
 - "Propose changes" is on a buyer's offer that is "Waiting" or "Can't be filled". It starts from the
   offer's trays, each cut to the stock, without any listing that's removed or is now another plant.
-  What's written is lost on leaving that screen.
+  Its note starts as whatever was in "Reply to the buyer". What's written is lost on leaving that
+  screen.
 - A plant is kept if it's from the same listing, with the same name, contents, kind and color. All
   its trays get the lower price, even those beyond what the buyer asked for.
 - The day may be earlier than the buyer's, within the limits on any delivery day.
