@@ -4,7 +4,7 @@ import time
 import server/backend { Now, User }
 import ../share/orders { Bill, Order }
 import ../share/plants { Plant }
-import ../share/profile { Profile }
+import ../share/profile { Phone, Place, Profile }
 import ../share/units { Usd }
 import ./access
 import ./secrets
@@ -17,10 +17,13 @@ pub type Stage = waiting | blocked | accepted | declined | withdrawn | countered
 // Whose answer an offer is waiting for.
 pub type Awaited = you | other_side | nobody
 
-// `other` is the name of the business on the other side.
+// `other` is the name of the business on the other side, and `phone` is theirs, or is empty if
+// there's none to show. Only a grower's rows have the `address` that the offer is for.
 pub data OfferRow {
   id: Text,
   other: Text,
+  address: Place?,
+  phone: Phone,
   is_counter: Bool,
   stage: Stage,
   awaited: Awaited,
@@ -40,11 +43,14 @@ export query list(user: User, now: Now, db: State) -> List<OfferRow> {
   }
 
   rows = access.offers(db, user).map((id, offer) => {
-    Terms { buyer_id, grower_id, bill, deliver_on, .. } = offer.terms
-    stage = stage_of(db, offer, now)
+    Terms { grower_id, bill, deliver_on, deliver_to, .. } = offer.terms
+    (is_grower, stage) = (grower_id == user.id, stage_of(db, offer, now))
+    other = if is_grower { access.buyer_of(db, user, offer, now) } else { db.profile_of(grower_id) }
     OfferRow {
       id,
-      other: db.profile_of(if grower_id == user.id { buyer_id } else { grower_id }).name,
+      other: other.name,
+      address: if is_grower { deliver_to else other.place } else { none },
+      phone: other.phone,
       is_counter: offer.terms.is_counter(),
       stage,
       awaited: awaited_by(user, offer.terms, stage),

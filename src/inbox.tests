@@ -4,13 +4,14 @@ import server/scenarios { TestClient }
 import ../share/plants { Plant }
 import ./account { signed_in }
 import ./answers { stock }
-import ./businesses { change_profile, move_to, new_buyer }
+import ./businesses { a_buyer, change_profile, move_to, new_buyer }
 import ./counters { counter }
 import ./listings { change_listing, column, listed }
 import ./main { play }
-import ./offers { make_offer }
+import ./offers { make_offer, march }
 import ./people
 import ./picks { Nursery, bill_shown, open_nursery, type_trays }
+import ./state { Business, put_offer, sample_state, terms_from }
 
 with scenarios, test_tabs
 
@@ -90,6 +91,22 @@ test "after a buyer moves, just their earlier offers say so" {
   })
 }
 
+// Takes a waiting offer of Bo's, for more than 3 roses, to this stage.
+fn bring_to(nursery: Nursery, bo: TestClient, id: Str, stage: Stage) {
+  match stage {
+    :waiting => {}
+    :blocked => change_listing(nursery.gil, nursery.rose, it => it.stock = 0)
+    :accepted => nursery.gil.send(Server.answers.accept(id, ""))
+    :declined => nursery.gil.send(Server.answers.decline(id, ""))
+    :withdrawn => bo.send(Server.answers.withdraw(id))
+    :countered => _ = counter(nursery, id, [(nursery.rose, 3)])
+    :expired => {}
+  }
+
+  // A sale keeps them after its day.
+  if stage is :accepted | :expired { wait(24h * 13) }
+}
+
 test "a grower sees a buyer's phone and driver's notes just while an offer is open or accepted" {
   play(() => {
     (nursery, bo) = (open_nursery(), new_buyer("Bo"))
@@ -97,18 +114,7 @@ test "a grower sees a buyer's phone and driver's notes just while an offer is op
     change_profile(bo, it => { (it.phone, it.note) = ("555-0199", "Gate code 4471") })
     id = make_offer(nursery, bo, [(nursery.rose, 4), (nursery.sage, 1)], note: "Early, please.")
     stage = Stage.all[each(0..Stage.all.size)]
-    match stage {
-      :waiting => {}
-      :blocked => change_listing(nursery.gil, nursery.rose, it => it.stock = 0)
-      :accepted => nursery.gil.send(Server.answers.accept(id, ""))
-      :declined => nursery.gil.send(Server.answers.decline(id, ""))
-      :withdrawn => bo.send(Server.answers.withdraw(id))
-      :countered => _ = counter(nursery, id, [(nursery.rose, 3)])
-      :expired => {}
-    }
-
-    // A sale keeps them after its day.
-    if stage is :accepted | :expired { wait(24h * 13) }
+    bring_to(nursery, bo, id, stage)
     is_shown = stage is :waiting | :blocked | :accepted
     selling = signed_in("Gil").open_tab("/offers/{id}")
     expect selling.texts(css(".contact p"))[..2] == ["Bo Gardens", "1 Bo Road"]
@@ -400,4 +406,75 @@ test "a buyer picks an offer's trays again, and has to come down to what's left"
 
     expect bea.send(Server.picks.repeat(id)) fails e and e.message.contains("None of those plants")
   })
+}
+
+// ## Phones and addresses in the list
+
+// Bo's offer of $465.00 is waiting, and Bea's of $117.00 has been accepted.
+data Season { nursery: Nursery, bo: TestClient, bea: TestClient, bos_offer: Text }
+
+fn open_season() -> Season {
+  (nursery, bo, bea) = (open_nursery(), new_buyer("Bo"), new_buyer("Bea"))
+  change_profile(nursery.gil, it => it.phone = "555-0100")
+  change_profile(bo, it => {
+    (it.place, it.phone, it.note) = ("12 Mill Road", "555-0199", "Gate code 4471")
+  })
+
+  change_profile(bea, it => { (it.place, it.phone) = ("7 Quarry Lane", "(555) 0142 x3") })
+  bos_offer = make_offer(nursery, bo, [(nursery.rose, 8), (nursery.pansy, 8)])
+  nursery.gil.send(Server.answers.accept(make_offer(nursery, bea, [(nursery.sage, 4)]), ""))
+  Season { nursery, bo, bea, bos_offer }
+}
+
+// Each row's address and phone, as the server sends them.
+fn contacts_sent(person: TestClient) -> List<Text> {
+  person.send(Server.inbox.list()).map(row => "{row.address else "none"} | {row.phone}")
+}
+
+test "a grower's row has the phone just while its offer is open or accepted, and a buyer's always" {
+  set_time_limit(2m)
+  play(() => {
+    Season { nursery, bo, bos_offer, .. } = open_season()
+    stage = Stage.all[each(0..Stage.all.size)]
+    bring_to(nursery, bo, bos_offer, stage)
+    row = signed_in("Gil").send(Server.inbox.list()).first_where(it => it.id == bos_offer)
+      else panic("no offer leaves the list")
+    expect row.stage == stage and row.address == "12 Mill Road"
+    expect row.phone == if stage is :waiting | :blocked | :accepted { "555-0199" } else { "" }
+    expect contacts_sent(signed_in("Bo"))
+      == List.filled(if stage is :countered { 2 } else { 1 }, Text("none | 555-0100"))
+  })
+}
+
+test "a counter-offer's row has the first offer's address, and the phone until it ends unsold" {
+  play(() => {
+    Season { nursery, bo, bos_offer, .. } = open_season()
+    move_to(bo, "3 Pond Street")
+    id = counter(nursery, bos_offer, [(nursery.rose, 6)])
+    expect contacts_sent(nursery.gil)
+      == ["12 Mill Road | 555-0199", "7 Quarry Lane | (555) 0142 x3", "12 Mill Road | "]
+
+    is_sold = each(true, false)
+    if is_sold {
+      bo.send(Server.answers.accept(id, ""))
+    } else {
+      bo.send(Server.answers.decline(id, ""))
+    }
+
+    expect contacts_sent(nursery.gil)[0]
+      == if is_sold { "12 Mill Road | 555-0199" } else { "12 Mill Road | " }
+    expect contacts_sent(bo) == ["none | 555-0100", "none | 555-0100"]
+  })
+}
+
+test "the row of an offer that was saved without an address has the buyer's current one" {
+  var db = sample_state()
+  put_offer(edit db, "bea", Offer { terms: Terms { ..terms_from("bea"), deliver_to: none } })
+  for id in ["bea", "bo"] {
+    db.businesses.put(id, Business { profile: Profile { ..a_buyer(id), place: "3 Pond Street" } })
+  }
+
+  rows = list(backend.fake_user("gil"), march(2).start_of_day(), db)
+  expect rows.map(row => "{row.id}: {row.address else "none"}")
+    == ["bo: 1 bo Road", "bea: 3 Pond Street"]
 }
