@@ -135,8 +135,16 @@ dialog.roomy { width: 36rem }
 .free-rides p, .free-rides small { font-size: .8rem }
 .ride { flex: none; min-width: 3.25rem; border: 1px dashed var(--primary-text); background: var(--sky); color: var(--primary-text); font-weight: 600 }
 
-/* An offer */
+/* The list of offers */
 .counter-tag { display: block; color: var(--muted-foreground); font-weight: 400 }
+.other-side { padding-block: .25rem; overflow-wrap: anywhere }
+.other-side .row-link { font-weight: 600 }
+.other-side .phone { white-space: pre-wrap }
+
+/* These lie over the row's link, so that they can be selected and copied. */
+.other-side .address, .other-side .phone { position: relative; z-index: 1; width: fit-content; font-weight: 400; cursor: text }
+
+/* An offer */
 .order-sheet .carts { grid-template-columns: repeat(auto-fit, minmax(min(13rem, 100%), 1fr)) }
 .order-sheet .carts:not(.many) svg { max-height: 21rem }
 .side-panel form, .side-panel .answer, .remark { padding-top: .875rem; border-top: 1px solid var(--border) }

@@ -4,7 +4,7 @@ import server/scenarios { TestClient }
 import ../share/plants { Plant }
 import ./account { signed_in }
 import ./answers { stock }
-import ./businesses { a_buyer, change_profile, move_to, new_buyer }
+import ./businesses { a_buyer, change_profile, move_to, new_buyer, new_grower }
 import ./counters { counter }
 import ./listings { change_listing, column, listed }
 import ./main { play }
@@ -16,6 +16,9 @@ import ./state { Business, put_offer, sample_state, terms_from }
 with scenarios, test_tabs
 
 pub fn stage_shown(tab: BrowserTab) -> Text { tab.texts(css("hgroup .badge")).join("") }
+
+// The other side's name in each row of the list of offers.
+fn names_shown(tab: BrowserTab) -> List<Text> { tab.texts(css("tbody .row-link")) }
 
 pub fn press_and_confirm(tab: BrowserTab, button: Str, confirmation: Str) {
   tab.click(button)
@@ -207,14 +210,14 @@ test "each side's list has just their offers, and counts only sales in its total
 
     selling = nursery.gil.open_tab("/offers")
     expect selling.texts(css("nav .count")) == ["2"]
-    expect column(selling, 1)
+    expect names_shown(selling)
       == ["Bo Gardens", "Bo Gardens", "Bea Gardens", "Bea Gardens", "Bea Gardens"]
     expect column(selling, 2) == ["Waiting", "Can't be filled", "Declined", "Accepted", "Accepted"]
     expect selling.texts(css(".stats dd")) == ["2", "13", "3", "$545.00"]
 
     buying = bea.open_tab("/")
     buying.click("Offers")
-    expect column(buying, 1) == ["Gil Nursery", "Gil Nursery", "Gil Nursery"]
+    expect names_shown(buying) == ["Gil Nursery", "Gil Nursery", "Gil Nursery"]
     expect column(buying, 3)[0] == "Mar 12, 2027"
     expect column(buying, 4) == ["5", "4", "9"] and column(buying, 5) == ["1", "1", "2"]
     expect column(buying, 6) == ["$27.00", "$23.75", "$50.00"]
@@ -477,4 +480,146 @@ test "the row of an offer that was saved without an address has the buyer's curr
   rows = list(backend.fake_user("gil"), march(2).start_of_day(), db)
   expect rows.map(row => "{row.id}: {row.address else "none"}")
     == ["bo: 1 bo Road", "bea: 3 Pond Street"]
+}
+
+fn addresses_shown(tab: BrowserTab) -> List<Text> { tab.texts(css("tbody .address")) }
+
+// A row with no phone to show adds nothing to this.
+fn phones_shown(tab: BrowserTab) -> List<Text> {
+  tab.texts(css("tbody .phone")).filter(phone => not phone.is_empty())
+}
+
+fn search(tab: BrowserTab, words: Str) -> List<Text> {
+  tab.type("Search", words)
+  wait(1s)
+  names_shown(tab)
+}
+
+test "a grower's list has each address and phone, and no driver's notes" {
+  play(() => {
+    tab = open_season().nursery.gil.open_tab("/offers")
+    expect names_shown(tab) == ["Bo Gardens", "Bea Gardens"]
+    expect addresses_shown(tab) == ["12 Mill Road", "7 Quarry Lane"]
+    expect phones_shown(tab) == ["555-0199", "(555) 0142 x3"]
+    expect not tab.received_text().contains("Gate code")
+    expect tab.texts(css(".stats dd")) == ["1", "4", "1", "$117.00"]
+
+    // They can be selected, which the row's link would otherwise prevent.
+    for text in ["12 Mill Road", "555-0199"] { tab.double_click(css("tbody div", text: text)) }
+    expect tab.address() == "/offers"
+    tab.click("Bo Gardens")
+    expect tab.texts(css("h1")) == ["Offer from Bo Gardens"]
+  })
+}
+
+test "the search finds a row by any part of its phone or address" {
+  play(() => {
+    tab = open_season().nursery.gil.open_tab("/offers")
+    for words in ["0199", "555-0199", "5-01", "12 mill road", "ILL RO"] {
+      expect search(tab, words) == ["Bo Gardens"]
+    }
+
+    for words in ["QUARRY", "(555) 0142 x3", "5) 01", "X3", "bea"] {
+      expect search(tab, words) == ["Bea Gardens"]
+    }
+
+    expect search(tab, "4471").is_empty()
+    expect search(tab, "555") == ["Bo Gardens", "Bea Gardens"]
+    tab.click("Filter by Status")
+    tab.click(css("label", showing: "Accepted"))
+    expect names_shown(tab) == ["Bea Gardens"]
+  })
+}
+
+test "a row follows the buyer's phone, and keeps its offer's address" {
+  play(() => {
+    Season { nursery, bo, .. } = open_season()
+    tab = nursery.gil.open_tab("/offers")
+    change_profile(bo, it => { (it.phone, it.place) = ("555-0123", "3 Pond Street") })
+    expect becomes_true(5s, () => phones_shown(tab) == ["555-0123", "(555) 0142 x3"])
+    expect addresses_shown(tab) == ["12 Mill Road", "7 Quarry Lane"]
+    expect search(tab, "0199").is_empty() and search(tab, "Pond").is_empty()
+
+    _ = make_offer(nursery, bo, [(nursery.pansy, 4)])
+    wait(3s)
+    expect search(tab, "") == ["Bo Gardens", "Bo Gardens", "Bea Gardens"]
+    expect addresses_shown(tab) == ["3 Pond Street", "12 Mill Road", "7 Quarry Lane"]
+    expect phones_shown(tab) == ["555-0123", "555-0123", "(555) 0142 x3"]
+  })
+}
+
+test "a row that can't be filled has both, and a phone that's cleared leaves its place empty" {
+  play(() => {
+    Season { nursery, bea, .. } = open_season()
+    change_listing(nursery.gil, nursery.rose, it => it.stock = 6)
+    change_profile(bea, it => it.phone = "")
+    tab = nursery.gil.open_tab("/offers")
+    expect column(tab, 2) == ["Can't be filled", "Accepted"]
+    expect addresses_shown(tab) == ["12 Mill Road", "7 Quarry Lane"]
+    expect phones_shown(tab) == ["555-0199"]
+  })
+}
+
+test "once an offer is declined, its row loses the phone, and the search can't find it by that" {
+  play(() => {
+    Season { nursery, bos_offer, .. } = open_season()
+    tab = nursery.gil.open_tab("/offers")
+    expect search(tab, "0199") == ["Bo Gardens"]
+    nursery.gil.send(Server.answers.decline(bos_offer, ""))
+    expect becomes_true(5s, () => names_shown(tab).is_empty())
+    expect search(tab, "Mill") == ["Bo Gardens"] and phones_shown(tab).is_empty()
+  })
+}
+
+test "a buyer's list has the grower's phone, and nobody's has anything from another's offer" {
+  play(() => {
+    Season { nursery, bo, .. } = open_season()
+    tab = bo.open_tab("/offers")
+    expect names_shown(tab) == ["Gil Nursery"] and phones_shown(tab) == ["555-0100"]
+    expect addresses_shown(tab).is_empty()
+    change_profile(nursery.gil, it => it.phone = "555-0111")
+    expect becomes_true(5s, () => phones_shown(tab) == ["555-0111"])
+    expect search(tab, "0111") == ["Gil Nursery"] and search(tab, "0100").is_empty()
+    for secret in ["Bea Gardens", "Quarry", "0142 x3"] {
+      expect not tab.received_text().contains(secret)
+    }
+
+    expect new_grower("Gus").send(Server.inbox.list()).is_empty()
+  })
+}
+
+const long_address = "Loading dock 4, behind the old cannery, 18250 Southwest Scholls Ferry Road, Building C, Suite 1200, Beaverton, Washington County, Oregon 97007-1234, by the silo"
+
+test "the longest name, address and phone wrap, and leave the status and the total in sight" {
+  set_time_limit(2m)
+  play(() => {
+    (nursery, cy) = (open_season().nursery, new_buyer("Cy"))
+    (address, phone): (Text, Text) = if each(true, false) {
+      (long_address, "+1 (503) 555-0142 extension 12")
+    } else {
+      ("W".repeat(160), "8".repeat(30))
+    }
+
+    expect (address.size, phone.size) == (160, 30)
+    change_profile(cy, it => {
+      (it.name, it.place, it.phone) = ("W".repeat(60), address, phone)
+    })
+
+    _ = make_offer(nursery, cy, [(nursery.pansy, 4)])
+    tab = nursery.gil.open_tab("/offers")
+    for width in [1280, 800, 390] {
+      tab.resize(width, 900)
+      expect addresses_shown(tab)[0] == address and phones_shown(tab)[0] == phone
+      expect column(tab, 2)[0] == "Waiting" and column(tab, 7)[0] == "$95.00"
+      expect not tab.overflows_horizontally(css("html"))
+      for part in [".address", ".phone", "> :nth-child(2)", "> :nth-child(7)"] {
+        target = css("tbody tr:first-child {part}")
+        box = tab.bounding_box(target)
+        expect box.x >= 0.0 and box.x + box.width <= F64(width)
+        expect not tab.overflows_horizontally(target)
+      }
+    }
+
+    expect search(tab, address) == ["W".repeat(60)]
+  })
 }

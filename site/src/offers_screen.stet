@@ -31,10 +31,12 @@ view OffersScreen() at "/offers" in Shell {
       <DataTable table={@table} label="Offers">
         view cell(row, field) {
           match field {
-            "other" => <span>
+            "other" => <div class="other-side">
               <a class="row-link" href="/offers/{row.id}">{row.other}</a>
               if row.is_counter { <small class="counter-tag">"Counter-offer"</small> }
-            </span>
+              if row.address is some(address) { <div class="address">{address}</div> }
+              <div class="phone">{row.phone}</div>
+            </div>
             "stage" => <StageBadge stage={row.stage}/>
             "deliver_on" => "{locale.date(row.deliver_on)}"
             "per_tray" => "{dollars(row.per_tray)}"
@@ -77,7 +79,12 @@ fn columns(is_grower: Bool) -> List<Column> {
   ]
 
   [
-    data_table.column("other", if is_grower { "Buyer" } else { "Grower" }, cell_class: "wrap"),
+    data_table.column(
+      "other",
+      if is_grower { "Buyer" } else { "Grower" },
+      cell_class: "wrap",
+      also_shows: ["address", "phone"],
+    ),
     data_table.column("stage", "Status", options: options, cell_class: "card-top"),
     data_table.column("deliver_on", "Deliver on"),
     data_table.column("trays", "Trays"),
