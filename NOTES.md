@@ -122,7 +122,8 @@ Here and below, "an offer" takes in a counter-offer, and "a buyer's offer" doesn
   says whose answer an open offer awaits, and its totals count only what was accepted.
 - A grower's list has each offer's address and the buyer's phone. A buyer's has the grower's phone,
   whatever became of the offer, and no address. A phone is today's, just as it was typed, and its
-  place is empty if there's none to show. The driver's notes are in neither list.
+  place is empty if there's none to show. The driver's notes are in neither list. A phone or an
+  address can be selected and copied, and a press anywhere else in its row opens the offer.
 - The list's search finds a row by any part of the phone or the address that it shows, whatever the
   capitals. "5550199" doesn't find "555-0199".
 - On a narrow screen the list still has both. A long one wraps, and leaves the status and the total
@@ -134,7 +135,7 @@ Here and below, "an offer" takes in a counter-offer, and "a buyer's offer" doesn
 - "Propose changes" is on a buyer's offer that is "Waiting" or "Can't be filled". It starts from the
   offer's trays, each cut to the stock, without any listing that's removed or is now another plant.
   Its note starts as whatever was in "Reply to the buyer". What's written is lost on leaving that
-  screen.
+  screen. The reply itself stays with its offer in that tab, until a reload or a sign-out.
 - A plant is kept if it's from the same listing, with the same name, contents, kind and color. All
   its trays get the lower price, even those beyond what the buyer asked for.
 - The day may be earlier than the buyer's, within the limits on any delivery day.

@@ -726,6 +726,54 @@ test "after a reload or a detour, the counters and the bill both start over"
   })
 }
 
+test "the reply starts off the counter-offer's note" with scenarios, test_tabs {
+  play(() => {
+    (nursery, bo, first) = open_deal()
+    change_profile(nursery.gil, it => it.phone = "555-0100")
+    selling = nursery.gil.open_tab("/offers/{first}")
+    selling.type("Reply to the buyer", "I have only six roses.")
+    selling.click("Propose changes")
+    expect selling.value("Note for the buyer") == "I have only six roses."
+    for _ in 0..2 { selling.click("One less Rose") }
+    selling.click("Send the counter-offer")
+    expect stage_shown(selling) == "Waiting" and bill_shown(selling)[2] == "$385.00"
+
+    buying = bo.open_tab(selling.address())
+    expect buying.texts(css(".remark:has(+ .answer) > *"))
+      == ["The grower's note", "I have only six roses."]
+    buying.visit("/offers")
+    expect column(buying, 7) == ["$385.00", "$465.00"]
+    expect buying.texts(css("tbody .phone")) == ["555-0100", "555-0100"]
+
+    // The reply was sent, so there's nothing to warn of.
+    selling.click("See the first offer")
+    expect selling.count(css("#notices")) == 0
+  })
+}
+
+test "a reply is still there after proposing changes and going back, and on no other offer"
+    with scenarios, test_tabs {
+  play(() => {
+    (nursery, _, first) = open_deal()
+    _ = make_offer(nursery, new_buyer("Bea"), [(nursery.sage, 4)])
+    longest = "Only six.\n".repeat(50)
+    tab = nursery.gil.open_tab("/offers/{first}")
+    for reply in [longest[..], "", "Or five?"] {
+      tab.type("Reply to the buyer", reply)
+      tab.click("Propose changes")
+      expect tab.value("Note for the buyer") == reply
+      if reply == longest { tab.back() } else { tab.click("Back to the offer") }
+      expect tab.value("Reply to the buyer") == reply and tab.count(css("#notices")) == 0
+    }
+
+    tab.click(css(`nav a[href="/offers"]`))
+    tab.click("Bea Gardens")
+    expect tab.value("Reply to the buyer") == ""
+    tab.click("Propose changes")
+    expect tab.value("Note for the buyer") == ""
+  })
+}
+
 test "only the grower of a buyer's offer gets a form to counter it" with scenarios, test_tabs {
   play(() => {
     (nursery, bo, first) = open_deal()

@@ -15,7 +15,7 @@ import ./cart_drawing { CartDrawings }
 import ./change_summary { ChangeSummary }
 import ./free_ride_list { FreeRideList, Pick }
 import ./layout { Field, Shell }
-import ./offer_screen { Remark }
+import ./offer_screen { Remark, reply_to }
 import ./shop_screen { RunningTotal }
 import ./shop_table { ShopTable }
 import ./stages
@@ -98,7 +98,7 @@ view Proposal(first: FirstOffer, inventory: Inventory) {
 view Review(first: FirstOffer, order: Order, bill: Bill) {
   live decision = calls.deciding_on(order)
   var day: time.Date? = first.deliver_on
-  var note = ""
+  var note = reply_to(first.id)
   var today = locale.local_date(Clock.now())
 
   <div id="send" class="workbench">

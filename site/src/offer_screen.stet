@@ -15,6 +15,12 @@ import ./layout { Shell }
 import ./order_sheet { OrderSheet }
 import ./stages { StageBadge }
 
+// What was in the reply when "Propose changes" was last pressed, by the offer's id. Signing out
+// loads the page afresh, which empties it.
+var replies = Map<Text, Text>()
+
+pub fn reply_to(offer_id: Str) -> Text { @replies.get(offer_id) else "" }
+
 view OfferScreen(id: Text) at "/offers/{id}" in Shell {
   live offer = await Server.inbox.one(id)
   live other = if @offer.is_grower { @offer.buyer } else { @offer.grower }
@@ -154,7 +160,7 @@ pub view Remark(title: Str, note: Str) {
 }
 
 view AnswerForm(id: Str, offer: OfferDetails) {
-  var reply = ""
+  var reply = reply_to(id)
 
   <div class="stack answer screen-only">
     <label>
@@ -196,7 +202,15 @@ view AnswerForm(id: Str, offer: OfferDetails) {
       </button>
     </div>
     if offer.first is none {
-      <a class="button" href="/offers/{id}/counter">"Propose changes"</a>
+      // After a link, the page would warn that the reply hadn't been saved.
+      <button
+        on.click={
+          @replies[id] = @reply
+          router.push("/offers/{id}/counter")
+        }
+      >
+        "Propose changes"
+      </button>
     }
   </div>
 }
