@@ -160,9 +160,19 @@ pub spec fn is_party_to(db: State, user_id: Str, offer_id: Str) -> Bool {
 // The offers that the user has made or been made, by id.
 pub fn offers(db: State, user: User) -> Map<Text, Offer> {
   claim every id, _ in result { is_party_to(db, user.id, id) }
+  claim every id, opened in result { identical(saved_offer(db, id), some(opened)) }
+  claim if succeeds {
+    every id: Text {
+      if is_party_to(db, user.id, id) { result.has(id) }
+    }
+  }
 
   var found = Map<Text, Offer>()
   for row in db.offers.all_with_key(it => it.party, user.id) {
+    invariant every id: Text {
+      if is_party_to(db, user.id, id) { found.has(id) or _rest.rows_left().has(id) }
+    }
+
     if open_offer(user, row.value()) is some(opened) { found[row.key()] = opened }
   }
 

@@ -42,6 +42,21 @@ export query list(user: User, now: Now, db: State) -> List<OfferRow> {
     every row in result { access.is_party_to(db, user.id, row.id) }
   }
 
+  claim if succeeds {
+    every id: Text {
+      if access.is_party_to(db, user.id, id) { result.any(row => row.id == id) }
+    }
+  }
+
+  // A row's figures, name, address and phone all come from its own offer.
+  claim if succeeds {
+    every row in result {
+      access.saved_offer(db, row.id) is some(saved)
+        and sums_up(row, saved.terms)
+        and has_contact(db, user.id, row, saved, now)
+    }
+  }
+
   rows = access.offers(db, user).map((id, offer) => {
     Terms { grower_id, bill, deliver_on, deliver_to, .. } = offer.terms
     (is_grower, stage) = (grower_id == user.id, stage_of(db, offer, now))
@@ -63,6 +78,27 @@ export query list(user: User, now: Now, db: State) -> List<OfferRow> {
   })
 
   rows.reversed().sorted_by(row => row.stage is not :waiting | :blocked)
+}
+
+spec fn sums_up(row: OfferRow, terms: Terms) -> Bool {
+  (row.is_counter, row.deliver_on) == (terms.is_counter(), terms.deliver_on)
+    and (row.trays, row.carts) == (terms.bill.trays, terms.bill.carts)
+    and (row.per_tray, row.total) == (terms.bill.per_tray(), terms.bill.total())
+}
+
+// A grower has the offer's address, and the buyer's current phone until it ends unsold. A buyer has
+// the grower's current phone.
+spec fn has_contact(db: State, user_id: Str, row: OfferRow, offer: Offer, now: Moment) -> Bool {
+  if user_id != offer.terms.grower_id {
+    grower = db.businesses.row(offer.terms.grower_id)?.profile else return false
+    return row.other == grower.name and row.phone == grower.phone and row.address is none
+  }
+
+  buyer = db.businesses.row(offer.terms.buyer_id)?.profile else return false
+  is_hidden = user_id != offer.terms.buyer_id and secrets.ended_unsold(offer, now)
+  row.other == buyer.name
+    and row.address == some(offer.terms.deliver_to else buyer.place)
+    and (if is_hidden { row.phone == "" } else { row.phone == buyer.phone })
 }
 
 // How many offers are waiting for this user's answer. Every screen asks for this.
