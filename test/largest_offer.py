@@ -3,6 +3,7 @@
 each on a cart of its own. Every listing is changed, which blocks it, and is changed back. It's then
 accepted, the server is killed, and the sale has to be there still. Then the same order is offered
 again, and is answered with a counter-offer that changes every line, which the buyer accepts.
+The grower's list then has the longest address and phone.
 """
 import datetime
 
@@ -10,6 +11,7 @@ from support.built_server import Business, start
 
 CART = {"height": 120, "trays_per_shelf": 1, "charge": 45}
 DAY = str(datetime.date.today() + datetime.timedelta(days=7))
+ADDRESS, PHONE = "🌷" * 160, "📞" * 30
 
 
 def list_everything(grower):
@@ -47,7 +49,7 @@ def change_everything(grower, stock=3, **details):
 
 server = start()
 try:
-    grower, buyer = Business("gil", {"grower": CART}), Business("bea", "buyer")
+    grower, buyer = Business("gil", {"grower": CART}), Business("bea", "buyer", ADDRESS, PHONE)
     lines = list_everything(grower)
     offer_id = offer_everything(buyer, lines)
     assert len(grower.call("listings/mine")["open_offers"]) == 500
@@ -83,6 +85,8 @@ try:
     counter = grower.call("inbox/one", id=counter_id)
     assert (counter["bill"]["plants"], counter["first"]["bill"]["plants"]) == (4_000_000, 5_000_000)
     assert [row["stage"] for row in buyer.call("inbox/list")] == ["accepted", "countered", "accepted"]
+    contacts = [(row["address"], row["phone"]) for row in grower.call("inbox/list")]
+    assert contacts == [(ADDRESS, PHONE), (ADDRESS, ""), (ADDRESS, PHONE)]
     assert [listed["stock"] for listed in grower.call("listings/mine")["listings"]] == [0] * 500
 finally:
     server.kill()

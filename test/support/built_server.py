@@ -42,13 +42,13 @@ def mailed_code(email):
 
 
 class Business:
-    def __init__(self, name, trade):
+    def __init__(self, name, trade, place="Here", phone=""):
         cookies = urllib.request.HTTPCookieProcessor(http.cookiejar.CookieJar())
         self.opener = urllib.request.build_opener(cookies)
         account = {"name": name, "email": f"{name}@example.com", "password": "a-long-password"}
         self.call("account/join", **account, code=None)
         self.call("account/join", **account, code=wait_for(lambda: mailed_code(account["email"])))
-        profile = {"name": name, "place": "Here", "phone": "", "note": "", "trade": trade}
+        profile = {"name": name, "place": place, "phone": phone, "note": "", "trade": trade}
         self.call("businesses/set_up", profile=profile)
 
     def call(self, export, **arguments):
