@@ -1,6 +1,6 @@
 # Fill the Grower's Cart
 
-A spring plant board. Growers list trays of plants, and state their cart's height, trays per shelf and delivery charge. A garden center's buyer picks trays and watches them stack onto carts, tallest first, with the delivered cost per tray and the listings that would ride in the empty spaces at no extra charge. The buyer sends an offer, and the grower accepts it, declines it, or proposes changes in a counter-offer, which the buyer then accepts or declines. NOTES.md has the rules, and the owner's answers to what the brief left open.
+A spring plant board. Growers list trays of plants, and state their cart's height, trays per shelf and delivery charge. A garden center's buyer picks trays and watches them stack onto carts, tallest first, with the delivered cost per tray and the listings that would ride in the empty spaces at no extra charge. The buyer sends an offer, and the grower accepts it, declines it, or proposes changes in a counter-offer, which the buyer then accepts or declines. Each side's list of offers has the other's phone, and a grower's has the addresses too. NOTES.md has the rules, and the owner's answers to what the brief left open.
 
     stet run --watch    # serves it at http://127.0.0.1:8081, and prints the mail that it would send
     stet test           # checks the code and runs its tests, which need Node 22.15 or later and Chromium
@@ -51,9 +51,14 @@ No change may skip these proofs. They're about changes, and nothing checks rows 
 
 **For the list of what differs in a counter-offer:** no plant is added, dropped, or changed in count, height or price without being in it. That it has nothing else, and how it's worded, are only tested.
 
+**For the list of offers that the server sends:**
+- It has a row for every offer that's the user's own, and for no other. A row's name, day, trays, carts and costs are that offer's.
+- In a grower's list, a row's address is the one that was saved with its offer, or the buyer's current one if none was. Its phone is the buyer's current one, or is empty once the offer is declined, withdrawn, countered or expired.
+- In a buyer's list, a row has the grower's current phone, and no address.
+
 **For privacy:**
 - Only two functions, besides the store's rules and indexes, can look inside a saved offer or a buyer's picks. One gives an offer only to its buyer or its grower, and the other reads only the user's own picks.
-- Opening someone else's offer gets the same reply as opening one that doesn't exist, and each row in a user's list of offers has the id of one of their own.
+- Opening someone else's offer gets the same reply as opening one that doesn't exist.
 - Opening an offer that was declined, withdrawn or countered, or has expired, gives its grower neither the buyer's phone nor their notes for the driver, and nothing in the reply depends on those. Any other offer gives the current ones.
 - The picks that a user is shown for a grower don't depend on anyone else's.
 - That the other queries and mutations leak nothing, whether a buyer's phone or by a count or a refusal, is only tested.
@@ -67,6 +72,8 @@ Only staff can disable an account or set someone else's name. The store refuses 
 - The trays that a counter-offer starts from, that one which changes nothing but the note is refused, and that it leaves the buyer's picks and their 50 offers alone.
 - That a buyer's offer is stopped if its trays, prices or cart aren't those that the buyer was shown, and that it saves the day and the note that they sent.
 - The board's search, sorting and "Delivered" figure, the order of the free rides and the cost that's quoted for each, the stage that an offer shows, whose answer it awaits, the totals, the warnings on it and on a listing's form, and the mail.
+- The order of the list of offers, its search, that it has no driver's notes, and that a long address or phone wraps.
+- That the reply starts off a counter-offer's note.
 - Signing in, and that a disabled account is signed out and leaves the board.
 - Everything on the page, including the drawings, and that it gives the proved functions the right picks and listings. Scenes read its figures back, and compare them with answers that were worked out by hand. One compares the tray counter with a listing's Quantity. That a long side panel says it scrolls was only checked by eye.
 
