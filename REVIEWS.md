@@ -11,7 +11,7 @@ I found no wrong bill, no overloaded cart, no tray sold twice and no leak of som
 - An offer of 995 trays from 497 listings, picked, sent and countered on the page, where no step took a second. Printing one of 120 lines.
 - A mail relay that was down across a restart, and then refused one address. The other mails each came once.
 
-I didn't try data that an earlier release saved.
+I didn't try a data folder from an earlier release. In a test that I didn't keep, an offer with no saved address opened with the buyer's current one, as it should.
 
 ### Bugs, worst first
 Gil's cart is 60 inches tall, with 4 trays a shelf, at $45.00. He lists 9 Rose (25 in, $40.00), 20 Sage (12 in, $18.00) and 40 Pansy (5 in, $12.50). Bo's offer for 8 Rose and 8 Pansy is waiting.
