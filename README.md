@@ -11,7 +11,7 @@ A spring plant board. Growers list trays of plants, and state their cart's heigh
 It starts empty. To try it, create an account and set it up as a grower, and then create a buyer's in a private window. Anyone can join, with a code that's mailed to them. Staff can invite and disable members. Admins give roles, and can demote or disable each other.
 
 ## What's proved
-The proofs are about calls that return, so they don't rule out a panic. They take the word of Stet's libraries for what the store does. "An offer" takes in a counter-offer, and "a buyer's offer" doesn't.
+The proofs are about calls that return, so they don't rule out a panic. They take the word of Stet's libraries for what the store does, and they stop short of what the page shows and sends. "An offer" takes in a counter-offer, and "a buyer's offer" doesn't.
 
 **For the stacking, whatever the trays and the cart:**
 - No cart is loaded past its height or any shelf past its tray count, and each shelf is just as tall as its tallest tray.
@@ -23,36 +23,37 @@ The proofs are about calls that return, so they don't rule out a panic. They tak
 - The trays that are billed are as many as are on the carts. An order's costs per tray are right to the nearest cent.
 
 **For the free rides, on any cart and any order:**
-- Adding some or all of one ride to the picks never raises the delivery on the real bill. The quick count that finds the rides always gives the same number of carts as the stacking.
+- Adding some or all of one ride to the picks never raises the delivery on the bill. Two rides together may.
 - A ride is in stock, fits the cart, and keeps the order within 1,000 trays. It only stops short of those limits where one more tray would take another cart, and no listing is left out if a single tray of it would ride.
 
-**For every mutation, and checked again on every write:**
+**For every change to the saved data, and checked again as it's saved:**
 - Accepting an offer lowers each listing's stock by just the trays in it, and changes nothing else in any listing. Making, declining, withdrawing or countering an offer changes no listing.
 - Stock can't go below zero, and offers are accepted one at a time, so a listing's tray isn't sold twice. The quantity that a grower types in is taken on trust.
 - An offer is never accepted out of a listing whose name, contents, kind or color isn't what the offer says. A listing that's changed back counts as the same plant.
-- A buyer's offer is made in their own name, for plants and a cart just as the grower lists them, with the bill above, and for the buyer's address. It has just the trays that they had picked of the plants still listed.
+- A buyer's offer is made in their own name, for plants and a cart just as the grower lists them, with the bill above, and for the buyer's address. It has just the trays that they had picked, leaving out any listing that's been removed. A pick follows its listing, even if that has become another plant.
 - An offer has from 1 to 1,000 trays, with no listing twice. Its trays, prices, day and address never change.
 - Only the side that it was sent to accepts or declines it, only its sender withdraws it, and it's closed once. So a buyer is sold only what they sent or accepted.
 - It isn't accepted after its day, which ends at noon UTC on the next, or once a plant in it is taller or the cart is smaller.
-- It's neither made nor accepted while its buyer or its grower is disabled. That goes by the app's own table of disabled accounts. Only one mutation may disable or enable an account, and it's proved to update that table.
+- It's neither made nor accepted while its buyer or its grower is disabled. That goes by the app's own record of disabled accounts, which is proved to be updated whenever one is disabled or enabled.
 - Nobody changes another's business or picks. Nor their listings, except that a buyer who accepts a counter-offer takes its trays from its grower.
 - No listing is made too tall for its grower's cart, or a cart too low for a listing.
 - A counter-offer is made by the grower of a buyer's open offer, to that buyer, and closes that offer as countered. It can't itself be countered. So an offer has one at most, and the two never make two sales.
-- It never raises the price of a cart, or of a plant that it keeps from the same listing. Each costs the lower of the offer's price and today's, and any other plant costs its listed price.
-- It's of the grower's own listings, at today's heights and on today's cart, with every tray in stock and the bill above. It's for the offer's address, and at most 30 days after its day.
+- A counter-offer never raises the charge for each cart, or the price of a plant that it keeps. Each is the lower of the offer's and today's. It may still take more carts.
+- A plant counts as kept only if it's from the same listing, with exactly the same name, contents, kind and color. Any other is at its listed price, so a plant that's been respelled can cost more.
+- A counter-offer is of the grower's own listings, at today's heights and on today's cart, with every tray in stock and the bill above. It's for the offer's address, and at most 30 days after its day.
 
 No change may skip these proofs. They're about changes, and nothing checks rows that an earlier release saved.
 
-**For four calls in particular:**
-- Opening an offer gives the trays, bill, day, note and address that were saved with it. One that was saved without an address gives the buyer's current one. A counter-offer also gives the trays, bill, day and note that were saved with the buyer's offer.
+**For opening, accepting and countering an offer, and for editing a listing:**
+- Opening an offer gives the trays, bill, day, note and address that were saved with it. A counter-offer also gives the trays, bill, day and note that were saved with the buyer's offer. An offer that was saved without an address opens with the buyer's current one, but that's neither proved nor tested.
 - When someone accepts, it goes through just if the offer was sent to them, is waiting and in time, is in stock, is for the plants that are listed and still fits, and neither side is disabled.
-- Sending a counter-offer saves just the trays, prices, cart, day and note that came with the call. That the page sends what it showed is only tested.
-- A listing's form isn't saved if the stock is no longer what the form began with, so an old form can't put sold trays back. That the page sends what its form began with is only tested.
+- Sending a counter-offer saves just the trays, prices, cart, day and note that came with the call.
+- A listing's form isn't saved if the stock is no longer what the form began with, so an old form can't put sold trays back unnoticed. A grower who is stopped can still choose to save their own number.
 
 **For the list of what differs in a counter-offer:** no plant is added, dropped, or changed in count, height or price without being in it. That it has nothing else, and how it's worded, are only tested.
 
 **For the list of offers that the server sends:**
-- It has a row for every offer that's the user's own, and for no other. A row's name, day, trays, carts and costs are that offer's.
+- It has a row for every offer that's the user's own, and for no other. A row's day, trays, carts and costs are that offer's, and its name is the other side's current one.
 - In a grower's list, a row's address is the one that was saved with its offer, or the buyer's current one if none was. Its phone is the buyer's current one, or is empty once the offer is declined, withdrawn, countered or expired.
 - In a buyer's list, a row has the grower's current phone, and no address.
 
@@ -68,14 +69,15 @@ Only staff can disable an account or set someone else's name. The store refuses 
 
 ## What's only tested
 - That the store makes each mutation all or nothing, and one at a time, so that a refused acceptance leaves the stock alone. Scenes crash the server during a sale and during a counter-offer. Others race acceptances, withdrawals, counter-offers, an old form and a renamed listing in 600 generated runs, and compare every answer with a plain ledger.
+- That a user's own offers and their list do open. The proofs say what's in them when they do.
 - That a good offer can be made, declined, withdrawn or countered, that a pick saves the count that was sent, and the limits on days, offers a day and listings.
 - The trays that a counter-offer starts from, that one which changes nothing but the note is refused, and that it leaves the buyer's picks and their 50 offers alone.
 - That a buyer's offer is stopped if its trays, prices or cart aren't those that the buyer was shown, and that it saves the day and the note that they sent.
 - The board's search, sorting and "Delivered" figure, the order of the free rides and the cost that's quoted for each, the stage that an offer shows, whose answer it awaits, the totals, the warnings on it and on a listing's form, and the mail.
-- The order of the list of offers, its search, that it has no driver's notes, and that a long address or phone wraps.
+- The order of the list of offers, its search, that no offer has two rows and so counts twice in the totals, that it has no driver's notes, and that a long address or phone wraps.
 - That the reply starts off a counter-offer's note.
 - Signing in, and that a disabled account is signed out and leaves the board.
-- Everything on the page, including the drawings, and that it gives the proved functions the right picks and listings. Scenes read its figures back, and compare them with answers that were worked out by hand. One compares the tray counter with a listing's Quantity. That a long side panel says it scrolls was only checked by eye.
+- Everything on the page, including the drawings, that it gives the proved functions the right picks and listings, that it sends the counter-offer that it showed, and that a listing's form sends the stock that it began with. Scenes read its figures back, and compare them with answers that were worked out by hand. One compares the tray counter with a listing's Quantity. That a long side panel says it scrolls was only checked by eye.
 
 ## Finding your way
 - share/ has what the page and the server both use. Start with stacking.stet, orders.stet and free_rides.stet. counter_offers.stet has a counter-offer's prices.
