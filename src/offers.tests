@@ -4,7 +4,7 @@ import server/scenarios { TestClient, anonymous, wait }
 import ../share/profile { CartTerms }
 import ./account { sign_in_by_form, signed_in }
 import ./businesses { new_buyer, new_grower }
-import ./listings { change_listing, listed }
+import ./listings { change_listing, column, listed }
 import ./main { play }
 import ./people { id_of }
 import ./picks { Nursery, bill_shown, open_nursery, type_trays }
@@ -240,5 +240,39 @@ test "an unsent day and note go when the buyer signs out" with scenarios, test_t
     sign_in_by_form(tab, each("Bea", "Bo"), "a-password")
     review(tab, gil, 5)
     expect day_and_note(tab) == ("", "") and not tab.has_text(css("body"), "Before 9")
+  })
+}
+
+// ## Offers that still stand
+
+// What the review says of each offer that's already open with its grower.
+fn offers_named(tab: BrowserTab) -> List<Text> { tab.texts(css(".standing li")) }
+
+test "a buyer who picks a waiting offer's trays again is told that it still stands"
+    with scenarios, test_tabs {
+  play(() => {
+    (nursery, bo) = (open_nursery(), new_buyer("Bo"))
+    first = make_offer(nursery, bo, [(nursery.sage, 8)])
+    tab = bo.open_tab("/offers/{first}")
+    tab.click("Pick these again")
+    tab.click("One more Sage")
+    tab.click("Review the offer")
+    expect bill_shown(tab)[2] == "$207.00"
+    expect offers_named(tab) == ["Your offer: 8 trays, $189.00, for March 12, 2027"]
+    expect tab.has_text(css(".standing"), "This offer is in addition")
+
+    withdraws = each(true, false)
+    if withdraws {
+      tab.click(css(".standing a"))
+      expect tab.address() == "/offers/{first}"
+      inbox.press_and_confirm(tab, "Withdraw", "Withdraw it")
+      tab.back()
+      expect tab.count(css(".standing")) == 0 and column(tab, 3) == ["9"]
+    }
+
+    tab.type("Deliver on", "2027-03-12")
+    tab.click("Send the offer")
+    expect bo.send(Server.inbox.list()).map(row => (row.trays, row.stage))
+      == [(9, :waiting), (8, if withdraws { :withdrawn } else { :waiting })]
   })
 }
