@@ -4,12 +4,14 @@ import server/scenarios { TestClient, anonymous, wait }
 import ../share/profile { CartTerms }
 import ./account { sign_in_by_form, signed_in }
 import ./businesses { new_buyer, new_grower }
+import ./counters { counter }
 import ./listings { change_listing, column, listed }
 import ./main { play }
 import ./people { id_of }
 import ./picks { Nursery, bill_shown, open_nursery, type_trays }
 import ./board
 import ./inbox
+import ./answers
 
 // A scene starts on March 1.
 pub fn march(day: Int) -> time.Date { time.Date.of(2027, 3, day) else panic("it's in March") }
@@ -274,5 +276,89 @@ test "a buyer who picks a waiting offer's trays again is told that it still stan
     tab.click("Send the offer")
     expect bo.send(Server.inbox.list()).map(row => (row.trays, row.stage))
       == [(9, :waiting), (8, if withdraws { :withdrawn } else { :waiting })]
+  })
+}
+
+test "the review names a counter-offer, even one that can't be filled, and not what it closed"
+    with scenarios, test_tabs {
+  play(() => {
+    (nursery, bo) = (open_nursery(), new_buyer("Bo"))
+    id = counter(nursery, make_offer(nursery, bo, [(nursery.sage, 8)]), [(nursery.sage, 6)])
+    tab = bo.open_tab("/growers/{nursery.id}")
+    type_trays(tab, "Pansy", 4)
+    tab.click("Review the offer")
+    named: List<Text> = ["Their counter-offer: 6 trays, $153.00, for March 12, 2027"]
+    expect offers_named(tab) == named
+
+    change_listing(nursery.gil, nursery.sage, it => it.stock = 5)
+    test_tabs.wait(3s)
+    expect offers_named(tab) == named
+    tab.click(css(".standing a"))
+    expect tab.address() == "/offers/{id}" and inbox.stage_shown(tab) == "Can't be filled"
+  })
+}
+
+type Fate = waiting | blocked | accepted | declined | withdrawn | expired
+
+// Makes an offer or a counter-offer that meets this fate by March 14, and returns its id. One
+// that's to be blocked is of sage, and needs that to sell out.
+fn deal(nursery: Nursery, buyer: TestClient, is_counter: Bool, fate: Fate) -> Text {
+  plant = if fate is :blocked { copy nursery.sage } else { copy nursery.pansy }
+  day = if fate is :expired { march(12) } else { march(20) }
+  first = make_offer(nursery, buyer, [(copy plant, 2)], day: day)
+  id = if is_counter { counter(nursery, first, [(plant, 1)], day: day) } else { first }
+  (sender, recipient) = if is_counter { (nursery.gil, buyer) } else { (buyer, nursery.gil) }
+  match fate {
+    :accepted => recipient.send(Server.answers.accept(id, ""))
+    :declined => recipient.send(Server.answers.decline(id, ""))
+    :withdrawn => sender.send(Server.answers.withdraw(id))
+    :waiting | :blocked | :expired => {}
+  }
+
+  id
+}
+
+test "of every kind of offer between any two, a review links to just those that its buyer could be sold"
+    with scenarios, test_tabs {
+  set_time_limit(2m)
+  play(() => {
+    nurseries = [open_nursery(), open_nursery(name: "Gus")]
+    var open = Map<(Text, Text), List<Text>>(), made = Map<Text, List<Text>>()
+    for name in ["Bo", "Bea"] {
+      buyer = new_buyer(name)
+      for nursery in nurseries {
+        for fate in Fate.all {
+          for is_counter in [false, true] {
+            id = deal(nursery, buyer, is_counter, fate)
+            made.get_or_insert(name, []).push(id)
+            if fate is :waiting | :blocked {
+              open.get_or_insert((name, nursery.id), []).push("/offers/{id}")
+            }
+          }
+        }
+
+        nursery.pick(buyer, nursery.rose, 1)
+      }
+    }
+
+    for nursery in nurseries {
+      change_listing(nursery.gil, nursery.sage, it => it.stock = 0)
+    }
+
+    wait(24h * 13)
+    for (name, stranger) in [("Bo", "Bea"), ("Bea", "Bo")] {
+      tab = signed_in(name).open_tab("/")
+      for nursery in nurseries {
+        tab.visit("/growers/{nursery.id}/offer")
+        links = List.filled_by(offers_named(tab).size, i => {
+          tab.attribute(css(".standing li:nth-child({i + 1}) a"), "href") else ""
+        })
+
+        expect links == open[(name, nursery.id)]
+      }
+
+      received = tab.received_text()
+      expect not made[stranger].any(id => received.contains(id))
+    }
   })
 }
