@@ -76,6 +76,7 @@ Here and below, "an offer" takes in a counter-offer, and "a buyer's offer" doesn
     every tray in stock. It's for the offer's address, and a day at most 30 days after the buyer's.
 22. In a list of offers, a row's address is always the one that its offer is for.
 23. Nobody's list holds anything from an offer that isn't their own.
+24. A buyer learns nothing of another buyer's offers.
 
 ## Other rules that a user would notice
 - Heights are whole inches up to 120, and money is US dollars. A shelf holds 1 to 20 trays.
@@ -97,6 +98,9 @@ Here and below, "an offer" takes in a counter-offer, and "a buyer's offer" doesn
   whole number of 0 or more leaves the pick as it was, and the buyer is told why.
 - The day and the note of an offer that isn't sent yet are kept in that tab, for each grower. They
   go when the offer is sent, when the buyer signs out, or at a reload.
+- The screen where a buyer reviews an offer names each open offer between them and that grower,
+  oldest first, even one that can't be filled. It gives its trays, total and delivery day, links to
+  it, and says that the new one is in addition. They can still send it, and nothing is withdrawn.
 - If the picks, the prices or the cart change while a buyer reviews an offer, it's stopped once so
   that they can look again.
 - A delivery day is from today to a year ahead. It has passed once it has ended everywhere, at noon

@@ -154,6 +154,8 @@ dialog.roomy { width: 36rem }
 .side-panel p { margin: 0 }
 .remark p { overflow-wrap: anywhere; white-space: pre-line }
 .relisting { overflow-wrap: anywhere; white-space: pre-wrap }
+.standing p { margin: 0 }
+.standing ul { margin: .5rem 0 0 }
 .remark h3 { margin: 0 0 .25rem }
 .loading-list { display: grid; grid-template-columns: repeat(auto-fit, minmax(min(20rem, 100%), 1fr)); gap: .75rem; margin-top: 1rem }
 .loading-list h2 { grid-column: 1 / -1 }

@@ -138,8 +138,9 @@ table who_may_close(is_counter: Bool, verdict: Verdict) -> Str {
 // the driver while it's open, or once it's accepted.
 pub fn buyer_of(db: State, user: User, opened: Offer, now: Moment) -> Profile {
   buyer = db.profile_of(opened.terms.buyer_id)
-  is_open = opened.outcome is none and not state.is_past(opened.terms.deliver_on, now)
-  if user.id == opened.terms.buyer_id or is_open or opened.outcome?.verdict == :accepted {
+  if user.id == opened.terms.buyer_id
+      or opened.is_open(now)
+      or opened.outcome?.verdict == :accepted {
     return buyer
   }
 
@@ -176,6 +177,13 @@ pub fn offers(db: State, user: User) -> Map<Text, Offer> {
     if open_offer(user, row.value()) is some(opened) { found[row.key()] = opened }
   }
 
+  found
+}
+
+// The offers and counter-offers for the user to buy from this grower, by id.
+pub fn offers_to_buy_from(db: State, user: User, grower_id: Str) -> Map<Text, Offer> {
+  var found = offers(db, user)
+  found.retain((_, it) => it.terms.buyer_id == user.id and it.terms.grower_id == grower_id)
   found
 }
 

@@ -58,6 +58,7 @@ test "nobody but the grower can tell what a buyer has offered" with scenarios {
     trade_every_way(other, bo)
     _ = make_offer(nursery, bo, [(nursery.rose, 5)])
     _ = counter(nursery, make_offer(nursery, bo, [(nursery.rose, 8)]), [(nursery.rose, 6)])
+    _ = bo.send(Server.inbox.open_with(nursery.id))
     _ = worlds.secretly_either(
       owner: bea,
       outsiders: [copy other.gil, bo, signed_in("admin")],
@@ -169,6 +170,7 @@ fn trade_every_way(nursery: Nursery, buyer: TestClient) {
   buyer.send(Server.answers.accept(counter(nursery, make_offer(nursery, buyer, wanted), fewer), ""))
   _ = counter(nursery, make_offer(nursery, buyer, wanted), fewer)
   buyer.send(Server.picks.repeat(make_offer(nursery, buyer, wanted)))
+  _ = buyer.send(Server.inbox.open_with(nursery.id))
   for owner in [grower, copy buyer] { _ = move(owner) }
 }
 

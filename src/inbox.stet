@@ -106,6 +106,44 @@ export query waiting_count(user: User, now: Now, db: State) -> Int {
   access.offers_to_answer(db, user, now).size
 }
 
+pub data OpenOffer { key id: Text, is_counter: Bool, trays: Int, total: Usd, deliver_on: time.Date }
+
+// What a buyer could still be sold by this grower, oldest first. A new offer is in addition to
+// these.
+export query open_with(user: User, now: Now, db: State, grower_id: Text) -> List<OpenOffer> {
+  // Each is an open offer between the two, with its own figures.
+  claim if succeeds {
+    every row in result {
+      access.saved_offer(db, row.id) is some(saved)
+        and (saved.terms.buyer_id, saved.terms.grower_id) == (user.id, grower_id)
+        and saved.outcome is none
+        and not state.is_past(saved.terms.deliver_on, now)
+        and (row.is_counter, row.deliver_on) == (saved.terms.is_counter(), saved.terms.deliver_on)
+        and (row.trays, row.total) == (saved.terms.bill.trays, saved.terms.bill.total())
+    }
+  }
+
+  // None is left out that has yet to end in a sale or without one.
+  claim if succeeds {
+    every id: Text {
+      if access.saved_offer(db, id) is some(saved)
+          and (saved.terms.buyer_id, saved.terms.grower_id) == (user.id, grower_id) {
+        saved.outcome?.verdict == :accepted
+          or secrets.ended_unsold(saved, now)
+          or result.any(row => row.id == id)
+      }
+    }
+  }
+
+  var open = access.offers_to_buy_from(db, user, grower_id)
+  open.retain((_, offer) => offer.is_open(now))
+  open.map((id, offer) => {
+    Terms { bill, deliver_on, .. } = offer.terms
+    is_counter = offer.terms.is_counter()
+    OpenOffer { id, is_counter, trays: bill.trays, total: bill.total(), deliver_on }
+  })
+}
+
 // Another offer or counter-offer, which could no longer be filled if this one were accepted.
 pub data Rival { key id: Text, buyer: Text, total: Usd, is_counter: Bool }
 

@@ -71,6 +71,10 @@ pub data Outcome { verdict: Verdict, reply: Note, at: Moment, counter_id: Text? 
 // An offer with no outcome is waiting for one.
 pub data Offer { terms: Terms, outcome: Outcome? = none }
 
+pub fn Offer.is_open(self, now: Moment) -> Bool {
+  @outcome is none and not is_past(@terms.deliver_on, now)
+}
+
 // An offer with no outcome is `waiting_for` one side's answer, and `wants_stock_of` its grower.
 pub data OfferIndexes {
   party: store.Index<Text>,

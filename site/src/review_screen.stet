@@ -5,9 +5,11 @@ import router
 import ../../share/orders { Order, order_of }
 import ../../src/board
 import ../../src/businesses
+import ../../src/inbox { OpenOffer }
 import ../../src/offers
 import ../../src/picks
 import ./bill_summary { BillSummary }
+import ./format { dollars, trays }
 import ./layout { Field, Shell }
 import ./order_sheet { OrderSheet }
 
@@ -22,6 +24,7 @@ view ReviewScreen(id: Text) at "/growers/{id}/offer" in Shell {
   live shop = await Server.board.shop(id)
   live picked = await Server.picks.from_grower(id)
   live mine = await Server.businesses.mine()
+  live standing = await Server.inbox.open_with(id)
   live order = order_of(@shop.cart, @shop.listings, @picked)
   live bill = @order.bill()
 
@@ -34,6 +37,7 @@ view ReviewScreen(id: Text) at "/growers/{id}/offer" in Shell {
     if @order.lines.is_empty() {
       <p class="empty">"You have no trays picked from this grower."</p>
     } else {
+      if not @standing.is_empty() { <StandingOffers open={@standing}/> }
       <div class="workbench">
         <OrderSheet order={@order} bill={@bill}/>
         <aside class="card side-panel">
@@ -46,6 +50,27 @@ view ReviewScreen(id: Text) at "/growers/{id}/offer" in Shell {
       </div>
     }
   </main>
+}
+
+view StandingOffers(open: [OpenOffer]) {
+  <div class="alert warning standing">
+    <div>
+      <p>
+        <strong>"This offer is in addition to what's already open with this grower."</strong>
+        " Each has its own delivery charge, and you could be sold them all. To replace one, withdraw or decline it first."
+      </p>
+      <ul>
+        for offer in open {
+          whose = if offer.is_counter { "Their counter-offer" } else { "Your offer" }
+          <li>
+            <a href="/offers/{offer.id}">
+              "{whose}: {trays(offer.trays)}, {dollars(offer.total)}, for {locale.date(offer.deliver_on, :long)}"
+            </a>
+          </li>
+        }
+      </ul>
+    </div>
+  </div>
 }
 
 view OfferForm(grower_id: Str, order: Order, grower_note: Str) {
