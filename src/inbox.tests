@@ -1,12 +1,12 @@
 import calls { Seen }
-import test_tabs { BrowserTab, becomes_true, css, wait }
+import test_tabs { BrowserTab, becomes_true, css, in_row, wait }
 import server/scenarios { TestClient }
-import ../share/plants { Plant }
+import ../share/plants { Color, Plant, Price, Supply }
 import ./account { signed_in }
 import ./answers { stock }
 import ./businesses { a_buyer, change_profile, move_to, new_buyer, new_grower }
 import ./counters { counter }
-import ./listings { change_listing, column, listed }
+import ./listings { a_plant, change_listing, column, listed }
 import ./main { play }
 import ./offers { make_offer, march }
 import ./people
@@ -621,5 +621,73 @@ test "the longest name, address and phone wrap, and leave the status and the tot
     }
 
     expect search(tab, address) == ["W".repeat(60)]
+  })
+}
+
+// ## Listings that share a name
+
+fn list_petunia(nursery: Nursery, color: Color, contents: Str, price: Price = 20) -> Text {
+  plant = Plant { ..a_plant("Petunia", 10, price: price), color, contents }
+  nursery.gil.send(Server.listings.add(Supply { plant, stock: 20 }))
+}
+
+fn shelves_shown(tab: BrowserTab) -> List<Text> { tab.texts(css(".loading-list li")) }
+
+test "three petunias are told apart in words, from picking them to a counter-offer" {
+  play(() => {
+    (nursery, bo) = (open_nursery(), new_buyer("Bo"))
+    _ = (list_petunia(nursery, :red, "18 pots"), list_petunia(nursery, :white, "18 pots"))
+    _ = list_petunia(nursery, :white, "6 baskets", price: 35)
+    (red, white, baskets) = ("Red, 18 pots", "White, 18 pots", "White, 6 baskets")
+    buying = bo.open_tab("/growers/{nursery.id}")
+    for (words, trays) in [(red, 6), (white, 2), (baskets, 3)] {
+      buying.type(in_row(words, "Trays of Petunia"), "{trays}")
+      buying.press("enter")
+    }
+
+    buying.click("Review the offer")
+    buying.type("Deliver on", "2027-03-12")
+    buying.click("Send the offer")
+    expect bill_shown(buying)[2] == "$310.00"
+
+    selling = nursery.gil.open_tab(buying.address())
+    for (width, is_printing) in [(800, true), (390, false), (1280, false)] {
+      selling.resize(width, 900)
+      selling.set_printing(is_printing)
+      expect selling.texts(css("tbody .plant")) == [red, white, baskets].map(it => "Petunia {it}")
+      expect shelves_shown(selling) == [
+        "10 in: 4 × Petunia (Red, 18 pots)",
+        "10 in: 2 × Petunia (Red, 18 pots), 2 × Petunia (White, 18 pots)",
+        "10 in: 3 × Petunia (White, 6 baskets)",
+      ]
+
+      expect not selling.overflows_horizontally(css("html, .loading-list"))
+    }
+
+    selling.click("Propose changes")
+    selling.click(in_row(red, "One less Petunia"))
+    selling.click(in_row(white, "One more Petunia"))
+    selling.click("Send the counter-offer")
+    expect stage_shown(selling) == "Waiting"
+      and selling.texts(css(".changes .plant"))
+        == ["Petunia Red, 18 pots 6 → 5 trays", "Petunia White, 18 pots 2 → 3 trays"]
+  })
+}
+
+test "a sale gives a plant's color and contents as they were when it was offered for" {
+  play(() => {
+    nursery = open_nursery()
+    red = list_petunia(nursery, :red, "18 pots")
+    id = make_offer(nursery, new_buyer("Bo"), [(red, 4)])
+    nursery.gil.send(Server.answers.accept(id, ""))
+    if each(true, false) {
+      change_listing(nursery.gil, red, it => {
+        (it.plant.color, it.plant.contents) = (:pink, "6 pots")
+      })
+    }
+
+    tab = nursery.gil.open_tab("/offers/{id}")
+    expect bill_shown(tab)[2] == "$125.00" and column(tab, 1) == ["Petunia Red, 18 pots"]
+    expect shelves_shown(tab) == ["10 in: 4 × Petunia (Red, 18 pots)"]
   })
 }
