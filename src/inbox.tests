@@ -691,3 +691,52 @@ test "a sale gives a plant's color and contents as they were when it was offered
     expect shelves_shown(tab) == ["10 in: 4 × Petunia (Red, 18 pots)"]
   })
 }
+
+// Each of these texts has just one plant's words, and each plant is in one of them.
+fn tells_apart(texts: [Text], plants: [Plant]) -> Bool {
+  texts.size == plants.size and plants.all(plant => {
+    texts.count(text => text.contains(plant.color.label) and text.contains(plant.contents)) == 1
+  })
+}
+
+test "wherever trays are picked, offered, changed or loaded, each has its own color and contents" {
+  set_time_limit(2m)
+  play(() => {
+    (nursery, bo) = (open_nursery(), new_buyer("Bo"))
+    for id in [copy nursery.pansy, copy nursery.sage, copy nursery.rose] {
+      change_listing(nursery.gil, id, it => it.stock = 0)
+    }
+
+    // Each fills a shelf. The counter-offer drops the first, adds the last and changes the rest.
+    ids = Color.all.flat_map(color => {
+      ["18 pots", "W".repeat(60)].map(contents => list_petunia(nursery, color, contents))
+    })
+
+    plants = ids.map(id => listed(nursery.gil, id).plant)
+    first = make_offer(nursery, bo, ids[..ids.size - 1].map(id => (copy id, 1)))
+    buying = bo.open_tab("/growers/{nursery.id}")
+    selling = nursery.gil.open_tab("/offers/{first}/counter")
+    for tab in [copy buying, copy selling] {
+      expect tells_apart(tab.texts(css("tbody .plant")), plants)
+    }
+
+    for id in ids { nursery.pick(bo, id, 4) }
+    buying.visit("/growers/{nursery.id}/offer")
+    expect tells_apart(column(buying, 1), plants) and tells_apart(shelves_shown(buying), plants)
+
+    selling.visit("/offers/{counter(nursery, first, ids[1..].map(id => (copy id, 4)))}")
+    for (width, is_printing) in [(1280, false), (390, false), (800, true)] {
+      selling.resize(width, 900)
+      selling.set_printing(is_printing)
+      expect tells_apart(selling.texts(css(".changes li")), plants)
+      expect tells_apart(column(selling, 1), plants[1..])
+      expect tells_apart(shelves_shown(selling), plants[1..])
+      expect not selling.overflows_horizontally(css("html, .plant, .loading-list li"))
+    }
+
+    // The carts have room for one more tray of anything, and the first three are listed.
+    nursery.pick(bo, ids[0], 3)
+    buying.visit("/growers/{nursery.id}")
+    expect tells_apart(buying.texts(css(".free-rides li")), plants[..3])
+  })
+}
