@@ -108,7 +108,9 @@ Here and below, "an offer" takes in a counter-offer, and "a buyer's offer" doesn
 - A waiting offer keeps its prices when the grower changes theirs. It shows as "Can't be filled"
   while stock is short, a plant is taller or removed, the cart is smaller, or either account is
   disabled, and it can be accepted again if that's put right.
-- An offer names each plant as it was listed at the time. An open one also shows as "Can't be
+- A plant's color and contents are given in words beside its name, in every table of plants, the
+  free rides, the loading list and what differs in a counter-offer. No search finds a row by its color.
+- An offer gives each plant as it was listed at the time. An open one also shows as "Can't be
   filled" while a listing's name, contents, kind or color differs from that, even by a capital or a
   space. Both sides are told what each such listing was and is, and changing it back puts it right.
 - A listing's form warns of that whenever open offers include it, and says how many do.

@@ -1,6 +1,6 @@
 # Fill the Grower's Cart
 
-A spring plant board. Growers list trays of plants, and state their cart's height, trays per shelf and delivery charge. A garden center's buyer picks trays and watches them stack onto carts, tallest first, with the delivered cost per tray and the listings that would ride in the empty spaces at no extra charge. The buyer sends an offer, and the grower accepts it, declines it, or proposes changes in a counter-offer, which the buyer then accepts or declines. Each side's list of offers has the other's phone, and a grower's has the addresses too. NOTES.md has the rules, and the owner's answers to what the brief left open.
+A spring plant board. Growers list trays of plants, and state their cart's height, trays per shelf and delivery charge. A garden center's buyer picks trays and watches them stack onto carts, tallest first, with the delivered cost per tray and the listings that would ride in the empty spaces at no extra charge. The buyer sends an offer, and the grower accepts it, declines it, or proposes changes in a counter-offer, which the buyer then accepts or declines. Each side's list of offers has the other's phone, and a grower's has the addresses too. Each plant's color and contents are given in words, but listings that are alike in name, contents and color may still read alike, as they do in the loading list. NOTES.md has the rules, and the owner's answers to what the brief left open.
 
     stet run --watch    # serves it at http://127.0.0.1:8081, and prints the mail that it would send
     stet test           # checks the code and runs its tests, which need Node 22.15 or later and Chromium

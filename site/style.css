@@ -132,7 +132,7 @@ dialog.roomy { width: 36rem }
 .free-rides ul { display: grid; gap: .5rem; margin: 0; padding: 0; list-style: none }
 .free-rides li { margin: 0 }
 .free-rides li > span { flex: 1 }
-.free-rides p, .free-rides small { font-size: .8rem }
+.free-rides p, .free-rides small, .free-rides .muted { font-size: .8rem }
 .ride { flex: none; min-width: 3.25rem; border: 1px dashed var(--primary-text); background: var(--sky); color: var(--primary-text); font-weight: 600 }
 
 /* The list of offers */
@@ -164,6 +164,8 @@ dialog.roomy { width: 36rem }
 .loading-list ol { margin: .5rem 0 0; overflow-wrap: anywhere }
 
 .loading-list li + li { margin-top: .4rem }
+.shelf-load { display: grid; grid-template-columns: 3.25em minmax(0, 1fr); gap: .25rem }
+.shelf-load strong { font-weight: 600 }
 
 /* What differs in a counter-offer */
 .changes { display: grid; gap: .875rem; padding: 1rem }

@@ -26,7 +26,7 @@ test "the board shows who has what, and its cost on a full cart" with scenarios,
       "Guston · 1 plant",
       "50 in tall · 2 trays a shelf · $70.00 a cart",
     ]
-    expect column(tab, 1) == ["Pansy", "Pansy mix", "Rose"]
+    expect column(tab, 1) == ["Pansy Pink", "Pansy mix Pink", "Rose Pink"]
     expect column(tab, 2) == ["Gil Nursery", "Gus Nursery", "Gil Nursery"]
     expect column(tab, 4) == ["7 in", "7 in", "25 in"]
     expect column(tab, 5) == ["40", "15", "9"] and column(tab, 6) == ["32", "14", "8"]
@@ -40,13 +40,13 @@ test "a buyer searches, filters and sorts the board" with scenarios, test_tabs {
     stock_the_board()
     tab = new_buyer("Bea").open_tab("/")
     tab.click("Price")
-    expect column(tab, 1) == ["Pansy mix", "Pansy", "Rose"]
+    expect column(tab, 1) == ["Pansy mix Pink", "Pansy Pink", "Rose Pink"]
     tab.visit("/?sort=-delivered")
-    expect column(tab, 1) == ["Rose", "Pansy mix", "Pansy"]
+    expect column(tab, 1) == ["Rose Pink", "Pansy mix Pink", "Pansy Pink"]
     tab.visit("/?search=gil+PANSY")
-    expect column(tab, 1) == ["Pansy"]
+    expect column(tab, 1) == ["Pansy Pink"]
     tab.visit("/?filter=plant.category:shrub")
-    expect column(tab, 1) == ["Rose"]
+    expect column(tab, 1) == ["Rose Pink"]
   })
 }
 

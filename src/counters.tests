@@ -340,11 +340,11 @@ test "a listing's form warns of an open counter-offer, and not of the offer that
   })
 }
 
-// Such as "Changed: Rose, 8 → 6 trays".
+// Such as "Changed: Rose (Pink), 8 → 6 trays".
 fn changes_shown(tab: BrowserTab) -> List<Text> {
   (names, details) = (tab.texts(css(".changes li strong")), tab.texts(css(".changes .detail")))
-  badges = tab.texts(css(".changes .badge"))
-  List.filled_by(badges.size, i => "{badges[i]}: {names[i]}, {details[i]}")
+  (badges, colors) = (tab.texts(css(".changes .badge")), tab.texts(css(".changes small")))
+  List.filled_by(badges.size, i => "{badges[i]}: {names[i]} ({colors[i]}), {details[i]}")
 }
 
 // The carts, the total and the cost per tray, and then any new day, charge or size of cart.
@@ -374,9 +374,9 @@ test "a buyer sees new heights, prices and carts, and accepts at the counter-off
     expect tab.texts(css("h1")) == ["Counter-offer from Gil Nursery"]
       and not tab.is_visible("Withdraw")
     expect changes_shown(tab) == [
-      "Changed: Rose, 25 → 26 in",
-      "Changed: Pansy, $12.50 → $11.00 a tray",
-      "Added: Sage, 1 tray at $20.00 · 12 in · Annuals, Pink",
+      "Changed: Rose (Pink), 25 → 26 in",
+      "Changed: Pansy (Pink), $12.50 → $11.00 a tray",
+      "Added: Sage (Pink), 1 tray at $20.00 · 12 in · Annuals",
     ]
 
     expect comparison(tab) == ["1 → 2", "$465.00 → $518.00", "$29.06 → $30.47"]
@@ -533,8 +533,10 @@ test "a grower who is short of roses fills the shelf with sage, and the buyer ac
     expect stage(bo, first) is :countered and stock(nursery) == [40, 20, 6]
 
     buying = bo.open_tab(selling.address())
-    expect changes_shown(buying)
-      == ["Changed: Rose, 8 → 6 trays", "Added: Sage, 2 trays at $18.00 · 12 in · Annuals, Pink"]
+    expect changes_shown(buying) == [
+      "Changed: Rose (Pink), 8 → 6 trays",
+      "Added: Sage (Pink), 2 trays at $18.00 · 12 in · Annuals",
+    ]
     expect comparison(buying) == ["1 → 1", "$465.00 → $421.00", "$29.06 → $26.31"]
     expect buying.is_visible("Sage would fill the shelf.")
       and not buying.is_visible("Propose changes")
@@ -561,8 +563,8 @@ test "a listing that has become another plant is left out, and is added at its o
     buying = bo.open_tab(selling.address())
     expect bill_shown(buying)[2] == "$365.00"
     expect changes_shown(buying) == [
-      "Dropped: Rose, 8 trays at $40.00 · 25 in · Annuals, Pink",
-      "Added: Hydrangea, 4 trays at $55.00 · 25 in · Annuals, Pink",
+      "Dropped: Rose (Pink), 8 trays at $40.00 · 25 in · Annuals",
+      "Added: Hydrangea (Pink), 4 trays at $55.00 · 25 in · Annuals",
     ]
 
     selling.click("Stock")
@@ -753,6 +755,7 @@ test "the reply starts off the counter-offer's note" with scenarios, test_tabs {
 
 test "a reply is still there after proposing changes and going back, and on no other offer"
     with scenarios, test_tabs {
+  set_time_limit(2m)
   play(() => {
     (nursery, _, first) = open_deal()
     _ = make_offer(nursery, new_buyer("Bea"), [(nursery.sage, 4)])

@@ -44,13 +44,18 @@ test "a buyer sends an offer, the grower accepts it, and both see the same bill"
     expect selling.texts(css("h1")) == ["Offer from Bea Gardens"] and bill_shown(selling) == bill
     expect selling.is_visible("For Friday, March 12, 2027") and selling.is_visible("Early, please.")
     expect selling.texts(css(".contact > *")) == ["Deliver to", "Bea Gardens", "1 Bea Road"]
-    expect column(selling, 1) == ["Rose", "Pansy"] and column(selling, 3) == ["9", "2"]
+    expect column(selling, 1) == ["Rose Pink", "Pansy Pink"] and column(selling, 3) == ["9", "2"]
     expect column(selling, 2) == ["25 in", "5 in"]
     expect column(selling, 4) == ["$40.00", "$12.50"] and column(selling, 5) == ["$48.18", "$20.68"]
     expect column(selling, 6) == ["$360.00", "$25.00"] and not selling.is_visible("Withdraw")
     expect selling.texts(css(".carts .measure")) == ["25 in", "25 in", "25 in"]
-    expect selling.texts(css(".loading-list h3, .loading-list li"))
-      == ["Cart 1", "25 in: 4 × Rose", "25 in: 4 × Rose", "Cart 2", "25 in: 1 × Rose, 2 × Pansy"]
+    expect selling.texts(css(".loading-list h3, .loading-list li")) == [
+      "Cart 1",
+      "25 in: 4 × Rose (Pink)",
+      "25 in: 4 × Rose (Pink)",
+      "Cart 2",
+      "25 in: 1 × Rose (Pink) 2 × Pansy (Pink)",
+    ]
 
     selling.type("Reply to the buyer", "See you at 7.")
     selling.click("Accept")
@@ -286,7 +291,7 @@ test "a sold-out listing that's reused for another plant can't sell its old one 
 
     sale = bea.open_tab("/offers/{beas}")
     expect stage_shown(sale) == "Accepted" and sale.count(css(".relisting")) == 0
-    expect column(sale, 1) == ["Rose"] and column(sale, 3) == ["9"]
+    expect column(sale, 1) == ["Rose Pink"] and column(sale, 3) == ["9"]
   })
 }
 
@@ -657,7 +662,7 @@ test "three petunias are told apart in words, from picking them to a counter-off
       expect selling.texts(css("tbody .plant")) == [red, white, baskets].map(it => "Petunia {it}")
       expect shelves_shown(selling) == [
         "10 in: 4 × Petunia (Red, 18 pots)",
-        "10 in: 2 × Petunia (Red, 18 pots), 2 × Petunia (White, 18 pots)",
+        "10 in: 2 × Petunia (Red, 18 pots) 2 × Petunia (White, 18 pots)",
         "10 in: 3 × Petunia (White, 6 baskets)",
       ]
 

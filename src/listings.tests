@@ -119,7 +119,8 @@ test "a grower lists a plant, is told of a mistake, edits it and removes it"
     expect tab.texts(css(".field-error")) == ["That's taller than your 60-inch cart."]
     tab.type("Tray height", "7")
     tab.click("Add to the board")
-    expect column(tab, 1) == ["Basil", "Zinnia"] and column(tab, 2) == ["Herbs", "Annuals"]
+    expect column(tab, 1) == ["Basil Foliage", "Zinnia Pink"]
+      and column(tab, 2) == ["Herbs", "Annuals"]
     expect column(tab, 3) == ["7 in", "9 in"] and column(tab, 4) == ["$12.50", "$14.25"]
     expect column(tab, 5) == ["1,200", "Sold out"]
 
@@ -130,7 +131,7 @@ test "a grower lists a plant, is told of a mistake, edits it and removes it"
 
     tab.click("Remove Basil")
     tab.click("Remove")
-    expect column(tab, 1) == ["Zinnia"]
+    expect column(tab, 1) == ["Zinnia Pink"]
   })
 }
 

@@ -123,8 +123,8 @@ test "a buyer picks trays, sees what they cost, and finds them again later"
 test "a plant on the board leads to its grower, with that plant found" with scenarios, test_tabs {
   play(() => {
     (_, tab) = (open_nursery(), new_buyer("Bea").open_tab("/"))
-    tab.click(css(".row-link", text: "Sage"))
-    expect tab.texts(css("h1")) == ["Gil Nursery"] and column(tab, 1) == ["Sage"]
+    tab.click(css(".row-link", text: "Sage Pink"))
+    expect tab.texts(css("h1")) == ["Gil Nursery"] and column(tab, 1) == ["Sage Pink"]
   })
 }
 
@@ -146,7 +146,7 @@ test "a buyer is told when there are fewer than they want" with scenarios, test_
     expect becomes_true(5s, () => column(tab, 3) == ["40", "Sold out", "20"])
     wait(1s)
     tab.click("One less Rose")
-    expect column(tab, 1) == ["Pansy", "Sage"]
+    expect column(tab, 1) == ["Pansy Pink", "Sage Pink"]
   })
 }
 
@@ -166,7 +166,8 @@ test "a grower can look at another's plants, but isn't offered any" with scenari
   play(() => {
     nursery = open_nursery()
     tab = new_grower("Gus").open_tab("/growers/{nursery.id}")
-    expect column(tab, 1) == ["Pansy", "Rose", "Sage"] and not tab.is_visible("One more Rose")
+    expect column(tab, 1) == ["Pansy Pink", "Rose Pink", "Sage Pink"]
+      and not tab.is_visible("One more Rose")
   })
 }
 
@@ -210,7 +211,7 @@ test "the empty spaces are offered, and filling them costs no more delivery"
     _ = (list(nursery.gil, "Maple", 55, 90, 5), list(nursery.gil, "Mint", 6, 15, 1))
     tab = new_buyer("Bea").open_tab("/growers/{nursery.id}")
     type_trays(tab, "Rose", 6)
-    expect column(tab, 1) == ["Maple", "Mint", "Pansy", "Rose", "Sage"]
+    expect column(tab, 1) == ["Maple Pink", "Mint Pink", "Pansy Pink", "Rose Pink", "Sage Pink"]
     expect column(tab, 6) == ["", "+1", "+10", "+2", "+2"]
     expect tab.texts(css(".free-rides strong")) == ["Pansy", "Rose", "Sage"]
     expect tab.texts(css(".free-rides small"))[0]

@@ -59,10 +59,10 @@ view PlantChange(change: Change) {
   }
 }
 
-// The kind and the color may be all that tells an added plant from a dropped one.
+// The kind may be all that tells an added plant from a dropped one.
 fn describe(line: Line) -> Text {
   plant = line.plant
-  "{trays(line.trays)} at {dollars(plant.price)} · {inches(plant.height)} · {plant.category.label}, {plant.color.label}"
+  "{trays(line.trays)} at {dollars(plant.price)} · {inches(plant.height)} · {plant.category.label}"
 }
 
 // Such as "8 → 6 trays · 25 → 26 in".

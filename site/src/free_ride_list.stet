@@ -1,7 +1,7 @@
 // The listings that would ride in the carts' empty spaces, with a button to add each.
 import ../../share/free_rides { FreeRide }
 import ../../share/orders { Order, TrayCount, max_trays }
-import ./format { dollars, inches }
+import ./format { color_and_contents, dollars, inches }
 import ./plant_label { Thumbnail }
 
 // A listing's new count of trays.
@@ -26,6 +26,8 @@ pub view FreeRideList(order: Order, rides: [FreeRide], on.pick: Pick) {
           <Thumbnail plant={plant}/>
           <span>
             <strong>{plant.name}</strong>
+            " "
+            <span class="muted">{color_and_contents(plant)}</span>
             <small>
               "{inches(plant.height)} · {dollars(plant.price)} · delivery falls to {dollars(fuller.delivery_per_tray())} a tray"
             </small>

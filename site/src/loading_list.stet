@@ -1,7 +1,7 @@
 // What goes on each shelf, for whoever loads the carts or checks them in.
 import ../../share/orders { Order }
 import ../../share/stacking { Shelf }
-import ./format { inches }
+import ./format { color_and_contents, inches }
 
 pub view LoadingList(order: Order) {
   <div class="loading-list">
@@ -11,7 +11,7 @@ pub view LoadingList(order: Order) {
         <h3>"Cart {i + 1}"</h3>
         <ol>
           for j, shelf in cart.shelves key j {
-            <li><span class="muted">"{inches(shelf.height)}: "</span>{contents(order, shelf)}</li>
+            <li><ShelfLoad order={order} shelf={shelf}/></li>
           }
         </ol>
       </div>
@@ -19,9 +19,21 @@ pub view LoadingList(order: Order) {
   </div>
 }
 
-// Such as "3 × Rose, 1 × Sage".
-fn contents(order: Order, shelf: Shelf) -> Text {
+// Each plant has a line of its own, such as "3 × Rose (Red, 6 pots)".
+view ShelfLoad(order: Order, shelf: Shelf) {
+  <div class="shelf-load">
+    <span class="muted">"{inches(shelf.height)}: "</span>
+    <div>
+      for line, count in trays_by_line(shelf) key line {
+        plant = order.lines[line].plant
+        <div><strong>"{count} × {plant.name}"</strong>" ({color_and_contents(plant)})"</div>
+      }
+    </div>
+  </div>
+}
+
+fn trays_by_line(shelf: Shelf) -> Map<Int, Int> {
   var counts = Map<Int, Int>()
   for tray in shelf.trays { counts.get_or_insert(tray.line, 0) += 1 }
-  counts.map((line, count) => "{count} × {order.lines[line].plant.name}").join(", ")
+  counts
 }

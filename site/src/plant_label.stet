@@ -1,6 +1,7 @@
 // How a plant is drawn, and how it's named in a list.
 import extra/data_table { FilterOption }
 import ../../share/plants { Category, Plant }
+import ./format { color_and_contents }
 import ./sketches
 
 // One tray, inside an <svg> whose units are inches.
@@ -23,7 +24,7 @@ pub view Thumbnail(plant: Plant) {
 pub view PlantLabel(plant: Plant, children: view()) {
   <span class="plant">
     <Thumbnail plant={plant}/>
-    <span><strong>{plant.name}</strong><small>{plant.contents}</small>children()</span>
+    <span><strong>{plant.name}</strong><small>{color_and_contents(plant)}</small>children()</span>
   </span>
 }
 
