@@ -788,3 +788,37 @@ test "only the grower of a buyer's offer gets a form to counter it" with scenari
     expect tab.is_visible("A counter-offer can't be countered.")
   })
 }
+
+// ## Replies
+
+// This goes by links, since loading an address starts the page afresh.
+fn open_from_list(tab: BrowserTab, offer_id: Str) {
+  tab.click(css(`nav a[href="/offers"]`))
+  tab.click(css(".row-link[href='/offers/{offer_id}']"))
+}
+
+test "a reply that was deleted stays deleted, and the buyer gets the one that was left"
+    with scenarios, test_tabs {
+  play(() => {
+    (nursery, bo, first) = open_deal()
+    beas = make_offer(nursery, new_buyer("Bea"), [(nursery.sage, 4)])
+    (tab, field) = (nursery.gil.open_tab("/offers/{first}"), "Reply to the buyer")
+    tab.type(field, "I have only six roses.")
+    tab.click("Propose changes")
+    tab.click("Back to the offer")
+    tab.type(field, "")
+    tab.click("Stock")
+    open_from_list(tab, first)
+    expect tab.value(field) == ""
+
+    tab.type(field, "All eight are ready.")
+    tab.click("Stock")
+    open_from_list(tab, beas)
+    expect tab.value(field) == ""
+    open_from_list(tab, first)
+    expect tab.value(field) == "All eight are ready." and tab.count(css("#notices")) == 0
+    press_and_confirm(tab, "Accept", "Sell them")
+    expect bo.open_tab("/offers/{first}").texts(css(".alert"))
+      == ["Gil Nursery accepted this offer on Mar 1, 2027. “All eight are ready.”"]
+  })
+}
