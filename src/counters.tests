@@ -822,3 +822,93 @@ test "a reply that was deleted stays deleted, and the buyer gets the one that wa
       == ["Gil Nursery accepted this offer on Mar 1, 2027. “All eight are ready.”"]
   })
 }
+
+type Detour = another_offer | back_button | forward_button | other_screens | not_sure | first_offer
+
+// Leaves the offer that the tab shows, and comes back. `other` is another that has a reply to
+// write.
+fn take_detour(tab: BrowserTab, detour: Detour, id: Str, other: Str) {
+  match detour {
+    :another_offer => {
+      open_from_list(tab, other)
+      tab.type(css(".answer textarea"), "For the other offer.")
+      open_from_list(tab, id)
+    }
+    :back_button => {
+      tab.click("Business")
+      tab.back()
+    }
+    :forward_button => {
+      tab.back()
+      tab.forward()
+    }
+    :other_screens => {
+      for screen in ["Board", "Business", "Board", "Business"] { tab.click(screen) }
+      open_from_list(tab, id)
+    }
+    :not_sure => press_and_confirm(tab, "Decline", "Cancel")
+    :first_offer => if tab.is_visible("Propose changes") {
+      tab.click("Propose changes")
+      tab.type("Note for the buyer", "For the counter-offer.")
+      tab.click("Back to the offer")
+    } else {
+      tab.click("See the first offer")
+      tab.click("See the counter-offer")
+    }
+  }
+}
+
+test "either side's reply is as they last left it after any detour, and that's what is sent"
+    with scenarios, test_tabs {
+  set_time_limit(3m)
+  play(() => {
+    (nursery, bo, first) = open_deal()
+    var ids = [first, make_offer(nursery, bo, [(nursery.sage, 4)])]
+    is_buyer = each(false, true)
+    if is_buyer {
+      for edit id in ids { id = counter(nursery, id, [(nursery.rose, 1)]) }
+    }
+
+    tab = (if is_buyer { copy bo } else { copy nursery.gil }).open_tab("/")
+    field = css(".answer textarea")
+    open_from_list(tab, ids[0])
+    for detour in Detour.all {
+      for reply in ["Yes.", "", "No, {detour.name}.\nCall me. "] {
+        tab.type(field, reply)
+        take_detour(tab, detour, ids[0], ids[1])
+        expect (detour, tab.value(field)) == (detour, reply) and tab.texts(css("#notices")) == []
+      }
+    }
+
+    press_and_confirm(tab, "Accept", if is_buyer { "Buy them" } else { "Sell them" })
+    open_from_list(tab, ids[1])
+    press_and_confirm(tab, "Decline", "Decline it")
+    expect ids.map(id => bo.send(Server.inbox.one(id)).outcome?.reply else "")
+      == ["No, first_offer.\nCall me. ", "For the other offer."]
+    expect tab.texts(css("#notices")) == []
+  })
+}
+
+test "neither a reload nor a sign-out brings back a reply that was deleted or rewritten"
+    with scenarios, test_tabs {
+  set_time_limit(2m)
+  play(() => {
+    (nursery, bo, first) = open_deal()
+    (tab, field) = (nursery.gil.open_tab("/offers/{first}"), "Reply to the buyer")
+    tab.type(field, "I have only six roses.")
+    take_detour(tab, :first_offer, first, "")
+    tab.type(field, each("", "All eight are ready."))
+    tab.click("Stock")
+    if each(true, false) {
+      tab.reload()
+    } else {
+      tab.click("Sign out")
+      account.sign_in_by_form(tab, "Gil", "a-password")
+    }
+
+    open_from_list(tab, first)
+    expect tab.value(field) == "" and not tab.has_text(css("body"), "only six")
+    press_and_confirm(tab, "Accept", "Sell them")
+    expect bo.send(Server.inbox.one(first)).outcome?.reply == ""
+  })
+}
