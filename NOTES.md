@@ -77,6 +77,7 @@ Here and below, "an offer" takes in a counter-offer, and "a buyer's offer" doesn
 22. In a list of offers, a row's address is always the one that its offer is for.
 23. Nobody's list holds anything from an offer that isn't their own.
 24. A buyer learns nothing of another buyer's offers.
+25. A reply that's sent is the one that its writer last left in the field.
 
 ## Other rules that a user would notice
 - Heights are whole inches up to 120, and money is US dollars. A shelf holds 1 to 20 trays.
@@ -101,6 +102,8 @@ Here and below, "an offer" takes in a counter-offer, and "a buyer's offer" doesn
 - The screen where a buyer reviews an offer names each open offer between them and that grower,
   oldest first, even one that can't be filled. It gives its trays, total and delivery day, links to
   it, and says that the new one is in addition. They can still send it, and nothing is withdrawn.
+- Either side's reply stays just as it was last left, with its own offer and in that tab, until a
+  reload or a sign-out.
 - If the picks, the prices or the cart change while a buyer reviews an offer, it's stopped once so
   that they can look again.
 - A delivery day is from today to a year ahead. It has passed once it has ended everywhere, at noon
@@ -141,7 +144,7 @@ Here and below, "an offer" takes in a counter-offer, and "a buyer's offer" doesn
 - "Propose changes" is on a buyer's offer that is "Waiting" or "Can't be filled". It starts from the
   offer's trays, each cut to the stock, without any listing that's removed or is now another plant.
   Its note starts as whatever was in "Reply to the buyer". What's written is lost on leaving that
-  screen. The reply itself stays with its offer in that tab, until a reload or a sign-out.
+  screen.
 - A plant is kept if it's from the same listing, with the same name, contents, kind and color. All
   its trays get the lower price, even those beyond what the buyer asked for.
 - The day may be earlier than the buyer's, within the limits on any delivery day.

@@ -1,3 +1,4 @@
+import random
 import tasks
 import test_tabs { BrowserTab, css }
 import server/scenarios { TestClient, kill, start, wait }
@@ -823,7 +824,14 @@ test "a reply that was deleted stays deleted, and the buyer gets the one that wa
   })
 }
 
-type Detour = another_offer | back_button | forward_button | other_screens | not_sure | first_offer
+type Detour =
+  | another_offer
+  | back_button
+  | forward_button
+  | earlier_visit
+  | other_screens
+  | not_sure
+  | first_offer
 
 // Leaves the offer that the tab shows, and comes back. `other` is another that has a reply to
 // write.
@@ -841,6 +849,13 @@ fn take_detour(tab: BrowserTab, detour: Detour, id: Str, other: Str) {
     :forward_button => {
       tab.back()
       tab.forward()
+    }
+    :earlier_visit => {
+      reply = tab.value(css(".answer textarea"))
+      tab.type(css(".answer textarea"), "On the earlier visit.")
+      open_from_list(tab, id)
+      tab.type(css(".answer textarea"), reply)
+      for _ in 0..2 { tab.back() }
     }
     :other_screens => {
       for screen in ["Board", "Business", "Board", "Business"] { tab.click(screen) }
@@ -910,5 +925,44 @@ test "neither a reload nor a sign-out brings back a reply that was deleted or re
     expect tab.value(field) == "" and not tab.has_text(css("body"), "only six")
     press_and_confirm(tab, "Accept", "Sell them")
     expect bo.send(Server.inbox.one(first)).outcome?.reply == ""
+  })
+}
+
+test "on a random walk through the history, each reply is always as it was last left"
+    with scenarios, test_tabs {
+  set_time_limit(3m)
+  play(() => {
+    (nursery, bo, first) = open_deal()
+    ids = [first, make_offer(nursery, bo, [(nursery.sage, 4)])]
+    (tab, field) = (nursery.gil.open_tab("/"), css(".answer textarea"))
+    var rng = random.new(each(2, 3)), left = Map<Text, Text>(), steps_back = 0, steps_on = 0
+    for step in 0..80 {
+      match rng.below(6) {
+        0 | 1 => if steps_back > 0 {
+          tab.back()
+          (steps_back, steps_on) = (steps_back - 1, steps_on + 1)
+        }
+        2 | 3 => if steps_on > 0 {
+          tab.forward()
+          (steps_back, steps_on) = (steps_back + 1, steps_on - 1)
+        }
+        else => {
+          is_in_list = tab.address() == "/offers"
+          target = if is_in_list { "/offers/{ids[rng.below(2)]}" } else { "/offers" }
+          tab.click(css("a[href='{target}']"))
+          (steps_back, steps_on) = (steps_back + 1, 0)
+        }
+      }
+
+      if tab.count(field) == 1 {
+        expect tab.value(field) == (left.get(tab.address()) else "")
+        if rng.below(3) > 0 {
+          left[tab.address()] = if rng.below(2) == 0 { "" } else { "Reply {step}" }
+          tab.type(field, left[tab.address()])
+        }
+      }
+
+      expect tab.texts(css("#notices")) == []
+    }
   })
 }

@@ -1,6 +1,7 @@
 // One offer or counter-offer, as its buyer or its grower sees it.
 import icons { Icon }
 import locale
+import notices
 import router
 import widgets/dialog
 import ../../share/plants { Plant }
@@ -15,8 +16,8 @@ import ./layout { Shell }
 import ./order_sheet { OrderSheet }
 import ./stages { StageBadge }
 
-// What was in the reply when "Propose changes" was last pressed, by the offer's id. Signing out
-// loads the page afresh, which empties it.
+// What's in each offer's reply, by the offer's id. This outlasts the field, and is the only copy.
+// Signing out loads the page afresh, which empties it.
 var replies = Map<Text, Text>()
 
 pub fn reply_to(offer_id: Str) -> Text { @replies.get(offer_id) else "" }
@@ -160,12 +161,22 @@ pub view Remark(title: Str, note: Str) {
 }
 
 view AnswerForm(id: Str, offer: OfferDetails) {
-  var reply = reply_to(id)
+  live reply = reply_to(id)
+
+  // After Back or Forward, Stet may quote what was typed on an earlier visit as if it were lost.
+  // Its writer has since replaced that, and nothing is lost while `replies` has what they left.
+  task dismiss_old_quotes {
+    restart on notices.all
+
+    for notice in notices.all {
+      if notice.kind is :text_removed and @replies.has(id) { notice.choose(:dismiss) }
+    }
+  }
 
   <div class="stack answer screen-only">
     <label>
       if offer.is_grower { "Reply to the buyer" } else { "Reply to the grower" }
-      <textarea maxlength="500" value={edit @reply}></textarea>
+      <textarea maxlength="500" value={@reply} on.input={@replies[id] = value}></textarea>
     </label>
     <div class="row">
       <button
@@ -202,15 +213,7 @@ view AnswerForm(id: Str, offer: OfferDetails) {
       </button>
     </div>
     if offer.first is none {
-      // After a link, the page would warn that the reply hadn't been saved.
-      <button
-        on.click={
-          @replies[id] = @reply
-          router.push("/offers/{id}/counter")
-        }
-      >
-        "Propose changes"
-      </button>
+      <button on.click={router.push("/offers/{id}/counter")}>"Propose changes"</button>
     }
   </div>
 }
