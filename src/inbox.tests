@@ -629,6 +629,51 @@ test "the longest name, address and phone wrap, and leave the status and the tot
   })
 }
 
+// ## Driver's notes
+
+test "a sale gives the driver's notes until its day has passed, and the phone for good" {
+  set_time_limit(2m)
+  play(() => {
+    Season { nursery, bo, bos_offer, .. } = open_season()
+    is_counter = each(false, true)
+
+    // The counter-offer is for a day sooner than the buyer's, and goes by its own.
+    sale = if is_counter {
+      bo.send(Server.answers.withdraw(bos_offer))
+      first = make_offer(nursery, bo, [(nursery.rose, 8)], day: march(20))
+      counter(nursery, first, [(nursery.rose, 6)], day: march(12))
+    } else {
+      bos_offer
+    }
+
+    (if is_counter { bo } else { copy nursery.gil }).send(Server.answers.accept(sale, ""))
+    wait(march(13).start_of_day() + 12h - 1m - Clock.now())
+    (gil, buyer) = (signed_in("Gil"), signed_in("Bo"))
+    open_tab = gil.open_tab("/offers/{sale}", browser: "left open")
+    expect open_tab.texts(css(".contact p"))
+      == ["Bo Gardens", "12 Mill Road", "555-0199", "Gate code 4471"]
+    wait(65s)
+    expect open_tab.texts(css(".contact p")) == ["Bo Gardens", "12 Mill Road", "555-0199"]
+
+    change_profile(buyer, it => {
+      (it.place, it.phone, it.note) = ("3 Pond Street", "555-0300", "Pond St gate code 9921")
+    })
+
+    tab = gil.open_tab("/offers")
+    expect phones_shown(tab).has("555-0300")
+    tab.visit("/offers/{sale}")
+    old_sale: List<Text> = ["Bo Gardens", "12 Mill Road", "555-0300"]
+    expect tab.texts(css(".contact p")) == old_sale
+    for code in ["code 4471", "code 9921"] { expect not tab.received_text().contains(code) }
+
+    tab.visit("/offers/{make_offer(nursery, buyer, [(nursery.pansy, 4)], day: march(30))}")
+    expect tab.texts(css(".contact p"))
+      == ["Bo Gardens", "3 Pond Street", "555-0300", "Pond St gate code 9921"]
+    tab.visit("/offers/{sale}")
+    expect tab.texts(css(".contact p")) == old_sale
+  })
+}
+
 // ## Listings that share a name
 
 fn list_petunia(nursery: Nursery, color: Color, contents: Str, price: Price = 20) -> Text {
