@@ -120,6 +120,33 @@ test "a buyer's phone and driver's notes are hidden once their offers have ended
   })
 }
 
+test "a buyer's driver's notes are hidden once the days of their sales have passed" with scenarios {
+  set_time_limit(5m)
+  two_worlds.run(play, worlds => {
+    (nursery, other, buyer) = (open_nursery(), open_nursery(name: "Gus"), new_buyer("Bea"))
+    wanted = [(copy nursery.sage, 2)]
+    sale = make_offer(nursery, buyer, wanted)
+    nursery.gil.send(Server.answers.accept(sale, ""))
+    first = make_offer(nursery, buyer, wanted, day: march(20))
+    counter_sale = counter(nursery, first, wanted, day: march(12))
+    buyer.send(Server.answers.accept(counter_sale, ""))
+
+    // Bea's open offer to another grower doesn't count.
+    _ = make_offer(other, buyer, [(other.rose, 1)], day: march(20))
+    scenarios.wait(24h * 13)
+
+    (gil, bea) = (signed_in("Gil"), signed_in("Bea"))
+    for id in [sale, first, counter_sale] { _ = gil.send(Server.inbox.one(id)) }
+    was = a_buyer("Bea")
+    change = Edit.of(was, Profile { ..was, note: "Pond St gate code 9921" })
+    _ = worlds.secretly(
+      owner: bea,
+      outsiders: [gil],
+      () => bea.post_call(Server.businesses.update(change)),
+    )
+  })
+}
+
 test "only staff can tell what a member's email address is" with scenarios {
   set_time_limit(5m)
   two_worlds.run(play, worlds => {

@@ -190,13 +190,21 @@ export query one(user: User, now: Now, db: State, id: Text) -> OfferDetails {
       and (first.deliver_on, first.note) == (saved.terms.deliver_on, saved.terms.note)
   }
 
-  // Until an offer ends unsold, its grower has the buyer's current phone and notes for the driver.
+  // Until an offer ends unsold, its grower has the buyer's current phone.
   claim if succeeds and access.saved_offer(db, id) is some(saved) {
-    current = db.businesses.row(saved.terms.buyer_id)?.profile
     if user.id != saved.terms.buyer_id and secrets.ended_unsold(saved, now) {
-      result.buyer.phone == "" and result.buyer.note == ""
+      result.buyer.phone == ""
     } else {
-      result.buyer.phone == current?.phone and result.buyer.note == current?.note
+      result.buyer.phone == db.businesses.row(saved.terms.buyer_id)?.profile.phone
+    }
+  }
+
+  // They have the current notes for the driver just while a delivery may still be to come.
+  claim if succeeds and access.saved_offer(db, id) is some(saved) {
+    if user.id == saved.terms.buyer_id or secrets.may_yet_be_delivered(saved, now) {
+      result.buyer.note == db.businesses.row(saved.terms.buyer_id)?.profile.note
+    } else {
+      result.buyer.note == ""
     }
   }
 
