@@ -1,9 +1,7 @@
 # Notes
 
 ## Open questions
-- **Should a grower's list have the phone on an offer that ended unsold?** The ticket asks for the
-  buyer's phone in each row, but rule 17 keeps it from the grower then. So a declined, withdrawn,
-  countered or expired row has its address and no phone, and a search for the number doesn't find it.
+None.
 
 ## Settled by the owner
 - **Delivery is charged for each cart,** which is what makes an empty space worth filling.
@@ -24,6 +22,8 @@
   would make it slow.
 - **A counter-offer keeps a plant only if it's from the same listing.** A rose that's removed and
   listed again is at its new price, and the buyer sees one rose dropped and another added.
+- **A grower's row for an offer that ended unsold has no phone.** It has its address, and a search
+  for the number doesn't find it.
 
 ## Who may see and do what
 - **A visitor** can join or sign in, and sees nothing of the board.
@@ -32,7 +32,8 @@
 - **A grower** changes their own details, cart and listings. They see the offers made to them,
   with the buyer's details, and accept, decline or counter each. They can withdraw a counter-offer
   that's still waiting. A declined, withdrawn, countered or expired offer shows the buyer's name,
-  its address and its note, but no phone or driver's notes.
+  its address and its note, but no phone or driver's notes. A sale whose delivery day has passed
+  shows the phone too, but no driver's notes.
 - **A buyer** changes their own details, picks trays, and makes offers. They see their own picks
   and offers, and can withdraw an offer that's still waiting. They accept or decline the
   counter-offers made to them, and learn nothing of other buyers.
@@ -65,7 +66,7 @@ Here and below, "an offer" takes in a counter-offer, and "a buyer's offer" doesn
 16. An offer is never accepted out of a listing whose name, contents, kind or color isn't what the
     offer says.
 17. A grower gets a buyer's phone and driver's notes only through an offer between the two that is
-    still open or was accepted.
+    still open or was accepted. They get the notes only until that offer's delivery day has passed.
 18. A buyer is sold only what they themselves sent or accepted.
 19. A counter-offer is made by the grower of a buyer's open offer, and closes that for good, as
     "Countered". So an offer has one at most, and the two never make two sales. A counter-offer

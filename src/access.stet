@@ -134,17 +134,21 @@ table who_may_close(is_counter: Bool, verdict: Verdict) -> Str {
   true  | _          => "Only the buyer can accept or decline a counter-offer."
 }
 
-// An offer's buyer, as the user may see them. Its grower only has their phone and their notes for
-// the driver while it's open, or once it's accepted.
+// An offer's buyer, as the user may see them. Its grower only has their phone while it's open, or
+// once it's accepted. So too their notes for the driver, but only until its day has passed.
 pub fn buyer_of(db: State, user: User, opened: Offer, now: Moment) -> Profile {
   buyer = db.profile_of(opened.terms.buyer_id)
-  if user.id == opened.terms.buyer_id
-      or opened.is_open(now)
-      or opened.outcome?.verdict == :accepted {
-    return buyer
-  }
+  if user.id == opened.terms.buyer_id { return buyer }
 
-  Profile { name: buyer.name, place: buyer.place, phone: "", note: "", trade: buyer.trade }
+  has_phone = opened.is_open(now) or opened.outcome?.verdict == :accepted
+  has_note = has_phone and not state.is_past(opened.terms.deliver_on, now)
+  Profile {
+    name: buyer.name,
+    place: buyer.place,
+    phone: if has_phone { buyer.phone } else { "" },
+    note: if has_note { buyer.note } else { "" },
+    trade: buyer.trade,
+  }
 }
 
 // The offer as it's saved, whoever may see it.

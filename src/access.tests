@@ -136,6 +136,10 @@ test "a buyer's driver's notes are hidden once the days of their sales have pass
     scenarios.wait(24h * 13)
 
     (gil, bea) = (signed_in("Gil"), signed_in("Bea"))
+
+    // Nor does a later offer that ended unsold. If the secret were the first mutation after the
+    // wait, the two worlds would draw different session tokens, whatever it was.
+    gil.send(Server.answers.decline(make_offer(nursery, bea, wanted, day: march(20)), ""))
     for id in [sale, first, counter_sale] { _ = gil.send(Server.inbox.one(id)) }
     was = a_buyer("Bea")
     change = Edit.of(was, Profile { ..was, note: "Pond St gate code 9921" })

@@ -491,12 +491,12 @@ test "a counter-offer is for the offer's address, and gives the phone only while
     tab.click("See the counter-offer")
     expect tab.texts(css(".contact p"))[..2] == ["Bo Gardens", "1 Bo Road"]
     expect tab.is_visible("Before 9, please.")
-    is_shown = ending is "waiting" | "accepted"
-    for secret in secrets {
+    is_live = ending is "waiting" | "accepted"
+    for (secret, is_shown) in [(secrets[0], is_live), (secrets[1], ending == "waiting")] {
       expect tab.is_visible(secret) == is_shown and tab.received_text().contains(secret) == is_shown
     }
 
-    expect tab.count(css(".moved")) == if is_shown { 1 } else { 0 }
+    expect tab.count(css(".moved")) == if is_live { 1 } else { 0 }
     expect stock(Nursery { ..nursery, gil })
       == if ending == "accepted" { [32, 20, 3] } else { [40, 20, 9] }
   })

@@ -111,11 +111,11 @@ fn bring_to(nursery: Nursery, bo: TestClient, id: Str, stage: Stage) {
     :expired => {}
   }
 
-  // A sale keeps them after its day.
+  // A sale keeps the phone after its day.
   if stage is :accepted | :expired { wait(24h * 13) }
 }
 
-test "a grower sees a buyer's phone and driver's notes just while an offer is open or accepted" {
+test "a grower sees the phone while an offer is open or accepted, and the notes until its day" {
   play(() => {
     (nursery, bo) = (open_nursery(), new_buyer("Bo"))
     change_profile(nursery.gil, it => it.phone = "555-0142")
@@ -123,11 +123,14 @@ test "a grower sees a buyer's phone and driver's notes just while an offer is op
     id = make_offer(nursery, bo, [(nursery.rose, 4), (nursery.sage, 1)], note: "Early, please.")
     stage = Stage.all[each(0..Stage.all.size)]
     bring_to(nursery, bo, id, stage)
-    is_shown = stage is :waiting | :blocked | :accepted
+    is_open = stage is :waiting | :blocked
     selling = signed_in("Gil").open_tab("/offers/{id}")
     expect selling.texts(css(".contact p"))[..2] == ["Bo Gardens", "1 Bo Road"]
     expect selling.is_visible("Early, please.")
-    for secret in ["555-0199", "Gate code 4471"] {
+    for (secret, is_shown) in [
+      ("555-0199", is_open or stage is :accepted),
+      ("Gate code 4471", is_open),
+    ] {
       expect selling.is_visible(secret) == is_shown
       expect selling.received_text().contains(secret) == is_shown
     }

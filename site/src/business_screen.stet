@@ -88,7 +88,8 @@ view ProfileFields(edit profile: Draft<Profile>) {
     <p class="muted">
       "A grower sees your name and address only once you've made them an offer, and each offer keeps the address that it was made for. "
       "They see your phone and your notes for the driver while that offer is open, and after they accept it, but not once it's declined, withdrawn, countered or expired. "
-      "The same goes for their counter-offer, while it's open and after you accept it."
+      "The same goes for their counter-offer, while it's open and after you accept it. "
+      "Once a sale's delivery day has passed, it still gives them your phone, but not your notes for the driver."
     </p>
   }
 }
