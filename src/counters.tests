@@ -12,7 +12,7 @@ import ./listings { change_listing, column, list, listed, warnings_for }
 import ./main { play }
 import ./offers { make_offer, march }
 import ./people { id_of }
-import ./picks { Nursery, bill_shown, open_nursery, type_trays }
+import ./picks { Nursery, bill_shown, click_once, open_nursery, type_trays }
 
 // Gil's nursery, Bo, and the id of Bo's offer of $465.00 for 8 roses and 8 pansies, on March 12.
 pub fn open_deal() -> (Nursery, TestClient, Text) {
@@ -964,5 +964,40 @@ test "on a random walk through the history, each reply is always as it was last 
 
       expect tab.texts(css("#notices")) == []
     }
+  })
+}
+
+// ## Counts that are typed
+
+test "one click sends a counter-offer with the count that was typed, and brings no warning"
+    with scenarios, test_tabs {
+  play(() => {
+    (nursery, _, first) = open_deal()
+    tab = start_writing(nursery, first)
+    tab.resize(1280, 900)
+    tab.type("Trays of Rose", "6")
+    if each(false, true) { tab.press("enter") }
+    click_once(tab, "Send the counter-offer")
+    expect tab.texts(css("h1")) == ["Counter-offer to Bo Gardens"]
+    expect column(tab, 3) == ["6", "8"] and bill_shown(tab)[2] == "$385.00"
+    expect tab.texts(css("#notices")) == []
+  })
+}
+
+test "a counter-offer isn't sent with a count that can't be taken as typed, and the page says why"
+    with scenarios, test_tabs {
+  play(() => {
+    (nursery, bo, first) = open_deal()
+    tab = start_writing(nursery, first)
+    tab.resize(1280, 900)
+    (typed, reason) = each(
+      ("lots", "Rose stays at 8 trays. Enter a whole number from 0 to 9."),
+      ("99", "You can have up to 9 trays of Rose."),
+    )
+
+    tab.type("Trays of Pansy", "7")
+    tab.type("Trays of Rose", typed)
+    click_once(tab, "Send the counter-offer")
+    expect stage(bo, first) is :waiting and tab.has_text(css("body"), reason)
   })
 }

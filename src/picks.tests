@@ -340,3 +340,27 @@ test "the tray counter reads a number just as a listing's Quantity does" with sc
     }
   })
 }
+
+// ## Counts that are typed
+
+// The pointer stays where it is between the press and the release, as a person's does.
+pub fn click_once(tab: BrowserTab, target: Str) {
+  tab.hover(target)
+  tab.pointer_down()
+  wait(100ms)
+  tab.pointer_up()
+}
+
+test "one click opens the review with the count that was typed" with scenarios, test_tabs {
+  play(() => {
+    (nursery, bo) = (open_nursery(), new_buyer("Bo"))
+    nursery.pick(bo, nursery.sage, 4)
+    tab = bo.open_tab("/growers/{nursery.id}")
+    tab.resize(1280, 900)
+    tab.type("Trays of Rose", "8")
+    click_once(tab, "Review the offer")
+    expect tab.texts(css("h1")) == ["Your offer to Gil Nursery"]
+    expect tab.texts(css(".bill dt"))[..2] == ["12 trays of plants", "Delivery, 2 carts at $45.00"]
+    expect bill_shown(tab)[2] == "$482.00" and tab.texts(css("#notices")) == []
+  })
+}
