@@ -1001,3 +1001,107 @@ test "a counter-offer isn't sent with a count that can't be taken as typed, and 
     expect stage(bo, first) is :waiting and tab.has_text(css("body"), reason)
   })
 }
+
+// Gil writing a counter-offer or Bo picking trays, with 8 roses and 8 pansies to start from.
+data Picker { tab: BrowserTab, is_buyer: Bool, button: Text }
+
+fn start_picking(nursery: Nursery, bo: TestClient, is_buyer: Bool) -> Picker {
+  wanted = [(copy nursery.rose, 8), (copy nursery.pansy, 8)]
+  if is_buyer {
+    for (id, trays) in wanted { nursery.pick(bo, id, trays) }
+    return Picker {
+      tab: bo.open_tab("/growers/{nursery.id}"),
+      is_buyer,
+      button: "Review the offer",
+    }
+  }
+
+  tab = nursery.gil.open_tab("/offers/{make_offer(nursery, bo, wanted)}/counter")
+  tab.type("Deliver on", "2027-03-13")
+  Picker { tab, is_buyer, button: "Send the counter-offer" }
+}
+
+// How many trays of this plant were sent or are under review, or none if the press went nowhere.
+fn Picker.trays_passed_on(self, name: Str) -> Int? {
+  if @tab.count(css(".order-sheet")) == 0 { return none }
+  row = column(@tab, 1).find("{name} Pink") else return 0
+  column(@tab, 3)[row].to_int()
+}
+
+test "leaving a count's field moves no control, so the press that leaves it can't miss"
+    with scenarios, test_tabs {
+  set_time_limit(3m)
+  play(() => {
+    (nursery, bo) = (open_nursery(), new_buyer("Bo"))
+    _ = list(nursery.gil, "Plugs", 3, 9, 5_000)
+    tab = start_picking(nursery, bo, each(false, true)).tab
+    tab.resize(each(1280, 390), 2400)
+
+    // Sage sells out while it's picked.
+    type_trays(tab, "Sage", 2)
+    change_listing(nursery.gil, nursery.sage, it => it.stock = 0)
+    test_tabs.wait(3s)
+    controls = css("main :is(a, button, input, textarea)")
+    for (name, typed) in [
+      ("Sage", "0"), ("Rose", "6"), ("Plugs", "200"), ("Plugs", "999"), ("Rose", "99"),
+      ("Pansy", "lots"), ("Plugs", ""), ("Rose", "0"), ("Pansy", "0"), ("Pansy", "1"),
+    ] {
+      tab.type("Trays of {name}", typed)
+      before = tab.bounding_boxes(controls)
+      tab.click(css("h1"))
+      expect (name, typed, tab.bounding_boxes(controls) == before) == (name, typed, true)
+    }
+  })
+}
+
+type Leaving = click | double_click | enter | tab_key | elsewhere
+
+test "however its field is left, a count is passed on as it was left there, or nothing is"
+    with scenarios, test_tabs {
+  set_time_limit(3m)
+  play(() => {
+    (nursery, bo) = (open_nursery(), new_buyer("Bo"))
+    _ = list(nursery.gil, "Plugs", 3, 9, 5_000)
+    (is_buyer, leaving) = (each(false, true), Leaving.all[each(0..Leaving.all.size)])
+
+    // Each has the count that its field comes to show, and any reason that it isn't as typed.
+    entries: List<(Text, Text, Int, Text?)> = [
+      ("Rose", "6", 6, none),
+      ("Rose", "", 0, none),
+      ("Rose", "99", 9, "You can have up to 9 trays of Rose."),
+      ("Rose", "2.5", 8, "Rose stays at 8 trays. Enter a whole number from 0 to 9."),
+      ("Plugs", "985", 0, "An offer can have up to 1,000 trays."),
+    ]
+
+    for (name, typed, shown, objection) in entries {
+      picker = start_picking(nursery, bo, is_buyer)
+      tab = copy picker.tab
+      tab.resize(1280, 1400)
+      tab.type("Trays of {name}", typed)
+      match leaving {
+        :enter => tab.press("enter")
+        :tab_key => tab.press("tab")
+        :elsewhere => tab.click(css("h1"))
+        :click | :double_click => {}
+      }
+
+      if leaving is :double_click {
+        tab.double_click(picker.button)
+      } else {
+        click_once(tab, picker.button)
+      }
+
+      // After Enter, the field's writer is still in it, and leaves it as it has been put right.
+      if objection is some(reason) and leaving is not :enter {
+        test_tabs.wait(10s)
+        expect (typed, picker.trays_passed_on(name)) == (typed, none)
+        expect tab.has_text(css("body"), reason) and tab.value("Trays of {name}") == "{shown}"
+        click_once(tab, picker.button)
+      }
+
+      expect (typed, picker.trays_passed_on(name)) == (typed, some(shown))
+      expect tab.texts(css("#notices")) == []
+      tab.close()
+    }
+  })
+}
