@@ -78,7 +78,7 @@ Here and below, "an offer" takes in a counter-offer, and "a buyer's offer" doesn
 22. In a list of offers, a row's address is always the one that its offer is for.
 23. Nobody's list holds anything from an offer that isn't their own.
 24. A buyer learns nothing of another buyer's offers.
-25. A reply that's sent is the one that its writer last left in the field.
+25. A reply or a count that's sent is the one that its writer last left in the field.
 
 ## Other rules that a user would notice
 - Heights are whole inches up to 120, and money is US dollars. A shelf holds 1 to 20 trays.
@@ -97,7 +97,15 @@ Here and below, "an offer" takes in a counter-offer, and "a buyer's offer" doesn
   removed. "Pick these again" sets the counts from an earlier offer, and keeps any other picks.
 - The tray counter reads a number as a listing's Quantity does, commas and all. A blank or 0 clears
   the pick, and too large a count comes down to the most that's allowed. Anything that isn't a
-  whole number of 0 or more leaves the pick as it was, and the buyer is told why.
+  whole number of 0 or more leaves the pick as it was, and so does a count that would take the
+  picks past 1,000 trays. Whenever a count isn't taken as typed, its writer is told why.
+- A count shows in the carts and the bill as it's typed, and is picked at Enter or when its field is
+  left. The next press works, with that count.
+- If a field was left with a count that couldn't be taken as typed, "Review the offer" or "Send the
+  counter-offer" is stopped once, and says why. It isn't if that count has been set again, or Enter
+  was pressed in its field, where it's put right in front of its writer.
+- If a buyer's count is only refused as it's saved, as when the trays have just been sold, the review
+  still opens. It has the picks that were saved, and a notice says why.
 - The day and the note of an offer that isn't sent yet are kept in that tab, for each grower. They
   go when the offer is sent, when the buyer signs out, or at a reload.
 - The screen where a buyer reviews an offer names each open offer between them and that grower,

@@ -58,6 +58,7 @@ dialog.roomy { width: 36rem }
 .facts > span { display: inline-flex; align-items: center; gap: .35rem }
 .figure small { display: block; color: var(--primary-text); font-size: .75rem; white-space: nowrap }
 .stepper { display: inline-flex; align-items: center; gap: .25rem }
+.stepper form { display: contents }
 .stepper input { width: 3.25rem; min-height: 0; padding: .25rem; text-align: center; color: var(--muted-foreground) }
 .stepper.picked input { border-color: var(--primary); background: var(--sky); color: inherit; font-weight: 600 }
 

@@ -999,6 +999,24 @@ test "a counter-offer isn't sent with a count that can't be taken as typed, and 
     tab.type("Trays of Rose", typed)
     click_once(tab, "Send the counter-offer")
     expect stage(bo, first) is :waiting and tab.has_text(css("body"), reason)
+
+    tab.type("Trays of Rose", "6")
+    click_once(tab, "Send the counter-offer")
+    expect stage_shown(tab) == "Waiting" and column(tab, 3) == ["6", "7"]
+    expect tab.texts(css("#notices")) == []
+  })
+}
+
+test "a count that was taken brings no warning when the offer is withdrawn under it"
+    with scenarios, test_tabs {
+  play(() => {
+    (nursery, bo, first) = open_deal()
+    tab = start_writing(nursery, first)
+    tab.type("Trays of Rose", "6")
+    tab.press(each("enter", "tab"))
+    bo.send(Server.answers.withdraw(first))
+    test_tabs.wait(3s)
+    expect tab.has_text(css(".alert"), "Withdrawn") and tab.texts(css("#notices")) == []
   })
 }
 

@@ -358,9 +358,84 @@ test "one click opens the review with the count that was typed" with scenarios, 
     tab = bo.open_tab("/growers/{nursery.id}")
     tab.resize(1280, 900)
     tab.type("Trays of Rose", "8")
+    if each(false, true) { tab.set_network(:late_request(1s)) }
     click_once(tab, "Review the offer")
+    wait(3s)
     expect tab.texts(css("h1")) == ["Your offer to Gil Nursery"]
     expect tab.texts(css(".bill dt"))[..2] == ["12 trays of plants", "Delivery, 2 carts at $45.00"]
     expect bill_shown(tab)[2] == "$482.00" and tab.texts(css("#notices")) == []
+
+    // Going back doesn't enter the count again.
+    tab.type("Deliver on", "2027-03-12")
+    tab.click("Send the offer")
+    tab.back()
+    expect tab.value("Trays of Rose") == "0" and nursery.picks_of(bo).is_empty()
+    expect tab.texts(css("#notices")) == []
+  })
+}
+
+test "a typed count is saved once, and a press in the table builds on it"
+    with scenarios, test_tabs {
+  play(() => {
+    (nursery, bo) = (open_nursery(), new_buyer("Bo"))
+    tab = bo.open_tab("/growers/{nursery.id}")
+    tab.type("Trays of Sage", "13")
+    expect bill_shown(tab)[0] == "$234.00" and nursery.picks_of(bo).is_empty()
+    (button, trays) = each(("One more Sage", 14), ("One less Sage", 12), ("Add 7 Sage", 20))
+    click_once(tab, button)
+    expect tab.value("Trays of Sage") == "{trays}"
+    expect nursery.picks_of(bo).get(nursery.sage) == trays
+  })
+}
+
+test "a buyer is told if the trays are sold while they're typing their count"
+    with scenarios, test_tabs {
+  play(() => {
+    (nursery, bo) = (open_nursery(), new_buyer("Bo"))
+    nursery.pick(bo, nursery.sage, 4)
+    tab = bo.open_tab("/growers/{nursery.id}")
+    tab.type("Trays of Rose", "8")
+    if each(true, false) {
+      change_listing(nursery.gil, nursery.rose, it => it.stock = 5)
+      wait(3s)
+      click_once(tab, "Review the offer")
+      expect tab.has_text(css("#notices"), "You can have up to 5 trays of Rose.")
+      expect tab.texts(css("h1")) == ["Gil Nursery"] and tab.value("Trays of Rose") == "5"
+    } else {
+      // Only the server can tell, so the review opens, with what it did save.
+      tab.set_network(:late_request(1s))
+      click_once(tab, "Review the offer")
+      change_listing(nursery.gil, nursery.rose, it => it.stock = 5)
+      wait(10s)
+      expect tab.has_text(css("#notices"), "Rose has only 5 trays left.")
+      expect column(tab, 1) == ["Sage Pink"]
+    }
+  })
+}
+
+test "a field that's entered and left again keeps its count" with scenarios, test_tabs {
+  play(() => {
+    (nursery, bo) = (open_nursery(), new_buyer("Bo"))
+    tab = bo.open_tab("/growers/{nursery.id}")
+    type_trays(tab, "Sage", 5)
+    tab.click("One more Sage")
+    for key in ["tab", "enter", "enter", "tab"] {
+      tab.press_in("Trays of Sage", key)
+      expect tab.value("Trays of Sage") == "6" and nursery.picks_of(bo).get(nursery.sage) == 6
+    }
+  })
+}
+
+test "starting over forgets a count that couldn't be taken" with scenarios, test_tabs {
+  play(() => {
+    nursery = open_nursery()
+    tab = new_buyer("Bo").open_tab("/growers/{nursery.id}")
+    tab.type("Trays of Rose", "99")
+    tab.click("Start over")
+    tab.click("Empty them")
+    wait(1s)
+    tab.click("One more Sage")
+    tab.click("Review the offer")
+    expect column(tab, 1) == ["Sage Pink"]
   })
 }

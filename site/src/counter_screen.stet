@@ -3,22 +3,22 @@ import calls
 import locale
 import router
 import time
-import widgets/toasts
 import ../../share/counter_offers { cart_for, listings_for, max_days_later, starting_picks }
 import ../../share/free_rides
-import ../../share/orders { Bill, Order, max_trays, order_of }
+import ../../share/orders { Bill, Order, order_of }
 import ../../src/counters
 import ../../src/inbox { FirstOffer }
 import ../../src/listings { Inventory }
 import ./bill_summary { BillSummary }
 import ./cart_drawing { CartDrawings }
 import ./change_summary { ChangeSummary }
-import ./free_ride_list { FreeRideList, Pick }
+import ./free_ride_list { FreeRideList }
 import ./layout { Field, Shell }
 import ./offer_screen { Remark, reply_to }
 import ./shop_screen { RunningTotal }
 import ./shop_table { ShopTable }
 import ./stages
+import ./tray_counter { tray_counter }
 
 view CounterScreen(id: Text) at "/offers/{id}/counter" in Shell {
   live offer = await Server.inbox.one(id)
@@ -60,17 +60,10 @@ view CounterScreen(id: Text) at "/offers/{id}/counter" in Shell {
 view Proposal(first: FirstOffer, inventory: Inventory) {
   var picked = starting_picks(first.order, inventory.listings)
   live listings = listings_for(first.order, inventory.listings)
-  live order = order_of(cart_for(first.order, inventory.cart), @listings, @picked)
+  live counter = tray_counter(@listings, @picked, on.pick: @picked[value.listing_id] = value.trays)
+  live order = order_of(cart_for(first.order, inventory.cart), @listings, @counter.shown)
   live bill = @order.bill()
   live rides = free_rides.find(@order, @listings)
-
-  fn keep(pick: Pick) {
-    if @bill.trays - @order.trays_of(pick.listing_id) + pick.trays > max_trays {
-      toasts.show("An offer can have up to {max_trays.with_commas()} trays.", kind: :warning)
-    } else {
-      @picked[pick.listing_id] = pick.trays
-    }
-  }
 
   <div class="workbench">
     <ShopTable
@@ -78,7 +71,7 @@ view Proposal(first: FirstOffer, inventory: Inventory) {
       may_pick={true}
       order={@order}
       rides={@rides}
-      on.pick={keep(value)}
+      counter={@counter}
     />
     <aside id="carts" class="card side-panel" aria-label="The carts">
       <CartDrawings order={@order}/>
@@ -87,15 +80,15 @@ view Proposal(first: FirstOffer, inventory: Inventory) {
       } else {
         <BillSummary bill={@bill} cart={@order.cart}/>
         <a class="button" href="#send">"Review and send"</a>
-        <FreeRideList order={@order} rides={@rides} on.pick={keep(value)}/>
+        <FreeRideList order={@order} rides={@rides} on.pick={@counter.choose(value)}/>
       }
     </aside>
   </div>
   if not @order.lines.is_empty() { <RunningTotal bill={@bill}/> }
-  <Review first={first} order={@order} bill={@bill}/>
+  <Review first={first} order={@order} bill={@bill} counter={@counter}/>
 }
 
-view Review(first: FirstOffer, order: Order, bill: Bill) {
+view Review(first: FirstOffer, order: Order, bill: Bill, counter: tray_counter) {
   live decision = calls.deciding_on(order)
   var day: time.Date? = first.deliver_on
   var note = reply_to(first.id)
@@ -108,6 +101,7 @@ view Review(first: FirstOffer, order: Order, bill: Bill) {
       <Remark title="The buyer's note" note={first.note}/>
       <form
         on.submit={
+          counter.check_as_typed()
           id = await Server.counters.send(first.id, @decision.seen, form)
           router.replace("/offers/{id}")
         }

@@ -1,11 +1,9 @@
 // The listings that would ride in the carts' empty spaces, with a button to add each.
 import ../../share/free_rides { FreeRide }
-import ../../share/orders { Order, TrayCount, max_trays }
+import ../../share/orders { Order, max_trays }
 import ./format { color_and_contents, dollars, inches }
 import ./plant_label { Thumbnail }
-
-// A listing's new count of trays.
-pub data Pick { listing_id: Text, trays: TrayCount }
+import ./tray_counter { Pick }
 
 // The table of plants marks the rest.
 const most_shown = 3

@@ -9,15 +9,16 @@ import ../../src/picks
 import ./bill_summary { BillSummary }
 import ./cart_drawing { CartDrawings }
 import ./format { cart_terms, carts, dollars, trays }
-import ./free_ride_list { FreeRideList, Pick }
+import ./free_ride_list { FreeRideList }
 import ./layout { Shell }
 import ./shop_table { ShopTable }
+import ./tray_counter { tray_counter }
 
 // `find` is what the table is first searched for, as when the buyer chose a plant on the board.
 view ShopScreen(id: Text, find: Text = "") at "/growers/{id}" in Shell {
   live shop = await Server.board.shop(id)
   live saved = await Server.picks.from_grower(id)
-  live order = order_of(@shop.cart, @shop.listings, @picked)
+  live order = order_of(@shop.cart, @shop.listings, @counter.shown)
   live rides = free_rides.find(@order, @shop.listings)
 
   // A pick shows at once, and goes back if the server refuses it.
@@ -27,7 +28,11 @@ view ShopScreen(id: Text, find: Text = "") at "/growers/{id}" in Shell {
     latest
   }
 
-  fn save(pick: Pick) { Server.picks.set(pick.listing_id, id, pick.trays) }
+  live counter = tray_counter(
+    @shop.listings,
+    @picked,
+    on.pick: Server.picks.set(value.listing_id, id, value.trays),
+  )
 
   <title>{@shop.profile.name}</title>
   <main class="flow">
@@ -38,10 +43,10 @@ view ShopScreen(id: Text, find: Text = "") at "/growers/{id}" in Shell {
         may_pick={@shop.may_buy}
         order={@order}
         rides={@rides}
+        counter={@counter}
         find={find}
-        on.pick={save(value)}
       />
-      <CartPanel grower_id={id} shop={@shop} order={@order} rides={@rides} on.pick={save(value)}/>
+      <CartPanel grower_id={id} shop={@shop} order={@order} rides={@rides} counter={@counter}/>
     </div>
     if not @order.lines.is_empty() { <RunningTotal bill={@order.bill()}/> }
   </main>
@@ -61,7 +66,7 @@ view ShopHeader(shop: Shop) {
   </hgroup>
 }
 
-view CartPanel(grower_id: Str, shop: Shop, order: Order, rides: [FreeRide], on.pick: Pick) {
+view CartPanel(grower_id: Str, shop: Shop, order: Order, rides: [FreeRide], counter: tray_counter) {
   <aside id="carts" class="card side-panel" aria-label="Your carts">
     <header>
       <h2>
@@ -76,6 +81,7 @@ view CartPanel(grower_id: Str, shop: Shop, order: Order, rides: [FreeRide], on.p
               accept: "Empty them",
               is_destructive: true,
             ) {
+              counter.forget_objections()
               await Server.picks.clear(grower_id)
             }
           }
@@ -96,9 +102,18 @@ view CartPanel(grower_id: Str, shop: Shop, order: Order, rides: [FreeRide], on.p
           "You've picked more {scarce.plant.name} than the {scarce.stock} left."
         </p>
       } else {
-        <a class="button primary" href="/growers/{grower_id}/offer">"Review the offer"</a>
+        <a
+          class="button primary"
+          href="/growers/{grower_id}/offer"
+          on.click={counter.check_as_typed() catch objection {
+            event.prevent_default()
+            fail objection
+          }}
+        >
+          "Review the offer"
+        </a>
       }
-      <FreeRideList order={order} rides={rides} on.pick={on.pick(value)}/>
+      <FreeRideList order={order} rides={rides} on.pick={counter.choose(value)}/>
     }
   </aside>
 }

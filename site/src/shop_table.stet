@@ -2,28 +2,31 @@
 import editing { Draft }
 import icons { Icon }
 import extra/data_table { Column, DataTable, Query }
-import widgets/toasts
 import ../../share/free_rides { FreeRide }
 import ../../share/orders { Bill, Order, max_trays }
 import ../../share/plants { Listed }
-import ./format
 import ./format { dollars, inches }
-import ./free_ride_list { AddRide, Pick }
+import ./free_ride_list { AddRide }
 import ./plant_label { PlantLabel, category_options }
+import ./tray_counter { Pick, tray_counter }
 
 pub view ShopTable(
   listings: [Listed],
   may_pick: Bool,
   order: Order,
   rides: [FreeRide],
+  counter: tray_counter,
   find: Str = "",
-  on.pick: Pick,
 ) {
   var query = Query { search: find, page_size: 50 }
   live bill = order.bill()
 
-  // A plant that has sold out stays while it's picked, so that it can be taken off.
-  live rows = listings.filter(listed => listed.stock > 0 or order.trays_of(listed.id) > 0)
+  // A plant that has sold out stays while it's picked, so that it can be taken off. If that's done
+  // by typing, it stays until the next count, so that nothing moves as its field is left.
+  live rows = listings.filter(listed => {
+    listed.stock > 0 or order.trays_of(listed.id) > 0 or counter.was_last_typed(listed.id)
+  })
+
   live table = data_table.table(
     @rows,
     it => it.id,
@@ -50,11 +53,11 @@ pub view ShopTable(
             <AddRide
               order={order}
               ride={ride}
-              on.pick={on.pick(value)}
+              on.pick={counter.choose(value)}
               aria-label="Fill the space with {listed.plant.name}"
             />
           }
-          "trays" => <Stepper listed={listed} picked={picked} on.pick={on.pick(value)}/>
+          "trays" => <Stepper listed={listed} picked={picked} counter={counter}/>
           else => "{listed.plant.category.label}"
         }
       }
@@ -98,41 +101,25 @@ view StockCell(stock: Int, picked: Int) {
   }
 }
 
-view Stepper(listed: Listed, picked: Int, on.pick: Pick) {
+view Stepper(listed: Listed, picked: Int, counter: tray_counter) {
   live name = listed.plant.name
   live most = min(listed.stock, max_trays)
+  live is_typing = counter.is_being_typed(listed.id)
 
-  // A draft reads its text as every form's fields do, and lets this view say why some won't do.
+  // A draft reads its text as every form's fields do, and lets the counter say why some won't do.
   var typed = Draft.of(picked)
 
   task follow_pick {
-    restart on picked
+    restart on picked, @is_typing
 
-    @typed.set(picked)
+    if not @is_typing { @typed.set(picked) }
   }
 
-  fn choose(wanted: Int) {
-    if wanted > @most and wanted > picked {
-      toasts.show("You can have up to {format.trays(@most)} of {@name}.", kind: :warning)
-    }
-
-    on.pick(Pick { listing_id: listed.id, trays: min(wanted, @most) })
+  fn choose(trays: Int) {
+    counter.choose(Pick { listing_id: listed.id, trays: min(trays, @most) })
   }
 
-  fn choose_typed() {
-    if @typed.text().is_blank() {
-      choose(0)
-    } else if @typed.value() is some(wanted) and wanted >= 0 {
-      choose(wanted)
-    } else {
-      advice = "Enter a whole number from 0 to {@most.with_commas()}."
-      toasts.show("{@name} stays at {format.trays(picked)}. {advice}", kind: :warning)
-    }
-
-    @typed.set(picked)
-  }
-
-  <span class="stepper" class.picked={picked > 0}>
+  <div class="stepper" class.picked={picked > 0}>
     <button
       class="icon small"
       aria-label="One less {@name}"
@@ -141,12 +128,28 @@ view Stepper(listed: Listed, picked: Int, on.pick: Pick) {
     >
       <Icon name={icons.minus}/>
     </button>
-    <input
-      inputmode="numeric"
-      aria-label="Trays of {@name}"
-      value={edit @typed}
-      on.change={choose_typed()}
-    />
+    // Until its form is reset, Stet takes a typed count for unsaved text, and warns when it goes.
+    <form
+      on.submit={
+        counter.confirm(listed.id)
+        form.reset()
+      }
+      on.focusout={
+        counter.finish_typing()
+        form.reset()
+      }
+    >
+      <input
+        inputmode="numeric"
+        aria-label="Trays of {@name}"
+        value={edit @typed}
+        on.input={counter.type_in(
+          listed.id,
+          if @typed.text().is_blank() { 0 } else { @typed.value() },
+        )}
+        on.change={counter.finish_typing()}
+      />
+    </form>
     <button
       class="icon small"
       aria-label="One more {@name}"
@@ -155,5 +158,5 @@ view Stepper(listed: Listed, picked: Int, on.pick: Pick) {
     >
       <Icon name={icons.plus}/>
     </button>
-  </span>
+  </div>
 }
