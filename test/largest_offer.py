@@ -3,7 +3,8 @@
 each on a cart of its own. Every listing is changed, which blocks it, and is changed back. It's then
 accepted, the server is killed, and the sale has to be there still. Then the same order is offered
 again, and is answered with a counter-offer that changes every line, which the buyer accepts.
-The grower's list then has the longest address and phone.
+The buyer's review names each while it's open, and the grower's list then has the longest address
+and phone.
 """
 import datetime
 
@@ -40,6 +41,11 @@ def offer_everything(buyer, lines):
     return buyer.call("offers/make", grower_id=grower_id, seen=seen, deliver_on=DAY, note="")
 
 
+def still_open(buyer):
+    rows = buyer.call("inbox/open_with", grower_id=buyer.call("board/growers")[0]["id"])
+    return [(row["id"], row["trays"], row["total"]) for row in rows]
+
+
 def change_everything(grower, stock=3, **details):
     for listed in grower.call("listings/mine")["listings"]:
         was = {"plant": listed["plant"], "stock": listed["stock"]}
@@ -57,6 +63,7 @@ try:
     change_everything(grower, color="blue")
     offer = buyer.call("inbox/one", id=offer_id)
     assert (offer["stage"], len(offer["relistings"])) == ("blocked", 500), offer["stage"]
+    assert still_open(buyer) == [(offer_id, 1000, 5_045_000)]
     change_everything(grower, color="pink")
 
     grower.call("answers/accept", id=offer_id, reply="")
@@ -81,6 +88,7 @@ try:
     server.wait()
     server = start()
     assert buyer.call("inbox/waiting_count") == 1
+    assert still_open(buyer) == [(counter_id, 1000, 4_045_000)]
     buyer.call("answers/accept", id=counter_id, reply="")
     counter = grower.call("inbox/one", id=counter_id)
     assert (counter["bill"]["plants"], counter["first"]["bill"]["plants"]) == (4_000_000, 5_000_000)

@@ -63,6 +63,7 @@ def ordinary_calls(grower, buyer):
         "counters/send": (grower, counter),
         "inbox/list": (buyer, {}),
         "inbox/one": (buyer, {"id": offer_id}),
+        "inbox/open_with": (buyer, shop),
         "inbox/waiting_count": (grower, {}),
         "listings/add": (grower, {"supply": supply}),
         "listings/mine": (grower, {}),
