@@ -57,12 +57,17 @@ No change may skip these proofs. They're about changes, and nothing checks rows 
 - In a grower's list, a row's address is the one that was saved with its offer, or the buyer's current one if none was. Its phone is the buyer's current one, or is empty once the offer is declined, withdrawn, countered or expired.
 - In a buyer's list, a row has the grower's current phone, and no address.
 
+**For the open offers that the server names when a buyer reviews another:** they're all of those between that buyer and that grower that are unanswered and in time, and no others. Each has its own trays, total and day.
+
+**For the tray counter, given the number that was read from its field, the stock and the other picks:** it only gives a different count together with a reason, and it takes any count that's in stock and keeps the picks within 1,000 trays. Otherwise it keeps the old count or gives a lower one than was asked for, within those limits.
+
 **For privacy:**
 - Only two functions, besides the store's rules and indexes, can look inside a saved offer or a buyer's picks. One gives an offer only to its buyer or its grower, and the other reads only the user's own picks.
 - Opening someone else's offer gets the same reply as opening one that doesn't exist.
-- Opening an offer that was declined, withdrawn or countered, or has expired, gives its grower neither the buyer's phone nor their notes for the driver, and nothing in the reply depends on those. Any other offer gives the current ones.
+- Opening an offer that was declined, withdrawn or countered, or has expired, gives its grower neither the buyer's phone nor their notes for the driver, and nothing in the reply depends on those. Any other offer gives the current phone.
+- Opening an offer gives its grower the buyer's current notes for the driver just while it's open or accepted and its delivery day hasn't passed. Otherwise nothing in the reply depends on them.
 - The picks that a user is shown for a grower don't depend on anyone else's.
-- That the other queries and mutations leak nothing, whether a buyer's phone or by a count or a refusal, is only tested.
+- That the other queries and mutations leak nothing, whether a buyer's phone or driver's notes, or by a count or a refusal, is only tested.
 
 ## What's only checked as it runs
 Only staff can disable an account or set someone else's name. The store refuses any other such write.
@@ -75,7 +80,9 @@ Only staff can disable an account or set someone else's name. The store refuses 
 - That a buyer's offer is stopped if its trays, prices or cart aren't those that the buyer was shown, and that it saves the day and the note that they sent.
 - The board's search, sorting and "Delivered" figure, the order of the free rides and the cost that's quoted for each, the stage that an offer shows, whose answer it awaits, the totals, the warnings on it and on a listing's form, and the mail.
 - The order of the list of offers, its search, that no offer has two rows and so counts twice in the totals, that it has no driver's notes, and that a long address or phone wraps.
-- That the reply starts off a counter-offer's note.
+- That a reply stays as it was last left, is what's sent, and starts off a counter-offer's note.
+- That a typed count is read rightly, that nothing moves as its field is left, and that it's what is sent or reviewed, or else the press is stopped with the reason.
+- That the review shows the open offers that the server names, once each, and that each plant's color and contents are given in words, on a phone and in print too.
 - Signing in, and that a disabled account is signed out and leaves the board.
 - Everything on the page, including the drawings, that it gives the proved functions the right picks and listings, that it sends the counter-offer that it showed, and that a listing's form sends the stock that it began with. Scenes read its figures back, and compare them with answers that were worked out by hand. One compares the tray counter with a listing's Quantity. That a long side panel says it scrolls was only checked by eye.
 
@@ -83,7 +90,7 @@ Only staff can disable an account or set someone else's name. The store refuses 
 - share/ has what the page and the server both use. Start with stacking.stet, orders.stet and free_rides.stet. counter_offers.stet has a counter-offer's prices.
 - share/cart_model.stet and share/proofs/ tie the quick count to the stacking. If you change how trays are stacked, change the model and cart_count.stet with it.
 - src/ is the server. state.stet has the data and lists its rules, access.stet says who may see and do what, answers.stet is where a sale happens, and counters.stet sends a counter-offer. secrets.stet has proofs about privacy.
-- site/ is the page, which starts in site/src/app.stet.
+- site/ is the page, which starts in site/src/app.stet. tray_counter.stet takes the counts on both screens where trays are picked.
 - `stet test --scripts` also opens the built server in Chromium, takes the largest offer and counter-offer through it, and times its answers to huge texts.
 
 The page uses Stet's look, data tables, dialogs, toasts, tooltips, icons and avatar. It leaves out tabs, since the offers table's status filter does that job; relative times, since a delivery needs its exact day; diff_view, since it compares lines of text and a counter-offer differs by plants and figures; and zoomable and panes, since the carts fit the screen and each offer lists its shelves in words.
