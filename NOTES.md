@@ -121,7 +121,8 @@ Here and below, "an offer" takes in a counter-offer, and "a buyer's offer" doesn
   while stock is short, a plant is taller or removed, the cart is smaller, or either account is
   disabled, and it can be accepted again if that's put right.
 - A plant's color and contents are given in words beside its name, in every table of plants, the
-  free rides, the loading list and what differs in a counter-offer. No search finds a row by its color.
+  free rides, the loading list and what differs in a counter-offer. No search finds a row by its
+  color.
 - An offer gives each plant as it was listed at the time. An open one also shows as "Can't be
   filled" while a listing's name, contents, kind or color differs from that, even by a capital or a
   space. Both sides are told what each such listing was and is, and changing it back puts it right.

@@ -59,7 +59,7 @@ No change may skip these proofs. They're about changes, and nothing checks rows 
 
 **For the open offers that the server names when a buyer reviews another:** they're all of those between that buyer and that grower that are unanswered and in time, and no others. Each has its own trays, total and day.
 
-**For the tray counter, given the number that was read from its field, the stock and the other picks:** it only gives a different count together with a reason, and it takes any count that's in stock and keeps the picks within 1,000 trays. Otherwise it keeps the old count or gives a lower one than was asked for, within those limits.
+**For the tray counter, given the number that was read from its field, the stock and the other picks:** it only gives a different count together with a reason, and it takes any count that's in stock and keeps the picks within 1,000 trays. It either keeps the old count, or gives no more than was asked for, within those limits.
 
 **For privacy:**
 - Only two functions, besides the store's rules and indexes, can look inside a saved offer or a buyer's picks. One gives an offer only to its buyer or its grower, and the other reads only the user's own picks.
