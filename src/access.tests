@@ -3,17 +3,16 @@ import server/access_test { Customer }
 import server/request_search
 import server/scenarios { TestClient, anonymous }
 import server/two_worlds
-import ../share/profile { Profile }
 import ./account { joined, signed_in }
 import ./answers
-import ./businesses { a_buyer, new_buyer }
-import ./counters { counter }
-import ./listings { change_listing, list, listed }
-import ./main { play }
-import ./offers { make_offer, march }
-import ./people { invited }
-import ./picks { Nursery, open_nursery }
+import ./businesses
+import ./helpers/deals { counter, make_offer, march }
+import ./helpers/market { Nursery, a_buyer, change_listing, list, listed, new_buyer, open_nursery }
 import ./inbox
+import ./listings
+import ./main { play }
+import ./people { invited }
+import ./picks
 
 // This fails if a user can see or change what's another's, or use what's only for staff. It finds
 // each export by itself, so only what the app is meant to share is listed here.

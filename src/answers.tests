@@ -3,19 +3,15 @@ import server/scenarios { TestClient, kill, start, wait }
 import ../share/plants { Supply }
 import ../share/profile { CartTerms }
 import ./account { signed_in }
-import ./businesses { a_grower, new_buyer, new_grower, usual_cart }
-import ./listings { change_listing, listed }
-import ./main { play }
-import ./offers { make_offer }
-import ./people { id_of }
-import ./picks { Nursery, open_nursery }
-import ./inbox
 import ./board
-
-// The trays of pansies, sage and roses that are left, which start at 40, 20 and 9.
-pub fn stock(nursery: Nursery) -> List<Int> {
-  nursery.gil.send(Server.listings.mine()).listings.map(it => Int(it.stock))
+import ./helpers/deals { make_offer }
+import ./helpers/market {
+  change_cart, change_listing, listed, new_buyer, new_grower, open_nursery, stock, usual_cart,
 }
+import ./inbox
+import ./listings
+import ./main { play }
+import ./people { id_of }
 
 fn accept_as(person: TestClient, id: Str) { person.send(Server.answers.accept(id, "")) }
 
@@ -143,11 +139,6 @@ test "an offer can be accepted until its delivery day has ended everywhere" with
     expect signed_in("Bea").send(Server.answers.withdraw(late)) fails e
       and e.message.contains("has expired")
   })
-}
-
-pub fn change_cart(grower: TestClient, cart: CartTerms) {
-  was = grower.send(Server.businesses.mine()) else never
-  _ = grower.send(Server.businesses.update(calls.Edit.of(was, a_grower("Gil", cart: cart))))
 }
 
 test "an offer isn't accepted once its trays wouldn't fit as they were stacked" with scenarios {

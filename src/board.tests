@@ -1,8 +1,8 @@
 import test_tabs { css }
 import server/scenarios { anonymous }
 import ./account { joined }
-import ./businesses { new_buyer, new_grower }
-import ./listings { change_listing, column, list }
+import ./helpers/market { change_listing, list, new_buyer, new_grower }
+import ./helpers/page { column }
 import ./main { play }
 
 // Gus's pansies are listed for less than Gil's, but cost more once they're delivered.

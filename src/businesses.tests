@@ -1,40 +1,8 @@
 import test_tabs { css, open_tab }
-import server/scenarios { TestClient, anonymous }
-import ../share/profile { CartTerms }
-import ./account { join_by_form, joined }
+import server/scenarios { anonymous }
+import ./account { join_by_form }
+import ./helpers/market { a_buyer, a_grower, new_buyer }
 import ./main { play }
-
-// Most scenes use this cart. Its numbers are unlike each other, so that a mix-up shows.
-pub const usual_cart = CartTerms { height: 60, trays_per_shelf: 4, charge: 45 }
-
-pub fn a_grower(name: Str, cart: CartTerms = usual_cart) -> Profile {
-  Profile { name: "{name} Nursery", place: "{name}ton", phone: "", note: "", trade: :grower(cart) }
-}
-
-pub fn a_buyer(name: Str) -> Profile {
-  Profile { name: "{name} Gardens", place: "1 {name} Road", phone: "", note: "", trade: :buyer }
-}
-
-pub fn new_grower(name: Str, cart: CartTerms = usual_cart) -> TestClient {
-  grower = joined(name)
-  grower.send(Server.businesses.set_up(a_grower(name, cart: cart)))
-  grower
-}
-
-pub fn new_buyer(name: Str) -> TestClient {
-  buyer = joined(name)
-  buyer.send(Server.businesses.set_up(a_buyer(name)))
-  buyer
-}
-
-pub fn change_profile(owner: TestClient, change: fn(edit Profile)) {
-  was = owner.send(Server.businesses.mine()) else panic("they have a business")
-  var now = copy was
-  change(edit now)
-  _ = owner.send(Server.businesses.update(Edit.of(was, now)))
-}
-
-pub fn move_to(owner: TestClient, place: Str) { change_profile(owner, it => it.place = place) }
 
 test "a business is set up once, and stays the same kind" with scenarios {
   play(() => {

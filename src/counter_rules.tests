@@ -1,10 +1,9 @@
 // These break each rule about counter-offers on purpose, as state.tests does for the rest.
-import ./businesses { a_buyer, usual_cart }
-import ./listings { a_plant }
-import ./offers { march }
-import ./state { Business, Outcome, Verdict }
+import ./helpers/deals { march }
+import ./helpers/market { a_buyer, a_plant, usual_cart }
 import ./state {
-  broken_rule, list_maple, put_offer, sample_state, set_gils_cart, tamper, terms_from,
+  Business, Outcome, Verdict, broken_rule, list_maple, put_offer, sample_state, set_gils_cart,
+  tamper, terms_from,
 }
 
 // Gil's answer to Bea's offer has five roses in place of six.

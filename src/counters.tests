@@ -4,54 +4,19 @@ import test_tabs { BrowserTab, css }
 import server/scenarios { TestClient, kill, start, wait }
 import ../share/orders { Line, picks_of }
 import ../share/profile { CartTerms }
-import ./account { signed_in }
-import ./answers { change_cart, stock }
-import ./businesses { change_profile, move_to, new_buyer, usual_cart }
-import ./inbox { Stage, press_and_confirm, stage_shown }
-import ./listings { change_listing, column, list, listed, warnings_for }
+import ./account { sign_in_by_form, signed_in }
+import ./helpers/deals { counter, draft, make_offer, march, open_deal, propose, stage }
+import ./helpers/market {
+  Nursery, change_cart, change_listing, change_profile, list, listed, move_to, new_buyer,
+  open_nursery, stock, usual_cart,
+}
+import ./helpers/page {
+  bill_shown, click_once, column, press_and_confirm, stage_shown, type_trays, warnings_for,
+}
+import ./inbox
+import ./listings
 import ./main { play }
-import ./offers { make_offer, march }
 import ./people { id_of }
-import ./picks { Nursery, bill_shown, click_once, open_nursery, type_trays }
-
-// Gil's nursery, Bo, and the id of Bo's offer of $465.00 for 8 roses and 8 pansies, on March 12.
-pub fn open_deal() -> (Nursery, TestClient, Text) {
-  (nursery, bo) = (open_nursery(), new_buyer("Bo"))
-  first =
-    make_offer(nursery, bo, [(nursery.rose, 8), (nursery.pansy, 8)], note: "Before 9, please.")
-  (nursery, bo, first)
-}
-
-// The order that the grower's page would show them.
-pub fn draft(nursery: Nursery, offer_id: Str, wanted: [(Text, Int)]) -> Order {
-  first = nursery.gil.send(Server.inbox.one(offer_id)).order
-  today = nursery.gil.send(Server.listings.mine())
-  counts = Map.of(wanted, ((id, trays)) => (id, orders.TrayCount(trays)))
-  order_of(cart_for(first, today.cart), listings_for(first, today.listings), counts)
-}
-
-// Proposes these trays, and returns the counter-offer's id.
-pub fn counter(
-  nursery: Nursery,
-  offer_id: Str,
-  wanted: [(Text, Int)],
-  day: time.Date = march(12),
-  note: Str = "",
-) -> Text {
-  propose(nursery.gil, offer_id, draft(nursery, offer_id, wanted), day: day, note: note)
-}
-
-fn propose(
-  person: TestClient,
-  offer_id: Str,
-  seen: Order,
-  day: time.Date = march(12),
-  note: Str = "",
-) -> Text {
-  person.send(Server.counters.send(offer_id, Seen.of(seen), day, note))
-}
-
-pub fn stage(person: TestClient, id: Str) -> Stage { person.send(Server.inbox.one(id)).stage }
 
 fn april(day: Int) -> time.Date { time.Date.of(2027, 4, day) else panic("it's in April") }
 
@@ -918,7 +883,7 @@ test "neither a reload nor a sign-out brings back a reply that was deleted or re
       tab.reload()
     } else {
       tab.click("Sign out")
-      account.sign_in_by_form(tab, "Gil", "a-password")
+      sign_in_by_form(tab, "Gil", "a-password")
     }
 
     open_from_list(tab, first)

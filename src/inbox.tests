@@ -1,29 +1,25 @@
 import calls { Seen }
 import test_tabs { BrowserTab, becomes_true, css, in_row, wait }
 import server/scenarios { TestClient }
-import ../share/plants { Color, Plant, Price, Supply }
+import ../share/plants { Color, Price, Supply }
 import ./account { signed_in }
-import ./answers { stock }
-import ./businesses { a_buyer, change_profile, move_to, new_buyer, new_grower }
-import ./counters { counter }
-import ./listings { a_plant, change_listing, column, listed }
+import ./answers
+import ./helpers/deals { counter, make_offer, march }
+import ./helpers/market {
+  Nursery, a_buyer, a_plant, change_listing, change_profile, listed, move_to, new_buyer, new_grower,
+  open_nursery, stock,
+}
+import ./helpers/page { bill_shown, column, press_and_confirm, stage_shown, type_trays }
+import ./listings
 import ./main { play }
-import ./offers { make_offer, march }
 import ./people
-import ./picks { Nursery, bill_shown, open_nursery, type_trays }
+import ./picks
 import ./state { Business, put_offer, sample_state, terms_from }
 
 with scenarios, test_tabs
 
-pub fn stage_shown(tab: BrowserTab) -> Text { tab.texts(css("hgroup .badge")).join("") }
-
 // The other side's name in each row of the list of offers.
 fn names_shown(tab: BrowserTab) -> List<Text> { tab.texts(css("tbody .row-link")) }
-
-pub fn press_and_confirm(tab: BrowserTab, button: Str, confirmation: Str) {
-  tab.click(button)
-  tab.click(confirmation)
-}
 
 test "a buyer sends an offer, the grower accepts it, and both see the same bill" {
   play(() => {

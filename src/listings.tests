@@ -1,35 +1,14 @@
-import test_tabs { BrowserTab, css }
-import server/scenarios { TestClient }
-import ../share/plants { Price, Stock }
-import ../share/units { Inches }
+import test_tabs { css }
+import server/scenarios
 import ./account { signed_in }
-import ./businesses { a_grower, new_buyer, new_grower, usual_cart }
 import ./answers
+import ./businesses
+import ./helpers/deals { make_offer }
+import ./helpers/market {
+  a_grower, change_listing, list, listed, new_buyer, new_grower, open_nursery, usual_cart,
+}
+import ./helpers/page { column, warnings_for }
 import ./main { play }
-import ./offers { make_offer }
-import ./picks { open_nursery }
-
-pub fn a_plant(name: Str, height: Inches, price: Price = 10) -> Plant {
-  Plant { name, contents: "", category: :annual, color: :pink, height, price }
-}
-
-// Returns the new listing's id.
-pub fn list(grower: TestClient, name: Str, height: Inches, price: Price, stock: Stock) -> Text {
-  grower.send(Server.listings.add(Supply { plant: a_plant(name, height, price: price), stock }))
-}
-
-pub fn listed(grower: TestClient, id: Str) -> Listed {
-  grower.send(Server.listings.mine()).listings.first_where(it => it.id == id)
-    else panic("it isn't listed")
-}
-
-pub fn change_listing(grower: TestClient, id: Str, change: fn(edit Supply)) {
-  Listed { plant, stock, .. } = listed(grower, id)
-  was = Supply { plant, stock }
-  var now = copy was
-  change(edit now)
-  _ = grower.send(Server.listings.update(id, Edit.of(was, now)))
-}
 
 test "only a grower lists plants, and nobody else changes them" with scenarios {
   play(() => {
@@ -96,11 +75,6 @@ test "a grower has at most 500 listings" with scenarios {
 
 // ## Through the page
 
-// The cells of one of a table's columns, which count from 1.
-pub fn column(tab: BrowserTab, number: Int) -> List<Text> {
-  tab.texts(css("tbody tr > :nth-child({number})"))
-}
-
 test "a grower lists a plant, is told of a mistake, edits it and removes it"
     with scenarios, test_tabs {
   play(() => {
@@ -159,14 +133,6 @@ test "a sale that's made while a listing's form is open isn't undone by saving i
     rose = listed(nursery.gil, nursery.rose)
     expect rose.stock == 2 and rose.plant.price == 50
   })
-}
-
-// The first sentence of each warning in a listing's form.
-pub fn warnings_for(tab: BrowserTab, name: Str) -> List<Text> {
-  tab.click("Edit {name}")
-  warnings = tab.texts(css("dialog .alert")).map(warning => Text(warning.cut('.').0))
-  tab.click("Cancel")
-  warnings
 }
 
 test "a listing's form warns of the offers that are waiting on it, and of no others"

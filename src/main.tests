@@ -1,7 +1,6 @@
 // Scenes run the real main on a simulated network, disk and clock.
 import calls { Seen }
 import test_tabs { BrowserTab, css, open_tab }
-import server/scenarios
 import server/scenarios { TestClient }
 import ../share/orders { order_of }
 import ../share/plants { Category, Color, Plant, Price, Supply }
@@ -10,8 +9,9 @@ import ../share/units { Inches }
 import ./account { joined }
 import ./board
 import ./businesses
+import ./helpers/deals { march }
 import ./listings
-import ./offers { march }
+import ./offers
 import ./picks
 
 // Starts the server and runs a scene. Put any settings that the server needs here, as in "LIMIT=5".

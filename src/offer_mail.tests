@@ -1,10 +1,8 @@
 import server/scenarios { Checkpoint, checkpoint, wait }
 import ./answers
-import ./businesses { new_buyer }
-import ./counters { counter, open_deal }
+import ./helpers/deals { counter, make_offer, open_deal }
+import ./helpers/market { new_buyer, open_nursery }
 import ./main { play }
-import ./offers { make_offer }
-import ./picks { open_nursery }
 
 // The lines of the mail that someone has been sent.
 fn mail_to(name: Str, since: Checkpoint) -> List<Text> {

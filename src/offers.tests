@@ -3,46 +3,13 @@ import test_tabs { BrowserTab, css }
 import server/scenarios { TestClient, anonymous, wait }
 import ../share/profile { CartTerms }
 import ./account { sign_in_by_form, signed_in }
-import ./businesses { new_buyer, new_grower }
-import ./counters { counter }
-import ./listings { change_listing, column, listed }
+import ./answers
+import ./helpers/deals { counter, make_offer, march, order_for, send_offer }
+import ./helpers/market { Nursery, change_listing, listed, new_buyer, new_grower, open_nursery }
+import ./helpers/page { bill_shown, column, press_and_confirm, stage_shown, type_trays }
+import ./inbox
 import ./main { play }
 import ./people { id_of }
-import ./picks { Nursery, bill_shown, open_nursery, type_trays }
-import ./board
-import ./inbox
-import ./answers
-
-// A scene starts on March 1.
-pub fn march(day: Int) -> time.Date { time.Date.of(2027, 3, day) else panic("it's in March") }
-
-// The order that the buyer's page would show them.
-fn order_for(nursery: Nursery, buyer: TestClient) -> Order {
-  shop = buyer.send(Server.board.shop(nursery.id))
-  order_of(shop.cart, shop.listings, nursery.picks_of(buyer))
-}
-
-// Picks these trays, offers for them, and returns the offer's id.
-pub fn make_offer(
-  nursery: Nursery,
-  buyer: TestClient,
-  wanted: [(Text, Int)],
-  day: time.Date = march(12),
-  note: Str = "",
-) -> Text {
-  for (listing_id, trays) in wanted { nursery.pick(buyer, listing_id, trays) }
-  send(nursery, buyer, order_for(nursery, buyer), day: day, note: note)
-}
-
-fn send(
-  nursery: Nursery,
-  buyer: TestClient,
-  seen: Order,
-  day: time.Date = march(12),
-  note: Str = "",
-) -> Text {
-  buyer.send(Server.offers.make(nursery.id, Seen.of(seen), day, note))
-}
 
 test "an offer keeps its prices, clears the picks, and takes no stock" with scenarios {
   play(() => {
@@ -77,9 +44,9 @@ test "nobody offers a price that they weren't shown, or one that they made up" w
     nursery.pick(bea, nursery.rose, 2)
     seen = order_for(nursery, bea)
     free_delivery = Order { ..seen, cart: CartTerms { ..seen.cart, charge: 0 } }
-    expect send(nursery, bea, free_delivery) fails e and e.code == "changed_elsewhere"
+    expect send_offer(nursery, bea, free_delivery) fails e and e.code == "changed_elsewhere"
     change_listing(nursery.gil, nursery.rose, it => it.plant.price = 41)
-    expect send(nursery, bea, seen) fails e and e.code == "changed_elsewhere"
+    expect send_offer(nursery, bea, seen) fails e and e.code == "changed_elsewhere"
   })
 }
 
@@ -88,12 +55,12 @@ test "an offer needs a buyer, and trays that are in stock, and is sent once" wit
     (nursery, bea) = (open_nursery(), new_buyer("Bea"))
     nursery.pick(bea, nursery.rose, 5)
     seen = order_for(nursery, bea)
-    expect send(nursery, nursery.gil, seen) fails e and e.kind is :forbidden
+    expect send_offer(nursery, nursery.gil, seen) fails e and e.kind is :forbidden
     change_listing(nursery.gil, nursery.rose, it => it.stock = 4)
-    expect send(nursery, bea, seen) fails e and e.message == "Rose has only 4 trays left."
+    expect send_offer(nursery, bea, seen) fails e and e.message == "Rose has only 4 trays left."
     change_listing(nursery.gil, nursery.rose, it => it.stock = 5)
-    _ = send(nursery, bea, seen)
-    expect send(nursery, bea, seen) fails e and e.message.contains("no trays picked")
+    _ = send_offer(nursery, bea, seen)
+    expect send_offer(nursery, bea, seen) fails e and e.message.contains("no trays picked")
   })
 }
 
@@ -103,10 +70,12 @@ test "the delivery day is from today to a year from now" with scenarios {
     nursery.pick(bea, nursery.rose, 1)
     seen = order_for(nursery, bea)
     wait(30h)
-    expect send(nursery, bea, seen, day: march(1)) fails e and e.message == "That day has passed."
+    expect send_offer(nursery, bea, seen, day: march(1)) fails e
+      and e.message == "That day has passed."
     far_off = time.Date.of(each(2029, 9999), 12, 31) else never
-    expect send(nursery, bea, seen, day: far_off) fails e and e.message.contains("within a year")
-    _ = send(nursery, bea, seen, day: march(2))
+    expect send_offer(nursery, bea, seen, day: far_off) fails e
+      and e.message.contains("within a year")
+    _ = send_offer(nursery, bea, seen, day: march(2))
   })
 }
 
@@ -267,7 +236,7 @@ test "a buyer who picks a waiting offer's trays again is told that it still stan
     if withdraws {
       tab.click(css(".standing a"))
       expect tab.address() == "/offers/{first}"
-      inbox.press_and_confirm(tab, "Withdraw", "Withdraw it")
+      press_and_confirm(tab, "Withdraw", "Withdraw it")
       tab.back()
       expect tab.count(css(".standing")) == 0 and column(tab, 3) == ["9"]
     }
@@ -294,7 +263,7 @@ test "the review names a counter-offer, even one that can't be filled, and not w
     test_tabs.wait(3s)
     expect offers_named(tab) == named
     tab.click(css(".standing a"))
-    expect tab.address() == "/offers/{id}" and inbox.stage_shown(tab) == "Can't be filled"
+    expect tab.address() == "/offers/{id}" and stage_shown(tab) == "Can't be filled"
   })
 }
 

@@ -1,32 +1,11 @@
-import test_tabs { BrowserTab, becomes_true, css, wait }
-import server/scenarios { TestClient }
+import test_tabs { becomes_true, css, wait }
+import server/scenarios
 import ../share/profile { CartTerms }
 import ./account { joined }
-import ./businesses { new_buyer, new_grower }
-import ./listings { change_listing, column, list, listed }
+import ./helpers/market { change_listing, list, listed, new_buyer, new_grower, open_nursery }
+import ./helpers/page { bill_shown, click_once, column, type_trays }
+import ./listings
 import ./main { play }
-import ./board
-
-// Gil the grower, with 40 trays of pansies, 20 of sage and 9 of roses.
-pub data Nursery { gil: TestClient, id: Text, pansy: Text, sage: Text, rose: Text }
-
-pub fn open_nursery(name: Str = "Gil") -> Nursery {
-  gil = new_grower(name)
-  pansy = list(gil, "Pansy", 5, 12.5, 40)
-  sage = list(gil, "Sage", 12, 18, 20)
-  rose = list(gil, "Rose", 25, 40, 9)
-  card = gil.send(Server.board.growers()).first_where(it => it.name == "{name} Nursery")
-    else panic("they have plants to sell")
-  Nursery { gil, id: card.id, pansy, sage, rose }
-}
-
-pub fn Nursery.pick(self, buyer: TestClient, listing_id: Str, trays: TrayCount) {
-  buyer.send(Server.picks.set(listing_id, @id, trays))
-}
-
-pub fn Nursery.picks_of(self, buyer: TestClient) -> Picks {
-  buyer.send(Server.picks.from_grower(@id))
-}
 
 test "each buyer's picks are their own, and reserve nothing" with scenarios {
   play(() => {
@@ -82,14 +61,6 @@ test "picks come to at most 1,000 trays, not counting a listing that's gone" wit
 }
 
 // ## Through the page
-
-pub fn type_trays(tab: BrowserTab, name: Str, trays: Int) {
-  tab.type("Trays of {name}", "{trays}")
-  tab.press("enter")
-}
-
-// The cost of the plants, the delivery, the total, and the delivered cost per tray.
-pub fn bill_shown(tab: BrowserTab) -> List<Text> { tab.texts(css(".bill dd")) }
 
 test "a buyer picks trays, sees what they cost, and finds them again later"
     with scenarios, test_tabs {
@@ -342,14 +313,6 @@ test "the tray counter reads a number just as a listing's Quantity does" with sc
 }
 
 // ## Counts that are typed
-
-// The pointer stays where it is between the press and the release, as a person's does.
-pub fn click_once(tab: BrowserTab, target: Str) {
-  tab.hover(target)
-  tab.pointer_down()
-  wait(100ms)
-  tab.pointer_up()
-}
 
 test "one click opens the review with the count that was typed" with scenarios, test_tabs {
   play(() => {

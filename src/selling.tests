@@ -4,16 +4,14 @@ import calls { Edit, Seen }
 import concurrency_check { Timing }
 import tasks
 import server/scenarios { TestClient }
-import ../share/orders { Order }
 import ../share/plants { Supply }
-import ./answers { stock }
-import ./businesses { new_buyer }
-import ./counters { draft }
+import ./answers
+import ./counters
+import ./helpers/deals { counter, draft, make_offer, march }
+import ./helpers/market { Nursery, listed, new_buyer, open_nursery, stock }
 import ./inbox
-import ./listings { listed }
+import ./listings
 import ./main { play }
-import ./offers { make_offer, march }
-import ./picks { Nursery, open_nursery }
 import ./state { Verdict }
 
 // The trays of pansies, sage and roses in each offer, out of 40, 20 and 9. Some pairs take the very

@@ -1,9 +1,8 @@
 // These tests break each rule in `State.rules` on purpose. The mutations never do, so nothing else
 // would notice if a rule were weakened or removed.
 import ../share/orders { Line, TrayCount, picks_of }
-import ./businesses { a_buyer, a_grower, usual_cart }
-import ./listings { a_plant }
-import ./offers { march }
+import ./helpers/deals { march }
+import ./helpers/market { a_buyer, a_grower, a_plant, usual_cart }
 
 // Gil and Gus are growers, and Bea and Bo are buyers. Gil lists pansies and roses, and each
 // buyer has made Gil an offer, whose id is their own, and has picked the same trays again.

@@ -1,0 +1,88 @@
+// Makes offers and counter-offers for a scene, by calling the server.
+import calls { Seen }
+import time
+import server/scenarios { TestClient }
+import ../../share/counter_offers { cart_for, listings_for }
+import ../../share/orders { Order, TrayCount, order_of }
+import ../board
+import ../counters
+import ../inbox { Stage }
+import ../listings
+import ../offers
+import ./market { Nursery, new_buyer, open_nursery }
+
+// A scene starts on March 1.
+pub fn march(day: Int) -> time.Date { time.Date.of(2027, 3, day) else panic("it's in March") }
+
+// ## Buyers' offers
+
+// The order that the buyer's page would show them.
+pub fn order_for(nursery: Nursery, buyer: TestClient) -> Order {
+  shop = buyer.send(Server.board.shop(nursery.id))
+  order_of(shop.cart, shop.listings, nursery.picks_of(buyer))
+}
+
+// Picks these trays, offers for them, and returns the offer's id.
+pub fn make_offer(
+  nursery: Nursery,
+  buyer: TestClient,
+  wanted: [(Text, Int)],
+  day: time.Date = march(12),
+  note: Str = "",
+) -> Text {
+  for (listing_id, trays) in wanted { nursery.pick(buyer, listing_id, trays) }
+  send_offer(nursery, buyer, order_for(nursery, buyer), day: day, note: note)
+}
+
+pub fn send_offer(
+  nursery: Nursery,
+  buyer: TestClient,
+  seen: Order,
+  day: time.Date = march(12),
+  note: Str = "",
+) -> Text {
+  buyer.send(Server.offers.make(nursery.id, Seen.of(seen), day, note))
+}
+
+// Gil's nursery, Bo, and the id of Bo's offer of $465.00 for 8 roses and 8 pansies, on March 12.
+pub fn open_deal() -> (Nursery, TestClient, Text) {
+  (nursery, bo) = (open_nursery(), new_buyer("Bo"))
+  first =
+    make_offer(nursery, bo, [(nursery.rose, 8), (nursery.pansy, 8)], note: "Before 9, please.")
+  (nursery, bo, first)
+}
+
+// ## Counter-offers
+
+// The order that the grower's page would show them.
+pub fn draft(nursery: Nursery, offer_id: Str, wanted: [(Text, Int)]) -> Order {
+  first = nursery.gil.send(Server.inbox.one(offer_id)).order
+  today = nursery.gil.send(Server.listings.mine())
+  counts = Map.of(wanted, ((id, trays)) => (id, TrayCount(trays)))
+  order_of(cart_for(first, today.cart), listings_for(first, today.listings), counts)
+}
+
+// Proposes these trays, and returns the counter-offer's id.
+pub fn counter(
+  nursery: Nursery,
+  offer_id: Str,
+  wanted: [(Text, Int)],
+  day: time.Date = march(12),
+  note: Str = "",
+) -> Text {
+  propose(nursery.gil, offer_id, draft(nursery, offer_id, wanted), day: day, note: note)
+}
+
+pub fn propose(
+  person: TestClient,
+  offer_id: Str,
+  seen: Order,
+  day: time.Date = march(12),
+  note: Str = "",
+) -> Text {
+  person.send(Server.counters.send(offer_id, Seen.of(seen), day, note))
+}
+
+// ## Stages
+
+pub fn stage(person: TestClient, id: Str) -> Stage { person.send(Server.inbox.one(id)).stage }

@@ -1,0 +1,43 @@
+// Reads and works the page, in a scene's tab.
+import test_tabs { BrowserTab, css }
+import server/scenarios { wait }
+
+// ## Reading
+
+// The cells of one of a table's columns, which count from 1.
+pub fn column(tab: BrowserTab, number: Int) -> List<Text> {
+  tab.texts(css("tbody tr > :nth-child({number})"))
+}
+
+// The cost of the plants, the delivery, the total, and the delivered cost per tray.
+pub fn bill_shown(tab: BrowserTab) -> List<Text> { tab.texts(css(".bill dd")) }
+
+pub fn stage_shown(tab: BrowserTab) -> Text { tab.texts(css("hgroup .badge")).join("") }
+
+// The first sentence of each warning in a listing's form.
+pub fn warnings_for(tab: BrowserTab, name: Str) -> List<Text> {
+  tab.click("Edit {name}")
+  warnings = tab.texts(css("dialog .alert")).map(warning => Text(warning.cut('.').0))
+  tab.click("Cancel")
+  warnings
+}
+
+// ## Pressing and typing
+
+pub fn press_and_confirm(tab: BrowserTab, button: Str, confirmation: Str) {
+  tab.click(button)
+  tab.click(confirmation)
+}
+
+// The pointer stays where it is between the press and the release, as a person's does.
+pub fn click_once(tab: BrowserTab, target: Str) {
+  tab.hover(target)
+  tab.pointer_down()
+  wait(100ms)
+  tab.pointer_up()
+}
+
+pub fn type_trays(tab: BrowserTab, name: Str, trays: Int) {
+  tab.type("Trays of {name}", "{trays}")
+  tab.press("enter")
+}
