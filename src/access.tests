@@ -6,7 +6,7 @@ import server/two_worlds
 import ./account { joined, signed_in }
 import ./answers
 import ./businesses
-import ./helpers/deals { counter, make_offer, march }
+import ./helpers/deals { counter, make_offer, march, wait_past_the_usual_day }
 import ./helpers/market { Nursery, a_buyer, change_listing, list, listed, new_buyer, open_nursery }
 import ./inbox
 import ./listings
@@ -84,7 +84,7 @@ test "a buyer's phone and driver's notes are hidden once their offers have ended
     (nursery, other) = (open_nursery(), open_nursery(name: "Gus"))
     wanted = [(copy nursery.rose, 8)]
     expired = make_offer(nursery, new_buyer("Bea"), wanted)
-    scenarios.wait(24h * 13)
+    wait_past_the_usual_day()
 
     (gil, bea, bo) = (signed_in("Gil"), signed_in("Bea"), new_buyer("Bo"))
     (declined, withdrawn) = (
@@ -132,7 +132,7 @@ test "a buyer's driver's notes are hidden once the days of their sales have pass
 
     // Bea's open offer to another grower doesn't count.
     _ = make_offer(other, buyer, [(other.rose, 1)], day: march(20))
-    scenarios.wait(24h * 13)
+    wait_past_the_usual_day()
 
     (gil, bea) = (signed_in("Gil"), signed_in("Bea"))
 

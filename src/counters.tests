@@ -5,7 +5,9 @@ import server/scenarios { TestClient, kill, start, wait }
 import ../share/orders { Line, picks_of }
 import ../share/profile { CartTerms }
 import ./account { sign_in_by_form, signed_in }
-import ./helpers/deals { counter, draft, make_offer, march, open_deal, propose, stage }
+import ./helpers/deals {
+  bring_to, counter, draft, make_offer, march, open_deal, propose, stage, wait_past_the_usual_day,
+}
 import ./helpers/market {
   Nursery, change_cart, change_listing, change_profile, list, listed, move_to, new_buyer,
   open_nursery, stock, usual_cart,
@@ -13,7 +15,7 @@ import ./helpers/market {
 import ./helpers/page {
   bill_shown, click_once, column, press_and_confirm, stage_shown, type_trays, warnings_for,
 }
-import ./inbox
+import ./inbox { Stage }
 import ./listings
 import ./main { play }
 import ./people { id_of }
@@ -99,20 +101,15 @@ test "nothing reopens a countered offer, whatever becomes of its counter-offer" 
   play(() => {
     (nursery, bo, first) = open_deal()
     (gil, id) = (copy nursery.gil, counter(nursery, first, [(nursery.rose, 1)]))
-    way = each(0..4)
-    match way {
-      0 => bo.send(Server.answers.accept(id, ""))
-      1 => bo.send(Server.answers.decline(id, ""))
-      2 => gil.send(Server.answers.withdraw(id))
-      else => {}
-    }
+    ending: Stage = each(:accepted, :declined, :withdrawn, :waiting)
+    bring_to(nursery, bo, id, ending)
 
     closed = "This offer has already been countered."
     expect counter(nursery, first, [(nursery.rose, 2)]) fails e and e.message == closed
     expect gil.send(Server.answers.accept(first, "")) fails e and e.message == closed
     expect gil.send(Server.answers.decline(first, "")) fails e and e.message == closed
     expect bo.send(Server.answers.withdraw(first)) fails e and e.message == closed
-    expect stock(nursery) == [40, 20, if way == 0 { 8 } else { 9 }]
+    expect stock(nursery) == [40, 20, if ending is :accepted { 8 } else { 9 }]
   })
 }
 
@@ -177,7 +174,7 @@ test "an expired offer can't be countered, and a counter-offer expires by its ow
     unanswered = make_offer(early, bo, wanted)
     later = counter(early, first, wanted, day: march(20))
     sooner = counter(early, make_offer(early, bo, wanted, day: march(20)), wanted)
-    wait(24h * 13)
+    wait_past_the_usual_day()
 
     (nursery, buyer) = (Nursery { ..early, gil: signed_in("Gil") }, signed_in("Bo"))
     expect counter(nursery, unanswered, wanted, day: march(20)) fails e
@@ -439,31 +436,25 @@ test "a counter-offer is for the offer's address, and gives the phone only while
     change_profile(bo, it => { (it.phone, it.note) = ("555-0199", "Gate code 4471") })
     move_to(bo, "9 Far Lane")
     id = counter(nursery, first, [(nursery.rose, 6), (nursery.pansy, 8)])
-    ending = each("waiting", "accepted", "declined", "withdrawn", "expired")
-    match ending {
-      "accepted" => bo.send(Server.answers.accept(id, ""))
-      "declined" => bo.send(Server.answers.decline(id, ""))
-      "withdrawn" => nursery.gil.send(Server.answers.withdraw(id))
-      else => {}
-    }
-
-    if ending is "accepted" | "expired" { wait(24h * 13) }
+    ending: Stage = each(:waiting, :accepted, :declined, :withdrawn, :expired)
+    bring_to(nursery, bo, id, ending)
+    if ending is :accepted { wait_past_the_usual_day() }
     (gil, secrets) = (signed_in("Gil"), ["555-0199", "Gate code 4471"])
     tab = gil.open_tab("/offers/{first}")
-    expect stage_shown(tab) == "Countered" and stage(gil, id).name == ending
+    expect stage_shown(tab) == "Countered" and stage(gil, id) == ending
     for secret in secrets { expect not tab.received_text().contains(secret) }
 
     tab.click("See the counter-offer")
     expect tab.texts(css(".contact p"))[..2] == ["Bo Gardens", "1 Bo Road"]
     expect tab.is_visible("Before 9, please.")
-    is_live = ending is "waiting" | "accepted"
-    for (secret, is_shown) in [(secrets[0], is_live), (secrets[1], ending == "waiting")] {
+    is_live = ending is :waiting | :accepted
+    for (secret, is_shown) in [(secrets[0], is_live), (secrets[1], ending is :waiting)] {
       expect tab.is_visible(secret) == is_shown and tab.received_text().contains(secret) == is_shown
     }
 
     expect tab.count(css(".moved")) == if is_live { 1 } else { 0 }
     expect stock(Nursery { ..nursery, gil })
-      == if ending == "accepted" { [32, 20, 3] } else { [40, 20, 9] }
+      == if ending is :accepted { [32, 20, 3] } else { [40, 20, 9] }
   })
 }
 

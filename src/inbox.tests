@@ -4,7 +4,7 @@ import server/scenarios { TestClient }
 import ../share/plants { Color, Price, Supply }
 import ./account { signed_in }
 import ./answers
-import ./helpers/deals { counter, make_offer, march }
+import ./helpers/deals { bring_to, counter, make_offer, march, wait_past_the_usual_day }
 import ./helpers/market {
   Nursery, a_buyer, a_plant, change_listing, change_profile, listed, move_to, new_buyer, new_grower,
   open_nursery, stock,
@@ -95,22 +95,6 @@ test "after a buyer moves, just their earlier offers say so" {
   })
 }
 
-// Takes a waiting offer of Bo's, for more than 3 roses, to this stage.
-fn bring_to(nursery: Nursery, bo: TestClient, id: Str, stage: Stage) {
-  match stage {
-    :waiting => {}
-    :blocked => change_listing(nursery.gil, nursery.rose, it => it.stock = 0)
-    :accepted => nursery.gil.send(Server.answers.accept(id, ""))
-    :declined => nursery.gil.send(Server.answers.decline(id, ""))
-    :withdrawn => bo.send(Server.answers.withdraw(id))
-    :countered => _ = counter(nursery, id, [(nursery.rose, 3)])
-    :expired => {}
-  }
-
-  // A sale keeps the phone after its day.
-  if stage is :accepted | :expired { wait(24h * 13) }
-}
-
 test "a grower sees the phone while an offer is open or accepted, and the notes until its day" {
   play(() => {
     (nursery, bo) = (open_nursery(), new_buyer("Bo"))
@@ -119,6 +103,9 @@ test "a grower sees the phone while an offer is open or accepted, and the notes 
     id = make_offer(nursery, bo, [(nursery.rose, 4), (nursery.sage, 1)], note: "Early, please.")
     stage = Stage.all[each(0..Stage.all.size)]
     bring_to(nursery, bo, id, stage)
+
+    // A sale keeps the phone after its day.
+    if stage is :accepted { wait_past_the_usual_day() }
     is_open = stage is :waiting | :blocked
     selling = signed_in("Gil").open_tab("/offers/{id}")
     expect selling.texts(css(".contact p"))[..2] == ["Bo Gardens", "1 Bo Road"]
@@ -234,7 +221,7 @@ test "an offer that nobody answers expires" {
   play(() => {
     nursery = open_nursery()
     id = make_offer(nursery, new_buyer("Bea"), [(nursery.rose, 3)])
-    wait(24h * 13)
+    wait_past_the_usual_day()
     tab = signed_in("Gil").open_tab("/offers/{id}")
     expect stage_shown(tab) == "Expired" and not tab.is_visible("Accept")
     expect tab.count(css("nav .count")) == 0
@@ -444,6 +431,9 @@ test "a grower's row has the phone just while its offer is open or accepted, and
     Season { nursery, bo, bos_offer, .. } = open_season()
     stage = Stage.all[each(0..Stage.all.size)]
     bring_to(nursery, bo, bos_offer, stage)
+
+    // A sale keeps the phone after its day.
+    if stage is :accepted { wait_past_the_usual_day() }
     row = signed_in("Gil").send(Server.inbox.list()).first_where(it => it.id == bos_offer)
       else panic("no offer leaves the list")
     expect row.stage == stage and row.address == "12 Mill Road"
@@ -462,12 +452,7 @@ test "a counter-offer's row has the first offer's address, and the phone until i
       == ["12 Mill Road | 555-0199", "7 Quarry Lane | (555) 0142 x3", "12 Mill Road | "]
 
     is_sold = each(true, false)
-    if is_sold {
-      bo.send(Server.answers.accept(id, ""))
-    } else {
-      bo.send(Server.answers.decline(id, ""))
-    }
-
+    bring_to(nursery, bo, id, if is_sold { :accepted } else { :declined })
     expect contacts_sent(nursery.gil)[0]
       == if is_sold { "12 Mill Road | 555-0199" } else { "12 Mill Road | " }
     expect contacts_sent(bo) == ["none | 555-0100", "none | 555-0100"]

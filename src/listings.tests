@@ -3,7 +3,7 @@ import server/scenarios
 import ./account { signed_in }
 import ./answers
 import ./businesses
-import ./helpers/deals { make_offer }
+import ./helpers/deals { make_offer, wait_past_the_usual_day }
 import ./helpers/market {
   a_grower, change_listing, list, listed, new_buyer, new_grower, open_nursery, usual_cart,
 }
@@ -163,7 +163,7 @@ test "a listing's form warns of the offers that are waiting on it, and of no oth
     expect listed(gil, nursery.pansy).plant.name == "Viola"
 
     tab.close()
-    test_tabs.wait(24h * 13)
+    wait_past_the_usual_day()
     expect warnings_for(signed_in("Gil").open_tab("/stock"), "Rose").is_empty()
   })
 }

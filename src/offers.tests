@@ -3,11 +3,10 @@ import test_tabs { BrowserTab, css }
 import server/scenarios { TestClient, anonymous, wait }
 import ../share/profile { CartTerms }
 import ./account { sign_in_by_form, signed_in }
-import ./answers
-import ./helpers/deals { counter, make_offer, march, order_for, send_offer }
+import ./helpers/deals { bring_to, counter, make_offer, march, order_for, send_offer }
 import ./helpers/market { Nursery, change_listing, listed, new_buyer, new_grower, open_nursery }
 import ./helpers/page { bill_shown, column, press_and_confirm, stage_shown, type_trays }
-import ./inbox
+import ./inbox { Stage }
 import ./main { play }
 import ./people { id_of }
 
@@ -267,24 +266,13 @@ test "the review names a counter-offer, even one that can't be filled, and not w
   })
 }
 
-type Fate = waiting | blocked | accepted | declined | withdrawn | expired
-
-// Makes an offer or a counter-offer that meets this fate by March 14, and returns its id. One
-// that's to be blocked is of sage, and needs that to sell out.
-fn deal(nursery: Nursery, buyer: TestClient, is_counter: Bool, fate: Fate) -> Text {
-  plant = if fate is :blocked { copy nursery.sage } else { copy nursery.pansy }
-  day = if fate is :expired { march(12) } else { march(20) }
+// A waiting offer or counter-offer, whose plant or day lets it be blocked or expire while those
+// that are meant for other stages don't.
+fn offer_meant_for(stage: Stage, nursery: Nursery, buyer: TestClient, is_counter: Bool) -> Text {
+  plant = if stage is :blocked { copy nursery.sage } else { copy nursery.pansy }
+  day = if stage is :expired { march(12) } else { march(20) }
   first = make_offer(nursery, buyer, [(copy plant, 2)], day: day)
-  id = if is_counter { counter(nursery, first, [(plant, 1)], day: day) } else { first }
-  (sender, recipient) = if is_counter { (nursery.gil, buyer) } else { (buyer, nursery.gil) }
-  match fate {
-    :accepted => recipient.send(Server.answers.accept(id, ""))
-    :declined => recipient.send(Server.answers.decline(id, ""))
-    :withdrawn => sender.send(Server.answers.withdraw(id))
-    :waiting | :blocked | :expired => {}
-  }
-
-  id
+  if is_counter { counter(nursery, first, [(plant, 1)], day: day) } else { first }
 }
 
 test "of every kind of offer between any two, a review links to just those that its buyer could be sold"
@@ -293,14 +281,17 @@ test "of every kind of offer between any two, a review links to just those that 
   play(() => {
     nurseries = [open_nursery(), open_nursery(name: "Gus")]
     var open = Map<(Text, Text), List<Text>>(), made = Map<Text, List<Text>>()
+    var plans = List<(Nursery, TestClient, Text, Stage)>()
     for name in ["Bo", "Bea"] {
       buyer = new_buyer(name)
       for nursery in nurseries {
-        for fate in Fate.all {
+        // Each counter-offer leaves a countered offer behind it.
+        for stage in Stage.all.filter(it => it is not :countered) {
           for is_counter in [false, true] {
-            id = deal(nursery, buyer, is_counter, fate)
+            id = offer_meant_for(stage, nursery, buyer, is_counter)
+            plans.push((nursery, buyer, id, stage))
             made.get_or_insert(name, []).push(id)
-            if fate is :waiting | :blocked {
+            if stage is :waiting | :blocked {
               open.get_or_insert((name, nursery.id), []).push("/offers/{id}")
             }
           }
@@ -310,11 +301,11 @@ test "of every kind of offer between any two, a review links to just those that 
       }
     }
 
-    for nursery in nurseries {
-      change_listing(nursery.gil, nursery.sage, it => it.stock = 0)
+    // The days pass last, since that signs everyone out.
+    for (nursery, buyer, id, stage) in plans.sorted_by(plan => plan.3 is :expired) {
+      bring_to(nursery, buyer, id, stage)
     }
 
-    wait(24h * 13)
     for (name, stranger) in [("Bo", "Bea"), ("Bea", "Bo")] {
       tab = signed_in(name).open_tab("/")
       for nursery in nurseries {

@@ -1,18 +1,23 @@
 // Makes offers and counter-offers for a scene, by calling the server.
 import calls { Seen }
 import time
-import server/scenarios { TestClient }
+import server/scenarios { TestClient, wait }
 import ../../share/counter_offers { cart_for, listings_for }
 import ../../share/orders { Order, TrayCount, order_of }
+import ../answers
 import ../board
 import ../counters
 import ../inbox { Stage }
 import ../listings
 import ../offers
-import ./market { Nursery, new_buyer, open_nursery }
+import ./market { Nursery, change_listing, new_buyer, open_nursery }
 
 // A scene starts on March 1.
 pub fn march(day: Int) -> time.Date { time.Date.of(2027, 3, day) else panic("it's in March") }
+
+// An offer is for March 12 unless a test says otherwise. This waits until the morning of the 14th,
+// by when a client that has been idle all along has to sign in again.
+pub fn wait_past_the_usual_day() { wait(max(march(14).start_of_day() + 9h - Clock.now(), 0s)) }
 
 // ## Buyers' offers
 
@@ -86,3 +91,21 @@ pub fn propose(
 // ## Stages
 
 pub fn stage(person: TestClient, id: Str) -> Stage { person.send(Server.inbox.one(id)).stage }
+
+// Takes a waiting offer or counter-offer to this stage. It's blocked by selling out its tallest
+// plant, and countered with one tray of that. To expire, it has to be for the usual day.
+pub fn bring_to(nursery: Nursery, buyer: TestClient, id: Str, wanted: Stage) {
+  if wanted is :expired { return wait_past_the_usual_day() }
+
+  offer = buyer.send(Server.inbox.one(id))
+  (sender, recipient) = if offer.is_sender { (buyer, nursery.gil) } else { (nursery.gil, buyer) }
+  tallest = offer.order.lines[0].listing_id
+  match wanted {
+    :waiting | :expired => {}
+    :blocked => change_listing(nursery.gil, tallest, it => it.stock = 0)
+    :accepted => recipient.send(Server.answers.accept(id, ""))
+    :declined => recipient.send(Server.answers.decline(id, ""))
+    :withdrawn => sender.send(Server.answers.withdraw(id))
+    :countered => _ = counter(nursery, id, [(tallest, 1)])
+  }
+}
