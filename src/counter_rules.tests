@@ -1,10 +1,10 @@
 // These break each rule about counter-offers on purpose, as state.tests does for the rest.
 import ./helpers/deals { march }
 import ./helpers/market { a_buyer, a_plant, usual_cart }
-import ./state {
-  Business, Outcome, Verdict, broken_rule, list_maple, put_offer, sample_state, set_gils_cart,
-  tamper, terms_from,
+import ./helpers/samples {
+  broken_rule, close, list_maple, put_offer, sample_state, set_gils_cart, tamper, terms_from,
 }
+import ./state { Business, Verdict }
 
 // Gil's answer to Bea's offer has five roses in place of six.
 fn proposal(change: fn(edit Terms)) -> Terms {
@@ -16,12 +16,6 @@ fn proposal(change: fn(edit Terms)) -> Terms {
 
 fn usual_proposal() -> Terms {
   proposal(_ => {})
-}
-
-fn close(edit db: State, id: Str, verdict: Verdict, counter_id: Text? = none) {
-  terms = opened(db.offers.get(id))?.terms else panic("there is such an offer")
-  outcome = Outcome { verdict, reply: "", at: Moment.epoch(), counter_id }
-  put_offer(edit db, id, Offer { terms, outcome })
 }
 
 fn send(edit db: State, terms: Terms, id: Str = "counter") {

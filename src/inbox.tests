@@ -10,11 +10,12 @@ import ./helpers/market {
   open_nursery, stock,
 }
 import ./helpers/page { bill_shown, column, press_and_confirm, stage_shown, type_trays }
+import ./helpers/samples { put_offer, sample_state, terms_from }
 import ./listings
 import ./main { play }
 import ./people
 import ./picks
-import ./state { Business, put_offer, sample_state, terms_from }
+import ./state { Business }
 
 with scenarios, test_tabs
 
