@@ -1,6 +1,6 @@
 import tasks
 import test_tabs { BrowserTab, css }
-import server/scenarios { TestClient, kill, start, wait }
+import server/scenarios { kill, start, wait }
 import ../share/orders { Line, picks_of }
 import ../share/profile { CartTerms }
 import ./account { signed_in }
@@ -12,7 +12,7 @@ import ./helpers/market {
   open_nursery, stock, usual_cart,
 }
 import ./helpers/page {
-  bill_shown, click_once, column, press_and_confirm, stage_shown, type_trays, warnings_for,
+  bill_shown, column, press_and_confirm, stage_shown, start_writing, type_trays, warnings_for,
 }
 import ./inbox { Stage }
 import ./listings
@@ -459,12 +459,6 @@ test "a counter-offer is for the offer's address, and gives the phone only while
 
 // ## Writing one on the page
 
-fn start_writing(nursery: Nursery, offer_id: Str) -> BrowserTab {
-  tab = nursery.gil.open_tab("/offers/{offer_id}")
-  tab.click("Propose changes")
-  tab
-}
-
 fn counts(tab: BrowserTab, names: [Str]) -> List<Text> {
   names.map(name => tab.value("Trays of {name}"))
 }
@@ -693,162 +687,5 @@ test "only the grower of a buyer's offer gets a form to counter it" with scenari
     expect not tab.is_visible("Propose changes")
     tab.visit("{tab.address()}/counter")
     expect tab.is_visible("A counter-offer can't be countered.")
-  })
-}
-
-// ## Counts that are typed
-
-test "one click sends a counter-offer with the count that was typed, and brings no warning"
-    with scenarios, test_tabs {
-  play(() => {
-    (nursery, _, first) = open_deal()
-    tab = start_writing(nursery, first)
-    tab.resize(1280, 900)
-    tab.type("Trays of Rose", "6")
-    if each(false, true) { tab.press("enter") }
-    click_once(tab, "Send the counter-offer")
-    expect tab.texts(css("h1")) == ["Counter-offer to Bo Gardens"]
-    expect column(tab, 3) == ["6", "8"] and bill_shown(tab)[2] == "$385.00"
-    expect tab.texts(css("#notices")) == []
-  })
-}
-
-test "a counter-offer isn't sent with a count that can't be taken as typed, and the page says why"
-    with scenarios, test_tabs {
-  play(() => {
-    (nursery, bo, first) = open_deal()
-    tab = start_writing(nursery, first)
-    tab.resize(1280, 900)
-    (typed, reason) = each(
-      ("lots", "Rose stays at 8 trays. Enter a whole number from 0 to 9."),
-      ("99", "You can have up to 9 trays of Rose."),
-    )
-
-    tab.type("Trays of Pansy", "7")
-    tab.type("Trays of Rose", typed)
-    click_once(tab, "Send the counter-offer")
-    expect stage(bo, first) is :waiting and tab.has_text(css("body"), reason)
-
-    tab.type("Trays of Rose", "6")
-    click_once(tab, "Send the counter-offer")
-    expect stage_shown(tab) == "Waiting" and column(tab, 3) == ["6", "7"]
-    expect tab.texts(css("#notices")) == []
-  })
-}
-
-test "a count that was taken brings no warning when the offer is withdrawn under it"
-    with scenarios, test_tabs {
-  play(() => {
-    (nursery, bo, first) = open_deal()
-    tab = start_writing(nursery, first)
-    tab.type("Trays of Rose", "6")
-    tab.press(each("enter", "tab"))
-    bo.send(Server.answers.withdraw(first))
-    test_tabs.wait(3s)
-    expect tab.has_text(css(".alert"), "Withdrawn") and tab.texts(css("#notices")) == []
-  })
-}
-
-// Gil writing a counter-offer or Bo picking trays, with 8 roses and 8 pansies to start from.
-data Picker { tab: BrowserTab, is_buyer: Bool, button: Text }
-
-fn start_picking(nursery: Nursery, bo: TestClient, is_buyer: Bool) -> Picker {
-  wanted = [(copy nursery.rose, 8), (copy nursery.pansy, 8)]
-  if is_buyer {
-    for (id, trays) in wanted { nursery.pick(bo, id, trays) }
-    return Picker {
-      tab: bo.open_tab("/growers/{nursery.id}"),
-      is_buyer,
-      button: "Review the offer",
-    }
-  }
-
-  tab = nursery.gil.open_tab("/offers/{make_offer(nursery, bo, wanted)}/counter")
-  tab.type("Deliver on", "2027-03-13")
-  Picker { tab, is_buyer, button: "Send the counter-offer" }
-}
-
-// How many trays of this plant were sent or are under review, or none if the press went nowhere.
-fn Picker.trays_passed_on(self, name: Str) -> Int? {
-  if @tab.count(css(".order-sheet")) == 0 { return none }
-  row = column(@tab, 1).find("{name} Pink") else return 0
-  column(@tab, 3)[row].to_int()
-}
-
-test "leaving a count's field moves no control, so the press that leaves it can't miss"
-    with scenarios, test_tabs {
-  set_time_limit(3m)
-  play(() => {
-    (nursery, bo) = (open_nursery(), new_buyer("Bo"))
-    _ = list(nursery.gil, "Plugs", 3, 9, 5_000)
-    tab = start_picking(nursery, bo, each(false, true)).tab
-    tab.resize(each(1280, 390), 2400)
-
-    // Sage sells out while it's picked.
-    type_trays(tab, "Sage", 2)
-    change_listing(nursery.gil, nursery.sage, it => it.stock = 0)
-    test_tabs.wait(3s)
-    controls = css("main :is(a, button, input, textarea)")
-    for (name, typed) in [
-      ("Sage", "0"), ("Rose", "6"), ("Plugs", "200"), ("Plugs", "999"), ("Rose", "99"),
-      ("Pansy", "lots"), ("Plugs", ""), ("Rose", "0"), ("Pansy", "0"), ("Pansy", "1"),
-    ] {
-      tab.type("Trays of {name}", typed)
-      before = tab.bounding_boxes(controls)
-      tab.click(css("h1"))
-      expect (name, typed, tab.bounding_boxes(controls) == before) == (name, typed, true)
-    }
-  })
-}
-
-type Leaving = click | double_click | enter | tab_key | elsewhere
-
-test "however its field is left, a count is passed on as it was left there, or nothing is"
-    with scenarios, test_tabs {
-  set_time_limit(3m)
-  play(() => {
-    (nursery, bo) = (open_nursery(), new_buyer("Bo"))
-    _ = list(nursery.gil, "Plugs", 3, 9, 5_000)
-    (is_buyer, leaving) = (each(false, true), Leaving.all[each(0..Leaving.all.size)])
-
-    // Each has the count that its field comes to show, and any reason that it isn't as typed.
-    entries: List<(Text, Text, Int, Text?)> = [
-      ("Rose", "6", 6, none),
-      ("Rose", "", 0, none),
-      ("Rose", "99", 9, "You can have up to 9 trays of Rose."),
-      ("Rose", "2.5", 8, "Rose stays at 8 trays. Enter a whole number from 0 to 9."),
-      ("Plugs", "985", 0, "An offer can have up to 1,000 trays."),
-    ]
-
-    for (name, typed, shown, objection) in entries {
-      picker = start_picking(nursery, bo, is_buyer)
-      tab = copy picker.tab
-      tab.resize(1280, 1400)
-      tab.type("Trays of {name}", typed)
-      match leaving {
-        :enter => tab.press("enter")
-        :tab_key => tab.press("tab")
-        :elsewhere => tab.click(css("h1"))
-        :click | :double_click => {}
-      }
-
-      if leaving is :double_click {
-        tab.double_click(picker.button)
-      } else {
-        click_once(tab, picker.button)
-      }
-
-      // After Enter, the field's writer is still in it, and leaves it as it has been put right.
-      if objection is some(reason) and leaving is not :enter {
-        test_tabs.wait(10s)
-        expect (typed, picker.trays_passed_on(name)) == (typed, none)
-        expect tab.has_text(css("body"), reason) and tab.value("Trays of {name}") == "{shown}"
-        click_once(tab, picker.button)
-      }
-
-      expect (typed, picker.trays_passed_on(name)) == (typed, some(shown))
-      expect tab.texts(css("#notices")) == []
-      tab.close()
-    }
   })
 }

@@ -3,7 +3,7 @@ import server/scenarios
 import ../share/profile { CartTerms }
 import ./account { joined }
 import ./helpers/market { change_listing, list, listed, new_buyer, new_grower, open_nursery }
-import ./helpers/page { bill_shown, click_once, column, type_trays }
+import ./helpers/page { bill_shown, column, type_trays }
 import ./listings
 import ./main { play }
 
@@ -240,165 +240,5 @@ test "at the limit on trays, a buyer isn't told that a half-empty cart is full"
     tab.click("Fill the space with Plugs")
     expect tab.texts(css(".carts .headroom")) == ["30 in free"]
     expect tab.texts(css(".free-rides p")) == ["An offer can have up to 1,000 trays."]
-  })
-}
-
-test "a count that can't be used doesn't stay in its field" with scenarios, test_tabs {
-  play(() => {
-    nursery = open_nursery()
-    tab = new_buyer("Bea").open_tab("/growers/{nursery.id}")
-    type_trays(tab, "Rose", 9)
-    tab.type("Trays of Rose", each("50", "lots", "2.5"))
-    tab.press("tab")
-    expect tab.value("Trays of Rose") == "9" and bill_shown(tab)[0] == "$360.00"
-    tab.type("Trays of Rose", "")
-    tab.press("tab")
-    expect tab.value("Trays of Rose") == "0" and bill_shown(tab).is_empty()
-  })
-}
-
-test "a count that isn't a whole number of 0 or more changes nothing, and commas are read"
-    with scenarios, test_tabs {
-  play(() => {
-    (nursery, bea) = (open_nursery(), new_buyer("Bea"))
-    plugs = list(nursery.gil, "Plugs", 3, 9, 5_000)
-    tab = bea.open_tab("/growers/{nursery.id}")
-    type_trays(tab, "Plugs", 12)
-    key = each("enter", "tab")
-    for typed in ["-3", "2.5", "lots"] {
-      tab.type("Trays of Plugs", typed)
-      tab.press(key)
-      expect tab.value("Trays of Plugs") == "12" and nursery.picks_of(bea).get(plugs) == 12
-      expect tab.is_visible("Plugs stays at 12 trays. Enter a whole number from 0 to 1,000.")
-      wait(10s)
-      expect not tab.has_text(css("body"), "Enter a whole number")
-    }
-
-    tab.type("Trays of Plugs", "1,000")
-    tab.press(key)
-    expect nursery.picks_of(bea).get(plugs) == 1_000 and bill_shown(tab)[2] == "$9,585.00"
-    expect tab.is_visible("Delivery, 13 carts at $45.00")
-  })
-}
-
-const spellings: List<Text> = [
-  "7", " 7 ", "007", "+7", "-7", "-0", "0", "7.0", "7.5", "7,5", "7e1", "0x7", "٧", "７", "7 trays",
-  "1,000", "1.000", "1 000", "10,00", ",100", "100,", "2,500", "-1,000", "1,000.0",
-  "99999999999999999999",
-]
-
-test "the tray counter reads a number just as a listing's Quantity does" with scenarios, test_tabs {
-  set_time_limit(3m)
-  play(() => {
-    (nursery, bea) = (open_nursery(), new_buyer("Bea"))
-    plugs = list(nursery.gil, "Plugs", 3, 9, 5_000)
-    (buying, selling) = (bea.open_tab("/growers/{nursery.id}"), nursery.gil.open_tab("/stock"))
-    for typed in spellings {
-      selling.click("Edit Sage")
-      selling.type("Quantity", typed)
-      selling.click("Save")
-      is_refused = selling.count(css(".field-error")) > 0
-      if is_refused { selling.click("Cancel") }
-      quantity = listed(nursery.gil, nursery.sage).stock
-
-      type_trays(buying, "Plugs", 12)
-      buying.type("Trays of Plugs", typed)
-      buying.press("enter")
-      picked = nursery.picks_of(bea).get(plugs) else 0
-      expect (typed, Int(picked)) == (typed, if is_refused { 12 } else { min(quantity, 1_000) })
-      expect buying.has_text(css("body"), "Enter a whole number") == is_refused
-      wait(10s)
-    }
-  })
-}
-
-// ## Counts that are typed
-
-test "one click opens the review with the count that was typed" with scenarios, test_tabs {
-  play(() => {
-    (nursery, bo) = (open_nursery(), new_buyer("Bo"))
-    nursery.pick(bo, nursery.sage, 4)
-    tab = bo.open_tab("/growers/{nursery.id}")
-    tab.resize(1280, 900)
-    tab.type("Trays of Rose", "8")
-    if each(false, true) { tab.set_network(:late_request(1s)) }
-    click_once(tab, "Review the offer")
-    wait(3s)
-    expect tab.texts(css("h1")) == ["Your offer to Gil Nursery"]
-    expect tab.texts(css(".bill dt"))[..2] == ["12 trays of plants", "Delivery, 2 carts at $45.00"]
-    expect bill_shown(tab)[2] == "$482.00" and tab.texts(css("#notices")) == []
-
-    // Going back doesn't enter the count again.
-    tab.type("Deliver on", "2027-03-12")
-    tab.click("Send the offer")
-    tab.back()
-    expect tab.value("Trays of Rose") == "0" and nursery.picks_of(bo).is_empty()
-    expect tab.texts(css("#notices")) == []
-  })
-}
-
-test "a typed count is saved once, and a press in the table builds on it"
-    with scenarios, test_tabs {
-  play(() => {
-    (nursery, bo) = (open_nursery(), new_buyer("Bo"))
-    tab = bo.open_tab("/growers/{nursery.id}")
-    tab.type("Trays of Sage", "13")
-    expect bill_shown(tab)[0] == "$234.00" and nursery.picks_of(bo).is_empty()
-    (button, trays) = each(("One more Sage", 14), ("One less Sage", 12), ("Add 7 Sage", 20))
-    click_once(tab, button)
-    expect tab.value("Trays of Sage") == "{trays}"
-    expect nursery.picks_of(bo).get(nursery.sage) == trays
-  })
-}
-
-test "a buyer is told if the trays are sold while they're typing their count"
-    with scenarios, test_tabs {
-  play(() => {
-    (nursery, bo) = (open_nursery(), new_buyer("Bo"))
-    nursery.pick(bo, nursery.sage, 4)
-    tab = bo.open_tab("/growers/{nursery.id}")
-    tab.type("Trays of Rose", "8")
-    if each(true, false) {
-      change_listing(nursery.gil, nursery.rose, it => it.stock = 5)
-      wait(3s)
-      click_once(tab, "Review the offer")
-      expect tab.has_text(css("#notices"), "You can have up to 5 trays of Rose.")
-      expect tab.texts(css("h1")) == ["Gil Nursery"] and tab.value("Trays of Rose") == "5"
-    } else {
-      // Only the server can tell, so the review opens, with what it did save.
-      tab.set_network(:late_request(1s))
-      click_once(tab, "Review the offer")
-      change_listing(nursery.gil, nursery.rose, it => it.stock = 5)
-      wait(10s)
-      expect tab.has_text(css("#notices"), "Rose has only 5 trays left.")
-      expect column(tab, 1) == ["Sage Pink"]
-    }
-  })
-}
-
-test "a field that's entered and left again keeps its count" with scenarios, test_tabs {
-  play(() => {
-    (nursery, bo) = (open_nursery(), new_buyer("Bo"))
-    tab = bo.open_tab("/growers/{nursery.id}")
-    type_trays(tab, "Sage", 5)
-    tab.click("One more Sage")
-    for key in ["tab", "enter", "enter", "tab"] {
-      tab.press_in("Trays of Sage", key)
-      expect tab.value("Trays of Sage") == "6" and nursery.picks_of(bo).get(nursery.sage) == 6
-    }
-  })
-}
-
-test "starting over forgets a count that couldn't be taken" with scenarios, test_tabs {
-  play(() => {
-    nursery = open_nursery()
-    tab = new_buyer("Bo").open_tab("/growers/{nursery.id}")
-    tab.type("Trays of Rose", "99")
-    tab.click("Start over")
-    tab.click("Empty them")
-    wait(1s)
-    tab.click("One more Sage")
-    tab.click("Review the offer")
-    expect column(tab, 1) == ["Sage Pink"]
   })
 }

@@ -1,6 +1,7 @@
 // Reads and works the page, in a scene's tab.
 import test_tabs { BrowserTab, css }
 import server/scenarios { wait }
+import ./market { Nursery }
 
 // ## Reading
 
@@ -40,4 +41,11 @@ pub fn click_once(tab: BrowserTab, target: Str) {
 pub fn type_trays(tab: BrowserTab, name: Str, trays: Int) {
   tab.type("Trays of {name}", "{trays}")
   tab.press("enter")
+}
+
+// Gil's tab, on the screen where they answer this offer with a counter-offer.
+pub fn start_writing(nursery: Nursery, offer_id: Str) -> BrowserTab {
+  tab = nursery.gil.open_tab("/offers/{offer_id}")
+  tab.click("Propose changes")
+  tab
 }
