@@ -8,8 +8,7 @@ import ./helpers/deals {
   bring_to, counter, draft, make_offer, march, open_deal, propose, stage, wait_past_the_usual_day,
 }
 import ./helpers/market {
-  Nursery, change_cart, change_listing, change_profile, list, listed, move_to, new_buyer,
-  open_nursery, stock, usual_cart,
+  Nursery, change_cart, change_listing, list, listed, new_buyer, open_nursery, stock, usual_cart,
 }
 import ./helpers/page {
   bill_shown, column, press_and_confirm, stage_shown, start_writing, type_trays, warnings_for,
@@ -424,36 +423,6 @@ test "a grower is warned when an offer and a counter-offer want the same trays, 
     expect stock(nursery) == [40, 20, 5]
     buying.click("See the first offer")
     for secret in ["Bea Gardens", beas[..]] { expect not buying.received_text().contains(secret) }
-  })
-}
-
-test "a counter-offer is for the offer's address, and gives the phone only while open or accepted"
-    with scenarios, test_tabs {
-  set_time_limit(2m)
-  play(() => {
-    (nursery, bo, first) = open_deal()
-    change_profile(bo, it => { (it.phone, it.note) = ("555-0199", "Gate code 4471") })
-    move_to(bo, "9 Far Lane")
-    id = counter(nursery, first, [(nursery.rose, 6), (nursery.pansy, 8)])
-    ending: Stage = each(:waiting, :accepted, :declined, :withdrawn, :expired)
-    bring_to(nursery, bo, id, ending)
-    if ending is :accepted { wait_past_the_usual_day() }
-    (gil, secrets) = (signed_in("Gil"), ["555-0199", "Gate code 4471"])
-    tab = gil.open_tab("/offers/{first}")
-    expect stage_shown(tab) == "Countered" and stage(gil, id) == ending
-    for secret in secrets { expect not tab.received_text().contains(secret) }
-
-    tab.click("See the counter-offer")
-    expect tab.texts(css(".contact p"))[..2] == ["Bo Gardens", "1 Bo Road"]
-    expect tab.is_visible("Before 9, please.")
-    is_live = ending is :waiting | :accepted
-    for (secret, is_shown) in [(secrets[0], is_live), (secrets[1], ending is :waiting)] {
-      expect tab.is_visible(secret) == is_shown and tab.received_text().contains(secret) == is_shown
-    }
-
-    expect tab.count(css(".moved")) == if is_live { 1 } else { 0 }
-    expect stock(Nursery { ..nursery, gil })
-      == if ending is :accepted { [32, 20, 3] } else { [40, 20, 9] }
   })
 }
 

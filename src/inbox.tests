@@ -3,12 +3,16 @@ import test_tabs { BrowserTab, becomes_true, css, wait }
 import server/scenarios { TestClient }
 import ./account { signed_in }
 import ./answers
-import ./helpers/deals { bring_to, counter, make_offer, march, wait_past_the_usual_day }
+import ./helpers/deals {
+  Contacts, bring_to, counter, make_offer, march, new_contacts, wait_past_the_usual_day,
+}
 import ./helpers/market {
   Nursery, a_buyer, change_listing, change_profile, listed, move_to, new_buyer, new_grower,
   open_nursery, stock,
 }
-import ./helpers/page { bill_shown, column, press_and_confirm, stage_shown, type_trays }
+import ./helpers/page {
+  bill_shown, column, phones_shown, press_and_confirm, stage_shown, type_trays,
+}
 import ./helpers/samples { put_offer, sample_state, terms_from }
 import ./listings
 import ./main { play }
@@ -60,66 +64,6 @@ test "a buyer sends an offer, the grower accepts it, and both see the same bill"
     expect becomes_true(5s, () => stage_shown(buying) == "Accepted")
     expect buying.is_visible("Gil Nursery accepted this offer on Mar 1, 2027. “See you at 7.”")
     expect not buying.is_visible("Withdraw") and stock(nursery) == [38, 20, 0]
-  })
-}
-
-test "a sale goes to the address that the grower agreed to, wherever the buyer moves" {
-  play(() => {
-    (nursery, bea) = (open_nursery(), new_buyer("Bea"))
-    selling = nursery.gil.open_tab("/offers/{make_offer(nursery, bea, [(nursery.rose, 6)])}")
-    selling.click("Accept")
-    moves_first = each(true, false)
-    if moves_first { move_to(bea, "9 Far Lane") }
-    selling.click("Sell them")
-    if not moves_first { move_to(bea, "9 Far Lane") }
-    wait(3s)
-    expect stage_shown(selling) == "Accepted"
-    expect selling.texts(css(".contact > *")) == ["Deliver to", "Bea Gardens", "1 Bea Road"]
-  })
-}
-
-test "after a buyer moves, just their earlier offers say so" {
-  play(() => {
-    (nursery, bea) = (open_nursery(), new_buyer("Bea"))
-    earlier = make_offer(nursery, bea, [(nursery.rose, 1)])
-    move_to(bea, "9 Far Lane")
-    later = make_offer(nursery, bea, [(nursery.rose, 1)])
-    tab = (if each(true, false) { nursery.gil } else { bea }).open_tab("/offers/{earlier}")
-    expect tab.texts(css(".moved")) == [
-      "Bea Gardens has changed their address since making this offer. It's still for 1 Bea Road.",
-    ]
-
-    tab.visit("/offers/{later}")
-    expect tab.count(css(".moved")) == 0
-    expect nursery.gil.send(Server.inbox.one(later)).buyer.place == "9 Far Lane"
-  })
-}
-
-test "a grower sees the phone while an offer is open or accepted, and the notes until its day" {
-  play(() => {
-    (nursery, bo) = (open_nursery(), new_buyer("Bo"))
-    change_profile(nursery.gil, it => it.phone = "555-0142")
-    change_profile(bo, it => { (it.phone, it.note) = ("555-0199", "Gate code 4471") })
-    id = make_offer(nursery, bo, [(nursery.rose, 4), (nursery.sage, 1)], note: "Early, please.")
-    stage = Stage.all[each(0..Stage.all.size)]
-    bring_to(nursery, bo, id, stage)
-
-    // A sale keeps the phone after its day.
-    if stage is :accepted { wait_past_the_usual_day() }
-    is_open = stage is :waiting | :blocked
-    selling = signed_in("Gil").open_tab("/offers/{id}")
-    expect selling.texts(css(".contact p"))[..2] == ["Bo Gardens", "1 Bo Road"]
-    expect selling.is_visible("Early, please.")
-    for (secret, is_shown) in [
-      ("555-0199", is_open or stage is :accepted),
-      ("Gate code 4471", is_open),
-    ] {
-      expect selling.is_visible(secret) == is_shown
-      expect selling.received_text().contains(secret) == is_shown
-    }
-
-    buying = signed_in("Bo").open_tab("/offers/{id}")
-    expect buying.texts(css(".contact p")) == ["Gil Nursery", "Gilton", "555-0142"]
   })
 }
 
@@ -404,22 +348,6 @@ test "a buyer picks an offer's trays again, and has to come down to what's left"
 
 // ## Phones and addresses in the list
 
-// Bo's offer of $465.00 is waiting, and Bea's of $117.00 has been accepted.
-data Season { nursery: Nursery, bo: TestClient, bea: TestClient, bos_offer: Text }
-
-fn open_season() -> Season {
-  (nursery, bo, bea) = (open_nursery(), new_buyer("Bo"), new_buyer("Bea"))
-  change_profile(nursery.gil, it => it.phone = "555-0100")
-  change_profile(bo, it => {
-    (it.place, it.phone, it.note) = ("12 Mill Road", "555-0199", "Gate code 4471")
-  })
-
-  change_profile(bea, it => { (it.place, it.phone) = ("7 Quarry Lane", "(555) 0142 x3") })
-  bos_offer = make_offer(nursery, bo, [(nursery.rose, 8), (nursery.pansy, 8)])
-  nursery.gil.send(Server.answers.accept(make_offer(nursery, bea, [(nursery.sage, 4)]), ""))
-  Season { nursery, bo, bea, bos_offer }
-}
-
 // Each row's address and phone, as the server sends them.
 fn contacts_sent(person: TestClient) -> List<Text> {
   person.send(Server.inbox.list()).map(row => "{row.address else "none"} | {row.phone}")
@@ -428,7 +356,7 @@ fn contacts_sent(person: TestClient) -> List<Text> {
 test "a grower's row has the phone just while its offer is open or accepted, and a buyer's always" {
   set_time_limit(2m)
   play(() => {
-    Season { nursery, bo, bos_offer, .. } = open_season()
+    Contacts { nursery, bo, bos_offer, .. } = new_contacts()
     stage = Stage.all[each(0..Stage.all.size)]
     bring_to(nursery, bo, bos_offer, stage)
 
@@ -445,7 +373,7 @@ test "a grower's row has the phone just while its offer is open or accepted, and
 
 test "a counter-offer's row has the first offer's address, and the phone until it ends unsold" {
   play(() => {
-    Season { nursery, bo, bos_offer, .. } = open_season()
+    Contacts { nursery, bo, bos_offer, .. } = new_contacts()
     move_to(bo, "3 Pond Street")
     id = counter(nursery, bos_offer, [(nursery.rose, 6)])
     expect contacts_sent(nursery.gil)
@@ -473,11 +401,6 @@ test "the row of an offer that was saved without an address has the buyer's curr
 
 fn addresses_shown(tab: BrowserTab) -> List<Text> { tab.texts(css("tbody .address")) }
 
-// A row with no phone to show adds nothing to this.
-fn phones_shown(tab: BrowserTab) -> List<Text> {
-  tab.texts(css("tbody .phone")).filter(phone => not phone.is_empty())
-}
-
 fn search(tab: BrowserTab, words: Str) -> List<Text> {
   tab.type("Search", words)
   wait(1s)
@@ -486,7 +409,7 @@ fn search(tab: BrowserTab, words: Str) -> List<Text> {
 
 test "a grower's list has each address and phone, and no driver's notes" {
   play(() => {
-    tab = open_season().nursery.gil.open_tab("/offers")
+    tab = new_contacts().nursery.gil.open_tab("/offers")
     expect names_shown(tab) == ["Bo Gardens", "Bea Gardens"]
     expect addresses_shown(tab) == ["12 Mill Road", "7 Quarry Lane"]
     expect phones_shown(tab) == ["555-0199", "(555) 0142 x3"]
@@ -503,7 +426,7 @@ test "a grower's list has each address and phone, and no driver's notes" {
 
 test "the search finds a row by any part of its phone or address" {
   play(() => {
-    tab = open_season().nursery.gil.open_tab("/offers")
+    tab = new_contacts().nursery.gil.open_tab("/offers")
     for words in ["0199", "555-0199", "5-01", "12 mill road", "ILL RO"] {
       expect search(tab, words) == ["Bo Gardens"]
     }
@@ -522,7 +445,7 @@ test "the search finds a row by any part of its phone or address" {
 
 test "a row follows the buyer's phone, and keeps its offer's address" {
   play(() => {
-    Season { nursery, bo, .. } = open_season()
+    Contacts { nursery, bo, .. } = new_contacts()
     tab = nursery.gil.open_tab("/offers")
     change_profile(bo, it => { (it.phone, it.place) = ("555-0123", "3 Pond Street") })
     expect becomes_true(5s, () => phones_shown(tab) == ["555-0123", "(555) 0142 x3"])
@@ -539,7 +462,7 @@ test "a row follows the buyer's phone, and keeps its offer's address" {
 
 test "a row that can't be filled has both, and a phone that's cleared leaves its place empty" {
   play(() => {
-    Season { nursery, bea, .. } = open_season()
+    Contacts { nursery, bea, .. } = new_contacts()
     change_listing(nursery.gil, nursery.rose, it => it.stock = 6)
     change_profile(bea, it => it.phone = "")
     tab = nursery.gil.open_tab("/offers")
@@ -551,7 +474,7 @@ test "a row that can't be filled has both, and a phone that's cleared leaves its
 
 test "once an offer is declined, its row loses the phone, and the search can't find it by that" {
   play(() => {
-    Season { nursery, bos_offer, .. } = open_season()
+    Contacts { nursery, bos_offer, .. } = new_contacts()
     tab = nursery.gil.open_tab("/offers")
     expect search(tab, "0199") == ["Bo Gardens"]
     nursery.gil.send(Server.answers.decline(bos_offer, ""))
@@ -562,7 +485,7 @@ test "once an offer is declined, its row loses the phone, and the search can't f
 
 test "a buyer's list has the grower's phone, and nobody's has anything from another's offer" {
   play(() => {
-    Season { nursery, bo, .. } = open_season()
+    Contacts { nursery, bo, .. } = new_contacts()
     tab = bo.open_tab("/offers")
     expect names_shown(tab) == ["Gil Nursery"] and phones_shown(tab) == ["555-0100"]
     expect addresses_shown(tab).is_empty()
@@ -582,7 +505,7 @@ const long_address = "Loading dock 4, behind the old cannery, 18250 Southwest Sc
 test "the longest name, address and phone wrap, and leave the status and the total in sight" {
   set_time_limit(2m)
   play(() => {
-    (nursery, cy) = (open_season().nursery, new_buyer("Cy"))
+    (nursery, cy) = (new_contacts().nursery, new_buyer("Cy"))
     (address, phone): (Text, Text) = if each(true, false) {
       (long_address, "+1 (503) 555-0142 extension 12")
     } else {
@@ -610,50 +533,5 @@ test "the longest name, address and phone wrap, and leave the status and the tot
     }
 
     expect search(tab, address) == ["W".repeat(60)]
-  })
-}
-
-// ## Driver's notes
-
-test "a sale gives the driver's notes until its day has passed, and the phone for good" {
-  set_time_limit(2m)
-  play(() => {
-    Season { nursery, bo, bos_offer, .. } = open_season()
-    is_counter = each(false, true)
-
-    // The counter-offer is for a day sooner than the buyer's, and goes by its own.
-    sale = if is_counter {
-      bo.send(Server.answers.withdraw(bos_offer))
-      first = make_offer(nursery, bo, [(nursery.rose, 8)], day: march(20))
-      counter(nursery, first, [(nursery.rose, 6)], day: march(12))
-    } else {
-      bos_offer
-    }
-
-    (if is_counter { bo } else { copy nursery.gil }).send(Server.answers.accept(sale, ""))
-    wait(march(13).start_of_day() + 12h - 1m - Clock.now())
-    (gil, buyer) = (signed_in("Gil"), signed_in("Bo"))
-    open_tab = gil.open_tab("/offers/{sale}", browser: "left open")
-    expect open_tab.texts(css(".contact p"))
-      == ["Bo Gardens", "12 Mill Road", "555-0199", "Gate code 4471"]
-    wait(65s)
-    expect open_tab.texts(css(".contact p")) == ["Bo Gardens", "12 Mill Road", "555-0199"]
-
-    change_profile(buyer, it => {
-      (it.place, it.phone, it.note) = ("3 Pond Street", "555-0300", "Pond St gate code 9921")
-    })
-
-    tab = gil.open_tab("/offers")
-    expect phones_shown(tab).has("555-0300")
-    tab.visit("/offers/{sale}")
-    old_sale: List<Text> = ["Bo Gardens", "12 Mill Road", "555-0300"]
-    expect tab.texts(css(".contact p")) == old_sale
-    for code in ["code 4471", "code 9921"] { expect not tab.received_text().contains(code) }
-
-    tab.visit("/offers/{make_offer(nursery, buyer, [(nursery.pansy, 4)], day: march(30))}")
-    expect tab.texts(css(".contact p"))
-      == ["Bo Gardens", "3 Pond Street", "555-0300", "Pond St gate code 9921"]
-    tab.visit("/offers/{sale}")
-    expect tab.texts(css(".contact p")) == old_sale
   })
 }

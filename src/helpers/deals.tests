@@ -10,7 +10,7 @@ import ../counters
 import ../inbox { Stage }
 import ../listings
 import ../offers
-import ./market { Nursery, change_listing, new_buyer, open_nursery }
+import ./market { Nursery, change_listing, change_profile, new_buyer, open_nursery }
 
 // A scene starts on March 1.
 pub fn march(day: Int) -> time.Date { time.Date.of(2027, 3, day) else panic("it's in March") }
@@ -108,4 +108,22 @@ pub fn bring_to(nursery: Nursery, buyer: TestClient, id: Str, wanted: Stage) {
     :withdrawn => sender.send(Server.answers.withdraw(id))
     :countered => _ = counter(nursery, id, [(tallest, 1)])
   }
+}
+
+// ## Businesses with phones and addresses
+
+// Bo's offer of $465.00 is waiting, and Bea's of $117.00 has been accepted.
+pub data Contacts { nursery: Nursery, bo: TestClient, bea: TestClient, bos_offer: Text }
+
+pub fn new_contacts() -> Contacts {
+  (nursery, bo, bea) = (open_nursery(), new_buyer("Bo"), new_buyer("Bea"))
+  change_profile(nursery.gil, it => it.phone = "555-0100")
+  change_profile(bo, it => {
+    (it.place, it.phone, it.note) = ("12 Mill Road", "555-0199", "Gate code 4471")
+  })
+
+  change_profile(bea, it => { (it.place, it.phone) = ("7 Quarry Lane", "(555) 0142 x3") })
+  bos_offer = make_offer(nursery, bo, [(nursery.rose, 8), (nursery.pansy, 8)])
+  nursery.gil.send(Server.answers.accept(make_offer(nursery, bea, [(nursery.sage, 4)]), ""))
+  Contacts { nursery, bo, bea, bos_offer }
 }

@@ -15,6 +15,11 @@ pub fn bill_shown(tab: BrowserTab) -> List<Text> { tab.texts(css(".bill dd")) }
 
 pub fn stage_shown(tab: BrowserTab) -> Text { tab.texts(css("hgroup .badge")).join("") }
 
+// The phones in the list of offers. A row with none to show adds nothing to this.
+pub fn phones_shown(tab: BrowserTab) -> List<Text> {
+  tab.texts(css("tbody .phone")).filter(phone => not phone.is_empty())
+}
+
 // The first sentence of each warning in a listing's form.
 pub fn warnings_for(tab: BrowserTab, name: Str) -> List<Text> {
   tab.click("Edit {name}")
