@@ -111,6 +111,38 @@ test "an offer that's sent as either side is disabled is made before that, or is
 
 // ## Through the page
 
+test "a price that changes during the review stops the offer once" with scenarios, test_tabs {
+  play(() => {
+    (nursery, bea) = (open_nursery(), new_buyer("Bea"))
+    nursery.pick(bea, nursery.rose, 2)
+    tab = bea.open_tab("/growers/{nursery.id}/offer")
+    tab.type("Deliver on", "2027-03-12")
+    change_listing(nursery.gil, nursery.rose, it => it.plant.price = 50)
+    wait(3s)
+    tab.click("Send the offer")
+    expect tab.has_text(css("body"), "has changed since") and bill_shown(tab)[0] == "$100.00"
+    wait(1s)
+    tab.click("Send the offer")
+    expect stage_shown(tab) == "Waiting"
+  })
+}
+
+test "an offer is sent once, whatever the network does" with scenarios, test_tabs {
+  play(() => {
+    (nursery, bea) = (open_nursery(), new_buyer("Bea"))
+    nursery.pick(bea, nursery.rose, 2)
+    tab = bea.open_tab("/growers/{nursery.id}/offer")
+    tab.type("Deliver on", "2027-03-12")
+    tab.set_network(
+      each(:lost_request(1), :lost_reply(1), :repeat(5s)),
+      only: "/_calls/offers/make",
+    )
+    tab.click("Send the offer")
+    wait(45s)
+    expect stage_shown(tab) == "Waiting" and bea.send(Server.inbox.list()).size == 1
+  })
+}
+
 fn day_and_note(tab: BrowserTab) -> (Text, Text) {
   (tab.value("Deliver on"), tab.value("Note for the grower"))
 }
