@@ -1,5 +1,4 @@
 import tasks
-import test_tabs { BrowserTab, css }
 import server/scenarios { kill, start, wait }
 import ../share/orders { Line, picks_of }
 import ../share/profile { CartTerms }
@@ -9,9 +8,6 @@ import ./helpers/deals {
 }
 import ./helpers/market {
   Nursery, change_cart, change_listing, list, listed, new_buyer, open_nursery, stock, usual_cart,
-}
-import ./helpers/page {
-  bill_shown, column, press_and_confirm, stage_shown, start_writing, type_trays, warnings_for,
 }
 import ./inbox { Stage }
 import ./listings
@@ -252,409 +248,5 @@ test "countering is all or nothing, and happens once, if the server crashes or i
     start([])
     expect bo.send(Server.inbox.list()).map(row => (row.id, row.stage))
       == [(id, :waiting), (first, :countered)]
-  })
-}
-
-// ## Through the page
-
-test "both lists have the offer and its counter-offer, say who is awaited, and count one sale"
-    with scenarios, test_tabs {
-  play(() => {
-    (nursery, bo, first) = open_deal()
-    _ = make_offer(nursery, bo, [(nursery.sage, 1)])
-    id = counter(nursery, first, [(nursery.rose, 6), (nursery.pansy, 8), (nursery.sage, 2)])
-    (selling, buying) = (nursery.gil.open_tab("/offers"), bo.open_tab("/offers"))
-    expect column(selling, 8) == ["The buyer", "You", "Nobody"]
-    expect column(buying, 8) == ["You", "The grower", "Nobody"]
-    for tab in [copy selling, copy buying] {
-      expect tab.texts(css("nav .count")) == ["1"]
-      expect column(tab, 2) == ["Waiting", "Waiting", "Countered"]
-      expect column(tab, 7) == ["$421.00", "$63.00", "$465.00"]
-      expect tab.texts(css("tbody tr:first-child .counter-tag")) == ["Counter-offer"]
-      expect tab.count(css(".counter-tag")) == 1
-    }
-
-    bo.send(Server.answers.accept(id, ""))
-    test_tabs.wait(3s)
-    expect buying.count(css("nav .count")) == 0
-    for tab in [selling, buying] {
-      expect tab.texts(css(".stats dd")) == ["1", "16", "1", "$421.00"]
-    }
-  })
-}
-
-test "a listing's form warns of an open counter-offer, and not of the offer that it closed"
-    with scenarios, test_tabs {
-  play(() => {
-    (nursery, bo, first) = open_deal()
-    id = counter(nursery, first, [(nursery.pansy, 8), (nursery.sage, 1)])
-    tab = nursery.gil.open_tab("/stock")
-    for name in ["Pansy", "Sage"] {
-      expect warnings_for(tab, name) == ["1 offer is waiting on this listing"]
-    }
-
-    expect warnings_for(tab, "Rose").is_empty()
-
-    bo.send(Server.answers.decline(id, ""))
-    test_tabs.wait(3s)
-    expect warnings_for(tab, "Sage").is_empty()
-  })
-}
-
-// Such as "Changed: Rose (Pink), 8 → 6 trays".
-fn changes_shown(tab: BrowserTab) -> List<Text> {
-  (names, details) = (tab.texts(css(".changes li strong")), tab.texts(css(".changes .detail")))
-  (badges, colors) = (tab.texts(css(".changes .badge")), tab.texts(css(".changes small")))
-  List.filled_by(badges.size, i => "{badges[i]}: {names[i]} ({colors[i]}), {details[i]}")
-}
-
-// The carts, the total and the cost per tray, and then any new day, charge or size of cart.
-fn comparison(tab: BrowserTab) -> List<Text> { tab.texts(css(".comparison dd")) }
-
-test "a buyer sees new heights, prices and carts, and accepts at the counter-offer's total"
-    with scenarios, test_tabs {
-  play(() => {
-    (nursery, bo, first) = open_deal()
-    gil = copy nursery.gil
-    change_listing(gil, nursery.rose, it => { (it.plant.height, it.plant.price) = (26, 50) })
-    change_listing(gil, nursery.pansy, it => it.plant.price = 11)
-    change_listing(gil, nursery.sage, it => it.plant.price = 20)
-    change_cart(gil, CartTerms { ..usual_cart, charge: 60 })
-    _ = counter(
-      nursery,
-      first,
-      [(nursery.rose, 8), (nursery.pansy, 8), (nursery.sage, 1)],
-      note: "They grew.",
-    )
-
-    tab = bo.open_tab("/offers/{first}")
-    expect stage_shown(tab) == "Countered" and bill_shown(tab)[2] == "$465.00"
-    expect tab.has_text(css(".alert"), "Gil Nursery countered this offer on Mar 1, 2027.")
-    expect not tab.is_visible("Withdraw") and tab.count(css(".changes")) == 0
-    tab.click("See the counter-offer")
-    expect tab.texts(css("h1")) == ["Counter-offer from Gil Nursery"]
-      and not tab.is_visible("Withdraw")
-    expect changes_shown(tab) == [
-      "Changed: Rose (Pink), 25 → 26 in",
-      "Changed: Pansy (Pink), $12.50 → $11.00 a tray",
-      "Added: Sage (Pink), 1 tray at $20.00 · 12 in · Annuals",
-    ]
-
-    expect comparison(tab) == ["1 → 2", "$465.00 → $518.00", "$29.06 → $30.47"]
-    expect column(tab, 4) == ["$40.00", "$20.00", "$11.00"]
-      and tab.is_visible("Delivery, 2 carts at $45.00")
-    expect tab.texts(css(".remark:not(.contact) > *"))
-      == ["The buyer's note", "Before 9, please.", "The grower's note", "They grew."]
-
-    change_listing(gil, nursery.pansy, it => it.plant.price = 15)
-    tab.type("Reply to the grower", "Fine by me.")
-    tab.click("Accept")
-    expect tab.is_visible("Buy 17 trays for $518.00?")
-    tab.click("Buy them")
-    expect bill_shown(tab)[2] == "$518.00" and stock(nursery) == [32, 19, 1]
-
-    selling = gil.open_tab(tab.address())
-    expect selling.texts(css("h1")) == ["Counter-offer to Bo Gardens"]
-    expect selling.is_visible(
-      "Bo Gardens accepted this counter-offer on Mar 1, 2027. “Fine by me.”"
-    )
-    selling.click("See the first offer")
-    expect selling.address() == "/offers/{first}" and not selling.is_visible("Accept")
-  })
-}
-
-test "a new day, charge or size of cart is shown, and either side can end the counter-offer"
-    with scenarios, test_tabs {
-  play(() => {
-    (nursery, bo, first) = open_deal()
-    change_cart(nursery.gil, CartTerms { height: 72, trays_per_shelf: 5, charge: 29 })
-    id = counter(nursery, first, [(nursery.rose, 8), (nursery.pansy, 8)], day: march(19))
-    (buying, selling) = (bo.open_tab("/offers/{id}"), nursery.gil.open_tab("/offers/{id}"))
-    expect changes_shown(buying).is_empty() and not selling.is_visible("Accept")
-    expect comparison(buying) == [
-      "1 → 1", "$465.00 → $449.00", "$29.06 → $28.06", "Mar 12, 2027 → Mar 19, 2027",
-      "$45.00 → $29.00", "60 in, 4 a shelf → 72 in, 5 a shelf",
-    ]
-
-    if each(true, false) {
-      press_and_confirm(buying, "Decline", "Decline it")
-      expect buying.is_visible("Bo Gardens declined this counter-offer on Mar 1, 2027.")
-    } else {
-      press_and_confirm(selling, "Withdraw", "Withdraw it")
-      expect selling.is_visible("Gil Nursery withdrew this counter-offer on Mar 1, 2027.")
-    }
-  })
-}
-
-test "a buyer can pick the trays of either the offer or its counter-offer again"
-    with scenarios, test_tabs {
-  play(() => {
-    (nursery, bo, first) = open_deal()
-    id = counter(nursery, first, [(nursery.rose, 6), (nursery.sage, 2)])
-    is_first = each(true, false)
-    tab = bo.open_tab("/offers/{if is_first { first } else { id }}")
-    tab.click("Pick these again")
-    picked: List<Text> = if is_first { ["8", "8", "0"] } else { ["6", "0", "2"] }
-    expect ["Rose", "Pansy", "Sage"].map(name => tab.value("Trays of {name}")) == picked
-  })
-}
-
-test "a grower is warned when an offer and a counter-offer want the same trays, and a buyer isn't"
-    with scenarios, test_tabs {
-  play(() => {
-    (nursery, bo, first) = open_deal()
-    id = counter(nursery, first, [(nursery.rose, 6), (nursery.pansy, 8)])
-    beas = make_offer(nursery, new_buyer("Bea"), [(nursery.rose, 4)])
-    selling = nursery.gil.open_tab("/offers/{beas}")
-    expect selling.texts(css(".rivals")) == [
-      "If you accept this, there won't be enough left for your counter-offer to Bo Gardens ($385.00).",
-    ]
-    selling.click("Bo Gardens ($385.00)")
-    expect selling.texts(css(".rivals"))
-      == ["If they accept this, there won't be enough left for Bea Gardens ($205.00)."]
-
-    buying = bo.open_tab("/offers/{id}")
-    expect buying.count(css(".alert")) == 0
-    nursery.gil.send(Server.answers.accept(beas, ""))
-    test_tabs.wait(3s)
-    expect stage_shown(buying) == "Can't be filled" and buying.is_disabled("Accept")
-    expect bo.send(Server.answers.accept(id, "")) fails e
-      and e.message.contains("Rose has only 5 trays left.")
-    expect stock(nursery) == [40, 20, 5]
-    buying.click("See the first offer")
-    for secret in ["Bea Gardens", beas[..]] { expect not buying.received_text().contains(secret) }
-  })
-}
-
-// ## Writing one on the page
-
-fn counts(tab: BrowserTab, names: [Str]) -> List<Text> {
-  names.map(name => tab.value("Trays of {name}"))
-}
-
-test "a grower who is short of roses fills the shelf with sage, and the buyer accepts"
-    with scenarios, test_tabs {
-  play(() => {
-    (nursery, bo, first) = open_deal()
-    nursery.gil.send(
-      Server.answers.accept(make_offer(nursery, new_buyer("Bea"), [(nursery.rose, 3)]), "")
-    )
-    expect stage(bo, first) is :blocked
-    selling = start_writing(nursery, first)
-    expect counts(selling, ["Rose", "Pansy", "Sage"]) == ["6", "8", "0"]
-    expect bill_shown(selling) == ["$340.00", "$45.00", "$385.00", "$27.50"]
-    expect selling.count(css(".carts figure")) == 1 and selling.value("Deliver on") == "2027-03-12"
-    selling.click("Add 2 Sage")
-    selling.type("Note for the buyer", "Sage would fill the shelf.")
-    selling.click("Send the counter-offer")
-    expect selling.texts(css("h1")) == ["Counter-offer to Bo Gardens"]
-      and selling.count(css("#notices")) == 0
-    expect stage(bo, first) is :countered and stock(nursery) == [40, 20, 6]
-
-    buying = bo.open_tab(selling.address())
-    expect changes_shown(buying) == [
-      "Changed: Rose (Pink), 8 → 6 trays",
-      "Added: Sage (Pink), 2 trays at $18.00 · 12 in · Annuals",
-    ]
-    expect comparison(buying) == ["1 → 1", "$465.00 → $421.00", "$29.06 → $26.31"]
-    expect buying.is_visible("Sage would fill the shelf.")
-      and not buying.is_visible("Propose changes")
-    press_and_confirm(buying, "Accept", "Buy them")
-    expect stock(nursery) == [32, 18, 0]
-    buying.click("Offers")
-    expect buying.texts(css(".stats dd")) == ["0", "16", "1", "$421.00"]
-  })
-}
-
-test "a listing that has become another plant is left out, and is added at its own price"
-    with scenarios, test_tabs {
-  play(() => {
-    (nursery, bo, first) = open_deal()
-    change_listing(nursery.gil, nursery.rose, it => {
-      (it.plant.name, it.plant.price) = ("Hydrangea", 55)
-    })
-
-    selling = start_writing(nursery, first)
-    expect counts(selling, ["Hydrangea", "Pansy"]) == ["0", "8"]
-      and bill_shown(selling)[2] == "$145.00"
-    type_trays(selling, "Hydrangea", 4)
-    selling.click("Send the counter-offer")
-    buying = bo.open_tab(selling.address())
-    expect bill_shown(buying)[2] == "$365.00"
-    expect changes_shown(buying) == [
-      "Dropped: Rose (Pink), 8 trays at $40.00 · 25 in · Annuals",
-      "Added: Hydrangea (Pink), 4 trays at $55.00 · 25 in · Annuals",
-    ]
-
-    selling.click("Stock")
-    selling.click("Edit Hydrangea")
-    selling.type("Plant name", "Rose")
-    expect selling.has_text(css("dialog .alert"), "1 offer is waiting on this listing.")
-    selling.click("Save")
-    test_tabs.wait(3s)
-    expect stage_shown(buying) == "Can't be filled" and buying.count(css(".relisting")) == 1
-    id = bo.send(Server.inbox.one(first)).outcome?.counter_id else never
-    expect bo.send(Server.answers.accept(id, "")) fails e
-      and e.message.contains("has changed since")
-    expect nursery.gil.send(Server.answers.accept(first, "")) fails e
-      and e.message.contains("countered")
-    expect stock(nursery) == [40, 20, 9]
-  })
-}
-
-test "a price that changes while a counter-offer is being written stops it once"
-    with scenarios, test_tabs {
-  play(() => {
-    (nursery, bo, first) = open_deal()
-    tab = start_writing(nursery, first)
-    type_trays(tab, "Rose", 6)
-
-    // A step in another tab waits for this one to catch up, and a plain call doesn't.
-    has_heard = each(true, false)
-    if has_heard {
-      other_tab = nursery.gil.open_tab("/stock")
-      other_tab.click("Edit Pansy")
-      other_tab.type("Price per tray", "11")
-      other_tab.click("Save")
-      test_tabs.wait(3s)
-    } else {
-      tab.set_network(:late_request(2s))
-      change_listing(nursery.gil, nursery.pansy, it => it.plant.price = 11)
-    }
-
-    expect bill_shown(tab)[2] == if has_heard { "$373.00" } else { "$385.00" }
-    tab.click("Send the counter-offer")
-    test_tabs.wait(10s)
-    expect stage(bo, first) is :waiting and tab.has_text(css("form"), "changed")
-    expect bill_shown(tab)[2] == "$373.00"
-
-    tab.set_network(:ok)
-    tab.click("Send the counter-offer")
-    expect stage_shown(tab) == "Waiting" and bill_shown(tab)[2] == "$373.00"
-  })
-}
-
-test "sending is stopped once by a change to its plants or cart, and not by any other"
-    with scenarios, test_tabs {
-  set_time_limit(2m)
-  play(() => {
-    (nursery, bo, first) = open_deal()
-    (gil, tab) = (copy nursery.gil, start_writing(nursery, first))
-    way = each(0..7)
-    match way {
-      0 => change_listing(gil, nursery.rose, it => it.plant.height = 26)
-      1 => change_listing(gil, nursery.rose, it => it.plant.name = "Hydrangea")
-      2 => gil.send(Server.listings.remove(Seen.of(listed(gil, nursery.rose))))
-      3 => change_cart(gil, CartTerms { ..usual_cart, trays_per_shelf: 5 })
-      4 => change_listing(gil, nursery.rose, it => it.plant.price = 50)
-      5 => change_listing(gil, nursery.sage, it => it.plant.price = 1)
-      else => change_listing(gil, nursery.rose, it => it.stock = 8)
-    }
-
-    // The grower carries on, without having noticed.
-    test_tabs.wait(3s)
-    tab.click("One less Pansy")
-    tab.click("Review and send")
-    tab.click("Send the counter-offer")
-    if way < 4 {
-      expect stage(bo, first) is :waiting | :blocked and tab.has_text(css("form"), "changed")
-      test_tabs.wait(1s)
-      tab.click("Send the counter-offer")
-    }
-
-    expect stage_shown(tab) == "Waiting" and stage(bo, first) is :countered
-  })
-}
-
-test "an offer that's withdrawn while its counter-offer is being written gets none"
-    with scenarios, test_tabs {
-  play(() => {
-    (nursery, bo, first) = open_deal()
-    tab = start_writing(nursery, first)
-    type_trays(tab, "Rose", 6)
-    has_heard = each(true, false)
-    if not has_heard { tab.set_network(:late_request(2s)) }
-    bo.send(Server.answers.withdraw(first))
-    if not has_heard { tab.click("Send the counter-offer") }
-    test_tabs.wait(10s)
-    expect tab.is_visible("This offer is now “Withdrawn”, so you can't propose changes to it.")
-    expect not tab.is_visible("Send the counter-offer") and bo.send(Server.inbox.list()).size == 1
-  })
-}
-
-test "a counter-offer is sent once, whatever the network does" with scenarios, test_tabs {
-  play(() => {
-    (nursery, bo, first) = open_deal()
-    tab = start_writing(nursery, first)
-    tab.type("Deliver on", "2027-04-11")
-    tab.set_network(
-      each(:lost_request(1), :lost_reply(1), :repeat(5s)),
-      only: "/_calls/counters/send",
-    )
-    tab.click("Send the counter-offer")
-    test_tabs.wait(45s)
-    expect stage_shown(tab) == "Waiting" and tab.is_visible("For Sunday, April 11, 2027")
-    expect bo.send(Server.inbox.list()).size == 2 and tab.count(css("#notices")) == 0
-  })
-}
-
-test "a grower is told why a counter-offer won't do, and can mend it" with scenarios, test_tabs {
-  play(() => {
-    (nursery, bo, first) = open_deal()
-    _ = list(nursery.gil, "Plugs", 3, 9, 5_000)
-    tab = start_writing(nursery, first)
-    tab.type("Note for the buyer", "Hello.")
-    tab.click("Send the counter-offer")
-    expect tab.has_text(css("form"), "That's just what they offered.")
-
-    type_trays(tab, "Plugs", 985)
-    expect tab.is_visible("An offer can have up to 1,000 trays.")
-      and counts(tab, ["Plugs"]) == ["0"]
-    for name in ["Rose", "Pansy"] { type_trays(tab, name, 0) }
-    tab.click("Send the counter-offer")
-    expect tab.has_text(css("form"), "needs at least one tray")
-
-    type_trays(tab, "Rose", 6)
-    change_listing(nursery.gil, nursery.rose, it => it.stock = 5)
-    test_tabs.wait(3s)
-    tab.click("Send the counter-offer")
-    expect tab.has_text(css("form"), "Rose has only 5 trays left.")
-    test_tabs.wait(1s)
-    tab.click("One less Rose")
-    tab.click("Send the counter-offer")
-    expect bill_shown(tab)[2] == "$245.00"
-      and tab.is_visible("Hello.")
-      and stage(bo, first) is :countered
-  })
-}
-
-test "after a reload or a detour, the counters and the bill both start over"
-    with scenarios, test_tabs {
-  play(() => {
-    (nursery, _, first) = open_deal()
-    tab = start_writing(nursery, first)
-    type_trays(tab, "Rose", 6)
-    tab.type("Deliver on", "2027-03-19")
-    if each(true, false) {
-      tab.reload()
-    } else {
-      tab.click("Back to the offer")
-      tab.click("Propose changes")
-    }
-
-    expect counts(tab, ["Rose", "Pansy"]) == ["8", "8"] and bill_shown(tab)[2] == "$465.00"
-    expect tab.value("Deliver on") == "2027-03-12" and comparison(tab).size == 3
-  })
-}
-
-test "only the grower of a buyer's offer gets a form to counter it" with scenarios, test_tabs {
-  play(() => {
-    (nursery, bo, first) = open_deal()
-    expect not bo.open_tab("/offers/{first}").is_visible("Propose changes")
-    expect bo.open_tab("/offers/{first}/counter").is_visible("That's only for growers.")
-    tab = nursery.gil.open_tab("/offers/{counter(nursery, first, [(nursery.rose, 6)])}")
-    expect not tab.is_visible("Propose changes")
-    tab.visit("{tab.address()}/counter")
-    expect tab.is_visible("A counter-offer can't be countered.")
   })
 }

@@ -1,9 +1,10 @@
+// The list of offers. The tests of one offer's screen are in src/scenes.
 import test_tabs { BrowserTab, becomes_true, css, wait }
 import server/scenarios { TestClient }
 import ./account { signed_in }
 import ./answers
 import ./helpers/deals {
-  Contacts, bring_to, counter, make_offer, march, new_contacts, wait_past_the_usual_day,
+  Contacts, bring_to, counter, make_offer, march, new_contacts, open_deal, wait_past_the_usual_day,
 }
 import ./helpers/market {
   a_buyer, change_listing, change_profile, move_to, new_buyer, new_grower, open_nursery,
@@ -44,6 +45,31 @@ test "each side's list has just their offers, and counts only sales in its total
     expect column(buying, 6) == ["$27.00", "$23.75", "$50.00"]
     expect column(buying, 7) == ["$135.00", "$95.00", "$450.00"]
     expect bo.open_tab("/offers").count(css("nav .count")) == 0
+  })
+}
+
+test "both lists have the offer and its counter-offer, say who is awaited, and count one sale" {
+  play(() => {
+    (nursery, bo, first) = open_deal()
+    _ = make_offer(nursery, bo, [(nursery.sage, 1)])
+    id = counter(nursery, first, [(nursery.rose, 6), (nursery.pansy, 8), (nursery.sage, 2)])
+    (selling, buying) = (nursery.gil.open_tab("/offers"), bo.open_tab("/offers"))
+    expect column(selling, 8) == ["The buyer", "You", "Nobody"]
+    expect column(buying, 8) == ["You", "The grower", "Nobody"]
+    for tab in [copy selling, copy buying] {
+      expect tab.texts(css("nav .count")) == ["1"]
+      expect column(tab, 2) == ["Waiting", "Waiting", "Countered"]
+      expect column(tab, 7) == ["$421.00", "$63.00", "$465.00"]
+      expect tab.texts(css("tbody tr:first-child .counter-tag")) == ["Counter-offer"]
+      expect tab.count(css(".counter-tag")) == 1
+    }
+
+    bo.send(Server.answers.accept(id, ""))
+    wait(3s)
+    expect buying.count(css("nav .count")) == 0
+    for tab in [selling, buying] {
+      expect tab.texts(css(".stats dd")) == ["1", "16", "1", "$421.00"]
+    }
   })
 }
 

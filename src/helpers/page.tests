@@ -20,6 +20,16 @@ pub fn phones_shown(tab: BrowserTab) -> List<Text> {
   tab.texts(css("tbody .phone")).filter(phone => not phone.is_empty())
 }
 
+// Such as "Changed: Rose (Pink), 8 → 6 trays".
+pub fn changes_shown(tab: BrowserTab) -> List<Text> {
+  (names, details) = (tab.texts(css(".changes li strong")), tab.texts(css(".changes .detail")))
+  (badges, colors) = (tab.texts(css(".changes .badge")), tab.texts(css(".changes small")))
+  List.filled_by(badges.size, i => "{badges[i]}: {names[i]} ({colors[i]}), {details[i]}")
+}
+
+// The carts, the total and the cost per tray, and then any new day, charge or size of cart.
+pub fn comparison(tab: BrowserTab) -> List<Text> { tab.texts(css(".comparison dd")) }
+
 // The first sentence of each warning in a listing's form.
 pub fn warnings_for(tab: BrowserTab, name: Str) -> List<Text> {
   tab.click("Edit {name}")
