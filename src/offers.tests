@@ -127,6 +127,26 @@ test "a price that changes during the review stops the offer once" with scenario
   })
 }
 
+test "a pick follows its listing into the offer, even once that's another plant"
+    with scenarios, test_tabs {
+  play(() => {
+    (nursery, bo) = (open_nursery(), new_buyer("Bo"))
+    nursery.pick(bo, nursery.rose, 4)
+    nursery.pick(bo, nursery.sage, 2)
+    change_listing(nursery.gil, nursery.rose, it => {
+      (it.plant.name, it.plant.height, it.plant.price) = ("Tomato", 14, 19)
+    })
+
+    tab = bo.open_tab("/growers/{nursery.id}/offer")
+    expect column(tab, 1) == ["Tomato Pink", "Sage Pink"] and column(tab, 3) == ["4", "2"]
+    expect bill_shown(tab)[2] == "$157.00"
+    tab.type("Deliver on", "2027-03-12")
+    tab.click("Send the offer")
+    expect stage_shown(tab) == "Waiting" and bill_shown(tab)[2] == "$157.00"
+    expect column(tab, 1) == ["Tomato Pink", "Sage Pink"] and column(tab, 3) == ["4", "2"]
+  })
+}
+
 test "an offer is sent once, whatever the network does" with scenarios, test_tabs {
   play(() => {
     (nursery, bea) = (open_nursery(), new_buyer("Bea"))

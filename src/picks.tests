@@ -197,6 +197,20 @@ test "the empty spaces are offered, and filling them costs no more delivery"
   })
 }
 
+test "two rides that are each free can take another cart together" with scenarios, test_tabs {
+  play(() => {
+    nursery = open_nursery()
+    tab = new_buyer("Bo").open_tab("/growers/{nursery.id}")
+    type_trays(tab, "Rose", 6)
+    expect bill_shown(tab)[2] == "$285.00"
+    expect tab.texts(css(".free-rides :is(strong, button)"))
+      == ["Pansy", "+10", "Rose", "+2", "Sage", "+2"]
+
+    for (name, trays) in [("Sage", 2), ("Pansy", 10)] { type_trays(tab, name, trays) }
+    expect tab.is_visible("Delivery, 2 carts at $45.00") and bill_shown(tab)[2] == "$491.00"
+  })
+}
+
 test "trays go tallest first, even where another arrangement would save a cart"
     with scenarios, test_tabs {
   play(() => {

@@ -1,16 +1,22 @@
 // What an offer's screen gives of its buyer's address, phone and notes for the driver.
 import test_tabs { css, wait }
+import server/backend
 import server/scenarios
+import ../../share/profile { Profile }
 import ../account { signed_in }
 import ../answers
 import ../helpers/deals {
   Contacts, bring_to, counter, make_offer, march, new_contacts, open_deal, stage,
   wait_past_the_usual_day,
 }
-import ../helpers/market { Nursery, change_profile, move_to, new_buyer, open_nursery, stock }
+import ../helpers/market {
+  Nursery, a_buyer, change_profile, move_to, new_buyer, open_nursery, stock,
+}
 import ../helpers/page { phones_shown, stage_shown }
+import ../helpers/samples { put_offer, sample_state, terms_from }
 import ../inbox { Stage }
 import ../main { play }
+import ../state { Business, Offer, Terms }
 
 with scenarios, test_tabs
 
@@ -44,6 +50,14 @@ test "after a buyer moves, just their earlier offers say so" {
     expect tab.count(css(".moved")) == 0
     expect nursery.gil.send(Server.inbox.one(later)).buyer.place == "9 Far Lane"
   })
+}
+
+test "an offer that was saved without an address opens with the buyer's current one" {
+  var db = sample_state()
+  put_offer(edit db, "bo", Offer { terms: Terms { ..terms_from("bo"), deliver_to: none } })
+  db.businesses.put("bo", Business { profile: Profile { ..a_buyer("bo"), place: "3 Pond Street" } })
+  offer = inbox.one(backend.fake_user(each("gil", "bo")), march(2).start_of_day(), db, "bo")
+  expect offer.buyer.place == "3 Pond Street" and not offer.has_buyer_moved
 }
 
 test "a grower sees the phone while an offer is open or accepted, and the notes until its day" {

@@ -5,9 +5,12 @@ import server/scenarios
 import ../../share/profile { CartTerms }
 import ../answers
 import ../helpers/deals { counter, make_offer, open_deal, stage }
-import ../helpers/market { change_cart, change_listing, list, listed, new_buyer, stock, usual_cart }
+import ../helpers/market {
+  change_cart, change_listing, list, listed, new_buyer, open_nursery, stock, usual_cart,
+}
 import ../helpers/page {
-  bill_shown, changes_shown, comparison, press_and_confirm, stage_shown, start_writing, type_trays,
+  bill_shown, changes_shown, column, comparison, press_and_confirm, stage_shown, start_writing,
+  type_trays,
 }
 import ../inbox
 import ../listings
@@ -84,6 +87,59 @@ test "a listing that has become another plant is left out, and is added at its o
     expect nursery.gil.send(Server.answers.accept(first, "")) fails e
       and e.message.contains("countered")
     expect stock(nursery) == [40, 20, 9]
+  })
+}
+
+test "a plant that's kept has the offer's lower price for every tray, even those that are added" {
+  play(() => {
+    (nursery, _, first) = open_deal()
+    change_listing(nursery.gil, nursery.rose, it => { (it.plant.price, it.stock) = (50, 12) })
+    tab = start_writing(nursery, first)
+    type_trays(tab, "Rose", 12)
+    tab.click("Send the counter-offer")
+    expect stage_shown(tab) == "Waiting"
+    expect column(tab, 3) == ["12", "8"] and column(tab, 4) == ["$40.00", "$12.50"]
+    expect changes_shown(tab) == ["Changed: Rose (Pink), 8 → 12 trays"]
+    expect comparison(tab)[..2] == ["1 → 2", "$465.00 → $670.00"]
+  })
+}
+
+test "a plant that's removed and listed again is left out, and is added at its new price" {
+  play(() => {
+    (nursery, bo, first) = open_deal()
+    nursery.gil.send(Server.listings.remove(Seen.of(listed(nursery.gil, nursery.rose))))
+    _ = list(nursery.gil, "Rose", 25, 50, 9)
+    selling = start_writing(nursery, first)
+    expect counts(selling, ["Rose", "Pansy"]) == ["0", "8"]
+    type_trays(selling, "Rose", 8)
+    selling.click("Send the counter-offer")
+
+    buying = bo.open_tab(selling.address())
+    expect stage_shown(buying) == "Waiting" and bill_shown(buying)[2] == "$545.00"
+    expect changes_shown(buying) == [
+      "Dropped: Rose (Pink), 8 trays at $40.00 · 25 in · Annuals",
+      "Added: Rose (Pink), 8 trays at $50.00 · 25 in · Annuals",
+    ]
+  })
+}
+
+test "a counter-offer with one tray fewer can take another cart, and cost more" {
+  play(() => {
+    nursery = open_nursery()
+    change_cart(nursery.gil, CartTerms { ..usual_cart, trays_per_shelf: 2 })
+    first = make_offer(nursery, new_buyer("Bo"), [
+      (list(nursery.gil, "Maple", 31, 30, 3), 3),
+      (list(nursery.gil, "Lilac", 26, 40, 1), 1),
+      (list(nursery.gil, "Phlox", 18, 30, 8), 8),
+      (list(nursery.gil, "Mint", 11, 18, 8), 8),
+    ])
+
+    tab = start_writing(nursery, first)
+    tab.click("One less Maple")
+    tab.click("Send the counter-offer")
+    expect stage_shown(tab) == "Waiting"
+    expect changes_shown(tab) == ["Changed: Maple (Pink), 3 → 2 trays"]
+    expect comparison(tab)[..2] == ["3 → 4", "$649.00 → $664.00"]
   })
 }
 

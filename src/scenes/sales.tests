@@ -5,7 +5,7 @@ import server/scenarios { TestClient }
 import ../../share/plants { Plant }
 import ../account { signed_in }
 import ../answers
-import ../helpers/deals { make_offer, wait_past_the_usual_day }
+import ../helpers/deals { make_offer, open_deal, wait_past_the_usual_day }
 import ../helpers/market { Nursery, change_listing, listed, new_buyer, open_nursery, stock }
 import ../helpers/page { bill_shown, column, press_and_confirm, stage_shown, type_trays }
 import ../inbox
@@ -142,6 +142,21 @@ test "a grower is warned of the offers that accepting one would leave short" {
     expect nursery.gil.open_tab("/offers/{id}").texts(css(".rivals"))
       == ["If you accept this, there won't be enough left for Bo Gardens ($205.00)."]
     expect bea.send(Server.inbox.one(id)).rivals.is_empty()
+  })
+}
+
+test "the warning skips an offer while that can't be filled for another reason" {
+  play(() => {
+    (nursery, _, bos) = open_deal()
+    _ = make_offer(nursery, new_buyer("Bea"), [(nursery.rose, 6), (nursery.sage, 4)])
+    tab = nursery.gil.open_tab("/offers/{bos}")
+    warning = "If you accept this, there won't be enough left for Bea Gardens ($402.00)."
+    expect tab.texts(css(".rivals")) == [warning]
+
+    change_listing(nursery.gil, nursery.sage, it => it.plant.name = "Garden sage")
+    expect becomes_true(5s, () => tab.count(css(".rivals")) == 0)
+    change_listing(nursery.gil, nursery.sage, it => it.plant.name = "Sage")
+    expect becomes_true(5s, () => tab.texts(css(".rivals")) == [warning])
   })
 }
 
