@@ -193,16 +193,16 @@ pub fn offers_to_buy_from(db: State, user: User, grower_id: Str) -> Map<Text, Of
 
 // The open offers and counter-offers that were sent to the user, by id.
 pub fn offers_to_answer(db: State, user: User, now: Moment) -> Map<Text, Offer> {
-  still_open(db, user, now, it => it.waiting_for)
+  open_offers_in(db, user, now, it => it.waiting_for)
 }
 
 // The open offers and counter-offers for the user's own plants, by id. A buyer has none.
 pub fn offers_on_own_stock(db: State, user: User, now: Moment) -> Map<Text, Offer> {
-  still_open(db, user, now, it => it.wants_stock_of)
+  open_offers_in(db, user, now, it => it.wants_stock_of)
 }
 
-// Those that an index has under the user's id, unless they're past their day.
-fn still_open(
+// The open offers that an index has under the user's id. It has those that have expired too.
+fn open_offers_in(
   db: State,
   user: User,
   now: Moment,
@@ -211,7 +211,7 @@ fn still_open(
   var found = Map<Text, Offer>()
   for row in db.offers.all_with_key(index, user.id) {
     opened = open_offer(user, row.value()) else continue
-    if not state.is_past(opened.terms.deliver_on, now) { found[row.key()] = opened }
+    if opened.is_open(now) { found[row.key()] = opened }
   }
 
   found

@@ -1,5 +1,6 @@
 import tasks
 import server/scenarios { kill, start, wait }
+import ../share/offer_stage { Stage }
 import ../share/orders { Line, picks_of }
 import ../share/profile { CartTerms }
 import ./account { signed_in }
@@ -9,7 +10,7 @@ import ./helpers/deals {
 import ./helpers/market {
   Nursery, change_cart, change_listing, list, listed, new_buyer, open_nursery, stock, usual_cart,
 }
-import ./inbox { Stage }
+import ./inbox
 import ./listings
 import ./main { play }
 import ./people { id_of }

@@ -2,6 +2,7 @@
 import fields
 import time
 import server/backend { Now, User }
+import ../share/offer_stage { Stage }
 import ../share/orders { Bill, Order }
 import ../share/plants { Plant }
 import ../share/profile { Phone, Place, Profile }
@@ -10,9 +11,6 @@ import ./access
 import ./secrets
 import ./selling
 import ./state { Offer, Outcome, State, Terms }
-
-// An offer is `blocked` while it's waiting and the grower can't fill it.
-pub type Stage = waiting | blocked | accepted | declined | withdrawn | countered | expired
 
 // Whose answer an offer is waiting for.
 pub type Awaited = you | other_side | nobody
@@ -77,7 +75,7 @@ export query list(user: User, now: Now, db: State) -> List<OfferRow> {
     }
   })
 
-  rows.reversed().sorted_by(row => row.stage is not :waiting | :blocked)
+  rows.reversed().sorted_by(row => not row.stage.is_open())
 }
 
 spec fn sums_up(row: OfferRow, terms: Terms) -> Bool {
@@ -275,17 +273,22 @@ fn relistings_in(db: State, terms: Terms) -> List<Relisting> {
 }
 
 fn stage_of(db: State, offer: Offer, now: Moment) -> Stage {
+  claim result.is_open() == offer.is_open(now)
+
+  if offer.is_open(now) {
+    return if selling.refusal(db, offer.terms, now) is none { :waiting } else { :blocked }
+  }
+
   match offer.outcome?.verdict {
     some(:accepted) => :accepted
     some(:declined) => :declined
     some(:withdrawn) => :withdrawn
     some(:countered) => :countered
-    none if state.is_past(offer.terms.deliver_on, now) => :expired
-    none => if selling.refusal(db, offer.terms, now) is none { :waiting } else { :blocked }
+    none => :expired
   }
 }
 
 fn awaited_by(user: User, terms: Terms, stage: Stage) -> Awaited {
-  if stage is not :waiting | :blocked { return :nobody }
+  if not stage.is_open() { return :nobody }
   if terms.recipient_id() == user.id { :you } else { :other_side }
 }

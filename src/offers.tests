@@ -1,12 +1,13 @@
 import tasks
 import test_tabs { BrowserTab, css }
 import server/scenarios { TestClient, anonymous, wait }
+import ../share/offer_stage { Stage }
 import ../share/profile { CartTerms }
 import ./account { sign_in_by_form, signed_in }
 import ./helpers/deals { bring_to, counter, make_offer, march, order_for, send_offer }
 import ./helpers/market { Nursery, change_listing, listed, new_buyer, new_grower, open_nursery }
 import ./helpers/page { bill_shown, column, press_and_confirm, stage_shown, type_trays }
-import ./inbox { Stage }
+import ./inbox
 import ./main { play }
 import ./people { id_of }
 

@@ -68,9 +68,10 @@ pub type Verdict = accepted | declined | withdrawn | countered
 // An offer that was countered has its counter-offer's id.
 pub data Outcome { verdict: Verdict, reply: Note, at: Moment, counter_id: Text? = none }
 
-// An offer with no outcome is waiting for one.
+// An offer gets an outcome when it's closed. One that expires never does.
 pub data Offer { terms: Terms, outcome: Outcome? = none }
 
+// "Open" always means this: nobody has closed it, and its day hasn't passed.
 pub fn Offer.is_open(self, now: Moment) -> Bool {
   @outcome is none and not is_past(@terms.deliver_on, now)
 }

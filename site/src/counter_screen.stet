@@ -38,7 +38,7 @@ view CounterScreen(id: Text) at "/offers/{id}/counter" in Shell {
     </header>
     if @offer.first is not none {
       <p class="alert warning">"A counter-offer can't be countered."</p>
-    } else if @offer.stage is not :waiting | :blocked {
+    } else if not @offer.stage.is_open() {
       <p class="alert warning">
         "This offer is now “{stages.label(@offer.stage)}”, so you can't propose changes to it."
       </p>

@@ -62,7 +62,7 @@ view OfferScreen(id: Text) at "/offers/{id}" in Shell {
         "The listing for {describe(relisting.was)} is now for {describe(relisting.now)}."
       </p>
     }
-    if @offer.has_buyer_moved and @offer.stage is :waiting | :blocked | :accepted {
+    if @offer.has_buyer_moved and (@offer.stage.is_open() or @offer.stage is :accepted) {
       which = if @offer.first is none { "this offer" } else { "the first offer" }
       <p class="alert warning moved">
         "{@offer.buyer.name} has changed their address since making {which}. It's still for {@offer.buyer.place}."
@@ -86,7 +86,7 @@ view OfferScreen(id: Text) at "/offers/{id}" in Shell {
         />
         <Remark title="The buyer's note" note={@offer.first?.note else @offer.note}/>
         if @offer.first is not none { <Remark title="The grower's note" note={@offer.note}/> }
-        if @offer.stage is :waiting | :blocked {
+        if @offer.stage.is_open() {
           if @offer.is_sender {
             <WithdrawButton id={id} noun={noun(@offer)}/>
           } else {

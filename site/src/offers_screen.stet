@@ -1,8 +1,9 @@
 // All of a user's offers, with those that need an answer first.
 import locale
 import extra/data_table { Column, DataTable, FilterOption }
+import ../../share/offer_stage { Stage }
 import ../../src/businesses
-import ../../src/inbox { Awaited, OfferRow, Stage }
+import ../../src/inbox { Awaited, OfferRow }
 import ./format { dollars }
 import ./layout { Shell }
 import ./stages { StageBadge }
@@ -54,7 +55,7 @@ view Totals(rows: [OfferRow], is_grower: Bool) {
 
   <dl class="stats">
     <div>
-      <dt>"Awaiting an answer"</dt><dd>{rows.count(row => row.stage is :waiting | :blocked)}</dd>
+      <dt>"Awaiting an answer"</dt><dd>{rows.count(row => row.stage.is_open())}</dd>
     </div>
     <div>
       <dt>

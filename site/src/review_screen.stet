@@ -24,7 +24,7 @@ view ReviewScreen(id: Text) at "/growers/{id}/offer" in Shell {
   live shop = await Server.board.shop(id)
   live picked = await Server.picks.from_grower(id)
   live mine = await Server.businesses.mine()
-  live standing = await Server.inbox.open_with(id)
+  live open = await Server.inbox.open_with(id)
   live order = order_of(@shop.cart, @shop.listings, @picked)
   live bill = @order.bill()
 
@@ -37,7 +37,7 @@ view ReviewScreen(id: Text) at "/growers/{id}/offer" in Shell {
     if @order.lines.is_empty() {
       <p class="empty">"You have no trays picked from this grower."</p>
     } else {
-      if not @standing.is_empty() { <StandingOffers open={@standing}/> }
+      if not @open.is_empty() { <OpenOffers open={@open}/> }
       <div class="workbench">
         <OrderSheet order={@order} bill={@bill}/>
         <aside class="card side-panel">
@@ -52,7 +52,7 @@ view ReviewScreen(id: Text) at "/growers/{id}/offer" in Shell {
   </main>
 }
 
-view StandingOffers(open: [OpenOffer]) {
+view OpenOffers(open: [OpenOffer]) {
   <div class="alert warning standing">
     <div>
       <p>

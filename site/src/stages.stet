@@ -1,5 +1,5 @@
 // How each stage of an offer is shown.
-import ../../src/inbox { Stage }
+import ../../share/offer_stage { Stage }
 
 pub table label(stage: Stage) -> Str {
   :waiting   => "Waiting"

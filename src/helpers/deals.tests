@@ -3,11 +3,12 @@ import calls { Seen }
 import time
 import server/scenarios { TestClient, wait }
 import ../../share/counter_offers { cart_for, listings_for }
+import ../../share/offer_stage { Stage }
 import ../../share/orders { Order, TrayCount, order_of }
 import ../answers
 import ../board
 import ../counters
-import ../inbox { Stage }
+import ../inbox
 import ../listings
 import ../offers
 import ./market { Nursery, change_listing, change_profile, new_buyer, open_nursery }

@@ -2,6 +2,7 @@
 import test_tabs { css, wait }
 import server/backend
 import server/scenarios
+import ../../share/offer_stage { Stage }
 import ../../share/profile { Profile }
 import ../account { signed_in }
 import ../answers
@@ -14,7 +15,7 @@ import ../helpers/market {
 }
 import ../helpers/page { phones_shown, stage_shown }
 import ../helpers/samples { put_offer, sample_state, terms_from }
-import ../inbox { Stage }
+import ../inbox
 import ../main { play }
 import ../state { Business, Offer, Terms }
 
