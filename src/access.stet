@@ -95,7 +95,8 @@ pub spec fn picked(db: State, buyer_id: Str, grower_id: Str, listing_id: Str) ->
 // ## Offers
 // Only an offer's buyer and its grower may see it. To anyone else, it doesn't exist.
 
-pub fn open_offer(user: User, stored: Private<Offer>) -> Offer? {
+// Looks inside a saved offer, if it's the user's.
+pub fn read_offer(user: User, stored: Private<Offer>) -> Offer? {
   claim if result is some(found) {
     user.id == found.terms.buyer_id or user.id == found.terms.grower_id
   }
@@ -105,7 +106,7 @@ pub fn open_offer(user: User, stored: Private<Offer>) -> Offer? {
 }
 
 pub fn offer(db: State, user: User, id: Str) -> Offer {
-  if db.offers.get(id) is some(stored) and open_offer(user, stored) is some(found) { return found }
+  if db.offers.get(id) is some(stored) and read_offer(user, stored) is some(found) { return found }
   fail calls.not_found("You have no such offer.")
 }
 
@@ -136,12 +137,12 @@ table who_may_close(is_counter: Bool, verdict: Verdict) -> Str {
 
 // An offer's buyer, as the user may see them. Its grower only has their phone while it's open, or
 // once it's accepted. So too their notes for the driver, but only until its day has passed.
-pub fn buyer_of(db: State, user: User, opened: Offer, now: Moment) -> Profile {
-  buyer = db.profile_of(opened.terms.buyer_id)
-  if user.id == opened.terms.buyer_id { return buyer }
+pub fn buyer_of(db: State, user: User, saved: Offer, now: Moment) -> Profile {
+  buyer = db.profile_of(saved.terms.buyer_id)
+  if user.id == saved.terms.buyer_id { return buyer }
 
-  has_phone = opened.is_open(now) or opened.outcome?.verdict == :accepted
-  has_note = has_phone and not state.is_past(opened.terms.deliver_on, now)
+  has_phone = saved.is_open(now) or saved.outcome?.verdict == :accepted
+  has_note = has_phone and not state.is_past(saved.terms.deliver_on, now)
   Profile {
     name: buyer.name,
     place: buyer.place,
@@ -165,7 +166,7 @@ pub spec fn is_party_to(db: State, user_id: Str, offer_id: Str) -> Bool {
 // The offers that the user has made or been made, by id.
 pub fn offers(db: State, user: User) -> Map<Text, Offer> {
   claim every id, _ in result { is_party_to(db, user.id, id) }
-  claim every id, opened in result { identical(saved_offer(db, id), some(opened)) }
+  claim every id, saved in result { identical(saved_offer(db, id), some(saved)) }
   claim if succeeds {
     every id: Text {
       if is_party_to(db, user.id, id) { result.has(id) }
@@ -178,7 +179,7 @@ pub fn offers(db: State, user: User) -> Map<Text, Offer> {
       if is_party_to(db, user.id, id) { found.has(id) or _rest.rows_left().has(id) }
     }
 
-    if open_offer(user, row.value()) is some(opened) { found[row.key()] = opened }
+    if read_offer(user, row.value()) is some(saved) { found[row.key()] = saved }
   }
 
   found
@@ -210,8 +211,8 @@ fn open_offers_in(
 ) -> Map<Text, Offer> {
   var found = Map<Text, Offer>()
   for row in db.offers.all_with_key(index, user.id) {
-    opened = open_offer(user, row.value()) else continue
-    if opened.is_open(now) { found[row.key()] = opened }
+    saved = read_offer(user, row.value()) else continue
+    if saved.is_open(now) { found[row.key()] = saved }
   }
 
   found

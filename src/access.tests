@@ -7,7 +7,7 @@ import ./account { joined, signed_in }
 import ./answers
 import ./businesses
 import ./helpers/deals { counter, make_offer, march, wait_past_the_usual_day }
-import ./helpers/market { Nursery, a_buyer, change_listing, list, listed, new_buyer, open_nursery }
+import ./helpers/market { Nursery, a_buyer, change_listing, list, listed, new_buyer, new_nursery }
 import ./inbox
 import ./listings
 import ./main { play }
@@ -39,7 +39,7 @@ test "no request breaks a rule, or gets a 500" (seed: request_search.Seed) with 
 test "nobody else can tell what a buyer has picked, not even the grower" with scenarios {
   set_time_limit(5m)
   two_worlds.run(play, worlds => {
-    (nursery, bea, bo) = (open_nursery(), new_buyer("Bea"), new_buyer("Bo"))
+    (nursery, bea, bo) = (new_nursery(), new_buyer("Bea"), new_buyer("Bo"))
     trade_every_way(nursery, bo)
     _ = worlds.secretly(
       owner: bea,
@@ -53,7 +53,7 @@ test "nobody but the grower can tell what a buyer has offered" with scenarios {
   set_time_limit(5m)
   two_worlds.run(play, worlds => {
     (nursery, other, bea, bo) =
-      (open_nursery(), open_nursery(name: "Gus"), new_buyer("Bea"), new_buyer("Bo"))
+      (new_nursery(), new_nursery(name: "Gus"), new_buyer("Bea"), new_buyer("Bo"))
     trade_every_way(other, bo)
     _ = make_offer(nursery, bo, [(nursery.rose, 5)])
     _ = counter(nursery, make_offer(nursery, bo, [(nursery.rose, 8)]), [(nursery.rose, 6)])
@@ -70,7 +70,7 @@ test "nobody but the grower can tell what a buyer has offered" with scenarios {
 test "a buyer's address is hidden from growers that they've made no offer to" with scenarios {
   set_time_limit(5m)
   two_worlds.run(play, worlds => {
-    (nursery, bea, bo) = (open_nursery(), new_buyer("Bea"), new_buyer("Bo"))
+    (nursery, bea, bo) = (new_nursery(), new_buyer("Bea"), new_buyer("Bo"))
     trade_every_way(nursery, bo)
     nursery.pick(bea, nursery.rose, 1)
     _ = worlds.secretly(owner: bea, outsiders: [copy nursery.gil, bo], () => move(bea))
@@ -81,7 +81,7 @@ test "a buyer's phone and driver's notes are hidden once their offers have ended
     with scenarios {
   set_time_limit(5m)
   two_worlds.run(play, worlds => {
-    (nursery, other) = (open_nursery(), open_nursery(name: "Gus"))
+    (nursery, other) = (new_nursery(), new_nursery(name: "Gus"))
     wanted = [(copy nursery.rose, 8)]
     expired = make_offer(nursery, new_buyer("Bea"), wanted)
     wait_past_the_usual_day()
@@ -122,7 +122,7 @@ test "a buyer's phone and driver's notes are hidden once their offers have ended
 test "a buyer's driver's notes are hidden once the days of their sales have passed" with scenarios {
   set_time_limit(5m)
   two_worlds.run(play, worlds => {
-    (nursery, other, buyer) = (open_nursery(), open_nursery(name: "Gus"), new_buyer("Bea"))
+    (nursery, other, buyer) = (new_nursery(), new_nursery(name: "Gus"), new_buyer("Bea"))
     wanted = [(copy nursery.sage, 2)]
     sale = make_offer(nursery, buyer, wanted)
     nursery.gil.send(Server.answers.accept(sale, ""))
@@ -176,7 +176,7 @@ fn set_up_users(name: Str) -> Customer {
   expect signed_out.post("/_calls/sign_out", "").status() == 204
   ((clerk, _), (leaver, leaver_id)) =
     (invited("clerk-{name}", :staff), invited("left-{name}", :staff))
-  (nursery, buyer) = (open_nursery(name: "grower-{name}"), new_buyer(name))
+  (nursery, buyer) = (new_nursery(name: "grower-{name}"), new_buyer(name))
   trade_every_way(nursery, buyer)
   Customer {
     people: [copy nursery.gil, buyer],

@@ -12,7 +12,7 @@ import ./state { Offer, Outcome, State, Terms, Verdict }
 
 // This is one transaction, so no other sale can come between looking at the stock and taking it.
 export mutation accept(user: User, edit db: State, edit tx: Tx, id: Text, reply: Note) {
-  terms = waiting_terms(db, user, id, :accepted, tx.now)
+  terms = terms_to_close(db, user, id, :accepted, tx.now)
   if selling.refusal(db, terms, tx.now) is some(reason) {
     fail calls.invalid("This offer can't be accepted. {reason}")
   }
@@ -24,20 +24,21 @@ export mutation accept(user: User, edit db: State, edit tx: Tx, id: Text, reply:
 }
 
 export mutation decline(user: User, edit db: State, edit tx: Tx, id: Text, reply: Note) {
-  terms = waiting_terms(db, user, id, :declined, tx.now)
+  terms = terms_to_close(db, user, id, :declined, tx.now)
   close(edit db, id, terms, Outcome { verdict: :declined, reply, at: tx.now })
   event: Event = if terms.is_counter() { :counter_declined } else { :declined }
   offer_mail.tell(db, edit tx, terms.sender_id(), id, event)
 }
 
 export mutation withdraw(user: User, edit db: State, edit tx: Tx, id: Text) {
-  terms = waiting_terms(db, user, id, :withdrawn, tx.now)
+  terms = terms_to_close(db, user, id, :withdrawn, tx.now)
   close(edit db, id, terms, Outcome { verdict: :withdrawn, reply: "", at: tx.now })
   event: Event = if terms.is_counter() { :counter_withdrawn } else { :withdrawn }
   offer_mail.tell(db, edit tx, terms.recipient_id(), id, event)
 }
 
-pub fn waiting_terms(db: State, user: User, id: Str, verdict: Verdict, now: Moment) -> Terms {
+// This refuses an offer that isn't open, and says why.
+pub fn terms_to_close(db: State, user: User, id: Str, verdict: Verdict, now: Moment) -> Terms {
   offer = access.offer_to_close(db, user, id, verdict)
   if offer.outcome is some(outcome) {
     fail calls.invalid("This offer has already been {outcome.verdict.name}.")
@@ -50,7 +51,7 @@ pub fn waiting_terms(db: State, user: User, id: Str, verdict: Verdict, now: Mome
   offer.terms
 }
 
-pub fn close(edit db: State, id: Str, terms: Terms, outcome: Outcome) {
+fn close(edit db: State, id: Str, terms: Terms, outcome: Outcome) {
   db.offers.put(id, Private(terms.buyer_id, Offer { terms, outcome }))
 }
 

@@ -6,7 +6,7 @@ import ./account { signed_in }
 import ./board
 import ./helpers/deals { make_offer }
 import ./helpers/market {
-  change_cart, change_listing, listed, new_buyer, new_grower, open_nursery, stock, usual_cart,
+  change_cart, change_listing, listed, new_buyer, new_grower, new_nursery, stock, usual_cart,
 }
 import ./inbox
 import ./listings
@@ -21,7 +21,7 @@ fn verdict(person: TestClient, id: Str) -> Verdict? {
 
 test "accepting takes every tray, and an offer that's then short takes none" with scenarios {
   play(() => {
-    (nursery, bea, bo) = (open_nursery(), new_buyer("Bea"), new_buyer("Bo"))
+    (nursery, bea, bo) = (new_nursery(), new_buyer("Bea"), new_buyer("Bo"))
     beas = make_offer(nursery, bea, [(nursery.pansy, 37), (nursery.rose, 2)])
     bos = make_offer(nursery, bo, [(nursery.rose, 7), (nursery.sage, 5), (nursery.pansy, 4)])
     accept_as(nursery.gil, beas)
@@ -40,7 +40,7 @@ test "accepting takes every tray, and an offer that's then short takes none" wit
 test "of five offers for four roses each, accepted at once, exactly two go through" with scenarios {
   set_time_limit(2m)
   play(() => {
-    nursery = open_nursery()
+    nursery = new_nursery()
     ids = ["Bea", "Bo", "Cy", "Di", "Ed"].map(name => {
       make_offer(nursery, new_buyer(name), [(nursery.rose, 4), (nursery.pansy, 1)])
     })
@@ -56,7 +56,7 @@ test "of five offers for four roses each, accepted at once, exactly two go throu
 
 test "if an offer is withdrawn as it's accepted, just one of those happens" with scenarios {
   play(() => {
-    (nursery, bea) = (open_nursery(), new_buyer("Bea"))
+    (nursery, bea) = (new_nursery(), new_buyer("Bea"))
     id = make_offer(nursery, bea, [(nursery.rose, 4)])
     replies = simulate(only: [], () => tasks.map_index(2, i => {
       if i == 0 {
@@ -75,7 +75,7 @@ test "a sale is all or nothing, and is made once, if the server crashes or its d
     with scenarios {
   set_time_limit(2m)
   play(() => {
-    (nursery, bea) = (open_nursery(), new_buyer("Bea"))
+    (nursery, bea) = (new_nursery(), new_buyer("Bea"))
     id = make_offer(nursery, bea, [(nursery.rose, 4), (nursery.pansy, 10)])
     same_call = nursery.gil.with_header("idempotency-key", "the-sale")
     _ = simulate(() => same_call.post_call(Server.answers.accept(id, "")))
@@ -89,7 +89,7 @@ test "a sale is all or nothing, and is made once, if the server crashes or its d
 
 test "only the grower answers an offer, and only the buyer withdraws it" with scenarios {
   play(() => {
-    (nursery, bea) = (open_nursery(), new_buyer("Bea"))
+    (nursery, bea) = (new_nursery(), new_buyer("Bea"))
     id = make_offer(nursery, bea, [(nursery.rose, 4)])
     (accepting, declining) = (Server.answers.accept(id, ""), Server.answers.decline(id, ""))
     for call in [copy accepting, copy declining] {
@@ -107,7 +107,7 @@ test "only the grower answers an offer, and only the buyer withdraws it" with sc
 
 test "an offer is closed once, and only accepting it takes stock" with scenarios {
   play(() => {
-    (nursery, bea) = (open_nursery(), new_buyer("Bea"))
+    (nursery, bea) = (new_nursery(), new_buyer("Bea"))
     id = make_offer(nursery, bea, [(nursery.rose, 4)])
     closings = [
       (copy nursery.gil, Server.answers.accept(id, "")),
@@ -127,7 +127,7 @@ test "an offer is closed once, and only accepting it takes stock" with scenarios
 
 test "an offer can be accepted until its delivery day has ended everywhere" with scenarios {
   play(() => {
-    (nursery, bea) = (open_nursery(), new_buyer("Bea"))
+    (nursery, bea) = (new_nursery(), new_buyer("Bea"))
     (early, late) =
       (make_offer(nursery, bea, [(nursery.rose, 1)]), make_offer(nursery, bea, [(nursery.rose, 1)]))
     wait(24h * 12 + 2h + 55m)
@@ -143,7 +143,7 @@ test "an offer can be accepted until its delivery day has ended everywhere" with
 
 test "an offer isn't accepted once its trays wouldn't fit as they were stacked" with scenarios {
   play(() => {
-    (nursery, bea) = (open_nursery(), new_buyer("Bea"))
+    (nursery, bea) = (new_nursery(), new_buyer("Bea"))
     (gil, id) =
       (copy nursery.gil, make_offer(nursery, bea, [(nursery.rose, 8), (nursery.pansy, 8)]))
     for smaller in [
@@ -166,7 +166,7 @@ test "an offer isn't accepted once its trays wouldn't fit as they were stacked" 
 
 test "an offer for a listing that has been removed can only be declined" with scenarios {
   play(() => {
-    (nursery, bea) = (open_nursery(), new_buyer("Bea"))
+    (nursery, bea) = (new_nursery(), new_buyer("Bea"))
     id = make_offer(nursery, bea, [(nursery.rose, 1), (nursery.sage, 1)])
     nursery.gil.send(Server.listings.remove(calls.Seen.of(listed(nursery.gil, nursery.sage))))
     expect accept_as(nursery.gil, id) fails e
@@ -179,7 +179,7 @@ test "an offer for a listing that has been removed can only be declined" with sc
 
 test "a form that was opened before a sale can't put the sold trays back" with scenarios {
   play(() => {
-    (nursery, bea) = (open_nursery(), new_buyer("Bea"))
+    (nursery, bea) = (new_nursery(), new_buyer("Bea"))
     was = Supply { plant: listed(nursery.gil, nursery.rose).plant, stock: 9 }
     accept_as(nursery.gil, make_offer(nursery, bea, [(nursery.rose, 9)]))
     var dearer = copy was
@@ -193,7 +193,7 @@ test "a form that was opened before a sale can't put the sold trays back" with s
 
 test "nobody trades with an account while it's disabled" with scenarios {
   play(() => {
-    (nursery, bea, admin) = (open_nursery(), new_buyer("Bea"), signed_in("admin"))
+    (nursery, bea, admin) = (new_nursery(), new_buyer("Bea"), signed_in("admin"))
     id = make_offer(nursery, bea, [(nursery.rose, 1)])
     admin.send(Server.people.set_disabled(nursery.id, true))
     expect bea.send(Server.board.growers()).is_empty()

@@ -5,7 +5,7 @@ import ../share/orders { Line }
 import ../share/plants { Plant }
 import ../share/profile { CartTerms }
 import ./access
-import ./offer_rules { opened }
+import ./offer_rules { offer_in }
 import ./state { Offer, State, Terms }
 
 // It's from the grower of a buyer's offer that was still open, and is to that buyer.
@@ -24,18 +24,18 @@ pub fn answer_an_open_offer(before: State, after: State, user_id: Str, now: Mome
 // names the other. An offer is closed only once, so the two can't both be sold.
 pub fn replace_their_offer(before: State, after: State) -> Bool {
   after.offers.all_changes(before.offers, (id, was, now) => {
-    offer = opened(now) else return true
+    offer = offer_in(now) else return true
     if was is none {
       first_id = offer.terms.counter_to else return true
-      outcome = opened(after.offers.get(first_id))?.outcome else return false
+      outcome = offer_in(after.offers.get(first_id))?.outcome else return false
       return outcome.verdict is :countered and outcome.counter_id == id
     }
 
     outcome = offer.outcome else return true
-    if outcome == opened(was)?.outcome { return true }
+    if outcome == offer_in(was)?.outcome { return true }
     counter_id = outcome.counter_id else return outcome.verdict is not :countered
     not before.offers.has(counter_id)
-      and opened(after.offers.get(counter_id))?.terms.counter_to == id
+      and offer_in(after.offers.get(counter_id))?.terms.counter_to == id
   })
 }
 
@@ -106,7 +106,7 @@ pub fn keep_to_the_delivery(before: State, after: State) -> Bool {
 // A sale is of terms that the buyer sent themselves, or else it's the buyer who is accepting them.
 pub fn sell_only_what_the_buyer_agreed(before: State, after: State, user_id: Str) -> Bool {
   after.offers.all_changes(before.offers, (_, was, now) => {
-    offer = opened(now) else return true
+    offer = offer_in(now) else return true
     is_the_buyers = if offer.terms.counter_to is none {
       was is none
     } else {
@@ -121,7 +121,7 @@ pub fn sell_only_what_the_buyer_agreed(before: State, after: State, user_id: Str
 pub fn is_accepted_by(before: State, after: State, user_id: Str) -> Bool {
   changes_no_offer = after.offers.all_changes(before.offers, (_, _, _) => false)
   not changes_no_offer and after.offers.all_changes(before.offers, (_, was, now) => {
-    terms = opened(now)?.terms else return false
+    terms = offer_in(now)?.terms else return false
     offer_rules.is_new_sale(was, now) and terms.counter_to is not none and terms.buyer_id == user_id
   })
 }
@@ -136,6 +136,6 @@ fn keeps(line: Line, asked: Line) -> Bool {
 fn all_new_counters(before: State, after: State, rule: fn(Offer, Terms) -> Bool) -> Bool {
   offer_rules.all_new_offers(before, after, counter => {
     first_id = counter.counter_to else return true
-    opened(before.offers.get(first_id)) is some(first) and rule(first, counter)
+    offer_in(before.offers.get(first_id)) is some(first) and rule(first, counter)
   })
 }

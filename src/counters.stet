@@ -25,7 +25,7 @@ export mutation send(
   deliver_on: time.Date,
   note: Note,
 ) -> Text {
-  first = answers.waiting_terms(db, user, offer_id, :countered, tx.now)
+  first = answers.terms_to_close(db, user, offer_id, :countered, tx.now)
   order = proposed_order(db, user, first.order, seen.value)
   check_proposal(first, order, seen, deliver_on, tx.now)
 

@@ -5,10 +5,10 @@ import ../share/orders { Line, picks_of }
 import ../share/profile { CartTerms }
 import ./account { signed_in }
 import ./helpers/deals {
-  bring_to, counter, draft, make_offer, march, open_deal, propose, stage, wait_past_the_usual_day,
+  bring_to, counter, draft, make_offer, march, new_deal, propose, stage, wait_past_the_usual_day,
 }
 import ./helpers/market {
-  Nursery, change_cart, change_listing, list, listed, new_buyer, open_nursery, stock, usual_cart,
+  Nursery, change_cart, change_listing, list, listed, new_buyer, new_nursery, stock, usual_cart,
 }
 import ./inbox
 import ./listings
@@ -20,7 +20,7 @@ fn april(day: Int) -> time.Date { time.Date.of(2027, 4, day) else panic("it's in
 test "a counter-offer closes the offer as it was, and takes stock only when the buyer accepts"
     with scenarios {
   play(() => {
-    (nursery, bo, first) = open_deal()
+    (nursery, bo, first) = new_deal()
     offered = bo.send(Server.inbox.one(first))
     id = counter(nursery, first, [(nursery.rose, 6), (nursery.pansy, 8), (nursery.sage, 2)])
     closed = bo.send(Server.inbox.one(first))
@@ -39,8 +39,8 @@ test "a counter-offer closes the offer as it was, and takes stock only when the 
 test "a counter-offer needs the grower's own trays in stock, a change, and a day in time"
     with scenarios {
   play(() => {
-    (nursery, bo, first) = open_deal()
-    (gil, other) = (copy nursery.gil, open_nursery(name: "Gus"))
+    (nursery, bo, first) = new_deal()
+    (gil, other) = (copy nursery.gil, new_nursery(name: "Gus"))
     same = [(copy nursery.rose, 8), (copy nursery.pansy, 8)]
     expect counter(nursery, first, []) fails e and e.message.contains("at least one tray")
     expect counter(nursery, first, [(nursery.rose, 10)]) fails e
@@ -69,7 +69,7 @@ test "a counter-offer needs the grower's own trays in stock, a change, and a day
 test "only the buyer answers a counter-offer, only the grower withdraws it, and nobody counters it"
     with scenarios {
   play(() => {
-    (nursery, bo, first) = open_deal()
+    (nursery, bo, first) = new_deal()
     (gil, seen) = (copy nursery.gil, draft(nursery, first, [(nursery.rose, 1)]))
     expect propose(bo, first, seen) fails e and e.kind is :forbidden
     id = counter(nursery, first, [(nursery.rose, 6)])
@@ -80,7 +80,7 @@ test "only the buyer answers a counter-offer, only the grower withdraws it, and 
       expect propose(side, id, seen) fails e and e.message == "A counter-offer can't be countered."
     }
 
-    for outsider in [new_buyer("Bea"), open_nursery(name: "Gus").gil, signed_in("admin")] {
+    for outsider in [new_buyer("Bea"), new_nursery(name: "Gus").gil, signed_in("admin")] {
       expect outsider.send(Server.inbox.one(id)) fails e and e.kind is :not_found
       expect propose(outsider, first, seen) fails e and e.kind is :not_found
       for call in answering[..] + [Server.answers.withdraw(id)] {
@@ -94,7 +94,7 @@ test "only the buyer answers a counter-offer, only the grower withdraws it, and 
 
 test "nothing reopens a countered offer, whatever becomes of its counter-offer" with scenarios {
   play(() => {
-    (nursery, bo, first) = open_deal()
+    (nursery, bo, first) = new_deal()
     (gil, id) = (copy nursery.gil, counter(nursery, first, [(nursery.rose, 1)]))
     ending: Stage = each(:accepted, :declined, :withdrawn, :waiting)
     bring_to(nursery, bo, id, ending)
@@ -110,7 +110,7 @@ test "nothing reopens a countered offer, whatever becomes of its counter-offer" 
 
 test "no grower sends a price that they weren't shown, or one that they made up" with scenarios {
   play(() => {
-    (nursery, _, first) = open_deal()
+    (nursery, _, first) = new_deal()
     var seen = draft(nursery, first, [(nursery.rose, 6), (nursery.pansy, 8)])
     match each(0..6) {
       0 => change_listing(nursery.gil, nursery.pansy, it => it.plant.price = 11)
@@ -128,7 +128,7 @@ test "no grower sends a price that they weren't shown, or one that they made up"
 test "a higher price is no change, but a lower one is, and so is a new height or cart"
     with scenarios {
   play(() => {
-    (nursery, _, first) = open_deal()
+    (nursery, _, first) = new_deal()
     same = [(copy nursery.rose, 8), (copy nursery.pansy, 8)]
     change_listing(nursery.gil, nursery.rose, it => it.plant.price = 50)
     change_cart(nursery.gil, CartTerms { ..usual_cart, charge: 60 })
@@ -146,7 +146,7 @@ test "a higher price is no change, but a lower one is, and so is a new height or
 
 test "a counter-offer has at most 1,000 trays, and a day that an offer could have" with scenarios {
   play(() => {
-    (nursery, bo) = (open_nursery(), new_buyer("Bo"))
+    (nursery, bo) = (new_nursery(), new_buyer("Bo"))
     plugs = list(nursery.gil, "Plugs", 3, 9, 5_000)
     next_march = time.Date.of(2028, 3, 1) else never
     first = make_offer(nursery, bo, [(plugs, 1)], day: next_march)
@@ -164,7 +164,7 @@ test "a counter-offer has at most 1,000 trays, and a day that an offer could hav
 test "an expired offer can't be countered, and a counter-offer expires by its own day"
     with scenarios {
   play(() => {
-    (early, bo, first) = open_deal()
+    (early, bo, first) = new_deal()
     wanted = [(copy early.rose, 1)]
     unanswered = make_offer(early, bo, wanted)
     later = counter(early, first, wanted, day: march(20))
@@ -183,7 +183,7 @@ test "an expired offer can't be countered, and a counter-offer expires by its ow
 
 test "a counter-offer is neither made nor accepted while either side is disabled" with scenarios {
   play(() => {
-    (nursery, bo, first) = open_deal()
+    (nursery, bo, first) = new_deal()
     (admin, wanted) = (signed_in("admin"), [(copy nursery.rose, 6)])
     admin.send(Server.people.set_disabled(id_of(admin, "Bo"), true))
     expect counter(nursery, first, wanted) fails e
@@ -202,7 +202,7 @@ test "a counter-offer is neither made nor accepted while either side is disabled
 test "a counter-offer leaves the buyer's picks and their 50 offers alone, and awaits them"
     with scenarios {
   play(() => {
-    (nursery, bo, first) = open_deal()
+    (nursery, bo, first) = new_deal()
     for _ in 0..48 { _ = make_offer(nursery, bo, [(nursery.rose, 1)]) }
     nursery.pick(bo, nursery.sage, 3)
     sides = [copy nursery.gil, copy bo]
@@ -220,7 +220,7 @@ test "if a counter-offer and a rival are accepted at once, exactly one goes thro
     with scenarios {
   set_time_limit(2m)
   play(() => {
-    (nursery, bo, first) = open_deal()
+    (nursery, bo, first) = new_deal()
     id = counter(nursery, first, [(nursery.rose, 6), (nursery.pansy, 8)])
     beas = make_offer(nursery, new_buyer("Bea"), [(nursery.rose, 4)])
     calls_made = [(copy nursery.gil, beas), (bo, id)]
@@ -237,7 +237,7 @@ test "countering is all or nothing, and happens once, if the server crashes or i
     with scenarios {
   set_time_limit(2m)
   play(() => {
-    (nursery, bo, first) = open_deal()
+    (nursery, bo, first) = new_deal()
     seen = draft(nursery, first, [(nursery.rose, 6)])
     same_call = nursery.gil.with_header("idempotency-key", "the-counter-offer")
     _ = simulate(

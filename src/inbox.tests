@@ -4,10 +4,10 @@ import server/scenarios { TestClient }
 import ./account { signed_in }
 import ./answers
 import ./helpers/deals {
-  Contacts, bring_to, counter, make_offer, march, new_contacts, open_deal, wait_past_the_usual_day,
+  Contacts, bring_to, counter, make_offer, march, new_contacts, new_deal, wait_past_the_usual_day,
 }
 import ./helpers/market {
-  a_buyer, change_listing, change_profile, move_to, new_buyer, new_grower, open_nursery,
+  a_buyer, change_listing, change_profile, move_to, new_buyer, new_grower, new_nursery,
 }
 import ./helpers/page { column, phones_shown }
 import ./helpers/samples { put_offer, sample_state, terms_from }
@@ -21,7 +21,7 @@ fn names_shown(tab: BrowserTab) -> List<Text> { tab.texts(css("tbody .row-link")
 
 test "each side's list has just their offers, and counts only sales in its totals" {
   play(() => {
-    (nursery, bea, bo) = (open_nursery(), new_buyer("Bea"), new_buyer("Bo"))
+    (nursery, bea, bo) = (new_nursery(), new_buyer("Bea"), new_buyer("Bo"))
     _ = make_offer(nursery, bo, [(nursery.rose, 3)])
     _ = make_offer(nursery, bo, [(nursery.sage, 1)])
     for wanted in [(copy nursery.rose, 9), (copy nursery.pansy, 4)] {
@@ -50,7 +50,7 @@ test "each side's list has just their offers, and counts only sales in its total
 
 test "both lists have the offer and its counter-offer, say who is awaited, and count one sale" {
   play(() => {
-    (nursery, bo, first) = open_deal()
+    (nursery, bo, first) = new_deal()
     _ = make_offer(nursery, bo, [(nursery.sage, 1)])
     id = counter(nursery, first, [(nursery.rose, 6), (nursery.pansy, 8), (nursery.sage, 2)])
     (selling, buying) = (nursery.gil.open_tab("/offers"), bo.open_tab("/offers"))

@@ -5,7 +5,7 @@ import ./answers
 import ./businesses
 import ./helpers/deals { make_offer, wait_past_the_usual_day }
 import ./helpers/market {
-  a_grower, change_listing, list, listed, new_buyer, new_grower, open_nursery, usual_cart,
+  a_grower, change_listing, list, listed, new_buyer, new_grower, new_nursery, usual_cart,
 }
 import ./helpers/page { column, warnings_for }
 import ./main { play }
@@ -112,7 +112,7 @@ test "a grower lists a plant, is told of a mistake, edits it and removes it"
 test "a sale that's made while a listing's form is open isn't undone by saving it"
     with scenarios, test_tabs {
   play(() => {
-    nursery = open_nursery()
+    nursery = new_nursery()
     offer = make_offer(nursery, new_buyer("Bea"), [(nursery.rose, 7)])
     tab = nursery.gil.open_tab("/stock")
     tab.click("Edit Rose")
@@ -138,7 +138,7 @@ test "a sale that's made while a listing's form is open isn't undone by saving i
 test "a listing's form warns of the offers that are waiting on it, and of no others"
     with scenarios, test_tabs {
   play(() => {
-    (nursery, bo) = (open_nursery(), new_buyer("Bo"))
+    (nursery, bo) = (new_nursery(), new_buyer("Bo"))
     (gil, pansies) = (copy nursery.gil, [(copy nursery.pansy, 1)])
     gil.send(Server.answers.accept(make_offer(nursery, bo, pansies), ""))
     gil.send(Server.answers.decline(make_offer(nursery, bo, pansies), ""))

@@ -22,7 +22,7 @@ import ./state { database }
 // Only these can look inside a private row.
 claim never uses private_rows.read_as except [
   access.own_picks,
-  access.open_offer,
+  access.read_offer,
   state.State.rules,
 ]
 

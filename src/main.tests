@@ -45,7 +45,7 @@ const catalog: List<(Text, Text, Category, Color, Inches, Price)> = [
   ("Delphinium ‘Guardian’", "6 gallon pots", :perennial, :blue, 19, 45),
 ]
 
-fn open_business(
+fn new_business(
   person: Str,
   profile: Profile,
   first_plant: Int = 0,
@@ -71,20 +71,20 @@ fn spring() -> Season {
   tall = CartTerms { height: 72, trays_per_shelf: 5, charge: 65 }
   low = CartTerms { height: 60, trays_per_shelf: 4, charge: 40 }
   grower =
-    open_business("Marta", nursery("Alder Creek Growers", "Aurora, OR", tall), plant_count: 10)
-  _ = open_business(
+    new_business("Marta", nursery("Alder Creek Growers", "Aurora, OR", tall), plant_count: 10)
+  _ = new_business(
     "Sam",
     nursery("Blue Heron Nursery", "Boring, OR", low),
     first_plant: 5,
     plant_count: 6,
   )
-  _ = open_business(
+  _ = new_business(
     "Yuki",
     nursery("Two Rivers Farm", "Canby, OR", tall),
     first_plant: 3,
     plant_count: 4,
   )
-  buyer = open_business("Dana", Profile {
+  buyer = new_business("Dana", Profile {
     name: "Hawthorne Garden Center",
     place: "410 Orchard Street, Portland, OR",
     phone: "555-0177",

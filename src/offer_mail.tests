@@ -1,7 +1,7 @@
 import server/scenarios { Checkpoint, checkpoint, wait }
 import ./answers
-import ./helpers/deals { counter, make_offer, open_deal }
-import ./helpers/market { new_buyer, open_nursery }
+import ./helpers/deals { counter, make_offer, new_deal }
+import ./helpers/market { new_buyer, new_nursery }
 import ./main { play }
 
 // The lines of the mail that someone has been sent.
@@ -16,7 +16,7 @@ fn mail_to(name: Str, since: Checkpoint) -> List<Text> {
 
 test "the other side is mailed when an offer is made, and when it's closed" with scenarios {
   play(() => {
-    (nursery, bea) = (open_nursery(), new_buyer("Bea"))
+    (nursery, bea) = (new_nursery(), new_buyer("Bea"))
     var since = checkpoint()
     id = make_offer(nursery, bea, [(nursery.rose, 1)])
     link: Text = "https://app.example/offers/{id}"
@@ -46,7 +46,7 @@ test "the other side is mailed when an offer is made, and when it's closed" with
 test "the other side is mailed once when a counter-offer is sent, and once when it's closed"
     with scenarios {
   play(() => {
-    (nursery, bo, first) = open_deal()
+    (nursery, bo, first) = new_deal()
     wait(10s)
     var since = checkpoint()
     id = counter(nursery, first, [(nursery.rose, 6)])

@@ -59,16 +59,16 @@ pub fn have_the_buyers_address(before: State, after: State) -> Bool {
 // Removing an offer counts as changing its terms.
 pub fn keep_their_terms(before: State, after: State) -> Bool {
   after.offers.all_changes(before.offers, (_, was, now) => {
-    was is none or opened(was)?.terms == opened(now)?.terms
+    was is none or offer_in(was)?.terms == offer_in(now)?.terms
   })
 }
 
 // Its sender withdraws it, and the other side does anything else. Only a grower counters.
 pub fn are_closed_once(before: State, after: State, user_id: Str) -> Bool {
   after.offers.all_changes(before.offers, (_, was, now) => {
-    outcome = opened(now)?.outcome
-    if outcome == opened(was)?.outcome { return true }
-    Offer { terms, outcome: none } = opened(was) else return false
+    outcome = offer_in(now)?.outcome
+    if outcome == offer_in(was)?.outcome { return true }
+    Offer { terms, outcome: none } = offer_in(was) else return false
     is_withdrawn = outcome?.verdict == :withdrawn
     if terms.counter_to is none {
       user_id == if is_withdrawn { terms.buyer_id } else { terms.grower_id }
@@ -139,7 +139,7 @@ pub fn sell_what_was_offered_for(before: State, after: State) -> Bool {
 // withdrawn.
 pub fn leave_out_the_disabled(before: State, after: State) -> Bool {
   after.offers.all_changes(before.offers, (_, was, now) => {
-    terms = opened(now)?.terms else return true
+    terms = offer_in(now)?.terms else return true
     is_a_deal = was is none or is_new_sale(was, now)
     not (is_a_deal
       and (before.disabled.has(terms.buyer_id) or before.disabled.has(terms.grower_id)))
@@ -149,7 +149,7 @@ pub fn leave_out_the_disabled(before: State, after: State) -> Bool {
 // Tests the terms of each offer that this change makes.
 pub fn all_new_offers(before: State, after: State, rule: fn(Terms) -> Bool) -> Bool {
   after.offers.all_changes(before.offers, (_, was, now) => {
-    offer = opened(now) else return true
+    offer = offer_in(now) else return true
     was is not none or rule(offer.terms)
   })
 }
@@ -162,16 +162,17 @@ fn all_new_from_buyers(before: State, after: State, rule: fn(Terms) -> Bool) -> 
 // Tests the id and the terms of each offer that this change accepts.
 fn all_sales(before: State, after: State, rule: fn(Text, Terms) -> Bool) -> Bool {
   after.offers.all_changes(before.offers, (id, was, now) => {
-    offer = opened(now) else return true
+    offer = offer_in(now) else return true
     not is_new_sale(was, now) or rule(id, offer.terms)
   })
 }
 
 pub fn is_new_sale(was: Private<Offer>?, now: Private<Offer>?) -> Bool {
-  opened(now)?.outcome?.verdict == :accepted and opened(was)?.outcome?.verdict != :accepted
+  offer_in(now)?.outcome?.verdict == :accepted and offer_in(was)?.outcome?.verdict != :accepted
 }
 
-pub fn opened(row: Private<Offer>?) -> Offer? {
+// Looks inside a saved offer, whoever's it is.
+pub fn offer_in(row: Private<Offer>?) -> Offer? {
   stored = try row
   try stored.read(private_rows.read_as(stored.owner))
 }

@@ -5,7 +5,7 @@ import ../share/offer_stage { Stage }
 import ../share/profile { CartTerms }
 import ./account { sign_in_by_form, signed_in }
 import ./helpers/deals { bring_to, counter, make_offer, march, order_for, send_offer }
-import ./helpers/market { Nursery, change_listing, listed, new_buyer, new_grower, open_nursery }
+import ./helpers/market { Nursery, change_listing, listed, new_buyer, new_grower, new_nursery }
 import ./helpers/page { bill_shown, column, press_and_confirm, stage_shown, type_trays }
 import ./inbox
 import ./main { play }
@@ -13,7 +13,7 @@ import ./people { id_of }
 
 test "an offer keeps its prices, clears the picks, and takes no stock" with scenarios {
   play(() => {
-    (nursery, bea) = (open_nursery(), new_buyer("Bea"))
+    (nursery, bea) = (new_nursery(), new_buyer("Bea"))
     id = make_offer(nursery, bea, [(nursery.rose, 9), (nursery.pansy, 2)])
     change_listing(nursery.gil, nursery.rose, it => it.plant.price = 99)
 
@@ -27,7 +27,7 @@ test "an offer keeps its prices, clears the picks, and takes no stock" with scen
 
 test "only its buyer and its grower can open an offer" with scenarios {
   play(() => {
-    (nursery, bea) = (open_nursery(), new_buyer("Bea"))
+    (nursery, bea) = (new_nursery(), new_buyer("Bea"))
     id = make_offer(nursery, bea, [(nursery.rose, 1)])
     expect bea.send(Server.inbox.one(id)).grower.name == "Gil Nursery"
     for outsider in [new_buyer("Bo"), new_grower("Gus"), signed_in("admin")] {
@@ -40,7 +40,7 @@ test "only its buyer and its grower can open an offer" with scenarios {
 
 test "nobody offers a price that they weren't shown, or one that they made up" with scenarios {
   play(() => {
-    (nursery, bea) = (open_nursery(), new_buyer("Bea"))
+    (nursery, bea) = (new_nursery(), new_buyer("Bea"))
     nursery.pick(bea, nursery.rose, 2)
     seen = order_for(nursery, bea)
     free_delivery = Order { ..seen, cart: CartTerms { ..seen.cart, charge: 0 } }
@@ -52,7 +52,7 @@ test "nobody offers a price that they weren't shown, or one that they made up" w
 
 test "an offer needs a buyer, and trays that are in stock, and is sent once" with scenarios {
   play(() => {
-    (nursery, bea) = (open_nursery(), new_buyer("Bea"))
+    (nursery, bea) = (new_nursery(), new_buyer("Bea"))
     nursery.pick(bea, nursery.rose, 5)
     seen = order_for(nursery, bea)
     expect send_offer(nursery, nursery.gil, seen) fails e and e.kind is :forbidden
@@ -66,7 +66,7 @@ test "an offer needs a buyer, and trays that are in stock, and is sent once" wit
 
 test "the delivery day is from today to a year from now" with scenarios {
   play(() => {
-    (nursery, bea) = (open_nursery(), new_buyer("Bea"))
+    (nursery, bea) = (new_nursery(), new_buyer("Bea"))
     nursery.pick(bea, nursery.rose, 1)
     seen = order_for(nursery, bea)
     wait(30h)
@@ -81,7 +81,7 @@ test "the delivery day is from today to a year from now" with scenarios {
 
 test "a buyer makes at most 50 offers in a day" with scenarios {
   play(() => {
-    (nursery, bea) = (open_nursery(), new_buyer("Bea"))
+    (nursery, bea) = (new_nursery(), new_buyer("Bea"))
     for _ in 0..50 { _ = make_offer(nursery, bea, [(nursery.rose, 1)]) }
     expect make_offer(nursery, bea, [(nursery.rose, 1)]) fails e and e.message.contains("50 offers")
     wait(25h)
@@ -92,7 +92,7 @@ test "a buyer makes at most 50 offers in a day" with scenarios {
 test "an offer that's sent as either side is disabled is made before that, or is refused"
     with scenarios {
   play(() => {
-    (nursery, bea, admin) = (open_nursery(), new_buyer("Bea"), signed_in("admin"))
+    (nursery, bea, admin) = (new_nursery(), new_buyer("Bea"), signed_in("admin"))
     nursery.pick(bea, nursery.rose, 1)
     offering = Server.offers.make(nursery.id, Seen.of(order_for(nursery, bea)), march(12), "")
     who = each("Bea", "Gil")
@@ -114,7 +114,7 @@ test "an offer that's sent as either side is disabled is made before that, or is
 
 test "a price that changes during the review stops the offer once" with scenarios, test_tabs {
   play(() => {
-    (nursery, bea) = (open_nursery(), new_buyer("Bea"))
+    (nursery, bea) = (new_nursery(), new_buyer("Bea"))
     nursery.pick(bea, nursery.rose, 2)
     tab = bea.open_tab("/growers/{nursery.id}/offer")
     tab.type("Deliver on", "2027-03-12")
@@ -131,7 +131,7 @@ test "a price that changes during the review stops the offer once" with scenario
 test "a pick follows its listing into the offer, even once that's another plant"
     with scenarios, test_tabs {
   play(() => {
-    (nursery, bo) = (open_nursery(), new_buyer("Bo"))
+    (nursery, bo) = (new_nursery(), new_buyer("Bo"))
     nursery.pick(bo, nursery.rose, 4)
     nursery.pick(bo, nursery.sage, 2)
     change_listing(nursery.gil, nursery.rose, it => {
@@ -150,7 +150,7 @@ test "a pick follows its listing into the offer, even once that's another plant"
 
 test "an offer is sent once, whatever the network does" with scenarios, test_tabs {
   play(() => {
-    (nursery, bea) = (open_nursery(), new_buyer("Bea"))
+    (nursery, bea) = (new_nursery(), new_buyer("Bea"))
     nursery.pick(bea, nursery.rose, 2)
     tab = bea.open_tab("/growers/{nursery.id}/offer")
     tab.type("Deliver on", "2027-03-12")
@@ -179,7 +179,7 @@ fn review(tab: BrowserTab, nursery: Nursery, roses: Int) {
 test "the day and the note wait while the trays are changed, and go with the offer"
     with scenarios, test_tabs {
   play(() => {
-    (gil, gus, bea) = (open_nursery(), open_nursery(name: "Gus"), new_buyer("Bea"))
+    (gil, gus, bea) = (new_nursery(), new_nursery(name: "Gus"), new_buyer("Bea"))
     tab = bea.open_tab("/")
     review(tab, gil, 4)
     tab.type("Deliver on", "2027-03-09")
@@ -205,7 +205,7 @@ type Detour = back_button | another_grower | start_over | refused_send | other_s
 test "an unsent day or note outlasts any detour in its tab" with scenarios, test_tabs {
   set_time_limit(2m)
   play(() => {
-    (gil, gus, bea) = (open_nursery(), open_nursery(name: "Gus"), new_buyer("Bea"))
+    (gil, gus, bea) = (new_nursery(), new_nursery(name: "Gus"), new_buyer("Bea"))
     tab = bea.open_tab("/")
     review(tab, gil, 4)
     detour = Detour.all[each(0..Detour.all.size)]
@@ -253,7 +253,7 @@ test "an unsent day or note outlasts any detour in its tab" with scenarios, test
 test "an unsent day and note go when the buyer signs out" with scenarios, test_tabs {
   set_time_limit(2m)
   play(() => {
-    (gil, bea, _) = (open_nursery(), new_buyer("Bea"), new_buyer("Bo"))
+    (gil, bea, _) = (new_nursery(), new_buyer("Bea"), new_buyer("Bo"))
     tab = bea.open_tab("/")
     review(tab, gil, 4)
     tab.type("Deliver on", "2027-03-09")
@@ -274,7 +274,7 @@ fn offers_named(tab: BrowserTab) -> List<Text> { tab.texts(css(".standing li")) 
 test "a buyer who picks a waiting offer's trays again is told that it still stands"
     with scenarios, test_tabs {
   play(() => {
-    (nursery, bo) = (open_nursery(), new_buyer("Bo"))
+    (nursery, bo) = (new_nursery(), new_buyer("Bo"))
     first = make_offer(nursery, bo, [(nursery.sage, 8)])
     tab = bo.open_tab("/offers/{first}")
     tab.click("Pick these again")
@@ -303,7 +303,7 @@ test "a buyer who picks a waiting offer's trays again is told that it still stan
 test "the review names a counter-offer, even one that can't be filled, and not what it closed"
     with scenarios, test_tabs {
   play(() => {
-    (nursery, bo) = (open_nursery(), new_buyer("Bo"))
+    (nursery, bo) = (new_nursery(), new_buyer("Bo"))
     id = counter(nursery, make_offer(nursery, bo, [(nursery.sage, 8)]), [(nursery.sage, 6)])
     tab = bo.open_tab("/growers/{nursery.id}")
     type_trays(tab, "Pansy", 4)
@@ -332,7 +332,7 @@ test "of every kind of offer between any two, a review links to just those that 
     with scenarios, test_tabs {
   set_time_limit(2m)
   play(() => {
-    nurseries = [open_nursery(), open_nursery(name: "Gus")]
+    nurseries = [new_nursery(), new_nursery(name: "Gus")]
     var open = Map<(Text, Text), List<Text>>(), made = Map<Text, List<Text>>()
     var plans = List<(Nursery, TestClient, Text, Stage)>()
     for name in ["Bo", "Bea"] {

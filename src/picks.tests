@@ -2,14 +2,14 @@ import test_tabs { becomes_true, css, wait }
 import server/scenarios
 import ../share/profile { CartTerms }
 import ./account { joined }
-import ./helpers/market { change_listing, list, listed, new_buyer, new_grower, open_nursery }
+import ./helpers/market { change_listing, list, listed, new_buyer, new_grower, new_nursery }
 import ./helpers/page { bill_shown, column, type_trays }
 import ./listings
 import ./main { play }
 
 test "each buyer's picks are their own, and reserve nothing" with scenarios {
   play(() => {
-    (nursery, bea, bo) = (open_nursery(), new_buyer("Bea"), new_buyer("Bo"))
+    (nursery, bea, bo) = (new_nursery(), new_buyer("Bea"), new_buyer("Bo"))
     nursery.pick(bea, nursery.rose, 9)
     nursery.pick(bea, nursery.pansy, 3)
     nursery.pick(bo, nursery.rose, 8)
@@ -25,7 +25,7 @@ test "each buyer's picks are their own, and reserve nothing" with scenarios {
 
 test "only a buyer picks, and only what that grower lists" with scenarios {
   play(() => {
-    (nursery, other, bea) = (open_nursery(), open_nursery(name: "Gus"), new_buyer("Bea"))
+    (nursery, other, bea) = (new_nursery(), new_nursery(name: "Gus"), new_buyer("Bea"))
     for outsider in [copy nursery.gil, copy other.gil, joined("ann")] {
       expect nursery.pick(outsider, nursery.rose, 1) fails e and e.kind is :forbidden
     }
@@ -36,7 +36,7 @@ test "only a buyer picks, and only what that grower lists" with scenarios {
 
 test "a buyer can't pick more than is left, but can always pick fewer" with scenarios {
   play(() => {
-    (nursery, bea) = (open_nursery(), new_buyer("Bea"))
+    (nursery, bea) = (new_nursery(), new_buyer("Bea"))
     expect nursery.pick(bea, nursery.rose, 10) fails e
       and e.message == "Rose has only 9 trays left."
     nursery.pick(bea, nursery.rose, 9)
@@ -48,7 +48,7 @@ test "a buyer can't pick more than is left, but can always pick fewer" with scen
 
 test "picks come to at most 1,000 trays, not counting a listing that's gone" with scenarios {
   play(() => {
-    (nursery, bea) = (open_nursery(), new_buyer("Bea"))
+    (nursery, bea) = (new_nursery(), new_buyer("Bea"))
     plugs = list(nursery.gil, "Plugs", 3, 9, 5_000)
     nursery.pick(bea, plugs, 999)
     nursery.pick(bea, nursery.rose, 1)
@@ -65,7 +65,7 @@ test "picks come to at most 1,000 trays, not counting a listing that's gone" wit
 test "a buyer picks trays, sees what they cost, and finds them again later"
     with scenarios, test_tabs {
   play(() => {
-    (_, bea) = (open_nursery(), new_buyer("Bea"))
+    (_, bea) = (new_nursery(), new_buyer("Bea"))
     tab = bea.open_tab("/")
     tab.click(css(".grower"))
     type_trays(tab, "Rose", 9)
@@ -93,7 +93,7 @@ test "a buyer picks trays, sees what they cost, and finds them again later"
 
 test "a plant on the board leads to its grower, with that plant found" with scenarios, test_tabs {
   play(() => {
-    (_, tab) = (open_nursery(), new_buyer("Bea").open_tab("/"))
+    (_, tab) = (new_nursery(), new_buyer("Bea").open_tab("/"))
     tab.click(css(".row-link", text: "Sage Pink"))
     expect tab.texts(css("h1")) == ["Gil Nursery"] and column(tab, 1) == ["Sage Pink"]
   })
@@ -101,7 +101,7 @@ test "a plant on the board leads to its grower, with that plant found" with scen
 
 test "a buyer is told when there are fewer than they want" with scenarios, test_tabs {
   play(() => {
-    nursery = open_nursery()
+    nursery = new_nursery()
     tab = new_buyer("Bea").open_tab("/growers/{nursery.id}")
     type_trays(tab, "Rose", 50)
     expect tab.is_visible("You can have up to 9 trays of Rose.")
@@ -123,7 +123,7 @@ test "a buyer is told when there are fewer than they want" with scenarios, test_
 
 test "a pick shows at once, and goes back if it can't be saved" with scenarios, test_tabs {
   play(() => {
-    nursery = open_nursery()
+    nursery = new_nursery()
     tab = new_buyer("Bea").open_tab("/growers/{nursery.id}")
     tab.set_network(:offline)
     for _ in 0..2 { tab.click("One more Sage") }
@@ -135,7 +135,7 @@ test "a pick shows at once, and goes back if it can't be saved" with scenarios, 
 
 test "a grower can look at another's plants, but isn't offered any" with scenarios, test_tabs {
   play(() => {
-    nursery = open_nursery()
+    nursery = new_nursery()
     tab = new_grower("Gus").open_tab("/growers/{nursery.id}")
     expect column(tab, 1) == ["Pansy Pink", "Rose Pink", "Sage Pink"]
       and not tab.is_visible("One more Rose")
@@ -148,7 +148,7 @@ fn drawn(cart: Int, shelf: Int, part: Str) -> Text {
 
 test "the carts are drawn to scale, with each tray in its place" with scenarios, test_tabs {
   play(() => {
-    (nursery, bea) = (open_nursery(), new_buyer("Bea"))
+    (nursery, bea) = (new_nursery(), new_buyer("Bea"))
     tab = bea.open_tab("/growers/{nursery.id}")
     expect tab.texts(css(".carts .headroom")) == ["60 in free"]
     for (name, trays) in [("Pansy", 4), ("Rose", 9), ("Sage", 2)] { type_trays(tab, name, trays) }
@@ -178,7 +178,7 @@ test "the carts are drawn to scale, with each tray in its place" with scenarios,
 test "the empty spaces are offered, and filling them costs no more delivery"
     with scenarios, test_tabs {
   play(() => {
-    nursery = open_nursery()
+    nursery = new_nursery()
     _ = (list(nursery.gil, "Maple", 55, 90, 5), list(nursery.gil, "Mint", 6, 15, 1))
     tab = new_buyer("Bea").open_tab("/growers/{nursery.id}")
     type_trays(tab, "Rose", 6)
@@ -199,7 +199,7 @@ test "the empty spaces are offered, and filling them costs no more delivery"
 
 test "two rides that are each free can take another cart together" with scenarios, test_tabs {
   play(() => {
-    nursery = open_nursery()
+    nursery = new_nursery()
     tab = new_buyer("Bo").open_tab("/growers/{nursery.id}")
     type_trays(tab, "Rose", 6)
     expect bill_shown(tab)[2] == "$285.00"
@@ -214,7 +214,7 @@ test "two rides that are each free can take another cart together" with scenario
 test "trays go tallest first, even where another arrangement would save a cart"
     with scenarios, test_tabs {
   play(() => {
-    nursery = open_nursery()
+    nursery = new_nursery()
     _ = (list(nursery.gil, "Lilac", 24, 50, 8), list(nursery.gil, "Phlox", 18, 30, 16))
     tab = new_buyer("Bea").open_tab("/growers/{nursery.id}")
     for (name, trays) in [("Lilac", 8), ("Phlox", 16)] { type_trays(tab, name, trays) }
@@ -246,7 +246,7 @@ test "a ride that saves a whole cart is quoted at what it will cost" with scenar
 test "at the limit on trays, a buyer isn't told that a half-empty cart is full"
     with scenarios, test_tabs {
   play(() => {
-    (nursery, bea) = (open_nursery(), new_buyer("Bea"))
+    (nursery, bea) = (new_nursery(), new_buyer("Bea"))
 
     // A cart takes 80 of these, so the thirteenth has 40.
     nursery.pick(bea, list(nursery.gil, "Plugs", 3, 9, 5_000), 999)

@@ -72,7 +72,7 @@ pub fn hides_a_buyers_contact(
   claim result
 
   stored = db.offers.get(id) else return proof_only(true)
-  offer = access.open_offer(user, stored) else return proof_only(true)
+  offer = access.read_offer(user, stored) else return proof_only(true)
   buyer_id = offer.terms.buyer_id
   if user.id == buyer_id or not ended_unsold(offer, now) { return proof_only(true) }
   var buyer = db.businesses.get(buyer_id) else return proof_only(true)
@@ -94,7 +94,7 @@ pub fn hides_drivers_notes(
   claim result
 
   stored = db.offers.get(id) else return proof_only(true)
-  offer = access.open_offer(user, stored) else return proof_only(true)
+  offer = access.read_offer(user, stored) else return proof_only(true)
   buyer_id = offer.terms.buyer_id
   if user.id == buyer_id or may_yet_be_delivered(offer, now) { return proof_only(true) }
   var buyer = db.businesses.get(buyer_id) else return proof_only(true)

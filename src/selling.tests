@@ -8,7 +8,7 @@ import ../share/plants { Supply }
 import ./answers
 import ./counters
 import ./helpers/deals { counter, draft, make_offer, march }
-import ./helpers/market { Nursery, listed, new_buyer, open_nursery, stock }
+import ./helpers/market { Nursery, listed, new_buyer, new_nursery, stock }
 import ./inbox
 import ./listings
 import ./main { play }
@@ -111,8 +111,8 @@ data Market {
   thyme: Supply,
 }
 
-fn open_market() -> Market {
-  nursery = open_nursery()
+fn new_market() -> Market {
+  nursery = new_nursery()
   buyers: List<TestClient> = [new_buyer("Bea"), new_buyer("Bo")]
   plants = [copy nursery.pansy, copy nursery.sage, copy nursery.rose]
   ids = List.filled_by(4, offer => {
@@ -172,7 +172,7 @@ fn Market.answer(self, step: Step) -> Answer {
 
 // Each caller takes their steps in order, while the others take theirs. Then it's all read back.
 fn race(callers: [[Step; 3]]) {
-  market = open_market()
+  market = new_market()
   pace = Timing { gaps: [0s, 0s, 1ms, 5ms] }
   var records = tasks.map(callers, steps => {
     steps.map(step => concurrency_check.call(step, pace, it => market.answer(it)))

@@ -46,8 +46,8 @@ fn explain(objection: Objection, listed: Listed, trays: Int) -> Text {
   }
 }
 
-// What was last typed. It's open until its field is left, or Enter is pressed there.
-data Entry { listing_id: Text, wanted: Int?, is_open: Bool = true }
+// What was last typed. It's in progress until its field is left, or Enter is pressed there.
+data Entry { listing_id: Text, wanted: Int?, is_in_progress: Bool = true }
 
 // A count shows in the carts and the bill as it's typed, and is picked when its field is left. So
 // nothing moves at that moment, which may be halfway through a click.
@@ -61,7 +61,7 @@ pub helper tray_counter(listings: [Listed], picks: Picks, on.pick: Pick) {
   pub live shown = {
     var all: Picks = copy picks
     if @entry is some(entry)
-        and entry.is_open
+        and entry.is_in_progress
         and judge(entry.listing_id, entry.wanted) is some((trays, _)) {
       all[entry.listing_id] = trays
     }
@@ -70,13 +70,13 @@ pub helper tray_counter(listings: [Listed], picks: Picks, on.pick: Pick) {
   }
 
   pub fn was_last_typed(id: Str) -> Bool { @entry?.listing_id == id }
-  pub fn is_being_typed(id: Str) -> Bool { was_last_typed(id) and @entry?.is_open == true }
+  pub fn is_being_typed(id: Str) -> Bool { was_last_typed(id) and @entry?.is_in_progress == true }
 
   pub fn type_in(listing_id: Str, wanted: Int?) { @entry = Entry { listing_id, wanted } }
 
   pub fn finish_typing() {
-    if @entry is not some(entry) or not entry.is_open { return }
-    @entry = Entry { ..entry, is_open: false }
+    if @entry is not some(entry) or not entry.is_in_progress { return }
+    @entry = Entry { ..entry, is_in_progress: false }
     if pick(entry.listing_id, entry.wanted) is some(reason) {
       @objections[entry.listing_id] = reason
     }

@@ -11,7 +11,7 @@ import ../counters
 import ../inbox
 import ../listings
 import ../offers
-import ./market { Nursery, change_listing, change_profile, new_buyer, open_nursery }
+import ./market { Nursery, change_listing, change_profile, new_buyer, new_nursery }
 
 // A scene starts on March 1.
 pub fn march(day: Int) -> time.Date { time.Date.of(2027, 3, day) else panic("it's in March") }
@@ -51,8 +51,8 @@ pub fn send_offer(
 }
 
 // Gil's nursery, Bo, and the id of Bo's offer of $465.00 for 8 roses and 8 pansies, on March 12.
-pub fn open_deal() -> (Nursery, TestClient, Text) {
-  (nursery, bo) = (open_nursery(), new_buyer("Bo"))
+pub fn new_deal() -> (Nursery, TestClient, Text) {
+  (nursery, bo) = (new_nursery(), new_buyer("Bo"))
   first =
     make_offer(nursery, bo, [(nursery.rose, 8), (nursery.pansy, 8)], note: "Before 9, please.")
   (nursery, bo, first)
@@ -117,7 +117,7 @@ pub fn bring_to(nursery: Nursery, buyer: TestClient, id: Str, wanted: Stage) {
 pub data Contacts { nursery: Nursery, bo: TestClient, bea: TestClient, bos_offer: Text }
 
 pub fn new_contacts() -> Contacts {
-  (nursery, bo, bea) = (open_nursery(), new_buyer("Bo"), new_buyer("Bea"))
+  (nursery, bo, bea) = (new_nursery(), new_buyer("Bo"), new_buyer("Bea"))
   change_profile(nursery.gil, it => it.phone = "555-0100")
   change_profile(bo, it => {
     (it.place, it.phone, it.note) = ("12 Mill Road", "555-0199", "Gate code 4471")

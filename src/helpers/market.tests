@@ -78,7 +78,7 @@ pub fn change_listing(grower: TestClient, id: Str, change: fn(edit Supply)) {
 // Gil the grower, with 40 trays of pansies, 20 of sage and 9 of roses.
 pub data Nursery { gil: TestClient, id: Text, pansy: Text, sage: Text, rose: Text }
 
-pub fn open_nursery(name: Str = "Gil") -> Nursery {
+pub fn new_nursery(name: Str = "Gil") -> Nursery {
   gil = new_grower(name)
   pansy = list(gil, "Pansy", 5, 12.5, 40)
   sage = list(gil, "Sage", 12, 18, 20)

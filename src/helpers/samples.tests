@@ -3,7 +3,7 @@ import server/private_rows { Private }
 import server/saved_state
 import ../../share/orders { Line, Order, TrayCount, picks_of }
 import ../../share/profile { CartTerms }
-import ../offer_rules { opened }
+import ../offer_rules { offer_in }
 import ../state { Business, Listing, Offer, Outcome, State, Terms, Verdict }
 import ./deals { march }
 import ./market { a_buyer, a_grower, a_plant, usual_cart }
@@ -71,7 +71,7 @@ pub fn put_offer(edit db: State, id: Str, offer: Offer) {
 }
 
 pub fn close(edit db: State, id: Str, verdict: Verdict, counter_id: Text? = none) {
-  terms = opened(db.offers.get(id))?.terms else panic("there is such an offer")
+  terms = offer_in(db.offers.get(id))?.terms else panic("there is such an offer")
   outcome = Outcome { verdict, reply: "", at: Moment.epoch(), counter_id }
   put_offer(edit db, id, Offer { terms, outcome })
 }

@@ -7,11 +7,11 @@ import ../../share/profile { Profile }
 import ../account { signed_in }
 import ../answers
 import ../helpers/deals {
-  Contacts, bring_to, counter, make_offer, march, new_contacts, open_deal, stage,
+  Contacts, bring_to, counter, make_offer, march, new_contacts, new_deal, stage,
   wait_past_the_usual_day,
 }
 import ../helpers/market {
-  Nursery, a_buyer, change_profile, move_to, new_buyer, open_nursery, stock,
+  Nursery, a_buyer, change_profile, move_to, new_buyer, new_nursery, stock,
 }
 import ../helpers/page { phones_shown, stage_shown }
 import ../helpers/samples { put_offer, sample_state, terms_from }
@@ -23,7 +23,7 @@ with scenarios, test_tabs
 
 test "a sale goes to the address that the grower agreed to, wherever the buyer moves" {
   play(() => {
-    (nursery, bea) = (open_nursery(), new_buyer("Bea"))
+    (nursery, bea) = (new_nursery(), new_buyer("Bea"))
     selling = nursery.gil.open_tab("/offers/{make_offer(nursery, bea, [(nursery.rose, 6)])}")
     selling.click("Accept")
     moves_first = each(true, false)
@@ -38,7 +38,7 @@ test "a sale goes to the address that the grower agreed to, wherever the buyer m
 
 test "after a buyer moves, just their earlier offers say so" {
   play(() => {
-    (nursery, bea) = (open_nursery(), new_buyer("Bea"))
+    (nursery, bea) = (new_nursery(), new_buyer("Bea"))
     earlier = make_offer(nursery, bea, [(nursery.rose, 1)])
     move_to(bea, "9 Far Lane")
     later = make_offer(nursery, bea, [(nursery.rose, 1)])
@@ -63,7 +63,7 @@ test "an offer that was saved without an address opens with the buyer's current 
 
 test "a grower sees the phone while an offer is open or accepted, and the notes until its day" {
   play(() => {
-    (nursery, bo) = (open_nursery(), new_buyer("Bo"))
+    (nursery, bo) = (new_nursery(), new_buyer("Bo"))
     change_profile(nursery.gil, it => it.phone = "555-0142")
     change_profile(bo, it => { (it.phone, it.note) = ("555-0199", "Gate code 4471") })
     id = make_offer(nursery, bo, [(nursery.rose, 4), (nursery.sage, 1)], note: "Early, please.")
@@ -107,11 +107,11 @@ test "a sale gives the driver's notes until its day has passed, and the phone fo
     (if is_counter { bo } else { copy nursery.gil }).send(Server.answers.accept(sale, ""))
     wait(march(13).start_of_day() + 12h - 1m - Clock.now())
     (gil, buyer) = (signed_in("Gil"), signed_in("Bo"))
-    open_tab = gil.open_tab("/offers/{sale}", browser: "left open")
-    expect open_tab.texts(css(".contact p"))
+    left_open = gil.open_tab("/offers/{sale}", browser: "left open")
+    expect left_open.texts(css(".contact p"))
       == ["Bo Gardens", "12 Mill Road", "555-0199", "Gate code 4471"]
     wait(65s)
-    expect open_tab.texts(css(".contact p")) == ["Bo Gardens", "12 Mill Road", "555-0199"]
+    expect left_open.texts(css(".contact p")) == ["Bo Gardens", "12 Mill Road", "555-0199"]
 
     change_profile(buyer, it => {
       (it.place, it.phone, it.note) = ("3 Pond Street", "555-0300", "Pond St gate code 9921")
@@ -135,7 +135,7 @@ test "a sale gives the driver's notes until its day has passed, and the phone fo
 test "a counter-offer is for the offer's address, and gives the phone only while open or accepted" {
   set_time_limit(2m)
   play(() => {
-    (nursery, bo, first) = open_deal()
+    (nursery, bo, first) = new_deal()
     change_profile(bo, it => { (it.phone, it.note) = ("555-0199", "Gate code 4471") })
     move_to(bo, "9 Far Lane")
     id = counter(nursery, first, [(nursery.rose, 6), (nursery.pansy, 8)])

@@ -3,7 +3,7 @@ import test_tabs { css, wait }
 import server/scenarios
 import ../../share/profile { CartTerms }
 import ../answers
-import ../helpers/deals { counter, make_offer, march, open_deal }
+import ../helpers/deals { counter, make_offer, march, new_deal }
 import ../helpers/market { change_cart, change_listing, new_buyer, stock, usual_cart }
 import ../helpers/page {
   bill_shown, changes_shown, column, comparison, press_and_confirm, stage_shown, warnings_for,
@@ -14,7 +14,7 @@ with scenarios, test_tabs
 
 test "a listing's form warns of an open counter-offer, and not of the offer that it closed" {
   play(() => {
-    (nursery, bo, first) = open_deal()
+    (nursery, bo, first) = new_deal()
     id = counter(nursery, first, [(nursery.pansy, 8), (nursery.sage, 1)])
     tab = nursery.gil.open_tab("/stock")
     for name in ["Pansy", "Sage"] {
@@ -31,7 +31,7 @@ test "a listing's form warns of an open counter-offer, and not of the offer that
 
 test "a buyer sees new heights, prices and carts, and accepts at the counter-offer's total" {
   play(() => {
-    (nursery, bo, first) = open_deal()
+    (nursery, bo, first) = new_deal()
     gil = copy nursery.gil
     change_listing(gil, nursery.rose, it => { (it.plant.height, it.plant.price) = (26, 50) })
     change_listing(gil, nursery.pansy, it => it.plant.price = 11)
@@ -82,7 +82,7 @@ test "a buyer sees new heights, prices and carts, and accepts at the counter-off
 
 test "a new day, charge or size of cart is shown, and either side can end the counter-offer" {
   play(() => {
-    (nursery, bo, first) = open_deal()
+    (nursery, bo, first) = new_deal()
     change_cart(nursery.gil, CartTerms { height: 72, trays_per_shelf: 5, charge: 29 })
     id = counter(nursery, first, [(nursery.rose, 8), (nursery.pansy, 8)], day: march(19))
     (buying, selling) = (bo.open_tab("/offers/{id}"), nursery.gil.open_tab("/offers/{id}"))
@@ -104,7 +104,7 @@ test "a new day, charge or size of cart is shown, and either side can end the co
 
 test "a buyer can pick the trays of either the offer or its counter-offer again" {
   play(() => {
-    (nursery, bo, first) = open_deal()
+    (nursery, bo, first) = new_deal()
     id = counter(nursery, first, [(nursery.rose, 6), (nursery.sage, 2)])
     is_first = each(true, false)
     tab = bo.open_tab("/offers/{if is_first { first } else { id }}")
@@ -116,7 +116,7 @@ test "a buyer can pick the trays of either the offer or its counter-offer again"
 
 test "a grower is warned when an offer and a counter-offer want the same trays, and a buyer isn't" {
   play(() => {
-    (nursery, bo, first) = open_deal()
+    (nursery, bo, first) = new_deal()
     id = counter(nursery, first, [(nursery.rose, 6), (nursery.pansy, 8)])
     beas = make_offer(nursery, new_buyer("Bea"), [(nursery.rose, 4)])
     selling = nursery.gil.open_tab("/offers/{beas}")

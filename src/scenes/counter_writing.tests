@@ -4,9 +4,9 @@ import test_tabs { BrowserTab, css, wait }
 import server/scenarios
 import ../../share/profile { CartTerms }
 import ../answers
-import ../helpers/deals { counter, make_offer, open_deal, stage }
+import ../helpers/deals { counter, make_offer, new_deal, stage }
 import ../helpers/market {
-  change_cart, change_listing, list, listed, new_buyer, open_nursery, stock, usual_cart,
+  change_cart, change_listing, list, listed, new_buyer, new_nursery, stock, usual_cart,
 }
 import ../helpers/page {
   bill_shown, changes_shown, column, comparison, press_and_confirm, stage_shown, start_writing,
@@ -24,7 +24,7 @@ fn counts(tab: BrowserTab, names: [Str]) -> List<Text> {
 
 test "a grower who is short of roses fills the shelf with sage, and the buyer accepts" {
   play(() => {
-    (nursery, bo, first) = open_deal()
+    (nursery, bo, first) = new_deal()
     nursery.gil.send(
       Server.answers.accept(make_offer(nursery, new_buyer("Bea"), [(nursery.rose, 3)]), "")
     )
@@ -57,7 +57,7 @@ test "a grower who is short of roses fills the shelf with sage, and the buyer ac
 
 test "a listing that has become another plant is left out, and is added at its own price" {
   play(() => {
-    (nursery, bo, first) = open_deal()
+    (nursery, bo, first) = new_deal()
     change_listing(nursery.gil, nursery.rose, it => {
       (it.plant.name, it.plant.price) = ("Hydrangea", 55)
     })
@@ -92,7 +92,7 @@ test "a listing that has become another plant is left out, and is added at its o
 
 test "a plant that's kept has the offer's lower price for every tray, even those that are added" {
   play(() => {
-    (nursery, _, first) = open_deal()
+    (nursery, _, first) = new_deal()
     change_listing(nursery.gil, nursery.rose, it => { (it.plant.price, it.stock) = (50, 12) })
     tab = start_writing(nursery, first)
     type_trays(tab, "Rose", 12)
@@ -106,7 +106,7 @@ test "a plant that's kept has the offer's lower price for every tray, even those
 
 test "a plant that's removed and listed again is left out, and is added at its new price" {
   play(() => {
-    (nursery, bo, first) = open_deal()
+    (nursery, bo, first) = new_deal()
     nursery.gil.send(Server.listings.remove(Seen.of(listed(nursery.gil, nursery.rose))))
     _ = list(nursery.gil, "Rose", 25, 50, 9)
     selling = start_writing(nursery, first)
@@ -125,7 +125,7 @@ test "a plant that's removed and listed again is left out, and is added at its n
 
 test "a counter-offer with one tray fewer can take another cart, and cost more" {
   play(() => {
-    nursery = open_nursery()
+    nursery = new_nursery()
     change_cart(nursery.gil, CartTerms { ..usual_cart, trays_per_shelf: 2 })
     first = make_offer(nursery, new_buyer("Bo"), [
       (list(nursery.gil, "Maple", 31, 30, 3), 3),
@@ -145,7 +145,7 @@ test "a counter-offer with one tray fewer can take another cart, and cost more" 
 
 test "a price that changes while a counter-offer is being written stops it once" {
   play(() => {
-    (nursery, bo, first) = open_deal()
+    (nursery, bo, first) = new_deal()
     tab = start_writing(nursery, first)
     type_trays(tab, "Rose", 6)
 
@@ -177,7 +177,7 @@ test "a price that changes while a counter-offer is being written stops it once"
 test "sending is stopped once by a change to its plants or cart, and not by any other" {
   set_time_limit(2m)
   play(() => {
-    (nursery, bo, first) = open_deal()
+    (nursery, bo, first) = new_deal()
     (gil, tab) = (copy nursery.gil, start_writing(nursery, first))
     way = each(0..7)
     match way {
@@ -207,7 +207,7 @@ test "sending is stopped once by a change to its plants or cart, and not by any 
 
 test "an offer that's withdrawn while its counter-offer is being written gets none" {
   play(() => {
-    (nursery, bo, first) = open_deal()
+    (nursery, bo, first) = new_deal()
     tab = start_writing(nursery, first)
     type_trays(tab, "Rose", 6)
     has_heard = each(true, false)
@@ -222,7 +222,7 @@ test "an offer that's withdrawn while its counter-offer is being written gets no
 
 test "a counter-offer is sent once, whatever the network does" {
   play(() => {
-    (nursery, bo, first) = open_deal()
+    (nursery, bo, first) = new_deal()
     tab = start_writing(nursery, first)
     tab.type("Deliver on", "2027-04-11")
     tab.set_network(
@@ -238,7 +238,7 @@ test "a counter-offer is sent once, whatever the network does" {
 
 test "a grower is told why a counter-offer won't do, and can mend it" {
   play(() => {
-    (nursery, bo, first) = open_deal()
+    (nursery, bo, first) = new_deal()
     _ = list(nursery.gil, "Plugs", 3, 9, 5_000)
     tab = start_writing(nursery, first)
     tab.type("Note for the buyer", "Hello.")
@@ -268,7 +268,7 @@ test "a grower is told why a counter-offer won't do, and can mend it" {
 
 test "after a reload or a detour, the counters and the bill both start over" {
   play(() => {
-    (nursery, _, first) = open_deal()
+    (nursery, _, first) = new_deal()
     tab = start_writing(nursery, first)
     type_trays(tab, "Rose", 6)
     tab.type("Deliver on", "2027-03-19")
@@ -286,7 +286,7 @@ test "after a reload or a detour, the counters and the bill both start over" {
 
 test "only the grower of a buyer's offer gets a form to counter it" {
   play(() => {
-    (nursery, bo, first) = open_deal()
+    (nursery, bo, first) = new_deal()
     expect not bo.open_tab("/offers/{first}").is_visible("Propose changes")
     expect bo.open_tab("/offers/{first}/counter").is_visible("That's only for growers.")
     tab = nursery.gil.open_tab("/offers/{counter(nursery, first, [(nursery.rose, 6)])}")

@@ -4,7 +4,7 @@ import server/scenarios
 import ../../share/plants { Color, Plant, Price, Supply }
 import ../answers
 import ../helpers/deals { counter, make_offer }
-import ../helpers/market { Nursery, a_plant, change_listing, listed, new_buyer, open_nursery }
+import ../helpers/market { Nursery, a_plant, change_listing, listed, new_buyer, new_nursery }
 import ../helpers/page { bill_shown, column, stage_shown }
 import ../listings
 import ../main { play }
@@ -20,7 +20,7 @@ fn shelves_shown(tab: BrowserTab) -> List<Text> { tab.texts(css(".loading-list l
 
 test "three petunias are told apart in words, from picking them to a counter-offer" {
   play(() => {
-    (nursery, bo) = (open_nursery(), new_buyer("Bo"))
+    (nursery, bo) = (new_nursery(), new_buyer("Bo"))
     _ = (list_petunia(nursery, :red, "18 pots"), list_petunia(nursery, :white, "18 pots"))
     _ = list_petunia(nursery, :white, "6 baskets", price: 35)
     (red, white, baskets) = ("Red, 18 pots", "White, 18 pots", "White, 6 baskets")
@@ -61,7 +61,7 @@ test "three petunias are told apart in words, from picking them to a counter-off
 
 test "a sale gives a plant's color and contents as they were when it was offered for" {
   play(() => {
-    nursery = open_nursery()
+    nursery = new_nursery()
     red = list_petunia(nursery, :red, "18 pots")
     id = make_offer(nursery, new_buyer("Bo"), [(red, 4)])
     nursery.gil.send(Server.answers.accept(id, ""))
@@ -87,7 +87,7 @@ fn tells_apart(texts: [Text], plants: [Plant]) -> Bool {
 test "wherever trays are picked, offered, changed or loaded, each has its own color and contents" {
   set_time_limit(2m)
   play(() => {
-    (nursery, bo) = (open_nursery(), new_buyer("Bo"))
+    (nursery, bo) = (new_nursery(), new_buyer("Bo"))
     for id in [copy nursery.pansy, copy nursery.sage, copy nursery.rose] {
       change_listing(nursery.gil, id, it => it.stock = 0)
     }

@@ -3,7 +3,7 @@ import random
 import test_tabs { BrowserTab, css }
 import server/scenarios
 import ../account { sign_in_by_form }
-import ../helpers/deals { counter, make_offer, open_deal }
+import ../helpers/deals { counter, make_offer, new_deal }
 import ../helpers/market { change_profile, new_buyer }
 import ../helpers/page { bill_shown, column, press_and_confirm, stage_shown }
 import ../inbox
@@ -19,7 +19,7 @@ fn open_from_list(tab: BrowserTab, offer_id: Str) {
 
 test "the reply starts off the counter-offer's note" {
   play(() => {
-    (nursery, bo, first) = open_deal()
+    (nursery, bo, first) = new_deal()
     change_profile(nursery.gil, it => it.phone = "555-0100")
     selling = nursery.gil.open_tab("/offers/{first}")
     selling.type("Reply to the buyer", "I have only six roses.")
@@ -45,7 +45,7 @@ test "the reply starts off the counter-offer's note" {
 test "a reply is still there after proposing changes and going back, and on no other offer" {
   set_time_limit(2m)
   play(() => {
-    (nursery, _, first) = open_deal()
+    (nursery, _, first) = new_deal()
     _ = make_offer(nursery, new_buyer("Bea"), [(nursery.sage, 4)])
     longest = "Only six.\n".repeat(50)
     tab = nursery.gil.open_tab("/offers/{first}")
@@ -67,7 +67,7 @@ test "a reply is still there after proposing changes and going back, and on no o
 
 test "a reply that was deleted stays deleted, and the buyer gets the one that was left" {
   play(() => {
-    (nursery, bo, first) = open_deal()
+    (nursery, bo, first) = new_deal()
     beas = make_offer(nursery, new_buyer("Bea"), [(nursery.sage, 4)])
     (tab, field) = (nursery.gil.open_tab("/offers/{first}"), "Reply to the buyer")
     tab.type(field, "I have only six roses.")
@@ -142,7 +142,7 @@ fn take_detour(tab: BrowserTab, detour: Detour, id: Str, other: Str) {
 test "either side's reply is as they last left it after any detour, and that's what is sent" {
   set_time_limit(3m)
   play(() => {
-    (nursery, bo, first) = open_deal()
+    (nursery, bo, first) = new_deal()
     var ids = [first, make_offer(nursery, bo, [(nursery.sage, 4)])]
     is_buyer = each(false, true)
     if is_buyer {
@@ -172,7 +172,7 @@ test "either side's reply is as they last left it after any detour, and that's w
 test "neither a reload nor a sign-out brings back a reply that was deleted or rewritten" {
   set_time_limit(2m)
   play(() => {
-    (nursery, bo, first) = open_deal()
+    (nursery, bo, first) = new_deal()
     (tab, field) = (nursery.gil.open_tab("/offers/{first}"), "Reply to the buyer")
     tab.type(field, "I have only six roses.")
     take_detour(tab, :first_offer, first, "")
@@ -195,7 +195,7 @@ test "neither a reload nor a sign-out brings back a reply that was deleted or re
 test "on a random walk through the history, each reply is always as it was last left" {
   set_time_limit(3m)
   play(() => {
-    (nursery, bo, first) = open_deal()
+    (nursery, bo, first) = new_deal()
     ids = [first, make_offer(nursery, bo, [(nursery.sage, 4)])]
     (tab, field) = (nursery.gil.open_tab("/"), css(".answer textarea"))
     var rng = random.new(each(2, 3)), left = Map<Text, Text>(), steps_back = 0, steps_on = 0

@@ -5,8 +5,8 @@ import server/scenarios { TestClient }
 import ../../share/plants { Plant }
 import ../account { signed_in }
 import ../answers
-import ../helpers/deals { make_offer, open_deal, wait_past_the_usual_day }
-import ../helpers/market { Nursery, change_listing, listed, new_buyer, open_nursery, stock }
+import ../helpers/deals { make_offer, new_deal, wait_past_the_usual_day }
+import ../helpers/market { Nursery, change_listing, listed, new_buyer, new_nursery, stock }
 import ../helpers/page { bill_shown, column, press_and_confirm, stage_shown, type_trays }
 import ../inbox
 import ../listings
@@ -18,7 +18,7 @@ with scenarios, test_tabs
 
 test "a buyer sends an offer, the grower accepts it, and both see the same bill" {
   play(() => {
-    (nursery, bea) = (open_nursery(), new_buyer("Bea"))
+    (nursery, bea) = (new_nursery(), new_buyer("Bea"))
     buying = bea.open_tab("/growers/{nursery.id}")
     for (name, trays) in [("Pansy", 2), ("Rose", 9)] { type_trays(buying, name, trays) }
     buying.click("Review the offer")
@@ -60,7 +60,7 @@ test "a buyer sends an offer, the grower accepts it, and both see the same bill"
 
 test "a grower whose acceptance is overtaken by a withdrawal is told so" {
   play(() => {
-    (nursery, bea) = (open_nursery(), new_buyer("Bea"))
+    (nursery, bea) = (new_nursery(), new_buyer("Bea"))
     address: Text = "/offers/{make_offer(nursery, bea, [(nursery.rose, 6)])}"
     (buying, selling) = (bea.open_tab(address), nursery.gil.open_tab(address))
     selling.set_network(:late_request(3s))
@@ -75,7 +75,7 @@ test "a grower whose acceptance is overtaken by a withdrawal is told so" {
 
 test "an offer that nobody answers expires" {
   play(() => {
-    nursery = open_nursery()
+    nursery = new_nursery()
     id = make_offer(nursery, new_buyer("Bea"), [(nursery.rose, 3)])
     wait_past_the_usual_day()
     tab = signed_in("Gil").open_tab("/offers/{id}")
@@ -86,7 +86,7 @@ test "an offer that nobody answers expires" {
 
 test "a buyer picks an offer's trays again, and has to come down to what's left" {
   play(() => {
-    (nursery, bea) = (open_nursery(), new_buyer("Bea"))
+    (nursery, bea) = (new_nursery(), new_buyer("Bea"))
     id = make_offer(nursery, bea, [(nursery.rose, 6), (nursery.pansy, 2)])
     nursery.gil.send(Server.answers.accept(id, ""))
     nursery.pick(bea, nursery.sage, 1)
@@ -113,7 +113,7 @@ test "a buyer picks an offer's trays again, and has to come down to what's left"
 
 test "when stock goes to one buyer, the other's offer says why it can't be filled" {
   play(() => {
-    (nursery, bea, bo) = (open_nursery(), new_buyer("Bea"), new_buyer("Bo"))
+    (nursery, bea, bo) = (new_nursery(), new_buyer("Bea"), new_buyer("Bo"))
     (beas, bos) =
       (make_offer(nursery, bea, [(nursery.rose, 6)]), make_offer(nursery, bo, [(nursery.rose, 4)]))
     (buying, selling) = (bo.open_tab("/offers/{bos}"), nursery.gil.open_tab("/offers/{bos}"))
@@ -131,7 +131,7 @@ test "when stock goes to one buyer, the other's offer says why it can't be fille
 
 test "a grower is warned of the offers that accepting one would leave short" {
   play(() => {
-    (nursery, bea) = (open_nursery(), new_buyer("Bea"))
+    (nursery, bea) = (new_nursery(), new_buyer("Bea"))
     id = make_offer(nursery, bea, [(nursery.rose, 6), (nursery.pansy, 1)])
     _ = make_offer(nursery, new_buyer("Bo"), [(nursery.rose, 4)])
     _ = make_offer(nursery, new_buyer("Cy"), [(nursery.rose, 3), (nursery.sage, 20)])
@@ -147,7 +147,7 @@ test "a grower is warned of the offers that accepting one would leave short" {
 
 test "the warning skips an offer while that can't be filled for another reason" {
   play(() => {
-    (nursery, _, bos) = open_deal()
+    (nursery, _, bos) = new_deal()
     _ = make_offer(nursery, new_buyer("Bea"), [(nursery.rose, 6), (nursery.sage, 4)])
     tab = nursery.gil.open_tab("/offers/{bos}")
     warning = "If you accept this, there won't be enough left for Bea Gardens ($402.00)."
@@ -169,7 +169,7 @@ fn bos_offer(nursery: Nursery, bo: TestClient) -> Text {
 
 test "a sold-out listing that's reused for another plant can't sell its old one again" {
   play(() => {
-    (nursery, bea, bo) = (open_nursery(), new_buyer("Bea"), new_buyer("Bo"))
+    (nursery, bea, bo) = (new_nursery(), new_buyer("Bea"), new_buyer("Bo"))
     (bos, beas) = (bos_offer(nursery, bo), make_offer(nursery, bea, [(nursery.rose, 9)]))
     nursery.gil.send(Server.answers.accept(beas, ""))
     change_listing(nursery.gil, nursery.rose, it => {
@@ -195,7 +195,7 @@ test "a sold-out listing that's reused for another plant can't sell its old one 
 
 test "a sale is refused if its listing is renamed while the grower is confirming it" {
   play(() => {
-    nursery = open_nursery()
+    nursery = new_nursery()
     selling = nursery.gil.open_tab("/offers/{bos_offer(nursery, new_buyer("Bo"))}")
     selling.click("Accept")
     other_tab = nursery.gil.open_tab("/stock")
@@ -211,7 +211,7 @@ test "a sale is refused if its listing is renamed while the grower is confirming
 
 test "a change to what a listing is blocks its offers until it's changed back" {
   play(() => {
-    nursery = open_nursery()
+    nursery = new_nursery()
     id = bos_offer(nursery, new_buyer("Bo"))
     changed = each("name", "contents", "category", "color")
     sage = listed(nursery.gil, nursery.sage).plant
@@ -243,7 +243,7 @@ test "a change to what a listing is blocks its offers until it's changed back" {
 
 test "each changed listing is named, whatever else is in the way, until the offer is closed" {
   play(() => {
-    (nursery, bo) = (open_nursery(), new_buyer("Bo"))
+    (nursery, bo) = (new_nursery(), new_buyer("Bo"))
     id = make_offer(nursery, bo, [(nursery.rose, 4), (nursery.sage, 1), (nursery.pansy, 1)])
     nursery.gil.send(Server.listings.remove(Seen.of(listed(nursery.gil, nursery.rose))))
     change_listing(nursery.gil, nursery.sage, it => it.plant.name = "Sage ")
@@ -276,7 +276,7 @@ test "each changed listing is named, whatever else is in the way, until the offe
 
 test "a new price or a lower height blocks nothing" {
   play(() => {
-    nursery = open_nursery()
+    nursery = new_nursery()
     id = bos_offer(nursery, new_buyer("Bo"))
     change_listing(nursery.gil, nursery.rose, it => {
       (it.plant.price, it.plant.height) = (50, 20)

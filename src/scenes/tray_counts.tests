@@ -2,8 +2,8 @@
 import test_tabs { BrowserTab, css, wait }
 import server/scenarios { TestClient }
 import ../answers
-import ../helpers/deals { make_offer, open_deal, stage }
-import ../helpers/market { Nursery, change_listing, list, listed, new_buyer, open_nursery }
+import ../helpers/deals { make_offer, new_deal, stage }
+import ../helpers/market { Nursery, change_listing, list, listed, new_buyer, new_nursery }
 import ../helpers/page { bill_shown, click_once, column, stage_shown, start_writing, type_trays }
 import ../main { play }
 
@@ -13,7 +13,7 @@ with scenarios, test_tabs
 
 test "a count that can't be used doesn't stay in its field" {
   play(() => {
-    nursery = open_nursery()
+    nursery = new_nursery()
     tab = new_buyer("Bea").open_tab("/growers/{nursery.id}")
     type_trays(tab, "Rose", 9)
     tab.type("Trays of Rose", each("50", "lots", "2.5"))
@@ -27,7 +27,7 @@ test "a count that can't be used doesn't stay in its field" {
 
 test "a count that isn't a whole number of 0 or more changes nothing, and commas are read" {
   play(() => {
-    (nursery, bea) = (open_nursery(), new_buyer("Bea"))
+    (nursery, bea) = (new_nursery(), new_buyer("Bea"))
     plugs = list(nursery.gil, "Plugs", 3, 9, 5_000)
     tab = bea.open_tab("/growers/{nursery.id}")
     type_trays(tab, "Plugs", 12)
@@ -57,7 +57,7 @@ const spellings: List<Text> = [
 test "the tray counter reads a number just as a listing's Quantity does" {
   set_time_limit(3m)
   play(() => {
-    (nursery, bea) = (open_nursery(), new_buyer("Bea"))
+    (nursery, bea) = (new_nursery(), new_buyer("Bea"))
     plugs = list(nursery.gil, "Plugs", 3, 9, 5_000)
     (buying, selling) = (bea.open_tab("/growers/{nursery.id}"), nursery.gil.open_tab("/stock"))
     for typed in spellings {
@@ -83,7 +83,7 @@ test "the tray counter reads a number just as a listing's Quantity does" {
 
 test "one click opens the review with the count that was typed" {
   play(() => {
-    (nursery, bo) = (open_nursery(), new_buyer("Bo"))
+    (nursery, bo) = (new_nursery(), new_buyer("Bo"))
     nursery.pick(bo, nursery.sage, 4)
     tab = bo.open_tab("/growers/{nursery.id}")
     tab.resize(1280, 900)
@@ -106,7 +106,7 @@ test "one click opens the review with the count that was typed" {
 
 test "a typed count is saved once, and a press in the table builds on it" {
   play(() => {
-    (nursery, bo) = (open_nursery(), new_buyer("Bo"))
+    (nursery, bo) = (new_nursery(), new_buyer("Bo"))
     tab = bo.open_tab("/growers/{nursery.id}")
     tab.type("Trays of Sage", "13")
     expect bill_shown(tab)[0] == "$234.00" and nursery.picks_of(bo).is_empty()
@@ -119,7 +119,7 @@ test "a typed count is saved once, and a press in the table builds on it" {
 
 test "a buyer is told if the trays are sold while they're typing their count" {
   play(() => {
-    (nursery, bo) = (open_nursery(), new_buyer("Bo"))
+    (nursery, bo) = (new_nursery(), new_buyer("Bo"))
     nursery.pick(bo, nursery.sage, 4)
     tab = bo.open_tab("/growers/{nursery.id}")
     tab.type("Trays of Rose", "8")
@@ -143,7 +143,7 @@ test "a buyer is told if the trays are sold while they're typing their count" {
 
 test "a field that's entered and left again keeps its count" {
   play(() => {
-    (nursery, bo) = (open_nursery(), new_buyer("Bo"))
+    (nursery, bo) = (new_nursery(), new_buyer("Bo"))
     tab = bo.open_tab("/growers/{nursery.id}")
     type_trays(tab, "Sage", 5)
     tab.click("One more Sage")
@@ -156,7 +156,7 @@ test "a field that's entered and left again keeps its count" {
 
 test "starting over forgets a count that couldn't be taken" {
   play(() => {
-    nursery = open_nursery()
+    nursery = new_nursery()
     tab = new_buyer("Bo").open_tab("/growers/{nursery.id}")
     tab.type("Trays of Rose", "99")
     tab.click("Start over")
@@ -172,7 +172,7 @@ test "starting over forgets a count that couldn't be taken" {
 
 test "one click sends a counter-offer with the count that was typed, and brings no warning" {
   play(() => {
-    (nursery, _, first) = open_deal()
+    (nursery, _, first) = new_deal()
     tab = start_writing(nursery, first)
     tab.resize(1280, 900)
     tab.type("Trays of Rose", "6")
@@ -186,7 +186,7 @@ test "one click sends a counter-offer with the count that was typed, and brings 
 
 test "a counter-offer isn't sent with a count that can't be taken as typed, and the page says why" {
   play(() => {
-    (nursery, bo, first) = open_deal()
+    (nursery, bo, first) = new_deal()
     tab = start_writing(nursery, first)
     tab.resize(1280, 900)
     (typed, reason) = each(
@@ -208,7 +208,7 @@ test "a counter-offer isn't sent with a count that can't be taken as typed, and 
 
 test "a count that was taken brings no warning when the offer is withdrawn under it" {
   play(() => {
-    (nursery, bo, first) = open_deal()
+    (nursery, bo, first) = new_deal()
     tab = start_writing(nursery, first)
     tab.type("Trays of Rose", "6")
     tab.press(each("enter", "tab"))
@@ -249,7 +249,7 @@ fn Picker.trays_passed_on(self, name: Str) -> Int? {
 test "leaving a count's field moves no control, so the press that leaves it can't miss" {
   set_time_limit(3m)
   play(() => {
-    (nursery, bo) = (open_nursery(), new_buyer("Bo"))
+    (nursery, bo) = (new_nursery(), new_buyer("Bo"))
     _ = list(nursery.gil, "Plugs", 3, 9, 5_000)
     tab = start_picking(nursery, bo, each(false, true)).tab
     tab.resize(each(1280, 390), 2400)
@@ -276,7 +276,7 @@ type Leaving = click | double_click | enter | tab_key | elsewhere
 test "however its field is left, a count is passed on as it was left there, or nothing is" {
   set_time_limit(3m)
   play(() => {
-    (nursery, bo) = (open_nursery(), new_buyer("Bo"))
+    (nursery, bo) = (new_nursery(), new_buyer("Bo"))
     _ = list(nursery.gil, "Plugs", 3, 9, 5_000)
     (is_buyer, leaving) = (each(false, true), Leaving.all[each(0..Leaving.all.size)])
 
