@@ -59,7 +59,7 @@ No change may skip these proofs. They're about changes, and nothing checks rows 
 
 **For the open offers that the server names when a buyer reviews another:** they're all of those between that buyer and that grower that are unanswered and in time, and no others. Each has its own trays, total and day.
 
-**For the tray counter, given the number that was read from its field, the stock and the other picks:** it only gives a different count together with a reason, and it takes any count that's in stock and keeps the picks within 1,000 trays. It either keeps the old count, or gives no more than was asked for, within those limits.
+**For the tray picker, given the number that was read from its field, the stock and the other picks:** it only gives a different count together with a reason, and it takes any count that's in stock and keeps the picks within 1,000 trays. It either keeps the old count, or gives no more than was asked for, within those limits.
 
 **For privacy:**
 - Only two functions, besides the store's rules and indexes, can look inside a saved offer or a buyer's picks. One gives an offer only to its buyer or its grower, and the other reads only the user's own picks.
@@ -84,13 +84,13 @@ Only staff can disable an account or set someone else's name. The store refuses 
 - That a typed count is read rightly, that nothing moves as its field is left, and that it's what is sent or reviewed, or else the press is stopped with the reason.
 - That the review shows the open offers that the server names, once each, and that each plant's color and contents are given in words, on a phone and in print too.
 - Signing in, and that a disabled account is signed out and leaves the board.
-- Everything on the page, including the drawings, that it gives the proved functions the right picks and listings, that it sends the counter-offer that it showed, and that a listing's form sends the stock that it began with. Scenes read its figures back, and compare them with answers that were worked out by hand. One compares the tray counter with a listing's Quantity. That a long side panel says it scrolls was only checked by eye.
+- Everything on the page, including the drawings, that it gives the proved functions the right picks and listings, that it sends the counter-offer that it showed, and that a listing's form sends the stock that it began with. Scenes read its figures back, and compare them with answers that were worked out by hand. One compares the tray picker with a listing's Quantity. That a long side panel says it scrolls was only checked by eye.
 
 ## Finding your way
 - share/ has what the page and the server both use. Start with stacking.stet, orders.stet and free_rides.stet. counter_offers.stet has a counter-offer's prices.
 - share/cart_model.stet and share/proofs/ tie the quick count to the stacking. If you change how trays are stacked, change the model and cart_count.stet with it.
 - src/ is the server. state.stet has the data and lists its rules, access.stet says who may see and do what, answers.stet is where a sale happens, and counters.stet sends a counter-offer. secrets.stet has proofs about privacy.
-- site/ is the page, which starts in site/src/app.stet. tray_counter.stet takes the counts on both screens where trays are picked.
+- site/ is the page, which starts in site/src/app.stet. tray_picker.stet takes the counts on both screens where trays are picked.
 - `stet test --scripts` also opens the built server in Chromium, takes the largest offer and counter-offer through it, and times its answers to huge texts.
 
 The page uses Stet's look, data tables, dialogs, toasts, tooltips, icons and avatar. It leaves out tabs, since the offers table's status filter does that job; relative times, since a delivery needs its exact day; diff_view, since it compares lines of text and a counter-offer differs by plants and figures; and zoomable and panes, since the carts fit the screen and each offer lists its shelves in words.

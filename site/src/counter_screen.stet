@@ -18,7 +18,7 @@ import ./offer_screen { Remark, reply_to }
 import ./shop_screen { RunningTotal }
 import ./shop_table { ShopTable }
 import ./stages
-import ./tray_counter { tray_counter }
+import ./tray_picker { tray_picker }
 
 view CounterScreen(id: Text) at "/offers/{id}/counter" in Shell {
   live offer = await Server.inbox.one(id)
@@ -60,19 +60,13 @@ view CounterScreen(id: Text) at "/offers/{id}/counter" in Shell {
 view Proposal(first: FirstOffer, inventory: Inventory) {
   var picked = starting_picks(first.order, inventory.listings)
   live listings = listings_for(first.order, inventory.listings)
-  live counter = tray_counter(@listings, @picked, on.pick: @picked[value.listing_id] = value.trays)
-  live order = order_of(cart_for(first.order, inventory.cart), @listings, @counter.shown)
+  live picker = tray_picker(@listings, @picked, on.pick: @picked[value.listing_id] = value.trays)
+  live order = order_of(cart_for(first.order, inventory.cart), @listings, @picker.shown)
   live bill = @order.bill()
   live rides = free_rides.find(@order, @listings)
 
   <div class="workbench">
-    <ShopTable
-      listings={@listings}
-      may_pick={true}
-      order={@order}
-      rides={@rides}
-      counter={@counter}
-    />
+    <ShopTable listings={@listings} may_pick={true} order={@order} rides={@rides} picker={@picker}/>
     <aside id="carts" class="card side-panel" aria-label="The carts">
       <CartDrawings order={@order}/>
       if @order.lines.is_empty() {
@@ -80,15 +74,15 @@ view Proposal(first: FirstOffer, inventory: Inventory) {
       } else {
         <BillSummary bill={@bill} cart={@order.cart}/>
         <a class="button" href="#send">"Review and send"</a>
-        <FreeRideList order={@order} rides={@rides} on.pick={@counter.choose(value)}/>
+        <FreeRideList order={@order} rides={@rides} on.pick={@picker.choose(value)}/>
       }
     </aside>
   </div>
   if not @order.lines.is_empty() { <RunningTotal bill={@bill}/> }
-  <Review first={first} order={@order} bill={@bill} counter={@counter}/>
+  <Review first={first} order={@order} bill={@bill} picker={@picker}/>
 }
 
-view Review(first: FirstOffer, order: Order, bill: Bill, counter: tray_counter) {
+view Review(first: FirstOffer, order: Order, bill: Bill, picker: tray_picker) {
   live decision = calls.deciding_on(order)
   var day: time.Date? = first.deliver_on
   var note = reply_to(first.id)
@@ -101,7 +95,7 @@ view Review(first: FirstOffer, order: Order, bill: Bill, counter: tray_counter) 
       <Remark title="The buyer's note" note={first.note}/>
       <form
         on.submit={
-          counter.check_as_typed()
+          picker.check_as_typed()
           id = await Server.counters.send(first.id, @decision.seen, form)
           router.replace("/offers/{id}")
         }

@@ -3,7 +3,7 @@ import ../../share/free_rides { FreeRide }
 import ../../share/orders { Order, max_trays }
 import ./format { color_and_contents, dollars, inches }
 import ./plant_label { Thumbnail }
-import ./tray_counter { Pick }
+import ./tray_picker { Pick }
 
 // The table of plants marks the rest.
 const most_shown = 3

@@ -12,13 +12,13 @@ import ./format { cart_terms, carts, dollars, trays }
 import ./free_ride_list { FreeRideList }
 import ./layout { Shell }
 import ./shop_table { ShopTable }
-import ./tray_counter { tray_counter }
+import ./tray_picker { tray_picker }
 
 // `find` is what the table is first searched for, as when the buyer chose a plant on the board.
 view ShopScreen(id: Text, find: Text = "") at "/growers/{id}" in Shell {
   live shop = await Server.board.shop(id)
   live saved = await Server.picks.from_grower(id)
-  live order = order_of(@shop.cart, @shop.listings, @counter.shown)
+  live order = order_of(@shop.cart, @shop.listings, @picker.shown)
   live rides = free_rides.find(@order, @shop.listings)
 
   // A pick shows at once, and goes back if the server refuses it.
@@ -28,7 +28,7 @@ view ShopScreen(id: Text, find: Text = "") at "/growers/{id}" in Shell {
     latest
   }
 
-  live counter = tray_counter(
+  live picker = tray_picker(
     @shop.listings,
     @picked,
     on.pick: Server.picks.set(value.listing_id, id, value.trays),
@@ -43,10 +43,10 @@ view ShopScreen(id: Text, find: Text = "") at "/growers/{id}" in Shell {
         may_pick={@shop.may_buy}
         order={@order}
         rides={@rides}
-        counter={@counter}
+        picker={@picker}
         find={find}
       />
-      <CartPanel grower_id={id} shop={@shop} order={@order} rides={@rides} counter={@counter}/>
+      <CartPanel grower_id={id} shop={@shop} order={@order} rides={@rides} picker={@picker}/>
     </div>
     if not @order.lines.is_empty() { <RunningTotal bill={@order.bill()}/> }
   </main>
@@ -66,7 +66,7 @@ view ShopHeader(shop: Shop) {
   </hgroup>
 }
 
-view CartPanel(grower_id: Str, shop: Shop, order: Order, rides: [FreeRide], counter: tray_counter) {
+view CartPanel(grower_id: Str, shop: Shop, order: Order, rides: [FreeRide], picker: tray_picker) {
   <aside id="carts" class="card side-panel" aria-label="Your carts">
     <header>
       <h2>
@@ -81,7 +81,7 @@ view CartPanel(grower_id: Str, shop: Shop, order: Order, rides: [FreeRide], coun
               accept: "Empty them",
               is_destructive: true,
             ) {
-              counter.forget_objections()
+              picker.forget_objections()
               await Server.picks.clear(grower_id)
             }
           }
@@ -105,7 +105,7 @@ view CartPanel(grower_id: Str, shop: Shop, order: Order, rides: [FreeRide], coun
         <a
           class="button primary"
           href="/growers/{grower_id}/offer"
-          on.click={counter.check_as_typed() catch objection {
+          on.click={picker.check_as_typed() catch objection {
             event.prevent_default()
             fail objection
           }}
@@ -113,7 +113,7 @@ view CartPanel(grower_id: Str, shop: Shop, order: Order, rides: [FreeRide], coun
           "Review the offer"
         </a>
       }
-      <FreeRideList order={order} rides={rides} on.pick={counter.choose(value)}/>
+      <FreeRideList order={order} rides={rides} on.pick={picker.choose(value)}/>
     }
   </aside>
 }

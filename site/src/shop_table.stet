@@ -8,14 +8,14 @@ import ../../share/plants { Listed }
 import ./format { dollars, inches }
 import ./free_ride_list { AddRide }
 import ./plant_label { PlantLabel, category_options }
-import ./tray_counter { Pick, tray_counter }
+import ./tray_picker { Pick, tray_picker }
 
 pub view ShopTable(
   listings: [Listed],
   may_pick: Bool,
   order: Order,
   rides: [FreeRide],
-  counter: tray_counter,
+  picker: tray_picker,
   find: Str = "",
 ) {
   var query = Query { search: find, page_size: 50 }
@@ -24,7 +24,7 @@ pub view ShopTable(
   // A plant that has sold out stays while it's picked, so that it can be taken off. If that's done
   // by typing, it stays until the next count, so that nothing moves as its field is left.
   live rows = listings.filter(listed => {
-    listed.stock > 0 or order.trays_of(listed.id) > 0 or counter.was_last_typed(listed.id)
+    listed.stock > 0 or order.trays_of(listed.id) > 0 or picker.was_last_typed(listed.id)
   })
 
   live table = data_table.table(
@@ -53,11 +53,11 @@ pub view ShopTable(
             <AddRide
               order={order}
               ride={ride}
-              on.pick={counter.choose(value)}
+              on.pick={picker.choose(value)}
               aria-label="Fill the space with {listed.plant.name}"
             />
           }
-          "trays" => <Stepper listed={listed} picked={picked} counter={counter}/>
+          "trays" => <Stepper listed={listed} picked={picked} picker={picker}/>
           else => "{listed.plant.category.label}"
         }
       }
@@ -101,12 +101,12 @@ view StockCell(stock: Int, picked: Int) {
   }
 }
 
-view Stepper(listed: Listed, picked: Int, counter: tray_counter) {
+view Stepper(listed: Listed, picked: Int, picker: tray_picker) {
   live name = listed.plant.name
   live most = min(listed.stock, max_trays)
-  live is_typing = counter.is_being_typed(listed.id)
+  live is_typing = picker.is_being_typed(listed.id)
 
-  // A draft reads its text as every form's fields do, and lets the counter say why some won't do.
+  // A draft reads its text as every form's fields do, and lets the picker say why some won't do.
   var typed = Draft.of(picked)
 
   task follow_pick {
@@ -116,7 +116,7 @@ view Stepper(listed: Listed, picked: Int, counter: tray_counter) {
   }
 
   fn choose(trays: Int) {
-    counter.choose(Pick { listing_id: listed.id, trays: min(trays, @most) })
+    picker.choose(Pick { listing_id: listed.id, trays: min(trays, @most) })
   }
 
   <div class="stepper" class.picked={picked > 0}>
@@ -131,11 +131,11 @@ view Stepper(listed: Listed, picked: Int, counter: tray_counter) {
     // Until its form is reset, Stet takes a typed count for unsaved text, and warns when it goes.
     <form
       on.submit={
-        counter.confirm(listed.id)
+        picker.confirm(listed.id)
         form.reset()
       }
       on.focusout={
-        counter.finish_typing()
+        picker.finish_typing()
         form.reset()
       }
     >
@@ -143,11 +143,11 @@ view Stepper(listed: Listed, picked: Int, counter: tray_counter) {
         inputmode="numeric"
         aria-label="Trays of {@name}"
         value={edit @typed}
-        on.input={counter.type_in(
+        on.input={picker.type_in(
           listed.id,
           if @typed.text().is_blank() { 0 } else { @typed.value() },
         )}
-        on.change={counter.finish_typing()}
+        on.change={picker.finish_typing()}
       />
     </form>
     <button

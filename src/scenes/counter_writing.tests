@@ -266,7 +266,7 @@ test "a grower is told why a counter-offer won't do, and can mend it" {
   })
 }
 
-test "after a reload or a detour, the counters and the bill both start over" {
+test "after a reload or a detour, the counts and the bill both start over" {
   play(() => {
     (nursery, _, first) = new_deal()
     tab = start_writing(nursery, first)

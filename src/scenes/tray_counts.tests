@@ -54,7 +54,7 @@ const spellings: List<Text> = [
   "99999999999999999999",
 ]
 
-test "the tray counter reads a number just as a listing's Quantity does" {
+test "the tray picker reads a number just as a listing's Quantity does" {
   set_time_limit(3m)
   play(() => {
     (nursery, bea) = (new_nursery(), new_buyer("Bea"))
@@ -221,13 +221,13 @@ test "a count that was taken brings no warning when the offer is withdrawn under
 // ## Both screens
 
 // Gil writing a counter-offer or Bo picking trays, with 8 roses and 8 pansies to start from.
-data Picker { tab: BrowserTab, is_buyer: Bool, button: Text }
+data Screen { tab: BrowserTab, is_buyer: Bool, button: Text }
 
-fn start_picking(nursery: Nursery, bo: TestClient, is_buyer: Bool) -> Picker {
+fn start_picking(nursery: Nursery, bo: TestClient, is_buyer: Bool) -> Screen {
   wanted = [(copy nursery.rose, 8), (copy nursery.pansy, 8)]
   if is_buyer {
     for (id, trays) in wanted { nursery.pick(bo, id, trays) }
-    return Picker {
+    return Screen {
       tab: bo.open_tab("/growers/{nursery.id}"),
       is_buyer,
       button: "Review the offer",
@@ -236,11 +236,11 @@ fn start_picking(nursery: Nursery, bo: TestClient, is_buyer: Bool) -> Picker {
 
   tab = nursery.gil.open_tab("/offers/{make_offer(nursery, bo, wanted)}/counter")
   tab.type("Deliver on", "2027-03-13")
-  Picker { tab, is_buyer, button: "Send the counter-offer" }
+  Screen { tab, is_buyer, button: "Send the counter-offer" }
 }
 
 // How many trays of this plant were sent or are under review, or none if the press went nowhere.
-fn Picker.trays_passed_on(self, name: Str) -> Int? {
+fn Screen.trays_passed_on(self, name: Str) -> Int? {
   if @tab.count(css(".order-sheet")) == 0 { return none }
   row = column(@tab, 1).find("{name} Pink") else return 0
   column(@tab, 3)[row].to_int()
@@ -290,8 +290,8 @@ test "however its field is left, a count is passed on as it was left there, or n
     ]
 
     for (name, typed, shown, objection) in entries {
-      picker = start_picking(nursery, bo, is_buyer)
-      tab = copy picker.tab
+      screen = start_picking(nursery, bo, is_buyer)
+      tab = copy screen.tab
       tab.resize(1280, 1400)
       tab.type("Trays of {name}", typed)
       match leaving {
@@ -302,20 +302,20 @@ test "however its field is left, a count is passed on as it was left there, or n
       }
 
       if leaving is :double_click {
-        tab.double_click(picker.button)
+        tab.double_click(screen.button)
       } else {
-        click_once(tab, picker.button)
+        click_once(tab, screen.button)
       }
 
       // After Enter, the field's writer is still in it, and leaves it as it has been put right.
       if objection is some(reason) and leaving is not :enter {
         wait(10s)
-        expect (typed, picker.trays_passed_on(name)) == (typed, none)
+        expect (typed, screen.trays_passed_on(name)) == (typed, none)
         expect tab.has_text(css("body"), reason) and tab.value("Trays of {name}") == "{shown}"
-        click_once(tab, picker.button)
+        click_once(tab, screen.button)
       }
 
-      expect (typed, picker.trays_passed_on(name)) == (typed, some(shown))
+      expect (typed, screen.trays_passed_on(name)) == (typed, some(shown))
       expect tab.texts(css("#notices")) == []
       tab.close()
     }

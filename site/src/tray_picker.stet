@@ -51,7 +51,7 @@ data Entry { listing_id: Text, wanted: Int?, is_in_progress: Bool = true }
 
 // A count shows in the carts and the bill as it's typed, and is picked when its field is left. So
 // nothing moves at that moment, which may be halfway through a click.
-pub helper tray_counter(listings: [Listed], picks: Picks, on.pick: Pick) {
+pub helper tray_picker(listings: [Listed], picks: Picks, on.pick: Pick) {
   var entry: Entry? = none
 
   // Why a count wasn't taken as it was left, by the listing's id.
