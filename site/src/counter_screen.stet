@@ -14,7 +14,8 @@ import ./cart_drawing { CartDrawings }
 import ./change_summary { ChangeSummary }
 import ./free_ride_list { FreeRideList }
 import ./layout { Field, Shell }
-import ./offer_screen { Remark, reply_to }
+import ./remark { Remark }
+import ./replies { reply_to }
 import ./shop_screen { RunningTotal }
 import ./shop_table { ShopTable }
 import ./stages

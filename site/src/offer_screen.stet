@@ -1,11 +1,9 @@
 // One offer or counter-offer, as its buyer or its grower sees it.
 import icons { Icon }
 import locale
-import notices
 import router
 import widgets/dialog
 import ../../share/plants { Plant }
-import ../../share/profile { Profile }
 import ../../src/answers
 import ../../src/inbox { OfferDetails }
 import ../../src/picks
@@ -14,13 +12,9 @@ import ./change_summary { ChangeSummary }
 import ./format { dollars, trays }
 import ./layout { Shell }
 import ./order_sheet { OrderSheet }
+import ./remark { Contact, Remark }
+import ./replies { ReplyField, reply_to }
 import ./stages { StageBadge }
-
-// What's in each offer's reply, by the offer's id. This outlasts the field, and is the only copy.
-// Signing out loads the page afresh, which empties it.
-var replies = Map<Text, Text>()
-
-pub fn reply_to(offer_id: Str) -> Text { @replies.get(offer_id) else "" }
 
 view OfferScreen(id: Text) at "/offers/{id}" in Shell {
   live offer = await Server.inbox.one(id)
@@ -147,37 +141,14 @@ fn describe(plant: Plant) -> Text {
   "“{plant.name}” ({contents}{plant.category.label}, {plant.color.label})"
 }
 
-view Contact(title: Str, profile: Profile) {
-  <div class="remark contact">
-    <h3>{title}</h3>
-    for i, part in [profile.name[..], profile.place, profile.phone, profile.note] key i {
-      if not part.is_blank() { <p>{part}</p> }
-    }
-  </div>
-}
-
-pub view Remark(title: Str, note: Str) {
-  if not note.is_blank() { <div class="remark"><h3>{title}</h3><p>{note}</p></div> }
-}
-
 view AnswerForm(id: Str, offer: OfferDetails) {
   live reply = reply_to(id)
 
-  // After Back or Forward, Stet may quote what was typed on an earlier visit as if it were lost.
-  // Its writer has since replaced that, and nothing is lost while `replies` has what they left.
-  task dismiss_old_quotes {
-    restart on notices.all
-
-    for notice in notices.all {
-      if notice.kind is :text_removed and @replies.has(id) { notice.choose(:dismiss) }
-    }
-  }
-
   <div class="stack answer screen-only">
-    <label>
-      if offer.is_grower { "Reply to the buyer" } else { "Reply to the grower" }
-      <textarea maxlength="500" value={@reply} on.input={@replies[id] = value}></textarea>
-    </label>
+    <ReplyField
+      offer_id={id}
+      label="Reply to the {if offer.is_grower { "buyer" } else { "grower" }}"
+    />
     <div class="row">
       <button
         class="primary"
