@@ -14,6 +14,7 @@ import ./cart_drawing { CartDrawings }
 import ./change_summary { ChangeSummary }
 import ./free_ride_list { FreeRideList }
 import ./layout { Field, Shell }
+import ./offer_kind { kind_of }
 import ./remark { Remark }
 import ./replies { reply_to }
 import ./shop_screen { RunningTotal }
@@ -37,7 +38,7 @@ view CounterScreen(id: Text) at "/offers/{id}/counter" in Shell {
       </hgroup>
       <button on.click={router.push("/offers/{id}")}>"Back to the offer"</button>
     </header>
-    if @offer.first is not none {
+    if kind_of(@offer) is :counter_offer {
       <p class="alert warning">"A counter-offer can't be countered."</p>
     } else if not @offer.stage.is_open() {
       <p class="alert warning">
