@@ -4,26 +4,32 @@ import time
 import ../../share/counter_offers { Change, changes }
 import ../../share/orders { Bill, Line, Order }
 import ../../share/profile { CartTerms }
-import ../../src/inbox { FirstOffer }
 import ./format { dollars, inches, trays }
 import ./plant_label { PlantLabel }
 
-// `deliver_on` is none while a grower has yet to choose the day.
-pub view ChangeSummary(first: FirstOffer, order: Order, bill: Bill, deliver_on: time.Date?) {
-  live (was, now) = (first.order.cart, order.cart)
+// `day` is none while a grower has yet to choose one.
+pub view ChangeSummary(
+  first_order: Order,
+  first_bill: Bill,
+  first_day: time.Date,
+  order: Order,
+  bill: Bill,
+  day: time.Date?,
+) {
+  live (was, now) = (first_order.cart, order.cart)
 
   <section class="card changes">
     <h2>"What differs from the first offer"</h2>
     <dl class="comparison">
-      <Compared label="Carts" was="{first.bill.carts}" now="{bill.carts}"/>
-      <Compared label="Total" was={dollars(first.bill.total())} now={dollars(bill.total())}/>
+      <Compared label="Carts" was="{first_bill.carts}" now="{bill.carts}"/>
+      <Compared label="Total" was={dollars(first_bill.total())} now={dollars(bill.total())}/>
       <Compared
         label="Delivered cost per tray"
-        was={dollars(first.bill.per_tray())}
+        was={dollars(first_bill.per_tray())}
         now={dollars(bill.per_tray())}
       />
-      if deliver_on is some(day) and day != first.deliver_on {
-        <Compared label="Deliver on" was={locale.date(first.deliver_on)} now={locale.date(day)}/>
+      if day is some(chosen) and chosen != first_day {
+        <Compared label="Deliver on" was={locale.date(first_day)} now={locale.date(chosen)}/>
       }
       if @was.charge != @now.charge {
         <Compared label="Delivery per cart" was={dollars(@was.charge)} now={dollars(@now.charge)}/>
@@ -33,7 +39,7 @@ pub view ChangeSummary(first: FirstOffer, order: Order, bill: Bill, deliver_on: 
       }
     </dl>
     <ul>
-      for i, change in changes(first.order, order) key i { <li><PlantChange change={change}/></li> }
+      for i, change in changes(first_order, order) key i { <li><PlantChange change={change}/></li> }
     </ul>
   </section>
 }

@@ -7,7 +7,7 @@ import ../../share/counter_offers { cart_for, listings_for, max_days_later, star
 import ../../share/free_rides
 import ../../share/orders { Bill, Order, order_of }
 import ../../src/counters
-import ../../src/inbox { FirstOffer }
+import ../../src/inbox { OfferDetails }
 import ../../src/listings { Inventory }
 import ./bill_summary { BillSummary }
 import ./cart_drawing { CartDrawings }
@@ -45,21 +45,12 @@ view CounterScreen(id: Text) at "/offers/{id}/counter" in Shell {
         "This offer is now “{stages.label(@offer.stage)}”, so you can't propose changes to it."
       </p>
     } else {
-      <Proposal
-        first={FirstOffer {
-          id,
-          order: @offer.order,
-          bill: @offer.bill,
-          deliver_on: @offer.deliver_on,
-          note: @offer.note,
-        }}
-        inventory={@inventory}
-      />
+      <Proposal first_id={id} first={@offer} inventory={@inventory}/>
     }
   </main>
 }
 
-view Proposal(first: FirstOffer, inventory: Inventory) {
+view Proposal(first_id: Str, first: OfferDetails, inventory: Inventory) {
   var picked = starting_picks(first.order, inventory.listings)
   live listings = listings_for(first.order, inventory.listings)
   live picker = tray_picker(@listings, @picked, on.pick: @picked[value.listing_id] = value.trays)
@@ -81,24 +72,31 @@ view Proposal(first: FirstOffer, inventory: Inventory) {
     </aside>
   </div>
   if not @order.lines.is_empty() { <RunningTotal bill={@bill}/> }
-  <Review first={first} order={@order} bill={@bill} picker={@picker}/>
+  <Review first_id={first_id} first={first} order={@order} bill={@bill} picker={@picker}/>
 }
 
-view Review(first: FirstOffer, order: Order, bill: Bill, picker: tray_picker) {
+view Review(first_id: Str, first: OfferDetails, order: Order, bill: Bill, picker: tray_picker) {
   live decision = calls.deciding_on(order)
   var day: time.Date? = first.deliver_on
-  var note = reply_to(first.id)
+  var note = reply_to(first_id)
   var today = locale.local_date(Clock.now())
 
   <div id="send" class="workbench">
-    <ChangeSummary first={first} order={order} bill={bill} deliver_on={@day}/>
+    <ChangeSummary
+      first_order={first.order}
+      first_bill={first.bill}
+      first_day={first.deliver_on}
+      order={order}
+      bill={bill}
+      day={@day}
+    />
     <div class="card side-panel">
       <h2>"Your answer"</h2>
       <Remark title="The buyer's note" note={first.note}/>
       <form
         on.submit={
           picker.check_as_typed()
-          id = await Server.counters.send(first.id, @decision.seen, form)
+          id = await Server.counters.send(first_id, @decision.seen, form)
           router.replace("/offers/{id}")
         }
       >

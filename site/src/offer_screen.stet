@@ -2,7 +2,6 @@
 import icons { Icon }
 import locale
 import router
-import ../../src/answers
 import ../../src/inbox { OfferDetails }
 import ../../src/picks
 import ./answer_form { AnswerForm, WithdrawButton }
@@ -52,10 +51,12 @@ view OfferScreen(id: Text) at "/offers/{id}" in Shell {
     <News offer={@offer}/>
     if @offer.first is some(first) {
       <ChangeSummary
-        first={first}
+        first_order={first.order}
+        first_bill={first.bill}
+        first_day={first.deliver_on}
         order={@offer.order}
         bill={@offer.bill}
-        deliver_on={@offer.deliver_on}
+        day={@offer.deliver_on}
       />
     }
     <div class="workbench">
