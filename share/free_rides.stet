@@ -32,7 +32,7 @@ pub fn find(order: Order, listings: [Listed]) -> List<FreeRide> {
   }
 
   loaded = tally_of(order)
-  most = max_trays - order.lines.sum(line => Int(line.trays))
+  most = max_trays - order.tray_count()
   var rides = List<FreeRide>(), room_by_height = Map<Int, Int>()
   for done, listed in listings {
     invariant every height, room in room_by_height {

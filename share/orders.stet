@@ -10,6 +10,8 @@ import ./units { Usd }
 // This is about a truckload. It keeps an order quick to stack and to draw.
 pub const max_trays = 1_000
 
+pub const too_many_trays = "An offer can have up to {max_trays.with_commas()} trays."
+
 pub type TrayCount = Int where 0 <= it <= max_trays, "Enter from 0 to 1,000 trays."
 
 // How many trays a buyer has picked, by the listing's id.
@@ -67,6 +69,9 @@ pub spec fn has_heights_of(lines: [Line], listings: [Listed], picks: Picks) -> B
 pub spec fn picked_of_height(listed: Listed, picks: Picks, height: Int) -> Int {
   if listed.plant.height == height { picks.get(listed.id) else 0 } else { 0 }
 }
+
+// The claims and the store's rules add the lines up for themselves, so that they check this.
+pub fn Order.tray_count(self) -> Int { @lines.sum(line => Int(line.trays)) }
 
 pub fn Order.trays_of(self, listing_id: Str) -> Int { trays_in(@lines, listing_id) }
 
@@ -131,7 +136,7 @@ pub fn Order.bill(self) -> Bill {
 
   carts = @carts().size
   Bill {
-    trays: @lines.sum(line => Int(line.trays)),
+    trays: @tray_count(),
     carts,
     plants: @lines.sum(line => line.cost()),
     delivery: @cart.charge * carts,

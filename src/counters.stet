@@ -86,7 +86,7 @@ fn proposed_order(db: State, user: User, first: Order, seen: Order) -> Order {
     fail calls.invalid("A counter-offer needs at least one tray from your listings.")
   }
 
-  picks.check_total(order.lines.sum(line => Int(line.trays)))
+  picks.check_total(order.tray_count())
   order
 }
 

@@ -83,7 +83,7 @@ fn picked_order(db: State, user: User, grower_id: Str) -> Order {
     fail calls.invalid("You have no trays picked from this grower.")
   }
 
-  picks.check_total(order.lines.sum(line => Int(line.trays)))
+  picks.check_total(order.tray_count())
   order
 }
 

@@ -3,7 +3,7 @@
 import calls
 import server/backend { User }
 import server/private_rows { Private }
-import ../share/orders { Picks, TrayCount, max_trays }
+import ../share/orders { Picks, TrayCount, max_trays, too_many_trays }
 import ./access
 import ./state { State }
 
@@ -67,9 +67,7 @@ fn save(edit db: State, user: User, grower_id: Str, take picks: Picks) {
 }
 
 pub fn check_total(trays: Int) {
-  if trays > max_trays {
-    fail calls.invalid("An offer can have up to {max_trays.with_commas()} trays.")
-  }
+  if trays > max_trays { fail calls.invalid(too_many_trays) }
 }
 
 fn total(picks: Picks) -> Int { picks.values().sum(trays => Int(trays)) }

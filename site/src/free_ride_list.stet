@@ -1,6 +1,6 @@
 // The listings that would ride in the carts' empty spaces, with a button to add each.
 import ../../share/free_rides { FreeRide }
-import ../../share/orders { Order, max_trays }
+import ../../share/orders { Order, max_trays, too_many_trays }
 import ./format { color_and_contents, dollars, inches }
 import ./plant_label { Thumbnail }
 import ./tray_picker { Pick }
@@ -11,8 +11,8 @@ const most_shown = 3
 pub view FreeRideList(order: Order, rides: [FreeRide], on.pick: Pick) {
   <div class="free-rides">
     <h3>"Rides at no extra delivery charge"</h3>
-    if order.lines.sum(line => Int(line.trays)) >= max_trays {
-      <p class="muted">"An offer can have up to {max_trays.with_commas()} trays."</p>
+    if order.tray_count() >= max_trays {
+      <p class="muted">{too_many_trays}</p>
     } else if rides.is_empty() {
       <p class="muted">"Nothing else would fit without another cart."</p>
     }

@@ -1,7 +1,7 @@
 // What becomes of the counts that someone types or presses, where trays are picked.
 import calls
 import widgets/toasts
-import ../../share/orders { Picks, TrayCount, max_trays }
+import ../../share/orders { Picks, TrayCount, max_trays, too_many_trays }
 import ../../share/plants { Listed, Stock }
 import ./format
 
@@ -42,7 +42,7 @@ fn explain(objection: Objection, listed: Listed, trays: Int) -> Text {
     :not_a_count =>
       "{name} stays at {format.trays(trays)}. Enter a whole number from 0 to {most.with_commas()}."
     :too_many => "You can have up to {format.trays(most)} of {name}."
-    :over_the_total => "An offer can have up to {max_trays.with_commas()} trays."
+    :over_the_total => too_many_trays
   }
 }
 
