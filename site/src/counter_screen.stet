@@ -4,23 +4,17 @@ import locale
 import router
 import time
 import ../../share/counter_offers { cart_for, listings_for, max_days_later, starting_picks }
-import ../../share/free_rides
-import ../../share/orders { Bill, Order, order_of }
 import ../../src/counters
 import ../../src/inbox { OfferDetails }
 import ../../src/listings { Inventory }
-import ./bill_summary { BillSummary }
-import ./cart_drawing { CartDrawings }
 import ./change_summary { ChangeSummary }
-import ./free_ride_list { FreeRideList }
 import ./layout { Field, Shell }
 import ./offer_kind { kind_of }
 import ./remark { Remark }
 import ./replies { reply_to }
-import ./shop_screen { RunningTotal }
-import ./shop_table { ShopTable }
 import ./stages
 import ./tray_picker { tray_picker }
+import ./workbench { Workbench }
 
 view CounterScreen(id: Text) at "/offers/{id}/counter" in Shell {
   live offer = await Server.inbox.one(id)
@@ -53,30 +47,26 @@ view CounterScreen(id: Text) at "/offers/{id}/counter" in Shell {
 view Proposal(first_id: Str, first: OfferDetails, inventory: Inventory) {
   var picked = starting_picks(first.order, inventory.listings)
   live listings = listings_for(first.order, inventory.listings)
-  live picker = tray_picker(@listings, @picked, on.pick: @picked[value.listing_id] = value.trays)
-  live order = order_of(cart_for(first.order, inventory.cart), @listings, @picker.shown)
-  live bill = @order.bill()
-  live rides = free_rides.find(@order, @listings)
+  live picker = tray_picker(
+    cart_for(first.order, inventory.cart),
+    @listings,
+    @picked,
+    on.pick: @picked[value.listing_id] = value.trays,
+  )
 
-  <div class="workbench">
-    <ShopTable listings={@listings} may_pick={true} order={@order} rides={@rides} picker={@picker}/>
-    <aside id="carts" class="card side-panel" aria-label="The carts">
-      <CartDrawings order={@order}/>
-      if @order.lines.is_empty() {
-        <p class="muted">"Add some trays, and they'll be stacked here, tallest first."</p>
-      } else {
-        <BillSummary bill={@bill} cart={@order.cart}/>
-        <a class="button" href="#send">"Review and send"</a>
-        <FreeRideList order={@order} rides={@rides} on.pick={@picker.choose(value)}/>
-      }
-    </aside>
-  </div>
-  if not @order.lines.is_empty() { <RunningTotal bill={@bill}/> }
-  <Review first_id={first_id} first={first} order={@order} bill={@bill} picker={@picker}/>
+  <Workbench
+    listings={@listings}
+    picker={@picker}
+    label="The carts"
+    hint="Add some trays, and they'll be stacked here, tallest first."
+  >
+    view next_step() { <a class="button" href="#send">"Review and send"</a> }
+  </Workbench>
+  <Review first_id={first_id} first={first} picker={@picker}/>
 }
 
-view Review(first_id: Str, first: OfferDetails, order: Order, bill: Bill, picker: tray_picker) {
-  live decision = calls.deciding_on(order)
+view Review(first_id: Str, first: OfferDetails, picker: tray_picker) {
+  live decision = calls.deciding_on(picker.order)
   var day: time.Date? = first.deliver_on
   var note = reply_to(first_id)
   var today = locale.local_date(Clock.now())
@@ -86,8 +76,8 @@ view Review(first_id: Str, first: OfferDetails, order: Order, bill: Bill, picker
       first_order={first.order}
       first_bill={first.bill}
       first_day={first.deliver_on}
-      order={order}
-      bill={bill}
+      order={picker.order}
+      bill={picker.bill}
       day={@day}
     />
     <div class="card side-panel">

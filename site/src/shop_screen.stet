@@ -1,25 +1,19 @@
 // One grower's plants, where a buyer picks trays and watches the carts fill.
 import icons { Icon }
 import widgets/dialog
-import ../../share/free_rides
-import ../../share/free_rides { FreeRide }
-import ../../share/orders { Bill, Order, Picks, order_of }
+import ../../share/orders { Picks }
+import ../../share/plants { Listed }
 import ../../src/board { Shop }
 import ../../src/picks
-import ./bill_summary { BillSummary }
-import ./cart_drawing { CartDrawings }
-import ./format { cart_terms, carts, dollars, trays }
-import ./free_ride_list { FreeRideList }
+import ./format { cart_terms }
 import ./layout { Shell }
-import ./shop_table { ShopTable }
 import ./tray_picker { tray_picker }
+import ./workbench { Workbench }
 
 // `find` is what the table is first searched for, as when the buyer chose a plant on the board.
 view ShopScreen(id: Text, find: Text = "") at "/growers/{id}" in Shell {
   live shop = await Server.board.shop(id)
   live saved = await Server.picks.from_grower(id)
-  live order = order_of(@shop.cart, @shop.listings, @picker.shown)
-  live rides = free_rides.find(@order, @shop.listings)
 
   // A pick shows at once, and goes back if the server refuses it.
   live picked = {
@@ -29,6 +23,7 @@ view ShopScreen(id: Text, find: Text = "") at "/growers/{id}" in Shell {
   }
 
   live picker = tray_picker(
+    @shop.cart,
     @shop.listings,
     @picked,
     on.pick: Server.picks.set(value.listing_id, id, value.trays),
@@ -37,18 +32,27 @@ view ShopScreen(id: Text, find: Text = "") at "/growers/{id}" in Shell {
   <title>{@shop.profile.name}</title>
   <main class="flow">
     <ShopHeader shop={@shop}/>
-    <div class="workbench">
-      <ShopTable
-        listings={@shop.listings}
-        may_pick={@shop.may_buy}
-        order={@order}
-        rides={@rides}
-        picker={@picker}
-        find={find}
-      />
-      <CartPanel grower_id={id} shop={@shop} order={@order} rides={@rides} picker={@picker}/>
-    </div>
-    if not @order.lines.is_empty() { <RunningTotal bill={@order.bill()}/> }
+    <Workbench
+      listings={@shop.listings}
+      picker={@picker}
+      label="Your carts"
+      hint={
+        if @shop.may_buy {
+          "Pick some trays, and they'll be stacked here, tallest first."
+        } else {
+          "Only a garden center's account can pick trays."
+        }
+      }
+      may_pick={@shop.may_buy}
+      find={find}
+    >
+      view heading() {
+        <CartsHeading grower_id={id} may_buy={@shop.may_buy} picker={@picker}/>
+      }
+      view next_step() {
+        <ReviewLink grower_id={id} listings={@shop.listings} picker={@picker}/>
+      }
+    </Workbench>
   </main>
 }
 
@@ -66,63 +70,47 @@ view ShopHeader(shop: Shop) {
   </hgroup>
 }
 
-view CartPanel(grower_id: Str, shop: Shop, order: Order, rides: [FreeRide], picker: tray_picker) {
-  <aside id="carts" class="card side-panel" aria-label="Your carts">
-    <header>
-      <h2>
-        if shop.may_buy { "Your carts" } else { "The cart" }
-      </h2>
-      if not order.lines.is_empty() {
-        <button
-          class="ghost small"
-          on.click={
-            if await dialog.confirm(
-              "Take every tray off?",
-              accept: "Empty them",
-              is_destructive: true,
-            ) {
-              picker.forget_objections()
-              await Server.picks.clear(grower_id)
-            }
+view CartsHeading(grower_id: Str, may_buy: Bool, picker: tray_picker) {
+  <header>
+    <h2>
+      if may_buy { "Your carts" } else { "The cart" }
+    </h2>
+    if not picker.order.lines.is_empty() {
+      <button
+        class="ghost small"
+        on.click={
+          if await dialog.confirm(
+            "Take every tray off?",
+            accept: "Empty them",
+            is_destructive: true,
+          ) {
+            picker.forget_objections()
+            await Server.picks.clear(grower_id)
           }
-        >
-          "Start over"
-        </button>
-      }
-    </header>
-    <CartDrawings order={order}/>
-    if not shop.may_buy {
-      <p class="muted">"Only a garden center's account can pick trays."</p>
-    } else if order.lines.is_empty() {
-      <p class="muted">"Pick some trays, and they'll be stacked here, tallest first."</p>
-    } else {
-      <BillSummary bill={order.bill()} cart={order.cart}/>
-      if shop.listings.first_where(it => order.trays_of(it.id) > it.stock) is some(scarce) {
-        <p class="alert warning">
-          "You've picked more {scarce.plant.name} than the {scarce.stock} left."
-        </p>
-      } else {
-        <a
-          class="button primary"
-          href="/growers/{grower_id}/offer"
-          on.click={picker.check_as_typed() catch objection {
-            event.prevent_default()
-            fail objection
-          }}
-        >
-          "Review the offer"
-        </a>
-      }
-      <FreeRideList order={order} rides={rides} on.pick={picker.choose(value)}/>
+        }
+      >
+        "Start over"
+      </button>
     }
-  </aside>
+  </header>
 }
 
-// On a small screen the carts are below the table, so this keeps the main figures in view.
-pub view RunningTotal(bill: Bill) {
-  <a class="running-total" href="#carts">
-    <span>"{trays(bill.trays)} on {carts(bill.carts)}"</span>
-    <strong>"{dollars(bill.per_tray())} a tray"</strong>
-    <Icon name={icons.shopping_cart}/>
-  </a>
+// A warning takes its place while more of a plant is picked than is left.
+view ReviewLink(grower_id: Str, listings: [Listed], picker: tray_picker) {
+  if listings.first_where(it => picker.order.trays_of(it.id) > it.stock) is some(scarce) {
+    <p class="alert warning">
+      "You've picked more {scarce.plant.name} than the {scarce.stock} left."
+    </p>
+  } else {
+    <a
+      class="button primary"
+      href="/growers/{grower_id}/offer"
+      on.click={picker.check_as_typed() catch objection {
+        event.prevent_default()
+        fail objection
+      }}
+    >
+      "Review the offer"
+    </a>
+  }
 }

@@ -3,7 +3,7 @@ import editing { Draft }
 import icons { Icon }
 import extra/data_table { Column, DataTable, Query }
 import ../../share/free_rides { FreeRide }
-import ../../share/orders { Bill, Order, max_trays }
+import ../../share/orders { Bill, max_trays }
 import ../../share/plants { Listed }
 import ./format { dollars, inches }
 import ./free_ride_list { AddRide }
@@ -13,18 +13,16 @@ import ./tray_picker { Pick, tray_picker }
 pub view ShopTable(
   listings: [Listed],
   may_pick: Bool,
-  order: Order,
   rides: [FreeRide],
   picker: tray_picker,
   find: Str = "",
 ) {
   var query = Query { search: find, page_size: 50 }
-  live bill = order.bill()
 
   // A plant that has sold out stays while it's picked, so that it can be taken off. If that's done
   // by typing, it stays until the next count, so that nothing moves as its field is left.
   live rows = listings.filter(listed => {
-    listed.stock > 0 or order.trays_of(listed.id) > 0 or picker.was_last_typed(listed.id)
+    listed.stock > 0 or picker.order.trays_of(listed.id) > 0 or picker.was_last_typed(listed.id)
   })
 
   live table = data_table.table(
@@ -39,7 +37,7 @@ pub view ShopTable(
   <div>
     <DataTable table={@table} label="Plants" empty="They have nothing for sale just now.">
       view cell(listed, field) {
-        picked = order.trays_of(listed.id)
+        picked = picker.order.trays_of(listed.id)
         match field {
           "plant.name" => <PlantLabel plant={listed.plant}>
             <small class="narrow-only">
@@ -47,11 +45,11 @@ pub view ShopTable(
             </small>
           </PlantLabel>
           "plant.height" => "{inches(listed.plant.height)}"
-          "plant.price" => <PriceCell listed={listed} picked={picked} bill={@bill}/>
+          "plant.price" => <PriceCell listed={listed} picked={picked} bill={picker.bill}/>
           "stock" => <StockCell stock={listed.stock} picked={picked}/>
           "free" => if rides.first_where(it => it.listed.id == listed.id) is some(ride) {
             <AddRide
-              order={order}
+              order={picker.order}
               ride={ride}
               on.pick={picker.choose(value)}
               aria-label="Fill the space with {listed.plant.name}"

@@ -1,8 +1,9 @@
 // What becomes of the counts that someone types or presses, where trays are picked.
 import calls
 import widgets/toasts
-import ../../share/orders { Picks, TrayCount, max_trays, too_many_trays }
+import ../../share/orders { Picks, TrayCount, max_trays, order_of, too_many_trays }
 import ../../share/plants { Listed, Stock }
+import ../../share/profile { CartTerms }
 import ./format
 
 // A listing's new count of trays.
@@ -51,14 +52,14 @@ data Entry { listing_id: Text, wanted: Int?, is_in_progress: Bool = true }
 
 // A count shows in the carts and the bill as it's typed, and is picked when its field is left. So
 // nothing moves at that moment, which may be halfway through a click.
-pub helper tray_picker(listings: [Listed], picks: Picks, on.pick: Pick) {
+pub helper tray_picker(cart: CartTerms, listings: [Listed], picks: Picks, on.pick: Pick) {
   var entry: Entry? = none
 
   // Why a count wasn't taken as it was left, by the listing's id.
   var objections = Map<Text, Text>()
 
   // The picks, with the count that's being typed.
-  pub live shown = {
+  live shown = {
     var all: Picks = copy picks
     if @entry is some(entry)
         and entry.is_in_progress
@@ -68,6 +69,9 @@ pub helper tray_picker(listings: [Listed], picks: Picks, on.pick: Pick) {
 
     all
   }
+
+  pub live order = order_of(cart, listings, @shown)
+  pub live bill = @order.bill()
 
   pub fn was_last_typed(id: Str) -> Bool { @entry?.listing_id == id }
   pub fn is_being_typed(id: Str) -> Bool { was_last_typed(id) and @entry?.is_in_progress == true }
