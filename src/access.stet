@@ -6,8 +6,8 @@ import server/private_rows { Private }
 import server/store
 import ../share/orders { Picks }
 import ../share/plants { Listed, are_distinct }
-import ../share/profile { CartTerms, Profile }
-import ./state { Business, Listing, Offer, OfferIndexes, State, Verdict }
+import ../share/profile { CartTerms, Place, Profile }
+import ./state { Business, Listing, Offer, OfferIndexes, State, Terms, Verdict }
 
 // ## Businesses
 
@@ -135,23 +135,6 @@ table who_may_close(is_counter: Bool, verdict: Verdict) -> Str {
   true  | _          => "Only the buyer can accept or decline a counter-offer."
 }
 
-// An offer's buyer, as the user may see them. Its grower only has their phone while it's open, or
-// once it's accepted. So too their notes for the driver, but only until its day has passed.
-pub fn buyer_of(db: State, user: User, saved: Offer, now: Moment) -> Profile {
-  buyer = db.profile_of(saved.terms.buyer_id)
-  if user.id == saved.terms.buyer_id { return buyer }
-
-  has_phone = saved.is_open(now) or saved.outcome?.verdict == :accepted
-  has_note = has_phone and not state.is_past(saved.terms.deliver_on, now)
-  Profile {
-    name: buyer.name,
-    place: buyer.place,
-    phone: if has_phone { buyer.phone } else { "" },
-    note: if has_note { buyer.note } else { "" },
-    trade: buyer.trade,
-  }
-}
-
 // The offer as it's saved, whoever may see it.
 pub spec fn saved_offer(db: State, id: Str) -> Offer? {
   stored = try db.offers.row(id)
@@ -216,4 +199,33 @@ fn open_offers_in(
   }
 
   found
+}
+
+// ## An offer's buyer
+// All that a grower sees of a buyer comes from here.
+
+// The buyer, at the address that the offer is for. Its grower only has their phone while it's open,
+// or once it's accepted. So too their notes for the driver, but only until its day has passed.
+pub fn buyer_of(db: State, user: User, saved: Offer, now: Moment) -> Profile {
+  (buyer, place) = (db.profile_of(saved.terms.buyer_id), address_for(db, saved.terms))
+  if user.id == saved.terms.buyer_id { return Profile { ..buyer, place } }
+
+  has_phone = saved.is_open(now) or saved.outcome?.verdict == :accepted
+  has_note = has_phone and not state.is_past(saved.terms.deliver_on, now)
+  Profile {
+    name: buyer.name,
+    place,
+    phone: if has_phone { buyer.phone } else { "" },
+    note: if has_note { buyer.note } else { "" },
+    trade: buyer.trade,
+  }
+}
+
+// An offer that was saved without an address is for the buyer's current one.
+pub fn address_for(db: State, terms: Terms) -> Place {
+  terms.deliver_to else db.profile_of(terms.buyer_id).place
+}
+
+pub fn has_buyer_moved(db: State, terms: Terms) -> Bool {
+  address_for(db, terms) != db.profile_of(terms.buyer_id).place
 }

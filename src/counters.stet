@@ -35,7 +35,7 @@ export mutation send(
     order,
     bill: order.bill(),
     deliver_on,
-    deliver_to: first.deliver_to else db.profile_of(first.buyer_id).place,
+    deliver_to: access.address_for(db, first),
     note,
     made_at: tx.now,
     counter_to: offer_id,

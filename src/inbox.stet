@@ -56,13 +56,13 @@ export query list(user: User, now: Now, db: State) -> List<OfferRow> {
   }
 
   rows = access.offers(db, user).map((id, offer) => {
-    Terms { grower_id, bill, deliver_on, deliver_to, .. } = offer.terms
+    Terms { grower_id, bill, deliver_on, .. } = offer.terms
     (is_grower, stage) = (grower_id == user.id, stage_of(db, offer, now))
     other = if is_grower { access.buyer_of(db, user, offer, now) } else { db.profile_of(grower_id) }
     OfferRow {
       id,
       other: other.name,
-      address: if is_grower { deliver_to else other.place } else { none },
+      address: if is_grower { other.place } else { none },
       phone: other.phone,
       is_counter: offer.terms.is_counter(),
       stage,
@@ -208,13 +208,11 @@ export query one(user: User, now: Now, db: State, id: Text) -> OfferDetails {
 
   offer = access.offer(db, user, id)
   (terms, stage) = (offer.terms, stage_of(db, offer, now))
-  buyer = access.buyer_of(db, user, offer, now)
-  place = terms.deliver_to else buyer.place
   OfferDetails {
     is_grower: terms.grower_id == user.id,
     is_sender: terms.sender_id() == user.id,
-    buyer: Profile { ..buyer, place },
-    has_buyer_moved: place != buyer.place,
+    buyer: access.buyer_of(db, user, offer, now),
+    has_buyer_moved: access.has_buyer_moved(db, terms),
     grower: db.profile_of(terms.grower_id),
     grower_id: terms.grower_id,
     order: terms.order,
@@ -253,7 +251,7 @@ fn rivals_of(db: State, user: User, id: Str, order: Order, now: Moment) -> List<
     if not selling.has_stock_for_both(db, terms.grower_id, order, terms.order) {
       rivals.push(Rival {
         id: other_id,
-        buyer: db.profile_of(terms.buyer_id).name,
+        buyer: access.buyer_of(db, user, other, now).name,
         total: terms.bill.total(),
         is_counter: terms.is_counter(),
       })
