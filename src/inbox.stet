@@ -8,7 +8,7 @@ import ../share/plants { Plant }
 import ../share/profile { Phone, Place, Profile }
 import ../share/units { Usd }
 import ./access
-import ./secrets
+import ./offer_fates { ended_unsold, may_yet_be_delivered }
 import ./selling
 import ./state { Offer, Outcome, State, Terms }
 
@@ -93,7 +93,7 @@ spec fn has_contact(db: State, user_id: Str, row: OfferRow, offer: Offer, now: M
   }
 
   buyer = db.businesses.row(offer.terms.buyer_id)?.profile else return false
-  is_hidden = user_id != offer.terms.buyer_id and secrets.ended_unsold(offer, now)
+  is_hidden = user_id != offer.terms.buyer_id and ended_unsold(offer, now)
   row.other == buyer.name
     and row.address == some(offer.terms.deliver_to else buyer.place)
     and (if is_hidden { row.phone == "" } else { row.phone == buyer.phone })
@@ -127,7 +127,7 @@ export query open_with(user: User, now: Now, db: State, grower_id: Text) -> List
       if access.saved_offer(db, id) is some(saved)
           and (saved.terms.buyer_id, saved.terms.grower_id) == (user.id, grower_id) {
         saved.outcome?.verdict == :accepted
-          or secrets.ended_unsold(saved, now)
+          or ended_unsold(saved, now)
           or result.any(row => row.id == id)
       }
     }
@@ -190,7 +190,7 @@ export query one(user: User, now: Now, db: State, id: Text) -> OfferDetails {
 
   // Until an offer ends unsold, its grower has the buyer's current phone.
   claim if succeeds and access.saved_offer(db, id) is some(saved) {
-    if user.id != saved.terms.buyer_id and secrets.ended_unsold(saved, now) {
+    if user.id != saved.terms.buyer_id and ended_unsold(saved, now) {
       result.buyer.phone == ""
     } else {
       result.buyer.phone == db.businesses.row(saved.terms.buyer_id)?.profile.phone
@@ -199,7 +199,7 @@ export query one(user: User, now: Now, db: State, id: Text) -> OfferDetails {
 
   // They have the current notes for the driver just while a delivery may still be to come.
   claim if succeeds and access.saved_offer(db, id) is some(saved) {
-    if user.id == saved.terms.buyer_id or secrets.may_yet_be_delivered(saved, now) {
+    if user.id == saved.terms.buyer_id or may_yet_be_delivered(saved, now) {
       result.buyer.note == db.businesses.row(saved.terms.buyer_id)?.profile.note
     } else {
       result.buyer.note == ""

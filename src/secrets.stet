@@ -8,6 +8,7 @@ import ../share/orders { Picks }
 import ../share/profile { Note, Phone }
 import ./access
 import ./inbox
+import ./offer_fates { ended_unsold, may_yet_be_delivered }
 import ./picks
 import ./state { Offer, State }
 
@@ -60,7 +61,8 @@ pub fn hides_an_offer(
   proof_only(identical(before, after))
 }
 
-// Once an offer has ended unsold, nothing in it depends on its buyer's phone or driver's notes.
+// With no delivery to come, nothing in an offer depends on its buyer's notes for the driver. If it
+// has ended unsold, nothing depends on their phone either.
 pub fn hides_a_buyers_contact(
   user: User,
   now: Now,
@@ -74,47 +76,12 @@ pub fn hides_a_buyers_contact(
   stored = db.offers.get(id) else return proof_only(true)
   offer = access.read_offer(user, stored) else return proof_only(true)
   buyer_id = offer.terms.buyer_id
-  if user.id == buyer_id or not ended_unsold(offer, now) { return proof_only(true) }
-  var buyer = db.businesses.get(buyer_id) else return proof_only(true)
-  before = reply_of(() => inbox.one(user, now, db, id))
-  (buyer.profile.phone, buyer.profile.note) = (phone, note)
-  db.businesses.put(buyer_id, buyer)
-  after = reply_of(() => inbox.one(user, now, db, id))
-  proof_only(identical(before, after))
-}
-
-// With no delivery to come, nothing in an offer depends on its buyer's notes for the driver.
-pub fn hides_drivers_notes(
-  user: User,
-  now: Now,
-  edit db: State,
-  id: Text,
-  note: Note,
-) -> ProofOnly<Bool> fails nothing {
-  claim result
-
-  stored = db.offers.get(id) else return proof_only(true)
-  offer = access.read_offer(user, stored) else return proof_only(true)
-  buyer_id = offer.terms.buyer_id
   if user.id == buyer_id or may_yet_be_delivered(offer, now) { return proof_only(true) }
   var buyer = db.businesses.get(buyer_id) else return proof_only(true)
   before = reply_of(() => inbox.one(user, now, db, id))
   buyer.profile.note = note
+  if ended_unsold(offer, now) { buyer.profile.phone = phone }
   db.businesses.put(buyer_id, buyer)
   after = reply_of(() => inbox.one(user, now, db, id))
   proof_only(identical(before, after))
-}
-
-// The offer is open or accepted, and its day hasn't passed. Only proofs use this.
-pub fn may_yet_be_delivered(offer: Offer, now: Moment) -> Bool {
-  offer.outcome?.verdict is none | some(:accepted)
-    and not state.is_past(offer.terms.deliver_on, now)
-}
-
-// The offer was declined, withdrawn or countered, or has expired. Only proofs use this.
-pub fn ended_unsold(offer: Offer, now: Moment) -> Bool {
-  match offer.outcome {
-    some(outcome) => outcome.verdict is :declined | :withdrawn | :countered
-    none => state.is_past(offer.terms.deliver_on, now)
-  }
 }
