@@ -18,22 +18,10 @@ view BoardScreen(
   live mine = await Server.businesses.mine()
   live growers = await Server.board.growers()
   live picked = await Server.picks.totals()
-  live found = await Server.board.plants(Query {
-    search: @search,
-    filter: @filter,
-    sort: @sort,
-    page: @page,
-    page_size: @page_size,
-  })
 
-  live query = Query {
-    search: @search,
-    filter: @filter,
-    sort: @sort,
-    page: @page,
-    page_size: @page_size,
-  }
-
+  // An awaited call is made before the view exists, so it can use the parameters but not `query`.
+  live found = await Server.board.plants(query_of(@search, @filter, @sort, @page, @page_size))
+  live query = query_of(@search, @filter, @sort, @page, @page_size)
   live table = data_table.table(
     @found.rows,
     row => row.id,
@@ -95,6 +83,10 @@ view BoardScreen(
       </DataTable>
     }
   </main>
+}
+
+fn query_of(search: Str, filter: Str, sort: Str, page: Int, page_size: Int) -> Query {
+  Query { search, filter, sort, page, page_size }
 }
 
 fn columns() -> List<data_table.Column> {
