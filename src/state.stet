@@ -163,7 +163,10 @@ pub State is saved_state.Stored {
       tx.role >= Role.staff.rank() or disabled.all_changes(before.disabled, (_, _, _) => false),
     )
 
-    // `stet prove` shows that no mutation breaks any of the rest.
+    // `stet prove` shows that no mutation breaks any of the rest. Each takes three steps: work the
+    // rule out, guard the change with it, and require that it held. A `proved require` never runs,
+    // so the guard can't go inside it. A helper could take the last two steps, but then all the
+    // rules would be one claim, and a proof that failed wouldn't say which of them was broken.
     own_business = board_rules.only_own_business(before, after, tx.user_id)
     kept_own_business = tx.keeps_rule("only its owner changes a business", own_business)
     proved require kept_own_business
