@@ -69,10 +69,8 @@ has closed it and its delivery day hasn't passed. It then shows as "Waiting" or 
 - Each shelf goes on the first cart with room for it, so a short one can top off an earlier cart.
 - Every tray bears the same share of the delivery charge, rounded to the nearest cent. The total is
   exact, so it can differ by a few cents from the cost per tray times the trays.
-- A free ride is never more than what's in stock.
-- Picks are saved for each grower until they're offered or cleared. A pick follows its listing,
-  whatever plant that becomes, and goes if it's removed. "Pick these again" sets the counts from an
-  earlier offer, and keeps any other picks.
+- Picks are saved for each grower until they're offered or cleared. A pick goes if its listing is
+  removed. "Pick these again" sets the counts from an earlier offer, and keeps any other picks.
 - A count is read as a listing's Quantity is, commas and all. A blank or 0 clears the pick, and too
   large a count comes down to the most that's allowed. Anything that isn't a whole number of 0 or
   more leaves the pick as it was, and so does a count that would take the picks past 1,000 trays.
@@ -103,8 +101,8 @@ has closed it and its delivery day hasn't passed. It then shows as "Waiting" or 
 - An offer gives each plant as it was listed at the time. An open one shows as "Can't be filled"
   while stock is short, a listing is removed, or rule 10 or 11 stands in its way. It can still be
   declined or withdrawn, and it can be accepted again if that's put right.
-- Even a capital or a space makes a listing another plant. Both sides are told what each such
-  listing was and is.
+- If a listing in an open offer has become another plant, even by a capital, both sides are told
+  what it was and is.
 - On a waiting offer, the grower is told which other open offers would be left short if it were
   accepted, whichever side would accept it. The warning skips any that already can't be filled.
 - Either side's reply stays just as it was last left, with its own offer and in that tab, until a
@@ -138,13 +136,3 @@ has closed it and its delivery day hasn't passed. It then shows as "Waiting" or 
   offer. A long one wraps, and leaves the status and the total in sight, even on a narrow screen.
 - The list's search finds a row by any part of the phone or the address that it shows, whatever the
   capitals. "5550199" doesn't find "555-0199".
-
-### Limits
-- An open offer holds no stock, so several buyers can offer for the same trays.
-- Nobody is vetted, and names aren't checked. Staff and admins invite and disable people, and admins
-  give roles.
-- Stacking is tallest first even where another arrangement would save a cart. Each free ride assumes
-  that no other is taken.
-- The board's "Delivered" figure is for a cart that's full of that one plant, whatever is in stock.
-- An offer's address can't be corrected, a sale can't be canceled, and no payment is taken.
-- Offers are never removed, so thousands of very large ones would make a grower's list slow.
