@@ -354,10 +354,8 @@ test "of every kind of offer between any two, a review links to just those that 
       }
     }
 
-    // The days pass last, since that signs everyone out.
-    for (nursery, buyer, id, stage) in plans.sorted_by(plan => plan.3 is :expired) {
-      bring_to(nursery, buyer, id, stage)
-    }
+    // Every offer is made before any plant sells out, or any day passes.
+    for (nursery, buyer, id, stage) in plans { bring_to(nursery, buyer, id, stage) }
 
     for (name, stranger) in [("Bo", "Bea"), ("Bea", "Bo")] {
       tab = signed_in(name).open_tab("/")

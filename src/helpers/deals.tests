@@ -17,7 +17,7 @@ import ./market { Nursery, change_listing, change_profile, new_buyer, new_nurser
 pub fn march(day: Int) -> time.Date { time.Date.of(2027, 3, day) else panic("it's in March") }
 
 // An offer is for March 12 unless a test says otherwise. This waits until the morning of the 14th,
-// by when a client that has been idle all along has to sign in again.
+// if that hasn't come yet.
 pub fn wait_past_the_usual_day() { wait(max(march(14).start_of_day() + 9h - Clock.now(), 0s)) }
 
 // ## Buyers' offers

@@ -1,6 +1,5 @@
 // Reads and works the page, in a scene's tab.
-import test_tabs { BrowserTab, css }
-import server/scenarios { wait }
+import test_tabs { BrowserTab, css, wait }
 import ./market { Nursery }
 
 // ## Reading
