@@ -55,27 +55,31 @@ export query list(user: User, now: Now, db: State) -> List<OfferRow> {
     }
   }
 
-  rows = access.offers(db, user).map((id, offer) => {
-    Terms { grower_id, bill, deliver_on, .. } = offer.terms
-    (is_grower, stage) = (grower_id == user.id, stage_of(db, offer, now))
-    other = if is_grower { access.buyer_of(db, user, offer, now) } else { db.profile_of(grower_id) }
-    OfferRow {
-      id,
-      other: other.name,
-      address: if is_grower { other.place } else { none },
-      phone: other.phone,
-      is_counter: offer.terms.is_counter(),
-      stage,
-      awaited: awaited_by(user, offer.terms, stage),
-      deliver_on,
-      trays: bill.trays,
-      carts: bill.carts,
-      per_tray: bill.per_tray(),
-      total: bill.total(),
-    }
-  })
-
+  rows = access.offers(db, user).map((id, offer) => row_for(db, user, id, offer, now))
   rows.reversed().sorted_by(row => not row.stage.is_open())
+}
+
+fn row_for(db: State, user: User, id: Str, offer: Offer, now: Moment) -> OfferRow {
+  claim result.id == id and sums_up(result, offer.terms)
+  claim has_contact(db, user.id, result, offer, now)
+
+  Terms { grower_id, bill, deliver_on, .. } = offer.terms
+  (is_grower, stage) = (grower_id == user.id, stage_of(db, offer, now))
+  other = if is_grower { access.buyer_of(db, user, offer, now) } else { db.profile_of(grower_id) }
+  OfferRow {
+    id,
+    other: other.name,
+    address: if is_grower { other.place } else { none },
+    phone: other.phone,
+    is_counter: offer.terms.is_counter(),
+    stage,
+    awaited: awaited_by(user, offer.terms, stage),
+    deliver_on,
+    trays: bill.trays,
+    carts: bill.carts,
+    per_tray: bill.per_tray(),
+    total: bill.total(),
+  }
 }
 
 spec fn sums_up(row: OfferRow, terms: Terms) -> Bool {
